@@ -1,0 +1,16 @@
+// What a chief editor decides about a volume. A form shows the message that follows each `where`.
+import time { YearMonth }
+
+// These limits are several times the size of the largest dictionary in print.
+pub type Lines = Int where 1 <= it <= 10_000_000, "Enter from 1 to 10,000,000 lines."
+
+pub type Title = Text
+  where not it.is_blank() and it.char_count() <= 100, "Enter a title of up to 100 characters."
+
+pub data VolumeTerms {
+  title: Title,
+  total: Lines,
+  minimum: Lines,  // reserved for each unwritten entry
+  lines_per_page: Lines,
+  first_month: YearMonth,  // the earliest that can be reported
+}
