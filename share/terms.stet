@@ -3,6 +3,7 @@ import time { YearMonth }
 
 // These limits are several times the size of the largest dictionary in print.
 pub type Lines = Int where 1 <= it <= 10_000_000, "Enter from 1 to 10,000,000 lines."
+pub type Entries = Int where 1 <= it <= 1_000_000, "Enter from 1 to 1,000,000 entries."
 
 pub type Title = Text
   where not it.is_blank() and it.char_count() <= 100, "Enter a title of up to 100 characters."
