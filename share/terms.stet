@@ -1,5 +1,6 @@
 // What a chief editor decides about a volume. A form shows the message that follows each `where`.
 import time { YearMonth }
+import ./alphabet { Span }
 
 // These limits are several times the size of the largest dictionary in print.
 pub type Lines = Int where 1 <= it <= 10_000_000, "Enter from 1 to 10,000,000 lines."
@@ -15,3 +16,5 @@ pub data VolumeTerms {
   lines_per_page: Lines,
   first_month: YearMonth,  // the earliest that can be reported
 }
+
+pub data StretchTerms { span: Span, editor_id: Text, entries: Entries, lines: Lines }

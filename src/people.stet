@@ -3,6 +3,7 @@
 //
 // Nothing here sets a password or an address, since whoever can do that can sign in as anyone, and
 // read what's private to them. People choose their own passwords, by a link that's mailed to them.
+import calls
 import server/backend { After, Staff, Tx }
 import server/members
 import server/password_reset
@@ -47,6 +48,15 @@ export query list(staff: Staff) -> List<Person> {
   })
 }
 
+// Someone who has been invited can be given a stretch before they first sign in.
+pub fn can_edit(tx: Tx, id: Str) -> Bool { tx.members.get(id)?.disabled == false }
+
+pub fn check_can_edit(tx: Tx, id: Str) {
+  if not can_edit(tx, id) {
+    fail calls.invalid("Choose an editor who is still on the team.")
+  }
+}
+
 // Adds a member, and mails them a link. Until they've used it, inviting them again sends a new one.
 // Checking the mail settings needs a port, which a transaction can't use. So this returns `After`,
 // and Invitation's `save` is the transaction.
@@ -67,6 +77,12 @@ Invitation is backend.Change {
 
 // Removes someone who hasn't accepted, which ends their link and frees their address.
 export mutation withdraw(staff: Staff, edit db: State, edit tx: Tx, id: Text) {
+  if db.stretches.count_by(it => it.editor, id) > 0 {
+    fail calls.invalid(
+      "They still have a stretch. Disable their account, and give it to someone else."
+    )
+  }
+
   members.withdraw_invitation(edit tx, id, members.as_staff(staff), database)
   db.names.remove(id)
 }

@@ -3,22 +3,25 @@
 import server/members
 import server/saved_state
 import server/store
-import ../share/terms { VolumeTerms }
 import ./roles { Role }
+import ./rows { Stretch, StretchIndexes, Volume }
+import ./rules
+import ./sums
 
 // A form shows the message that follows each `where`.
 pub type UserName = Text
   where not it.is_blank() and it.char_count() <= 100, "Enter a name of up to 100 characters."
 
-pub data Volume { terms: VolumeTerms }
-
 pub type State {
   // By user id. Show these to others, and not email addresses.
   pub names: store.Table<Text, UserName> = store.Table(),
-  pub volumes: store.Table<Text, Volume> = store.Table(),  // by id
+  pub volumes: store.Table<Text, Volume> = store.Table(),
+  pub stretches: store.Table<Text, Stretch, store.InMemory, StretchIndexes> = store.Table(),
 }
 
 pub State is store.Tables
+
+pub fn State.is_open(self, volume_id: Str) -> Bool { @volumes.get(volume_id)?.is_open == true }
 
 pub const database = saved_state.Database<State>.new()
 
@@ -38,13 +41,34 @@ pub State is saved_state.Stored {
 
   // This runs after every change. If a rule is broken, nothing is saved.
   fn rules(before: State, after: State, edit tx: saved_state.Tx) {
-    State { names, volumes } = after
+    State { names, volumes: _, stretches: _ } = after
     is_chief = roles.is_chief(tx.role)
 
     only_own_name = names.all_changes(before.names, (member_id, _, _) => member_id == tx.user_id)
     tx.guard_rule("only a chief can set someone else's name", only_own_name or is_chief)
 
-    chief_plans = volumes.all_changes(before.volumes, (_, _, _) => is_chief)
-    tx.guard_rule("only a chief plans a volume", chief_plans)
+    kept_planning = tx.keeps_rule(
+      "only a chief plans a volume",
+      rules.only_a_chief_plans(before, after, is_chief),
+    )
+    proved require kept_planning
+
+    kept_total = tx.keeps_rule(
+      "an open volume's total never changes",
+      rules.open_volumes_are_fixed(before, after),
+    )
+    proved require kept_total
+
+    kept_allotments = tx.keeps_rule(
+      "an open volume's stretches keep what they were allotted",
+      rules.allotments_are_fixed(before, after),
+    )
+    proved require kept_allotments
+  }
+
+  fn invariants(before: State, after: State, edit checks: saved_state.Checks) {
+    kept_allowances =
+      checks.keeps_rule("a volume's allowances add up", sums.allowances_add_up(before, after))
+    proved require kept_allowances
   }
 }

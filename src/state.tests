@@ -1,24 +1,61 @@
 // These tests break each rule on purpose. The mutations never do, so nothing else would notice if a
 // rule were weakened or removed.
-import ./volumes { volume_terms }
+import ../share/alphabet { Span }
+import ./team { volume_terms }
 
-// Returns whether the rules let this person make this edit.
-fn is_allowed(user_id: Str, make_edit: fn(edit State)) -> Bool {
-  before = State {}
+// An open volume of 6,000 lines, in which Ann has the stretch "a" and Bo has "b". Each has 3,000
+// lines, of which 1,200 are reserved.
+fn sample() -> State {
+  var db = State {}
+  db.volumes.put("v", Volume { terms: volume_terms(), shared_out: 6_000, is_open: true })
+  for (id, editor_id) in [("a", "ann"), ("b", "bo")] {
+    span = Span { first: id, last: id }
+    db.stretches.put(id, Stretch { volume_id: "v", span, editor_id, entries: 300, allotted: 3_000 })
+  }
+
+  db
+}
+
+// Returns the name of the rule that this person would break by this edit, if any.
+fn broken(user_id: Str, make_edit: fn(edit State)) -> Text? {
+  before = sample()
   role = if user_id == "chief" { Role.chief } else { Role.editor }
   var after = copy before, tx = saved_state.fake_tx(user_id, Moment.epoch(), role.rank())
   make_edit(edit after)
   saved_state.run_rules(before, after, edit tx)
-  tx.broken_rule is none
+  tx.broken_rule.map(rule => Text("{rule.text()}"))
 }
 
 test "only a chief can set someone else's name" {
-  expect is_allowed(each("ann", "chief"), db => db.names.put("ann", "Ann"))
-  expect not is_allowed("bo", db => db.names.put("ann", "Ann"))
+  expect broken(each("ann", "chief"), db => db.names.put("ann", "Ann")) is none
+  expect broken("bo", db => db.names.put("ann", "Ann")) is not none
 }
 
 test "only a chief plans a volume" {
-  plan = Volume { terms: volume_terms() }
-  expect is_allowed("chief", db => db.volumes.put("new", plan))
-  expect not is_allowed("ann", db => db.volumes.put("new", plan))
+  (plan, rule) = (Volume { terms: volume_terms() }, "only a chief plans a volume")
+  expect broken("chief", db => db.volumes.put("new", plan)) is none
+  expect broken("ann", db => db.volumes.put("new", plan)) == rule
+  expect broken("ann", db => {
+    _ = db.stretches.update("a", it => { it.entries = 1 })
+  }) == rule
+}
+
+test "an open volume's total never changes, even by closing it again" {
+  closed = Volume { terms: volume_terms(), shared_out: 6_000 }
+  expect broken("chief", db => db.volumes.put("v", closed))
+    == "an open volume's total never changes"
+}
+
+test "a chief can't move lines by changing what was allotted" {
+  rule = broken("chief", db => {
+    _ = db.stretches.update("a", it => { it.allotted -= 1 })
+    _ = db.stretches.update("b", it => { it.allotted += 1 })
+  })
+
+  expect rule == "an open volume's stretches keep what they were allotted"
+}
+
+test "a stretch can't bring new lines into a volume" {
+  extra = sample().stretches.get("a") else never
+  expect broken("chief", db => db.stretches.put("c", extra)) == "a volume's allowances add up"
 }

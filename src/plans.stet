@@ -1,0 +1,129 @@
+// Planning a volume. A chief can change anything in a plan, until they open it to the editors.
+import calls { Edit, Seen }
+import server/backend { Staff, Tx }
+import ../share/terms { StretchTerms, VolumeTerms }
+import ./access
+import ./people
+import ./rows { Stretch, Volume }
+import ./state { State }
+
+pub data PlannedStretch { key id: Text, terms: StretchTerms }
+
+// The stretches are in alphabetical order.
+pub data Plan { id: Text, terms: VolumeTerms, stretches: List<PlannedStretch> }
+
+fn terms_of(stretch: Stretch) -> StretchTerms {
+  Stretch { span, editor_id, entries, allotted, .. } = stretch
+  StretchTerms { span, editor_id, entries, lines: allotted }
+}
+
+export query get(chief: Staff, db: State, id: Text) -> Plan {
+  stretches = db.stretches
+    .all_with_key(it => it.volume, id)
+    .map(row => PlannedStretch { id: row.key(), terms: terms_of(row.value()) })
+    .sorted_by(it => it.terms.span.sort_key())
+
+  Plan { id, terms: access.plan(db, chief, id).terms, stretches }
+}
+
+export mutation add(_: Staff, edit db: State, edit tx: Tx, terms: VolumeTerms) -> Text {
+  id = tx.new_id()
+  db.volumes.insert(id, Volume { terms })
+  id
+}
+
+export mutation change(
+  chief: Staff,
+  edit db: State,
+  id: Text,
+  terms: Edit<VolumeTerms>,
+) -> VolumeTerms {
+  var volume = access.plan(db, chief, id)
+  volume.terms = terms.over(volume.terms)
+  db.volumes.put(id, volume)
+  volume.terms
+}
+
+export mutation delete(chief: Staff, edit db: State, id: Text) {
+  if access.plan(db, chief, id).shared_out != 0 {
+    fail calls.invalid("Remove this plan's stretches before you delete it.")
+  }
+
+  db.volumes.remove(id)
+}
+
+export mutation open(chief: Staff, edit db: State, seen: Seen<Plan>) {
+  plan = get(chief, db, seen.value.id)
+  seen.check_unchanged(plan)
+  volume = access.plan(db, chief, plan.id)
+  VolumeTerms { total, minimum, .. } = volume.terms
+  if volume.shared_out != total {
+    fail calls.invalid(
+      "The allowances add up to {volume.shared_out.with_commas()} lines, but the volume has {total.with_commas()}."
+    )
+  }
+
+  if plan.stretches.first_where(it => it.terms.lines < it.terms.entries * minimum) is some(tight) {
+    fail calls.invalid(
+      "{tight.terms.span.label()} has too few lines to reserve {minimum} for each entry."
+    )
+  }
+
+  db.volumes.put(plan.id, Volume { ..volume, is_open: true })
+}
+
+// ## A plan's stretches
+
+export mutation add_stretch(
+  chief: Staff,
+  edit db: State,
+  edit tx: Tx,
+  volume_id: Text,
+  terms: StretchTerms,
+) -> Text {
+  id = tx.new_id()
+  db.stretches.insert(id, checked_stretch(get(chief, db, volume_id), tx, id, terms))
+  share_out(edit db, volume_id, terms.lines)
+  id
+}
+
+export mutation change_stretch(
+  chief: Staff,
+  edit db: State,
+  edit tx: Tx,
+  id: Text,
+  edited: Edit<StretchTerms>,
+) -> StretchTerms {
+  saved = db.stretches.get(id) else fail calls.not_found("That stretch has been removed.")
+  terms = edited.over(terms_of(saved))
+  db.stretches.put(id, checked_stretch(get(chief, db, saved.volume_id), tx, id, terms))
+  share_out(edit db, saved.volume_id, terms.lines - saved.allowance())
+  terms
+}
+
+export mutation remove_stretch(chief: Staff, edit db: State, seen: Seen<PlannedStretch>) {
+  id = seen.value.id
+  saved = db.stretches.get(id) else return
+  _ = access.plan(db, chief, saved.volume_id)
+  seen.check_unchanged(PlannedStretch { id, terms: terms_of(saved) })
+  db.stretches.remove(id)
+  share_out(edit db, saved.volume_id, -saved.allowance())
+}
+
+fn checked_stretch(plan: Plan, tx: Tx, id: Str, terms: StretchTerms) -> Stretch {
+  StretchTerms { span, editor_id, entries, lines } = terms
+  people.check_can_edit(tx, editor_id)
+  if span.is_backward() {
+    fail calls.invalid("“{span.last}” comes before “{span.first}”.")
+  }
+
+  if plan.stretches.first_where(it => it.id != id and it.terms.span.overlaps(span)) is some(other) {
+    fail calls.invalid("{span.label()} overlaps {other.terms.span.label()}.")
+  }
+
+  Stretch { volume_id: plan.id, span, editor_id, entries, allotted: lines }
+}
+
+fn share_out(edit db: State, volume_id: Str, lines: Int) {
+  _ = db.volumes.update(volume_id, volume => { volume.shared_out += lines })
+}

@@ -1,0 +1,60 @@
+// The team that most scenes start with. Scenes begin on 1 March 2027.
+//
+// | Stretch | Editor | Entries | Lines | Reserved | Spare |
+// | A–B     | Ann    | 300     | 3,000 | 1,200    | 1,800 |
+// | C       | Bo     | 250     | 2,000 | 1,000    | 1,000 |
+// | D–E     | Cy     | 80      | 1,000 | 320      | 680   |
+import calls { Seen }
+import time { YearMonth }
+import server/scenarios { TestClient }
+import ../share/alphabet { Letters, Span }
+import ../share/terms { Entries, Lines, StretchTerms, VolumeTerms }
+import ./account { signed_in }
+import ./people { invited }
+import ./plans
+
+pub data Editor { client: TestClient, id: Text, stretch: Text }
+pub data Team { chief: TestClient, volume: Text, ann: Editor, bo: Editor, cy: Editor }
+
+pub fn month(text: Str) -> YearMonth { YearMonth.parse(text) else panic("not a month") }
+
+pub fn volume_terms() -> VolumeTerms {
+  first_month = month("2026-09")
+  VolumeTerms { title: "Volume I", total: 6_000, minimum: 4, lines_per_page: 120, first_month }
+}
+
+pub fn stretch_terms(
+  first: Letters,
+  last: Letters,
+  editor_id: Str,
+  entries: Entries = 10,
+  lines: Lines = 100,
+) -> StretchTerms {
+  StretchTerms { span: Span { first, last }, editor_id, entries, lines }
+}
+
+// The stretches are added out of order, so that a list that isn't sorted shows.
+pub fn planning() -> Team {
+  chief = signed_in("chief")
+  volume = chief.send(Server.plans.add(volume_terms()))
+  bo = add_editor(chief, volume, "Bo", stretch_terms("C", "C", "", 250, 2_000))
+  ann = add_editor(chief, volume, "Ann", stretch_terms("A", "B", "", 300, 3_000))
+  cy = add_editor(chief, volume, "Cy", stretch_terms("D", "E", "", 80, 1_000))
+  Team { chief, volume, ann, bo, cy }
+}
+
+pub fn at_work() -> Team {
+  team = planning()
+  open_volume(team)
+  team
+}
+
+pub fn open_volume(team: Team) {
+  team.chief.send(Server.plans.open(Seen.of(team.chief.send(Server.plans.get(team.volume)))))
+}
+
+fn add_editor(chief: TestClient, volume: Str, name: Str, terms: StretchTerms) -> Editor {
+  (client, id) = invited(name)
+  stretch = chief.send(Server.plans.add_stretch(volume, StretchTerms { ..terms, editor_id: id }))
+  Editor { client, id, stretch }
+}
