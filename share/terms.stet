@@ -1,4 +1,4 @@
-// What a chief editor decides about a volume. A form shows the message that follows each `where`.
+// The values that people enter. A form shows the message that follows each `where`.
 import time { YearMonth }
 import ./alphabet { Span }
 
@@ -18,3 +18,10 @@ pub data VolumeTerms {
 }
 
 pub data StretchTerms { span: Span, editor_id: Text, entries: Entries, lines: Lines }
+
+pub type Count = Int where 0 <= it <= 10_000_000, "Enter a whole number from 0 to 10,000,000."
+
+pub type Note = Text where it.char_count() <= 1_000, "Keep this to 1,000 characters."
+
+// One month's work: the entries finished, and the lines used.
+pub data Figures { entries: Count, lines: Count }

@@ -2,8 +2,9 @@
 // test the user themselves. What only a chief may do takes `Staff` in place of `User`.
 import calls
 import server/backend { Staff, User }
+import server/private_rows { Private }
 import ./roles
-import ./rows { Volume }
+import ./rows { Remark, Report, Stretch, Volume }
 import ./state { State }
 
 pub fn is_chief(user: User) -> Bool { roles.is_chief(user.role) }
@@ -17,6 +18,11 @@ pub fn volumes(db: State, user: User) -> List<(Text, Volume)> {
   db.volumes.all().reversed().to_list().filter(((_, saved)) => may_see(user, saved))
 }
 
+pub fn volume(db: State, user: User, id: Str) -> Volume {
+  if db.volumes.get(id) is some(saved) and may_see(user, saved) { return saved }
+  fail calls.not_found("There's no such volume.")
+}
+
 pub fn plan(db: State, _chief: Staff, id: Str) -> Volume {
   saved = db.volumes.get(id) else fail calls.not_found("That plan has been deleted.")
   if saved.is_open {
@@ -24,4 +30,69 @@ pub fn plan(db: State, _chief: Staff, id: Str) -> Volume {
   }
 
   saved
+}
+
+// ## Stretches
+
+pub fn planned_stretch(db: State, chief: Staff, id: Str) -> Stretch {
+  saved = db.stretches.get(id) else fail calls.not_found("That stretch has been removed.")
+  _ = plan(db, chief, saved.volume_id)
+  if saved.has_begun() { panic("work only begins once a volume is open") }
+  saved
+}
+
+// A stretch and its volume. The whole team sees it, but only once the volume is open.
+pub fn stretch(db: State, id: Str) -> (Stretch, Volume) {
+  if db.stretches.get(id) is some(saved)
+      and db.volumes.get(saved.volume_id) is some(its_volume)
+      and its_volume.is_open {
+    return (saved, its_volume)
+  }
+
+  fail calls.not_found("There's no such stretch.")
+}
+
+pub fn is_own(user: User, saved: Stretch) -> Bool { saved.editor_id == user.id }
+
+pub fn own_stretch(db: State, user: User, id: Str) -> (Stretch, Volume) {
+  (saved, its_volume) = stretch(db, id)
+  if not is_own(user, saved) {
+    fail calls.forbidden("Only the editor of {saved.span.label()} can do that.")
+  }
+
+  (saved, its_volume)
+}
+
+// ## Reports
+
+// A stretch's reports, with their ids. The whole team sees their figures.
+pub fn reports(db: State, stretch_id: Str) -> List<(Text, Report)> {
+  _ = stretch(db, stretch_id)
+  db.reports.all_with_key(it => it.stretch, stretch_id).to_list()
+}
+
+fn report(db: State, id: Str) -> Report {
+  db.reports.get(id) else fail calls.not_found("That report has been withdrawn.")
+}
+
+pub fn report_to_decide(db: State, _chief: Staff, id: Str) -> Report { report(db, id) }
+
+pub fn report_to_redo(db: State, user: User, id: Str) -> Report {
+  saved = report(db, id)
+  _ = own_stretch(db, user, saved.stretch_id)
+  if saved.status is :accepted {
+    fail calls.forbidden("This report has been accepted. To change it, ask the chief to return it.")
+  }
+
+  saved
+}
+
+// This is the only way to look inside a remark, as main.stet claims.
+pub fn remark(db: State, user: User, stored: Private<Remark>) -> Remark? {
+  claim if result is not none {
+    user.role >= roles.Role.chief.rank() or db.stretches.row(stored.owner)?.editor_id == user.id
+  }
+
+  if not is_chief(user) and not db.is_editor(user.id, stored.owner) { return none }
+  stored.read(private_rows.read_as(stored.owner))
 }

@@ -39,7 +39,9 @@ fn set_up_users(name: Str) -> Customer {
   Customer {
     people: [user],
     staff: [copy chief],  // They may see every user's data.
-    staff_only: ["/_calls/people/*", "/_calls/plans/*"],
+    staff_only: [
+      "/_calls/people/*", "/_calls/plans/*", "/_calls/reports/accept", "/_calls/reports/send_back",
+    ],
     refused: [(signed_out, "/_calls/account/my_name")],
     leavers: [(leaver, chief.new_call(Server.people.set_disabled(leaver_id, true)))],
   }

@@ -94,7 +94,7 @@ export mutation change_stretch(
   id: Text,
   edited: Edit<StretchTerms>,
 ) -> StretchTerms {
-  saved = db.stretches.get(id) else fail calls.not_found("That stretch has been removed.")
+  saved = access.planned_stretch(db, chief, id)
   terms = edited.over(terms_of(saved))
   db.stretches.put(id, checked_stretch(get(chief, db, saved.volume_id), tx, id, terms))
   share_out(edit db, saved.volume_id, terms.lines - saved.allowance())
@@ -103,8 +103,7 @@ export mutation change_stretch(
 
 export mutation remove_stretch(chief: Staff, edit db: State, seen: Seen<PlannedStretch>) {
   id = seen.value.id
-  saved = db.stretches.get(id) else return
-  _ = access.plan(db, chief, saved.volume_id)
+  saved = access.planned_stretch(db, chief, id)
   seen.check_unchanged(PlannedStretch { id, terms: terms_of(saved) })
   db.stretches.remove(id)
   share_out(edit db, saved.volume_id, -saved.allowance())

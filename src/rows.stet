@@ -1,7 +1,9 @@
 // The rows that are saved. rules.stet says how they may change.
+import time { Date, YearMonth }
 import server/store
 import ../share/alphabet { Span }
-import ../share/terms { Entries, Lines, VolumeTerms }
+import ../share/room { Room, Tally }
+import ../share/terms { Entries, Figures, Lines, Note, VolumeTerms }
 
 // Until a volume is opened it's only a plan. `shared_out` is the sum of its stretches' allowances.
 pub data Volume { terms: VolumeTerms, shared_out: Int = 0, is_open: Bool = false }
@@ -13,9 +15,23 @@ pub data Stretch {
   editor_id: Text,
   entries: Entries,
   allotted: Lines,  // by the chief, in the plan
-}
+  accepted: Tally = Tally {},
+  pending: Tally = Tally {},
+} where accepted.entries + pending.entries <= entries
 
 pub fn Stretch.allowance(self) -> Int { @allotted }
+
+pub fn Stretch.has_begun(self) -> Bool { @accepted != Tally {} or @pending != Tally {} }
+
+pub fn Stretch.room(self, volume: Volume) -> Room {
+  Room {
+    entries: @entries,
+    minimum: volume.terms.minimum,
+    allowance: @allowance(),
+    accepted: @accepted,
+    pending: @pending,
+  }
+}
 
 pub data StretchIndexes { volume: store.Index<Text>, editor: store.Index<Text> }
 
@@ -25,3 +41,41 @@ pub StretchIndexes is store.Indexes<Text, Stretch> {
     @editor.add(stretch.editor_id)
   }
 }
+
+pub type ReportStatus = waiting | accepted | returned
+
+pub data Report {
+  stretch_id: Text,
+  month: YearMonth,
+  figures: Figures,
+  status: ReportStatus = :waiting,
+  revision: Int = 1,  // goes up each time it's handed in again, even with the same figures
+}
+
+fn Report.tally(self) -> Tally { Tally { entries: @figures.entries, lines: @figures.lines } }
+
+// What a report adds to each of its stretch's totals.
+pub fn Report.accepted(self) -> Tally {
+  if @status is :accepted { @tally() } else { Tally {} }
+}
+
+pub fn Report.pending(self) -> Tally {
+  if @status is :accepted { Tally {} } else { @tally() }
+}
+
+pub data ReportIndexes {
+  stretch: store.Index<Text>,
+  month: store.Index<(Text, Date)>,
+  waiting: store.Index<Date>,
+}
+
+pub ReportIndexes is store.Indexes<Text, Report> {
+  fn add_keys(edit self, _id: Text, report: Report) {
+    @stretch.add(report.stretch_id)
+    @month.add_unique((report.stretch_id, report.month.first_day()))
+    if report.status is :waiting { @waiting.add(report.month.first_day()) }
+  }
+}
+
+// What an editor or a chief wrote about a report.
+pub data Remark { author_id: Text, at: Moment, text: Note }

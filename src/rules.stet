@@ -1,4 +1,5 @@
 // How saved rows may change. Each function compares the State before a change with the one after.
+import ./rows { Report }
 import ./state { State }
 
 pub fn only_a_chief_plans(before: State, after: State, is_chief: Bool) -> Bool {
@@ -22,4 +23,24 @@ pub fn allotments_are_fixed(before: State, after: State) -> Bool {
     not before.is_open(stretch.volume_id)
       or (now?.volume_id == stretch.volume_id and now?.allotted == stretch.allotted)
   })
+}
+
+pub fn editors_report_and_chiefs_decide(
+  before: State,
+  after: State,
+  user_id: Str,
+  is_chief: Bool,
+) -> Bool {
+  after.reports.all_changes(before.reports, (_, was, now) => match (was, now) {
+    (none, some(added)) => added.status is :waiting and before.is_editor(user_id, added.stretch_id)
+    (some(removed), none) => may_redo(before, user_id, removed)
+    (some(a), some(b)) if b.status is :waiting =>
+      a.stretch_id == b.stretch_id and may_redo(before, user_id, a)
+    (some(a), some(b)) => is_chief and b == Report { ..a, status: b.status }
+    (none, none) => true
+  })
+}
+
+fn may_redo(db: State, user_id: Str, report: Report) -> Bool {
+  report.status is not :accepted and db.is_editor(user_id, report.stretch_id)
 }

@@ -1,10 +1,11 @@
 // What the server saves, and the rules that it follows. Rows are held in memory, and each change is
 // synced to a log on disk before the reply is sent.
 import server/members
+import server/private_rows { Private }
 import server/saved_state
 import server/store
 import ./roles { Role }
-import ./rows { Stretch, StretchIndexes, Volume }
+import ./rows { Remark, Report, ReportIndexes, Stretch, StretchIndexes, Volume }
 import ./rules
 import ./sums
 
@@ -17,11 +18,19 @@ pub type State {
   pub names: store.Table<Text, UserName> = store.Table(),
   pub volumes: store.Table<Text, Volume> = store.Table(),
   pub stretches: store.Table<Text, Stretch, store.InMemory, StretchIndexes> = store.Table(),
+  pub reports: store.Table<Text, Report, store.InMemory, ReportIndexes> = store.Table(),
+
+  // By the report's id and then their own. A remark's owner is its stretch.
+  pub remarks: store.Table<(Text, Text), Private<Remark>> = store.Table(),
 }
 
 pub State is store.Tables
 
 pub fn State.is_open(self, volume_id: Str) -> Bool { @volumes.get(volume_id)?.is_open == true }
+
+pub fn State.is_editor(self, user_id: Str, stretch_id: Str) -> Bool {
+  @stretches.get(stretch_id)?.editor_id == user_id
+}
 
 pub const database = saved_state.Database<State>.new()
 
@@ -41,7 +50,7 @@ pub State is saved_state.Stored {
 
   // This runs after every change. If a rule is broken, nothing is saved.
   fn rules(before: State, after: State, edit tx: saved_state.Tx) {
-    State { names, volumes: _, stretches: _ } = after
+    State { names, volumes: _, stretches: _, reports: _, remarks: _ } = after
     is_chief = roles.is_chief(tx.role)
 
     only_own_name = names.all_changes(before.names, (member_id, _, _) => member_id == tx.user_id)
@@ -64,11 +73,23 @@ pub State is saved_state.Stored {
       rules.allotments_are_fixed(before, after),
     )
     proved require kept_allotments
+
+    kept_reporting = tx.keeps_rule(
+      "only its editor hands in a stretch's reports, and only a chief decides on them",
+      rules.editors_report_and_chiefs_decide(before, after, tx.user_id, is_chief),
+    )
+    proved require kept_reporting
   }
 
   fn invariants(before: State, after: State, edit checks: saved_state.Checks) {
     kept_allowances =
       checks.keeps_rule("a volume's allowances add up", sums.allowances_add_up(before, after))
     proved require kept_allowances
+
+    kept_tallies = checks.keeps_rule(
+      "a stretch's totals are the sums of its reports",
+      sums.reports_add_up(before, after),
+    )
+    proved require kept_tallies
   }
 }

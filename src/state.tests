@@ -1,7 +1,9 @@
 // These tests break each rule on purpose. The mutations never do, so nothing else would notice if a
 // rule were weakened or removed.
 import ../share/alphabet { Span }
-import ./team { volume_terms }
+import ../share/terms { Figures }
+import ./rows { ReportStatus }
+import ./team { month, volume_terms }
 
 // An open volume of 6,000 lines, in which Ann has the stretch "a" and Bo has "b". Each has 3,000
 // lines, of which 1,200 are reserved.
@@ -13,7 +15,19 @@ fn sample() -> State {
     db.stretches.put(id, Stretch { volume_id: "v", span, editor_id, entries: 300, allotted: 3_000 })
   }
 
+  db.reports.put("waiting", empty_report("2027-01", :waiting))
+  db.reports.put("accepted", empty_report("2026-12", :accepted))
   db
+}
+
+// One of Ann's reports. It's empty so that her totals needn't change with it.
+fn empty_report(for_month: Str, status: ReportStatus) -> Report {
+  Report {
+    stretch_id: "a",
+    month: month(for_month),
+    figures: Figures { entries: 0, lines: 0 },
+    status,
+  }
 }
 
 // Returns the name of the rule that this person would break by this edit, if any.
@@ -58,4 +72,38 @@ test "a chief can't move lines by changing what was allotted" {
 test "a stretch can't bring new lines into a volume" {
   extra = sample().stretches.get("a") else never
   expect broken("chief", db => db.stretches.put("c", extra)) == "a volume's allowances add up"
+}
+
+const reporting = "only its editor hands in a stretch's reports, and only a chief decides on them"
+
+test "only its editor hands in or withdraws a report" {
+  added = empty_report("2027-02", :waiting)
+  expect broken("ann", db => db.reports.put("new", added)) is none
+  expect broken("ann", db => db.reports.remove("waiting")) is none
+  expect broken(each("bo", "chief"), db => db.reports.put("new", added)) == reporting
+  expect broken(each("bo", "chief"), db => db.reports.remove("waiting")) == reporting
+  expect broken("ann", db => db.reports.remove("accepted")) == reporting
+  expect broken("ann", db => db.reports.put("accepted", added)) == reporting
+}
+
+test "only a chief decides on a report, and they can't alter its figures" {
+  decided = empty_report("2027-01", each(:accepted, :returned))
+  altered = Report { ..decided, figures: Figures { entries: 0, lines: 1 } }
+  expect broken("chief", db => db.reports.put("waiting", decided)) is none
+  expect broken("chief", db => db.reports.put("waiting", altered)) == reporting
+  expect broken("ann", db => db.reports.put("waiting", decided)) == reporting
+  expect broken("ann", db => db.reports.put("new", empty_report("2027-02", :accepted))) == reporting
+}
+
+test "a stretch's totals don't change without its reports" {
+  rule = broken("ann", db => {
+    _ = db.stretches.update("a", it => match each(0..4) {
+      0 => it.accepted.entries += 1
+      1 => it.accepted.lines += 1
+      2 => it.pending.entries += 1
+      else => it.pending.lines += 1
+    })
+  })
+
+  expect rule == "a stretch's totals are the sums of its reports"
 }

@@ -8,10 +8,11 @@ import calls { Seen }
 import time { YearMonth }
 import server/scenarios { TestClient }
 import ../share/alphabet { Letters, Span }
-import ../share/terms { Entries, Lines, StretchTerms, VolumeTerms }
+import ../share/terms { Count, Entries, Figures, Lines, StretchTerms, VolumeTerms }
 import ./account { signed_in }
 import ./people { invited }
 import ./plans
+import ./reports { ShownReport }
 
 pub data Editor { client: TestClient, id: Text, stretch: Text }
 pub data Team { chief: TestClient, volume: Text, ann: Editor, bo: Editor, cy: Editor }
@@ -58,3 +59,23 @@ fn add_editor(chief: TestClient, volume: Str, name: Str, terms: StretchTerms) ->
   stretch = chief.send(Server.plans.add_stretch(volume, StretchTerms { ..terms, editor_id: id }))
   Editor { client, id, stretch }
 }
+
+pub fn Editor.hand_in(
+  self,
+  for_month: Str,
+  entries: Count,
+  lines: Count,
+  note: Str = "",
+) -> Seen<ShownReport> {
+  @client.send(Server.reports.hand_in(@stretch, month(for_month), Figures { entries, lines }, note))
+  @report(for_month)
+}
+
+pub fn Editor.report(self, for_month: Str) -> Seen<ShownReport> {
+  listed = @client.send(Server.reports.list(@stretch))
+  Seen.of(
+    (listed.first_where(it => it.report.month == month(for_month)) else panic("not listed")).report
+  )
+}
+
+pub fn Team.accept(self, report: Seen<ShownReport>) { @chief.send(Server.reports.accept(report)) }

@@ -1,0 +1,181 @@
+// Monthly reports. An editor hands one in, and a chief accepts it or returns it to be corrected.
+import calls { Seen }
+import time { YearMonth }
+import server/backend { Staff, Tx, User }
+import server/private_rows { Private }
+import ../share/room { Tally }
+import ../share/terms { Figures, Note }
+import ../share/wording { month_name }
+import ./access
+import ./account
+import ./rows { Remark, Report, ReportStatus, Stretch }
+import ./state { State }
+
+// All that a decision on a report depends on.
+pub data ShownReport {
+  key id: Text,
+  month: YearMonth,
+  figures: Figures,
+  status: ReportStatus,
+  revision: Int,
+}
+
+pub data ShownRemark { author: Text, at: Moment, text: Text }
+
+// `remarks` is empty for all but the stretch's editor and the chiefs.
+pub data ListedReport { report: ShownReport, remarks: List<ShownRemark> }
+
+fn shown(id: Str, saved: Report) -> ShownReport {
+  Report { month, figures, status, revision, .. } = saved
+  ShownReport { id, month, figures, status, revision }
+}
+
+pub fn listed(db: State, user: User, id: Str, saved: Report) -> ListedReport {
+  remarks = db.remarks.all().under(id).values().filter_map(stored => {
+    Remark { author_id, at, text } = try access.remark(db, user, stored)
+    some(ShownRemark { author: account.name_of(db, author_id), at, text })
+  })
+
+  ListedReport { report: shown(id, saved), remarks }
+}
+
+// The latest month comes first.
+export query list(user: User, db: State, stretch_id: Text) -> List<ListedReport> {
+  access.reports(db, stretch_id)
+    .map(((id, saved)) => listed(db, user, id, saved))
+    .sorted_by(it => -it.report.month.first_day().day_number())
+}
+
+// ## The editor's side
+
+export mutation hand_in(
+  user: User,
+  edit db: State,
+  edit tx: Tx,
+  stretch_id: Text,
+  month: YearMonth,
+  figures: Figures,
+  note: Note,
+) {
+  (_, volume) = access.own_stretch(db, user, stretch_id)
+  check_month(month, volume.terms.first_month, time.date(tx.now).year_month())
+  if db.reports.find(it => it.month, (stretch_id, month.first_day())) is not none {
+    fail calls.invalid("There's already a report for {month_name(month)}.")
+  }
+
+  id = tx.new_id()
+  report = Report { stretch_id, month, figures }
+  check_figures(db, stretch_id, figures, replacing: 0)
+  db.reports.insert(id, report)
+  count(edit db, report, 1)
+  add_remark(edit db, edit tx, id, stretch_id, note)
+}
+
+// This hands the report in again, whether it was returned or is still waiting.
+export mutation correct(
+  user: User,
+  edit db: State,
+  edit tx: Tx,
+  seen: Seen<ShownReport>,
+  figures: Figures,
+  note: Note,
+) {
+  id = seen.value.id
+  saved = access.report_to_redo(db, user, id)
+  seen.check_unchanged(shown(id, saved))
+  check_figures(db, saved.stretch_id, figures, replacing: saved.figures.entries)
+  corrected = Report { ..saved, figures, status: :waiting, revision: saved.revision + 1 }
+  replace_report(edit db, id, saved, corrected)
+  add_remark(edit db, edit tx, id, saved.stretch_id, note)
+}
+
+export mutation withdraw(user: User, edit db: State, seen: Seen<ShownReport>) {
+  id = seen.value.id
+  saved = access.report_to_redo(db, user, id)
+  seen.check_unchanged(shown(id, saved))
+  db.reports.remove(id)
+  count(edit db, saved, -1)
+  _ = db.remarks.remove_range(:under(id))
+}
+
+fn check_month(month: YearMonth, first: YearMonth, current: YearMonth) {
+  if month < first {
+    fail calls.invalid("Work on this volume starts in {month_name(first)}.", field: "month")
+  }
+
+  if month > current {
+    fail calls.invalid("{month_name(month)} hasn't begun yet.", field: "month")
+  }
+}
+
+// `replacing` is the number of entries in the figures that these take the place of.
+fn check_figures(db: State, stretch_id: Str, figures: Figures, replacing: Int) {
+  (stretch, _) = access.stretch(db, stretch_id)
+  unreported = stretch.entries - stretch.accepted.entries - stretch.pending.entries + replacing
+  if figures.entries > unreported {
+    fail calls.invalid("This stretch has {wording.entries(unreported)} left to report.")
+  }
+
+  if figures.lines < figures.entries {
+    fail calls.invalid("Each entry takes at least one line. Are the two numbers swapped?")
+  }
+}
+
+// ## The chief's side
+
+export mutation accept(chief: Staff, edit db: State, seen: Seen<ShownReport>) {
+  id = seen.value.id
+  saved = access.report_to_decide(db, chief, id)
+  seen.check_unchanged(shown(id, saved))
+  if saved.status is not :waiting {
+    fail calls.invalid("This report was already {saved.status.name}.")
+  }
+
+  replace_report(edit db, id, saved, Report { ..saved, status: :accepted })
+}
+
+// A report that was accepted by mistake can be returned too.
+export mutation send_back(
+  chief: Staff,
+  edit db: State,
+  edit tx: Tx,
+  seen: Seen<ShownReport>,
+  reason: Note,
+) {
+  id = seen.value.id
+  saved = access.report_to_decide(db, chief, id)
+  seen.check_unchanged(shown(id, saved))
+  if saved.status is :returned { fail calls.invalid("This report was already returned.") }
+  if reason.is_blank() {
+    fail calls.invalid("Tell the editor what to change.", field: "reason")
+  }
+
+  replace_report(edit db, id, saved, Report { ..saved, status: :returned })
+  add_remark(edit db, edit tx, id, saved.stretch_id, reason)
+}
+
+// ## Saving
+
+fn replace_report(edit db: State, id: Str, saved: Report, changed: Report) {
+  db.reports.put(id, changed)
+  count(edit db, saved, -1)
+  count(edit db, changed, 1)
+}
+
+// Adds a report to its stretch's totals, or takes it out of them if `sign` is -1.
+fn count(edit db: State, report: Report, sign: Int) {
+  (stretch, _) = access.stretch(db, report.stretch_id)
+  accepted = added(stretch.accepted, report.accepted(), sign)
+  pending = added(stretch.pending, report.pending(), sign)
+  db.stretches.put(report.stretch_id, Stretch { ..stretch, accepted, pending })
+}
+
+fn added(total: Tally, part: Tally, sign: Int) -> Tally {
+  Tally { entries: total.entries + sign * part.entries, lines: total.lines + sign * part.lines }
+}
+
+fn add_remark(edit db: State, edit tx: Tx, report_id: Str, stretch_id: Str, text: Note) {
+  if text.is_blank() { return }
+  remark = Remark { author_id: tx.user_id, at: tx.now, text }
+  db.remarks.insert((report_id, tx.new_id()), Private(stretch_id, remark))
+}
