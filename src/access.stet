@@ -4,7 +4,7 @@ import calls
 import server/backend { Staff, User }
 import server/private_rows { Private }
 import ./roles
-import ./rows { Remark, Report, Stretch, Volume }
+import ./rows { Remark, Report, Request, Stretch, Volume }
 import ./state { State }
 
 pub fn is_chief(user: User) -> Bool { roles.is_chief(user.role) }
@@ -33,6 +33,11 @@ pub fn plan(db: State, _chief: Staff, id: Str) -> Volume {
 }
 
 // ## Stretches
+
+pub fn stretch_ids(db: State, volume_id: Str) -> List<Text> {
+  if not db.is_open(volume_id) { return [] }
+  db.stretches.all_with_key(it => it.volume, volume_id).keys()
+}
 
 pub fn planned_stretch(db: State, chief: Staff, id: Str) -> Stretch {
   saved = db.stretches.get(id) else fail calls.not_found("That stretch has been removed.")
@@ -95,4 +100,30 @@ pub fn remark(db: State, user: User, stored: Private<Remark>) -> Remark? {
 
   if not is_chief(user) and not db.is_editor(user.id, stored.owner) { return none }
   stored.read(private_rows.read_as(stored.owner))
+}
+
+// ## Requests
+
+fn may_read(db: State, user: User, saved: Request) -> Bool {
+  is_chief(user) or db.is_editor(user.id, saved.asker_id) or db.is_editor(user.id, saved.giver_id)
+}
+
+// The requests to or from a stretch that the user may read, with their ids, newest first.
+pub fn requests(db: State, user: User, stretch_id: Str) -> List<(Text, Request)> {
+  db.requests
+    .all_with_key(it => it.stretch, stretch_id)
+    .reversed()
+    .to_list()
+    .filter(((_, saved)) => may_read(db, user, saved))
+}
+
+// To answer or withdraw it, the user also needs `own_stretch` for their side of it.
+pub fn open_request(db: State, user: User, id: Str) -> Request {
+  saved = db.requests.get(id) else fail calls.not_found("There's no such request.")
+  if not may_read(db, user, saved) { fail calls.not_found("There's no such request.") }
+  match saved.answer?.verdict {
+    none => saved
+    some(:withdrawn) => fail calls.invalid("This request has been withdrawn.")
+    some(_) => fail calls.invalid("This request has already been answered.")
+  }
 }

@@ -30,13 +30,13 @@ fn shown(id: Str, saved: Report) -> ShownReport {
   ShownReport { id, month, figures, status, revision }
 }
 
-pub fn listed(db: State, user: User, id: Str, saved: Report) -> ListedReport {
-  remarks = db.remarks.all().under(id).values().filter_map(stored => {
-    Remark { author_id, at, text } = try access.remark(db, user, stored)
-    some(ShownRemark { author: account.name_of(db, author_id), at, text })
-  })
+pub fn shown_remark(db: State, remark: Remark) -> ShownRemark {
+  ShownRemark { author: account.name_of(db, remark.author_id), at: remark.at, text: remark.text }
+}
 
-  ListedReport { report: shown(id, saved), remarks }
+pub fn listed(db: State, user: User, id: Str, saved: Report) -> ListedReport {
+  remarks = db.remarks.all().under(id).values().filter_map(it => access.remark(db, user, it))
+  ListedReport { report: shown(id, saved), remarks: remarks.map(it => shown_remark(db, it)) }
 }
 
 // The latest month comes first.

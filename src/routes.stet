@@ -6,6 +6,7 @@ import ./account_mail
 import ./people
 import ./plans
 import ./reports
+import ./requests
 import ./reset
 import ./state { database }
 import ./volumes
@@ -23,6 +24,7 @@ pub fn add(edit router: backend.Router) {
   people.add_routes(edit router)
   plans.add_routes(edit router)
   reports.add_routes(edit router)
+  requests.add_routes(edit router)
   reset.add_routes(edit router)
   volumes.add_routes(edit router)
   backend.add_sign_out(edit router, database)

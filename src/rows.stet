@@ -14,14 +14,18 @@ pub data Stretch {
   span: Span,
   editor_id: Text,
   entries: Entries,
-  allotted: Lines,  // by the chief, in the plan
+  allotted: Lines,     // by the chief, in the plan
+  received: Size = 0,  // from colleagues
+  given: Size = 0,
   accepted: Tally = Tally {},
   pending: Tally = Tally {},
 } where accepted.entries + pending.entries <= entries
 
-pub fn Stretch.allowance(self) -> Int { @allotted }
+pub fn Stretch.allowance(self) -> Int { @allotted + @received - @given }
 
-pub fn Stretch.has_begun(self) -> Bool { @accepted != Tally {} or @pending != Tally {} }
+pub fn Stretch.has_begun(self) -> Bool {
+  @accepted != Tally {} or @pending != Tally {} or @received + @given > 0
+}
 
 pub fn Stretch.room(self, volume: Volume) -> Room {
   Room {
@@ -77,5 +81,32 @@ pub ReportIndexes is store.Indexes<Text, Report> {
   }
 }
 
-// What an editor or a chief wrote about a report.
+// What an editor or a chief wrote about a report or a request.
 pub data Remark { author_id: Text, at: Moment, text: Note }
+
+pub type Verdict = given(lines: Lines) | declined | withdrawn
+
+pub data Answer { verdict: Verdict, remark: Remark }
+
+// One stretch asks another for lines, so `asker_id` and `giver_id` are stretches' ids.
+pub data Request {
+  asker_id: Text,
+  giver_id: Text,
+  lines: Lines,
+  reason: Remark,
+  answer: Answer? = none,
+} where asker_id != giver_id and lines_given(answer) <= lines
+
+pub fn lines_given(answer: Answer?) -> Int {
+  if answer?.verdict is some(:given(lines)) { lines } else { 0 }
+}
+
+pub data RequestIndexes { stretch: store.Index<Text>, open: store.Index<(Text, Text)> }
+
+pub RequestIndexes is store.Indexes<Text, Request> {
+  fn add_keys(edit self, _id: Text, request: Request) {
+    @stretch.add(request.asker_id)
+    @stretch.add(request.giver_id)
+    if request.answer is none { @open.add_unique((request.asker_id, request.giver_id)) }
+  }
+}

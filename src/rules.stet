@@ -1,5 +1,5 @@
 // How saved rows may change. Each function compares the State before a change with the one after.
-import ./rows { Report }
+import ./rows { Report, Request, Stretch }
 import ./state { State }
 
 pub fn only_a_chief_plans(before: State, after: State, is_chief: Bool) -> Bool {
@@ -43,4 +43,38 @@ pub fn editors_report_and_chiefs_decide(
 
 fn may_redo(db: State, user_id: Str, report: Report) -> Bool {
   report.status is not :accepted and db.is_editor(user_id, report.stretch_id)
+}
+
+fn loses_lines(was: Stretch, now: Stretch) -> Bool {
+  now.given > was.given or now.allowance() < was.allowance()
+}
+
+pub fn only_its_editor_gives(before: State, after: State, user_id: Str) -> Bool {
+  after.stretches.all_changes(before.stretches, (_, old_row, new_row) => {
+    (some(was), some(now)) = (old_row, new_row) else return true
+    not (before.is_open(was.volume_id) and loses_lines(was, now)) or was.editor_id == user_id
+  })
+}
+
+// This doesn't call `Room.spare`, so that a mistake there can't loosen the rule too.
+pub fn givers_keep_enough(before: State, after: State) -> Bool {
+  after.stretches.all_changes(before.stretches, (_, old_row, new_row) => {
+    (some(was), some(now)) = (old_row, new_row) else return true
+    volume = before.volumes.get(was.volume_id) else return true
+    if not (volume.is_open and loses_lines(was, now)) { return true }
+
+    used = now.accepted.lines + now.pending.lines
+    unwritten = now.entries - now.accepted.entries
+    now.allotted + now.received - now.given >= used + unwritten * volume.terms.minimum
+  })
+}
+
+pub fn requests_are_answered_once(before: State, after: State, user_id: Str) -> Bool {
+  after.requests.all_changes(before.requests, (_, old_row, new_row) => {
+    now = new_row else return false
+    was = old_row else return now.answer is none and before.is_editor(user_id, now.asker_id)
+    is_withdrawn = now.answer?.verdict is some(:withdrawn)
+    was == Request { ..now, answer: none }
+      and before.is_editor(user_id, if is_withdrawn { now.asker_id } else { now.giver_id })
+  })
 }

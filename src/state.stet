@@ -5,7 +5,9 @@ import server/private_rows { Private }
 import server/saved_state
 import server/store
 import ./roles { Role }
-import ./rows { Remark, Report, ReportIndexes, Stretch, StretchIndexes, Volume }
+import ./rows {
+  Remark, Report, ReportIndexes, Request, RequestIndexes, Stretch, StretchIndexes, Volume,
+}
 import ./rules
 import ./sums
 
@@ -19,6 +21,7 @@ pub type State {
   pub volumes: store.Table<Text, Volume> = store.Table(),
   pub stretches: store.Table<Text, Stretch, store.InMemory, StretchIndexes> = store.Table(),
   pub reports: store.Table<Text, Report, store.InMemory, ReportIndexes> = store.Table(),
+  pub requests: store.Table<Text, Request, store.InMemory, RequestIndexes> = store.Table(),
 
   // By the report's id and then their own. A remark's owner is its stretch.
   pub remarks: store.Table<(Text, Text), Private<Remark>> = store.Table(),
@@ -50,7 +53,7 @@ pub State is saved_state.Stored {
 
   // This runs after every change. If a rule is broken, nothing is saved.
   fn rules(before: State, after: State, edit tx: saved_state.Tx) {
-    State { names, volumes: _, stretches: _, reports: _, remarks: _ } = after
+    State { names, volumes: _, stretches: _, reports: _, remarks: _, requests: _ } = after
     is_chief = roles.is_chief(tx.role)
 
     only_own_name = names.all_changes(before.names, (member_id, _, _) => member_id == tx.user_id)
@@ -79,6 +82,24 @@ pub State is saved_state.Stored {
       rules.editors_report_and_chiefs_decide(before, after, tx.user_id, is_chief),
     )
     proved require kept_reporting
+
+    kept_consent = tx.keeps_rule(
+      "lines move only with the giving editor's consent",
+      rules.only_its_editor_gives(before, after, tx.user_id),
+    )
+    proved require kept_consent
+
+    kept_floor = tx.keeps_rule(
+      "nobody gives away lines that are used or reserved",
+      rules.givers_keep_enough(before, after),
+    )
+    proved require kept_floor
+
+    kept_requests = tx.keeps_rule(
+      "a request is made by its asker, and answered once by its giver",
+      rules.requests_are_answered_once(before, after, tx.user_id),
+    )
+    proved require kept_requests
   }
 
   fn invariants(before: State, after: State, edit checks: saved_state.Checks) {
@@ -91,5 +112,9 @@ pub State is saved_state.Stored {
       sums.reports_add_up(before, after),
     )
     proved require kept_tallies
+
+    kept_gifts =
+      checks.keeps_rule("every line that moves is on record", sums.gifts_add_up(before, after))
+    proved require kept_gifts
   }
 }

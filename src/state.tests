@@ -1,8 +1,8 @@
 // These tests break each rule on purpose. The mutations never do, so nothing else would notice if a
 // rule were weakened or removed.
 import ../share/alphabet { Span }
-import ../share/terms { Figures }
-import ./rows { ReportStatus }
+import ../share/terms { Figures, Lines }
+import ./rows { Answer, ReportStatus, Verdict }
 import ./team { month, volume_terms }
 
 // An open volume of 6,000 lines, in which Ann has the stretch "a" and Bo has "b". Each has 3,000
@@ -17,6 +17,8 @@ fn sample() -> State {
 
   db.reports.put("waiting", empty_report("2027-01", :waiting))
   db.reports.put("accepted", empty_report("2026-12", :accepted))
+  db.requests.put("open", anns_request(none))
+  db.requests.put("declined", anns_request(:declined))
   db
 }
 
@@ -28,6 +30,23 @@ fn empty_report(for_month: Str, status: ReportStatus) -> Report {
     figures: Figures { entries: 0, lines: 0 },
     status,
   }
+}
+
+fn anns_request(verdict: Verdict?) -> Request {
+  remark = Remark { author_id: "ann", at: Moment.epoch(), text: "" }
+  answer = verdict.map(it => Answer { verdict: it, remark })
+  Request { asker_id: "a", giver_id: "b", lines: 2_000, reason: remark, answer }
+}
+
+// Moves lines from Bo to Ann, with none of the mutation's checks.
+fn force_gift(edit db: State, lines: Lines) {
+  db.requests.put("open", anns_request(:given(lines)))
+  force_move(edit db, lines)
+}
+
+fn force_move(edit db: State, lines: Lines) {
+  _ = db.stretches.update("a", it => { it.received += lines })
+  _ = db.stretches.update("b", it => { it.given += lines })
 }
 
 // Returns the name of the rule that this person would break by this edit, if any.
@@ -106,4 +125,44 @@ test "a stretch's totals don't change without its reports" {
   })
 
   expect rule == "a stretch's totals are the sums of its reports"
+}
+
+test "lines move only with the giving editor's consent" {
+  expect broken("bo", db => force_gift(edit db, 1)) is none
+  expect broken(each("ann", "chief", ""), db => force_gift(edit db, 1))
+    == "lines move only with the giving editor's consent"
+}
+
+test "nobody gives away lines that are used or reserved" {
+  rule = "nobody gives away lines that are used or reserved"
+  expect broken("bo", db => force_gift(edit db, 1_800)) is none
+  expect broken("bo", db => force_gift(edit db, 1_801)) == rule
+
+  with_a_line_used = broken("bo", db => {
+    _ = db.stretches.update("b", it => if each(true, false) {
+      it.accepted.lines = 1
+    } else {
+      it.pending.lines = 1
+    })
+
+    force_gift(edit db, 1_800)
+  })
+
+  expect with_a_line_used == rule
+}
+
+test "a request is made by its asker, and answered once by its giver" {
+  rule = "a request is made by its asker, and answered once by its giver"
+  for_bo = Request { ..anns_request(none), asker_id: "b", giver_id: "a" }
+  expect broken("bo", db => db.requests.put("new", for_bo)) is none
+  expect broken("ann", db => db.requests.put("new", for_bo)) == rule
+  expect broken("ann", db => db.requests.put("new", anns_request(:declined))) == rule
+  expect broken("ann", db => db.requests.put("open", anns_request(:declined))) == rule
+  expect broken("bo", db => db.requests.put("open", anns_request(:withdrawn))) == rule
+  expect broken("ann", db => db.requests.put("declined", anns_request(:withdrawn))) == rule
+  expect broken(each("ann", "bo", "chief"), db => db.requests.remove("declined")) == rule
+}
+
+test "every line that moves is on record" {
+  expect broken("bo", db => force_move(edit db, 1)) == "every line that moves is on record"
 }

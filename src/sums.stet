@@ -1,5 +1,5 @@
 // Each total that's kept in a row agrees with the rows that it adds up.
-import ./rows { Report, Stretch }
+import ./rows { Report, Request, Stretch, lines_given }
 import ./state { State }
 
 pub fn allowances_add_up(before: State, after: State) -> Bool {
@@ -30,6 +30,27 @@ inline fn is_sum_of_reports(
     before.reports,
     it => it.stretch_id,
     amount,
+    after.stretches,
+    before.stretches,
+    total,
+  )
+}
+
+pub fn gifts_add_up(before: State, after: State) -> Bool {
+  is_sum_of_gifts(before, after, it => it.given, it => it.giver_id)
+    and is_sum_of_gifts(before, after, it => it.received, it => it.asker_id)
+}
+
+inline fn is_sum_of_gifts(
+  before: State,
+  after: State,
+  total: fn(Stretch) -> Int,
+  stretch_id: fn(Request) -> Text,
+) -> Bool {
+  after.requests.totals_match(
+    before.requests,
+    stretch_id,
+    it => lines_given(it.answer),
     after.stretches,
     before.stretches,
     total,

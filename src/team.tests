@@ -13,6 +13,8 @@ import ./account { signed_in }
 import ./people { invited }
 import ./plans
 import ./reports { ShownReport }
+import ./requests
+import ./volumes
 
 pub data Editor { client: TestClient, id: Text, stretch: Text }
 pub data Team { chief: TestClient, volume: Text, ann: Editor, bo: Editor, cy: Editor }
@@ -79,3 +81,16 @@ pub fn Editor.report(self, for_month: Str) -> Seen<ShownReport> {
 }
 
 pub fn Team.accept(self, report: Seen<ShownReport>) { @chief.send(Server.reports.accept(report)) }
+
+pub fn Editor.ask(self, giver: Editor, lines: Lines, reason: Str = "") -> Text {
+  @client.send(Server.requests.ask(@stretch, giver.stretch, lines, reason))
+}
+
+pub fn Editor.give(self, request: Str, lines: Lines) {
+  @client.send(Server.requests.give(request, lines, ""))
+}
+
+// Ann's, Bo's and Cy's.
+pub fn Team.allowances(self) -> List<Int> {
+  @chief.send(Server.volumes.get(@volume)).stretches.map(it => it.room.allowance)
+}

@@ -1,11 +1,49 @@
-// The volumes, as the team sees them.
+// The volumes and their stretches, as the team sees them.
 import server/backend { User }
+import ../share/alphabet { Span }
+import ../share/room { Room }
 import ../share/terms { VolumeTerms }
 import ./access
+import ./account
 import ./state { State }
 
-pub data ShownVolume { key id: Text, terms: VolumeTerms }
+pub data ShownStretch {
+  key id: Text,
+  span: Span,
+  editor: Text,
+  is_mine: Bool,
+  allotted: Int,
+  room: Room,
+}
+
+// The stretches are in alphabetical order. A plan's aren't listed.
+pub data ShownVolume {
+  key id: Text,
+  terms: VolumeTerms,
+  is_open: Bool,
+  stretches: List<ShownStretch>,
+}
+
+pub fn shown_stretch(db: State, user: User, id: Str) -> ShownStretch {
+  (saved, volume) = access.stretch(db, id)
+  ShownStretch {
+    id,
+    span: saved.span,
+    editor: account.name_of(db, saved.editor_id),
+    is_mine: access.is_own(user, saved),
+    allotted: saved.allotted,
+    room: saved.room(volume),
+  }
+}
+
+export query get(user: User, db: State, id: Text) -> ShownVolume {
+  volume = access.volume(db, user, id)
+  stretches = access.stretch_ids(db, id)
+    .map(it => shown_stretch(db, user, it))
+    .sorted_by(it => it.span.sort_key())
+  ShownVolume { id, terms: volume.terms, is_open: volume.is_open, stretches }
+}
 
 export query list(user: User, db: State) -> List<ShownVolume> {
-  access.volumes(db, user).map(((id, volume)) => ShownVolume { id, terms: volume.terms })
+  access.volumes(db, user).map(((id, _)) => get(user, db, id))
 }

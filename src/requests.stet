@@ -1,0 +1,118 @@
+// Asking a colleague for lines. A request holds nothing back, so what can be spared is worked out
+// again when it's answered. It's never edited, so an answer needs only its id.
+import calls
+import server/backend { Tx, User }
+import ../share/room { Room }
+import ../share/terms { Lines, Note }
+import ../share/wording
+import ./access
+import ./account
+import ./reports { ShownRemark, shown_remark }
+import ./rows { Answer, Remark, Request, Stretch, Verdict }
+import ./state { State }
+import ./volumes { ShownStretch, shown_stretch }
+
+pub data ShownAnswer { verdict: Verdict, remark: ShownRemark }
+
+pub data ShownRequest {
+  key id: Text,
+  asker: ShownStretch,
+  giver: ShownStretch,
+  lines: Lines,
+  reason: ShownRemark,
+  answer: ShownAnswer?,
+}
+
+export query list(user: User, db: State, stretch_id: Text) -> List<ShownRequest> {
+  access.requests(db, user, stretch_id).map(((id, saved)) => ShownRequest {
+    id,
+    asker: shown_stretch(db, user, saved.asker_id),
+    giver: shown_stretch(db, user, saved.giver_id),
+    lines: saved.lines,
+    reason: shown_remark(db, saved.reason),
+    answer: saved.answer.map(it => ShownAnswer {
+      verdict: it.verdict,
+      remark: shown_remark(db, it.remark),
+    }),
+  })
+}
+
+export mutation ask(
+  user: User,
+  edit db: State,
+  edit tx: Tx,
+  asker_id: Text,
+  giver_id: Text,
+  lines: Lines,
+  reason: Note,
+) -> Text {
+  (asker, _) = access.own_stretch(db, user, asker_id)
+  (giver, volume) = access.stretch(db, giver_id)
+  if asker_id == giver_id or asker.volume_id != giver.volume_id {
+    fail calls.invalid("Choose another stretch of the same volume.")
+  }
+
+  name = account.name_of(db, giver.editor_id)
+  if db.requests.find(it => it.open, (asker_id, giver_id)) is not none {
+    fail calls.invalid("{name} hasn't answered your last request. Withdraw that to ask again.")
+  }
+
+  spare = giver.room(volume).spare()
+  if lines > spare {
+    fail calls.invalid("{name} has {wording.lines(spare)} to spare.", field: "lines")
+  }
+
+  id = tx.new_id()
+  db.requests.insert(id, Request { asker_id, giver_id, lines, reason: signed(tx, reason) })
+  id
+}
+
+// An editor may give fewer lines than were asked for.
+export mutation give(user: User, edit db: State, edit tx: Tx, id: Text, lines: Lines, note: Note) {
+  request = access.open_request(db, user, id)
+  (giver, volume) = access.own_stretch(db, user, request.giver_id)
+  (asker, _) = access.stretch(db, request.asker_id)
+  if asker.volume_id != giver.volume_id { panic("a request stays within one volume") }
+  check_gift(giver.room(volume), lines, asked: request.lines)
+
+  db.stretches.put(request.giver_id, Stretch { ..giver, given: giver.given + lines })
+  db.stretches.put(request.asker_id, Stretch { ..asker, received: asker.received + lines })
+  db.requests.put(id, answered(request, :given(lines), signed(tx, note)))
+}
+
+export mutation decline(user: User, edit db: State, edit tx: Tx, id: Text, note: Note) {
+  request = access.open_request(db, user, id)
+  _ = access.own_stretch(db, user, request.giver_id)
+  db.requests.put(id, answered(request, :declined, signed(tx, note)))
+}
+
+export mutation withdraw(user: User, edit db: State, edit tx: Tx, id: Text) {
+  request = access.open_request(db, user, id)
+  _ = access.own_stretch(db, user, request.asker_id)
+  db.requests.put(id, answered(request, :withdrawn, signed(tx, "")))
+}
+
+// The rules would all hold if every gift were refused, so this claims exactly when one is allowed.
+fn check_gift(room: Room, lines: Lines, asked: Lines) {
+  spec used = room.accepted.lines + room.pending.lines
+  spec reserved = (room.entries - room.accepted.entries) * room.minimum
+  claim succeeds == (lines <= asked and room.allowance - lines >= used + reserved)
+
+  if lines > asked {
+    fail calls.invalid("They only asked for {wording.lines(asked)}.", field: "lines")
+  }
+
+  if lines > room.spare() {
+    spare = wording.lines(room.spare())
+    fail calls.invalid(
+      "You have {spare} to spare. The rest are used, or reserved for unwritten entries.",
+      field: "lines",
+    )
+  }
+}
+
+fn signed(tx: Tx, text: Note) -> Remark { Remark { author_id: tx.user_id, at: tx.now, text } }
+
+fn answered(request: Request, verdict: Verdict, remark: Remark) -> Request {
+  Request { ..request, answer: Answer { verdict, remark } }
+}

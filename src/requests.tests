@@ -1,0 +1,128 @@
+import calls { Seen }
+import tasks
+import server/scenarios { kill, start }
+import ./main { play }
+import ./team { Editor, Team, at_work, stretch_terms, volume_terms }
+import ./plans
+
+with scenarios
+
+test "lines move when they're given, and no more than were asked for" {
+  play(() => {
+    team = at_work()
+    request = team.ann.ask(team.bo, 500)
+    expect team.allowances() == [3_000, 2_000, 1_000]
+    expect team.bo.give(request, 501) fails e and e.message == "They only asked for 500 lines."
+    team.bo.give(request, 300)
+    kill()
+    start([])
+    expect team.bo.give(request, 200) fails e
+      and e.message == "This request has already been answered."
+    expect team.allowances() == [3_300, 1_700, 1_000]
+  })
+}
+
+test "nobody answers for the giver, or withdraws for the asker, not even the chief" {
+  play(() => {
+    Team { chief, ann, bo, cy, .. } = at_work()
+    request = ann.ask(bo, 500)
+    for call in [Server.requests.give(request, 500, ""), Server.requests.decline(request, "")] {
+      expect chief.send(call) fails e and e.message == "Only the editor of C can do that."
+      expect ann.client.send(call) fails e and e.kind is :forbidden
+      expect cy.client.send(call) fails e and e.kind is :not_found
+    }
+
+    expect bo.client.send(Server.requests.withdraw(request)) fails e and e.kind is :forbidden
+    expect chief.send(Server.requests.ask(cy.stretch, bo.stretch, 5, "")) fails e
+      and e.kind is :forbidden
+  })
+}
+
+test "a request that's withdrawn or declined moves nothing, and can be made again" {
+  play(() => {
+    team = at_work()
+    Team { ann, bo, .. } = team
+    first = ann.ask(bo, 500)
+    expect ann.ask(bo, 100) fails e and e.message.contains("Bo hasn't answered your last request.")
+    ann.client.send(Server.requests.withdraw(first))
+    expect bo.give(first, 500) fails e and e.message == "This request has been withdrawn."
+
+    second = ann.ask(bo, 100)
+    bo.client.send(Server.requests.decline(second, "Sorry."))
+    expect bo.give(second, 100) fails e and e.message == "This request has already been answered."
+    expect team.allowances() == [3_000, 2_000, 1_000]
+  })
+}
+
+test "lines are only asked of another stretch in the same volume that can spare them" {
+  play(() => {
+    Team { chief, ann, bo, .. } = at_work()
+    sequel = chief.send(Server.plans.add(volume_terms()))
+    stretch =
+      chief.send(Server.plans.add_stretch(sequel, stretch_terms("F", "G", bo.id, 10, 6_000)))
+    chief.send(Server.plans.open(Seen.of(chief.send(Server.plans.get(sequel)))))
+
+    expect ann.ask(Editor { ..bo, stretch }, 5) fails e and e.message.contains("same volume")
+    expect ann.ask(ann, 5) fails e and e.message.contains("another stretch")
+    expect ann.ask(bo, 1_001) fails e and e.message == "Bo has 1,000 lines to spare."
+  })
+}
+
+test "lines that were used after the request came can't be given, whatever the chief has said" {
+  play(() => {
+    Team { chief, ann, bo, .. } = at_work()
+    request = ann.ask(bo, 1_000)
+    report = bo.hand_in("2027-02", 50, 700)
+    expect bo.give(request, 301) fails e and e.message.contains("You have 300 lines to spare.")
+    chief.send(Server.reports.send_back(report, "Recount."))
+    expect bo.give(request, 301) fails e and e.message.contains("You have 300 lines to spare.")
+
+    // Accepting the 50 entries frees the 200 lines that were reserved for them.
+    bo.client.send(Server.reports.correct(bo.report("2027-02"), report.value.figures, ""))
+    chief.send(Server.reports.accept(bo.report("2027-02")))
+    expect bo.give(request, 501) fails e and e.message.contains("You have 500 lines to spare.")
+    bo.give(request, 500)
+  })
+}
+
+test "of two requests that are answered at once, only as much is given as can be spared" {
+  play(() => {
+    team = at_work()
+    asked = [team.ann.ask(team.bo, 700), team.cy.ask(team.bo, 600)]
+    simulate(only: [], () => {
+      replies =
+        tasks.map_index(2, i => team.bo.client.post_call(Server.requests.give(asked[i], 600, "")))
+      expect replies.count(it => it.status() == 200) == 1
+      expect replies.count(it => it.contains("You have 400 lines to spare.")) == 1
+    })
+
+    expect team.allowances() is [3_600, 1_400, 1_000] | [3_000, 1_400, 1_600]
+  })
+}
+
+test "a request that's given and withdrawn at once ends one way or the other" {
+  play(() => {
+    team = at_work()
+    request = team.ann.ask(team.bo, 700)
+    simulate(only: [], () => {
+      replies = tasks.map_index(2, i => match i {
+        0 => team.bo.client.post_call(Server.requests.give(request, 700, ""))
+        else => team.ann.client.post_call(Server.requests.withdraw(request))
+      })
+
+      expect replies.count(it => it.status() == 200) == 1
+      expect team.allowances()[1] == if replies[0].status() == 200 { 1_300 } else { 2_000 }
+    })
+  })
+}
+
+test "lines move once, even if the server crashes or its disk fails" {
+  play(() => {
+    team = at_work()
+    giving = Server.requests.give(team.ann.ask(team.bo, 400), 400, "")
+    same_call = team.bo.client.with_header("idempotency-key", "the-gift")
+    _ = simulate(() => same_call.post_call(giving))
+    same_call.send(giving)
+    expect team.allowances() == [3_400, 1_600, 1_000]
+  })
+}
