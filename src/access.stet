@@ -4,7 +4,7 @@ import calls
 import server/backend { Staff, User }
 import server/private_rows { Private }
 import ./roles
-import ./rows { Remark, Report, Request, Stretch, Volume }
+import ./rows { Amendment, Remark, Report, Request, Stretch, Volume }
 import ./state { State }
 
 pub fn is_chief(user: User) -> Bool { roles.is_chief(user.role) }
@@ -126,4 +126,23 @@ pub fn open_request(db: State, user: User, id: Str) -> Request {
     some(:withdrawn) => fail calls.invalid("This request has been withdrawn.")
     some(_) => fail calls.invalid("This request has already been answered.")
   }
+}
+
+// ## History
+
+// The part of a granted request that the whole team sees.
+pub data Gift { id: Text, asker_id: Text, lines: Int, author_id: Text, at: Moment }
+
+pub fn gifts_from(db: State, stretch_id: Str) -> List<Gift> {
+  db.requests.all_with_key(it => it.stretch, stretch_id).to_list().filter_map(((id, saved)) => {
+    if saved.giver_id != stretch_id { return none }
+    answer = try saved.answer
+    :given(lines) = answer.verdict else return none
+    Remark { author_id, at, .. } = answer.remark
+    some(Gift { id, asker_id: saved.asker_id, lines, author_id, at })
+  })
+}
+
+pub fn amendments(db: State, stretch_id: Str) -> List<(Text, Amendment)> {
+  db.amendments.all().under(stretch_id).map(row => (row.key().1, row.value()))
 }

@@ -3,12 +3,14 @@ import server/backend
 import server/http
 import ./account
 import ./account_mail
+import ./history
 import ./people
 import ./plans
 import ./reports
 import ./requests
 import ./reset
 import ./state { database }
+import ./stretches
 import ./volumes
 
 // To keep one user from filling the server, add `calls_per_tenant` (`stet doc OVERLOAD`).
@@ -21,11 +23,13 @@ pub fn config() -> http.Config {
 // A file's add_routes serves its queries and mutations.
 pub fn add(edit router: backend.Router) {
   account.add_routes(edit router)
+  history.add_routes(edit router)
   people.add_routes(edit router)
   plans.add_routes(edit router)
   reports.add_routes(edit router)
   requests.add_routes(edit router)
   reset.add_routes(edit router)
+  stretches.add_routes(edit router)
   volumes.add_routes(edit router)
   backend.add_sign_out(edit router, database)
   router.background(() => account_mail.send_codes(database))

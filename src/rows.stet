@@ -110,3 +110,8 @@ pub RequestIndexes is store.Indexes<Text, Request> {
     if request.answer is none { @open.add_unique((request.asker_id, request.giver_id)) }
   }
 }
+
+pub type Change = entries(was: Entries, now: Entries) | editor(was: Text, now: Text)
+
+// What a chief changed about a stretch after its volume was opened.
+pub data Amendment { chief_id: Text, at: Moment, change: Change }

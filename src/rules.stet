@@ -1,4 +1,5 @@
 // How saved rows may change. Each function compares the State before a change with the one after.
+import server/saved_state { Tx }
 import ./rows { Report, Request, Stretch }
 import ./state { State }
 
@@ -76,5 +77,13 @@ pub fn requests_are_answered_once(before: State, after: State, user_id: Str) -> 
     is_withdrawn = now.answer?.verdict is some(:withdrawn)
     was == Request { ..now, answer: none }
       and before.is_editor(user_id, if is_withdrawn { now.asker_id } else { now.giver_id })
+  })
+}
+
+pub fn editors_keep_their_stretches(before: State, after: State, tx: Tx) -> Bool {
+  after.stretches.all_changes(before.stretches, (_, old_row, new_row) => {
+    (some(was), some(now)) = (old_row, new_row) else return true
+    if now.editor_id == was.editor_id or not before.is_open(was.volume_id) { return true }
+    was.editor_id == tx.user_id or tx.members.get(was.editor_id)?.disabled != false
   })
 }

@@ -6,7 +6,8 @@ import server/saved_state
 import server/store
 import ./roles { Role }
 import ./rows {
-  Remark, Report, ReportIndexes, Request, RequestIndexes, Stretch, StretchIndexes, Volume,
+  Amendment, Remark, Report, ReportIndexes, Request, RequestIndexes, Stretch, StretchIndexes,
+  Volume,
 }
 import ./rules
 import ./sums
@@ -22,6 +23,9 @@ pub type State {
   pub stretches: store.Table<Text, Stretch, store.InMemory, StretchIndexes> = store.Table(),
   pub reports: store.Table<Text, Report, store.InMemory, ReportIndexes> = store.Table(),
   pub requests: store.Table<Text, Request, store.InMemory, RequestIndexes> = store.Table(),
+
+  // By the stretch's id and then their own.
+  pub amendments: store.Table<(Text, Text), Amendment> = store.Table(),
 
   // By the report's id and then their own. A remark's owner is its stretch.
   pub remarks: store.Table<(Text, Text), Private<Remark>> = store.Table(),
@@ -53,7 +57,8 @@ pub State is saved_state.Stored {
 
   // This runs after every change. If a rule is broken, nothing is saved.
   fn rules(before: State, after: State, edit tx: saved_state.Tx) {
-    State { names, volumes: _, stretches: _, reports: _, remarks: _, requests: _ } = after
+    State { names, volumes: _, stretches: _, reports: _, remarks: _, requests: _, amendments } =
+      after
     is_chief = roles.is_chief(tx.role)
 
     only_own_name = names.all_changes(before.names, (member_id, _, _) => member_id == tx.user_id)
@@ -100,6 +105,15 @@ pub State is saved_state.Stored {
       rules.requests_are_answered_once(before, after, tx.user_id),
     )
     proved require kept_requests
+
+    tx.guard_rule(
+      "a stretch isn't taken from an editor who is still on the team",
+      rules.editors_keep_their_stretches(before, after, tx),
+    )
+    tx.guard_rule(
+      "an amendment stays on record",
+      amendments.all_old_rows(before.amendments, _ => false),
+    )
   }
 
   fn invariants(before: State, after: State, edit checks: saved_state.Checks) {

@@ -19,6 +19,12 @@ fn sample() -> State {
   db.reports.put("accepted", empty_report("2026-12", :accepted))
   db.requests.put("open", anns_request(none))
   db.requests.put("declined", anns_request(:declined))
+  db.amendments.put(("a", "1"), Amendment {
+    chief_id: "chief",
+    at: Moment.epoch(),
+    change: :entries(200, 300),
+  })
+
   db
 }
 
@@ -165,4 +171,17 @@ test "a request is made by its asker, and answered once by its giver" {
 
 test "every line that moves is on record" {
   expect broken("bo", db => force_move(edit db, 1)) == "every line that moves is on record"
+}
+
+test "an amendment stays on record" {
+  expect broken("chief", db => db.amendments.remove(("a", "1"))) == "an amendment stays on record"
+}
+
+test "a stretch isn't taken from an editor who is still on the team" {
+  var before = sample(), tx = saved_state.fake_tx("chief", Moment.epoch(), Role.chief.rank())
+  editor = members.add_account(edit tx, "ann", members.no_password(), database)
+  _ = before.stretches.update("a", it => { it.editor_id = editor.id })
+  var after = copy before
+  _ = after.stretches.update("a", it => { it.editor_id = "chief" })
+  expect not rules.editors_keep_their_stretches(before, after, tx)
 }

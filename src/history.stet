@@ -1,0 +1,48 @@
+// What has changed in a volume since it was opened, for the whole team to read.
+import server/backend { User }
+import ../share/wording
+import ./access { Gift }
+import ./account { name_of }
+import ./rows { Amendment }
+import ./state { State }
+
+pub data Event { key id: Text, at: Moment, stretch_ids: List<Text>, text: Text }
+
+// The newest comes first.
+export query list(user: User, db: State, volume_id: Text) -> List<Event> {
+  _ = access.volume(db, user, volume_id)
+  var events = List<Event>()
+  for stretch_id in access.stretch_ids(db, volume_id) {
+    for gift in access.gifts_from(db, stretch_id) { events.push(gift_event(db, stretch_id, gift)) }
+    for (id, amendment) in access.amendments(db, stretch_id) {
+      events.push(amendment_event(db, stretch_id, id, amendment))
+    }
+  }
+
+  events.sorted_by(it => (it.at.ms(), it.id[..])).reversed()
+}
+
+export query of_stretch(user: User, db: State, id: Text) -> List<Event> {
+  (stretch, _) = access.stretch(db, id)
+  list(user, db, stretch.volume_id).filter(it => it.stretch_ids.has(id))
+}
+
+fn gift_event(db: State, giver_id: Str, gift: Gift) -> Event {
+  Gift { id, asker_id, lines, author_id, at } = gift
+  (from, to) = (label(db, giver_id), label(db, asker_id))
+  text = "{name_of(db, author_id)} gave {wording.lines(lines)} from {from} to {to}."
+  Event { id, at, stretch_ids: [giver_id, asker_id], text }
+}
+
+fn amendment_event(db: State, stretch_id: Str, id: Str, amendment: Amendment) -> Event {
+  (chief, span) = (name_of(db, amendment.chief_id), label(db, stretch_id))
+  text = match amendment.change {
+    :entries(was, now) =>
+      "{chief} changed {span} from {was.with_commas()} to {wording.entries(now)}."
+    :editor(was, now) => "{chief} handed {span} from {name_of(db, was)} to {name_of(db, now)}."
+  }
+
+  Event { id, at: amendment.at, stretch_ids: [stretch_id], text }
+}
+
+fn label(db: State, stretch_id: Str) -> Text { access.stretch(db, stretch_id).0.span.label() }

@@ -1,0 +1,76 @@
+// One stretch of an open volume, and the two things that a chief can still change about it.
+import calls { Seen }
+import server/backend { Staff, Tx, User }
+import ../share/terms { Entries }
+import ../share/wording
+import ./access
+import ./account
+import ./people
+import ./rows { Amendment, Change, Stretch }
+import ./state { State }
+import ./volumes { ShownStretch, ShownVolume }
+
+pub data StretchInVolume { stretch: ShownStretch, volume: ShownVolume }
+
+export query get(user: User, db: State, id: Text) -> StretchInVolume {
+  (saved, _) = access.stretch(db, id)
+  StretchInVolume {
+    stretch: volumes.shown_stretch(db, user, id),
+    volume: volumes.get(user, db, saved.volume_id),
+  }
+}
+
+// Headwords are added and dropped as the work goes on. The allowance stays as it is.
+export mutation revise_entries(
+  _: Staff,
+  edit db: State,
+  edit tx: Tx,
+  id: Text,
+  seen: Seen<Entries>,
+  entries: Entries,
+) {
+  (saved, volume) = access.stretch(db, id)
+  seen.check_unchanged(saved.entries)
+  if entries == saved.entries { return }
+
+  reported = saved.accepted.entries + saved.pending.entries
+  if entries < reported {
+    fail calls.invalid(
+      "Its editor has already reported {wording.entries(reported)}.",
+      field: "entries",
+    )
+  }
+
+  most = saved.entries + saved.room(volume).spare() / volume.terms.minimum
+  if entries > most {
+    fail calls.invalid(
+      "It only has the lines to reserve the minimum for {wording.entries(most)}.",
+      field: "entries",
+    )
+  }
+
+  db.stretches.put(id, Stretch { ..saved, entries })
+  record(edit db, edit tx, id, :entries(saved.entries, entries))
+}
+
+// The stretch goes to its new editor with all of its lines, reports and requests.
+export mutation hand_over(_: Staff, edit db: State, edit tx: Tx, id: Text, editor_id: Text) {
+  (saved, _) = access.stretch(db, id)
+  people.check_can_edit(tx, editor_id)
+  if editor_id == saved.editor_id { return }
+  if saved.editor_id != tx.user_id and people.can_edit(tx, saved.editor_id) {
+    name = account.name_of(db, saved.editor_id)
+    fail calls.forbidden("{name} is still on the team, so this stretch can't be taken from them.")
+  }
+
+  db.stretches.put(id, Stretch { ..saved, editor_id })
+  record(edit db, edit tx, id, :editor(saved.editor_id, editor_id))
+}
+
+fn record(edit db: State, edit tx: Tx, stretch_id: Str, change: Change) {
+  db.amendments.insert((stretch_id, tx.new_id()), Amendment {
+    chief_id: tx.user_id,
+    at: tx.now,
+    change,
+  })
+}
