@@ -1,9 +1,17 @@
+import calls { Seen }
 import server/access_test { Customer }
+import server/request_search
 import server/scenarios { anonymous }
 import server/two_worlds
+import ../share/terms { Figures }
 import ./account { joined, signed_in }
 import ./main { play }
 import ./people { invited }
+import ./plans
+import ./reports
+import ./requests
+import ./stretches
+import ./team { Editor, Team, at_work, stretch_terms, volume_terms }
 
 // This fails if a user can see or change what's another's, or use what's only for a chief. It finds
 // each export by itself.
@@ -12,11 +20,20 @@ test "each route keeps users apart" with scenarios {
   access_test.run(play, set_up_users, [
     :shared("/_calls/account/join"),
     :shared("/_calls/reset/*"),
+
+    // The whole team sees an open volume's figures. The tests below cover what these hide.
+    :shared("/_calls/volumes/* /_calls/history/* /_calls/stretches/get /_calls/reports/list"),
   ])
 }
 
-// The test above lets a `:shared` route send anything. This one plays a scene twice, changing only
-// a secret, and fails if any route then sends an outsider something different.
+// Each seed takes about 15 seconds, so this tries a fixed few.
+test "no request breaks a rule or panics" with scenarios {
+  set_time_limit(10m)
+  request_search.run(play, u8(each(1..=4)), set_up_users)
+}
+
+// The first test lets a `:shared` route send anything. Each of these plays a scene twice, changing
+// only a secret, and fails if any route then sends an outsider something different.
 test "only a chief can tell what an editor's email address is" with scenarios {
   set_time_limit(5m)
   two_worlds.run(play, worlds => {
@@ -30,17 +47,88 @@ test "only a chief can tell what an editor's email address is" with scenarios {
   })
 }
 
-// This is called for each of two users, on one server. If the test can't make an export work, it
-// prints a line to add here, and a release waits for that.
+test "an editor can't tell why a colleague's report was returned" with scenarios {
+  set_time_limit(5m)
+  two_worlds.run(play, worlds => {
+    Team { chief, ann, bo, .. } = at_work()
+    report = ann.hand_in("2027-02", 30, 900)
+    _ = worlds.secretly_either(
+      owner: chief,
+      outsiders: [copy bo.client, anonymous()],
+      () => chief.post_call(Server.reports.send_back(report, "Careless.")),
+      () => chief.post_call(Server.reports.send_back(report, "Recount it.")),
+    )
+
+    expect bo.client.send(Server.reports.withdraw(report)) fails _
+    expect bo.client.send(Server.reports.correct(report, report.value.figures, "")) fails _
+  })
+}
+
+test "an editor can't tell what two colleagues wrote to each other" with scenarios {
+  set_time_limit(5m)
+  two_worlds.run(play, worlds => {
+    Team { ann, bo, cy, .. } = at_work()
+    _ = worlds.secretly_either(
+      owner: ann.client,
+      outsiders: [copy cy.client, anonymous()],
+      () => ann.client.post_call(Server.requests.ask(ann.stretch, bo.stretch, 500, "I'm behind.")),
+      () => ann.client.post_call(Server.requests.ask(ann.stretch, bo.stretch, 900, "For “be”.")),
+    )
+
+    bo.give(bo.client.send(Server.requests.list(bo.stretch))[0].id, 100)
+  })
+}
+
+test "an editor can't tell what's in a plan" with scenarios {
+  set_time_limit(5m)
+  two_worlds.run(play, worlds => {
+    (chief, (bo, bo_id)) = (signed_in("chief"), invited("bo"))
+    volume = chief.send(Server.plans.add(volume_terms()))
+    _ = worlds.secretly_either(
+      owner: chief,
+      outsiders: [bo, anonymous()],
+      () => chief.post_call(Server.plans.add_stretch(volume, stretch_terms("A", "B", bo_id))),
+      () => chief.post_call(
+        Server.plans.add_stretch(volume, stretch_terms("X", "Z", bo_id, 5, 70))
+      ),
+    )
+  })
+}
+
+// Gives someone a volume with two stretches, and has them do all that an editor can in it.
+fn busy_editor(name: Str) -> Editor {
+  (chief, (client, id)) = (signed_in("chief"), invited(name))
+  volume = chief.send(Server.plans.add(volume_terms()))
+  [asker, giver] = ["A", "B"].map(letter => {
+    terms = stretch_terms(letter, letter, id, 100, 3_000)
+    Editor { client, id, stretch: chief.send(Server.plans.add_stretch(volume, terms)) }
+  }) else panic("there are two letters")
+
+  chief.send(Server.plans.open(Seen.of(chief.send(Server.plans.get(volume)))))
+  client.send(Server.reports.withdraw(asker.hand_in("2027-01", 1, 10, name)))
+  report = asker.hand_in("2027-02", 1, 10, name)
+  client.send(Server.reports.correct(report, Figures { entries: 2, lines: 20 }, name))
+  chief.send(Server.reports.accept(giver.hand_in("2027-01", 99, 2_500, name)))
+  chief.send(Server.reports.send_back(asker.hand_in("2026-12", 5, 50, name), name))
+
+  giver.give(asker.ask(giver, 100, name), 100)
+  client.send(Server.requests.decline(asker.ask(giver, 100, name), name))
+  client.send(Server.requests.withdraw(asker.ask(giver, 100, name)))
+  _ = giver.ask(asker, 100, name)
+  asker
+}
+
+// This is called for each of two users, on one server.
 fn set_up_users(name: Str) -> Customer {
-  (user, signed_out, chief) = (joined(name), joined("old-{name}"), signed_in("chief"))
+  (signed_out, chief) = (joined("old-{name}"), signed_in("chief"))
   expect signed_out.post("/_calls/sign_out", "").status() == 204
   (leaver, leaver_id) = invited("left-{name}", :chief)
   Customer {
-    people: [user],
+    people: [busy_editor(name).client],
     staff: [copy chief],  // They may see every user's data.
     staff_only: [
       "/_calls/people/*", "/_calls/plans/*", "/_calls/reports/accept", "/_calls/reports/send_back",
+      "/_calls/stretches/revise_entries", "/_calls/stretches/hand_over",
     ],
     refused: [(signed_out, "/_calls/account/my_name")],
     leavers: [(leaver, chief.new_call(Server.people.set_disabled(leaver_id, true)))],
