@@ -10,6 +10,11 @@
 
 .eyebrow { font: 600 0.75rem var(--font-sans); letter-spacing: 0.08em; text-transform: uppercase; color: var(--muted-foreground) }
 
+.headword { font-family: var(--font-heading); font-size: 1.1em; font-weight: 700 }
+.form-dialog { width: 34rem }
+.form-dialog > h2 { margin-bottom: 1rem }
+.pair { display: grid; grid-template-columns: 1fr 1fr; gap: 1rem }
+
 .welcome { display: grid; grid-template-columns: repeat(auto-fit, minmax(min(20rem, 100%), 1fr)); gap: 3rem; align-content: center; align-items: center; max-width: 58rem; min-height: 100dvh; margin-inline: auto; padding: 1.5rem }
 .definition { display: grid; gap: 0.6rem; font: 1.2rem/1.5 var(--font-heading) }
 .definition dfn { font-size: 3.5rem; font-style: normal; font-weight: 700; color: var(--primary-text) }

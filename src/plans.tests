@@ -1,4 +1,6 @@
+import test_tabs { BrowserTab, css }
 import server/scenarios
+import ./account { signed_in }
 import ./main { play }
 import ./team { Team, open_volume, planning, stretch_terms, volume_terms }
 import ./volumes
@@ -93,4 +95,71 @@ test "an invitation isn't withdrawn from someone who has a stretch" {
     _ = chief.send(Server.plans.add_stretch(volume, stretch_terms("F", "G", di)))
     expect chief.send(Server.people.withdraw(di)) fails e and e.message.contains("have a stretch")
   })
+}
+
+// ## Through the page
+
+test "a chief plans a volume, corrects it, and opens it" with test_tabs {
+  play(() => {
+    ((ann, _), tab) = (people.invited("Ann"), signed_in("chief").open_tab("/"))
+    start_plan(tab)
+    add_by_form(tab, "F", "Gl", entries: 100, lines: 1_250)
+    add_by_form(tab, "Gm", "H", entries: 30, lines: 1_000)
+    expect tab.texts(css(".stats dd"))
+      == ["2,000", "20.0 pages", "130", "3 lines reserved for each", "250", "2.5 pages"]
+    expect tab.is_visible("Lines too many") and tab.is_disabled("Open the volume")
+
+    tab.click("Edit Gm–H")
+    expect tab.is_visible("The other stretches leave 750 lines.")
+    tab.type("Allowance in lines", "750")
+    tab.click("Save")
+    expect tab.texts(css("td")).filter(it => it != "")
+      == ["F–Gl", "Ann", "100", "1,250", "12.5", "Gm–H", "Ann", "30", "750", "25.0"]
+
+    tab.click("Open the volume")
+    tab.click("Open it")
+    expect tab.address() == "/volumes/{ann.send(Server.volumes.list())[0].id}"
+  })
+}
+
+test "a chief is told of an overlap, and can take a plan apart again" with test_tabs {
+  play(() => {
+    (_, tab) = (people.invited("Ann"), signed_in("chief").open_tab("/"))
+    start_plan(tab)
+    add_by_form(tab, "F", "G", entries: 100, lines: 1_000)
+    add_by_form(tab, "Gm", "H", entries: 100, lines: 1_000)
+    expect tab.is_visible("Gm–H overlaps F–G.") and tab.value("From") == "Gm"
+    tab.click("Cancel")
+
+    tab.click("Edit the terms")
+    tab.type("Title", "Supplement")
+    tab.click("Save")
+    expect tab.texts(css("h1")) == ["Supplement"]
+
+    tab.click("Remove F–G")
+    tab.click("Remove")
+    tab.click("Delete the plan")
+    expect signed_in("chief").send(Server.volumes.list()).is_empty()
+  })
+}
+
+fn start_plan(tab: BrowserTab) {
+  tab.click("Volumes")
+  tab.click("Plan a volume")
+  tab.type("Title", "Volume II")
+  tab.type("Printed lines in all", "2000")
+  tab.type("Lines on a page", "100")
+  tab.type("Minimum lines for an entry", "3")
+  tab.type("First month of work", "2027-01")
+  tab.click("Start the plan")
+}
+
+fn add_by_form(tab: BrowserTab, first: Str, last: Str, entries: Int, lines: Int) {
+  tab.click("Add a stretch")
+  tab.type("From", first)
+  tab.type("Through", last)
+  tab.type("Editor", "Ann")
+  tab.type("Number of entries", "{entries}")
+  tab.type("Allowance in lines", "{lines}")
+  tab.click("Add")
 }

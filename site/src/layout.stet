@@ -62,3 +62,23 @@ view AccountMenu(name: Str) {
 // An input and its label. If what's typed is refused, Stet puts the reason after the label, inside
 // the div.
 pub view Field(label: Str, ...input) {<div><label>{label} <input .../></label></div>}
+
+// A dialog for one form, which ends with FormButtons.
+pub view FormDialog(title: Str, on.close, children: view()) {
+  <dialog.AlertDialog class="form-dialog" aria-label={title} on.close={on.close()}>
+    <h2>{title}</h2>
+    children()
+  </dialog.AlertDialog>
+}
+
+pub view FormButtons(label: Str, on.cancel) {
+  <footer>
+    <button type="button" on.click={on.cancel()}>"Cancel"</button>
+    <button class="primary">{label}</button>
+  </footer>
+}
+
+// One figure in a `<dl class="stats">`.
+pub view Stat(label: Str, figure: Str, note: Str, is_bad: Bool = false) {
+  <div><dt>{label}</dt><dd class.danger={is_bad}>{figure}</dd><dd>{note}</dd></div>
+}
