@@ -40,8 +40,11 @@ pub fn Room.average_left(self) -> Tenths? {
 
   claim if result is some(length) and @accepted.lines > @allowance { length == 0 }
 
-  if @entries_left() == 0 { return none }
-  max(0, @lines_left()) * 10 / @entries_left()
+  longest_average(@lines_left(), @entries_left())
+}
+
+pub fn longest_average(lines: Int, entries: Int) -> Tenths? {
+  if entries == 0 { none } else { max(0, lines) * 10 / entries }
 }
 
 // The stretch's final length if the rest is written like what's been accepted, rounded up. Until

@@ -5,6 +5,9 @@
 
 :root {
   --font-heading: "Iowan Old Style", "Palatino Linotype", Palatino, Charter, Georgia, serif;
+  --used: light-dark(#27476e, #8fb3e0);
+  --over: light-dark(#b3372b, #f08a7e);
+  --fits: light-dark(#3d7a52, #7fc398);
   --radius: 6px;
 }
 
@@ -14,6 +17,15 @@
 .form-dialog { width: 34rem }
 .form-dialog > h2 { margin-bottom: 1rem }
 .pair { display: grid; grid-template-columns: 1fr 1fr; gap: 1rem }
+
+/* The drawings share these fills, so that each means the same everywhere. */
+[class*="fill-"] { print-color-adjust: exact }
+.fill-used { background: var(--used) }
+.fill-coming { background: color-mix(in srgb, var(--used) 30%, var(--background)) }
+.fill-free { background: var(--muted) }
+.fill-over { background: repeating-linear-gradient(135deg, var(--over) 0 2px, color-mix(in srgb, var(--over) 25%, transparent) 2px 6px) }
+.legend { display: flex; flex-wrap: wrap; gap: 0.25rem 1.25rem; font-size: 0.8125rem; color: var(--muted-foreground) }
+.legend i { display: inline-block; width: 0.75rem; height: 0.75rem; margin-inline-end: 0.4rem; border: 1px solid var(--border); vertical-align: -0.1rem }
 
 .welcome { display: grid; grid-template-columns: repeat(auto-fit, minmax(min(20rem, 100%), 1fr)); gap: 3rem; align-content: center; align-items: center; max-width: 58rem; min-height: 100dvh; margin-inline: auto; padding: 1.5rem }
 .definition { display: grid; gap: 0.6rem; font: 1.2rem/1.5 var(--font-heading) }

@@ -52,6 +52,16 @@ pub fn at_work() -> Team {
   team
 }
 
+// Ann is running long, Bo is running short and has a report waiting, and Cy hasn't begun.
+pub fn under_way() -> Team {
+  team = at_work()
+  team.accept(team.ann.hand_in("2027-01", 60, 700))
+  team.accept(team.ann.hand_in("2026-12", 40, 600))
+  team.accept(team.bo.hand_in("2027-01", 50, 300))
+  _ = team.bo.hand_in("2027-02", 20, 150)
+  team
+}
+
 pub fn open_volume(team: Team) {
   team.chief.send(Server.plans.open(Seen.of(team.chief.send(Server.plans.get(team.volume)))))
 }

@@ -8,6 +8,7 @@ import ./people_screen
 import ./plan_screen
 import ./reset_screens
 import ./sign_in { SignInForm }
+import ./volume_screen
 import ./volumes_screen
 
 // The page's settings, which an ordinary app leaves as they are.

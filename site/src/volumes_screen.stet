@@ -1,5 +1,6 @@
 // The shelf of volumes, newest first.
 import icons { Icon }
+import ../../share/outlook { Outlook }
 import ../../share/wording
 import ../../src/account
 import ../../src/volumes { ShownVolume }
@@ -32,6 +33,12 @@ view Cover(volume: ShownVolume) {
   <a class="cover" class.unbound={not volume.is_open} href={address} aria-label={volume.terms.title}>
     <h2>{volume.terms.title}</h2>
     <p>{wording.lines(volume.terms.total)}</p>
-    if not volume.is_open { <p>"Being planned"</p> }
+    if volume.is_open {
+      whole = Outlook(volume.stretches.map(it => it.room))
+      <p>"{whole.accepted.entries.with_commas()} of {wording.entries(whole.entries)}"</p>
+      <p><b>"{wording.overrun(whole.overrun)} at this pace"</b></p>
+    } else {
+      <p>"Being planned"</p>
+    }
   </a>
 }

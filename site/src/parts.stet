@@ -1,0 +1,28 @@
+// Small views that several screens draw.
+import locale
+import ../../share/room { Room }
+import ../../share/wording
+import ../../src/history { Event }
+
+pub fn forecast(room: Room) -> Text {
+  if room.accepted.entries == 0 and room.overrun() == 0 { return "No pace yet" }
+  wording.overrun(room.overrun())
+}
+
+pub view Forecast(room: Room) {
+  <span class="badge" class.danger={room.overrun() > 0} class.success={room.overrun() < 0}>{forecast(room)}</span>
+}
+
+pub view History(events: List<Event>) {
+  if events.is_empty() { <p class="empty">"No lines have moved yet."</p> }
+  <ul class="list history">
+    for happened in events {
+      <li><p>{happened.text}</p><small class="muted">{locale.moment_date(happened.at)}</small></li>
+    }
+  </ul>
+}
+
+// For a drawing's sizes.
+pub fn percent(part: Int, whole: Int) -> F64 {
+  if whole <= 0 { 0.0 } else { (F64(part) * 1_000.0 / F64(whole)).round() / 10.0 }
+}

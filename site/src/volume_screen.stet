@@ -1,0 +1,101 @@
+// An open volume: whether it will fit, and where the trouble is.
+import fields
+import extra/data_table
+import ../../share/outlook { Outlook }
+import ../../share/wording
+import ../../src/history
+import ../../src/volumes { ShownStretch, ShownVolume }
+import ./fore_edge { ForeEdge }
+import ./layout { Shell, Stat }
+import ./parts { Forecast, History }
+
+view VolumeScreen(id: Text) at "/volumes/{id}" in Shell {
+  live volume = await Server.volumes.get(id)
+  live events = await Server.history.list(id)
+  live terms = @volume.terms
+
+  <title>{@terms.title}</title>
+  <header>
+    <hgroup>
+      <h1>{@terms.title}</h1>
+      <p>"{wording.lines(@terms.total)}, or {wording.pages(@terms.total, @terms.lines_per_page)}"</p>
+    </hgroup>
+  </header>
+  if @volume.is_open {
+    <VolumeStats volume={@volume}/>
+    <ForeEdge stretches={@volume.stretches}/>
+    <StretchTable stretches={@volume.stretches}/>
+    <section>
+      <h2>"Since it was opened"</h2>
+      <History events={@events}/>
+    </section>
+  } else {
+    <a href="/plans/{id}">"This volume is still being planned."</a>
+  }
+}
+
+view VolumeStats(volume: ShownVolume) {
+  live whole = Outlook(volume.stretches.map(it => it.room))
+
+  <dl class="stats">
+    <Stat label="At the current pace" figure={wording.overrun(@whole.overrun)} note={wording.pages(@whole.overrun.abs(), volume.terms.lines_per_page)} is_bad={@whole.overrun > 0}/>
+    <Stat label="Entries accepted" figure={@whole.accepted.entries.with_commas()} note="of {@whole.entries.with_commas()}"/>
+    <Stat label="Lines accepted" figure={@whole.accepted.lines.with_commas()} note="of {volume.terms.total.with_commas()}"/>
+    <Stat label="Average left" figure={wording.length(@whole.average_left)} note="lines an entry, against {wording.length(@whole.accepted.average())} so far"/>
+  </dl>
+}
+
+// The values that the table sorts by. `position` is the stretch's place in the alphabet.
+data Row { position: Int, span: Text, editor: Text, entries: Int, lines: Int, pace: Int?, left: Int?, spare: Int, overrun: Int }
+
+Row is fields.Fields
+
+fn row_for(position: Int, stretch: ShownStretch) -> Row {
+  room = stretch.room
+  Row {
+    position,
+    span: stretch.span.label(),
+    editor: stretch.editor,
+    entries: room.accepted.entries,
+    lines: room.accepted.lines,
+    pace: room.accepted.average(),
+    left: room.average_left(),
+    spare: room.spare(),
+    overrun: room.overrun(),
+  }
+}
+
+view StretchTable(stretches: List<ShownStretch>) {
+  live columns = [
+    data_table.column("span", "Stretch"),
+    data_table.column("editor", "Editor"),
+    data_table.column("entries", "Entries"),
+    data_table.column("lines", "Lines"),
+    data_table.column("pace", "Average so far"),
+    data_table.column("left", "Average left"),
+    data_table.column("spare", "Can give"),
+    data_table.column("overrun", "At this pace"),
+  ]
+  live rows = List.filled_by(stretches.size, i => row_for(i, stretches[i]))
+  live table = data_table.table(@rows, row => "{row.position}", @columns, is_paged: false)
+
+  <data_table.Table table={@table} label="Stretches">
+    view cell(row, field) {
+      ShownStretch { id, room, .. } = stretches[row.position]
+      match field {
+        "span" => <a class="row-link headword" href="/stretches/{id}">{row.span}</a>
+        "editor" => "{row.editor}"
+        "entries" => <Progress done={row.entries} whole={room.entries}/>
+        "lines" => <Progress done={row.lines} whole={room.allowance}/>
+        "pace" => "{wording.length(row.pace)}"
+        "left" => <b>{wording.length(row.left)}</b>
+        "spare" => "{row.spare.with_commas()}"
+        else => <Forecast room={room}/>
+      }
+    }
+  </data_table.Table>
+}
+
+view Progress(done: Int, whole: Int) {
+  <span>{done.with_commas()} <span class="muted">" of {whole.with_commas()}"</span></span>
+}
