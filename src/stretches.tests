@@ -1,7 +1,8 @@
+import test_tabs { css }
 import server/scenarios
 import ./history
 import ./main { play }
-import ./team { Editor, Team, at_work }
+import ./team { Editor, Team, at_work, under_way }
 
 with scenarios
 
@@ -46,5 +47,67 @@ test "a stretch is only handed over once its editor has left, or if it's the chi
       "Chief editor handed C from Bo to Chief editor.",
     ]
     expect ann.client.send(Server.history.of_stretch(cy.stretch)).is_empty()
+  })
+}
+
+// ## Through the page
+
+test "a stretch shows how short the rest must be, and draws it" with test_tabs {
+  play(() => {
+    ann = under_way().ann
+    _ = ann.hand_in("2027-02", 10, 500)  // This isn't accepted, so it changes none of these.
+    tab = ann.client.open_tab("/stretches/{ann.stretch}")
+    expect tab.texts(css(".verdict p")) == [
+      "Room for the remaining 200 entries",
+      "8.5 lines each",
+      "Entries have averaged 13.0 lines so far. That pace leads to 3,900 lines, in an allowance of 3,000.",
+      "900 lines over",
+    ]
+
+    expect tab.attribute(css(".target i:nth-child(2)"), "style")
+      == "height: 80px; background-size: 100% 10px;"
+    expect tab.attribute(css(".target i:nth-child(3)"), "style") == "height: 10px; width: 50%;"
+
+    // December comes first, though it was handed in second. The top of the chart is 3,900 lines.
+    expect tab.attribute(css("polyline.so-far"), "points") == "0.0,100.0 13.3,84.6 33.3,66.7"
+    expect tab.attribute(css("polyline.at-pace"), "points") == "33.3,66.7 100.0,0.0"
+    expect tab.attribute(css("polyline.to-fit"), "points") == "33.3,66.7 100.0,23.1"
+    expect tab.attribute(css(".limit"), "style") == "bottom: 76.9%;"
+  })
+}
+
+test "a stretch shows how the lines that it can give are arrived at" with test_tabs {
+  play(() => {
+    Team { ann, bo, .. } = under_way()
+    bo.give(ann.ask(bo, 200), 200)
+    tab = ann.client.open_tab("/stretches/{bo.stretch}")
+    expect tab.texts(css(".ledger dt, .ledger dd")).chunks(2).map(it => it.join(" | ")) == [
+      "Allotted by the chief | 2,000",
+      "Given to colleagues | −200",
+      "Allowance | 1,800",
+      "Used, in 50 entries | −300",
+      "Handed in, not yet accepted | −150",
+      "Reserved: 4 each for 200 entries | −800",
+      "The most that can be given | 550",
+    ]
+  })
+}
+
+test "a stretch says when it hasn't begun, is overspent, or is finished" with test_tabs {
+  play(() => {
+    team = at_work()
+    tab = team.cy.client.open_tab("/stretches/{team.cy.stretch}")
+    expect tab.texts(css(".verdict p"))[1..]
+      == ["12.5 lines each", "No entries have been accepted yet.", "No pace yet"]
+
+    team.accept(team.cy.hand_in("2027-01", 70, 1_050))
+    tab.reload()
+    expect tab.texts(css(".verdict p"))[1..3]
+      == ["0.0 lines each", "It needs 90 lines more to give each the minimum of 4."]
+
+    team.accept(team.cy.hand_in("2027-02", 10, 30))
+    tab.reload()
+    expect tab.texts(css(".verdict p"))
+      == ["Finished", "The stretch came to 1,080 lines, in an allowance of 1,000.", "80 lines over"]
   })
 }

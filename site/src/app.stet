@@ -8,6 +8,7 @@ import ./people_screen
 import ./plan_screen
 import ./reset_screens
 import ./sign_in { SignInForm }
+import ./stretch_screen
 import ./volume_screen
 import ./volumes_screen
 

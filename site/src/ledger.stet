@@ -1,0 +1,27 @@
+// Shows how a stretch's allowance, and the lines that it can give, are arrived at.
+import ../../share/wording
+import ../../src/volumes { ShownStretch }
+
+pub view Ledger(stretch: ShownStretch) {
+  live room = stretch.room
+  live moved = @room.allowance - stretch.allotted
+
+  <dl class="ledger">
+    if @moved != 0 {
+      <Line label="Allotted by the chief" lines={stretch.allotted}/>
+      <Line label={if @moved > 0 { "Gained from colleagues" } else { "Given to colleagues" }} lines={@moved}/>
+    }
+    <Line label="Allowance" lines={@room.allowance} is_total={true}/>
+    <Line label="Used, in {wording.entries(@room.accepted.entries)}" lines={-@room.accepted.lines}/>
+    <Line label="Handed in, not yet accepted" lines={-@room.pending.lines}/>
+    <Line label="Reserved: {@room.minimum} each for {wording.entries(@room.entries_left())}" lines={-@room.reserved()}/>
+    <Line label="The most that can be given" lines={@room.spare()} is_total={true}/>
+  </dl>
+}
+
+view Line(label: Str, lines: Int, is_total: Bool = false) {
+  <div class.total={is_total}>
+    <dt>{label}</dt>
+    <dd class="number">"{if lines < 0 { "−" } else { "" }}{lines.abs().with_commas()}"</dd>
+  </div>
+}
