@@ -18,6 +18,14 @@
 .form-dialog > h2 { margin-bottom: 1rem }
 .pair { display: grid; grid-template-columns: 1fr 1fr; gap: 1rem }
 
+/* A report or a request, in a list. */
+.list > .item { display: flex; flex-wrap: wrap; align-items: start; gap: 0.75rem 1.5rem; padding-block: 1rem }
+.item > .body { display: grid; flex: 1 1 20rem; gap: 0.35rem; min-width: 0 }
+.item h3 { font-size: 1.1rem }
+.item h3 a { color: inherit }
+.remark { margin: 0.25rem 0 0; padding-inline-start: 0.75rem; border-inline-start: 2px solid var(--border); color: inherit }
+.remark p { font: italic 1rem/1.4 var(--font-heading); white-space: pre-line; overflow-wrap: anywhere }
+
 /* The drawings share these fills, so that each means the same everywhere. */
 [class*="fill-"] { print-color-adjust: exact }
 .fill-used { background: var(--used) }

@@ -1,7 +1,7 @@
 // Monthly reports. An editor hands one in, and a chief accepts it or returns it to be corrected.
 import calls { Seen }
 import time { YearMonth }
-import server/backend { Staff, Tx, User }
+import server/backend { Now, Staff, Tx, User }
 import server/private_rows { Private }
 import ../share/room { Tally }
 import ../share/terms { Figures, Note }
@@ -46,6 +46,26 @@ export query list(user: User, db: State, stretch_id: Text) -> List<ListedReport>
     .sorted_by(it => -it.report.month.first_day().day_number())
 }
 
+// `months` are those that could still be reported, latest first. `due` is last month, if it's one.
+pub data Unreported { months: List<YearMonth> = [], due: YearMonth? = none }
+
+export query unreported(_: User, db: State, now: Now, stretch_id: Text) -> Unreported {
+  (stretch, volume) = access.stretch(db, stretch_id)
+  current = time.date(now).year_month()
+  months = volume.terms.first_month.through(current)
+    .reversed()
+    .filter(it => not is_reported(db, stretch_id, it))
+  is_finished = stretch.accepted.entries + stretch.pending.entries == stretch.entries
+  Unreported {
+    months,
+    due: months.first_where(it => it.months_until(current) == 1 and not is_finished),
+  }
+}
+
+fn is_reported(db: State, stretch_id: Str, month: YearMonth) -> Bool {
+  db.reports.find(it => it.month, (stretch_id, month.first_day())) is not none
+}
+
 // ## The editor's side
 
 export mutation hand_in(
@@ -59,7 +79,7 @@ export mutation hand_in(
 ) {
   (_, volume) = access.own_stretch(db, user, stretch_id)
   check_month(month, volume.terms.first_month, time.date(tx.now).year_month())
-  if db.reports.find(it => it.month, (stretch_id, month.first_day())) is not none {
+  if is_reported(db, stretch_id, month) {
     fail calls.invalid("There's already a report for {month_name(month)}.")
   }
 

@@ -1,6 +1,7 @@
-import server/scenarios
+import test_tabs { css }
+import server/scenarios { becomes_true, wait }
 import ./main { play }
-import ./team { Team, at_work, month, planning }
+import ./team { Team, at_work, month, planning, under_way }
 
 with scenarios
 
@@ -102,5 +103,71 @@ test "an accepted report can only be changed once the chief has returned it, wit
       and e.message == "Tell the editor what to change."
     chief.send(Server.reports.send_back(seen, "That was January's."))
     ann.client.send(Server.reports.withdraw(ann.report("2027-02")))
+  })
+}
+
+// ## Through the page
+
+test "an editor hands in a month, the chief returns it, and it's corrected and accepted"
+    with test_tabs {
+  play(() => {
+    Team { chief, ann, .. } = under_way()
+    (tab, office) =
+      (ann.client.open_tab("/stretches/{ann.stretch}"), chief.open_tab("/stretches/{ann.stretch}"))
+    tab.click("Hand in February 2027")
+    expect tab.texts(css("option"))
+      == ["March 2027", "February 2027", "November 2026", "October 2026", "September 2026"]
+    tab.type("Entries finished", "40")
+    tab.type("Lines used", "900")
+    expect tab.is_visible("Accepting this takes the average left from 8.5 to 5.0 lines.")
+    tab.click("Hand in")
+
+    expect becomes_true(15s, () => office.is_visible("40 entries in 900 lines, or 22.5 each"))
+    office.click("Return A–B, February 2027")
+    office.type("What should change?", "Is that 90?")
+    office.click("Return it")
+
+    expect becomes_true(15s, () => tab.is_visible("Is that 90?"))
+    tab.click("Correct A–B, February 2027")
+    tab.type("Lines used", "100")
+    tab.click("Hand in again")
+    expect becomes_true(15s, () => office.is_visible("With the chief"))
+    office.click("Accept A–B, February 2027")
+    expect office.is_visible("10.0 lines each")
+    expect office.texts(css(".report h3")) == ["February 2027", "January 2027", "December 2026"]
+  })
+}
+
+test "a refusal keeps what was typed, and a report is handed in once on a bad network"
+    with test_tabs {
+  play(() => {
+    cy = at_work().cy
+    tab = cy.client.open_tab("/stretches/{cy.stretch}")
+    tab.click("Hand in February 2027")
+    tab.type("Entries finished", "81")
+    tab.type("Lines used", "90")
+    tab.click("Hand in")
+    expect tab.is_visible("This stretch has 80 entries left to report.")
+
+    tab.type("Entries finished", "8")
+    tab.set_network(each(:lost_request(1), :lost_reply(1)))
+    tab.click("Hand in")
+    wait(45s)
+    expect tab.count(css(".report")) == 1 and tab.count(css("dialog")) == 0
+    expect tab.is_visible("8 entries in 90 lines, or 11.3 each")
+      and tab.is_visible("Hand in a month")
+
+    tab.click("Withdraw D–E, February 2027")
+    tab.click("Withdraw")
+    expect tab.is_visible("No reports have been handed in yet.")
+  })
+}
+
+test "a colleague reads a stretch's reports, but has no buttons for them" with test_tabs {
+  play(() => {
+    Team { ann, bo, .. } = under_way()
+    tab = ann.client.open_tab("/stretches/{bo.stretch}")
+    expect tab.texts(css(".report .badge")) == ["With the chief", "Accepted"]
+    expect tab.count(css(".report button, main header button")) == 0
   })
 }

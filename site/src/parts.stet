@@ -3,6 +3,7 @@ import locale
 import ../../share/room { Room }
 import ../../share/wording
 import ../../src/history { Event }
+import ../../src/reports { ShownRemark }
 
 pub fn forecast(room: Room) -> Text {
   if room.accepted.entries == 0 and room.overrun() == 0 { return "No pace yet" }
@@ -11,6 +12,15 @@ pub fn forecast(room: Room) -> Text {
 
 pub view Forecast(room: Room) {
   <span class="badge" class.danger={room.overrun() > 0} class.success={room.overrun() < 0}>{forecast(room)}</span>
+}
+
+pub view Quote(remark: ShownRemark) {
+  if not remark.text.is_blank() {
+    <blockquote class="remark">
+      <p>{remark.text}</p>
+      <small>"{remark.author}, {locale.moment_date(remark.at)}"</small>
+    </blockquote>
+  }
 }
 
 pub view History(events: List<Event>) {
