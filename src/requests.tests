@@ -1,8 +1,9 @@
 import calls { Seen }
 import tasks
-import server/scenarios { kill, start }
+import test_tabs { BrowserTab, css }
+import server/scenarios { becomes_true, kill, start, wait }
 import ./main { play }
-import ./team { Editor, Team, at_work, stretch_terms, volume_terms }
+import ./team { Editor, Team, at_work, stretch_terms, under_way, volume_terms }
 import ./plans
 
 with scenarios
@@ -124,5 +125,79 @@ test "lines move once, even if the server crashes or its disk fails" {
     _ = simulate(() => same_call.post_call(giving))
     same_call.send(giving)
     expect team.allowances() == [3_400, 1_600, 1_000]
+  })
+}
+
+// ## Through the page
+
+fn requests_tab(editor: Editor, browser: Str = "") -> BrowserTab {
+  editor.client.open_tab(
+    "/stretches/{editor.stretch}?show=requests",
+    browser: "{editor.id}{browser}",
+  )
+}
+
+test "an editor asks for lines, and a colleague sees the effect and gives some" with test_tabs {
+  play(() => {
+    team = under_way()
+    tab = requests_tab(team.ann)
+    tab.click("Ask for lines")
+    expect tab.texts(css(".givers small")) == ["Can give 750", "Can give 680"]
+    tab.click("C, Bo")
+    tab.type("Lines to ask for", "600")
+    tab.type("Why you need them", "“Be” is long.")
+    expect tab.texts(css(".trade > *")) == [
+      "C goes from 8.5 to 5.5 lines an entry",
+      "100 lines over",
+      "A–B goes from 8.5 to 11.5 lines an entry",
+      "300 lines over",
+    ]
+    tab.click("Ask")
+
+    bos = requests_tab(team.bo)
+    expect bos.is_visible("600 lines from C to A–B") and bos.is_visible("“Be” is long.")
+    bos.click("Give lines to A–B")
+    expect bos.value("Lines to give") == "600" and bos.is_visible("100 lines over")
+    bos.type("Lines to give", "500")
+    expect bos.is_visible("An exact fit")
+    bos.set_network(each(:ok, :lost_reply(1)))
+    bos.click("Give them")
+    wait(45s)
+    expect bos.count(css("dialog")) == 0
+      and tab.is_visible("500 given")
+      and tab.is_visible("11.0 lines each")
+    expect team.allowances() == [3_500, 1_500, 1_000]
+  })
+}
+
+test "an editor who answers two requests on two devices is told why one is refused" with test_tabs {
+  play(() => {
+    team = at_work()
+    _ = (team.ann.ask(team.bo, 700), team.cy.ask(team.bo, 600))
+    (laptop, phone) = (requests_tab(team.bo), requests_tab(team.bo, "phone"))
+    laptop.click("Give lines to A–B")
+    phone.click("Give lines to D–E")
+    phone.set_network(:late_request(2s))
+    phone.click("Give them")
+    laptop.click("Give them")
+    expect becomes_true(15s, () => phone.has_text(css("dialog"), "You have 300 lines to spare."))
+    expect team.allowances() == [3_700, 1_300, 1_000]
+  })
+}
+
+test "one request is declined and another withdrawn, and each asker sees only their own"
+    with test_tabs {
+  play(() => {
+    Team { ann, bo, cy, .. } = at_work()
+    _ = (ann.ask(bo, 700), cy.ask(bo, 600))
+    requests_tab(cy).click("Withdraw the request to C")
+    tab = requests_tab(bo)
+    tab.click("Decline A–B")
+    tab.type("A reply, if any", "I have “cut” to come.")
+    tab.click("Decline")
+    expect tab.texts(css(".request .badge")) == ["Withdrawn", "Declined"]
+
+    anns = requests_tab(Editor { ..ann, stretch: bo.stretch })
+    expect anns.count(css(".request")) == 1 and anns.is_visible("I have “cut” to come.")
   })
 }

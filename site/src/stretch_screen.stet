@@ -3,6 +3,7 @@ import widgets/tabs
 import ../../src/account
 import ../../src/history
 import ../../src/reports { ListedReport }
+import ../../src/requests { ShownRequest }
 import ../../src/stretches
 import ../../src/volumes { ShownStretch }
 import ./course { Course }
@@ -12,19 +13,24 @@ import ./measure { Measure }
 import ./parts { History }
 import ./report_forms { HandInButton }
 import ./report_item { ReportItem }
+import ./request_forms { AskForm }
+import ./request_item { RequestItem }
 
 table Part | label: Str {
   reports | "Monthly reports"
+  requests | "Requests"
   history | "History"
 }
 
 view StretchScreen(id: Text, edit show: Part = :reports) at "/stretches/{id}" in Shell {
   live found = await Server.stretches.get(id)
   live months = await Server.reports.list(id)
+  live asked = await Server.requests.list(id)
   live events = await Server.history.of_stretch(id)
   live unreported = await Server.reports.unreported(id)
   live is_chief = await Server.account.is_chief()
   live stretch = @found.stretch
+  var is_asking = false
 
   <title>{@stretch.span.label()}</title>
   <header>
@@ -33,9 +39,13 @@ view StretchScreen(id: Text, edit show: Part = :reports) at "/stretches/{id}" in
       <p>"Edited by {@stretch.editor}, in " <a href="/volumes/{@found.volume.id}">{@found.volume.terms.title}</a></p>
     </hgroup>
     if @stretch.is_mine {
+      <button on.click={@is_asking = true}>"Ask for lines"</button>
       <HandInButton stretch={@stretch} unreported={@unreported}/>
     }
   </header>
+  if @is_asking {
+    <AskForm stretch={@stretch} others={@found.volume.stretches.filter(it => it.id != id)} on.close={@is_asking = false}/>
+  }
   <div class="card"><Measure room={@stretch.room}/></div>
   <div class="columns">
     <section class="wide">
@@ -54,6 +64,7 @@ view StretchScreen(id: Text, edit show: Part = :reports) at "/stretches/{id}" in
     <tabs.Panel id="records">
       match @show {
         :reports => <Reports months={@months} stretch={@stretch} is_chief={@is_chief}/>
+        :requests => <Requests asked={@asked}/>
         :history => <History events={@events}/>
       }
     </tabs.Panel>
@@ -64,5 +75,12 @@ view Reports(months: List<ListedReport>, stretch: ShownStretch, is_chief: Bool) 
   if months.is_empty() { <p class="empty">"No reports have been handed in yet."</p> }
   <ul class="list">
     for listed in months key listed.report.id { <ReportItem listed={listed} stretch={stretch} is_chief={is_chief}/> }
+  </ul>
+}
+
+view Requests(asked: List<ShownRequest>) {
+  if asked.is_empty() { <p class="empty">"Requests are listed here, for their two editors and the chief."</p> }
+  <ul class="list">
+    for request in asked { <RequestItem request={request}/> }
   </ul>
 }

@@ -1,0 +1,15 @@
+.givers { gap: 0; max-height: 17rem; overflow-y: auto }
+.givers label { display: flex; align-items: center; gap: 0.75rem; width: auto; padding: 0.4rem 0.6rem; border-radius: var(--radius) }
+.givers label:is(:hover, :has(:checked)) { background: var(--muted) }
+.givers label > span { flex: 1 }
+.givers small { display: block }
+
+.trade {
+  display: grid;
+  grid-template-columns: 1fr auto;
+  gap: 0.5rem 1rem;
+  align-items: center;
+  padding: 0.75rem;
+  border: 1px solid var(--border);
+  border-radius: var(--radius);
+}

@@ -1,0 +1,54 @@
+// One request for lines in a list, with the buttons that its reader may use.
+import locale
+import ../../share/wording
+import ../../src/requests { ShownRequest }
+import ../../src/rows { Verdict }
+import ./parts { Quote }
+import ./request_forms { DeclineForm, GiveForm }
+
+pub view RequestItem(request: ShownRequest) {
+  ShownRequest { asker, giver, .. } = request
+  <li class="item request" tabindex="-1">
+    <div class="body">
+      <div class="row">
+        <h3>"{wording.lines(request.lines)} from {giver.span.label()} to {asker.span.label()}"</h3>
+        <Outcome verdict={request.answer?.verdict}/>
+      </div>
+      <p class="muted">"Asked by {request.reason.author} on {locale.moment_date(request.reason.at)}"</p>
+      <Quote remark={request.reason}/>
+      if request.answer is some(answer) { <Quote remark={answer.remark}/> }
+    </div>
+    if request.answer is none { <Buttons request={request}/> }
+  </li>
+}
+
+view Outcome(verdict: Verdict?) {
+  match verdict {
+    none => <span class="badge warning">"Not answered"</span>
+    some(:given(lines)) => <span class="badge success">"{lines.with_commas()} given"</span>
+    some(:declined) => <span class="badge">"Declined"</span>
+    some(:withdrawn) => <span class="badge">"Withdrawn"</span>
+  }
+}
+
+view Buttons(request: ShownRequest) {
+  var is_giving = false
+  var is_declining = false
+
+  <div class="row">
+    if request.asker.is_mine {
+      <button class="ghost" aria-label="Withdraw the request to {request.giver.span.label()}" on.click={await Server.requests.withdraw(request.id)}>"Withdraw"</button>
+    }
+    if request.giver.is_mine {
+      span = request.asker.span.label()
+      <button class="ghost" aria-label="Decline {span}" on.click={@is_declining = true}>"Decline"</button>
+      if request.giver.room.spare() > 0 {
+        <button aria-label="Give lines to {span}" on.click={@is_giving = true}>"Give lines"</button>
+      } else {
+        <span class="muted">"You have none to spare."</span>
+      }
+    }
+  </div>
+  if @is_giving { <GiveForm request={request} on.close={@is_giving = false}/> }
+  if @is_declining { <DeclineForm request={request} on.close={@is_declining = false}/> }
+}
