@@ -10,7 +10,6 @@ import ./people { invited }
 import ./plans
 import ./reports
 import ./requests
-import ./stretches
 import ./team { Editor, Team, at_work, stretch_terms, volume_terms }
 
 // This fails if a user can see or change what's another's, or use what's only for a chief. It finds

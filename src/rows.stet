@@ -67,17 +67,12 @@ pub fn Report.pending(self) -> Tally {
   if @status is :accepted { Tally {} } else { @tally() }
 }
 
-pub data ReportIndexes {
-  stretch: store.Index<Text>,
-  month: store.Index<(Text, Date)>,
-  waiting: store.Index<Date>,
-}
+pub data ReportIndexes { stretch: store.Index<Text>, month: store.Index<(Text, Date)> }
 
 pub ReportIndexes is store.Indexes<Text, Report> {
   fn add_keys(edit self, _id: Text, report: Report) {
     @stretch.add(report.stretch_id)
     @month.add_unique((report.stretch_id, report.month.first_day()))
-    if report.status is :waiting { @waiting.add(report.month.first_day()) }
   }
 }
 

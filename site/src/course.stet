@@ -30,13 +30,24 @@ pub view Course(room: Room, reports: List<ListedReport>) {
 
   <figure>
     <div class="plot">
-      <small class="limit" style.bottom="{height(room, room.allowance)}%">"Allowance: {room.allowance.with_commas()}"</small>
-      <svg viewBox="0 0 100 100" preserveAspectRatio="none" role="img" aria-label="Lines used, against entries written">
+      <small class="limit" style.bottom="{height(room, room.allowance)}%">
+        "Allowance: {room.allowance.with_commas()}"
+      </small>
+      <svg
+        viewBox="0 0 100 100"
+        preserveAspectRatio="none"
+        role="img"
+        aria-label="Lines used, against entries written"
+      >
         if room.lines_left() >= 0 {
           <polyline class="to-fit" points="{@today} {point(room, room.entries, room.allowance)}"/>
         }
         if room.accepted.entries > 0 {
-          <polyline class="at-pace" class.over={room.overrun() > 0} points="{@today} {point(room, room.entries, room.projected())}"/>
+          <polyline
+            class="at-pace"
+            class.over={room.overrun() > 0}
+            points="{@today} {point(room, room.entries, room.projected())}"
+          />
         }
         <polyline class="so-far" points={@so_far}/>
       </svg>

@@ -25,13 +25,23 @@ view Gathering(stretch: ShownStretch) {
   live room = stretch.room
   live used = min(100.0, percent(@room.accepted.lines, @room.allowance))
   live projected = percent(@room.projected(), @room.allowance)
-  live summary = "{stretch.span.label()}, {stretch.editor}: {wording.lines(@room.allowance)}. {forecast(@room)}."
+  live summary =
+    "{stretch.span.label()}, {stretch.editor}: {wording.lines(@room.allowance)}. {forecast(@room)}."
 
-  <a href="/stretches/{stretch.id}" style.flex-grow={@room.allowance} aria-label={@summary} data-tip={@summary}>
+  <a
+    href="/stretches/{stretch.id}"
+    style.flex-grow={@room.allowance}
+    aria-label={@summary}
+    data-tip={@summary}
+  >
     <span class="leaves fill-free">
       <i class="fill-coming" style.height="{min(100.0, @projected)}%"></i>
       <i class="fill-used" style.height="{@used}%"></i>
-      <i class="fill-over" class.off-scale={@projected > 100.0 + headroom} style.height="{(@projected - 100.0).clamp(0.0, headroom)}%"></i>
+      <i
+        class="fill-over"
+        class.off-scale={@projected > 100.0 + headroom}
+        style.height="{(@projected - 100.0).clamp(0.0, headroom)}%"
+      ></i>
     </span>
     <b class="thumb" class.mine={stretch.is_mine}>{stretch.span.label()}</b>
   </a>

@@ -7,6 +7,7 @@ import widgets/menus
 import widgets/toasts
 import widgets/tooltips
 import ../../src/account
+import ../../src/desk
 import ./sign_in { SignInAgain }
 
 // Goes around every screen.
@@ -25,23 +26,14 @@ pub view Layout(children: view()) {
 pub view Shell(children: view()) in Layout {
   live name = await Server.account.my_name()
   live is_chief = await Server.account.is_chief()
-  live section = Text(router.segments().first() else "")
+  live waiting = await Server.desk.waiting_count()
 
   task live { await Server.follow_changes() }
 
   <div class="shell">
     <header>
       <a class="brand" href="/"><Icon name={icons.book_open_text}/>"Room in the Dictionary"</a>
-      <nav>
-        <a href="/" aria-current={if @section == "" { "page" }}>
-          <Icon name={icons.library}/>"Volumes"
-        </a>
-        if @is_chief {
-          <a href="/people" aria-current={if @section == "people" { "page" }}>
-            <Icon name={icons.users}/>"People"
-          </a>
-        }
-      </nav>
+      <Navigation waiting={@waiting} is_chief={@is_chief}/>
       <div class="row"><AccountMenu name={@name}/></div>
     </header>
     <main class="flow">children()</main>
@@ -49,6 +41,26 @@ pub view Shell(children: view()) in Layout {
   <dialog.ConfirmDialog/>
   <toasts.ToastList/>
   <tooltips.Tooltips/>
+}
+
+view Navigation(waiting: Int, is_chief: Bool) {
+  live section = Text(router.segments().first() else "")
+
+  <nav>
+    <a href="/" aria-current={if @section == "" { "page" }}>
+      <Icon name={icons.lamp_desk}/>
+      "Desk"
+      if waiting > 0 { <span class="badge primary">"{waiting}"</span> }
+    </a>
+    <a href="/volumes" aria-current={if @section is "volumes" | "plans" | "stretches" { "page" }}>
+      <Icon name={icons.library}/>"Volumes"
+    </a>
+    if is_chief {
+      <a href="/people" aria-current={if @section == "people" { "page" }}>
+        <Icon name={icons.users}/>"People"
+      </a>
+    }
+  </nav>
 }
 
 view AccountMenu(name: Str) {

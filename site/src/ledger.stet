@@ -9,12 +9,18 @@ pub view Ledger(stretch: ShownStretch) {
   <dl class="ledger">
     if @moved != 0 {
       <Line label="Allotted by the chief" lines={stretch.allotted}/>
-      <Line label={if @moved > 0 { "Gained from colleagues" } else { "Given to colleagues" }} lines={@moved}/>
+      <Line
+        label={if @moved > 0 { "Gained from colleagues" } else { "Given to colleagues" }}
+        lines={@moved}
+      />
     }
     <Line label="Allowance" lines={@room.allowance} is_total={true}/>
     <Line label="Used, in {wording.entries(@room.accepted.entries)}" lines={-@room.accepted.lines}/>
     <Line label="Handed in, not yet accepted" lines={-@room.pending.lines}/>
-    <Line label="Reserved: {@room.minimum} each for {wording.entries(@room.entries_left())}" lines={-@room.reserved()}/>
+    <Line
+      label="Reserved: {@room.minimum} each for {wording.entries(@room.entries_left())}"
+      lines={-@room.reserved()}
+    />
     <Line label="The most that can be given" lines={@room.spare()} is_total={true}/>
   </dl>
 }

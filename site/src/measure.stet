@@ -13,7 +13,9 @@ pub view Measure(room: Room) {
         <p class="eyebrow">"Room for the remaining {wording.entries(room.entries_left())}"</p>
         <p class="figure"><b>{wording.tenths(left)}</b> " lines each"</p>
         if left < room.minimum * 10 {
-          <p class="danger">"It needs {wording.lines(room.reserved() - room.lines_left())} more to give each the minimum of {room.minimum}."</p>
+          <p class="danger">
+            "It needs {wording.lines(room.reserved() - room.lines_left())} more to give each the minimum of {room.minimum}."
+          </p>
         }
       } else {
         <p class="figure"><b>"Finished"</b></p>
@@ -22,7 +24,9 @@ pub view Measure(room: Room) {
       <p><Forecast room={room}/></p>
     </div>
     <div class="specimens" aria-hidden="true">
-      if @pace is some(length) { <Specimen caption="So far" length={length} longest={@longest}/> }
+      if @pace is some(length) {
+        <Specimen caption="So far" length={length} longest={@longest}/>
+      }
       if room.average_left() is some(length) {
         <Specimen caption="From now on" length={length} longest={@longest} is_target={true}/>
       }

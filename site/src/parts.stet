@@ -11,7 +11,9 @@ pub fn forecast(room: Room) -> Text {
 }
 
 pub view Forecast(room: Room) {
-  <span class="badge" class.danger={room.overrun() > 0} class.success={room.overrun() < 0}>{forecast(room)}</span>
+  <span class="badge" class.danger={room.overrun() > 0} class.success={room.overrun() < 0}>
+    {forecast(room)}
+  </span>
 }
 
 pub view Quote(remark: ShownRemark) {

@@ -11,10 +11,14 @@ pub view NewVolumeForm(on.close) {
   var draft = Draft<VolumeTerms>.blank()
 
   <FormDialog title="A new volume" on.close={on.close()}>
-    <form edits={edit @draft} key={1} on.submit={
-      id = await Server.plans.add(form)
-      router.push("/plans/{id}")
-    }>
+    <form
+      edits={edit @draft}
+      key={1}
+      on.submit={
+        id = await Server.plans.add(form)
+        router.push("/plans/{id}")
+      }
+    >
       <VolumeFields draft={edit @draft}/>
       <FormButtons label="Start the plan" on.cancel={on.close()}/>
     </form>
@@ -25,10 +29,14 @@ pub view VolumeEditor(plan: Plan, on.close) {
   var draft = Draft.of(plan.terms)
 
   <FormDialog title="The volume's terms" on.close={on.close()}>
-    <form edits={edit @draft} key={plan.id} on.submit={
-      await Server.plans.change(plan.id, form)
-      on.close()
-    }>
+    <form
+      edits={edit @draft}
+      key={plan.id}
+      on.submit={
+        await Server.plans.change(plan.id, form)
+        on.close()
+      }
+    >
       <VolumeFields draft={edit @draft}/>
       <FormButtons label="Save" on.cancel={on.close()}/>
     </form>
@@ -40,8 +48,19 @@ view VolumeFields(edit draft: Draft<VolumeTerms>) {
   <div class="pair">
     <Field label="Printed lines in all" value={edit @draft.total} inputmode="numeric" required/>
     <Field label="Lines on a page" value={edit @draft.lines_per_page} inputmode="numeric" required/>
-    <Field label="Minimum lines for an entry" value={edit @draft.minimum} inputmode="numeric" required/>
-    <Field label="First month of work" value={edit @draft.first_month} type="month" placeholder="2027-01" required/>
+    <Field
+      label="Minimum lines for an entry"
+      value={edit @draft.minimum}
+      inputmode="numeric"
+      required
+    />
+    <Field
+      label="First month of work"
+      value={edit @draft.first_month}
+      type="month"
+      placeholder="2027-01"
+      required
+    />
   </div>
   <p class="muted">"The minimum is reserved for each unwritten entry, and can't be given away."</p>
 }
@@ -50,10 +69,14 @@ pub view NewStretchForm(volume_id: Text, team: List<Person>, lines_left: Int, on
   var draft = Draft<StretchTerms>.blank()
 
   <FormDialog title="A new stretch" on.close={on.close()}>
-    <form edits={edit @draft} key={volume_id} on.submit={
-      _ = await Server.plans.add_stretch(volume_id, form)
-      on.close()
-    }>
+    <form
+      edits={edit @draft}
+      key={volume_id}
+      on.submit={
+        _ = await Server.plans.add_stretch(volume_id, form)
+        on.close()
+      }
+    >
       <StretchFields draft={edit @draft} team={team} available={lines_left}/>
       <FormButtons label="Add" on.cancel={on.close()}/>
     </form>
@@ -64,10 +87,14 @@ pub view StretchEditor(stretch: PlannedStretch, team: List<Person>, lines_left: 
   var draft = Draft.of(stretch.terms)
 
   <FormDialog title={stretch.terms.span.label()} on.close={on.close()}>
-    <form edits={edit @draft} key={stretch.id} on.submit={
-      await Server.plans.change_stretch(stretch.id, form)
-      on.close()
-    }>
+    <form
+      edits={edit @draft}
+      key={stretch.id}
+      on.submit={
+        await Server.plans.change_stretch(stretch.id, form)
+        on.close()
+      }
+    >
       <StretchFields draft={edit @draft} team={team} available={lines_left + stretch.terms.lines}/>
       <FormButtons label="Save" on.cancel={on.close()}/>
     </form>

@@ -36,10 +36,20 @@ view PlanScreen(id: Text) at "/plans/{id}" in Shell {
       <p>"Only chiefs see this plan. Share out every line, and then open it to the editors."</p>
     </hgroup>
     if @plan.stretches.is_empty() {
-      <button class="ghost" on.click={await Server.plans.delete(id); router.replace("/")}>"Delete the plan"</button>
+      <button
+        class="ghost"
+        on.click={
+          await Server.plans.delete(id)
+          router.replace("/volumes")
+        }
+      >
+        "Delete the plan"
+      </button>
     }
     <button on.click={@is_editing = true}>"Edit the terms"</button>
-    <button class="primary" disabled={lines_left(@plan) != 0} on.click={await open()}>"Open the volume"</button>
+    <button class="primary" disabled={lines_left(@plan) != 0} on.click={await open()}>
+      "Open the volume"
+    </button>
   </header>
   <PlanStats plan={@plan}/>
   <section>
@@ -48,13 +58,22 @@ view PlanScreen(id: Text) at "/plans/{id}" in Shell {
       <button on.click={@is_adding = true}><Icon name={icons.plus}/>"Add a stretch"</button>
     </header>
     if @team.size == 1 {
-      <p class="muted"><a href="/people">"Invite your editors"</a> " first, so that you can give them stretches."</p>
+      <p class="muted">
+        <a href="/people">"Invite your editors"</a> " first, so that you can give them stretches."
+      </p>
     }
     <PlanTable plan={@plan} team={@team}/>
   </section>
-  if @is_editing { <VolumeEditor plan={@plan} on.close={@is_editing = false}/> }
+  if @is_editing {
+    <VolumeEditor plan={@plan} on.close={@is_editing = false}/>
+  }
   if @is_adding {
-    <NewStretchForm volume_id={id} team={@team} lines_left={lines_left(@plan)} on.close={@is_adding = false}/>
+    <NewStretchForm
+      volume_id={id}
+      team={@team}
+      lines_left={lines_left(@plan)}
+      on.close={@is_adding = false}
+    />
   }
 }
 
@@ -62,9 +81,22 @@ view PlanStats(plan: Plan) {
   live left = lines_left(plan)
 
   <dl class="stats">
-    <Stat label="Lines in all" figure={plan.terms.total.with_commas()} note={wording.pages(plan.terms.total, plan.terms.lines_per_page)}/>
-    <Stat label="Entries" figure={plan.stretches.sum(it => it.terms.entries).with_commas()} note="{wording.lines(plan.terms.minimum)} reserved for each"/>
-    <Stat label={if @left < 0 { "Lines too many" } else { "Lines to share out" }} figure={@left.abs().with_commas()} note={wording.pages(@left.abs(), plan.terms.lines_per_page)} is_bad={@left < 0}/>
+    <Stat
+      label="Lines in all"
+      figure={plan.terms.total.with_commas()}
+      note={wording.pages(plan.terms.total, plan.terms.lines_per_page)}
+    />
+    <Stat
+      label="Entries"
+      figure={plan.stretches.sum(it => it.terms.entries).with_commas()}
+      note="{wording.lines(plan.terms.minimum)} reserved for each"
+    />
+    <Stat
+      label={if @left < 0 { "Lines too many" } else { "Lines to share out" }}
+      figure={@left.abs().with_commas()}
+      note={wording.pages(@left.abs(), plan.terms.lines_per_page)}
+      is_bad={@left < 0}
+    />
   </dl>
 }
 
@@ -92,7 +124,11 @@ view PlanTable(plan: Plan, team: List<Person>) {
   live rows = plan.stretches.map(it => row_for(it, team))
   live table = data_table.table(@rows, row => row.id, @columns, is_paged: false)
 
-  <data_table.Table table={@table} label="Stretches" empty="Divide the alphabet into stretches, one for each editor.">
+  <data_table.Table
+    table={@table}
+    label="Stretches"
+    empty="Divide the alphabet into stretches, one for each editor."
+  >
     view cell(row, field) {
       match field {
         "span" => <b class="headword">{row.span}</b>
@@ -109,7 +145,12 @@ view PlanTable(plan: Plan, team: List<Person>) {
     }
   </data_table.Table>
   if plan.stretches.first_where(it => it.id == @editing_id) is some(edited) {
-    <StretchEditor stretch={edited} team={team} lines_left={lines_left(plan)} on.close={@editing_id = none}/>
+    <StretchEditor
+      stretch={edited}
+      team={team}
+      lines_left={lines_left(plan)}
+      on.close={@editing_id = none}
+    />
   }
 }
 
@@ -117,10 +158,18 @@ view RowButtons(stretch: PlannedStretch, on.change) {
   live decision = calls.deciding_on(stretch)
   live span = stretch.terms.span.label()
 
-  <button class="ghost icon small" aria-label="Edit {@span}" on.click={on.change()}><Icon name={icons.pencil}/></button>
-  <button class="ghost icon small" aria-label="Remove {@span}" on.click={
-    if await dialog.confirm("Remove {@span}?", accept: "Remove", is_destructive: true) {
-      await Server.plans.remove_stretch(@decision.seen)
+  <button class="ghost icon small" aria-label="Edit {@span}" on.click={on.change()}>
+    <Icon name={icons.pencil}/>
+  </button>
+  <button
+    class="ghost icon small"
+    aria-label="Remove {@span}"
+    on.click={
+      if await dialog.confirm("Remove {@span}?", accept: "Remove", is_destructive: true) {
+        await Server.plans.remove_stretch(@decision.seen)
+      }
     }
-  }><Icon name={icons.trash}/></button>
+  >
+    <Icon name={icons.trash}/>
+  </button>
 }

@@ -15,22 +15,30 @@ pub view HandInButton(stretch: ShownStretch, unreported: Unreported) {
   <button class="primary" disabled={unreported.months.is_empty()} on.click={@is_open = true}>
     if unreported.due is some(month) { "Hand in {month_name(month)}" } else { "Hand in a month" }
   </button>
-  if @is_open { <HandInForm stretch={stretch} unreported={unreported} on.close={@is_open = false}/> }
+  if @is_open {
+    <HandInForm stretch={stretch} unreported={unreported} on.close={@is_open = false}/>
+  }
 }
 
 view HandInForm(stretch: ShownStretch, unreported: Unreported, on.close) {
   var draft = Draft<Figures>.blank()
 
   <FormDialog title="A month's work on {stretch.span.label()}" on.close={on.close()}>
-    <form edits={edit @draft} key={stretch.id} on.submit={
-      await Server.reports.hand_in(stretch.id, form)
-      toasts.show("Your report is with the chief.", kind: :success)
-      on.close()
-    }>
+    <form
+      edits={edit @draft}
+      key={stretch.id}
+      on.submit={
+        await Server.reports.hand_in(stretch.id, form)
+        toasts.show("Your report is with the chief.", kind: :success)
+        on.close()
+      }
+    >
       <label>
         "Month"
         <select name="month" value={unreported.due else unreported.months.first()}>
-          for month in unreported.months key "{month}" { <option value={month}>{month_name(month)}</option> }
+          for month in unreported.months key "{month}" {
+            <option value={month}>{month_name(month)}</option>
+          }
         </select>
       </label>
       <FigureFields draft={edit @draft} room={stretch.room}/>
@@ -45,10 +53,14 @@ pub view CorrectionForm(report: ShownReport, room: Room, on.close) {
   var draft = Draft.of(report.figures)
 
   <FormDialog title="Correct {month_name(report.month)}" on.close={on.close()}>
-    <form edits={edit @draft} key={report.id} on.submit={
-      await Server.reports.correct(@decision.seen, form)
-      on.close()
-    }>
+    <form
+      edits={edit @draft}
+      key={report.id}
+      on.submit={
+        await Server.reports.correct(@decision.seen, form)
+        on.close()
+      }
+    >
       <FigureFields draft={edit @draft} room={room}/>
       <FormButtons label="Hand in again" on.cancel={on.close()}/>
     </form>
@@ -57,11 +69,19 @@ pub view CorrectionForm(report: ShownReport, room: Room, on.close) {
 
 view FigureFields(edit draft: Draft<Figures>, room: Room) {
   <div class="pair">
-    <Field label="Entries finished" value={edit @draft.entries} inputmode="numeric" required autofocus/>
+    <Field
+      label="Entries finished"
+      value={edit @draft.entries}
+      inputmode="numeric"
+      required
+      autofocus
+    />
     <Field label="Lines used" value={edit @draft.lines} inputmode="numeric" required/>
   </div>
   <div role="status">
-    if @draft.value() is some(figures) { <Effect room={room} figures={figures}/> } else {
+    if @draft.value() is some(figures) {
+      <Effect room={room} figures={figures}/>
+    } else {
       <p class="muted">"Count only that month's work."</p>
     }
   </div>
@@ -71,20 +91,25 @@ view FigureFields(edit draft: Draft<Figures>, room: Room) {
 // What accepting these figures would do to the stretch.
 pub view Effect(room: Room, figures: Figures) {
   unwritten = room.entries_left() - figures.entries
+
   if unwritten == 0 {
     <p class="muted effect">"Once this is accepted, the stretch is finished."</p>
   } else if unwritten > 0 {
     left = longest_average(room.lines_left() - figures.lines, unwritten)
-    <p class="muted effect">"Accepting this takes the average left from {wording.length(room.average_left())} to {wording.length(left)} lines."</p>
+    <p class="muted effect">
+      "Accepting this takes the average left from {wording.length(room.average_left())} to {wording.length(left)} lines."
+    </p>
   }
 }
 
 pub view ReturnForm(seen: Seen<ShownReport>, editor: Str, on.close) {
   <FormDialog title="Return {month_name(seen.value.month)}" on.close={on.close()}>
-    <form on.submit={
-      await Server.reports.send_back(seen, form)
-      on.close()
-    }>
+    <form
+      on.submit={
+        await Server.reports.send_back(seen, form)
+        on.close()
+      }
+    >
       <label>"What should change?" <textarea name="reason" required></textarea></label>
       <p class="muted">"This goes to {editor}. The other editors can't read it."</p>
       <FormButtons label="Return it" on.cancel={on.close()}/>

@@ -15,17 +15,26 @@ pub view AskForm(stretch: ShownStretch, others: List<ShownStretch>, on.close) {
   live givers = others.filter(it => it.room.spare() > 0).sorted_by(it => it.room.overrun())
 
   <FormDialog title="Ask for more room" on.close={on.close()}>
-    <form on.submit={
-      _ = await Server.requests.ask(stretch.id, form)
-      toasts.show("Your request has been sent.", kind: :success)
-      on.close()
-    }>
+    <form
+      on.submit={
+        _ = await Server.requests.ask(stretch.id, form)
+        toasts.show("Your request has been sent.", kind: :success)
+        on.close()
+      }
+    >
       <fieldset class="givers" name="giver_id">
         <legend>"Whom will you ask?"</legend>
         if @givers.is_empty() { <p>"Nobody has any lines to spare."</p> }
         for giver in @givers {
           <label>
-            <input type="radio" name="giver_id" value={giver.id} aria-label="{giver.span.label()}, {giver.editor}" required on.change={@giver_id = giver.id}/>
+            <input
+              type="radio"
+              name="giver_id"
+              value={giver.id}
+              aria-label="{giver.span.label()}, {giver.editor}"
+              required
+              on.change={@giver_id = giver.id}
+            />
             <span>
               <b class="headword">{giver.span.label()}</b> " {giver.editor}"
               <small>"Can give {giver.room.spare().with_commas()}"</small>
@@ -34,7 +43,13 @@ pub view AskForm(stretch: ShownStretch, others: List<ShownStretch>, on.close) {
           </label>
         }
       </fieldset>
-      <Field label="Lines to ask for" name="lines" inputmode="numeric" required on.input={@typed = value}/>
+      <Field
+        label="Lines to ask for"
+        name="lines"
+        inputmode="numeric"
+        required
+        on.input={@typed = value}
+      />
       if @givers.first_where(it => it.id == @giver_id) is some(chosen) {
         <Trade asker={stretch} giver={chosen} lines={@typed.to_int()}/>
       }
@@ -50,13 +65,28 @@ pub view GiveForm(request: ShownRequest, on.close) {
   var typed: Text? = none
 
   <FormDialog title="Give lines to {request.asker.editor}" on.close={on.close()}>
-    <form on.submit={
-      await Server.requests.give(request.id, form)
-      toasts.show("The lines have moved.", kind: :success)
-    }>
-      <p>"You can give up to {wording.lines(min(request.lines, request.giver.room.spare()))}. You can't take them back."</p>
-      <Field label="Lines to give" name="lines" value="{@offered}" inputmode="numeric" required on.input={@typed = value}/>
-      <Trade asker={request.asker} giver={request.giver} lines={(@typed else "{@offered}").to_int()}/>
+    <form
+      on.submit={
+        await Server.requests.give(request.id, form)
+        toasts.show("The lines have moved.", kind: :success)
+      }
+    >
+      <p>
+        "You can give up to {wording.lines(min(request.lines, request.giver.room.spare()))}. You can't take them back."
+      </p>
+      <Field
+        label="Lines to give"
+        name="lines"
+        value="{@offered}"
+        inputmode="numeric"
+        required
+        on.input={@typed = value}
+      />
+      <Trade
+        asker={request.asker}
+        giver={request.giver}
+        lines={(@typed else "{@offered}").to_int()}
+      />
       <label>"A reply, if any" <textarea name="note"></textarea></label>
       <FormButtons label="Give them" on.cancel={on.close()}/>
     </form>
@@ -75,6 +105,7 @@ pub view DeclineForm(request: ShownRequest, on.close) {
 // What moving these lines would do to each stretch.
 view Trade(asker: ShownStretch, giver: ShownStretch, lines: Int?) {
   moved = lines else return
+
   if moved < 1 or moved > giver.room.spare() { return }
   <div class="trade" role="status">
     <Side stretch={giver} after={giver.room.with_extra(-moved)}/>

@@ -8,13 +8,16 @@ import ./request_forms { DeclineForm, GiveForm }
 
 pub view RequestItem(request: ShownRequest) {
   ShownRequest { asker, giver, .. } = request
+
   <li class="item request" tabindex="-1">
     <div class="body">
       <div class="row">
         <h3>"{wording.lines(request.lines)} from {giver.span.label()} to {asker.span.label()}"</h3>
         <Outcome verdict={request.answer?.verdict}/>
       </div>
-      <p class="muted">"Asked by {request.reason.author} on {locale.moment_date(request.reason.at)}"</p>
+      <p class="muted">
+        "Asked by {request.reason.author} on {locale.moment_date(request.reason.at)}"
+      </p>
       <Quote remark={request.reason}/>
       if request.answer is some(answer) { <Quote remark={answer.remark}/> }
     </div>
@@ -37,11 +40,19 @@ view Buttons(request: ShownRequest) {
 
   <div class="row">
     if request.asker.is_mine {
-      <button class="ghost" aria-label="Withdraw the request to {request.giver.span.label()}" on.click={await Server.requests.withdraw(request.id)}>"Withdraw"</button>
+      <button
+        class="ghost"
+        aria-label="Withdraw the request to {request.giver.span.label()}"
+        on.click={await Server.requests.withdraw(request.id)}
+      >
+        "Withdraw"
+      </button>
     }
     if request.giver.is_mine {
       span = request.asker.span.label()
-      <button class="ghost" aria-label="Decline {span}" on.click={@is_declining = true}>"Decline"</button>
+      <button class="ghost" aria-label="Decline {span}" on.click={@is_declining = true}>
+        "Decline"
+      </button>
       if request.giver.room.spare() > 0 {
         <button aria-label="Give lines to {span}" on.click={@is_giving = true}>"Give lines"</button>
       } else {
@@ -49,6 +60,10 @@ view Buttons(request: ShownRequest) {
       }
     }
   </div>
-  if @is_giving { <GiveForm request={request} on.close={@is_giving = false}/> }
-  if @is_declining { <DeclineForm request={request} on.close={@is_declining = false}/> }
+  if @is_giving {
+    <GiveForm request={request} on.close={@is_giving = false}/>
+  }
+  if @is_declining {
+    <DeclineForm request={request} on.close={@is_declining = false}/>
+  }
 }

@@ -17,9 +17,9 @@ import ./request_forms { AskForm }
 import ./request_item { RequestItem }
 
 table Part | label: Str {
-  reports | "Monthly reports"
+  reports  | "Monthly reports"
   requests | "Requests"
-  history | "History"
+  history  | "History"
 }
 
 view StretchScreen(id: Text, edit show: Part = :reports) at "/stretches/{id}" in Shell {
@@ -36,7 +36,10 @@ view StretchScreen(id: Text, edit show: Part = :reports) at "/stretches/{id}" in
   <header>
     <hgroup>
       <h1>{@stretch.span.label()}</h1>
-      <p>"Edited by {@stretch.editor}, in " <a href="/volumes/{@found.volume.id}">{@found.volume.terms.title}</a></p>
+      <p>
+        "Edited by {@stretch.editor}, in "
+        <a href="/volumes/{@found.volume.id}">{@found.volume.terms.title}</a>
+      </p>
     </hgroup>
     if @stretch.is_mine {
       <button on.click={@is_asking = true}>"Ask for lines"</button>
@@ -44,7 +47,11 @@ view StretchScreen(id: Text, edit show: Part = :reports) at "/stretches/{id}" in
     }
   </header>
   if @is_asking {
-    <AskForm stretch={@stretch} others={@found.volume.stretches.filter(it => it.id != id)} on.close={@is_asking = false}/>
+    <AskForm
+      stretch={@stretch}
+      others={@found.volume.stretches.filter(it => it.id != id)}
+      on.close={@is_asking = false}
+    />
   }
   <div class="card"><Measure room={@stretch.room}/></div>
   <div class="columns">
@@ -58,7 +65,13 @@ view StretchScreen(id: Text, edit show: Part = :reports) at "/stretches/{id}" in
     </section>
   </div>
   <div>
-    <tabs.Tabs id="records" aria-label="Records" items={Part.all} selected={@show} on.select={@show = value}>
+    <tabs.Tabs
+      id="records"
+      aria-label="Records"
+      items={Part.all}
+      selected={@show}
+      on.select={@show = value}
+    >
       view label(part) { {part.label} }
     </tabs.Tabs>
     <tabs.Panel id="records">
@@ -74,12 +87,16 @@ view StretchScreen(id: Text, edit show: Part = :reports) at "/stretches/{id}" in
 view Reports(months: List<ListedReport>, stretch: ShownStretch, is_chief: Bool) {
   if months.is_empty() { <p class="empty">"No reports have been handed in yet."</p> }
   <ul class="list">
-    for listed in months key listed.report.id { <ReportItem listed={listed} stretch={stretch} is_chief={is_chief}/> }
+    for listed in months key listed.report.id {
+      <ReportItem listed={listed} stretch={stretch} is_chief={is_chief}/>
+    }
   </ul>
 }
 
 view Requests(asked: List<ShownRequest>) {
-  if asked.is_empty() { <p class="empty">"Requests are listed here, for their two editors and the chief."</p> }
+  if asked.is_empty() {
+    <p class="empty">"Requests are listed here, for their two editors and the chief."</p>
+  }
   <ul class="list">
     for request in asked { <RequestItem request={request}/> }
   </ul>

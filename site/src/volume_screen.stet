@@ -18,7 +18,9 @@ view VolumeScreen(id: Text) at "/volumes/{id}" in Shell {
   <header>
     <hgroup>
       <h1>{@terms.title}</h1>
-      <p>"{wording.lines(@terms.total)}, or {wording.pages(@terms.total, @terms.lines_per_page)}"</p>
+      <p>
+        "{wording.lines(@terms.total)}, or {wording.pages(@terms.total, @terms.lines_per_page)}"
+      </p>
     </hgroup>
   </header>
   if @volume.is_open {
@@ -34,19 +36,46 @@ view VolumeScreen(id: Text) at "/volumes/{id}" in Shell {
   }
 }
 
-view VolumeStats(volume: ShownVolume) {
+pub view VolumeStats(volume: ShownVolume) {
   live whole = Outlook(volume.stretches.map(it => it.room))
 
   <dl class="stats">
-    <Stat label="At the current pace" figure={wording.overrun(@whole.overrun)} note={wording.pages(@whole.overrun.abs(), volume.terms.lines_per_page)} is_bad={@whole.overrun > 0}/>
-    <Stat label="Entries accepted" figure={@whole.accepted.entries.with_commas()} note="of {@whole.entries.with_commas()}"/>
-    <Stat label="Lines accepted" figure={@whole.accepted.lines.with_commas()} note="of {volume.terms.total.with_commas()}"/>
-    <Stat label="Average left" figure={wording.length(@whole.average_left)} note="lines an entry, against {wording.length(@whole.accepted.average())} so far"/>
+    <Stat
+      label="At the current pace"
+      figure={wording.overrun(@whole.overrun)}
+      note={wording.pages(@whole.overrun.abs(), volume.terms.lines_per_page)}
+      is_bad={@whole.overrun > 0}
+    />
+    <Stat
+      label="Entries accepted"
+      figure={@whole.accepted.entries.with_commas()}
+      note="of {@whole.entries.with_commas()}"
+    />
+    <Stat
+      label="Lines accepted"
+      figure={@whole.accepted.lines.with_commas()}
+      note="of {volume.terms.total.with_commas()}"
+    />
+    <Stat
+      label="Average left"
+      figure={wording.length(@whole.average_left)}
+      note="lines an entry, against {wording.length(@whole.accepted.average())} so far"
+    />
   </dl>
 }
 
 // The values that the table sorts by. `position` is the stretch's place in the alphabet.
-data Row { position: Int, span: Text, editor: Text, entries: Int, lines: Int, pace: Int?, left: Int?, spare: Int, overrun: Int }
+data Row {
+  position: Int,
+  span: Text,
+  editor: Text,
+  entries: Int,
+  lines: Int,
+  pace: Int?,
+  left: Int?,
+  spare: Int,
+  overrun: Int,
+}
 
 Row is fields.Fields
 

@@ -7,7 +7,7 @@ import ../../src/volumes { ShownVolume }
 import ./layout { Shell }
 import ./plan_forms { NewVolumeForm }
 
-view VolumesScreen() at "/" in Shell {
+view VolumesScreen() at "/volumes" in Shell {
   live shelf = await Server.volumes.list()
   live is_chief = await Server.account.is_chief()
   var is_adding = false
@@ -16,7 +16,9 @@ view VolumesScreen() at "/" in Shell {
   <header>
     <h1>"Volumes"</h1>
     if @is_chief {
-      <button class="primary" on.click={@is_adding = true}><Icon name={icons.plus}/>"Plan a volume"</button>
+      <button class="primary" on.click={@is_adding = true}>
+        <Icon name={icons.plus}/>"Plan a volume"
+      </button>
     }
   </header>
   if @shelf.is_empty() {
@@ -30,7 +32,13 @@ view VolumesScreen() at "/" in Shell {
 
 view Cover(volume: ShownVolume) {
   address: Href = if volume.is_open { "/volumes/{volume.id}" } else { "/plans/{volume.id}" }
-  <a class="cover" class.unbound={not volume.is_open} href={address} aria-label={volume.terms.title}>
+
+  <a
+    class="cover"
+    class.unbound={not volume.is_open}
+    href={address}
+    aria-label={volume.terms.title}
+  >
     <h2>{volume.terms.title}</h2>
     <p>{wording.lines(volume.terms.total)}</p>
     if volume.is_open {

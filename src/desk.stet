@@ -1,0 +1,82 @@
+// What one person has to attend to, in all of the volumes.
+import time { YearMonth }
+import server/backend { Now, User }
+import ./access
+import ./reports { ListedReport, Unreported }
+import ./requests { ShownRequest }
+import ./rows { ReportStatus }
+import ./state { State }
+import ./volumes { ShownStretch }
+
+pub data OwnStretch { stretch: ShownStretch, volume: Text, unreported: Unreported }
+pub data DeskReport { stretch: ShownStretch, listed: ListedReport }
+pub data Missing { stretch: ShownStretch, month: YearMonth }
+
+pub data Desk {
+  stretches: List<OwnStretch> = [],
+  returned: List<DeskReport> = [],
+  to_answer: List<ShownRequest> = [],
+  asked: List<ShownRequest> = [],
+
+  // These are a chief's.
+  to_review: List<DeskReport> = [],
+  missing: List<Missing> = [],
+}
+
+// How long an answer stays on the desk of the editor who asked.
+const two_weeks = 336h
+
+export query get(user: User, db: State, now: Now) -> Desk {
+  var desk = Desk {}
+  for volume in volumes.list(user, db) {
+    for stretch in volume.stretches {
+      if stretch.is_mine { desk.add_own(user, db, now, stretch, volume.terms.title) }
+      if access.is_chief(user) { desk.add_for_chief(user, db, now, stretch) }
+    }
+  }
+
+  desk.to_review.sort_by(it => it.listed.report.month)
+  desk
+}
+
+export query waiting_count(user: User, db: State, now: Now) -> Int {
+  desk = get(user, db, now)
+  desk.returned.size + desk.to_answer.size + desk.to_review.size
+}
+
+fn Desk.add_own(edit self, user: User, db: State, now: Now, stretch: ShownStretch, volume: Str) {
+  unreported = reports.unreported(user, db, now, stretch.id)
+  @stretches.push(OwnStretch { stretch, volume, unreported })
+  @returned += reports_with(:returned, user, db, stretch)
+  for request in requests.list(user, db, stretch.id) {
+    if request.giver.id == stretch.id {
+      if request.answer is none { @to_answer.push(request) }
+    } else if is_news_to_asker(request, now) {
+      @asked.push(request)
+    }
+  }
+}
+
+fn Desk.add_for_chief(edit self, user: User, db: State, now: Now, stretch: ShownStretch) {
+  @to_review += reports_with(:waiting, user, db, stretch)
+  if reports.unreported(user, db, now, stretch.id).due is some(month) {
+    @missing.push(Missing { stretch, month })
+  }
+}
+
+fn is_news_to_asker(request: ShownRequest, now: Moment) -> Bool {
+  if request.giver.is_mine { return false }
+  answer = request.answer else return true
+  answer.verdict is not :withdrawn and now - answer.remark.at < two_weeks
+}
+
+fn reports_with(
+  status: ReportStatus,
+  user: User,
+  db: State,
+  stretch: ShownStretch,
+) -> List<DeskReport> {
+  access.reports(db, stretch.id)
+    .filter(((_, saved)) => saved.status == status)
+    .map(((id, saved)) => DeskReport { stretch, listed: reports.listed(db, user, id, saved) })
+}
