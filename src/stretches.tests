@@ -111,3 +111,27 @@ test "a stretch says when it hasn't begun, is overspent, or is finished" with te
       == ["Finished", "The stretch came to 1,080 lines, in an allowance of 1,000.", "80 lines over"]
   })
 }
+
+test "a chief revises a stretch's entries, and hands it over once its editor has left"
+    with test_tabs {
+  play(() => {
+    Team { chief, cy, .. } = at_work()
+    tab = chief.open_tab("/stretches/{cy.stretch}")
+    tab.click("Revise the entries")
+    tab.type("New number of entries", "125")
+    tab.click("Save")
+    expect tab.is_visible("8.0 lines each")
+
+    tab.click("Change the editor")
+    tab.type("New editor", "Bo")
+    tab.click("Hand it over")
+    expect tab.is_visible("Cy is still on the team, so this stretch can't be taken from them.")
+    chief.send(Server.people.set_disabled(cy.id, true))
+    tab.click("Hand it over")
+    tab.click("History")
+    expect tab.texts(css(".history p")) == [
+      "Chief editor handed D–E from Cy to Bo.",
+      "Chief editor changed D–E from 80 to 125 entries.",
+    ]
+  })
+}

@@ -6,6 +6,7 @@ import ../../src/reports { ListedReport }
 import ../../src/requests { ShownRequest }
 import ../../src/stretches
 import ../../src/volumes { ShownStretch }
+import ./amend_forms { AmendButtons }
 import ./course { Course }
 import ./layout { Shell }
 import ./ledger { Ledger }
@@ -41,6 +42,7 @@ view StretchScreen(id: Text, edit show: Part = :reports) at "/stretches/{id}" in
         <a href="/volumes/{@found.volume.id}">{@found.volume.terms.title}</a>
       </p>
     </hgroup>
+    if @is_chief { <AmendButtons stretch={@stretch}/> }
     if @stretch.is_mine {
       <button on.click={@is_asking = true}>"Ask for lines"</button>
       <HandInButton stretch={@stretch} unreported={@unreported}/>
