@@ -11,6 +11,10 @@
   --radius: 6px;
 }
 
+h2 { font-family: var(--font-heading); font-size: 1.3rem }
+nav .badge { background: var(--primary); color: var(--primary-foreground) }
+.columns { align-items: start }
+
 .eyebrow { font: 600 0.75rem var(--font-sans); letter-spacing: 0.08em; text-transform: uppercase; color: var(--muted-foreground) }
 
 .headword { font-family: var(--font-heading); font-size: 1.1em; font-weight: 700 }
@@ -21,7 +25,9 @@
 /* A report or a request, in a list. */
 .list > .item { display: flex; flex-wrap: wrap; align-items: start; gap: 0.75rem 1.5rem; padding-block: 1rem }
 .item > .body { display: grid; flex: 1 1 20rem; gap: 0.35rem; min-width: 0 }
-.item h3 { font-size: 1.1rem }
+.item > .row { flex: none; max-width: 100% }
+.item p { margin: 0 }
+.item h3 { font-size: 0.95rem }
 .item h3 a { color: inherit }
 .remark { margin: 0.25rem 0 0; padding-inline-start: 0.75rem; border-inline-start: 2px solid var(--border); color: inherit }
 .remark p { font: italic 1rem/1.4 var(--font-heading); white-space: pre-line; overflow-wrap: anywhere }

@@ -105,8 +105,16 @@ test "a chief plans a volume, corrects it, and opens it" with test_tabs {
     start_plan(tab)
     add_by_form(tab, "F", "Gl", entries: 100, lines: 1_250)
     add_by_form(tab, "Gm", "H", entries: 30, lines: 1_000)
-    expect tab.texts(css(".stats dd"))
-      == ["2,000", "20.0 pages", "130", "3 lines reserved for each", "250", "2.5 pages"]
+    expect tab.texts(css(".stats dd")) == [
+      "2,000",
+      "20.0 pages",
+      "130",
+      "3 lines reserved for each",
+      "250",
+      "2.5 pages",
+      "January 2027",
+      "the first month to report",
+    ]
     expect tab.is_visible("Lines too many") and tab.is_disabled("Open the volume")
 
     tab.click("Edit Gm–H")

@@ -17,7 +17,7 @@ test "a volume shows each stretch's figures, and their totals" with test_tabs {
       "400 lines over | 3.3 pages",
       "150 | of 630",
       "1,600 | of 6,000",
-      "9.1 | lines an entry, against 10.7 so far",
+      "9.1 | lines each, for 480 entries",
     ]
     expect tab.texts(css("td")).chunks(8).map(it => it.join(" | ")) == [
       "A–B | Ann | 100 of 300 | 1,300 of 3,000 | 13.0 | 8.5 | 900 | 900 lines over",

@@ -1,6 +1,6 @@
 figure { margin-inline: 0; padding-top: 1.25rem }
 
-.plot { position: relative; height: 12rem; border: solid var(--border); border-width: 0 0 1px 1px }
+.plot { position: relative; height: 14rem; border: solid var(--border); border-width: 0 0 1px 1px }
 .plot svg { position: relative; width: 100%; height: 100%; overflow: visible }
 .limit { position: absolute; inset-inline: 0; padding-inline: 0.5rem; border-bottom: 1px solid }
 .axis { display: flex; justify-content: space-between; margin-block: 0.25rem 0.5rem; color: var(--muted-foreground) }

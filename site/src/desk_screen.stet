@@ -4,6 +4,7 @@ import ../../src/account
 import ../../src/desk { DeskReport, Missing, OwnStretch }
 import ../../src/requests { ShownRequest }
 import ../../src/volumes { ShownVolume }
+import ./fore_edge { ForeEdge }
 import ./layout { Shell }
 import ./measure { Measure }
 import ./report_forms { HandInButton }
@@ -30,10 +31,10 @@ view DeskScreen() at "/" in Shell {
       </p>
     </hgroup>
   </header>
-  if @is_chief { <LatestVolume shelf={@shelf}/> }
   <Reports title="To accept or return" reports={@mine.to_review} is_chief={true}/>
   <Reports title="Returned to you" reports={@mine.returned} is_chief={false}/>
   <Requests title="Asked of you" requests={@mine.to_answer}/>
+  if @is_chief { <LatestVolume shelf={@shelf}/> }
   for own in @mine.stretches key own.stretch.id { <StretchCard own={own}/> }
   if @mine.stretches.is_empty() and not @is_chief {
     <p class="empty">
@@ -49,6 +50,7 @@ view LatestVolume(shelf: List<ShownVolume>) {
     <div class="card stack">
       <h2><a href="/volumes/{volume.id}">{volume.terms.title}</a></h2>
       <VolumeStats volume={volume}/>
+      <ForeEdge stretches={volume.stretches}/>
     </div>
   } else {
     <div class="card stack">

@@ -27,5 +27,5 @@ figure { display: grid; gap: 1rem; margin-inline: 0 }
 .thumb.mine { background: #27476e; color: #f3e3b5 }
 
 @media (width < 40rem) {
-  .thumb { padding-inline: 0.2rem; font-size: 0.7rem }
+  .thumb { width: auto; padding-inline: 0; text-align: center; font-size: 0.7rem }
 }

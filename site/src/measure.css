@@ -1,7 +1,7 @@
 .measure { display: flex; flex-wrap: wrap; gap: 1.5rem 3rem; align-items: center }
 
 .verdict { display: grid; flex: 3 1 18rem; gap: 0.5rem }
-.verdict p { max-width: 30rem }
+.verdict p { margin: 0; max-width: 30rem }
 .figure { font: 1.4rem/1.1 var(--font-heading) }
 .figure b { font-size: 3.5rem; color: var(--primary-text) }
 

@@ -43,7 +43,8 @@ fn outlook(room: Room) -> Text {
 
 // An entry's lines as they'd look on the page. Long entries are drawn smaller, both to one scale.
 view Specimen(caption: Str, length: Tenths, longest: Tenths, is_target: Bool = false) {
-  live pitch = min(10.0, 150.0 / F64(longest / 10 + 1))
+  live exact = min(10.0, 150.0 / F64(longest / 10 + 1))
+  live pitch = if @exact >= 2.0 { @exact.floor() } else { @exact }  // Whole pixels look sharper.
 
   <div class="specimen" class.target={is_target}>
     <small>"{caption}: {wording.tenths(length)}"</small>

@@ -9,12 +9,22 @@ view PeopleScreen() at "/people" in Shell {
 
   <title>"People"</title>
   <h1>"People"</h1>
-  <ul class="list">
-    for person in @everyone { <PersonRow person={person}/> }
-  </ul>
-  <h2>"Invite someone"</h2>
+  <div class="columns">
+    <section class="wide">
+      <h2>"The team"</h2>
+      <ul class="list">
+        for person in @everyone { <PersonRow person={person}/> }
+      </ul>
+    </section>
+    <section>
+      <h2>"Invite someone"</h2>
+      <InviteForm/>
+    </section>
+  </div>
+}
+
+view InviteForm() {
   <form
-    class="card"
     on.submit={
       await Server.people.invite(form)
       form.reset()
@@ -38,9 +48,10 @@ view PeopleScreen() at "/people" in Shell {
 view PersonRow(person: Person) {
   <li tabindex="-1">
     <div>
-      "{person.name} ({person.email})"
+      {person.name}
       <small>
-        {person.role.name}
+        "{person.email}, {person.role.name}"
+        if person.is_disabled { ", disabled" }
         if person.is_invited { ", invited" }
       </small>
     </div>

@@ -97,6 +97,11 @@ view PlanStats(plan: Plan) {
       note={wording.pages(@left.abs(), plan.terms.lines_per_page)}
       is_bad={@left < 0}
     />
+    <Stat
+      label="Work starts"
+      figure={wording.month_name(plan.terms.first_month)}
+      note="the first month to report"
+    />
   </dl>
 }
 

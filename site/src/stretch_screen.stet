@@ -57,7 +57,7 @@ view StretchScreen(id: Text, edit show: Part = :reports) at "/stretches/{id}" in
   }
   <div class="card"><Measure room={@stretch.room}/></div>
   <div class="columns">
-    <section class="wide">
+    <section>
       <h2>"Where it's heading"</h2>
       <Course room={@stretch.room} reports={@months}/>
     </section>

@@ -59,7 +59,7 @@ pub view VolumeStats(volume: ShownVolume) {
     <Stat
       label="Average left"
       figure={wording.length(@whole.average_left)}
-      note="lines an entry, against {wording.length(@whole.accepted.average())} so far"
+      note="lines each, for {wording.entries(@whole.entries - @whole.accepted.entries)}"
     />
   </dl>
 }
