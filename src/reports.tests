@@ -171,3 +171,17 @@ test "a colleague reads a stretch's reports, but has no buttons for them" with t
     expect tab.count(css(".report button, main header button")) == 0
   })
 }
+
+test "a month that's handed in elsewhere isn't filed again under another month" with test_tabs {
+  play(() => {
+    cy = at_work().cy
+    tab = cy.client.open_tab("/")
+    tab.click("Hand in February 2027")
+    tab.type("Entries finished", "8")
+    tab.type("Lines used", "90")
+    _ = cy.hand_in("2027-02", 8, 90)
+    wait(15s)
+    tab.click("Hand in")
+    expect tab.is_visible("There's already a report for February 2027.")
+  })
+}

@@ -201,3 +201,18 @@ test "one request is declined and another withdrawn, and each asker sees only th
     expect anns.count(css(".request")) == 1 and anns.is_visible("I have “cut” to come.")
   })
 }
+
+test "after a reload, the effect that's shown is still that of the amount in the field"
+    with test_tabs {
+  play(() => {
+    Team { ann, bo, .. } = under_way()
+    _ = ann.ask(bo, 600)
+    tab = requests_tab(bo)
+    tab.click("Give lines to A–B")
+    tab.type("Lines to give", "500")
+    wait(5s)
+    tab.reload()
+    tab.click("Give lines to A–B")
+    expect tab.is_visible("An exact fit") == (tab.value("Lines to give") == "500")
+  })
+}

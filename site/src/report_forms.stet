@@ -21,6 +21,8 @@ pub view HandInButton(stretch: ShownStretch, unreported: Unreported) {
 }
 
 view HandInForm(stretch: ShownStretch, unreported: Unreported, on.close) {
+  // If this followed the server, a report from another device would change the chosen month.
+  var offered = unreported
   var draft = Draft<Figures>.blank()
 
   <FormDialog title="A month's work on {stretch.span.label()}" on.close={on.close()}>
@@ -35,8 +37,8 @@ view HandInForm(stretch: ShownStretch, unreported: Unreported, on.close) {
     >
       <label>
         "Month"
-        <select name="month" value={unreported.due else unreported.months.first()}>
-          for month in unreported.months key "{month}" {
+        <select name="month" value={@offered.due else @offered.months.first()}>
+          for month in @offered.months key "{month}" {
             <option value={month}>{month_name(month)}</option>
           }
         </select>
@@ -50,6 +52,8 @@ view HandInForm(stretch: ShownStretch, unreported: Unreported, on.close) {
 pub view CorrectionForm(report: ShownReport, room: Room, on.close) {
   // The form shows the figures afresh, so only a change since it opened should stop it.
   live decision = calls.deciding_on(report)
+
+  // allow(unchecked-edit): the server checks the whole report against `decision`.
   var draft = Draft.of(report.figures)
 
   <FormDialog title="Correct {month_name(report.month)}" on.close={on.close()}>

@@ -17,6 +17,7 @@ pub view AskForm(stretch: ShownStretch, others: List<ShownStretch>, on.close) {
   <FormDialog title="Ask for more room" on.close={on.close()}>
     <form
       on.submit={
+        // allow(unchecked-edit): this only adds a request.
         _ = await Server.requests.ask(stretch.id, form)
         toasts.show("Your request has been sent.", kind: :success)
         on.close()
@@ -67,6 +68,7 @@ pub view GiveForm(request: ShownRequest, on.close) {
   <FormDialog title="Give lines to {request.asker.editor}" on.close={on.close()}>
     <form
       on.submit={
+        // allow(unchecked-edit): the amount is only a suggestion, and replaces nothing.
         await Server.requests.give(request.id, form)
         toasts.show("The lines have moved.", kind: :success)
       }
