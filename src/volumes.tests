@@ -1,7 +1,7 @@
 import test_tabs { css }
 import server/scenarios { becomes_true }
 import ./main { play }
-import ./team { under_way }
+import ./team { at_work, under_way }
 
 with scenarios
 
@@ -42,5 +42,14 @@ test "the drawing and the history follow a gift while the volume is open on scre
     expect tab.attribute(css(".edge a:nth-child(1) .fill-over"), "style") == "height: 20%;"
     expect tab.attribute(css(".edge a:nth-child(2) .fill-coming"), "style") == "height: 85.7%;"
     expect tab.attribute(css(".edge a:nth-child(2) .fill-over"), "style") == "height: 0%;"
+  })
+}
+
+test "a volume that hasn't begun isn't said to fit" with test_tabs {
+  play(() => {
+    tab = at_work().chief.open_tab("/volumes")
+    expect tab.texts(css(".cover p")) == ["6,000 lines", "0 of 630 entries"]
+    tab.click("Volume I")
+    expect tab.texts(css(".stats dd"))[0] == "No pace yet"
   })
 }

@@ -25,8 +25,9 @@ view Gathering(stretch: ShownStretch) {
   live room = stretch.room
   live used = min(100.0, percent(@room.accepted.lines, @room.allowance))
   live projected = percent(@room.projected(), @room.allowance)
+  live outcome = forecast(@room.accepted, @room.overrun())
   live summary =
-    "{stretch.span.label()}, {stretch.editor}: {wording.lines(@room.allowance)}. {forecast(@room)}."
+    "{stretch.span.label()}, {stretch.editor}: {wording.lines(@room.allowance)}. {@outcome}."
 
   <a
     href="/stretches/{stretch.id}"

@@ -1,18 +1,17 @@
 // Small views that several screens draw.
 import locale
-import ../../share/room { Room }
+import ../../share/room { Room, Tally }
 import ../../share/wording
 import ../../src/history { Event }
 import ../../src/reports { ShownRemark }
 
-pub fn forecast(room: Room) -> Text {
-  if room.accepted.entries == 0 and room.overrun() == 0 { return "No pace yet" }
-  wording.overrun(room.overrun())
+pub fn forecast(accepted: Tally, overrun: Int) -> Text {
+  if accepted.entries == 0 and overrun == 0 { "No pace yet" } else { wording.overrun(overrun) }
 }
 
 pub view Forecast(room: Room) {
   <span class="badge" class.danger={room.overrun() > 0} class.success={room.overrun() < 0}>
-    {forecast(room)}
+    {forecast(room.accepted, room.overrun())}
   </span>
 }
 

@@ -7,7 +7,7 @@ import ../../src/history
 import ../../src/volumes { ShownStretch, ShownVolume }
 import ./fore_edge { ForeEdge }
 import ./layout { Shell, Stat }
-import ./parts { Forecast, History }
+import ./parts { Forecast, History, forecast }
 
 view VolumeScreen(id: Text) at "/volumes/{id}" in Shell {
   live volume = await Server.volumes.get(id)
@@ -42,7 +42,7 @@ pub view VolumeStats(volume: ShownVolume) {
   <dl class="stats">
     <Stat
       label="At the current pace"
-      figure={wording.overrun(@whole.overrun)}
+      figure={forecast(@whole.accepted, @whole.overrun)}
       note={wording.pages(@whole.overrun.abs(), volume.terms.lines_per_page)}
       is_bad={@whole.overrun > 0}
     />

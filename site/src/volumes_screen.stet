@@ -44,7 +44,9 @@ view Cover(volume: ShownVolume) {
     if volume.is_open {
       whole = Outlook(volume.stretches.map(it => it.room))
       <p>"{whole.accepted.entries.with_commas()} of {wording.entries(whole.entries)}"</p>
-      <p><b>"{wording.overrun(whole.overrun)} at this pace"</b></p>
+      if whole.accepted.entries > 0 {
+        <p><b>"{wording.overrun(whole.overrun)} at this pace"</b></p>
+      }
     } else {
       <p>"Being planned"</p>
     }
