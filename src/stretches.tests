@@ -50,6 +50,22 @@ test "a stretch is only handed over once its editor has left, or if it's the chi
   })
 }
 
+test "the history still names someone whose invitation was withdrawn" {
+  play(() => {
+    Team { chief, ann, bo, .. } = at_work()
+    chief.send(Server.people.invite("Di", "di@example.com", :editor))
+    di = people.id_of(chief, "Di")
+    for (leaver, successor) in [(copy bo.id, copy di), (copy di, copy ann.id)] {
+      chief.send(Server.people.set_disabled(leaver, true))
+      chief.send(Server.stretches.hand_over(bo.stretch, successor))
+    }
+
+    chief.send(Server.people.withdraw(di))
+    expect chief.send(Server.history.of_stretch(bo.stretch))[0].text
+      == "Chief editor handed C from Di to Ann."
+  })
+}
+
 // ## Through the page
 
 test "a stretch shows how short the rest must be, and draws it" with test_tabs {
