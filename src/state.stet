@@ -33,9 +33,16 @@ pub type State {
 
 pub State is store.Tables
 
-pub fn State.is_open(self, volume_id: Str) -> Bool { @volumes.get(volume_id)?.is_open == true }
+// The rules and the mutations both call these two, so only their claims would notice a mistake.
+pub fn State.is_open(self, volume_id: Str) -> Bool {
+  claim result == (@volumes.get(volume_id) is some(volume) and volume.is_open)
+
+  @volumes.get(volume_id)?.is_open == true
+}
 
 pub fn State.is_editor(self, user_id: Str, stretch_id: Str) -> Bool {
+  claim result == (@stretches.get(stretch_id) is some(stretch) and stretch.editor_id == user_id)
+
   @stretches.get(stretch_id)?.editor_id == user_id
 }
 
@@ -55,7 +62,8 @@ pub State is saved_state.Stored {
   keeps_jobs = true
   staff_role = Role.chief.rank()  // The lowest rank for an export that takes `Staff`.
 
-  // This runs after every change. If a rule is broken, nothing is saved.
+  // This runs after every change. If a rule is broken, nothing is saved. Those with a
+  // `proved require` are also proved for every mutation, including any that's added later.
   fn rules(before: State, after: State, edit tx: saved_state.Tx) {
     State { names, volumes: _, stretches: _, reports: _, remarks: _, requests: _, amendments } =
       after
