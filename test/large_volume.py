@@ -1,0 +1,111 @@
+#!/usr/bin/env python3
+"""Runs the built server on a volume of 52 stretches with five years of reports, answers 51 requests
+to one stretch at once, and then kills the server and reads everything back."""
+import json
+import os
+import string
+import subprocess
+import tempfile
+import time
+import urllib.error
+import urllib.request
+from concurrent.futures import ThreadPoolExecutor
+from contextlib import contextmanager
+
+SPANS = [letter + second for letter in string.ascii_uppercase for second in "ao"]
+MONTHS = [f"{year}-{month:02}" for year in range(2015, 2020) for month in range(1, 13)]
+LOGIN = {"email": "chief@example.com", "password": "a-long-enough-password"}
+SITE = os.environ["URL"]
+
+browser = urllib.request.build_opener(
+    urllib.request.ProxyHandler({}), urllib.request.HTTPCookieProcessor()
+)
+
+
+def call(name, **arguments):
+    headers = {"Content-Type": "application/json", "Origin": SITE}
+    body = json.dumps(arguments).encode()
+    request = urllib.request.Request(f"{SITE}/_calls/{name}", body, headers)
+    with browser.open(request, timeout=60) as reply:
+        return json.load(reply)
+
+
+def wait_until_serving():
+    for _ in range(600):
+        try:
+            return browser.open(f"{SITE}/healthz", timeout=60).close()
+        except OSError:
+            time.sleep(0.1)
+    raise TimeoutError("the server didn't start")
+
+
+@contextmanager
+def server(data):
+    settings = {
+        "DATA": data,
+        "ADMIN_EMAIL": LOGIN["email"],
+        "ADMIN_PASSWORD": LOGIN["password"],
+    }
+    process = subprocess.Popen(
+        [os.environ["PROGRAM"]], env=os.environ | settings, stderr=subprocess.DEVNULL
+    )
+    try:
+        wait_until_serving()
+        call("account/sign_in", **LOGIN)
+        yield
+    finally:
+        process.kill()
+        process.wait()
+
+
+def open_volume():
+    """The chief edits every stretch, so that nobody has to be invited by mail."""
+    chief = call("people/list")[0]["id"]
+    terms = {"title": "A to Z", "minimum": 5, "lines_per_page": 120, "first_month": MONTHS[0]}
+    volume = call("plans/add", terms=terms | {"total": 20_000 * len(SPANS)})
+    for letters in SPANS:
+        span = {"first": letters, "last": letters}
+        terms = {"span": span, "editor_id": chief, "entries": 1_500, "lines": 20_000}
+        call("plans/add_stretch", volume_id=volume, terms=terms)
+    call("plans/open", seen=call("plans/get", id=volume))
+    return volume
+
+
+def report_five_years(stretch):
+    figures = {"entries": 20, "lines": 250}
+    for month in MONTHS:
+        call("reports/hand_in", stretch_id=stretch, month=month, figures=figures, note="")
+    for listed in call("reports/list", stretch_id=stretch):
+        call("reports/accept", seen=listed["report"])
+
+
+def try_to_give(request):
+    try:
+        call("requests/give", id=request, lines=300, note="")
+        return True
+    except urllib.error.HTTPError as refusal:
+        assert "You have 200 lines to spare." in refusal.read().decode()
+        return False
+
+
+with tempfile.TemporaryDirectory() as data, ThreadPoolExecutor(16) as pool:
+    with server(data):
+        volume = open_volume()
+        giver, *askers = [it["id"] for it in call("volumes/get", id=volume)["stretches"]]
+        list(pool.map(report_five_years, [giver, *askers]))
+
+        # 15,000 lines are used and 1,500 are reserved, which leaves enough for 11 gifts of 300.
+        requests = [
+            call("requests/ask", asker_id=asker, giver_id=giver, lines=300, reason="")
+            for asker in askers
+        ]
+        assert sum(pool.map(try_to_give, requests)) == 11
+
+    with server(data):
+        rooms = [it["room"] for it in call("volumes/get", id=volume)["stretches"]]
+        assert sorted(it["allowance"] for it in rooms) == [16_700] + [20_000] * 40 + [20_300] * 11
+        assert all(it["accepted"] == {"entries": 1_200, "lines": 15_000} for it in rooms)
+
+        began = time.monotonic()
+        assert call("desk/waiting_count") == 40
+        print(f"The desk took {time.monotonic() - began:.3f} s.")
