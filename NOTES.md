@@ -2,8 +2,9 @@
 
 ## Open questions for the owner
 - **Is "the current pace" the whole stretch's, or the last few months'?** It's taken as the average length of all the entries accepted so far.
-- **Are lines "already used" before the chief accepts them?** Yes, when it comes to giving lines away. Lines count as used from when they're handed in, even if the report is returned, and an entry's minimum stays reserved until it's accepted. That's the cautious reading on both sides.
+- **Are lines "already used" before the chief accepts them?** Yes, when it comes to giving lines away. Lines count as used from when they're handed in, even if the report is returned, and an entry's minimum stays reserved until it's accepted. That's the cautious reading on both sides. The app knows only what's reported, so withdrawing a report frees its lines.
 - **May the chief give a stretch to another editor?** That would take lines from someone without their consent, so it's only allowed for the chief's own stretch, or once its editor's account is disabled. A chief can disable anyone, so every handover is recorded where all can see it.
+- **When does a volume's total become fixed?** When the chief opens it. Until then it's a plan that only chiefs see, and any of it can be changed.
 - **May a chief edit a stretch too?** Yes, and they then accept their own reports, since there may be no other chief.
 
 ## Rules that must always hold
@@ -19,4 +20,17 @@
 |-|-|-|
 | A visitor | Nothing | Signs in, if they've been invited |
 | An editor | Every open volume's figures, and the lines that have moved. The remarks on their own stretches' reports, and the requests to or from those stretches | Hands in, corrects and withdraws their own reports. Asks for lines, and answers those who ask them |
-| A chief editor | Everything, including plans and email addresses | Plans and opens volumes, accepts and returns reports, revises a number of entries, and invites people |
+| A chief editor | Everything, including plans and email addresses | Plans and opens volumes, accepts and returns reports, revises a number of entries, hands over a stretch, and invites people |
+
+## Other rules
+- A volume opens only when each stretch has the minimum for all of its entries. Its title, minimum, page size, first month and list of stretches are then fixed too.
+- A stretch includes every word that begins with its last letters, and can't overlap another. Gaps are allowed. Letters are compared without case, and those outside a–z come after z.
+- A stretch has one report for each month, from the volume's first month to the current one in UTC, in any order. Last month's is shown as due until all of the entries are reported.
+- A report has at least one line for each entry. It may have no entries, and it may overspend the allowance.
+- An editor can correct or withdraw a report unless it's accepted. A chief can return even an accepted one, and always gives a reason.
+- Only accepted reports count toward the averages and the overrun. The average left is rounded down, and the projection up.
+- A volume's overrun is the sum of its stretches', so one that runs short offsets one that runs long. A stretch with no accepted entries is taken to fill its allowance.
+- A request is to another stretch of the same volume, for no more than that can give at the time, and holds nothing back. A stretch has one open request to each other stretch at most.
+- An editor may give fewer lines than were asked for, which closes the request. The answer stays on the asker's desk for two weeks.
+- A chief can revise a stretch's entries down to those reported, or up as far as its spare lines can reserve the minimum.
+- A stretch that's handed over keeps its reports, their remarks and its open requests.
