@@ -67,6 +67,7 @@ test "an editor's desk has their returned reports, their requests and their stre
       "20 lines from D–E to C",
     ]
     expect tab.texts(css("nav .badge")) == ["2"] and tab.is_visible("8.5 lines each")
+    expect ann.client.send(Server.desk.waiting_count()) == 0
   })
 }
 

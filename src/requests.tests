@@ -216,3 +216,20 @@ test "after a reload, the effect that's shown is still that of the amount in the
     expect tab.is_visible("An exact fit") == (tab.value("Lines to give") == "500")
   })
 }
+
+test "each side of a request is offered only what it can do" with test_tabs {
+  play(() => {
+    Team { ann, bo, .. } = at_work()
+    _ = (ann.ask(bo, 600), bo.hand_in("2027-01", 10, 700))
+    expect requests_tab(ann).texts(css(".request button")) == ["Withdraw"]
+    tab = requests_tab(bo)
+    expect tab.texts(css(".request button")) == ["Decline", "Give lines"]
+    tab.click("Give lines to A–B")
+    expect tab.value("Lines to give") == "300"
+
+    _ = bo.hand_in("2027-02", 10, 300)
+    tab.reload()
+    expect tab.texts(css(".request button")) == ["Decline"]
+      and tab.is_visible("You have none to spare.")
+  })
+}

@@ -34,6 +34,7 @@ test "the drawing and the history follow a gift while the volume is open on scre
     expect tab.is_visible("No lines have moved yet.")
     team.bo.give(team.ann.ask(team.bo, 250), 250)
     expect becomes_true(15s, () => tab.is_visible("Bo gave 250 lines from C to A–B."))
+    expect tab.count(css(".history li")) == 1
     expect tab.texts(css(".stats dd"))[0] == "400 lines over"
 
     // Ann has used 1,300 of 3,250 lines and is heading for 3,900, and Bo for 1,500 of 1,750.
