@@ -22,6 +22,7 @@ test "each route keeps users apart" with scenarios {
 
     // The whole team sees an open volume's figures. The tests below cover what these hide.
     :shared("/_calls/volumes/* /_calls/history/* /_calls/stretches/get /_calls/reports/list"),
+    :shared("/_calls/reports/unreported"),  // These are just the months that the list lacks.
   ])
 }
 
