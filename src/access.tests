@@ -105,16 +105,19 @@ fn busy_editor(name: Str) -> Editor {
   }) else panic("there are two letters")
 
   chief.send(Server.plans.open(Seen.of(chief.send(Server.plans.get(volume)))))
-  client.send(Server.reports.withdraw(asker.hand_in("2027-01", 1, 10, name)))
-  report = asker.hand_in("2027-02", 1, 10, name)
-  client.send(Server.reports.correct(report, Figures { entries: 2, lines: 20 }, name))
-  chief.send(Server.reports.accept(giver.hand_in("2027-01", 99, 2_500, name)))
-  chief.send(Server.reports.send_back(asker.hand_in("2026-12", 5, 50, name), name))
 
-  giver.give(asker.ask(giver, 100, name), 100)
-  client.send(Server.requests.decline(asker.ask(giver, 100, name), name))
-  client.send(Server.requests.withdraw(asker.ask(giver, 100, name)))
-  _ = giver.ask(asker, 100, name)
+  // A note of one word would be taken for an id.
+  note = "This is what {name} wrote."
+  client.send(Server.reports.withdraw(asker.hand_in("2027-01", 1, 10, note)))
+  report = asker.hand_in("2027-02", 1, 10, note)
+  client.send(Server.reports.correct(report, Figures { entries: 2, lines: 20 }, note))
+  chief.send(Server.reports.accept(giver.hand_in("2027-01", 99, 2_500, note)))
+  chief.send(Server.reports.send_back(asker.hand_in("2026-12", 5, 50, note), note))
+
+  giver.give(asker.ask(giver, 100, note), 100)
+  client.send(Server.requests.decline(asker.ask(giver, 100, note), note))
+  client.send(Server.requests.withdraw(asker.ask(giver, 100, note)))
+  _ = giver.ask(asker, 100, note)
   asker
 }
 
