@@ -23,6 +23,13 @@ pub fn Room.lines_left(self) -> Int { @allowance - @accepted.lines }
 
 // To the nearest tenth, or none if there are no entries.
 pub fn Tally.average(self) -> Tenths? {
+  claim (result is none) == (@entries == 0)
+
+  // It's within half a tenth of the true average, and a tie goes up.
+  claim if result is some(length) {
+    -@entries < 2 * (length * @entries - 10 * @lines) <= @entries
+  }
+
   if @entries == 0 { return none }
   (@lines * 20 + @entries) / (@entries * 2)
 }
@@ -63,6 +70,9 @@ pub fn Room.overrun(self) -> Int {
     (@allowance + result) * @accepted.entries >= @accepted.lines * @entries
       and (@allowance + result - 1) * @accepted.entries < @accepted.lines * @entries
   }
+
+  // With no pace to go by, it's only what has been overspent already.
+  claim if @accepted.entries == 0 { result == max(0, @accepted.lines - @allowance) }
 
   @projected() - @allowance
 }

@@ -22,6 +22,7 @@ test "the length left is rounded down, the projection up, and the pace to the ne
   expect room.projected() == 3_258               // 76 / 7 * 300 is 3,257.1
   expect room.accepted.average() == 109          // 10.86
   expect after(7, 71).accepted.average() == 101  // 10.14
+  expect after(4, 41).accepted.average() == 103  // 10.25
 }
 
 test "an overspent stretch has nothing left, and nothing to spare" {
