@@ -63,9 +63,11 @@ export mutation open(chief: Staff, edit db: State, seen: Seen<Plan>) {
     )
   }
 
-  if plan.stretches.first_where(it => it.terms.lines < it.terms.entries * minimum) is some(tight) {
+  stretches = db.stretches.all_with_key(it => it.volume, plan.id).values()
+  too_tight = stretches.filter(it => it.allotted < it.entries * minimum)
+  if too_tight.min_by(it => it.span.sort_key()) is some(tight) {
     fail calls.invalid(
-      "{tight.terms.span.label()} has too few lines to reserve {minimum} for each entry."
+      "{tight.span.label()} has too few lines to reserve {minimum} for each entry."
     )
   }
 

@@ -1,6 +1,6 @@
 // How saved rows may change. Each function compares the State before a change with the one after.
 import server/saved_state { Tx }
-import ./rows { Report, Request, Stretch }
+import ./rows { Report, Request, Stretch, Volume }
 import ./state { State }
 
 pub fn only_a_chief_plans(before: State, after: State, is_chief: Bool) -> Bool {
@@ -24,6 +24,40 @@ pub fn allotments_are_fixed(before: State, after: State) -> Bool {
     not before.is_open(stretch.volume_id)
       or (now?.volume_id == stretch.volume_id and now?.allotted == stretch.allotted)
   })
+}
+
+// A stretch that's in an open volume after a change was there before it, with the same letters.
+pub fn letters_are_fixed(before: State, after: State) -> Bool {
+  after.stretches.all_changes(before.stretches, (_, was, now) => {
+    stretch = now else return true
+    not after.is_open(stretch.volume_id)
+      or (was?.volume_id == stretch.volume_id and was?.span == stretch.span)
+  })
+}
+
+pub fn volumes_open_with_room(before: State, after: State) -> Bool {
+  after.volumes.all_changes(before.volumes, (id, _, now) => {
+    volume = now else return true
+    if before.is_open(id) or not volume.is_open { return true }
+    stretches = after.stretches.all_with_key(it => it.volume, id).values()
+    volume.shared_out == volume.terms.total
+      and stretches.all(it => it.allotted >= it.entries * volume.terms.minimum)
+  })
+}
+
+pub fn added_entries_have_room(before: State, after: State) -> Bool {
+  after.stretches.all_changes(before.stretches, (_, old_row, new_row) => {
+    (some(was), some(now)) = (old_row, new_row) else return true
+    volume = before.volumes.get(was.volume_id) else return true
+    not (volume.is_open and now.entries > was.entries) or has_enough_lines(now, volume)
+  })
+}
+
+// This doesn't call `Room.spare`, so that a mistake there can't loosen the rules too.
+fn has_enough_lines(stretch: Stretch, volume: Volume) -> Bool {
+  used = stretch.accepted.lines + stretch.pending.lines
+  unwritten = stretch.entries - stretch.accepted.entries
+  stretch.allotted + stretch.received - stretch.given >= used + unwritten * volume.terms.minimum
 }
 
 pub fn editors_report_and_chiefs_decide(
@@ -57,16 +91,11 @@ pub fn only_its_editor_gives(before: State, after: State, user_id: Str) -> Bool 
   })
 }
 
-// This doesn't call `Room.spare`, so that a mistake there can't loosen the rule too.
 pub fn givers_keep_enough(before: State, after: State) -> Bool {
   after.stretches.all_changes(before.stretches, (_, old_row, new_row) => {
     (some(was), some(now)) = (old_row, new_row) else return true
     volume = before.volumes.get(was.volume_id) else return true
-    if not (volume.is_open and loses_lines(was, now)) { return true }
-
-    used = now.accepted.lines + now.pending.lines
-    unwritten = now.entries - now.accepted.entries
-    now.allotted + now.received - now.given >= used + unwritten * volume.terms.minimum
+    not (volume.is_open and loses_lines(was, now)) or has_enough_lines(now, volume)
   })
 }
 

@@ -90,6 +90,24 @@ pub State is saved_state.Stored {
     )
     proved require kept_allotments
 
+    kept_letters = tx.keeps_rule(
+      "an open volume's stretches keep their letters, and none is added",
+      rules.letters_are_fixed(before, after),
+    )
+    proved require kept_letters
+
+    kept_opening = tx.keeps_rule(
+      "a volume opens with its total shared out, and the minimum for every entry",
+      rules.volumes_open_with_room(before, after),
+    )
+    proved require kept_opening
+
+    kept_reserve = tx.keeps_rule(
+      "entries are only added where there are lines to reserve for them",
+      rules.added_entries_have_room(before, after),
+    )
+    proved require kept_reserve
+
     kept_reporting = tx.keeps_rule(
       "only its editor hands in a stretch's reports, and only a chief decides on them",
       rules.editors_report_and_chiefs_decide(before, after, tx.user_id, is_chief),

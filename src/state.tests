@@ -1,8 +1,8 @@
 // These tests break each rule on purpose. The mutations never do, so nothing else would notice if a
 // rule were weakened or removed.
 import ../share/alphabet { Span }
-import ../share/terms { Figures, Lines }
-import ./rows { Answer, ReportStatus, Verdict }
+import ../share/terms { Entries, Figures, Lines }
+import ./rows { Answer, Change, ReportStatus, Verdict }
 import ./team { month, volume_terms }
 
 // An open volume of 6,000 lines, in which Ann has the stretch "a" and Bo has "b". Each has 3,000
@@ -19,13 +19,12 @@ fn sample() -> State {
   db.reports.put("accepted", empty_report("2026-12", :accepted))
   db.requests.put("open", anns_request(none))
   db.requests.put("declined", anns_request(:declined))
-  db.amendments.put(("a", "1"), Amendment {
-    chief_id: "chief",
-    at: Moment.epoch(),
-    change: :entries(200, 300),
-  })
-
+  db.amendments.put(("a", "1"), by_chief(:entries(200, 300)))
   db
+}
+
+fn by_chief(change: Change) -> Amendment {
+  Amendment { chief_id: "chief", at: Moment.epoch(), change }
 }
 
 // One of Ann's reports. It's empty so that her totals needn't change with it.
@@ -57,7 +56,10 @@ fn force_move(edit db: State, lines: Lines) {
 
 // Returns the name of the rule that this person would break by this edit, if any.
 fn broken(user_id: Str, make_edit: fn(edit State)) -> Text? {
-  before = sample()
+  broken_from(sample(), user_id, make_edit)
+}
+
+fn broken_from(before: State, user_id: Str, make_edit: fn(edit State)) -> Text? {
   role = if user_id == "chief" { Role.chief } else { Role.editor }
   var after = copy before, tx = saved_state.fake_tx(user_id, Moment.epoch(), role.rank())
   make_edit(edit after)
@@ -96,7 +98,58 @@ test "a chief can't move lines by changing what was allotted" {
 
 test "a stretch can't bring new lines into a volume" {
   extra = sample().stretches.get("a") else never
-  expect broken("chief", db => db.stretches.put("c", extra)) == "a volume's allowances add up"
+  expect broken("chief", db => db.stretches.put("c", extra)) == fixed_letters
+  expect broken("chief", db => {
+    _ = db.stretches.update("a", it => { it.received += 1 })
+  }) == "a volume's allowances add up"
+}
+
+const fixed_letters = "an open volume's stretches keep their letters, and none is added"
+
+test "an open volume's stretches keep their letters" {
+  span = each(Span { first: "aa", last: "a" }, Span { first: "a", last: "am" })
+  expect broken("chief", db => {
+    _ = db.stretches.update("a", it => { it.span = span })
+  }) == fixed_letters
+}
+
+// Opens a plan that has one stretch of 6,000 lines, with none of the mutation's checks.
+fn broken_by_opening(entries: Entries) -> Text? {
+  (plan, span) =
+    (Volume { terms: volume_terms(), shared_out: 6_000 }, Span { first: "a", last: "z" })
+  stretch = Stretch { volume_id: "v", span, editor_id: "ann", entries, allotted: 6_000 }
+  var before = State {}
+  before.volumes.put("v", plan)
+  before.stretches.put("a", stretch)
+  broken_from(before, "chief", db => db.volumes.put("v", Volume { ..plan, is_open: true }))
+}
+
+test "a volume only opens with the minimum for every entry" {
+  expect broken_by_opening(1_500) is none
+  expect broken_by_opening(1_501)
+    == "a volume opens with its total shared out, and the minimum for every entry"
+}
+
+// Revises the entries of Ann's stretch, on the record, with none of the mutation's checks.
+fn force_entries(edit db: State, entries: Entries) {
+  _ = db.stretches.update("a", it => { it.entries = entries })
+  db.amendments.put(("a", "2"), by_chief(:entries(300, entries)))
+}
+
+test "entries are only added where there are lines to reserve for them" {
+  rule = "entries are only added where there are lines to reserve for them"
+  expect broken("chief", db => force_entries(edit db, 750)) is none
+  expect broken("chief", db => force_entries(edit db, 751)) == rule
+
+  var overspent = sample()
+  _ = overspent.stretches.update("a", it => if each(true, false) {
+    it.accepted.lines = 4_000
+  } else {
+    it.pending.lines = 4_000
+  })
+
+  expect broken_from(overspent, "chief", db => force_entries(edit db, 301)) == rule
+  expect broken_from(overspent, "chief", db => force_entries(edit db, 299)) is none
 }
 
 const reporting = "only its editor hands in a stretch's reports, and only a chief decides on them"
