@@ -4,6 +4,7 @@ import server/members
 import server/private_rows { Private }
 import server/saved_state
 import server/store
+import ./records
 import ./roles { Role }
 import ./rows {
   Amendment, Remark, Report, ReportIndexes, Request, RequestIndexes, Stretch, StretchIndexes,
@@ -65,7 +66,7 @@ pub State is saved_state.Stored {
   // This runs after every change. If a rule is broken, nothing is saved. Those with a
   // `proved require` are also proved for every mutation, including any that's added later.
   fn rules(before: State, after: State, edit tx: saved_state.Tx) {
-    State { names, volumes: _, stretches: _, reports: _, remarks: _, requests: _, amendments } =
+    State { names, volumes: _, stretches: _, reports: _, remarks: _, requests: _, amendments: _ } =
       after
     is_chief = roles.is_chief(tx.role)
 
@@ -132,14 +133,29 @@ pub State is saved_state.Stored {
     )
     proved require kept_requests
 
-    tx.guard_rule(
+    kept_editors = tx.keeps_rule(
       "a stretch isn't taken from an editor who is still on the team",
       rules.editors_keep_their_stretches(before, after, tx),
     )
-    tx.guard_rule(
-      "an amendment stays on record",
-      amendments.all_old_rows(before.amendments, _ => false),
+    proved require kept_editors
+
+    kept_records = tx.keeps_rule(
+      "every handover and revision is on record",
+      records.changes_are_recorded(before, after),
     )
+    proved require kept_records
+
+    kept_amendments = tx.keeps_rule(
+      "an amendment is true, and stays on record",
+      records.amendments_are_true(before, after, tx.user_id, tx.now),
+    )
+    proved require kept_amendments
+
+    kept_signatures = tx.keeps_rule(
+      "a request or an answer says who made it, and when",
+      records.requests_are_signed(before, after, tx.user_id, tx.now),
+    )
+    proved require kept_signatures
   }
 
   fn invariants(before: State, after: State, edit checks: saved_state.Checks) {

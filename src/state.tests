@@ -38,9 +38,12 @@ fn empty_report(for_month: Str, status: ReportStatus) -> Report {
 }
 
 fn anns_request(verdict: Verdict?) -> Request {
-  remark = Remark { author_id: "ann", at: Moment.epoch(), text: "" }
-  answer = verdict.map(it => Answer { verdict: it, remark })
-  Request { asker_id: "a", giver_id: "b", lines: 2_000, reason: remark, answer }
+  answer = verdict.map(it => Answer { verdict: it, remark: signed_by("bo") })
+  Request { asker_id: "a", giver_id: "b", lines: 2_000, reason: signed_by("ann"), answer }
+}
+
+fn signed_by(author_id: Str, at: Moment = Moment.epoch()) -> Remark {
+  Remark { author_id, at, text: "" }
 }
 
 // Moves lines from Bo to Ann, with none of the mutation's checks.
@@ -212,7 +215,7 @@ test "nobody gives away lines that are used or reserved" {
 
 test "a request is made by its asker, and answered once by its giver" {
   rule = "a request is made by its asker, and answered once by its giver"
-  for_bo = Request { ..anns_request(none), asker_id: "b", giver_id: "a" }
+  for_bo = Request { ..anns_request(none), asker_id: "b", giver_id: "a", reason: signed_by("bo") }
   expect broken("bo", db => db.requests.put("new", for_bo)) is none
   expect broken("ann", db => db.requests.put("new", for_bo)) == rule
   expect broken("ann", db => db.requests.put("new", anns_request(:declined))) == rule
@@ -226,8 +229,64 @@ test "every line that moves is on record" {
   expect broken("bo", db => force_move(edit db, 1)) == "every line that moves is on record"
 }
 
+test "a request or an answer says who made it, and when" {
+  rule = "a request or an answer says who made it, and when"
+  remark = each(signed_by("ann"), signed_by("bo", at: Moment.epoch() + 1s))
+  asked = Request { asker_id: "b", giver_id: "a", lines: 1, reason: remark }
+  answered = Request { ..anns_request(none), answer: Answer { verdict: :declined, remark } }
+  expect broken("bo", db => db.requests.put("new", asked)) == rule
+  expect broken("bo", db => db.requests.put("open", answered)) == rule
+}
+
+const unrecorded = "every handover and revision is on record"
+const untrue = "an amendment is true, and stays on record"
+
+// The chief gives Ann's stretch this editor and these entries, and records these amendments.
+fn broken_by_amending(editor_id: Str, entries: Entries, amendments: [Amendment]) -> Text? {
+  broken("chief", db => {
+    _ = db.stretches.update("a", it => { it = Stretch { ..it, editor_id, entries } })
+    for i, amendment in amendments { db.amendments.put(("a", "new {i}"), amendment) }
+  })
+}
+
+test "every handover and revision is on record, once" {
+  (handover, revision) = (by_chief(:editor("ann", "cy")), by_chief(:entries(300, 310)))
+  expect broken_by_amending("cy", 300, [handover]) is none
+  expect broken_by_amending("ann", 310, [revision]) is none
+  expect broken_by_amending("cy", 310, [handover, revision]) is none
+
+  expect broken_by_amending("cy", 300, []) == unrecorded
+  expect broken_by_amending("ann", 310, []) == unrecorded
+  expect broken_by_amending("cy", 310, [revision]) == unrecorded
+  expect broken_by_amending("cy", 310, [revision, revision]) == unrecorded
+  expect broken_by_amending("cy", each(300, 310), [handover, handover]) == unrecorded
+}
+
+test "an amendment says what happened, who did it and when" {
+  handover = by_chief(:editor("ann", "cy"))
+  for lie in [
+    by_chief(:editor("bo", "cy")),
+    by_chief(:editor("ann", "bo")),
+    by_chief(:entries(300, 300)),
+    Amendment { ..handover, chief_id: "ann" },
+    Amendment { ..handover, at: Moment.epoch() + 1s },
+  ] {
+    expect broken_by_amending("cy", 300, [lie]) == untrue
+  }
+
+  for lie in [Change.entries(299, 310), :entries(300, 311), :editor("ann", "ann")] {
+    expect broken_by_amending("ann", 310, [by_chief(lie)]) == untrue
+  }
+
+  expect broken("chief", db => db.amendments.put((each("a", "gone"), "2"), handover)) == untrue
+}
+
 test "an amendment stays on record" {
-  expect broken("chief", db => db.amendments.remove(("a", "1"))) == "an amendment stays on record"
+  expect broken("chief", db => db.amendments.remove(("a", "1"))) == untrue
+  expect broken("chief", db => {
+    force_entries(edit db, 310)
+    db.amendments.put(("a", "1"), by_chief(:entries(300, 310)))
+  }) == untrue
 }
 
 test "a stretch isn't taken from an editor who is still on the team" {
@@ -236,5 +295,8 @@ test "a stretch isn't taken from an editor who is still on the team" {
   _ = before.stretches.update("a", it => { it.editor_id = editor.id })
   var after = copy before
   _ = after.stretches.update("a", it => { it.editor_id = "chief" })
-  expect not rules.editors_keep_their_stretches(before, after, tx)
+  after.amendments.put(("a", "2"), by_chief(:editor(editor.id, "chief")))
+  saved_state.run_rules(before, after, edit tx)
+  expect tx.broken_rule is some(rule)
+    and "{rule.text()}" == "a stretch isn't taken from an editor who is still on the team"
 }

@@ -3,6 +3,7 @@ import server/scenarios
 import ./history
 import ./main { play }
 import ./team { Editor, Team, at_work, under_way }
+import ./requests
 
 with scenarios
 
@@ -47,6 +48,28 @@ test "a stretch is only handed over once its editor has left, or if it's the chi
       "Chief editor handed C from Bo to Chief editor.",
     ]
     expect ann.client.send(Server.history.of_stretch(cy.stretch)).is_empty()
+  })
+}
+
+// This is where the proof of consent stops, and NOTES.md asks the owner about it.
+test "a chief who borrows a disabled editor's stretch to give its lines leaves every step on record" {
+  play(() => {
+    team = at_work()
+    Team { chief, ann, cy, .. } = team
+    request = ann.ask(cy, 600)
+    chief.send(Server.people.set_disabled(cy.id, true))
+    chief.send(Server.stretches.hand_over(cy.stretch, people.id_of(chief, "chief")))
+    chief.send(Server.requests.give(request, 600, ""))
+    chief.send(Server.people.set_disabled(cy.id, false))
+    chief.send(Server.stretches.hand_over(cy.stretch, cy.id))
+
+    expect team.allowances() == [3_600, 2_000, 400]
+    expect account.signed_in("cy").send(Server.history.of_stretch(cy.stretch)).map(it => it.text)
+      == [
+        "Chief editor handed D–E from Chief editor to Cy.",
+        "Chief editor gave 600 lines from D–E to A–B.",
+        "Chief editor handed D–E from Cy to Chief editor.",
+      ]
   })
 }
 

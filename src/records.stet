@@ -1,0 +1,47 @@
+// The history is all that holds a chief to account for a handover, so it has to be whole and true.
+import ./rows { Change }
+import ./state { State }
+
+// Each change to the entries or the editor of an open volume's stretch adds exactly one amendment.
+pub fn changes_are_recorded(before: State, after: State) -> Bool {
+  after.stretches.all_changes(before.stretches, (id, old_row, new_row) => {
+    (some(was), some(now)) = (old_row, new_row) else return true
+    (is_revised, is_handed_over) = (now.entries != was.entries, now.editor_id != was.editor_id)
+    if not (before.is_open(was.volume_id) and (is_revised or is_handed_over)) { return true }
+
+    added = after.amendments.count_under(id) - before.amendments.count_under(id)
+    if is_revised != is_handed_over { return added == 1 }
+    added == 2
+      and is_added(before, after, id, :entries(was.entries, now.entries))
+      and is_added(before, after, id, :editor(was.editor_id, now.editor_id))
+  })
+}
+
+fn is_added(before: State, after: State, stretch_id: Str, change: Change) -> Bool {
+  amendments = after.amendments.all().under(stretch_id).to_list()
+  amendments.any(((key, it)) => it.change == change and not before.amendments.has(key))
+}
+
+// An amendment says what its change did, who made it and when. It's never edited or removed.
+pub fn amendments_are_true(before: State, after: State, user_id: Str, time: Moment) -> Bool {
+  after.amendments.all_changes(before.amendments, (key, old_row, new_row) => {
+    (none, some(added)) = (old_row, new_row) else return false
+    was = before.stretches.get(key.0) else return false
+    now = after.stretches.get(key.0) else return false
+    is_what_happened = match added.change {
+      :entries(from, to) => from == was.entries and to == now.entries and from != to
+      :editor(from, to) => from == was.editor_id and to == now.editor_id and from != to
+    }
+
+    is_what_happened and added.chief_id == user_id and added.at == time
+  })
+}
+
+// The history takes a gift's giver and its time from the answer's remark.
+pub fn requests_are_signed(before: State, after: State, user_id: Str, time: Moment) -> Bool {
+  after.requests.all_changes(before.requests, (_, _, now) => {
+    request = now else return true
+    latest = request.answer?.remark else request.reason
+    latest.author_id == user_id and latest.at == time
+  })
+}
