@@ -2,7 +2,8 @@
 
 ## Open questions for the owner
 - **Is "the current pace" the whole stretch's, or the last few months'?** It's taken as the average length of all the entries accepted so far.
-- **Are lines "already used" before the chief accepts them?** Yes, when it comes to giving lines away. Lines count as used from when they're handed in, even if the report is returned, and an entry's minimum stays reserved until it's accepted. That's the cautious reading on both sides. The app knows only what's reported, so withdrawing a report frees its lines.
+- **Are lines "already used" before the chief accepts them?** Yes, when it comes to giving lines away. Lines count as used from when they're handed in, even if the report is returned, and an entry's minimum stays reserved until it's accepted. That's the cautious reading on both sides. The app knows only what's reported, so withdrawing or lowering a report that was never accepted frees its lines, and its editor could give them away and then hand it in again.
+- **May a report be withdrawn once it's been accepted and returned?** No, since that let an editor give away lines that the chief had accepted as used. It can be corrected, even to nothing, and the lines that were accepted count as used until a chief accepts it again.
 - **May the chief give a stretch to another editor?** That would take lines from someone without their consent, so it's only allowed for the chief's own stretch, or once its editor's account is disabled. A chief can disable anyone, so every handover is recorded where all can see it.
 - **When does a volume's total become fixed?** When the chief opens it. Until then it's a plan that only chiefs see, and any of it can be changed.
 - **May a chief edit a stretch too?** Yes, and they then accept their own reports, since there may be no other chief.
@@ -10,7 +11,7 @@
 ## Rules that must always hold
 1. Once a volume is open, its total never changes, and its stretches' allowances add up to exactly that total.
 2. Once a volume is open, lines leave a stretch only when its own editor gives them. Not even the chief can take them.
-3. Nobody gives away lines that they've already used, or the minimum reserved for each unwritten entry, even when two requests are answered at once.
+3. Nobody gives away lines that they've already used, or the minimum reserved for each unwritten entry, even when two requests are answered at once. Accepted lines stay used until a chief accepts other figures.
 4. Every line that moves was asked for, and is on record. A request is answered once, and its answer never changes.
 5. Only a stretch's editor hands in its reports, and only the chief accepts or returns them. The chief can't alter the figures.
 6. A stretch's totals are the sums of its reports, and no more entries are reported than it has.
@@ -27,7 +28,7 @@
 - A stretch includes every word that begins with its last letters, and can't overlap another. Gaps are allowed. Letters are compared without case, and those outside a–z come after z.
 - A stretch has one report for each month, from the volume's first month to the current one in UTC, in any order. Last month's is shown as due until all of the entries are reported.
 - A report has at least one line for each entry. It may have no entries, and it may overspend the allowance.
-- An editor can correct or withdraw a report unless it's accepted. A chief can return even an accepted one, and always gives a reason.
+- An editor can correct a report unless it's accepted, and withdraw it unless it's accepted or holds lines that were. A chief can return even an accepted one, and always gives a reason.
 - Only accepted reports count toward the averages and the overrun. The average left is rounded down, and the projection up.
 - A volume's overrun is the sum of its stretches', so one that runs short offsets one that runs long. A stretch with no accepted entries is taken to fill its allowance.
 - A request is to another stretch of the same volume, for no more than that can give at the time, and holds nothing back. A stretch has one open request to each other stretch at most.

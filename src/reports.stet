@@ -4,7 +4,7 @@ import time { YearMonth }
 import server/backend { Now, Staff, Tx, User }
 import server/private_rows { Private }
 import ../share/room { Tally }
-import ../share/terms { Figures, Note }
+import ../share/terms { Count, Figures, Note }
 import ../share/wording { month_name }
 import ./access
 import ./account
@@ -18,6 +18,7 @@ pub data ShownReport {
   figures: Figures,
   status: ReportStatus,
   revision: Int,
+  held: Count,
 }
 
 pub data ShownRemark { author: Text, at: Moment, text: Text }
@@ -26,8 +27,8 @@ pub data ShownRemark { author: Text, at: Moment, text: Text }
 pub data ListedReport { report: ShownReport, remarks: List<ShownRemark> }
 
 fn shown(id: Str, saved: Report) -> ShownReport {
-  Report { month, figures, status, revision, .. } = saved
-  ShownReport { id, month, figures, status, revision }
+  Report { month, figures, status, revision, held, .. } = saved
+  ShownReport { id, month, figures, status, revision, held }
 }
 
 pub fn shown_remark(db: State, remark: Remark) -> ShownRemark {
@@ -113,6 +114,10 @@ export mutation withdraw(user: User, edit db: State, seen: Seen<ShownReport>) {
   id = seen.value.id
   saved = access.report_to_redo(db, user, id)
   seen.check_unchanged(shown(id, saved))
+  if saved.held > 0 {
+    fail calls.forbidden("This report was accepted once, so correct it instead, to 0 if need be.")
+  }
+
   db.reports.remove(id)
   count(edit db, saved, -1)
   _ = db.remarks.remove_range(:under(id))
@@ -151,7 +156,7 @@ export mutation accept(chief: Staff, edit db: State, seen: Seen<ShownReport>) {
     fail calls.invalid("This report was already {saved.status.name}.")
   }
 
-  replace_report(edit db, id, saved, Report { ..saved, status: :accepted })
+  replace_report(edit db, id, saved, Report { ..saved, status: :accepted, held: 0 })
 }
 
 // A report that was accepted by mistake can be returned too.
@@ -170,7 +175,8 @@ export mutation send_back(
     fail calls.invalid("Tell the editor what to change.", field: "reason")
   }
 
-  replace_report(edit db, id, saved, Report { ..saved, status: :returned })
+  held = if saved.status is :accepted { saved.figures.lines } else { saved.held }
+  replace_report(edit db, id, saved, Report { ..saved, status: :returned, held })
   add_remark(edit db, edit tx, id, saved.stretch_id, reason)
 }
 

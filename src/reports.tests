@@ -102,7 +102,21 @@ test "an accepted report can only be changed once the chief has returned it, wit
     expect chief.send(Server.reports.send_back(seen, " ")) fails e
       and e.message == "Tell the editor what to change."
     chief.send(Server.reports.send_back(seen, "That was January's."))
+    expect ann.client.send(Server.reports.withdraw(ann.report("2027-02"))) fails e
+      and e.message == "This report was accepted once, so correct it instead, to 0 if need be."
+    ann.client.send(
+      Server.reports.correct(ann.report("2027-02"), Figures { entries: 0, lines: 0 }, "")
+    )
+    _ = ann.hand_in("2027-01", 300, 3_000)  // Its entries are free again.
+  })
+}
+
+test "a report that was returned without ever being accepted can be withdrawn" {
+  play(() => {
+    Team { chief, ann, .. } = at_work()
+    chief.send(Server.reports.send_back(ann.hand_in("2027-02", 30, 300), "That was January's."))
     ann.client.send(Server.reports.withdraw(ann.report("2027-02")))
+    expect ann.client.send(Server.reports.list(ann.stretch)).is_empty()
   })
 }
 
@@ -160,6 +174,23 @@ test "a refusal keeps what was typed, and a report is handed in once on a bad ne
     tab.click("Withdraw D–E, February 2027")
     tab.click("Withdraw")
     expect tab.is_visible("No reports have been handed in yet.")
+  })
+}
+
+test "a report that was accepted once says what it holds, and can only be corrected"
+    with test_tabs {
+  play(() => {
+    Team { chief, bo, .. } = under_way()
+    chief.send(Server.reports.send_back(bo.report("2027-01"), "Recount."))
+    tab = bo.client.open_tab("/stretches/{bo.stretch}")
+    expect tab.is_visible("Withdraw C, February 2027")
+      and not tab.is_visible("Withdraw C, January 2027")
+    tab.click("Correct C, January 2027")
+    tab.type("Lines used", "100")
+    tab.click("Hand in again")
+    expect tab.is_visible("50 entries in 100 lines, or 2.0 each")
+    expect tab.is_visible("Until it's accepted again, this counts as at least 300 lines used.")
+    expect tab.texts(css(".ledger dd")) == ["2,000", "0", "−450", "−1,000", "550"]
   })
 }
 

@@ -2,6 +2,7 @@ import calls { Seen }
 import tasks
 import test_tabs { BrowserTab, css }
 import server/scenarios { becomes_true, kill, start, wait }
+import ../share/terms { Figures }
 import ./main { play }
 import ./team { Editor, Team, at_work, stretch_terms, under_way, volume_terms }
 import ./plans
@@ -83,6 +84,41 @@ test "lines that were used after the request came can't be given, whatever the c
     chief.send(Server.reports.accept(bo.report("2027-02")))
     expect bo.give(request, 501) fails e and e.message.contains("You have 500 lines to spare.")
     bo.give(request, 500)
+  })
+}
+
+test "lines that were accepted can't be freed for giving by redoing a returned report" {
+  play(() => {
+    team = at_work()
+    Team { chief, ann, cy, .. } = team
+    request = ann.ask(cy, 600)
+    team.accept(cy.hand_in("2027-02", 30, 800))
+    expect cy.give(request, 1) fails e and e.message.contains("You have 0 lines to spare.")
+
+    // A second return, of the lower figures, mustn't forget the first.
+    for _ in 0..2 {
+      chief.send(Server.reports.send_back(cy.report("2027-02"), "Recount."))
+      expect cy.client.send(Server.reports.withdraw(cy.report("2027-02"))) fails e
+        and e.message.contains("This report was accepted once")
+      nothing = Figures { entries: 0, lines: 0 }
+      cy.client.send(Server.reports.correct(cy.report("2027-02"), nothing, ""))
+      expect cy.give(request, 1) fails e and e.message.contains("You have 0 lines to spare.")
+    }
+
+    team.accept(cy.report("2027-02"))
+    cy.give(request, 600)
+  })
+}
+
+// This is where the proof about used lines stops, and NOTES.md asks the owner about it.
+test "withdrawing a report that was never accepted frees its lines" {
+  play(() => {
+    team = at_work()
+    request = team.ann.ask(team.cy, 600)
+    team.cy.client.send(Server.reports.withdraw(team.cy.hand_in("2027-02", 30, 800)))
+    team.cy.give(request, 600)
+    _ = team.cy.hand_in("2027-02", 30, 800)
+    expect team.allowances() == [3_600, 2_000, 400]
   })
 }
 

@@ -3,7 +3,7 @@ import time { Date, YearMonth }
 import server/store
 import ../share/alphabet { Span }
 import ../share/room { Room, Tally }
-import ../share/terms { Entries, Figures, Lines, Note, VolumeTerms }
+import ../share/terms { Count, Entries, Figures, Lines, Note, VolumeTerms }
 
 // Until a volume is opened it's only a plan. `shared_out` is the sum of its stretches' allowances.
 pub data Volume { terms: VolumeTerms, shared_out: Int = 0, is_open: Bool = false }
@@ -54,17 +54,34 @@ pub data Report {
   figures: Figures,
   status: ReportStatus = :waiting,
   revision: Int = 1,  // goes up each time it's handed in again, even with the same figures
+
+  // If it was accepted and then returned, the lines that were accepted. They count as used until
+  // it's accepted again, whatever its editor corrects it to.
+  held: Count = 0,
 }
 
 fn Report.tally(self) -> Tally { Tally { entries: @figures.entries, lines: @figures.lines } }
 
-// What a report adds to each of its stretch's totals.
+// What a report adds to each of its stretch's totals. The rules and the mutations both call these
+// two, so only their claims would notice a mistake.
 pub fn Report.accepted(self) -> Tally {
+  claim if @status is :accepted {
+    result.entries == @figures.entries and result.lines == @figures.lines
+  }
+
+  claim if @status is not :accepted { result.entries == 0 and result.lines == 0 }
+
   if @status is :accepted { @tally() } else { Tally {} }
 }
 
 pub fn Report.pending(self) -> Tally {
-  if @status is :accepted { Tally {} } else { @tally() }
+  claim if @status is :accepted { result.entries == 0 and result.lines == 0 }
+  claim if @status is not :accepted {
+    result.entries == @figures.entries and result.lines == max(@figures.lines, @held)
+  }
+
+  if @status is :accepted { return Tally {} }
+  Tally { ..@tally(), lines: max(@figures.lines, @held) }
 }
 
 pub data ReportIndexes { stretch: store.Index<Text>, month: store.Index<(Text, Date)> }

@@ -70,14 +70,25 @@ pub fn editors_report_and_chiefs_decide(
     (none, some(added)) => added.status is :waiting and before.is_editor(user_id, added.stretch_id)
     (some(removed), none) => may_redo(before, user_id, removed)
     (some(a), some(b)) if b.status is :waiting =>
-      a.stretch_id == b.stretch_id and may_redo(before, user_id, a)
-    (some(a), some(b)) => is_chief and b == Report { ..a, status: b.status }
+      a.stretch_id == b.stretch_id and a.month == b.month and may_redo(before, user_id, a)
+    (some(a), some(b)) => is_chief and b == Report { ..a, status: b.status, held: b.held }
     (none, none) => true
   })
 }
 
 fn may_redo(db: State, user_id: Str, report: Report) -> Bool {
   report.status is not :accepted and db.is_editor(user_id, report.stretch_id)
+}
+
+pub fn accepted_lines_stay_used(before: State, after: State, is_chief: Bool) -> Bool {
+  after.reports.all_changes(before.reports, (_, was, now) => {
+    last_accepted(now) == last_accepted(was) or (is_chief and now?.status is some(:accepted))
+  })
+}
+
+fn last_accepted(row: Report?) -> Int {
+  report = row else return 0
+  if report.status is :accepted { report.figures.lines } else { report.held }
 }
 
 fn loses_lines(was: Stretch, now: Stretch) -> Bool {

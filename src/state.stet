@@ -115,6 +115,12 @@ pub State is saved_state.Stored {
     )
     proved require kept_reporting
 
+    kept_used = tx.keeps_rule(
+      "accepted lines stay used until a chief accepts other figures",
+      rules.accepted_lines_stay_used(before, after, is_chief),
+    )
+    proved require kept_used
+
     kept_consent = tx.keeps_rule(
       "lines move only with the giving editor's consent",
       rules.only_its_editor_gives(before, after, tx.user_id),

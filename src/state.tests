@@ -4,6 +4,7 @@ import ../share/alphabet { Span }
 import ../share/terms { Entries, Figures, Lines }
 import ./rows { Answer, Change, ReportStatus, Verdict }
 import ./team { month, volume_terms }
+import ../share/room
 
 // An open volume of 6,000 lines, in which Ann has the stretch "a" and Bo has "b". Each has 3,000
 // lines, of which 1,200 are reserved.
@@ -165,6 +166,9 @@ test "only its editor hands in or withdraws a report" {
   expect broken(each("bo", "chief"), db => db.reports.remove("waiting")) == reporting
   expect broken("ann", db => db.reports.remove("accepted")) == reporting
   expect broken("ann", db => db.reports.put("accepted", added)) == reporting
+  expect broken("ann", db => db.reports.put("accepted", empty_report("2026-12", :waiting)))
+    == reporting
+  expect broken("ann", db => db.reports.put("waiting", added)) == reporting  // It's another month.
 }
 
 test "only a chief decides on a report, and they can't alter its figures" {
@@ -174,6 +178,40 @@ test "only a chief decides on a report, and they can't alter its figures" {
   expect broken("chief", db => db.reports.put("waiting", altered)) == reporting
   expect broken("ann", db => db.reports.put("waiting", decided)) == reporting
   expect broken("ann", db => db.reports.put("new", empty_report("2027-02", :accepted))) == reporting
+}
+
+test "accepted lines stay used until a chief accepts other figures" {
+  rule = "accepted lines stay used until a chief accepts other figures"
+  accepted = Report {
+    ..empty_report("2027-02", :accepted),
+    figures: Figures { entries: 0, lines: 800 },
+  }
+
+  returned = Report { ..accepted, status: :returned, held: 800 }
+  corrected = Report { ..empty_report("2027-02", :waiting), held: 800 }
+  expect broken_by_replacing("chief", accepted, returned) is none
+  expect broken_by_replacing("ann", returned, corrected) is none
+  expect broken_by_replacing("chief", corrected, empty_report("2027-02", :accepted)) is none
+
+  expect broken_by_replacing("chief", accepted, Report { ..returned, held: 799 }) == rule
+  expect broken_by_replacing("ann", returned, Report { ..corrected, held: 799 }) == rule
+  expect broken_by_replacing("ann", returned, none) == rule
+  expect broken_by_replacing("chief", corrected, empty_report("2027-02", :returned)) == rule
+}
+
+// Replaces or removes one of Ann's reports, and keeps her totals in step.
+fn broken_by_replacing(user_id: Str, was: Report, now: Report?) -> Text? {
+  var before = sample()
+  set_report(edit before, was)
+  broken_from(before, user_id, db => set_report(edit db, now))
+}
+
+fn set_report(edit db: State, report: Report?) {
+  if report is some(row) { db.reports.put("new", row) } else { db.reports.remove("new") }
+  _ = db.stretches.update("a", it => {
+    it.accepted = report?.accepted() else room.Tally {}
+    it.pending = report?.pending() else room.Tally {}
+  })
 }
 
 test "a stretch's totals don't change without its reports" {

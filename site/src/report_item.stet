@@ -36,6 +36,11 @@ pub view ReportItem(
         }
       </div>
       <p>{summary(@report.figures)}</p>
+      if @report.held > 0 {
+        <p class="muted">
+          "Until it's accepted again, this counts as at least {wording.lines(@report.held)} used."
+        </p>
+      }
       if @report.status is :waiting { <Effect room={stretch.room} figures={@report.figures}/> }
       for i, remark in listed.remarks key i { <Quote remark={remark}/> }
     </div>
@@ -74,17 +79,19 @@ view EditorsButtons(report: ShownReport, stretch: ShownStretch) {
   live name = title(report, stretch)
   var is_correcting = false
 
-  <button
-    class="ghost"
-    aria-label="Withdraw {@name}"
-    on.click={
-      if await dialog.confirm("Withdraw {@name}?", accept: "Withdraw", is_destructive: true) {
-        await Server.reports.withdraw(@decision.seen)
+  if report.held == 0 {
+    <button
+      class="ghost"
+      aria-label="Withdraw {@name}"
+      on.click={
+        if await dialog.confirm("Withdraw {@name}?", accept: "Withdraw", is_destructive: true) {
+          await Server.reports.withdraw(@decision.seen)
+        }
       }
-    }
-  >
-    "Withdraw"
-  </button>
+    >
+      "Withdraw"
+    </button>
+  }
   <button aria-label="Correct {@name}" on.click={@is_correcting = true}>"Correct"</button>
   if @is_correcting {
     <CorrectionForm report={report} room={stretch.room} on.close={@is_correcting = false}/>
