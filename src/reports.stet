@@ -124,6 +124,8 @@ export mutation withdraw(user: User, edit db: State, seen: Seen<ShownReport>) {
 }
 
 fn check_month(month: YearMonth, first: YearMonth, current: YearMonth) {
+  claim succeeds == (first <= month <= current)
+
   if month < first {
     fail calls.invalid("Work on this volume starts in {month_name(first)}.", field: "month")
   }
@@ -135,6 +137,13 @@ fn check_month(month: YearMonth, first: YearMonth, current: YearMonth) {
 
 // `replacing` is the number of entries in the figures that these take the place of.
 fn check_figures(db: State, stretch_id: Str, figures: Figures, replacing: Int) {
+  claim succeeds
+    == (db.stretches.row(stretch_id) is some(saved)
+      and db.is_open(saved.volume_id)
+      and saved.accepted.entries + saved.pending.entries - replacing + figures.entries
+        <= saved.entries
+      and figures.entries <= figures.lines)
+
   (stretch, _) = access.stretch(db, stretch_id)
   unreported = stretch.entries - stretch.accepted.entries - stretch.pending.entries + replacing
   if figures.entries > unreported {

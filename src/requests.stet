@@ -69,6 +69,9 @@ export mutation ask(
 
 // An editor may give fewer lines than were asked for.
 export mutation give(user: User, edit db: State, edit tx: Tx, id: Text, lines: Lines, note: Note) {
+  // What's recorded, and so by the rules what moves, is the amount that the editor agreed to.
+  claim if succeeds { db.requests.row(id)?.answer?.verdict == some(:given(lines)) }
+
   request = access.open_request(db, user, id)
   (giver, volume) = access.own_stretch(db, user, request.giver_id)
   (asker, _) = access.stretch(db, request.asker_id)

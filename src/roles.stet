@@ -9,7 +9,14 @@ pub table Role.rank(self) -> Int {
   :chief  => 5
 }
 
-pub fn is_chief(rank: Int) -> Bool { rank >= Role.chief.rank() }
+// Every rule about what only a chief may do rests on this.
+pub fn is_chief(rank: Int) -> Bool {
+  claim every role: Role {
+    if rank == role.rank() { result == (role is :chief) }
+  }
+
+  rank >= Role.chief.rank()
+}
 
 pub fn with_rank(rank: Int) -> Role {
   if is_chief(rank) { :chief } else { :editor }

@@ -21,13 +21,21 @@ pub data Stretch {
   pending: Tally = Tally {},
 } where accepted.entries + pending.entries <= entries
 
-pub fn Stretch.allowance(self) -> Int { @allotted + @received - @given }
+pub fn Stretch.allowance(self) -> Int {
+  claim result + @given == @allotted + @received
+
+  @allotted + @received - @given
+}
 
 pub fn Stretch.has_begun(self) -> Bool {
   @accepted != Tally {} or @pending != Tally {} or @received + @given > 0
 }
 
 pub fn Stretch.room(self, volume: Volume) -> Room {
+  claim result.entries == @entries and result.minimum == volume.terms.minimum
+  claim result.allowance == @allotted + @received - @given
+  claim result.accepted == @accepted and result.pending == @pending
+
   Room {
     entries: @entries,
     minimum: volume.terms.minimum,
@@ -110,6 +118,11 @@ pub data Request {
 } where asker_id != giver_id and lines_given(answer) <= lines
 
 pub fn lines_given(answer: Answer?) -> Int {
+  claim match answer?.verdict {
+    some(:given(lines)) => result == lines
+    none | some(:declined) | some(:withdrawn) => result == 0
+  }
+
   if answer?.verdict is some(:given(lines)) { lines } else { 0 }
 }
 

@@ -1,6 +1,7 @@
 // One stretch of an open volume, and the two things that a chief can still change about it.
 import calls { Seen }
 import server/backend { Staff, Tx, User }
+import ../share/room { Room }
 import ../share/terms { Entries }
 import ../share/wording
 import ./access
@@ -33,7 +34,21 @@ export mutation revise_entries(
   seen.check_unchanged(saved.entries)
   if entries == saved.entries { return }
 
-  reported = saved.accepted.entries + saved.pending.entries
+  check_entries(saved.room(volume), entries)
+  db.stretches.put(id, Stretch { ..saved, entries })
+  record(edit db, edit tx, id, :entries(saved.entries, entries))
+}
+
+// The rules would all hold if every revision were refused, so this claims exactly when one is
+// allowed.
+fn check_entries(room: Room, entries: Entries) {
+  spec needed =
+    room.accepted.lines + room.pending.lines + (entries - room.accepted.entries) * room.minimum
+  claim succeeds
+    == (entries >= room.accepted.entries + room.pending.entries
+      and (entries <= room.entries or needed <= room.allowance))
+
+  reported = room.accepted.entries + room.pending.entries
   if entries < reported {
     fail calls.invalid(
       "Its editor has already reported {wording.entries(reported)}.",
@@ -41,16 +56,13 @@ export mutation revise_entries(
     )
   }
 
-  most = saved.entries + saved.room(volume).spare() / volume.terms.minimum
+  most = room.entries + room.spare() / room.minimum
   if entries > most {
     fail calls.invalid(
       "It only has the lines to reserve the minimum for {wording.entries(most)}.",
       field: "entries",
     )
   }
-
-  db.stretches.put(id, Stretch { ..saved, entries })
-  record(edit db, edit tx, id, :entries(saved.entries, entries))
 }
 
 // The stretch goes to its new editor with all of its lines, reports and requests.

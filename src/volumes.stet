@@ -25,6 +25,10 @@ pub data ShownVolume {
 }
 
 pub fn shown_stretch(db: State, user: User, id: Str) -> ShownStretch {
+  claim if succeeds {
+    db.stretches.row(id) is some(row) and db.volumes.row(row.volume_id) is some(its_volume) and result.room == row.room(its_volume)
+  }
+
   (saved, volume) = access.stretch(db, id)
   ShownStretch {
     id,
