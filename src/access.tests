@@ -1,4 +1,4 @@
-import calls { Seen }
+import calls { Edit, Seen }
 import server/access_test { Customer }
 import server/request_search
 import server/scenarios { anonymous }
@@ -7,7 +7,7 @@ import ../share/terms { Figures }
 import ./account { joined, signed_in }
 import ./main { play }
 import ./people { invited }
-import ./plans
+import ./plans { Plan, PlannedStretch }
 import ./reports
 import ./requests
 import ./team { Editor, Team, at_work, stretch_terms, volume_terms }
@@ -37,21 +37,25 @@ test "no request breaks a rule or panics" with scenarios {
 test "only a chief can tell what an editor's email address is" with scenarios {
   set_time_limit(5m)
   two_worlds.run(play, worlds => {
-    (chief, (bo, _)) = (signed_in("chief"), invited("bo"))
+    (team, plan) = team_with_a_plan()
+    Team { chief, bo, .. } = team
     _ = worlds.secretly_either(
       owner: chief,
-      outsiders: [bo, anonymous()],
-      () => chief.post_call(Server.people.invite("Ann", "ann@example.com", :editor)),
-      () => chief.post_call(Server.people.invite("Ann", "amy@example.com", :editor)),
+      outsiders: [copy bo.client, anonymous()],
+      () => chief.post_call(Server.people.invite("Di", "di@example.com", :editor)),
+      () => chief.post_call(Server.people.invite("Di", "dot@example.com", :editor)),
     )
+
+    pry(bo, team, plan)
   })
 }
 
 test "an editor can't tell why a colleague's report was returned" with scenarios {
   set_time_limit(5m)
   two_worlds.run(play, worlds => {
-    Team { chief, ann, bo, .. } = at_work()
-    report = ann.hand_in("2027-02", 30, 900)
+    (team, plan) = team_with_a_plan()
+    Team { chief, ann, bo, .. } = team
+    report = ann.report("2027-02")
     _ = worlds.secretly_either(
       owner: chief,
       outsiders: [copy bo.client, anonymous()],
@@ -61,13 +65,15 @@ test "an editor can't tell why a colleague's report was returned" with scenarios
 
     expect bo.client.send(Server.reports.withdraw(report)) fails _
     expect bo.client.send(Server.reports.correct(report, report.value.figures, "")) fails _
+    pry(bo, team, plan)
   })
 }
 
 test "an editor can't tell what two colleagues wrote to each other" with scenarios {
   set_time_limit(5m)
   two_worlds.run(play, worlds => {
-    Team { ann, bo, cy, .. } = at_work()
+    (team, plan) = team_with_a_plan()
+    Team { ann, bo, cy, .. } = team
     _ = worlds.secretly_either(
       owner: ann.client,
       outsiders: [copy cy.client, anonymous()],
@@ -76,23 +82,81 @@ test "an editor can't tell what two colleagues wrote to each other" with scenari
     )
 
     bo.give(bo.client.send(Server.requests.list(bo.stretch))[0].id, 100)
+    pry(cy, team, plan)
+  })
+}
+
+test "an editor can't tell that a colleague's request was declined" with scenarios {
+  set_time_limit(5m)
+  two_worlds.run(play, worlds => {
+    (team, plan) = team_with_a_plan()
+    Team { ann, bo, cy, .. } = team
+    request = ann.ask(bo, 500)
+    _ = worlds.secretly(
+      owner: ann.client,
+      outsiders: [copy cy.client, anonymous()],
+      () => bo.client.post_call(Server.requests.decline(request, "Write less.")),
+    )
+
+    pry(cy, team, plan)
   })
 }
 
 test "an editor can't tell what's in a plan" with scenarios {
   set_time_limit(5m)
   two_worlds.run(play, worlds => {
-    (chief, (bo, bo_id)) = (signed_in("chief"), invited("bo"))
-    volume = chief.send(Server.plans.add(volume_terms()))
-    _ = worlds.secretly_either(
+    (team, plan) = team_with_a_plan()
+    Team { chief, bo, .. } = team
+    terms = stretch_terms("A", "B", bo.id)
+    added = worlds.secretly_either(
       owner: chief,
-      outsiders: [bo, anonymous()],
-      () => chief.post_call(Server.plans.add_stretch(volume, stretch_terms("A", "B", bo_id))),
+      outsiders: [copy bo.client, anonymous()],
+      () => chief.post_call(Server.plans.add_stretch(plan.id, terms)),
       () => chief.post_call(
-        Server.plans.add_stretch(volume, stretch_terms("X", "Z", bo_id, 5, 70))
+        Server.plans.add_stretch(plan.id, stretch_terms("X", "Z", bo.id, 5, 70))
       ),
     )
+
+    // Bo guesses right in the first world, and wrong in the second.
+    pry(bo, team, Plan { ..plan, stretches: [PlannedStretch { id: added.text_at(""), terms }] })
   })
+}
+
+// Ann has a report waiting, and the chief has begun to plan a second volume.
+fn team_with_a_plan() -> (Team, Plan) {
+  team = at_work()
+  _ = team.ann.hand_in("2027-02", 30, 900)
+  plan = team.chief.send(Server.plans.get(team.chief.send(Server.plans.add(volume_terms()))))
+  (team, plan)
+}
+
+// two_worlds can't make up a month, or a record that has to match a saved one. So the editor and a
+// visitor send those writes here, at Ann's work and at the plan, and their replies are compared
+// too.
+fn pry(editor: Editor, team: Team, plan: Plan) {
+  (anns, figures) = (team.ann.report("2027-02"), Figures { entries: 8, lines: 80 })
+  for outsider in [copy editor.client, anonymous()] {
+    expect outsider.send(
+      Server.reports.hand_in(team.ann.stretch, anns.value.month, figures, "")
+    ) fails _
+    expect outsider.send(Server.reports.correct(anns, figures, "")) fails _
+    expect outsider.send(Server.reports.withdraw(anns)) fails _
+    expect outsider.send(Server.reports.accept(anns)) fails _
+    expect outsider.send(Server.reports.send_back(anns, "Why not?")) fails _
+    expect outsider.send(Server.plans.add(plan.terms)) fails _
+    expect outsider.send(Server.plans.change(plan.id, Edit.of(plan.terms, plan.terms))) fails _
+    expect outsider.send(Server.plans.open(Seen.of(plan))) fails _
+    for stretch in plan.stretches {
+      expect outsider.send(
+        Server.reports.hand_in(stretch.id, anns.value.month, figures, "")
+      ) fails _
+      expect outsider.send(Server.plans.remove_stretch(Seen.of(stretch))) fails _
+    }
+  }
+
+  // These get past the access checks, since the stretch is the editor's own.
+  editor.client.send(Server.reports.correct(editor.hand_in("2027-02", 1, 9), figures, ""))
+  editor.client.send(Server.reports.withdraw(editor.report("2027-02")))
 }
 
 // Gives someone a volume with two stretches, and has them do all that an editor can in it.
