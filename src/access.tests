@@ -1,16 +1,17 @@
 import calls { Edit, Seen }
 import server/access_test { Customer }
 import server/request_search
-import server/scenarios { anonymous }
+import server/scenarios { TestClient, anonymous }
 import server/two_worlds
-import ../share/terms { Figures }
+import ../share/terms { Figures, StretchTerms, VolumeTerms }
 import ./account { joined, signed_in }
 import ./main { play }
-import ./people { invited }
+import ./people { id_of, invited }
 import ./plans { Plan, PlannedStretch }
 import ./reports
 import ./requests
 import ./team { Editor, Team, at_work, stretch_terms, volume_terms }
+import ./stretches
 
 // This fails if a user can see or change what's another's, or use what's only for a chief. It finds
 // each export by itself.
@@ -26,10 +27,14 @@ test "each route keeps users apart" with scenarios {
   ])
 }
 
-// Each seed takes about 15 seconds, so this tries a fixed few.
+// Each seed takes about 40 seconds, so this tries a fixed few.
 test "no request breaks a rule or panics" with scenarios {
-  set_time_limit(10m)
-  request_search.run(play, u8(each(1..=4)), set_up_users)
+  set_time_limit(20m)
+
+  // Joining never saves, since everyone is invited.
+  request_search.run(play, u8(each(1..=6)), set_up_every_change, except: [
+    "POST /_calls/account/join",
+  ])
 }
 
 // The first test lets a `:shared` route send anything. Each of these plays a scene twice, changing
@@ -200,4 +205,55 @@ fn set_up_users(name: Str) -> Customer {
     refused: [(signed_out, "/_calls/account/my_name")],
     leavers: [(leaver, chief.new_call(Server.people.set_disabled(leaver_id, true)))],
   }
+}
+
+// The search varies the requests that it's shown, so this goes on to make every other change.
+fn set_up_every_change(name: Str) -> Customer {
+  customer = set_up_users(name)
+  (editor, chief) = (copy customer.people[0], copy customer.staff[0])
+  _ = editor.send(
+    Server.account.rename(Edit.of(editor.send(Server.account.my_name()), "Dr {name}"))
+  )
+  plan_a_sequel(chief, id_of(chief, name))
+  manage_the_team(chief, name, id_of(chief, name))
+  customer
+}
+
+// Has the chief make each change to a plan, and leaves one that's ready to open.
+fn plan_a_sequel(chief: TestClient, editor_id: Str) {
+  draft = VolumeTerms { ..volume_terms(), total: 200 }
+  chief.send(Server.plans.delete(chief.send(Server.plans.add(draft))))
+  volume = chief.send(Server.plans.add(volume_terms()))
+  _ = chief.send(Server.plans.change(volume, Edit.of(volume_terms(), draft)))
+  [kept, _, dropped] = ["C", "D", "E"].map(letter => {
+    terms = stretch_terms(letter, letter, editor_id)
+    PlannedStretch { id: chief.send(Server.plans.add_stretch(volume, terms)), terms }
+  }) else panic("there are three letters")
+
+  fuller = Edit.of(kept.terms, StretchTerms { ..kept.terms, entries: 25 })
+  _ = chief.send(Server.plans.change_stretch(kept.id, fuller))
+  chief.send(Server.plans.remove_stretch(Seen.of(dropped)))
+}
+
+// Has the chief make each change to a person, and to the stretches of an open volume. One of those
+// is left with someone who is disabled, so that the search can hand it over too.
+fn manage_the_team(chief: TestClient, name: Str, successor_id: Str) {
+  [gone, unwanted, _] = ["gone", "unwanted", "awaited"].map(kind => {
+    chief.send(Server.people.invite("{kind}-{name}", "{kind}-{name}@example.com", :editor))
+    id_of(chief, "{kind}-{name}")
+  }) else panic("there are three people")
+
+  volume = chief.send(Server.plans.add(VolumeTerms { ..volume_terms(), total: 200 }))
+  stretch = chief.send(Server.plans.add_stretch(volume, stretch_terms("F", "F", gone)))
+  _ = chief.send(Server.plans.add_stretch(volume, stretch_terms("G", "G", gone)))
+  chief.send(Server.plans.open(Seen.of(chief.send(Server.plans.get(volume)))))
+
+  chief.send(Server.people.set_role(gone, :chief))
+  chief.send(Server.people.set_disabled(gone, true))
+  chief.send(Server.people.withdraw(unwanted))
+  chief.send(Server.stretches.hand_over(stretch, successor_id))
+
+  // This goes there and back, so that what the chief saw still matches when it's replayed.
+  chief.send(Server.stretches.revise_entries(stretch, Seen.of(10), 25))
+  chief.send(Server.stretches.revise_entries(stretch, Seen.of(25), 10))
 }

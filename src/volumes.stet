@@ -26,7 +26,9 @@ pub data ShownVolume {
 
 pub fn shown_stretch(db: State, user: User, id: Str) -> ShownStretch {
   claim if succeeds {
-    db.stretches.row(id) is some(row) and db.volumes.row(row.volume_id) is some(its_volume) and result.room == row.room(its_volume)
+    db.stretches.row(id) is some(row)
+      and db.volumes.row(row.volume_id) is some(its_volume)
+      and result.room == row.room(its_volume)
   }
 
   (saved, volume) = access.stretch(db, id)
