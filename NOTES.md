@@ -4,17 +4,20 @@
 - **Is "the current pace" the whole stretch's, or the last few months'?** It's taken as the average length of all the entries accepted so far.
 - **Are lines "already used" before the chief accepts them?** Yes, when it comes to giving lines away. Lines count as used from when they're handed in, even if the report is returned, and an entry's minimum stays reserved until it's accepted. That's the cautious reading on both sides. The app knows only what's reported, so withdrawing or lowering a report that was never accepted frees its lines, and its editor could give them away and then hand it in again.
 - **May a report be withdrawn once it's been accepted and returned?** No, since that let an editor give away lines that the chief had accepted as used. It can be corrected, even to nothing, and the lines that were accepted count as used until a chief accepts it again.
-- **May the chief give a stretch to another editor?** That would take lines from someone without their consent, so it's only allowed for the chief's own stretch, or once its editor's account is disabled. A chief can disable anyone, so every handover is recorded where all can see it.
+- **May the chief give a stretch to another editor?** That would take lines from someone without their consent, so it's only allowed for the chief's own stretch, or once its editor's account is disabled. A chief can disable anyone, so they can take a stretch, give away its spare lines and hand it back. Barring that would also freeze the lines of an editor who has really left, so it's allowed, and each handover and gift is recorded where all can see it. Should a handover need a second person's approval?
+- **Should the history keep the names that people had at the time?** It shows their present names, which they choose themselves and which needn't be unique. So a chief could disguise a handover by taking a colleague's name.
 - **When does a volume's total become fixed?** When the chief opens it. Until then it's a plan that only chiefs see, and any of it can be changed.
 - **May a chief edit a stretch too?** Yes, and they then accept their own reports, since there may be no other chief.
 
 ## Rules that must always hold
-1. Once a volume is open, its total never changes, and its stretches' allowances add up to exactly that total.
-2. Once a volume is open, lines leave a stretch only when its own editor gives them. Not even the chief can take them.
+1. Once a volume is open, its total never changes, and its stretches' allowances add up to exactly that total. Its stretches and their letters are fixed too.
+2. Once a volume is open, lines leave a stretch only when its own editor gives them. Not even the chief can take them, or take the stretch from an editor whose account is enabled.
 3. Nobody gives away lines that they've already used, or the minimum reserved for each unwritten entry, even when two requests are answered at once. Accepted lines stay used until a chief accepts other figures.
 4. Every line that moves was asked for, and is on record. A request is answered once, and its answer never changes.
 5. Only a stretch's editor hands in its reports, and only the chief accepts or returns them. The chief can't alter the figures.
 6. A stretch's totals are the sums of its reports, and no more entries are reported than it has.
+7. A stretch starts with the minimum for each entry, and its entries are only raised as far as its spare lines can reserve that.
+8. Once a volume is open, every handover and revision of entries is on record. Those records and a gift's say truly what changed, who did it and when, and are never altered.
 
 ### Who may see and do what
 | | Sees | Does |
@@ -24,7 +27,7 @@
 | A chief editor | Everything, including plans and email addresses | Plans and opens volumes, accepts and returns reports, revises a number of entries, hands over a stretch, and invites people |
 
 ## Other rules
-- A volume opens only when each stretch has the minimum for all of its entries. Its title, minimum, page size, first month and list of stretches are then fixed too.
+- An open volume's title, minimum, page size and first month are fixed.
 - A stretch includes every word that begins with its last letters, and can't overlap another. Gaps are allowed. Letters are compared without case, and those outside a–z come after z.
 - A stretch has one report for each month, from the volume's first month to the current one in UTC, in any order. Last month's is shown as due until all of the entries are reported.
 - A report has at least one line for each entry. It may have no entries, and it may overspend the allowance.

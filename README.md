@@ -14,26 +14,41 @@ Open http://127.0.0.1:8081, sign in as that chief, and invite your editors under
     stet test --thorough --scripts
 
 **Proved for every mutation.** These take the store's word that changes are saved whole and one at a time, which is why they hold when two requests are answered at once.
-- An open volume's total never changes, and nor does the sum of its allowances.
-- In an open volume, a stretch's allowance only goes down by an act of its own editor.
-- After giving, an editor still has all the lines in their reports, and the minimum for each entry that isn't accepted yet.
-- The lines that a stretch has given and received are those of its granted requests. Only the asker makes or withdraws a request, only the giver answers it, and an answer never changes.
+- Only a chief plans a volume. It only opens when its allowances equal its total, and each stretch is allotted the minimum for all of its entries.
+- An open volume's total never changes, and nor do the sum of its allowances, its list of stretches or their letters.
+- In an open volume, a stretch's allowance only goes down by an act of whoever is its editor at that moment. Only a chief changes its editor, and only if it's their own or its editor's account is disabled or gone.
+- After a gift, or a rise in its entries, a stretch still has all the lines in the reports that stand, and the minimum for each entry that isn't accepted yet.
+- Lines that a chief has accepted count as used until a chief accepts other figures for that report, even if it's returned and corrected meanwhile.
+- The lines that a stretch has given and received are those of its granted requests. Only the asker makes or withdraws a request, only the giver answers it, and an answer never changes. Each says truly who made it and when.
+- Each handover or revision of entries in an open volume saves exactly one record, with the old and new values, the chief and the time. No such record is made up, edited or removed.
 - Only a stretch's editor hands in its reports. Only a chief accepts or returns one, and that doesn't alter its figures. A stretch's totals are the sums of its reports.
-- Only a chief plans a volume.
 
-**Proved of the arithmetic,** for one stretch. Giving it the right figures and showing its answers are only tested.
-- Unless the allowance is overspent, the average left is the longest that fits, to a tenth of a line.
-- Once an entry has been accepted, the overrun is the fewest extra lines that would let the editor keep their pace.
-- The test of a gift's size passes exactly when it's no more than was asked for and can be spared. Whichever of the giver's pending reports are then accepted, their remaining entries keep the minimum.
+**Where those proofs stop.** Tests play out the first two, and NOTES.md asks the owner about the first three.
+- **A chief can get round consent.** They can disable an editor, take the stretch, give away its spare lines, and then enable the editor and hand it back. Both handovers and the gift are on record, though the disabling isn't.
+- **Used lines are only known from reports.** An editor can put off a report, or withdraw or lower one that was never accepted, give the lines away, and then hand it in. A chief can accept figures that are too low, even for their own stretch.
+- **A record names an account, and the history shows that account's present name.** Anyone can change their own name, even to a colleague's.
+- **Only the sums are checked against what an earlier release saved.** A report that was returned before accepted lines were held doesn't hold any.
 
-**Checked on every change, but not proved.** A volume only opens when its allowances equal its total. No more entries are reported than a stretch has. A stretch isn't taken from an editor whose account is enabled.
+**Proved of the arithmetic.** The figures that the server looks up for a stretch are proved to be its saved ones. Gathering a volume's stretches and showing the answers are only tested.
+- A stretch's average so far is right to the nearest tenth of a line.
+- The average left, for a stretch or a whole volume, is the longest that fits, to a tenth of a line. It's 0 if the lines are overspent, and there's none once every entry is accepted.
+- A stretch's overrun is the fewest extra lines that would let the editor keep their pace. Until an entry is accepted, it's only what's overspent.
+- A volume's overrun is the sum of its stretches'. It's never less than what the volume has overspent, and it's exact once every entry is accepted.
+- The checks on a gift's size, a report's month and figures, and a revised number of entries pass exactly when NOTES.md allows them. That a valid call gets through the rest of its mutation is only tested.
+- A gift is recorded for the amount that the editor agreed to. Whichever of their pending reports are then accepted as they stand, their remaining entries keep the minimum.
 
-**Only tested.** The screens and their drawings, a whole volume's figures, overlapping stretches, which months may be reported, and who sees what. For that last, the function that opens a remark on a report is proved to do so only for its stretch's editor or a chief, and tests look for leaks of remarks, requests and plans. Others cover races, lost replies, crashes and a volume of 3,120 reports.
+**Checked at run time, but not proved.** No more entries are reported than a stretch has, and only a chief sets someone else's name. The proofs about a volume's total also lean on checks that a gift stays within one volume, and that a planned stretch has no reports or gifts.
+
+**Only tested.** The screens and their drawings, turning the records into the history's sentences, overlapping stretches, and who sees what.
+- The function that opens a remark on a report is proved to do so only for its stretch's editor or a chief. Tests look for leaks of remarks, requests, plans and email addresses in the replies to reads and writes, but not in their timing.
+- src/model.tests compares the server with a plain model, over long runs of reports, gifts and revisions.
+- A search of generated requests looks for a broken rule or a panic. It gets every mutation to save but two: joining, which is turned off, and setting a password, whose link works once. Each of those has a scene.
+- Others cover races, lost replies, crashes and a volume of 3,120 reports.
 
 ## Reading the code
 - [NOTES.md](NOTES.md) has the rules, and the open questions.
-- share/room.stet is the arithmetic, which both the page and the server use.
-- src/ is the server. rows.stet has what's saved, state.stet enforces rules.stet and sums.stet on every change, and access.stet says who may see and do what. Most of the other files export what the page calls.
+- share/room.stet is a stretch's arithmetic, which both the page and the server use, and share/outlook.stet is a volume's.
+- src/ is the server. rows.stet has what's saved, state.stet enforces rules.stet, records.stet and sums.stet on every change, and access.stet says who may see and do what. Most of the other files export what the page calls.
 - site/src/ is the page, which starts in app.stet.
 
 The page uses Stet's look, data table, dialogs, toasts, tabs, menus, tooltips and icons. It leaves out the combobox, since a team fits in a plain select, and shortcuts, since most people come once a month. Stet has no part for charts, so those are drawn here.
