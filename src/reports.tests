@@ -120,6 +120,24 @@ test "a report that was returned without ever being accepted can be withdrawn" {
   })
 }
 
+test "an editor can't bury the chief in notes, and a full report can still be settled" {
+  play(() => {
+    Team { chief, ann, .. } = at_work()
+    figures = ann.hand_in("2027-02", 30, 300, "Long ones.").value.figures
+    for _ in 1..20 {
+      ann.client.send(Server.reports.correct(ann.report("2027-02"), figures, "And another thing."))
+    }
+
+    expect ann.client.send(Server.reports.correct(ann.report("2027-02"), figures, "More.")) fails e
+      and e.message == "This report has no room for more notes. Hand it in without one."
+
+    chief.send(Server.reports.send_back(ann.report("2027-02"), "Recount."))
+    ann.client.send(Server.reports.correct(ann.report("2027-02"), figures, " "))
+    chief.send(Server.reports.accept(ann.report("2027-02")))
+    expect chief.send(Server.reports.list(ann.stretch))[0].remarks.size == 21
+  })
+}
+
 // ## Through the page
 
 test "an editor hands in a month, the chief returns it, and it's corrected and accepted"

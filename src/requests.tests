@@ -56,6 +56,19 @@ test "a request that's withdrawn or declined moves nothing, and can be made agai
   })
 }
 
+test "an editor can't bury a colleague in requests" {
+  play(() => {
+    Team { ann, bo, cy, .. } = at_work()
+    for _ in 0..20 { ann.client.send(Server.requests.withdraw(ann.ask(bo, 1))) }
+    expect ann.ask(bo, 1) fails e
+      and e.message == "You've asked C 20 times this month, which is the limit."
+
+    // This stops nobody else from asking Bo, and doesn't stop Ann from asking or giving.
+    _ = (cy.ask(bo, 1), ann.ask(cy, 1))
+    ann.give(bo.ask(ann, 1), 1)
+  })
+}
+
 test "lines are only asked of another stretch in the same volume that can spare them" {
   play(() => {
     Team { chief, ann, bo, .. } = at_work()
