@@ -126,12 +126,22 @@ pub fn lines_given(answer: Answer?) -> Int {
   if answer?.verdict is some(:given(lines)) { lines } else { 0 }
 }
 
-pub data RequestIndexes { stretch: store.Index<Text>, open: store.Index<(Text, Text)> }
+// The requests that one stretch makes of another in a month share this key.
+pub fn Request.monthly_key(self) -> (Text, Text, Date) {
+  (@asker_id, @giver_id, time.date(@reason.at).year_month().first_day())
+}
+
+pub data RequestIndexes {
+  stretch: store.Index<Text>,
+  open: store.Index<(Text, Text)>,
+  monthly: store.Index<(Text, Text, Date)>,
+}
 
 pub RequestIndexes is store.Indexes<Text, Request> {
   fn add_keys(edit self, _id: Text, request: Request) {
     @stretch.add(request.asker_id)
     @stretch.add(request.giver_id)
+    @monthly.add(request.monthly_key())
     if request.answer is none { @open.add_unique((request.asker_id, request.giver_id)) }
   }
 }

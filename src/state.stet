@@ -4,6 +4,7 @@ import server/members
 import server/private_rows { Private }
 import server/saved_state
 import server/store
+import ./quotas
 import ./records
 import ./roles { Role }
 import ./rows {
@@ -162,6 +163,18 @@ pub State is saved_state.Stored {
       records.requests_are_signed(before, after, tx.user_id, tx.now),
     )
     proved require kept_signatures
+
+    kept_request_quota = tx.keeps_rule(
+      "a stretch only asks another so often in a month",
+      quotas.requests_are_limited(before, after),
+    )
+    proved require kept_request_quota
+
+    kept_remark_quota = tx.keeps_rule(
+      "an editor only adds so many notes to a report",
+      quotas.remarks_are_limited(before, after, is_chief),
+    )
+    proved require kept_remark_quota
   }
 
   fn invariants(before: State, after: State, edit checks: saved_state.Checks) {
