@@ -8,6 +8,7 @@ import ../share/terms { Count, Figures, Note }
 import ../share/wording { month_name }
 import ./access
 import ./account
+import ./quotas { max_remarks }
 import ./rows { Remark, Report, ReportStatus, Stretch }
 import ./state { State }
 
@@ -89,7 +90,7 @@ export mutation hand_in(
   check_figures(db, stretch_id, figures, replacing: 0)
   db.reports.insert(id, report)
   count(edit db, report, 1)
-  add_remark(edit db, edit tx, id, stretch_id, note)
+  add_note(edit db, edit tx, id, stretch_id, note)
 }
 
 // This hands the report in again, whether it was returned or is still waiting.
@@ -107,7 +108,7 @@ export mutation correct(
   check_figures(db, saved.stretch_id, figures, replacing: saved.figures.entries)
   corrected = Report { ..saved, figures, status: :waiting, revision: saved.revision + 1 }
   replace_report(edit db, id, saved, corrected)
-  add_remark(edit db, edit tx, id, saved.stretch_id, note)
+  add_note(edit db, edit tx, id, saved.stretch_id, note)
 }
 
 export mutation withdraw(user: User, edit db: State, seen: Seen<ShownReport>) {
@@ -209,8 +210,19 @@ fn added(total: Tally, part: Tally, sign: Int) -> Tally {
   Tally { entries: total.entries + sign * part.entries, lines: total.lines + sign * part.lines }
 }
 
+fn add_note(edit db: State, edit tx: Tx, report_id: Str, stretch_id: Str, note: Note) {
+  if note.is_blank() { return }
+  if db.remarks.count_under(report_id) >= max_remarks {
+    fail calls.invalid(
+      "This report has no room for more notes. Hand it in without one.",
+      field: "note",
+    )
+  }
+
+  add_remark(edit db, edit tx, report_id, stretch_id, note)
+}
+
 fn add_remark(edit db: State, edit tx: Tx, report_id: Str, stretch_id: Str, text: Note) {
-  if text.is_blank() { return }
   remark = Remark { author_id: tx.user_id, at: tx.now, text }
   db.remarks.insert((report_id, tx.new_id()), Private(stretch_id, remark))
 }

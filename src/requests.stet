@@ -7,6 +7,7 @@ import ../share/terms { Lines, Note }
 import ../share/wording
 import ./access
 import ./account
+import ./quotas { max_monthly_requests }
 import ./reports { ShownRemark, shown_remark }
 import ./rows { Answer, Remark, Request, Stretch, Verdict }
 import ./state { State }
@@ -62,8 +63,15 @@ export mutation ask(
     fail calls.invalid("{name} has {wording.lines(spare)} to spare.", field: "lines")
   }
 
+  request = Request { asker_id, giver_id, lines, reason: signed(tx, reason) }
+  if db.requests.count_by(it => it.monthly, request.monthly_key()) >= max_monthly_requests {
+    fail calls.invalid(
+      "You've asked {giver.span.label()} {max_monthly_requests} times this month, which is the limit."
+    )
+  }
+
   id = tx.new_id()
-  db.requests.insert(id, Request { asker_id, giver_id, lines, reason: signed(tx, reason) })
+  db.requests.insert(id, request)
   id
 }
 

@@ -101,6 +101,11 @@ with tempfile.TemporaryDirectory() as data, ThreadPoolExecutor(16) as pool:
         ]
         assert sum(pool.map(try_to_give, requests)) == 11
 
+        # The limit on requests doesn't stop an editor who tries every colleague every week.
+        for colleague in askers * 5:
+            request = call("requests/ask", asker_id=giver, giver_id=colleague, lines=1, reason="")
+            call("requests/withdraw", id=request)
+
     with server(data):
         rooms = [it["room"] for it in call("volumes/get", id=volume)["stretches"]]
         assert sorted(it["allowance"] for it in rooms) == [16_700] + [20_000] * 40 + [20_300] * 11
