@@ -73,6 +73,38 @@ test "a chief who borrows a disabled editor's stretch to give its lines leaves e
   })
 }
 
+test "a gift by an editor's namesake doesn't pass for their own" {
+  play(() => {
+    Team { chief, ann, cy, .. } = at_work()
+    rename(chief, "Cy")
+    borrow_and_give(
+      chief,
+      Editor { ..cy, client: chief, id: people.id_of(chief, "chief") },
+      cy,
+      ann,
+    )
+    expect chief.send(Server.history.of_stretch(ann.stretch)).map(it => it.text)
+      == ["Cy gave 600 lines from D–E to A–B. That was an earlier editor of D–E."]
+  })
+}
+
+fn rename(client: scenarios.TestClient, name: account.UserName) {
+  _ = client.send(Server.account.rename(calls.Edit.of(client.send(Server.account.my_name()), name)))
+}
+
+// The chief lends the owner's stretch to someone who gives 600 of its lines, and hands it back.
+fn borrow_and_give(chief: scenarios.TestClient, borrower: Editor, owner: Editor, asker: Editor) {
+  chief.send(Server.people.set_disabled(owner.id, true))
+  chief.send(Server.stretches.hand_over(owner.stretch, borrower.id))
+  borrower.give(asker.ask(owner, 600), 600)
+  if borrower.id != people.id_of(chief, "chief") {
+    chief.send(Server.people.set_disabled(borrower.id, true))
+  }
+
+  chief.send(Server.people.set_disabled(owner.id, false))
+  chief.send(Server.stretches.hand_over(owner.stretch, owner.id))
+}
+
 test "the history still names someone whose invitation was withdrawn" {
   play(() => {
     Team { chief, ann, bo, .. } = at_work()
@@ -172,5 +204,15 @@ test "a chief revises a stretch's entries, and hands it over once its editor has
       "Chief editor handed D–E from Cy to Bo.",
       "Chief editor changed D–E from 80 to 125 entries.",
     ]
+  })
+}
+
+test "a chief can tell two namesakes apart when handing over a stretch" with test_tabs {
+  play(() => {
+    Team { chief, bo, cy, .. } = at_work()
+    rename(bo.client, "Ann")
+    tab = chief.open_tab("/stretches/{cy.stretch}")
+    tab.click("Change the editor")
+    expect Set.of(tab.texts(css("option"))).size == 5
   })
 }
