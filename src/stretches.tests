@@ -2,7 +2,7 @@ import test_tabs { css }
 import server/scenarios
 import ./history
 import ./main { play }
-import ./team { Editor, Team, at_work, under_way }
+import ./team { Editor, Team, at_work, open_volume, planning, under_way }
 import ./requests
 
 with scenarios
@@ -85,6 +85,22 @@ test "a gift by an editor's namesake doesn't pass for their own" {
     )
     expect chief.send(Server.history.of_stretch(ann.stretch)).map(it => it.text)
       == ["Cy gave 600 lines from D–E to A–B. That was an earlier editor of D–E."]
+  })
+}
+
+// The second begins with a Cyrillic letter, so no comparison of names would do.
+const like_cy: List<account.UserName> = ["Cy", "\u{421}y", "Cy (cy@example.com)", "Someone else"]
+
+test "whatever people are called, the history marks just the gifts that aren't the editor's" {
+  play(() => {
+    Team { chief, ann, bo, cy, .. } = at_work()
+    borrower = copy each(bo, Editor { ..cy, client: chief, id: people.id_of(chief, "chief") })
+    cy.give(ann.ask(cy, 1), 1)
+    rename(borrower.client, like_cy[each(0..like_cy.size)])
+    borrow_and_give(chief, borrower, cy, ann)
+    events = ann.client.send(Server.history.of_stretch(ann.stretch))
+    expect events.map(it => it.text.ends_with("That was an earlier editor of D–E."))
+      == [true, false]
   })
 }
 
@@ -215,4 +231,28 @@ test "a chief can tell two namesakes apart when handing over a stretch" with tes
     tab.click("Change the editor")
     expect Set.of(tab.texts(css("option"))).size == 5
   })
+}
+
+test "whatever people are called, every choice of an editor ends with their address"
+    with test_tabs {
+  play(() => {
+    team = planning()
+    rename(team.bo.client, like_cy[each(0..like_cy.size)])
+    tab = team.chief.open_tab("/plans/{team.volume}")
+    expect_addresses(tab, "Add a stretch")
+    expect_addresses(tab, "Edit D–E")
+    open_volume(team)
+    tab.visit("/stretches/{team.cy.stretch}")
+    expect_addresses(tab, "Change the editor")
+  })
+}
+
+fn expect_addresses(tab: test_tabs.BrowserTab, button: Str) {
+  tab.click(button)
+  choices = tab.texts(css("dialog option"))
+  for i, user in ["chief", "bo", "ann", "cy"] {
+    expect choices[i + 1].ends_with("({user}@example.com)")
+  }
+
+  tab.click("Cancel")
 }
