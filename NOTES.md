@@ -39,3 +39,4 @@
 - An editor may give fewer lines than were asked for, which closes the request. The answer stays on the asker's desk for two weeks.
 - A chief can revise a stretch's entries down to those reported, or up as far as its spare lines can reserve the minimum.
 - A stretch that's handed over keeps its reports, their remarks and its open requests.
+- Names needn't be unique. So a chief chooses an editor by name and email address, and the history marks each gift that wasn't made by the stretch's present editor.

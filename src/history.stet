@@ -30,7 +30,10 @@ export query of_stretch(user: User, db: State, id: Text) -> List<Event> {
 fn gift_event(db: State, giver_id: Str, gift: Gift) -> Event {
   Gift { id, asker_id, lines, author_id, at } = gift
   (from, to) = (label(db, giver_id), label(db, asker_id))
-  text = "{name_of(db, author_id)} gave {wording.lines(lines)} from {from} to {to}."
+  var text = "{name_of(db, author_id)} gave {wording.lines(lines)} from {from} to {to}."
+
+  // People choose their own names, so the name alone could pass for the present editor's.
+  if not db.is_editor(author_id, giver_id) { text.add(" That was an earlier editor of {from}.") }
   Event { id, at, stretch_ids: [giver_id, asker_id], text }
 }
 

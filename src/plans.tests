@@ -166,7 +166,7 @@ fn add_by_form(tab: BrowserTab, first: Str, last: Str, entries: Int, lines: Int)
   tab.click("Add a stretch")
   tab.type("From", first)
   tab.type("Through", last)
-  tab.type("Editor", "Ann")
+  tab.type("Editor", "Ann (ann@example.com)")
   tab.type("Number of entries", "{entries}")
   tab.type("Allowance in lines", "{lines}")
   tab.click("Add")

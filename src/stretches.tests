@@ -67,7 +67,7 @@ test "a chief who borrows a disabled editor's stretch to give its lines leaves e
     expect account.signed_in("cy").send(Server.history.of_stretch(cy.stretch)).map(it => it.text)
       == [
         "Chief editor handed D–E from Chief editor to Cy.",
-        "Chief editor gave 600 lines from D–E to A–B.",
+        "Chief editor gave 600 lines from D–E to A–B. That was an earlier editor of D–E.",
         "Chief editor handed D–E from Cy to Chief editor.",
       ]
   })
@@ -210,7 +210,7 @@ test "a chief revises a stretch's entries, and hands it over once its editor has
     expect tab.is_visible("8.0 lines each")
 
     tab.click("Change the editor")
-    tab.type("New editor", "Bo")
+    tab.type("New editor", "Bo (bo@example.com)")
     tab.click("Hand it over")
     expect tab.is_visible("Cy is still on the team, so this stretch can't be taken from them.")
     chief.send(Server.people.set_disabled(cy.id, true))

@@ -5,6 +5,7 @@ import ../../src/people
 import ../../src/stretches
 import ../../src/volumes { ShownStretch }
 import ./layout { Field, FormButtons, FormDialog }
+import ./parts { name_and_email }
 
 pub view AmendButtons(stretch: ShownStretch) {
   var is_revising = false
@@ -61,7 +62,7 @@ view HandoverForm(stretch: ShownStretch, on.close) {
         <select name="editor_id" required>
           <option value="">"Choose…"</option>
           for person in (@team else []) if not person.is_disabled {
-            <option value={person.id}>{person.name}</option>
+            <option value={person.id}>{name_and_email(person)}</option>
           }
         </select>
       </label>

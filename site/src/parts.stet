@@ -3,6 +3,7 @@ import locale
 import ../../share/room { Room, Tally }
 import ../../share/wording
 import ../../src/history { Event }
+import ../../src/people { Person }
 import ../../src/reports { ShownRemark }
 
 pub fn forecast(accepted: Tally, overrun: Int) -> Text {
@@ -14,6 +15,9 @@ pub view Forecast(room: Room) {
     {forecast(room.accepted, room.overrun())}
   </span>
 }
+
+// For choosing someone, since two people may have the same name.
+pub fn name_and_email(person: Person) -> Text { "{person.name} ({person.email})" }
 
 pub view Quote(remark: ShownRemark) {
   if not remark.text.is_blank() {

@@ -6,6 +6,7 @@ import ../../share/wording
 import ../../src/people { Person }
 import ../../src/plans { Plan, PlannedStretch }
 import ./layout { Field, FormButtons, FormDialog }
+import ./parts { name_and_email }
 
 pub view NewVolumeForm(on.close) {
   var draft = Draft<VolumeTerms>.blank()
@@ -111,7 +112,7 @@ view StretchFields(edit draft: Draft<StretchTerms>, team: List<Person>, availabl
     <select value={edit @draft.editor_id} required>
       <option value="">"Choose…"</option>
       for person in team if not person.is_disabled or person.id == @draft.editor_id.text() {
-        <option value={person.id}>{person.name}</option>
+        <option value={person.id}>{name_and_email(person)}</option>
       }
     </select>
   </label>
