@@ -266,6 +266,19 @@ test "after a reload, the effect that's shown is still that of the amount in the
   })
 }
 
+test "a gift's effect is shown when its amount is typed with a comma" with test_tabs {
+  play(() => {
+    team = at_work()
+    _ = team.bo.ask(team.ann, 1_500)
+    tab = requests_tab(team.ann)
+    tab.click("Give lines to C")
+    tab.type("Lines to give", "1,200")
+    expect tab.is_visible("A–B goes from 10.0 to 6.0 lines an entry")
+    tab.click("Give them")
+    expect team.allowances() == [1_800, 3_200, 1_000]
+  })
+}
+
 test "each side of a request is offered only what it can do" with test_tabs {
   play(() => {
     Team { ann, bo, .. } = at_work()
