@@ -279,6 +279,32 @@ test "a gift's effect is shown when its amount is typed with a comma" with test_
   })
 }
 
+test "however an amount is typed, its effect is shown just when the form would send it"
+    with test_tabs {
+  typed = each("1200", "1,200", " 1200 ", "１２００", "+1200", "1.200", "1 200", "0", "many", "")
+  play(() => {
+    team = at_work()
+    effect = "A–B goes from 10.0 to 6.0 lines an entry"
+    asking = requests_tab(team.bo)
+    asking.click("Ask for lines")
+    asking.click("A–B, Ann")
+    asking.type("Lines to ask for", typed)
+    is_shown = asking.is_visible(effect)
+    expect is_shown or asking.count(css(".trade")) == 0
+    asking.click("Ask")
+    expect asking.texts(css(".request h3")).join("")
+      == if is_shown { "1,200 lines from A–B to C" } else { "" }
+
+    _ = team.cy.ask(team.ann, 1_500)
+    giving = requests_tab(team.ann)
+    giving.click("Give lines to D–E")
+    giving.type("Lines to give", typed)
+    expect if is_shown { giving.is_visible(effect) } else { giving.count(css(".trade")) == 0 }
+    giving.click("Give them")
+    expect team.allowances()[0] == if is_shown { 1_800 } else { 3_000 }
+  })
+}
+
 test "each side of a request is offered only what it can do" with test_tabs {
   play(() => {
     Team { ann, bo, .. } = at_work()
