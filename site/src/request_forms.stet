@@ -1,6 +1,7 @@
 // The forms that ask a colleague for lines, and answer one who has asked.
 import widgets/toasts
 import ../../share/room { Room }
+import ../../share/terms { Lines }
 import ../../share/wording
 import ../../src/requests { ShownRequest }
 import ../../src/volumes { ShownStretch }
@@ -9,7 +10,7 @@ import ./parts { Forecast }
 
 pub view AskForm(stretch: ShownStretch, others: List<ShownStretch>, on.close) {
   var giver_id = ""
-  var typed = ""
+  var lines: Lines? = none
 
   // Those who are heading to finish with the most left over come first.
   live givers = others.filter(it => it.room.spare() > 0).sorted_by(it => it.room.overrun())
@@ -47,12 +48,12 @@ pub view AskForm(stretch: ShownStretch, others: List<ShownStretch>, on.close) {
       <Field
         label="Lines to ask for"
         name="lines"
+        value={edit @lines}
         inputmode="numeric"
         required
-        on.input={@typed = value}
       />
       if @givers.first_where(it => it.id == @giver_id) is some(chosen) {
-        <Trade asker={stretch} giver={chosen} lines={@typed.to_int()}/>
+        <Trade asker={stretch} giver={chosen} lines={@lines}/>
       }
       <label>"Why you need them" <textarea name="reason"></textarea></label>
       <FormButtons label="Ask" on.cancel={on.close()}/>
@@ -62,8 +63,7 @@ pub view AskForm(stretch: ShownStretch, others: List<ShownStretch>, on.close) {
 
 pub view GiveForm(request: ShownRequest, on.close) {
   // This is a var so that the amount never changes by itself while the form is open.
-  var offered = min(request.lines, request.giver.room.spare())
-  var typed: Text? = none
+  var lines = Lines.of(min(request.lines, request.giver.room.spare()))
 
   <FormDialog title="Give lines to {request.asker.editor}" on.close={on.close()}>
     <form
@@ -76,19 +76,8 @@ pub view GiveForm(request: ShownRequest, on.close) {
       <p>
         "You can give up to {wording.lines(min(request.lines, request.giver.room.spare()))}. You can't take them back."
       </p>
-      <Field
-        label="Lines to give"
-        name="lines"
-        value="{@offered}"
-        inputmode="numeric"
-        required
-        on.input={@typed = value}
-      />
-      <Trade
-        asker={request.asker}
-        giver={request.giver}
-        lines={(@typed else "{@offered}").to_int()}
-      />
+      <Field label="Lines to give" name="lines" value={edit @lines} inputmode="numeric" required/>
+      <Trade asker={request.asker} giver={request.giver} lines={@lines}/>
       <label>"A reply, if any" <textarea name="note"></textarea></label>
       <FormButtons label="Give them" on.cancel={on.close()}/>
     </form>
@@ -105,10 +94,10 @@ pub view DeclineForm(request: ShownRequest, on.close) {
 }
 
 // What moving these lines would do to each stretch.
-view Trade(asker: ShownStretch, giver: ShownStretch, lines: Int?) {
+view Trade(asker: ShownStretch, giver: ShownStretch, lines: Lines?) {
   moved = lines else return
 
-  if moved < 1 or moved > giver.room.spare() { return }
+  if moved > giver.room.spare() { return }
   <div class="trade" role="status">
     <Side stretch={giver} after={giver.room.with_extra(-moved)}/>
     <Side stretch={asker} after={asker.room.with_extra(moved)}/>
