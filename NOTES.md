@@ -29,7 +29,7 @@
 
 ## Other rules
 - An open volume's title, minimum, page size and first month are fixed.
-- A stretch includes every word that begins with its last letters, and can't overlap another. Gaps are allowed. Letters are compared without case, and those outside a–z come after z.
+- A stretch includes every word that begins with its last letters, and can't overlap another. Gaps are allowed. Letters are compared without case, so ß counts as ss, and others outside a–z come after z.
 - A stretch has one report for each month, from the volume's first month to the current one in UTC, in any order. Last month's is shown as due until all of the entries are reported.
 - A report has at least one line for each entry. It may have no entries, and it may overspend the allowance.
 - An editor can correct a report unless it's accepted, and withdraw it unless it's accepted or holds lines that were. A chief can return even an accepted one, and always gives a reason.

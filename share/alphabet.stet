@@ -1,22 +1,21 @@
 // Stretches of the alphabet. Languages order their letters differently, so these are compared by
 // their lower-case code points, which puts å, é and þ after z.
-import unicode
+import unicode { name_key }
 
 pub type Letters = Text where not it.is_blank() and it.char_count() <= 30, "Enter up to 30 letters."
 
 // This includes every word that begins with `last`, so A–C has "czar".
 pub data Span { first: Letters, last: Letters }
 
-fn folded(letters: Str) -> Text { unicode.lower(letters.trim()) }
-
-pub fn Span.sort_key(self) -> Text { folded(@first) }
+pub fn Span.sort_key(self) -> Text { name_key(@first) }
 
 pub fn Span.label(self) -> Text {
-  if folded(@first) == folded(@last) { "{@first.trim()}" } else { "{@first.trim()}–{@last.trim()}" }
+  (first, last) = (unicode.trim(@first), unicode.trim(@last))
+  if name_key(first) == name_key(last) { "{first}" } else { "{first}–{last}" }
 }
 
 fn Span.ends_before(self, other: Span) -> Bool {
-  (end, start) = (folded(@last), folded(other.first))
+  (end, start) = (name_key(@last), name_key(other.first))
   end < start and not start.starts_with(end)
 }
 
