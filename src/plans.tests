@@ -151,6 +151,20 @@ test "a chief is told of an overlap, and can take a plan apart again" with test_
   })
 }
 
+test "a year that's typed short isn't taken for the first century" with test_tabs {
+  play(() => {
+    tab = signed_in("chief").open_tab("/")
+    start_plan(tab)
+    tab.click("Edit the terms")
+    tab.type("First month of work", "0027-01")
+    tab.click("Save")
+    expect tab.is_visible("Enter the year in full, from 1900 on.")
+
+    early = VolumeTerms { ..volume_terms(), first_month: team.month("1899-12") }
+    expect signed_in("chief").send(Server.plans.add(early)) fails e and e.kind is :invalid
+  })
+}
+
 fn start_plan(tab: BrowserTab) {
   tab.click("Volumes")
   tab.click("Plan a volume")
