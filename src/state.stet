@@ -164,6 +164,12 @@ pub State is saved_state.Stored {
     )
     proved require kept_signatures
 
+    kept_months = tx.keeps_rule(
+      "a volume's work doesn't start in the distant past",
+      quotas.months_are_limited(before, after),
+    )
+    proved require kept_months
+
     kept_request_quota = tx.keeps_rule(
       "a stretch only asks another so often in a month",
       quotas.requests_are_limited(before, after),

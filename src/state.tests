@@ -1,7 +1,7 @@
 // These tests break each rule on purpose. The mutations never do, so nothing else would notice if a
 // rule were weakened or removed.
 import ../share/alphabet { Span }
-import ../share/terms { Entries, Figures, Lines }
+import ../share/terms { Entries, Figures, Lines, VolumeTerms }
 import ./rows { Answer, Change, ReportStatus, Verdict }
 import ./team { month, volume_terms }
 import ../share/room
@@ -337,6 +337,16 @@ test "a stretch isn't taken from an editor who is still on the team" {
   saved_state.run_rules(before, after, edit tx)
   expect tx.broken_rule is some(rule)
     and "{rule.text()}" == "a stretch isn't taken from an editor who is still on the team"
+}
+
+test "a volume's work doesn't start in the distant past" {
+  expect broken_by_starting("1900-01") is none
+  expect broken_by_starting("1899-12") == "a volume's work doesn't start in the distant past"
+}
+
+fn broken_by_starting(first: Str) -> Text? {
+  terms = VolumeTerms { ..volume_terms(), first_month: month(first) }
+  broken("chief", db => db.volumes.put("new", Volume { terms }))
 }
 
 test "a stretch only asks another so often in a month" {
