@@ -18,7 +18,7 @@
 6. A stretch's totals are the sums of its reports, and no more entries are reported than it has.
 7. A stretch starts with the minimum for each entry, and its entries are only raised as far as its spare lines can reserve that.
 8. Once a volume is open, every handover and revision of entries is on record. Those records and a gift's say truly what changed, who did it and when, and are never altered.
-9. A stretch asks another at most 20 times in a calendar month in UTC, and an editor adds no note to a report that has 20 remarks. Otherwise one editor could save more than their colleagues' screens can load.
+9. A stretch asks another at most 20 times in a calendar month in UTC, an editor adds no note to a report that has 20 remarks, and a volume's first month is in 1900 or later. Otherwise one editor could save more than their colleagues' screens can load.
 
 ### Who may see and do what
 | | Sees | Does |

@@ -22,7 +22,7 @@ Open http://127.0.0.1:8081, sign in as that chief, and invite your editors under
 - The lines that a stretch has given and received are those of its granted requests. Only the asker makes or withdraws a request, only the giver answers it, and an answer never changes. Each says truly who made it and when.
 - Each handover or revision of entries in an open volume saves exactly one record, with the old and new values, the chief and the time. No such record is made up, edited or removed.
 - Only a stretch's editor hands in its reports. Only a chief accepts or returns one, and that doesn't alter its figures. A stretch's totals are the sums of its reports.
-- A stretch asks another at most 20 times in a month, and only a chief can take a report past 20 remarks. Working out a request's month is only tested.
+- A stretch asks another at most 20 times in a month, only a chief can take a report past 20 remarks, and a volume isn't given a first month before 1900. Working out a request's month is only tested.
 
 **Where those proofs stop.** Tests play out the first two, and NOTES.md asks the owner about the first three.
 - **A chief can get round consent.** They can disable an editor, take the stretch, give away its spare lines, and then enable the editor and hand it back. Both handovers and the gift are on record, though the disabling isn't.

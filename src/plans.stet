@@ -4,6 +4,7 @@ import server/backend { Staff, Tx }
 import ../share/terms { StretchTerms, VolumeTerms }
 import ./access
 import ./people
+import ./quotas { earliest_year }
 import ./rows { Stretch, Volume }
 import ./state { State }
 
@@ -27,6 +28,7 @@ export query get(chief: Staff, db: State, id: Text) -> Plan {
 }
 
 export mutation add(_: Staff, edit db: State, edit tx: Tx, terms: VolumeTerms) -> Text {
+  check_first_month(terms)
   id = tx.new_id()
   db.volumes.insert(id, Volume { terms })
   id
@@ -40,8 +42,16 @@ export mutation change(
 ) -> VolumeTerms {
   var volume = access.plan(db, chief, id)
   volume.terms = terms.over(volume.terms)
+  check_first_month(volume.terms)
   db.volumes.put(id, volume)
   volume.terms
+}
+
+// A browser's month field takes 27 for the year 0027.
+fn check_first_month(terms: VolumeTerms) {
+  if terms.first_month.year < earliest_year {
+    fail calls.invalid("Enter the year in full, from {earliest_year} on.")
+  }
 }
 
 export mutation delete(chief: Staff, edit db: State, id: Text) {
