@@ -36,12 +36,12 @@ Open http://127.0.0.1:8081, sign in as that chief, and invite your editors under
 - A stretch's overrun is the fewest extra lines that would let the editor keep their pace. Until an entry is accepted, it's only what's overspent.
 - A volume's overrun is the sum of its stretches'. It's never less than what the volume has overspent, and it's exact once every entry is accepted.
 - The checks on a gift's size, a report's month and figures, and a revised number of entries pass exactly when NOTES.md allows them. That a valid call gets through the rest of its mutation is only tested.
-- A gift is recorded for the amount that the editor agreed to. Whichever of their pending reports are then accepted as they stand, their remaining entries keep the minimum.
+- A gift is recorded for the amount that the editor agreed to, and declining or withdrawing a request never grants it. Whichever of their pending reports are then accepted as they stand, their remaining entries keep the minimum.
 
 **Checked at run time, but not proved.** No more entries are reported than a stretch has, and only a chief sets someone else's name. The proofs about a volume's total also lean on checks that a gift stays within one volume, and that a planned stretch has no reports or gifts.
 
 **Only tested.** The screens and their drawings, turning the records into the history's sentences, overlapping stretches, and who sees what.
-- The function that opens a remark on a report is proved to do so only for its stretch's editor or a chief. Tests look for leaks of remarks, requests, plans and email addresses in the replies to reads and writes, but not in their timing.
+- The function that opens a remark on a report is proved to do so only for its stretch's editor or a chief, and every mutation is proved to file a remark under its report's stretch. Tests look for leaks of remarks, requests, plans and email addresses in the replies to reads and writes, but not in their timing.
 - src/model.tests compares the server with a plain model, over long runs of reports, gifts and revisions.
 - A search of generated requests looks for a broken rule or a panic. It gets every mutation to save but two: joining, which is turned off, and setting a password, whose link works once. Each of those has a scene.
 - Others cover races, lost replies, crashes and a volume of 3,120 reports.

@@ -92,12 +92,17 @@ export mutation give(user: User, edit db: State, edit tx: Tx, id: Text, lines: L
 }
 
 export mutation decline(user: User, edit db: State, edit tx: Tx, id: Text, note: Note) {
+  // The rules take any act of the giver's for consent, so they alone would let this give lines.
+  claim if succeeds { db.requests.row(id)?.answer?.verdict == some(:declined) }
+
   request = access.open_request(db, user, id)
   _ = access.own_stretch(db, user, request.giver_id)
   db.requests.put(id, answered(request, :declined, signed(tx, note)))
 }
 
 export mutation withdraw(user: User, edit db: State, edit tx: Tx, id: Text) {
+  claim if succeeds { db.requests.row(id)?.answer?.verdict == some(:withdrawn) }
+
   request = access.open_request(db, user, id)
   _ = access.own_stretch(db, user, request.asker_id)
   db.requests.put(id, answered(request, :withdrawn, signed(tx, "")))

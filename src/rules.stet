@@ -127,3 +127,11 @@ pub fn editors_keep_their_stretches(before: State, after: State, tx: Tx) -> Bool
     was.editor_id == tx.user_id or tx.members.get(was.editor_id)?.disabled != false
   })
 }
+
+// A remark's owner decides who can read it.
+pub fn remarks_have_the_right_owner(before: State, after: State) -> Bool {
+  after.remarks.all_changes(before.remarks, (key, _, now) => {
+    remark = now else return true
+    after.reports.get(key.0)?.stretch_id == remark.owner
+  })
+}

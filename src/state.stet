@@ -146,6 +146,12 @@ pub State is saved_state.Stored {
     )
     proved require kept_editors
 
+    kept_owners = tx.keeps_rule(
+      "a remark belongs to its report's stretch",
+      rules.remarks_have_the_right_owner(before, after),
+    )
+    proved require kept_owners
+
     kept_records = tx.keeps_rule(
       "every handover and revision is on record",
       records.changes_are_recorded(before, after),

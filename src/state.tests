@@ -339,6 +339,12 @@ test "a stretch isn't taken from an editor who is still on the team" {
     and "{rule.text()}" == "a stretch isn't taken from an editor who is still on the team"
 }
 
+test "a remark belongs to its report's stretch" {
+  (report_id, owner) = each(("waiting", "b"), ("withdrawn", "a"))
+  expect broken("chief", db => db.remarks.put((report_id, "1"), Private(owner, signed_by("chief"))))
+    == "a remark belongs to its report's stretch"
+}
+
 test "a volume's work doesn't start in the distant past" {
   expect broken_by_starting("1900-01") is none
   expect broken_by_starting("1899-12") == "a volume's work doesn't start in the distant past"
