@@ -1,13 +1,16 @@
 # Notes
 
 ## Open questions for the owner
+The first three are ways round rules of the spec, so please settle them before a release.
+- **May a stretch give lines after it's been taken from its editor?** Today it may. A chief can only hand over their own stretch, or one whose editor is disabled, but they can disable anyone. So a chief alone can take a stretch, lower its entries, give away nearly all of its unused lines, and hand it back. All but the disabling is on record. The alternative is that such a stretch gives nothing unless its old editor agrees, which would freeze the spare lines of someone who has really left. A second chief's approval wouldn't close this, since a chief can invite another.
+- **May a chief accept their own stretch's reports?** Today they may, since there may be no other chief. So they can accept entries that aren't written, give away the lines reserved for those, and then undo the report, and only the gift is on record. They could do the same with an editor's help. The alternatives are to bar chiefs from editing, or to put every acceptance and return in the history.
+- **Are lines "already used" before the chief accepts them?** Yes, when it comes to giving lines away. Lines count as used from when they're handed in, even if the report is returned, and an entry's minimum stays reserved until it's accepted. But the app knows only what's reported, so an editor can put off a report, or withdraw or lower one that was never accepted, give the lines away, and then hand it in. Refusing gifts while any past month is unaccepted would leave only the current month unknown, but every gift would then wait on the chief.
+- **Should the history keep the names that people had at the time?** It shows their present names, which they choose themselves and which needn't be unique. So it can say that a stretch went "from Cy to Cy", and a namesake's gift only stands out once the stretch has left them. The alternative is to show the team each other's email addresses.
+- **Should a chief be able to mend or scrap an open volume?** Today they can't, so a misspelled title stays, and a first month of 2072 for 2027 leaves a volume that nobody can report on. They have to plan it again, and both stay on the shelf.
+- **Are the limits in rule 9 high enough?** The spec has none.
 - **Is "the current pace" the whole stretch's, or the last few months'?** It's taken as the average length of all the entries accepted so far.
-- **Are lines "already used" before the chief accepts them?** Yes, when it comes to giving lines away. Lines count as used from when they're handed in, even if the report is returned, and an entry's minimum stays reserved until it's accepted. That's the cautious reading on both sides. The app knows only what's reported, so withdrawing or lowering a report that was never accepted frees its lines, and its editor could give them away and then hand it in again.
 - **May a report be withdrawn once it's been accepted and returned?** No, since that let an editor give away lines that the chief had accepted as used. It can be corrected, even to nothing, and the lines that were accepted count as used until a chief accepts it again.
-- **May the chief give a stretch to another editor?** That would take lines from someone without their consent, so it's only allowed for the chief's own stretch, or once its editor's account is disabled. A chief can disable anyone, so they can take a stretch, give away its spare lines and hand it back. Barring that would also freeze the lines of an editor who has really left, so it's allowed, and each handover and gift is recorded where all can see it. Should a handover need a second person's approval?
-- **Should the history keep the names that people had at the time?** It shows their present names, which they choose themselves and which needn't be unique. So a chief could disguise a handover by taking a colleague's name.
 - **When does a volume's total become fixed?** When the chief opens it. Until then it's a plan that only chiefs see, and any of it can be changed.
-- **May a chief edit a stretch too?** Yes, and they then accept their own reports, since there may be no other chief.
 
 ## Rules that must always hold
 1. Once a volume is open, its total never changes, and its stretches' allowances add up to exactly that total. Its stretches and their letters are fixed too.
@@ -38,5 +41,6 @@
 - A request is to another stretch of the same volume, for no more than that can give at the time, and holds nothing back. A stretch has one open request to each other stretch at most.
 - An editor may give fewer lines than were asked for, which closes the request. The answer stays on the asker's desk for two weeks.
 - A chief can revise a stretch's entries down to those reported, or up as far as its spare lines can reserve the minimum.
+- A stretch can't be given to someone who is disabled. A plan still opens if one of its editors has been disabled since, and their stretch can then be handed over.
 - A stretch that's handed over keeps its reports, their remarks and its open requests.
 - Names needn't be unique. So a chief chooses an editor by name and email address, and the history marks each gift that wasn't made by the stretch's present editor.

@@ -24,11 +24,11 @@ Open http://127.0.0.1:8081, sign in as that chief, and invite your editors under
 - Only a stretch's editor hands in its reports. Only a chief accepts or returns one, and that doesn't alter its figures. A stretch's totals are the sums of its reports.
 - A stretch asks another at most 20 times in a month, only a chief can take a report past 20 remarks, and a volume isn't given a first month before 1900. Working out a request's month is only tested.
 
-**Where those proofs stop.** Tests play out the first two, and NOTES.md asks the owner about the first three.
-- **A chief can get round consent.** They can disable an editor, take the stretch, give away its spare lines, and then enable the editor and hand it back. Both handovers and the gift are on record, though the disabling isn't.
-- **Used lines are only known from reports.** An editor can put off a report, or withdraw or lower one that was never accepted, give the lines away, and then hand it in. A chief can accept figures that are too low, even for their own stretch.
-- **A record names an account, and the history shows that account's present name.** Anyone can change their own name, even to a colleague's.
-- **Only the sums are checked against what an earlier release saved.** A report that was returned before accepted lines were held doesn't hold any.
+**Where those proofs stop.** Tests play out the first three, and NOTES.md asks the owner about them.
+- **A chief can get round consent.** They can disable an editor, take the stretch, lower its entries to free what was reserved, give its lines away, and then enable the editor and hand it back. Each step is on record but the disabling.
+- **Used lines are only known from reports.** An editor can put off a report, or withdraw or lower one that was never accepted, give the lines away, and then hand it in. A chief can accept too few lines or too many entries, even for their own stretch, and undo that after a gift. The history doesn't show it.
+- **A record names an account, and the history shows that account's present name.** Anyone can change their own name, even to a colleague's. It's only tested that a gift is marked if the stretch's present editor didn't make it.
+- **Only the sums are checked against what an earlier release saved.** A report that was returned before accepted lines were held doesn't hold any, and rows that were already past a limit stay.
 
 **Proved of the arithmetic.** The figures that the server looks up for a stretch are proved to be its saved ones. Gathering a volume's stretches and showing the answers are only tested.
 - A stretch's average so far is right to the nearest tenth of a line.
@@ -40,7 +40,7 @@ Open http://127.0.0.1:8081, sign in as that chief, and invite your editors under
 
 **Checked at run time, but not proved.** No more entries are reported than a stretch has, and only a chief sets someone else's name. The proofs about a volume's total also lean on checks that a gift stays within one volume, and that a planned stretch has no reports or gifts.
 
-**Only tested.** The screens and their drawings, turning the records into the history's sentences, overlapping stretches, and who sees what.
+**Only tested.** The screens and their drawings, that a report or a request is saved with the figures that were entered, turning the records into the history's sentences, overlapping stretches, and who sees what.
 - The function that opens a remark on a report is proved to do so only for its stretch's editor or a chief, and every mutation is proved to file a remark under its report's stretch. Tests look for leaks of remarks, requests, plans and email addresses in the replies to reads and writes, but not in their timing.
 - src/model.tests compares the server with a plain model, over long runs of reports, gifts and revisions.
 - A search of generated requests looks for a broken rule or a panic. It gets every mutation to save but two: joining, which is turned off, and setting a password, whose link works once. Each of those has a scene.
@@ -49,7 +49,7 @@ Open http://127.0.0.1:8081, sign in as that chief, and invite your editors under
 ## Reading the code
 - [NOTES.md](NOTES.md) has the rules, and the open questions.
 - share/room.stet is a stretch's arithmetic, which both the page and the server use, and share/outlook.stet is a volume's.
-- src/ is the server. rows.stet has what's saved, state.stet enforces rules.stet, records.stet and sums.stet on every change, and access.stet says who may see and do what. Most of the other files export what the page calls.
+- src/ is the server. rows.stet has what's saved, state.stet enforces rules.stet, records.stet, quotas.stet and sums.stet on every change, and access.stet says who may see and do what. Most of the other files export what the page calls.
 - site/src/ is the page, which starts in app.stet.
 
 The page uses Stet's look, data table, dialogs, toasts, tabs, menus, tooltips and icons. It leaves out the combobox, since a team fits in a plain select, and shortcuts, since most people come once a month. Stet has no part for charts, so those are drawn here.

@@ -6,6 +6,8 @@ import ../share/terms { Figures }
 import ./main { play }
 import ./team { Editor, Team, at_work, stretch_terms, under_way, volume_terms }
 import ./plans
+import ./stretches
+import ./history
 
 with scenarios
 
@@ -132,6 +134,26 @@ test "withdrawing a report that was never accepted frees its lines" {
     team.cy.give(request, 600)
     _ = team.cy.hand_in("2027-02", 30, 800)
     expect team.allowances() == [3_600, 2_000, 400]
+  })
+}
+
+// NOTES.md asks the owner about this too.
+test "a report that's accepted and then undone frees reserved lines, and only the gift is on record" {
+  play(() => {
+    team = at_work()
+    Team { chief, ann, cy, .. } = team
+    team.accept(cy.hand_in("2027-02", 80, 80))
+    cy.give(ann.ask(cy, 920), 920)
+    chief.send(Server.reports.send_back(cy.report("2027-02"), "Those aren't written."))
+    cy.client.send(
+      Server.reports.correct(cy.report("2027-02"), Figures { entries: 0, lines: 0 }, "")
+    )
+    team.accept(cy.report("2027-02"))
+
+    room = chief.send(Server.stretches.get(cy.stretch)).stretch.room
+    expect room.allowance == 80 and room.reserved() == 320
+    expect chief.send(Server.history.list(team.volume)).map(it => it.text)
+      == ["Cy gave 920 lines from D–E to A–B."]
   })
 }
 

@@ -73,6 +73,20 @@ test "a chief who borrows a disabled editor's stretch to give its lines leaves e
   })
 }
 
+// NOTES.md asks the owner about this too.
+test "a chief who lowers a borrowed stretch's entries can give what was reserved for them" {
+  play(() => {
+    team = at_work()
+    Team { chief, ann, cy, .. } = team
+    chief.send(Server.people.set_disabled(cy.id, true))
+    chief.send(Server.stretches.hand_over(cy.stretch, people.id_of(chief, "chief")))
+    revise(chief, cy, 80, 1)
+    chief.send(Server.requests.give(ann.ask(cy, 996), 996, ""))
+    expect team.allowances() == [3_996, 2_000, 4]
+    expect revise(chief, cy, 1, 80) fails e and e.message.contains("minimum for 1 entry")
+  })
+}
+
 test "a gift by an editor's namesake doesn't pass for their own" {
   play(() => {
     Team { chief, ann, cy, .. } = at_work()
