@@ -6,11 +6,11 @@
 // | D–E     | Cy     | 80      | 1,000 | 320      | 680   |
 import calls { Seen }
 import time { YearMonth }
-import server/scenarios { TestClient }
+import server/scenarios { TestClient, checkpoint, move_clock }
 import ../share/alphabet { Letters, Span }
-import ../share/terms { Count, Entries, Figures, Lines, StretchTerms, VolumeTerms }
+import ../share/terms { Count, Entries, Figures, Lines, StretchTerms, Title, VolumeTerms }
 import ./account { signed_in }
-import ./people { invited }
+import ./people { id_of, invited }
 import ./plans
 import ./reports { ShownReport }
 import ./requests
@@ -103,4 +103,37 @@ pub fn Editor.give(self, request: Str, lines: Lines) {
 // Ann's, Bo's and Cy's.
 pub fn Team.allowances(self) -> List<Int> {
   @chief.send(Server.volumes.get(@volume)).stretches.map(it => it.room.allowance)
+}
+
+// ## A smaller team, for scenes in which the date matters
+
+// Cy edits A and Bo edits B, each of which has 100 entries and 1,000 lines.
+pub data Pair { chief: TestClient, volume: Text, cy: Editor, bo: Editor }
+
+// This opens their volume at noon on 8 January 2027. With `is_chiefs`, A is the chief's and not Cy's.
+pub fn pair(first_month: Str = "2027-01", title: Title = "Volume I", is_chiefs: Bool = false) -> Pair {
+  set_clock("2027-01-08T12:00:00Z")
+  chief = signed_in("chief")
+  terms = VolumeTerms { ..volume_terms(), title, total: 2_000, first_month: month(first_month) }
+  volume = chief.send(Server.plans.add(terms))
+  (client, id) = invited("Cy")
+  editor_id = if is_chiefs { id_of(chief, "chief") } else { copy id }
+  stretch = chief.send(Server.plans.add_stretch(volume, stretch_terms("A", "A", editor_id, 100, 1_000)))
+  bo = add_editor(chief, volume, "Bo", stretch_terms("B", "B", "", 100, 1_000))
+  chief.send(Server.plans.open(Seen.of(chief.send(Server.plans.get(volume)))))
+  Pair { chief, volume, cy: Editor { client, id, stretch }, bo }
+}
+
+pub fn set_clock(to: Str) {
+  move_clock((time.parse(to) else panic("not a time")) - Moment.from_ms(checkpoint().at))
+}
+
+// The chief, as the editor of A.
+pub fn Pair.chief_on_a(self) -> Editor {
+  Editor { client: @chief, id: id_of(@chief, "chief"), stretch: @cy.stretch }
+}
+
+// A's and B's.
+pub fn Pair.allowances(self) -> List<Int> {
+  @bo.client.send(Server.volumes.get(@volume)).stretches.map(it => it.room.allowance)
 }
