@@ -102,6 +102,18 @@ pub fn only_its_editor_gives(before: State, after: State, user_id: Str) -> Bool 
   })
 }
 
+// Whoever holds a stretch can give its lines, so taking it would otherwise get round its editor.
+pub fn taken_stretches_keep_their_lines(before: State, after: State, user_id: Str, time: Moment) -> Bool {
+  after.stretches.all_changes(before.stretches, (id, old_row, new_row) => {
+    (some(was), some(now)) = (old_row, new_row) else return true
+    if not (before.is_open(was.volume_id) and loses_lines(was, now)) { return true }
+    after.amendments.all().under(id).values().all(it => {
+      :editor(loser_id, _) = it.change else return true
+      loser_id == it.chief_id or loser_id == user_id or time - it.at >= 720h
+    })
+  })
+}
+
 pub fn givers_keep_enough(before: State, after: State) -> Bool {
   after.stretches.all_changes(before.stretches, (_, old_row, new_row) => {
     (some(was), some(now)) = (old_row, new_row) else return true

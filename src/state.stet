@@ -128,6 +128,12 @@ pub State is saved_state.Stored {
     )
     proved require kept_consent
 
+    kept_wait = tx.keeps_rule(
+      "for 30 days after a stretch is taken from its editor, only they give its lines",
+      rules.taken_stretches_keep_their_lines(before, after, tx.user_id, tx.now),
+    )
+    proved require kept_wait
+
     kept_floor = tx.keeps_rule(
       "nobody gives away lines that are used or reserved",
       rules.givers_keep_enough(before, after),

@@ -233,6 +233,28 @@ test "lines move only with the giving editor's consent" {
     == "lines move only with the giving editor's consent"
 }
 
+test "for 30 days after a stretch is taken from its editor, only they give its lines" {
+  rule = "for 30 days after a stretch is taken from its editor, only they give its lines"
+  expect broken_by_giving_after([handed("cy", "bo", ago: 720h)]) is none
+  expect broken_by_giving_after([handed("chief", "bo")]) is none
+  expect broken_by_giving_after([handed("bo", "chief"), handed("chief", "bo")]) is none
+
+  expect broken_by_giving_after([handed("cy", "bo", ago: each(720h - 1ms, 0s, -1h))]) == rule
+  expect broken_by_giving_after([handed("cy", "chief"), handed("chief", "bo")]) == rule
+  expect broken_by_giving_after([handed("bo", "cy"), handed("cy", "bo")]) == rule
+}
+
+fn handed(from: Str, to: Str, ago: Duration = 0s) -> Amendment {
+  Amendment { ..by_chief(:editor(from, to)), at: Moment.epoch() - ago }
+}
+
+// Bo gives a line, from a stretch that has this history.
+fn broken_by_giving_after(amendments: [Amendment]) -> Text? {
+  var before = sample()
+  for i, amendment in amendments { before.amendments.put(("b", "{i}"), amendment) }
+  broken_from(before, "bo", db => force_gift(edit db, 1))
+}
+
 test "nobody gives away lines that are used or reserved" {
   rule = "nobody gives away lines that are used or reserved"
   expect broken("bo", db => force_gift(edit db, 1_800)) is none
