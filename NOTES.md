@@ -1,8 +1,7 @@
 # Notes
 
 ## Open questions for the owner
-The first three are ways round rules of the spec, so please settle them before a release.
-- **May a stretch give lines after it's been taken from its editor?** Today it may. A chief can only hand over their own stretch, or one whose editor is disabled, but they can disable anyone. So a chief alone can take a stretch, lower its entries, give away nearly all of its unused lines, and hand it back. All but the disabling is on record. The alternative is that such a stretch gives nothing unless its old editor agrees, which would freeze the spare lines of someone who has really left. A second chief's approval wouldn't close this, since a chief can invite another.
+- **Should an editor who has their stretch back wait for whoever held it meanwhile?** Today they do, if it was taken from that person too. Say that it's taken from Cy and given to Dee, and then taken from Dee and given back. Rule 10 protects Dee as well, so Cy can give nothing for 30 days. The alternative is to let the earlier editor give at once, without Dee's consent.
 - **May a chief accept their own stretch's reports?** Today they may, since there may be no other chief. So they can accept entries that aren't written, give away the lines reserved for those, and then undo the report, and only the gift is on record. They could do the same with an editor's help. The alternatives are to bar chiefs from editing, or to put every acceptance and return in the history.
 - **Are lines "already used" before the chief accepts them?** Yes, when it comes to giving lines away. Lines count as used from when they're handed in, even if the report is returned, and an entry's minimum stays reserved until it's accepted. But the app knows only what's reported, so an editor can put off a report, or withdraw or lower one that was never accepted, give the lines away, and then hand it in. Refusing gifts while any past month is unaccepted would leave only the current month unknown, but every gift would then wait on the chief.
 - **Should the history keep the names that people had at the time?** It shows their present names, which they choose themselves and which needn't be unique. So it can say that a stretch went "from Cy to Cy", and a namesake's gift only stands out once the stretch has left them. The alternative is to show the team each other's email addresses.
@@ -22,6 +21,7 @@ The first three are ways round rules of the spec, so please settle them before a
 7. A stretch starts with the minimum for each entry, and its entries are only raised as far as its spare lines can reserve that.
 8. Once a volume is open, every handover and revision of entries is on record. Those records and a gift's say truly what changed, who did it and when, and are never altered.
 9. A stretch asks another at most 20 times in a calendar month in UTC, an editor adds no note to a report that has 20 remarks, and a volume's first month is in 1900 or later. Otherwise one editor could save more than their colleagues' screens can load.
+10. For 30 days (720 hours) after a stretch is taken from its editor, none of its lines leave without that editor's consent. Later handovers don't shorten this. A chief who hands over their own stretch starts no wait.
 
 ### Who may see and do what
 | | Sees | Does |
@@ -43,4 +43,5 @@ The first three are ways round rules of the spec, so please settle them before a
 - A chief can revise a stretch's entries down to those reported, or up as far as its spare lines can reserve the minimum.
 - A stretch can't be given to someone who is disabled. A plan still opens if one of its editors has been disabled since, and their stretch can then be handed over.
 - A stretch that's handed over keeps its reports, their remarks and its open requests.
+- While a stretch waits under rule 10, new requests to it are refused, and the screens say until when, in UTC. Its open requests stay open, and can be declined or withdrawn. It can still report, ask for lines and have its entries revised. Each saved handover counts from its own time.
 - Names needn't be unique. So a chief chooses an editor by name and email address, and the history marks each gift that wasn't made by the stretch's present editor.

@@ -3,6 +3,16 @@ import time { YearMonth }
 
 pub fn month_name(month: YearMonth) -> Text { "{time.month_names[month.month - 1]} {month.year}" }
 
+// To the minute. It's in UTC, so that a screen and a refusal give the same time.
+pub fn moment(at: Moment) -> Text {
+  (day, clock) = (time.date(at), time.time_of_day(at))
+  "{day.day} {month_name(day.year_month())}, {clock.hour.zero_pad(2)}:{clock.minute.zero_pad(2)} UTC"
+}
+
+pub fn wait(stretch: Str, end: Moment) -> Text {
+  "{stretch} was taken from its editor, so it can give nothing until {moment(end)}."
+}
+
 pub fn lines(count: Int) -> Text { count.with_noun("line", "lines") }
 
 pub fn entries(count: Int) -> Text { count.with_noun("entry", "entries") }
@@ -25,4 +35,5 @@ pub fn overrun(count: Int) -> Text {
 expect overrun(1) == "1 line over" and overrun(-20) == "20 lines under" and length(none) == "–"
 expect pages(200, 120) == "1.7 pages" and tenths(12_340) == "1,234.0"
 expect month_name(YearMonth { year: 2027, month: 1 }) == "January 2027"
+expect moment(Moment.epoch() + 9h + 5m) == "1 January 1970, 09:05 UTC"
 expect lines(1_200) == "1,200 lines" and entries(1) == "1 entry"

@@ -28,7 +28,7 @@ const two_weeks = 336h
 
 export query get(user: User, db: State, now: Now) -> Desk {
   var desk = Desk {}
-  for volume in volumes.list(user, db) {
+  for volume in volumes.list(user, db, now) {
     for stretch in volume.stretches {
       if stretch.is_mine { desk.add_own(user, db, now, stretch, volume.terms.title) }
       if access.is_chief(user) { desk.add_for_chief(user, db, now, stretch) }
@@ -48,7 +48,7 @@ fn Desk.add_own(edit self, user: User, db: State, now: Now, stretch: ShownStretc
   unreported = reports.unreported(user, db, now, stretch.id)
   @stretches.push(OwnStretch { stretch, volume, unreported })
   @returned += reports_with(:returned, user, db, stretch)
-  for request in requests.list(user, db, stretch.id) {
+  for request in requests.list(user, db, now, stretch.id) {
     if request.giver.id == stretch.id {
       if request.answer is none { @to_answer.push(request) }
     } else if is_news_to_asker(request, now) {

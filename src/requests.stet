@@ -1,7 +1,7 @@
 // Asking a colleague for lines. A request holds nothing back, so what can be spared is worked out
 // again when it's answered. It's never edited, so an answer needs only its id.
 import calls
-import server/backend { Tx, User }
+import server/backend { Now, Tx, User }
 import ../share/room { Room }
 import ../share/terms { Lines, Note }
 import ../share/wording
@@ -12,6 +12,7 @@ import ./reports { ShownRemark, shown_remark }
 import ./rows { Answer, Remark, Request, Stretch, Verdict }
 import ./state { State }
 import ./volumes { ShownStretch, shown_stretch }
+import ./waits
 
 pub data ShownAnswer { verdict: Verdict, remark: ShownRemark }
 
@@ -24,11 +25,11 @@ pub data ShownRequest {
   answer: ShownAnswer?,
 }
 
-export query list(user: User, db: State, stretch_id: Text) -> List<ShownRequest> {
+export query list(user: User, db: State, now: Now, stretch_id: Text) -> List<ShownRequest> {
   access.requests(db, user, stretch_id).map(((id, saved)) => ShownRequest {
     id,
-    asker: shown_stretch(db, user, saved.asker_id),
-    giver: shown_stretch(db, user, saved.giver_id),
+    asker: shown_stretch(db, user, now, saved.asker_id),
+    giver: shown_stretch(db, user, now, saved.giver_id),
     lines: saved.lines,
     reason: shown_remark(db, saved.reason),
     answer: saved.answer.map(it => ShownAnswer {
@@ -53,6 +54,7 @@ export mutation ask(
     fail calls.invalid("Choose another stretch of the same volume.")
   }
 
+  check_wait(db, giver_id, giver, tx.now)
   name = account.name_of(db, giver.editor_id)
   if db.requests.find(it => it.open, (asker_id, giver_id)) is not none {
     fail calls.invalid("{name} hasn't answered your last request. Withdraw that to ask again.")
@@ -84,6 +86,7 @@ export mutation give(user: User, edit db: State, edit tx: Tx, id: Text, lines: L
   (giver, volume) = access.own_stretch(db, user, request.giver_id)
   (asker, _) = access.stretch(db, request.asker_id)
   if asker.volume_id != giver.volume_id { panic("a request stays within one volume") }
+  check_wait(db, request.giver_id, giver, tx.now)
   check_gift(giver.room(volume), lines, asked: request.lines)
 
   db.stretches.put(request.giver_id, Stretch { ..giver, given: giver.given + lines })
@@ -106,6 +109,12 @@ export mutation withdraw(user: User, edit db: State, edit tx: Tx, id: Text) {
   request = access.open_request(db, user, id)
   _ = access.own_stretch(db, user, request.asker_id)
   db.requests.put(id, answered(request, :withdrawn, signed(tx, "")))
+}
+
+fn check_wait(db: State, giver_id: Str, giver: Stretch, now: Moment) {
+  if waits.until(db, giver_id, giver.editor_id, now) is some(end) {
+    fail calls.invalid(wording.wait(giver.span.label(), end))
+  }
 }
 
 // The rules would all hold if every gift were refused, so this claims exactly when one is allowed.

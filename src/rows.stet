@@ -150,3 +150,16 @@ pub type Change = entries(was: Entries, now: Entries) | editor(was: Text, now: T
 
 // What a chief changed about a stretch after its volume was opened.
 pub data Amendment { chief_id: Text, at: Moment, change: Change }
+
+// The editor who lost their stretch by this. A chief who hands over their own hasn't lost it.
+pub fn Amendment.taken_from(self) -> Text? {
+  if @change is :editor(was, _) and was != @chief_id { was } else { none }
+}
+
+pub data AmendmentIndexes { takings: store.Index<Text> }
+
+pub AmendmentIndexes is store.Indexes<(Text, Text), Amendment> {
+  fn add_keys(edit self, key: (Text, Text), amendment: Amendment) {
+    if amendment.taken_from() is not none { @takings.add(key.0) }
+  }
+}

@@ -1,6 +1,6 @@
 // How saved rows may change. Each function compares the State before a change with the one after.
 import server/saved_state { Tx }
-import ./rows { Report, Request, Stretch, Volume }
+import ./rows { Amendment, Report, Request, Stretch, Volume }
 import ./state { State }
 
 pub fn only_a_chief_plans(before: State, after: State, is_chief: Bool) -> Bool {
@@ -103,15 +103,30 @@ pub fn only_its_editor_gives(before: State, after: State, user_id: Str) -> Bool 
 }
 
 // Whoever holds a stretch can give its lines, so taking it would otherwise get round its editor.
-pub fn taken_stretches_keep_their_lines(before: State, after: State, user_id: Str, time: Moment) -> Bool {
+pub fn taken_stretches_keep_their_lines(
+  before: State,
+  after: State,
+  user_id: Str,
+  time: Moment,
+) -> Bool {
   after.stretches.all_changes(before.stretches, (id, old_row, new_row) => {
     (some(was), some(now)) = (old_row, new_row) else return true
-    if not (before.is_open(was.volume_id) and loses_lines(was, now)) { return true }
-    after.amendments.all().under(id).values().all(it => {
-      :editor(loser_id, _) = it.change else return true
-      loser_id == it.chief_id or loser_id == user_id or time - it.at >= 720h
-    })
+    not (before.is_open(was.volume_id) and loses_lines(was, now))
+      or may_give_after_handovers(after, id, user_id, time)
   })
+}
+
+fn may_give_after_handovers(db: State, stretch_id: Str, user_id: Str, time: Moment) -> Bool {
+  claim result == every key, it in db.amendments.contents() {
+    key.0 != stretch_id or lets_give(it, user_id, time)
+  }
+
+  db.amendments.all().under(stretch_id).to_list().all(((_, it)) => lets_give(it, user_id, time))
+}
+
+fn lets_give(amendment: Amendment, user_id: Str, time: Moment) -> Bool {
+  :editor(loser_id, _) = amendment.change else return true
+  loser_id == amendment.chief_id or loser_id == user_id or time - amendment.at >= 720h
 }
 
 pub fn givers_keep_enough(before: State, after: State) -> Bool {

@@ -8,8 +8,8 @@ import ./quotas
 import ./records
 import ./roles { Role }
 import ./rows {
-  Amendment, Remark, Report, ReportIndexes, Request, RequestIndexes, Stretch, StretchIndexes,
-  Volume,
+  Amendment, AmendmentIndexes, Remark, Report, ReportIndexes, Request, RequestIndexes, Stretch,
+  StretchIndexes, Volume,
 }
 import ./rules
 import ./sums
@@ -27,7 +27,8 @@ pub type State {
   pub requests: store.Table<Text, Request, store.InMemory, RequestIndexes> = store.Table(),
 
   // By the stretch's id and then their own.
-  pub amendments: store.Table<(Text, Text), Amendment> = store.Table(),
+  pub amendments: store.Table<(Text, Text), Amendment, store.InMemory, AmendmentIndexes> =
+    store.Table(),
 
   // By the report's id and then their own. A remark's owner is its stretch.
   pub remarks: store.Table<(Text, Text), Private<Remark>> = store.Table(),

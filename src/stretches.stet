@@ -1,6 +1,6 @@
 // One stretch of an open volume, and the two things that a chief can still change about it.
 import calls { Seen }
-import server/backend { Staff, Tx, User }
+import server/backend { Now, Staff, Tx, User }
 import ../share/room { Room }
 import ../share/terms { Entries }
 import ../share/wording
@@ -13,11 +13,11 @@ import ./volumes { ShownStretch, ShownVolume }
 
 pub data StretchInVolume { stretch: ShownStretch, volume: ShownVolume }
 
-export query get(user: User, db: State, id: Text) -> StretchInVolume {
+export query get(user: User, db: State, now: Now, id: Text) -> StretchInVolume {
   (saved, _) = access.stretch(db, id)
   StretchInVolume {
-    stretch: volumes.shown_stretch(db, user, id),
-    volume: volumes.get(user, db, saved.volume_id),
+    stretch: volumes.shown_stretch(db, user, now, id),
+    volume: volumes.get(user, db, now, saved.volume_id),
   }
 }
 

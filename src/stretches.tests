@@ -1,5 +1,6 @@
 import test_tabs { css }
-import server/scenarios
+import server/scenarios { move_clock }
+import ./account { signed_in }
 import ./history
 import ./main { play }
 import ./team { Editor, Team, at_work, open_volume, planning, under_way }
@@ -41,49 +42,57 @@ test "a stretch is only handed over once its editor has left, or if it's the chi
     expect chief.send(Server.stretches.hand_over(bo.stretch, bo.id)) fails e and e.kind is :invalid
     chief.send(Server.stretches.hand_over(bo.stretch, cy.id))
 
-    cy.give(request, 100)
-    expect ann.client.send(Server.history.of_stretch(bo.stretch)).map(it => it.text) == [
+    later = after_the_wait("cy")
+    later.send(Server.requests.give(request, 100, ""))
+    expect later.send(Server.history.of_stretch(bo.stretch)).map(it => it.text) == [
       "Cy gave 100 lines from C to A–B.",
       "Chief editor handed C from Chief editor to Cy.",
       "Chief editor handed C from Bo to Chief editor.",
     ]
-    expect ann.client.send(Server.history.of_stretch(cy.stretch)).is_empty()
+    expect later.send(Server.history.of_stretch(cy.stretch)).is_empty()
   })
 }
 
-// This is where the proof of consent stops, and NOTES.md asks the owner about it.
-test "a chief who borrows a disabled editor's stretch to give its lines leaves every step on record" {
+// Lets 30 days pass, which ends everyone's session, and signs this person in again.
+fn after_the_wait(name: Str) -> scenarios.TestClient {
+  move_clock(720h)
+  signed_in(name)
+}
+
+// This is where the proof of consent stops, as README.md says.
+test "after 30 days, a chief can give a borrowed stretch's lines, with every step on record" {
   play(() => {
     team = at_work()
     Team { chief, ann, cy, .. } = team
     request = ann.ask(cy, 600)
     chief.send(Server.people.set_disabled(cy.id, true))
     chief.send(Server.stretches.hand_over(cy.stretch, people.id_of(chief, "chief")))
-    chief.send(Server.requests.give(request, 600, ""))
-    chief.send(Server.people.set_disabled(cy.id, false))
-    chief.send(Server.stretches.hand_over(cy.stretch, cy.id))
+    later = after_the_wait("chief")
+    later.send(Server.requests.give(request, 600, ""))
+    later.send(Server.people.set_disabled(cy.id, false))
+    later.send(Server.stretches.hand_over(cy.stretch, cy.id))
 
-    expect team.allowances() == [3_600, 2_000, 400]
-    expect account.signed_in("cy").send(Server.history.of_stretch(cy.stretch)).map(it => it.text)
-      == [
-        "Chief editor handed D–E from Chief editor to Cy.",
-        "Chief editor gave 600 lines from D–E to A–B. That was an earlier editor of D–E.",
-        "Chief editor handed D–E from Cy to Chief editor.",
-      ]
+    expect Team { ..team, chief: later }.allowances() == [3_600, 2_000, 400]
+    expect signed_in("cy").send(Server.history.of_stretch(cy.stretch)).map(it => it.text) == [
+      "Chief editor handed D–E from Chief editor to Cy.",
+      "Chief editor gave 600 lines from D–E to A–B. That was an earlier editor of D–E.",
+      "Chief editor handed D–E from Cy to Chief editor.",
+    ]
   })
 }
 
-// NOTES.md asks the owner about this too.
-test "a chief who lowers a borrowed stretch's entries can give what was reserved for them" {
+test "after 30 days, a chief who lowers a borrowed stretch's entries can give what was reserved" {
   play(() => {
     team = at_work()
     Team { chief, ann, cy, .. } = team
     chief.send(Server.people.set_disabled(cy.id, true))
     chief.send(Server.stretches.hand_over(cy.stretch, people.id_of(chief, "chief")))
     revise(chief, cy, 80, 1)
-    chief.send(Server.requests.give(ann.ask(cy, 996), 996, ""))
-    expect team.allowances() == [3_996, 2_000, 4]
-    expect revise(chief, cy, 1, 80) fails e and e.message.contains("minimum for 1 entry")
+    later = after_the_wait("chief")
+    request = Editor { ..ann, client: signed_in("ann") }.ask(cy, 996)
+    later.send(Server.requests.give(request, 996, ""))
+    expect Team { ..team, chief: later }.allowances() == [3_996, 2_000, 4]
+    expect revise(later, cy, 1, 80) fails e and e.message.contains("minimum for 1 entry")
   })
 }
 
@@ -91,13 +100,8 @@ test "a gift by an editor's namesake doesn't pass for their own" {
   play(() => {
     Team { chief, ann, cy, .. } = at_work()
     rename(chief, "Cy")
-    borrow_and_give(
-      chief,
-      Editor { ..cy, client: chief, id: people.id_of(chief, "chief") },
-      cy,
-      ann,
-    )
-    expect chief.send(Server.history.of_stretch(ann.stretch)).map(it => it.text)
+    borrow_and_give("chief", cy, ann)
+    expect signed_in("chief").send(Server.history.of_stretch(ann.stretch)).map(it => it.text)
       == ["Cy gave 600 lines from D–E to A–B. That was an earlier editor of D–E."]
   })
 }
@@ -107,12 +111,12 @@ const like_cy: List<account.UserName> = ["Cy", "\u{421}y", "Cy (cy@example.com)"
 
 test "whatever people are called, the history marks just the gifts that aren't the editor's" {
   play(() => {
-    Team { chief, ann, bo, cy, .. } = at_work()
-    borrower = copy each(bo, Editor { ..cy, client: chief, id: people.id_of(chief, "chief") })
+    Team { ann, cy, .. } = at_work()
+    borrower = each("bo", "chief")
     cy.give(ann.ask(cy, 1), 1)
-    rename(borrower.client, like_cy[each(0..like_cy.size)])
-    borrow_and_give(chief, borrower, cy, ann)
-    events = ann.client.send(Server.history.of_stretch(ann.stretch))
+    rename(signed_in(borrower), like_cy[each(0..like_cy.size)])
+    borrow_and_give(borrower, cy, ann)
+    events = signed_in("ann").send(Server.history.of_stretch(ann.stretch))
     expect events.map(it => it.text.ends_with("That was an earlier editor of D–E."))
       == [true, false]
   })
@@ -123,14 +127,15 @@ fn rename(client: scenarios.TestClient, name: account.UserName) {
 }
 
 // The chief lends the owner's stretch to someone who gives 600 of its lines, and hands it back.
-fn borrow_and_give(chief: scenarios.TestClient, borrower: Editor, owner: Editor, asker: Editor) {
+fn borrow_and_give(borrower: Str, owner: Editor, asker: Editor) {
+  var chief = signed_in("chief")
+  (borrower_id, request) = (people.id_of(chief, borrower), asker.ask(owner, 600))
   chief.send(Server.people.set_disabled(owner.id, true))
-  chief.send(Server.stretches.hand_over(owner.stretch, borrower.id))
-  borrower.give(asker.ask(owner, 600), 600)
-  if borrower.id != people.id_of(chief, "chief") {
-    chief.send(Server.people.set_disabled(borrower.id, true))
-  }
+  chief.send(Server.stretches.hand_over(owner.stretch, borrower_id))
+  after_the_wait(borrower).send(Server.requests.give(request, 600, ""))
 
+  chief = signed_in("chief")
+  if borrower != "chief" { chief.send(Server.people.set_disabled(borrower_id, true)) }
   chief.send(Server.people.set_disabled(owner.id, false))
   chief.send(Server.stretches.hand_over(owner.stretch, owner.id))
 }

@@ -110,15 +110,21 @@ pub fn Team.allowances(self) -> List<Int> {
 // Cy edits A and Bo edits B, each of which has 100 entries and 1,000 lines.
 pub data Pair { chief: TestClient, volume: Text, cy: Editor, bo: Editor }
 
-// This opens their volume at noon on 8 January 2027. With `is_chiefs`, A is the chief's and not Cy's.
-pub fn pair(first_month: Str = "2027-01", title: Title = "Volume I", is_chiefs: Bool = false) -> Pair {
+// This opens their volume at noon on 8 January 2027. With `is_chiefs`, A is the chief's and not
+// Cy's.
+pub fn pair(
+  first_month: Str = "2027-01",
+  title: Title = "Volume I",
+  is_chiefs: Bool = false,
+) -> Pair {
   set_clock("2027-01-08T12:00:00Z")
   chief = signed_in("chief")
   terms = VolumeTerms { ..volume_terms(), title, total: 2_000, first_month: month(first_month) }
   volume = chief.send(Server.plans.add(terms))
   (client, id) = invited("Cy")
   editor_id = if is_chiefs { id_of(chief, "chief") } else { copy id }
-  stretch = chief.send(Server.plans.add_stretch(volume, stretch_terms("A", "A", editor_id, 100, 1_000)))
+  stretch =
+    chief.send(Server.plans.add_stretch(volume, stretch_terms("A", "A", editor_id, 100, 1_000)))
   bo = add_editor(chief, volume, "Bo", stretch_terms("B", "B", "", 100, 1_000))
   chief.send(Server.plans.open(Seen.of(chief.send(Server.plans.get(volume)))))
   Pair { chief, volume, cy: Editor { client, id, stretch }, bo }
@@ -133,7 +139,7 @@ pub fn Pair.chief_on_a(self) -> Editor {
   Editor { client: @chief, id: id_of(@chief, "chief"), stretch: @cy.stretch }
 }
 
-// A's and B's.
+// A's and B's. Bo signs in afresh, since a session only lasts 30 days.
 pub fn Pair.allowances(self) -> List<Int> {
-  @bo.client.send(Server.volumes.get(@volume)).stretches.map(it => it.room.allowance)
+  signed_in("bo").send(Server.volumes.get(@volume)).stretches.map(it => it.room.allowance)
 }

@@ -1,11 +1,12 @@
 // The volumes and their stretches, as the team sees them.
-import server/backend { User }
+import server/backend { Now, User }
 import ../share/alphabet { Span }
 import ../share/room { Room }
 import ../share/terms { VolumeTerms }
 import ./access
 import ./account
 import ./state { State }
+import ./waits
 
 pub data ShownStretch {
   key id: Text,
@@ -14,6 +15,7 @@ pub data ShownStretch {
   is_mine: Bool,
   allotted: Int,
   room: Room,
+  waits_until: Moment?,  // It gives nothing until then, since it was taken from another editor.
 }
 
 // The stretches are in alphabetical order. A plan's aren't listed.
@@ -24,7 +26,7 @@ pub data ShownVolume {
   stretches: List<ShownStretch>,
 }
 
-pub fn shown_stretch(db: State, user: User, id: Str) -> ShownStretch {
+pub fn shown_stretch(db: State, user: User, now: Moment, id: Str) -> ShownStretch {
   claim if succeeds {
     db.stretches.row(id) is some(row)
       and db.volumes.row(row.volume_id) is some(its_volume)
@@ -39,17 +41,18 @@ pub fn shown_stretch(db: State, user: User, id: Str) -> ShownStretch {
     is_mine: access.is_own(user, saved),
     allotted: saved.allotted,
     room: saved.room(volume),
+    waits_until: waits.until(db, id, saved.editor_id, now),
   }
 }
 
-export query get(user: User, db: State, id: Text) -> ShownVolume {
+export query get(user: User, db: State, now: Now, id: Text) -> ShownVolume {
   volume = access.volume(db, user, id)
   stretches = access.stretch_ids(db, id)
-    .map(it => shown_stretch(db, user, it))
+    .map(it => shown_stretch(db, user, now, it))
     .sorted_by(it => it.span.sort_key())
   ShownVolume { id, terms: volume.terms, is_open: volume.is_open, stretches }
 }
 
-export query list(user: User, db: State) -> List<ShownVolume> {
-  access.volumes(db, user).map(((id, _)) => get(user, db, id))
+export query list(user: User, db: State, now: Now) -> List<ShownVolume> {
+  access.volumes(db, user).map(((id, _)) => get(user, db, now, id))
 }

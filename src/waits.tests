@@ -1,6 +1,6 @@
 import calls { Seen }
 import test_tabs { css }
-import server/scenarios { TestClient }
+import server/scenarios { TestClient, kill, start }
 import ./account { signed_in }
 import ./main { play }
 import ./people { invited }
@@ -40,10 +40,7 @@ test "a successor waits for 30 days from when the stretch was taken" with test_t
     team = pair()
     Pair { chief, cy, bo, .. } = team
     (request, (_, dee_id)) = (bo.ask(cy, 600), invited("Dee"))
-    chief.send(Server.people.set_disabled(cy.id, true))
-    taking = Server.stretches.hand_over(cy.stretch, team.chief_on_a().id)
-    set_clock("2027-01-08T12:00:00Z")
-    chief.send(taking)
+    take_from(chief, cy, team.chief_on_a().id)
     set_clock("2027-01-09T12:00:00Z")
     chief.send(Server.stretches.hand_over(cy.stretch, dee_id))
     expect bo.client.open_tab("/").has_text(css(".request"), nothing_yet)
@@ -53,7 +50,7 @@ test "a successor waits for 30 days from when the stretch was taken" with test_t
     _ = dee.hand_in("2027-01", 0, 0)
     set_clock("2027-02-07T11:59:00Z")
     expect dee.give(request, 600) fails e and e.message == nothing_yet
-    set_clock("2027-02-07T12:00:00Z")
+    set_clock("2027-02-07T12:00:01Z")  // The scene took most of a second to reach the handover.
     dee.give(request, 600)
     expect team.allowances() == [400, 1_600]
   })
@@ -76,5 +73,65 @@ test "a stretch that has been taken can't be asked, even if it was the chief's b
     chief.send(Server.stretches.hand_over(cy.stretch, cy.id))
     take_from(chief, cy, team.chief_on_a().id)
     expect bo.ask(cy, 600) fails e and e.message == nothing_yet
+  })
+}
+
+test "each taking starts a wait of its own, which binds even an earlier editor" {
+  play(() => {
+    Pair { chief, cy, bo, .. } = pair()
+    (request, (_, dee_id)) = (bo.ask(cy, 600), invited("Dee"))
+    take_from(chief, cy, dee_id)
+    set_clock("2027-01-20T08:30:00Z")
+    chief.send(Server.people.set_disabled(cy.id, false))
+    take_from(chief, Editor { ..cy, id: dee_id }, each(cy.id, bo.id))
+    editor = signed_in(chief.send(Server.stretches.get(cy.stretch)).stretch.editor)
+    expect editor.send(Server.requests.give(request, 1, "")) fails e
+      and e.message.ends_with("until 19 February 2027, 08:30 UTC.")
+  })
+}
+
+test "a stretch that's waiting can still report, receive lines and decline, even after a restart" {
+  play(() => {
+    team = pair()
+    Pair { chief, cy, bo, .. } = team
+    (request, borrower) = (bo.ask(cy, 600), team.chief_on_a())
+    take_from(chief, cy, borrower.id)
+    kill()
+    start([])
+    _ = borrower.hand_in("2027-01", 10, 100)
+    bo.give(borrower.ask(bo, 50), 50)
+    expect borrower.give(request, 1) fails e and e.message == nothing_yet
+    chief.send(Server.requests.decline(request, ""))
+    expect team.allowances() == [1_050, 950]
+  })
+}
+
+// ## Through the page
+
+test "every screen that says what a stretch can give says that it's waiting, until it's back"
+    with test_tabs {
+  play(() => {
+    team = pair()
+    Pair { chief, volume, cy, bo } = team
+    _ = bo.ask(cy, 600)
+    take_from(chief, cy, team.chief_on_a().id)
+    office = chief.open_tab("/")
+    expect office.texts(css(".request button")) == ["Decline"] and office.is_visible(nothing_yet)
+
+    tab = bo.client.open_tab("/stretches/{cy.stretch}")
+    expect tab.texts(css(".ledger dd")).last() == "0" and tab.is_visible(nothing_yet)
+    tab.visit("/stretches/{bo.stretch}")
+    tab.click("Ask for lines")
+    expect tab.texts(css(".givers small")) == ["Can give nothing until 7 February 2027, 12:00 UTC"]
+    expect tab.is_disabled("A, Chief editor")
+    tab.click("Cancel")
+    tab.visit("/volumes/{volume}")
+    expect tab.texts(css("td")).chunks(8).map(it => it[6])
+      == ["nothing until 7 February 2027, 12:00 UTC", "600"]
+
+    chief.send(Server.people.set_disabled(cy.id, false))
+    chief.send(Server.stretches.hand_over(cy.stretch, cy.id))
+    tab.reload()
+    expect tab.texts(css("td")).chunks(8).map(it => it[6]) == ["600", "600"]
   })
 }

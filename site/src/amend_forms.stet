@@ -54,7 +54,8 @@ view HandoverForm(stretch: ShownStretch, on.close) {
       if not stretch.is_mine {
         <p>
           "This is for when an editor has left, so first "
-          <a href="/people">"disable their account"</a> "."
+          <a href="/people">"disable their account"</a>
+          ". For 30 days after the handover, nobody but them can give its lines."
         </p>
       }
       <label>

@@ -1,6 +1,7 @@
 // Shows how a stretch's allowance, and the lines that it can give, are arrived at.
 import ../../share/wording
 import ../../src/volumes { ShownStretch }
+import ./parts { WaitNotice, most_to_give }
 
 pub view Ledger(stretch: ShownStretch) {
   live room = stretch.room
@@ -21,8 +22,9 @@ pub view Ledger(stretch: ShownStretch) {
       label="Reserved: {@room.minimum} each for {wording.entries(@room.entries_left())}"
       lines={-@room.reserved()}
     />
-    <Line label="The most that can be given" lines={@room.spare()} is_total={true}/>
+    <Line label="The most that can be given" lines={most_to_give(stretch)} is_total={true}/>
   </dl>
+  <WaitNotice stretch={stretch}/>
 }
 
 view Line(label: Str, lines: Int, is_total: Bool = false) {

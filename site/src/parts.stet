@@ -5,6 +5,7 @@ import ../../share/wording
 import ../../src/history { Event }
 import ../../src/people { Person }
 import ../../src/reports { ShownRemark }
+import ../../src/volumes { ShownStretch }
 
 pub fn forecast(accepted: Tally, overrun: Int) -> Text {
   if accepted.entries == 0 and overrun == 0 { "No pace yet" } else { wording.overrun(overrun) }
@@ -14,6 +15,22 @@ pub view Forecast(room: Room) {
   <span class="badge" class.danger={room.overrun() > 0} class.success={room.overrun() < 0}>
     {forecast(room.accepted, room.overrun())}
   </span>
+}
+
+pub fn most_to_give(stretch: ShownStretch) -> Int {
+  if stretch.waits_until is none { stretch.room.spare() } else { 0 }
+}
+
+// The same, or when the stretch's wait ends.
+pub fn can_give(stretch: ShownStretch) -> Text {
+  end = stretch.waits_until else return stretch.room.spare().with_commas()
+  "nothing until {wording.moment(end)}"
+}
+
+pub view WaitNotice(stretch: ShownStretch) {
+  if stretch.waits_until is some(end) {
+    <p class="alert warning">{wording.wait(stretch.span.label(), end)}</p>
+  }
 }
 
 // For choosing someone, since two people may have the same name.

@@ -6,7 +6,7 @@ import ../../share/wording
 import ../../src/requests { ShownRequest }
 import ../../src/volumes { ShownStretch }
 import ./layout { Field, FormButtons, FormDialog }
-import ./parts { Forecast }
+import ./parts { Forecast, can_give }
 
 pub view AskForm(stretch: ShownStretch, others: List<ShownStretch>, on.close) {
   var giver_id = ""
@@ -35,11 +35,12 @@ pub view AskForm(stretch: ShownStretch, others: List<ShownStretch>, on.close) {
               value={giver.id}
               aria-label="{giver.span.label()}, {giver.editor}"
               required
+              disabled={giver.waits_until is not none}
               on.change={@giver_id = giver.id}
             />
             <span>
               <b class="headword">{giver.span.label()}</b> " {giver.editor}"
-              <small>"Can give {giver.room.spare().with_commas()}"</small>
+              <small>"Can give {can_give(giver)}"</small>
             </span>
             <Forecast room={giver.room}/>
           </label>

@@ -3,7 +3,7 @@ import locale
 import ../../share/wording
 import ../../src/requests { ShownRequest }
 import ../../src/rows { Verdict }
-import ./parts { Quote }
+import ./parts { Quote, WaitNotice }
 import ./request_forms { DeclineForm, GiveForm }
 
 pub view RequestItem(request: ShownRequest) {
@@ -19,7 +19,11 @@ pub view RequestItem(request: ShownRequest) {
         "Asked by {request.reason.author} on {locale.moment_date(request.reason.at)}"
       </p>
       <Quote remark={request.reason}/>
-      if request.answer is some(answer) { <Quote remark={answer.remark}/> }
+      if request.answer is some(answer) {
+        <Quote remark={answer.remark}/>
+      } else {
+        <WaitNotice stretch={giver}/>
+      }
     </div>
     if request.answer is none { <Buttons request={request}/> }
   </li>
@@ -53,7 +57,9 @@ view Buttons(request: ShownRequest) {
       <button class="ghost" aria-label="Decline {span}" on.click={@is_declining = true}>
         "Decline"
       </button>
-      if request.giver.room.spare() > 0 {
+      if request.giver.waits_until is not none {
+        <span class="muted">"You can't give yet."</span>
+      } else if request.giver.room.spare() > 0 {
         <button aria-label="Give lines to {span}" on.click={@is_giving = true}>"Give lines"</button>
       } else {
         <span class="muted">"You have none to spare."</span>

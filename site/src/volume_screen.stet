@@ -7,7 +7,7 @@ import ../../src/history
 import ../../src/volumes { ShownStretch, ShownVolume }
 import ./fore_edge { ForeEdge }
 import ./layout { Shell, Stat }
-import ./parts { Forecast, History, forecast }
+import ./parts { Forecast, History, can_give, forecast, most_to_give }
 
 view VolumeScreen(id: Text) at "/volumes/{id}" in Shell {
   live volume = await Server.volumes.get(id)
@@ -89,7 +89,7 @@ fn row_for(position: Int, stretch: ShownStretch) -> Row {
     lines: room.accepted.lines,
     pace: room.accepted.average(),
     left: room.average_left(),
-    spare: room.spare(),
+    spare: most_to_give(stretch),
     overrun: room.overrun(),
   }
 }
@@ -118,7 +118,7 @@ view StretchTable(stretches: List<ShownStretch>) {
         "lines" => <Progress done={row.lines} whole={room.allowance}/>
         "pace" => "{wording.length(row.pace)}"
         "left" => <b>{wording.length(row.left)}</b>
-        "spare" => "{row.spare.with_commas()}"
+        "spare" => "{can_give(stretches[row.position])}"
         else => <Forecast room={room}/>
       }
     }
