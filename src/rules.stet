@@ -1,4 +1,5 @@
 // How saved rows may change. Each function compares the State before a change with the one after.
+import time
 import server/saved_state { Tx }
 import ./rows { Amendment, Report, Request, Stretch, Volume }
 import ./state { State }
@@ -107,26 +108,26 @@ pub fn taken_stretches_keep_their_lines(
   before: State,
   after: State,
   user_id: Str,
-  time: Moment,
+  at: Moment,
 ) -> Bool {
   after.stretches.all_changes(before.stretches, (id, old_row, new_row) => {
     (some(was), some(now)) = (old_row, new_row) else return true
     not (before.is_open(was.volume_id) and loses_lines(was, now))
-      or may_give_after_handovers(after, id, user_id, time)
+      or may_give_after_handovers(after, id, user_id, at)
   })
 }
 
-fn may_give_after_handovers(db: State, stretch_id: Str, user_id: Str, time: Moment) -> Bool {
+fn may_give_after_handovers(db: State, stretch_id: Str, user_id: Str, at: Moment) -> Bool {
   claim result == every key, it in db.amendments.contents() {
-    key.0 != stretch_id or lets_give(it, user_id, time)
+    key.0 != stretch_id or lets_give(it, user_id, at)
   }
 
-  db.amendments.all().under(stretch_id).to_list().all(((_, it)) => lets_give(it, user_id, time))
+  db.amendments.all().under(stretch_id).to_list().all(((_, it)) => lets_give(it, user_id, at))
 }
 
-fn lets_give(amendment: Amendment, user_id: Str, time: Moment) -> Bool {
+fn lets_give(amendment: Amendment, user_id: Str, at: Moment) -> Bool {
   :editor(loser_id, _) = amendment.change else return true
-  loser_id == amendment.chief_id or loser_id == user_id or time - amendment.at >= 720h
+  loser_id == amendment.chief_id or loser_id == user_id or at - amendment.at >= 720h
 }
 
 pub fn givers_keep_enough(before: State, after: State) -> Bool {
@@ -134,6 +135,20 @@ pub fn givers_keep_enough(before: State, after: State) -> Bool {
     (some(was), some(now)) = (old_row, new_row) else return true
     volume = before.volumes.get(was.volume_id) else return true
     not (volume.is_open and loses_lines(was, now)) or has_enough_lines(now, volume)
+  })
+}
+
+// Used lines are only known from reports. A stretch has none due before its volume's first month,
+// or once all of its entries are reported.
+pub fn givers_have_reported(before: State, after: State, at: Moment) -> Bool {
+  after.stretches.all_changes(before.stretches, (id, old_row, new_row) => {
+    (some(was), some(now)) = (old_row, new_row) else return true
+    volume = before.volumes.get(was.volume_id) else return true
+    if not (volume.is_open and loses_lines(was, now)) { return true }
+    last_month = time.date(at).year_month().plus_months(-1) else return true
+    last_month < volume.terms.first_month
+      or was.accepted.entries + was.pending.entries == was.entries
+      or before.reports.find(it => it.month, (id, last_month.first_day())) is not none
   })
 }
 

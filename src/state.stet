@@ -141,6 +141,12 @@ pub State is saved_state.Stored {
     )
     proved require kept_floor
 
+    kept_up_to_date = tx.keeps_rule(
+      "no stretch gives lines while last month's report is due",
+      rules.givers_have_reported(before, after, tx.now),
+    )
+    proved require kept_up_to_date
+
     kept_requests = tx.keeps_rule(
       "a request is made by its asker, and answered once by its giver",
       rules.requests_are_answered_once(before, after, tx.user_id),

@@ -273,6 +273,36 @@ test "nobody gives away lines that are used or reserved" {
   expect with_a_line_used == rule
 }
 
+test "no stretch gives lines while last month's report is due" {
+  rule = "no stretch gives lines while last month's report is due"
+  december = Report {
+    ..empty_report("1969-12", each(:waiting, :accepted, :returned)),
+    stretch_id: "b",
+  }
+
+  expect broken_by_giving_with(december, first_month: "1969-12") is none
+
+  for other in [
+    Report { ..december, stretch_id: "a" },
+    Report { ..december, month: month("1969-11") },
+    Report { ..december, month: month("1970-01") },
+  ] {
+    expect broken_by_giving_with(other, first_month: "1969-12") == rule
+    expect broken_by_giving_with(other, first_month: "1970-01") is none
+    expect broken_by_giving_with(other, first_month: "1969-12", reported: 299) == rule
+    expect broken_by_giving_with(other, first_month: "1969-12", reported: 300) is none
+  }
+}
+
+// Bo gives a line as 1970 begins, with this report saved and this many of his entries reported.
+fn broken_by_giving_with(report: Report, first_month: Str, reported: Size = 0) -> Text? {
+  var before = sample()
+  _ = before.volumes.update("v", it => { it.terms.first_month = month(first_month) })
+  _ = before.stretches.update("b", it => { it.pending.entries = reported })
+  before.reports.put("new", report)
+  broken_from(before, "bo", db => force_gift(edit db, 1))
+}
+
 test "a request is made by its asker, and answered once by its giver" {
   rule = "a request is made by its asker, and answered once by its giver"
   for_bo = Request { ..anns_request(none), asker_id: "b", giver_id: "a", reason: signed_by("bo") }
