@@ -3,7 +3,6 @@
 ## Open questions for the owner
 - **Should an editor who has their stretch back wait for whoever held it meanwhile?** Today they do, if it was taken from that person too. Say that it's taken from Cy and given to Dee, and then taken from Dee and given back. Rule 10 protects Dee as well, so Cy can give nothing for 30 days. The alternative is to let the earlier editor give at once, without Dee's consent.
 - **May a chief accept their own stretch's reports?** Today they may, since there may be no other chief. So they can accept entries that aren't written, give away the lines reserved for those, and then undo the report, and only the gift is on record. They could do the same with an editor's help. The alternatives are to bar chiefs from editing, or to put every acceptance and return in the history.
-- **Are lines "already used" before the chief accepts them?** Yes, when it comes to giving lines away. Lines count as used from when they're handed in, even if the report is returned, and an entry's minimum stays reserved until it's accepted. But the app knows only what's reported, so an editor can put off a report, or withdraw or lower one that was never accepted, give the lines away, and then hand it in. Refusing gifts while any past month is unaccepted would leave only the current month unknown, but every gift would then wait on the chief.
 - **Should the history keep the names that people had at the time?** It shows their present names, which they choose themselves and which needn't be unique. So it can say that a stretch went "from Cy to Cy", and a namesake's gift only stands out once the stretch has left them. The alternative is to show the team each other's email addresses.
 - **Should a chief be able to mend or scrap an open volume?** Today they can't, so a misspelled title stays, and a first month of 2072 for 2027 leaves a volume that nobody can report on. They have to plan it again, and both stay on the shelf.
 - **Are the limits in rule 9 high enough?** The spec has none.
@@ -22,6 +21,7 @@
 8. Once a volume is open, every handover and revision of entries is on record. Those records and a gift's say truly what changed, who did it and when, and are never altered.
 9. A stretch asks another at most 20 times in a calendar month in UTC, an editor adds no note to a report that has 20 remarks, and a volume's first month is in 1900 or later. Otherwise one editor could save more than their colleagues' screens can load.
 10. For 30 days (720 hours) after a stretch is taken from its editor, none of its lines leave without that editor's consent. Later handovers don't shorten this. A chief who hands over their own stretch starts no wait.
+11. No stretch gives lines while last month's report is due.
 
 ### Who may see and do what
 | | Sees | Does |
@@ -33,7 +33,8 @@
 ## Other rules
 - An open volume's title, minimum, page size and first month are fixed.
 - A stretch includes every word that begins with its last letters, and can't overlap another. Gaps are allowed. Letters are compared without case, so ß counts as ss, and others outside a–z come after z.
-- A stretch has one report for each month, from the volume's first month to the current one in UTC, in any order. Last month's is shown as due until all of the entries are reported.
+- A stretch has one report for each month, from the volume's first month to the current one in UTC, in any order. Last month's is due unless it's before the first month, or all of the entries are reported. Any report for it will do, even an empty or a returned one. A stretch with a report due can still be asked for lines, and can decline.
+- Lines count as used from when they're handed in, even if the report is returned. An entry's minimum stays reserved until it's accepted.
 - A report has at least one line for each entry. It may have no entries, and it may overspend the allowance.
 - An editor can correct a report unless it's accepted, and withdraw it unless it's accepted or holds lines that were. A chief can return even an accepted one, and always gives a reason.
 - Only accepted reports count toward the averages and the overrun. The average left is rounded down, and the projection up.

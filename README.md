@@ -19,6 +19,7 @@ Open http://127.0.0.1:8081, sign in as that chief, and invite your editors under
 - In an open volume, a stretch's allowance only goes down by an act of whoever is its editor at that moment. Only a chief changes its editor, and only if it's their own or its editor's account is disabled or gone.
 - For 720 hours after a saved handover took a stretch from its editor, nobody else lowers its allowance.
 - After a gift, or a rise in its entries, a stretch still has all the lines in the reports that stand, and the minimum for each entry that isn't accepted yet.
+- A stretch only gives lines if it has a report for last month in UTC, unless that month is before the volume's first or all of its entries are reported.
 - Lines that a chief has accepted count as used until a chief accepts other figures for that report, even if it's returned and corrected meanwhile.
 - The lines that a stretch has given and received are those of its granted requests. Only the asker makes or withdraws a request, only the giver answers it, and an answer never changes. Each says truly who made it and when.
 - Each handover or revision of entries in an open volume saves exactly one record, with the old and new values, the chief and the time. No such record is made up, edited or removed.
@@ -27,7 +28,7 @@ Open http://127.0.0.1:8081, sign in as that chief, and invite your editors under
 
 **Where those proofs stop.** Tests play out the first three, and NOTES.md asks the owner about them.
 - **After 30 days, the successor's consent is enough.** So a chief who disables an editor, takes the stretch and waits can then lower its entries and give its lines away. Each step is on record but the disabling.
-- **Used lines are only known from reports.** An editor can put off a report, or withdraw or lower one that was never accepted, give the lines away, and then hand it in. A chief can accept too few lines or too many entries, even for their own stretch, and undo that after a gift. The history doesn't show it.
+- **The app knows only the figures that are reported.** An editor can leave out this month or an older one, or report too little for last month, give the lines away, and then put that right. A chief can accept too few lines or too many entries, even for their own stretch, and undo that after a gift. The history doesn't show it.
 - **A record names an account, and the history shows that account's present name.** Anyone can change their own name, even to a colleague's. It's only tested that a gift is marked if the stretch's present editor didn't make it.
 - **Only the sums are checked against what an earlier release saved.** A report that was returned before accepted lines were held doesn't hold any, and rows that were already past a limit stay.
 
@@ -38,6 +39,7 @@ Open http://127.0.0.1:8081, sign in as that chief, and invite your editors under
 - A volume's overrun is the sum of its stretches'. It's never less than what the volume has overspent, and it's exact once every entry is accepted.
 - The checks on a gift's size, a report's month and figures, and a revised number of entries pass exactly when NOTES.md allows them. That a valid call gets through the rest of its mutation is only tested.
 - A stretch's wait ends exactly 720 hours after it was last taken from someone other than its present editor. Refusing requests meanwhile, and saying so on the screens, are only tested.
+- A report is only called due if it's last month's, is missing, and is one that the stretch has to hand in.
 - A gift is recorded for the amount that the editor agreed to, and declining or withdrawing a request never grants it. Whichever of their pending reports are then accepted as they stand, their remaining entries keep the minimum.
 
 **Checked at run time, but not proved.** No more entries are reported than a stretch has, and only a chief sets someone else's name. The proofs about a volume's total also lean on checks that a gift stays within one volume, and that a planned stretch has no reports or gifts.

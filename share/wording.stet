@@ -13,6 +13,10 @@ pub fn wait(stretch: Str, end: Moment) -> Text {
   "{stretch} was taken from its editor, so it can give nothing until {moment(end)}."
 }
 
+pub fn report_first(month: YearMonth) -> Text {
+  "Hand in your report for {month_name(month)} before you give lines."
+}
+
 pub fn lines(count: Int) -> Text { count.with_noun("line", "lines") }
 
 pub fn entries(count: Int) -> Text { count.with_noun("entry", "entries") }

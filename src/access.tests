@@ -86,6 +86,7 @@ test "an editor can't tell what two colleagues wrote to each other" with scenari
       () => ann.client.post_call(Server.requests.ask(ann.stretch, bo.stretch, 900, "For “be”.")),
     )
 
+    bo.catch_up()
     bo.give(bo.client.send(Server.requests.list(bo.stretch))[0].id, 100)
     pry(cy, team, plan)
   })
@@ -183,6 +184,7 @@ fn busy_editor(name: Str) -> Editor {
   chief.send(Server.reports.accept(giver.hand_in("2027-01", 99, 2_500, note)))
   chief.send(Server.reports.send_back(asker.hand_in("2026-12", 5, 50, note), note))
 
+  giver.catch_up()
   giver.give(asker.ask(giver, 100, note), 100)
   client.send(Server.requests.decline(asker.ask(giver, 100, note), note))
   client.send(Server.requests.withdraw(asker.ask(giver, 100, note)))

@@ -74,6 +74,7 @@ test "an editor's desk has their returned reports, their requests and their stre
 test "an answer stays on the asker's desk for two weeks" {
   play(() => {
     Team { ann, bo, .. } = at_work()
+    bo.catch_up()
     bo.give(ann.ask(bo, 100), 100)
     expect bo.client.send(Server.desk.waiting_count()) == 0
     [request] = ann.client.send(Server.desk.get()).asked else panic("expected one request")

@@ -17,7 +17,9 @@ import ./team { Editor, stretch_terms, volume_terms }
 import ./volumes
 
 const minimum = 2
-const months: List<Text> = ["2026-10", "2026-11", "2026-12", "2027-01", "2027-02"]
+
+// February is drawn more often, since there are no gifts without it.
+const months: List<Text> = ["2026-10", "2026-11", "2026-12", "2027-01", "2027-02", "2027-02"]
 
 type Kind = hand_in | correct | withdraw | accept | send_back | ask | give | decline | revise
 
@@ -36,6 +38,7 @@ data PlainStretch {
   allowance: Int = 18,
   reports: Map<Text, PlainReport> = Map(),
   wanted: Int? = none,  // what the other stretch is asking it for
+  times_asked: Int = 0,
 }
 
 fn PlainStretch.accepted(self) -> List<PlainReport> {
@@ -50,6 +53,11 @@ fn PlainStretch.free_lines(self) -> Int {
 fn PlainStretch.makes_sense(self) -> Bool {
   @reports.values().sum(it => it.entries) <= @entries
     and @reports.all((_, it) => it.lines >= it.entries)
+}
+
+// A scene is in March 2027.
+fn PlainStretch.owes_last_month(self) -> Bool {
+  not @reports.has("2027-02") and @reports.values().sum(it => it.entries) < @entries
 }
 
 // Whether there's a report or a request for the step to name.
@@ -72,8 +80,10 @@ fn take_in_model(edit model: List<PlainStretch>, step: Step) -> Bool {
     :withdraw => was.status is not :accepted and was.last_accepted == 0
     :accept => was.status is :waiting
     :send_back => was.status is not :returned
-    :ask => other.wanted is none and lines <= other.free_lines()
-    :give => own.wanted is some(wanted) and lines <= min(wanted, own.free_lines())
+    :ask => other.wanted is none and lines <= other.free_lines() and other.times_asked < 20
+    :give => own.wanted is some(wanted)
+      and lines <= min(wanted, own.free_lines())
+      and not own.owes_last_month()
     :decline => true
     :revise => entries <= own.entries or (entries - own.entries) * minimum <= own.free_lines()
   }
@@ -92,7 +102,10 @@ fn take_in_model(edit model: List<PlainStretch>, step: Step) -> Bool {
       last_accepted: was.lines,
     }
     :send_back => own.reports[month] = PlainReport { ..was, status: :returned }
-    :ask => other.wanted = lines
+    :ask => {
+      other.wanted = lines
+      other.times_asked += 1
+    }
     :give => {
       own.allowance -= lines
       other.allowance += lines
@@ -161,7 +174,7 @@ fn random_steps(seed: u8, count: Size) -> List<Step> {
 
 test "the server allows just what a plain model does, and agrees on the figures" with scenarios {
   set_time_limit(10m)
-  steps = random_steps(u8(each(1..=8)), 400)
+  steps = random_steps(u8(each(1..=8)), 600)
   play(() => {
     chief = signed_in("chief")
     editors = open_small_volume(chief)

@@ -9,7 +9,7 @@ import ../share/wording { month_name }
 import ./access
 import ./account
 import ./quotas { max_remarks }
-import ./rows { Remark, Report, ReportStatus, Stretch }
+import ./rows { Remark, Report, ReportStatus, Stretch, Volume }
 import ./state { State }
 
 // All that a decision on a report depends on.
@@ -57,11 +57,29 @@ export query unreported(_: User, db: State, now: Now, stretch_id: Text) -> Unrep
   months = volume.terms.first_month.through(current)
     .reversed()
     .filter(it => not is_reported(db, stretch_id, it))
-  is_finished = stretch.accepted.entries + stretch.pending.entries == stretch.entries
-  Unreported {
-    months,
-    due: months.first_where(it => it.months_until(current) == 1 and not is_finished),
+  Unreported { months, due: due(db, stretch_id, stretch, volume, now) }
+}
+
+// Last month, if the stretch still has to report it.
+pub fn due(
+  db: State,
+  stretch_id: Str,
+  stretch: Stretch,
+  volume: Volume,
+  now: Moment,
+) -> YearMonth? {
+  // The rules would all hold if a report were always due, so this claims that one really is.
+  claim if result is some(month) {
+    month.months_until(time.date(now).year_month()) == 1
+      and month >= volume.terms.first_month
+      and stretch.accepted.entries + stretch.pending.entries < stretch.entries
+      and every _, it in db.reports.contents() { it.stretch_id != stretch_id or it.month != month }
   }
+
+  last_month = try time.date(now).year_month().plus_months(-1)
+  is_finished = stretch.accepted.entries + stretch.pending.entries == stretch.entries
+  if is_finished or last_month < volume.terms.first_month { return none }
+  if is_reported(db, stretch_id, last_month) { none } else { last_month }
 }
 
 fn is_reported(db: State, stretch_id: Str, month: YearMonth) -> Bool {

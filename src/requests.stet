@@ -87,6 +87,10 @@ export mutation give(user: User, edit db: State, edit tx: Tx, id: Text, lines: L
   (asker, _) = access.stretch(db, request.asker_id)
   if asker.volume_id != giver.volume_id { panic("a request stays within one volume") }
   check_wait(db, request.giver_id, giver, tx.now)
+  if reports.due(db, request.giver_id, giver, volume, tx.now) is some(month) {
+    fail calls.invalid(wording.report_first(month))
+  }
+
   check_gift(giver.room(volume), lines, asked: request.lines)
 
   db.stretches.put(request.giver_id, Stretch { ..giver, given: giver.given + lines })

@@ -14,6 +14,7 @@ with scenarios
 test "lines move when they're given, and no more than were asked for" {
   play(() => {
     team = at_work()
+    team.bo.catch_up()
     request = team.ann.ask(team.bo, 500)
     expect team.allowances() == [3_000, 2_000, 1_000]
     expect team.bo.give(request, 501) fails e and e.message == "They only asked for 500 lines."
@@ -61,6 +62,7 @@ test "a request that's withdrawn or declined moves nothing, and can be made agai
 test "an editor can't bury a colleague in requests" {
   play(() => {
     Team { ann, bo, cy, .. } = at_work()
+    ann.catch_up()
     for _ in 0..20 { ann.client.send(Server.requests.withdraw(ann.ask(bo, 1))) }
     expect ann.ask(bo, 1) fails e
       and e.message == "You've asked C 20 times this month, which is the limit."
@@ -125,14 +127,15 @@ test "lines that were accepted can't be freed for giving by redoing a returned r
   })
 }
 
-// This is where the proof about used lines stops, and NOTES.md asks the owner about it.
-test "withdrawing a report that was never accepted frees its lines" {
+// This is where the proof about used lines stops, as README.md says.
+test "withdrawing an older report that was never accepted frees its lines" {
   play(() => {
     team = at_work()
+    team.cy.catch_up()
     request = team.ann.ask(team.cy, 600)
-    team.cy.client.send(Server.reports.withdraw(team.cy.hand_in("2027-02", 30, 800)))
+    team.cy.client.send(Server.reports.withdraw(team.cy.hand_in("2027-01", 30, 800)))
     team.cy.give(request, 600)
-    _ = team.cy.hand_in("2027-02", 30, 800)
+    _ = team.cy.hand_in("2027-01", 30, 800)
     expect team.allowances() == [3_600, 2_000, 400]
   })
 }
@@ -160,6 +163,7 @@ test "a report that's accepted and then undone frees reserved lines, and only th
 test "of two requests that are answered at once, only as much is given as can be spared" {
   play(() => {
     team = at_work()
+    team.bo.catch_up()
     asked = [team.ann.ask(team.bo, 700), team.cy.ask(team.bo, 600)]
     simulate(only: [], () => {
       replies =
@@ -175,6 +179,7 @@ test "of two requests that are answered at once, only as much is given as can be
 test "a request that's given and withdrawn at once ends one way or the other" {
   play(() => {
     team = at_work()
+    team.bo.catch_up()
     request = team.ann.ask(team.bo, 700)
     simulate(only: [], () => {
       replies = tasks.map_index(2, i => match i {
@@ -191,6 +196,7 @@ test "a request that's given and withdrawn at once ends one way or the other" {
 test "lines move once, even if the server crashes or its disk fails" {
   play(() => {
     team = at_work()
+    team.bo.catch_up()
     giving = Server.requests.give(team.ann.ask(team.bo, 400), 400, "")
     same_call = team.bo.client.with_header("idempotency-key", "the-gift")
     _ = simulate(() => same_call.post_call(giving))
@@ -244,6 +250,7 @@ test "an editor asks for lines, and a colleague sees the effect and gives some" 
 test "an editor who answers two requests on two devices is told why one is refused" with test_tabs {
   play(() => {
     team = at_work()
+    team.bo.catch_up()
     _ = (team.ann.ask(team.bo, 700), team.cy.ask(team.bo, 600))
     (laptop, phone) = (requests_tab(team.bo), requests_tab(team.bo, "phone"))
     laptop.click("Give lines to A–B")
@@ -291,6 +298,7 @@ test "after a reload, the effect that's shown is still that of the amount in the
 test "a gift's effect is shown when its amount is typed with a comma" with test_tabs {
   play(() => {
     team = at_work()
+    team.ann.catch_up()
     _ = team.bo.ask(team.ann, 1_500)
     tab = requests_tab(team.ann)
     tab.click("Give lines to C")
@@ -306,6 +314,7 @@ test "however an amount is typed, its effect is shown just when the form would s
   typed = each("1200", "1,200", " 1200 ", "１２００", "+1200", "1.200", "1 200", "0", "many", "")
   play(() => {
     team = at_work()
+    team.ann.catch_up()
     effect = "A–B goes from 10.0 to 6.0 lines an entry"
     asking = requests_tab(team.bo)
     asking.click("Ask for lines")
@@ -330,14 +339,14 @@ test "however an amount is typed, its effect is shown just when the form would s
 test "each side of a request is offered only what it can do" with test_tabs {
   play(() => {
     Team { ann, bo, .. } = at_work()
-    _ = (ann.ask(bo, 600), bo.hand_in("2027-01", 10, 700))
+    _ = (ann.ask(bo, 600), bo.hand_in("2027-02", 10, 700))
     expect requests_tab(ann).texts(css(".request button")) == ["Withdraw"]
     tab = requests_tab(bo)
     expect tab.texts(css(".request button")) == ["Decline", "Give lines"]
     tab.click("Give lines to A–B")
     expect tab.value("Lines to give") == "300"
 
-    _ = bo.hand_in("2027-02", 10, 300)
+    _ = bo.hand_in("2027-01", 10, 300)
     tab.reload()
     expect tab.texts(css(".request button")) == ["Decline"]
       and tab.is_visible("You have none to spare.")

@@ -33,6 +33,7 @@ fn revise(client: scenarios.TestClient, editor: Editor, seen: Entries, entries: 
 test "a stretch is only handed over once its editor has left, or if it's the chief's own" {
   play(() => {
     Team { chief, ann, bo, cy, .. } = at_work()
+    bo.catch_up()
     request = ann.ask(bo, 100)
     to_chief = Server.stretches.hand_over(bo.stretch, people.id_of(chief, "chief"))
     expect chief.send(to_chief) fails e and e.message.contains("Bo is still on the team")
@@ -63,6 +64,7 @@ fn after_the_wait(name: Str) -> scenarios.TestClient {
 test "after 30 days, a chief can give a borrowed stretch's lines, with every step on record" {
   play(() => {
     team = at_work()
+    team.cy.catch_up()
     Team { chief, ann, cy, .. } = team
     request = ann.ask(cy, 600)
     chief.send(Server.people.set_disabled(cy.id, true))
@@ -84,6 +86,7 @@ test "after 30 days, a chief can give a borrowed stretch's lines, with every ste
 test "after 30 days, a chief who lowers a borrowed stretch's entries can give what was reserved" {
   play(() => {
     team = at_work()
+    team.cy.catch_up()
     Team { chief, ann, cy, .. } = team
     chief.send(Server.people.set_disabled(cy.id, true))
     chief.send(Server.stretches.hand_over(cy.stretch, people.id_of(chief, "chief")))
@@ -99,6 +102,7 @@ test "after 30 days, a chief who lowers a borrowed stretch's entries can give wh
 test "a gift by an editor's namesake doesn't pass for their own" {
   play(() => {
     Team { chief, ann, cy, .. } = at_work()
+    cy.catch_up()
     rename(chief, "Cy")
     borrow_and_give("chief", cy, ann)
     expect signed_in("chief").send(Server.history.of_stretch(ann.stretch)).map(it => it.text)
@@ -112,6 +116,7 @@ const like_cy: List<account.UserName> = ["Cy", "\u{421}y", "Cy (cy@example.com)"
 test "whatever people are called, the history marks just the gifts that aren't the editor's" {
   play(() => {
     Team { ann, cy, .. } = at_work()
+    cy.catch_up()
     borrower = each("bo", "chief")
     cy.give(ann.ask(cy, 1), 1)
     rename(signed_in(borrower), like_cy[each(0..like_cy.size)])

@@ -1,10 +1,12 @@
 // The volumes and their stretches, as the team sees them.
+import time { YearMonth }
 import server/backend { Now, User }
 import ../share/alphabet { Span }
 import ../share/room { Room }
 import ../share/terms { VolumeTerms }
 import ./access
 import ./account
+import ./reports
 import ./state { State }
 import ./waits
 
@@ -16,6 +18,7 @@ pub data ShownStretch {
   allotted: Int,
   room: Room,
   waits_until: Moment?,  // It gives nothing until then, since it was taken from another editor.
+  due: YearMonth?,       // It gives nothing until this month is handed in.
 }
 
 // The stretches are in alphabetical order. A plan's aren't listed.
@@ -42,6 +45,7 @@ pub fn shown_stretch(db: State, user: User, now: Moment, id: Str) -> ShownStretc
     allotted: saved.allotted,
     room: saved.room(volume),
     waits_until: waits.until(db, id, saved.editor_id, now),
+    due: reports.due(db, id, saved, volume, now),
   }
 }
 

@@ -79,6 +79,15 @@ def report_five_years(stretch):
         call("reports/accept", seen=listed["report"])
 
 
+def catch_up(stretch):
+    """Hands in last month so that the stretch can give, and this one in case it ends meanwhile."""
+    nothing = {"entries": 0, "lines": 0}
+    for month in call("reports/unreported", stretch_id=stretch)["months"][:2]:
+        call("reports/hand_in", stretch_id=stretch, month=month, figures=nothing, note="")
+    for listed in call("reports/list", stretch_id=stretch)[:2]:
+        call("reports/accept", seen=listed["report"])
+
+
 def try_to_give(request):
     try:
         call("requests/give", id=request, lines=300, note="")
@@ -93,6 +102,7 @@ with tempfile.TemporaryDirectory() as data, ThreadPoolExecutor(16) as pool:
         volume = open_volume()
         giver, *askers = [it["id"] for it in call("volumes/get", id=volume)["stretches"]]
         list(pool.map(report_five_years, [giver, *askers]))
+        catch_up(giver)
 
         # 15,000 lines are used and 1,500 are reserved, which leaves enough for 11 gifts of 300.
         requests = [

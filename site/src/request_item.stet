@@ -59,6 +59,8 @@ view Buttons(request: ShownRequest) {
       </button>
       if request.giver.waits_until is not none {
         <span class="muted">"You can't give yet."</span>
+      } else if request.giver.due is some(month) {
+        <span class="muted">{wording.report_first(month)}</span>
       } else if request.giver.room.spare() > 0 {
         <button aria-label="Give lines to {span}" on.click={@is_giving = true}>"Give lines"</button>
       } else {
