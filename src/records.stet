@@ -1,5 +1,5 @@
-// The history is all that holds a chief to account for a handover, so it has to be whole and true.
-import ./rows { Change }
+// The history is all that holds a chief to account, so it has to be whole and true.
+import ./rows { Change, Report, Reversal }
 import ./state { State }
 
 // Each change to the entries or the editor of an open volume's stretch adds exactly one amendment.
@@ -36,6 +36,28 @@ pub fn amendments_are_true(before: State, after: State, user_id: Str, time: Mome
     is_what_happened and added.chief_id == user_id and added.at == time
   })
 }
+
+// However a report stops being accepted, that adds exactly one reversal.
+pub fn reversals_are_recorded(before: State, after: State) -> Bool {
+  after.reports.all_changes(before.reports, (id, was, now) => {
+    not is_accepted(was)
+      or is_accepted(now)
+      or after.reversals.count_under(id) == before.reversals.count_under(id) + 1
+  })
+}
+
+// A reversal says what had been accepted, who undid that and when. It's never edited or removed.
+pub fn reversals_are_true(before: State, after: State, user_id: Str, time: Moment) -> Bool {
+  after.reversals.all_changes(before.reversals, (key, old_row, new_row) => {
+    (none, some(added)) = (old_row, new_row) else return false
+    Report { stretch_id, month, figures, status, .. } = before.reports.get(key.0) else return false
+    status is :accepted
+      and not is_accepted(after.reports.get(key.0))
+      and added == Reversal { chief_id: user_id, at: time, stretch_id, month, figures }
+  })
+}
+
+fn is_accepted(report: Report?) -> Bool { report?.status is some(:accepted) }
 
 // The history takes a gift's giver and its time from the answer's remark.
 pub fn requests_are_signed(before: State, after: State, user_id: Str, time: Moment) -> Bool {

@@ -163,3 +163,13 @@ pub AmendmentIndexes is store.Indexes<(Text, Text), Amendment> {
     if amendment.taken_from() is not none { @takings.add(key.0) }
   }
 }
+
+// A chief's return of a report that had been accepted, with the figures that it had then. The whole
+// team sees this, so the reason is kept apart, among the report's remarks.
+pub data Reversal { chief_id: Text, at: Moment, stretch_id: Text, month: YearMonth, figures: Figures }
+
+pub data ReversalIndexes { stretch: store.Index<Text> }
+
+pub ReversalIndexes is store.Indexes<(Text, Text), Reversal> {
+  fn add_keys(edit self, _key: (Text, Text), reversal: Reversal) { @stretch.add(reversal.stretch_id) }
+}

@@ -8,8 +8,8 @@ import ./quotas
 import ./records
 import ./roles { Role }
 import ./rows {
-  Amendment, AmendmentIndexes, Remark, Report, ReportIndexes, Request, RequestIndexes, Stretch,
-  StretchIndexes, Volume,
+  Amendment, AmendmentIndexes, Remark, Report, ReportIndexes, Request, RequestIndexes, Reversal,
+  ReversalIndexes, Stretch, StretchIndexes, Volume,
 }
 import ./rules
 import ./sums
@@ -28,6 +28,10 @@ pub type State {
 
   // By the stretch's id and then their own.
   pub amendments: store.Table<(Text, Text), Amendment, store.InMemory, AmendmentIndexes> =
+    store.Table(),
+
+  // By the report's id and then their own. One stays even if its report is withdrawn.
+  pub reversals: store.Table<(Text, Text), Reversal, store.InMemory, ReversalIndexes> =
     store.Table(),
 
   // By the report's id and then their own. A remark's owner is its stretch.
@@ -68,8 +72,17 @@ pub State is saved_state.Stored {
   // This runs after every change. If a rule is broken, nothing is saved. Those with a
   // `proved require` are also proved for every mutation, including any that's added later.
   fn rules(before: State, after: State, edit tx: saved_state.Tx) {
-    State { names, volumes: _, stretches: _, reports: _, remarks: _, requests: _, amendments: _ } =
-      after
+    State {
+      names,
+      volumes: _,
+      stretches: _,
+      reports: _,
+      remarks: _,
+      requests: _,
+      amendments: _,
+      reversals: _,
+    } = after
+
     is_chief = roles.is_chief(tx.role)
 
     only_own_name = names.all_changes(before.names, (member_id, _, _) => member_id == tx.user_id)
@@ -176,6 +189,18 @@ pub State is saved_state.Stored {
       records.amendments_are_true(before, after, tx.user_id, tx.now),
     )
     proved require kept_amendments
+
+    kept_undoings = tx.keeps_rule(
+      "every undone acceptance is on record",
+      records.reversals_are_recorded(before, after),
+    )
+    proved require kept_undoings
+
+    kept_reversals = tx.keeps_rule(
+      "the record of an undone acceptance is true, and never changes",
+      records.reversals_are_true(before, after, tx.user_id, tx.now),
+    )
+    proved require kept_reversals
 
     kept_signatures = tx.keeps_rule(
       "a request or an answer says who made it, and when",

@@ -199,11 +199,14 @@ test "accepted lines stay used until a chief accepts other figures" {
   expect broken_by_replacing("chief", corrected, empty_report("2027-02", :returned)) == rule
 }
 
-// Replaces or removes one of Ann's reports, and keeps her totals in step.
+// Replaces or removes one of Ann's reports, and keeps her totals and the record in step.
 fn broken_by_replacing(user_id: Str, was: Report, now: Report?) -> Text? {
   var before = sample()
   set_report(edit before, was)
-  broken_from(before, user_id, db => set_report(edit db, now))
+  broken_from(before, user_id, db => {
+    set_report(edit db, now)
+    if was.status is :accepted { db.reversals.put(("new", "1"), reversal_of(was)) }
+  })
 }
 
 fn set_report(edit db: State, report: Report?) {
@@ -377,6 +380,54 @@ test "an amendment stays on record" {
     force_entries(edit db, 310)
     db.amendments.put(("a", "1"), by_chief(:entries(300, 310)))
   }) == untrue
+}
+
+fn reversal_of(report: Report) -> Reversal {
+  Report { stretch_id, month, figures, .. } = report
+  Reversal { chief_id: "chief", at: Moment.epoch(), stretch_id, month, figures }
+}
+
+// The chief returns one of Ann's reports, and records these reversals of it.
+fn broken_by_returning(id: Str, reversals: [Reversal]) -> Text? {
+  broken("chief", db => {
+    _ = db.reports.update(id, it => { it.status = :returned })
+    for i, reversal in reversals { db.reversals.put((id, "{i}"), reversal) }
+  })
+}
+
+const false_reversal = "the record of an undone acceptance is true, and never changes"
+
+test "every undone acceptance is on record, once, and no other return is" {
+  (rule, reversal) =
+    ("every undone acceptance is on record", reversal_of(empty_report("2026-12", :accepted)))
+  expect broken_by_returning("accepted", [reversal]) is none
+  expect broken_by_returning("accepted", []) == rule
+  expect broken_by_returning("accepted", [reversal, reversal]) == rule
+  expect broken_by_returning("waiting", [reversal_of(empty_report("2027-01", :waiting))])
+    == false_reversal
+  expect broken("chief", db => db.reversals.put((each("accepted", "gone"), "1"), reversal))
+    == false_reversal
+}
+
+test "the record of an undone acceptance is true, and never changes" {
+  truth = reversal_of(empty_report("2026-12", :accepted))
+  for lie in [
+    Reversal { ..truth, chief_id: "ann" },
+    Reversal { ..truth, at: Moment.epoch() + 1s },
+    Reversal { ..truth, stretch_id: "b" },
+    Reversal { ..truth, month: month("2027-01") },
+    Reversal { ..truth, figures: Figures { entries: 1, lines: 0 } },
+    Reversal { ..truth, figures: Figures { entries: 0, lines: 1 } },
+  ] {
+    expect broken_by_returning("accepted", [lie]) == false_reversal
+
+    var before = sample()
+    before.reversals.put(("accepted", "1"), lie)
+    expect broken_from(before, "chief", db => db.reversals.put(("accepted", "1"), truth))
+      == false_reversal
+    expect broken_from(before, "chief", db => db.reversals.remove(("accepted", "1")))
+      == false_reversal
+  }
 }
 
 test "a stretch isn't taken from an editor who is still on the team" {
