@@ -2,7 +2,6 @@
 
 ## Open questions for the owner
 - **Should an editor who has their stretch back wait for whoever held it meanwhile?** Today they do, if it was taken from that person too. Say that it's taken from Cy and given to Dee, and then taken from Dee and given back. Rule 10 protects Dee as well, so Cy can give nothing for 30 days. The alternative is to let the earlier editor give at once, without Dee's consent.
-- **May a chief accept their own stretch's reports?** Today they may, since there may be no other chief. So they can accept entries that aren't written, give away the lines reserved for those, and then undo the report, and only the gift is on record. They could do the same with an editor's help. The alternatives are to bar chiefs from editing, or to put every acceptance and return in the history.
 - **Should the history keep the names that people had at the time?** It shows their present names, which they choose themselves and which needn't be unique. So it can say that a stretch went "from Cy to Cy", and a namesake's gift only stands out once the stretch has left them. The alternative is to show the team each other's email addresses.
 - **Should a chief be able to mend or scrap an open volume?** Today they can't, so a misspelled title stays, and a first month of 2072 for 2027 leaves a volume that nobody can report on. They have to plan it again, and both stay on the shelf.
 - **Are the limits in rule 9 high enough?** The spec has none.
@@ -22,12 +21,13 @@
 9. A stretch asks another at most 20 times in a calendar month in UTC, an editor adds no note to a report that has 20 remarks, and a volume's first month is in 1900 or later. Otherwise one editor could save more than their colleagues' screens can load.
 10. For 30 days (720 hours) after a stretch is taken from its editor, none of its lines leave without that editor's consent. Later handovers don't shorten this. A chief who hands over their own stretch starts no wait.
 11. No stretch gives lines while last month's report is due.
+12. Every return of an accepted report is on record, with the chief, the time, the stretch, the month and the figures that had been accepted. That record is true, and never changes.
 
 ### Who may see and do what
 | | Sees | Does |
 |-|-|-|
 | A visitor | Nothing | Signs in, if they've been invited |
-| An editor | Every open volume's figures, and the lines that have moved. The remarks on their own stretches' reports, and the requests to or from those stretches | Hands in, corrects and withdraws their own reports. Asks for lines, and answers those who ask them |
+| An editor | Every open volume's figures and history. The remarks on their own stretches' reports, and the requests to or from those stretches | Hands in, corrects and withdraws their own reports. Asks for lines, and answers those who ask them |
 | A chief editor | Everything, including plans and email addresses | Plans and opens volumes, accepts and returns reports, revises a number of entries, hands over a stretch, and invites people |
 
 ## Other rules
@@ -36,7 +36,7 @@
 - A stretch has one report for each month, from the volume's first month to the current one in UTC, in any order. Last month's is due unless it's before the first month, or all of the entries are reported. Any report for it will do, even an empty or a returned one. A stretch with a report due can still be asked for lines, and can decline.
 - Lines count as used from when they're handed in, even if the report is returned. An entry's minimum stays reserved until it's accepted.
 - A report has at least one line for each entry. It may have no entries, and it may overspend the allowance.
-- An editor can correct a report unless it's accepted, and withdraw it unless it's accepted or holds lines that were. A chief can return even an accepted one, and always gives a reason.
+- An editor can correct a report unless it's accepted, and withdraw it unless it's accepted or holds lines that were. A chief can return even an accepted one, and always gives a reason, which stays out of the history. Other returns and acceptances aren't in the history. A chief may accept their own reports.
 - Only accepted reports count toward the averages and the overrun. The average left is rounded down, and the projection up.
 - A volume's overrun is the sum of its stretches', so one that runs short offsets one that runs long. A stretch with no accepted entries is taken to fill its allowance.
 - A request is to another stretch of the same volume, for no more than that can give at the time, and holds nothing back. A stretch has one open request to each other stretch at most.

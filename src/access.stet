@@ -4,7 +4,7 @@ import calls
 import server/backend { Staff, User }
 import server/private_rows { Private }
 import ./roles
-import ./rows { Amendment, Remark, Report, Request, Stretch, Volume }
+import ./rows { Amendment, Remark, Report, Request, Reversal, Stretch, Volume }
 import ./state { State }
 
 pub fn is_chief(user: User) -> Bool { roles.is_chief(user.role) }
@@ -145,4 +145,8 @@ pub fn gifts_from(db: State, stretch_id: Str) -> List<Gift> {
 
 pub fn amendments(db: State, stretch_id: Str) -> List<(Text, Amendment)> {
   db.amendments.all().under(stretch_id).map(row => (row.key().1, row.value()))
+}
+
+pub fn reversals(db: State, stretch_id: Str) -> List<(Text, Reversal)> {
+  db.reversals.all_with_key(it => it.stretch, stretch_id).map(row => (row.key().1, row.value()))
 }

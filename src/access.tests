@@ -57,9 +57,11 @@ test "only a chief can tell what an editor's email address is" with scenarios {
 
 test "an editor can't tell why a colleague's report was returned" with scenarios {
   set_time_limit(5m)
+  was_accepted = each(false, true)
   two_worlds.run(play, worlds => {
     (team, plan) = team_with_a_plan()
     Team { chief, ann, bo, .. } = team
+    if was_accepted { team.accept(ann.report("2027-02")) }
     report = ann.report("2027-02")
     _ = worlds.secretly_either(
       owner: chief,
@@ -182,6 +184,8 @@ fn busy_editor(name: Str) -> Editor {
   report = asker.hand_in("2027-02", 1, 10, note)
   client.send(Server.reports.correct(report, Figures { entries: 2, lines: 20 }, note))
   chief.send(Server.reports.accept(giver.hand_in("2027-01", 99, 2_500, note)))
+  chief.send(Server.reports.accept(asker.hand_in("2026-11", 5, 50, note)))
+  chief.send(Server.reports.send_back(asker.report("2026-11"), note))
   chief.send(Server.reports.send_back(asker.hand_in("2026-12", 5, 50, note), note))
 
   giver.catch_up()

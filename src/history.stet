@@ -3,7 +3,7 @@ import server/backend { User }
 import ../share/wording
 import ./access { Gift }
 import ./account { name_of }
-import ./rows { Amendment }
+import ./rows { Amendment, Reversal }
 import ./state { State }
 
 pub data Event { key id: Text, at: Moment, stretch_ids: List<Text>, text: Text }
@@ -16,6 +16,10 @@ export query list(user: User, db: State, volume_id: Text) -> List<Event> {
     for gift in access.gifts_from(db, stretch_id) { events.push(gift_event(db, stretch_id, gift)) }
     for (id, amendment) in access.amendments(db, stretch_id) {
       events.push(amendment_event(db, stretch_id, id, amendment))
+    }
+
+    for (id, reversal) in access.reversals(db, stretch_id) {
+      events.push(reversal_event(db, id, reversal))
     }
   }
 
@@ -46,6 +50,14 @@ fn amendment_event(db: State, stretch_id: Str, id: Str, amendment: Amendment) ->
   }
 
   Event { id, at: amendment.at, stretch_ids: [stretch_id], text }
+}
+
+fn reversal_event(db: State, id: Str, reversal: Reversal) -> Event {
+  Reversal { chief_id, at, stretch_id, month, figures } = reversal
+  report = "{label(db, stretch_id)}'s report for {wording.month_name(month)}"
+  totals = "{wording.entries(figures.entries)} in {wording.lines(figures.lines)}"
+  text = "{name_of(db, chief_id)} returned {report}, which had been accepted with {totals}."
+  Event { id, at, stretch_ids: [stretch_id], text }
 }
 
 fn label(db: State, stretch_id: Str) -> Text { access.stretch(db, stretch_id).0.span.label() }

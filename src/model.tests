@@ -5,7 +5,9 @@ import calls { Seen }
 import random
 import server/scenarios { kill, start }
 import ../share/terms { Entries, Figures, Lines, VolumeTerms }
+import ../share/wording
 import ./account { signed_in }
+import ./history
 import ./main { play }
 import ./people { invited }
 import ./plans
@@ -39,6 +41,7 @@ data PlainStretch {
   reports: Map<Text, PlainReport> = Map(),
   wanted: Int? = none,  // what the other stretch is asking it for
   times_asked: Int = 0,
+  undone: List<Text> = [],  // the figures of each accepted report that was returned
 }
 
 fn PlainStretch.accepted(self) -> List<PlainReport> {
@@ -101,7 +104,12 @@ fn take_in_model(edit model: List<PlainStretch>, step: Step) -> Bool {
       status: :accepted,
       last_accepted: was.lines,
     }
-    :send_back => own.reports[month] = PlainReport { ..was, status: :returned }
+    :send_back => {
+      own.reports[month] = PlainReport { ..was, status: :returned }
+      if was.status is :accepted {
+        own.undone.push("{wording.entries(was.entries)} in {wording.lines(was.lines)}.")
+      }
+    }
     :ask => {
       other.wanted = lines
       other.times_asked += 1
@@ -203,6 +211,12 @@ test "the server allows just what a plain model does, and agrees on the figures"
         expect room.accepted.lines == plain.accepted().sum(it => it.lines)
         expect room.spare() == max(0, plain.free_lines())
       }
+    }
+
+    for who, plain in model {
+      events = chief.send(Server.history.of_stretch(editors[who].stretch)).reversed()
+      expect events.filter_map(it => it.text.cut_text("accepted with ").1.map(rest => Text(rest)))
+        == plain.undone
     }
 
     expect Kind.all.filter(it => not taken.has(it)) == []

@@ -9,7 +9,7 @@ import ../share/wording { month_name }
 import ./access
 import ./account
 import ./quotas { max_remarks }
-import ./rows { Remark, Report, ReportStatus, Stretch, Volume }
+import ./rows { Remark, Report, ReportStatus, Reversal, Stretch, Volume }
 import ./state { State }
 
 // All that a decision on a report depends on.
@@ -187,7 +187,7 @@ export mutation accept(chief: Staff, edit db: State, seen: Seen<ShownReport>) {
   replace_report(edit db, id, saved, Report { ..saved, status: :accepted, held: 0 })
 }
 
-// A report that was accepted by mistake can be returned too.
+// A report that was accepted by mistake can be returned too, and that goes in the history.
 export mutation send_back(
   chief: Staff,
   edit db: State,
@@ -206,6 +206,11 @@ export mutation send_back(
   held = if saved.status is :accepted { saved.figures.lines } else { saved.held }
   replace_report(edit db, id, saved, Report { ..saved, status: :returned, held })
   add_remark(edit db, edit tx, id, saved.stretch_id, reason)
+  if saved.status is :accepted {
+    Report { stretch_id, month, figures, .. } = saved
+    reversal = Reversal { chief_id: tx.user_id, at: tx.now, stretch_id, month, figures }
+    db.reversals.insert((id, tx.new_id()), reversal)
+  }
 }
 
 // ## Saving

@@ -140,8 +140,8 @@ test "withdrawing an older report that was never accepted frees its lines" {
   })
 }
 
-// NOTES.md asks the owner about this too.
-test "a report that's accepted and then undone frees reserved lines, and only the gift is on record" {
+// So does this.
+test "a report that's accepted and then undone frees reserved lines, and both steps are on record" {
   play(() => {
     team = at_work()
     Team { chief, ann, cy, .. } = team
@@ -155,8 +155,10 @@ test "a report that's accepted and then undone frees reserved lines, and only th
 
     room = chief.send(Server.stretches.get(cy.stretch)).stretch.room
     expect room.allowance == 80 and room.reserved() == 320
-    expect chief.send(Server.history.list(team.volume)).map(it => it.text)
-      == ["Cy gave 920 lines from D–E to A–B."]
+    expect chief.send(Server.history.list(team.volume)).map(it => it.text) == [
+      "Chief editor returned D–E's report for February 2027, which had been accepted with 80 entries in 80 lines.",
+      "Cy gave 920 lines from D–E to A–B.",
+    ]
   })
 }
 

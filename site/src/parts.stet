@@ -49,7 +49,7 @@ pub view History(events: List<Event>) {
   if events.is_empty() { <p class="empty">"No lines have moved yet."</p> }
   <ul class="list history">
     for happened in events {
-      <li><p>{happened.text}</p><small class="muted">{locale.moment_date(happened.at)}</small></li>
+      <li><p>{happened.text}</p><small class="muted">{locale.date_time(happened.at)}</small></li>
     }
   </ul>
 }
