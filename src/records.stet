@@ -1,4 +1,5 @@
 // The history is all that holds a chief to account, so it has to be whole and true.
+import server/members { Members }
 import ./rows { Change, Report, Reversal }
 import ./state { State }
 
@@ -65,5 +66,13 @@ pub fn requests_are_signed(before: State, after: State, user_id: Str, time: Mome
     request = now else return true
     latest = request.answer?.remark else request.reason
     latest.author_id == user_id and latest.at == time
+  })
+}
+
+// The history tells people apart by name. Namesakes who were saved before this rule keep theirs.
+pub fn new_names_are_unique(before: State, after: State, team: Members) -> Bool {
+  after.names.all_changes(before.names, (id, was, now) => {
+    name = now else return true
+    now == was or not after.has_namesake(team, id, name)
   })
 }

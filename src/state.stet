@@ -1,5 +1,6 @@
 // What the server saves, and the rules that it follows. Rows are held in memory, and each change is
 // synced to a log on disk before the reply is sent.
+import unicode { name_key }
 import server/members
 import server/private_rows { Private }
 import server/saved_state
@@ -40,7 +41,7 @@ pub type State {
 
 pub State is store.Tables
 
-// The rules and the mutations both call these two, so only their claims would notice a mistake.
+// The rules and the mutations both call these three, so only their claims would notice a mistake.
 pub fn State.is_open(self, volume_id: Str) -> Bool {
   claim result == (@volumes.get(volume_id) is some(volume) and volume.is_open)
 
@@ -51,6 +52,18 @@ pub fn State.is_editor(self, user_id: Str, stretch_id: Str) -> Bool {
   claim result == (@stretches.get(stretch_id) is some(stretch) and stretch.editor_id == user_id)
 
   @stretches.get(stretch_id)?.editor_id == user_id
+}
+
+// Whether another member has this name. A withdrawn invitation's name is only kept for the history.
+pub fn State.has_namesake(self, team: members.Members, user_id: Str, name: Str) -> Bool {
+  claim result == any id, other in @names.contents() {
+    id != user_id and team.get(id) is not none and name_key(other) == name_key(name)
+  }
+
+  wanted = name_key(name)
+  @names.all().to_list().any(((id, other)) => {
+    id != user_id and team.get(id) is not none and name_key(other) == wanted
+  })
 }
 
 pub const database = saved_state.Database<State>.new()
@@ -87,6 +100,12 @@ pub State is saved_state.Stored {
 
     only_own_name = names.all_changes(before.names, (member_id, _, _) => member_id == tx.user_id)
     tx.guard_rule("only a chief can set someone else's name", only_own_name or is_chief)
+
+    kept_names = tx.keeps_rule(
+      "nobody is given a name that another member has",
+      records.new_names_are_unique(before, after, tx.members),
+    )
+    proved require kept_names
 
     kept_planning = tx.keeps_rule(
       "only a chief plans a volume",

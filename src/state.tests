@@ -76,6 +76,27 @@ test "only a chief can set someone else's name" {
   expect broken("bo", db => db.names.put("ann", "Ann")) is not none
 }
 
+test "nobody is given a name that another member has" {
+  rule = "nobody is given a name that another member has"
+  expect broken_by_naming("Bo", each("Zoë", " zoË\u{a0}", "Zoe\u{308}")) == rule
+  expect broken_by_naming("Bo", each("BO", "Zoe", "Withdrawn")) is none
+  expect broken_by_naming("Zoë", "Zoë") is none
+}
+
+// The chief renames someone who has a colleague called Zoë.
+fn broken_by_naming(was: UserName, now: UserName) -> Text? {
+  var before = State {}, tx = saved_state.fake_tx("chief", Moment.epoch(), Role.chief.rank())
+  zoe = members.add_account(edit tx, "zoe", members.no_password(), database)
+  before.names.put(zoe.id, "Zoë")
+  before.names.put("not a member", "Withdrawn")
+  renamed = members.add_account(edit tx, "renamed", members.no_password(), database)
+  before.names.put(renamed.id, was)
+  var after = copy before
+  after.names.put(renamed.id, now)
+  saved_state.run_rules(before, after, edit tx)
+  tx.broken_rule.map(rule => Text("{rule.text()}"))
+}
+
 test "only a chief plans a volume" {
   (plan, rule) = (Volume { terms: volume_terms() }, "only a chief plans a volume")
   expect broken("chief", db => db.volumes.put("new", plan)) is none
