@@ -2,7 +2,6 @@
 
 ## Open questions for the owner
 - **Should an editor who has their stretch back wait for whoever held it meanwhile?** Today they do, if it was taken from that person too. Say that it's taken from Cy and given to Dee, and then taken from Dee and given back. Rule 10 protects Dee as well, so Cy can give nothing for 30 days. The alternative is to let the earlier editor give at once, without Dee's consent.
-- **Should the history keep the names that people had at the time?** It shows their present names, which they choose themselves and which needn't be unique. So it can say that a stretch went "from Cy to Cy", and a namesake's gift only stands out once the stretch has left them. The alternative is to show the team each other's email addresses.
 - **Should a chief be able to mend or scrap an open volume?** Today they can't, so a misspelled title stays, and a first month of 2072 for 2027 leaves a volume that nobody can report on. They have to plan it again, and both stay on the shelf.
 - **Are the limits in rule 9 high enough?** The spec has none.
 - **Is "the current pace" the whole stretch's, or the last few months'?** It's taken as the average length of all the entries accepted so far.
@@ -22,6 +21,7 @@
 10. For 30 days (720 hours) after a stretch is taken from its editor, none of its lines leave without that editor's consent. Later handovers don't shorten this. A chief who hands over their own stretch starts no wait.
 11. No stretch gives lines while last month's report is due.
 12. Every return of an accepted report is on record, with the chief, the time, the stretch, the month and the figures that had been accepted. That record is true, and never changes.
+13. Nobody is given a name that another member has, even a disabled or invited one.
 
 ### Who may see and do what
 | | Sees | Does |
@@ -45,4 +45,5 @@
 - A stretch can't be given to someone who is disabled. A plan still opens if one of its editors has been disabled since, and their stretch can then be handed over.
 - A stretch that's handed over keeps its reports, their remarks and its open requests.
 - While a stretch waits under rule 10, new requests to it are refused, and the screens say until when, in UTC. Its open requests stay open, and can be declined or withdrawn. It can still report, ask for lines and have its entries revised. Each saved handover counts from its own time.
-- Names needn't be unique. So a chief chooses an editor by name and email address, and the history marks each gift that wasn't made by the stretch's present editor.
+- Names are compared as letters are, without case or spaces at either end. A withdrawn invitation frees its name. Namesakes who were already saved keep theirs, but any change has to be to a free name. A chief who is added from the settings is "Chief editor", with a number if that's taken.
+- The history shows present names. Names can look alike, so a chief chooses an editor by name and email address, and the history marks each gift that wasn't made by the stretch's present editor.

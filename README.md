@@ -25,12 +25,13 @@ Open http://127.0.0.1:8081, sign in as that chief, and invite your editors under
 - Each handover or revision of entries in an open volume saves exactly one record, with the old and new values, the chief and the time. No such record is made up, edited or removed.
 - So does each return of an accepted report, whose record has the chief, the time, the stretch, the month and the figures that had been accepted.
 - Only a stretch's editor hands in its reports. Only a chief accepts or returns one, and that doesn't alter its figures. A stretch's totals are the sums of its reports.
+- Nobody is given a name that another member has, ignoring case and spaces at either end.
 - A stretch asks another at most 20 times in a month, only a chief can take a report past 20 remarks, and a volume isn't given a first month before 1900. Working out a request's month is only tested.
 
 **Where those proofs stop.** Tests play out the first three, and NOTES.md asks the owner about them.
 - **After 30 days, the successor's consent is enough.** So a chief who disables an editor, takes the stretch and waits can then lower its entries and give its lines away. Each step is on record but the disabling.
 - **The app knows only the figures that are reported.** An editor can leave out this month or an older one, or report too little for last month, give the lines away, and then put that right. A chief can accept too few lines or too many entries, even for their own stretch, and undo that after a gift. The history then shows the return.
-- **A record names an account, and the history shows that account's present name.** Anyone can change their own name, even to a colleague's. It's only tested that a gift is marked if the stretch's present editor didn't make it.
+- **Names can still look alike.** A record names an account, and the history shows that account's present name. Someone can copy a colleague's with a Cyrillic letter, or take one that has been given up or withdrawn, and namesakes who were already saved stay. It's only tested that a gift is marked if the stretch's present editor didn't make it.
 - **Only the sums are checked against what an earlier release saved.** A report that was returned before accepted lines were held doesn't hold any, one that was returned before returns were recorded isn't in the history, and rows that were already past a limit stay.
 
 **Proved of the arithmetic.** The figures that the server looks up for a stretch are proved to be its saved ones. Gathering a volume's stretches and showing the answers are only tested.

@@ -1,6 +1,7 @@
 // Joining, signing in, and a user's own account.
 import calls { Edit }
-import server/backend { Password, Session, User }
+import error
+import server/backend { Password, Session, Tx, User }
 import ../share/joining { anyone_may_join }
 import ./access
 import ./account_mail
@@ -14,10 +15,24 @@ export query my_name(user: User, db: State) -> UserName {
   db.names.get(user.id) else panic("every account is given a name")
 }
 
-export mutation rename(user: User, edit db: State, name: Edit<UserName>) -> UserName {
+export mutation rename(user: User, edit db: State, edit tx: Tx, name: Edit<UserName>) -> UserName {
   chosen = name.over(my_name(user, db))
-  db.names.put(user.id, chosen)
+  set_name(edit db, tx, user.id, chosen)
   chosen
+}
+
+const name_is_taken = "Someone on the team already has that name."
+
+// Someone who already shares their name may keep it.
+pub fn set_name(edit db: State, tx: Tx, user_id: Str, name: UserName) {
+  // The rules would all hold if every name were refused, so this claims exactly when one is.
+  claim fails
+    == (old db.names.row(user_id) != name and old db.has_namesake(tx.members, user_id, name))
+
+  if db.names.get(user_id) == name { return }
+  if db.has_namesake(tx.members, user_id, name) { fail calls.invalid(name_is_taken, field: "name") }
+
+  db.names.put(user_id, name)
 }
 
 export query is_chief(user: User) -> Bool { access.is_chief(user) }
@@ -38,7 +53,9 @@ export mutation join(
   if not anyone_may_join { fail calls.forbidden("You need an invitation to join.") }
   account_mail.check_can_send()
   backend.sign_up_with_code(edit session, email, password, code, database, (draft, user) => {
-    draft.state.names.insert(user.id, name)
+    set_name(edit draft.state, draft.tx, user.id, name) catch _ {
+      fail error.conflict(name_is_taken)
+    }
   })
 }
 

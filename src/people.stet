@@ -22,8 +22,21 @@ pub fn add_first_chief() {
     "ADMIN_PASSWORD",
     database,
     Role.chief.rank(),
-    (draft, chief) => { draft.state.names.insert(chief.id, "Chief editor") },
+    (draft, chief) => {
+      draft.state.names.insert(chief.id, name_for_chief(draft.state, draft.tx, chief.id))
+    },
   )
+}
+
+// This numbers a name that's taken, since refusing it would keep the new chief out.
+fn name_for_chief(db: State, tx: Tx, id: Str) -> UserName {
+  var name: UserName = "Chief editor", number = 1
+  while db.has_namesake(tx.members, id, name) {
+    number += 1
+    name = "Chief editor {number}"
+  }
+
+  name
 }
 
 pub data Person {
@@ -71,12 +84,12 @@ Invitation is backend.Change {
   fn save(self, staff: Staff, edit db: State, edit tx: Tx) {
     member = password_reset.invite(edit tx, @email, members.as_staff(staff), database)
     members.set_role(edit tx, member.id, @role.rank(), members.as_staff(staff), database)
-    db.names.put(member.id, @name)
+    account.set_name(edit db, tx, member.id, @name)
   }
 }
 
-// Removes someone who hasn't accepted, which ends their link and frees their address. Their name
-// stays, since a volume's history may say that a stretch was once theirs.
+// Removes someone who hasn't accepted, which ends their link and frees their address and name. The
+// name stays saved, since a volume's history may say that a stretch was once theirs.
 export mutation withdraw(staff: Staff, edit db: State, edit tx: Tx, id: Text) {
   if db.stretches.count_by(it => it.editor, id) > 0 {
     fail calls.invalid(

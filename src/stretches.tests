@@ -3,6 +3,7 @@ import server/scenarios { move_clock }
 import ./account { signed_in }
 import ./history
 import ./main { play }
+import ./names { rename }
 import ./team { Editor, Team, at_work, open_volume, planning, under_way }
 import ./requests
 
@@ -99,19 +100,19 @@ test "after 30 days, a chief who lowers a borrowed stretch's entries can give wh
   })
 }
 
-test "a gift by an editor's namesake doesn't pass for their own" {
+test "a gift under a name like the editor's doesn't pass for their own" {
   play(() => {
     Team { chief, ann, cy, .. } = at_work()
     cy.catch_up()
-    rename(chief, "Cy")
+    rename(chief, like_cy[0])
     borrow_and_give("chief", cy, ann)
     expect signed_in("chief").send(Server.history.of_stretch(ann.stretch)).map(it => it.text)
-      == ["Cy gave 600 lines from D–E to A–B. That was an earlier editor of D–E."]
+      == ["\u{421}y gave 600 lines from D–E to A–B. That was an earlier editor of D–E."]
   })
 }
 
-// The second begins with a Cyrillic letter, so no comparison of names would do.
-const like_cy: List<account.UserName> = ["Cy", "\u{421}y", "Cy (cy@example.com)", "Someone else"]
+// The first begins with a Cyrillic letter, so no comparison of names would do.
+const like_cy: List<account.UserName> = ["\u{421}y", "Cy (cy@example.com)", "Someone else"]
 
 test "whatever people are called, the history marks just the gifts that aren't the editor's" {
   play(() => {
@@ -125,10 +126,6 @@ test "whatever people are called, the history marks just the gifts that aren't t
     expect events.map(it => it.text.ends_with("That was an earlier editor of D–E."))
       == [true, false]
   })
-}
-
-fn rename(client: scenarios.TestClient, name: account.UserName) {
-  _ = client.send(Server.account.rename(calls.Edit.of(client.send(Server.account.my_name()), name)))
 }
 
 // The chief lends the owner's stretch to someone who gives 600 of its lines, and hands it back.
@@ -247,10 +244,10 @@ test "a chief revises a stretch's entries, and hands it over once its editor has
   })
 }
 
-test "a chief can tell two namesakes apart when handing over a stretch" with test_tabs {
+test "a chief can tell two like names apart when handing over a stretch" with test_tabs {
   play(() => {
     Team { chief, bo, cy, .. } = at_work()
-    rename(bo.client, "Ann")
+    rename(bo.client, "\u{410}nn")
     tab = chief.open_tab("/stretches/{cy.stretch}")
     tab.click("Change the editor")
     expect Set.of(tab.texts(css("option"))).size == 5

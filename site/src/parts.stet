@@ -33,7 +33,7 @@ pub view WaitNotice(stretch: ShownStretch) {
   }
 }
 
-// For choosing someone, since two people may have the same name.
+// For choosing someone, since two names may look alike.
 pub fn name_and_email(person: Person) -> Text { "{person.name} ({person.email})" }
 
 pub view Quote(remark: ShownRemark) {
