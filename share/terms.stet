@@ -17,6 +17,15 @@ pub data VolumeTerms {
   first_month: YearMonth,  // the earliest that can be reported
 }
 
+// The terms that can still be corrected once a volume is open.
+pub data Heading { title: Title, first_month: YearMonth }
+
+pub fn VolumeTerms.heading(self) -> Heading {
+  claim result.title == @title and result.first_month == @first_month
+
+  Heading { title: @title, first_month: @first_month }
+}
+
 pub data StretchTerms { span: Span, editor_id: Text, entries: Entries, lines: Lines }
 
 pub type Count = Int where 0 <= it <= 10_000_000, "Enter a whole number from 0 to 10,000,000."

@@ -1,6 +1,6 @@
 // The history is all that holds a chief to account, so it has to be whole and true.
 import server/members { Members }
-import ./rows { Change, Report, Reversal }
+import ./rows { Change, Correction, Report, Reversal }
 import ./state { State }
 
 // Each change to the entries or the editor of an open volume's stretch adds exactly one amendment.
@@ -59,6 +59,27 @@ pub fn reversals_are_true(before: State, after: State, user_id: Str, time: Momen
 }
 
 fn is_accepted(report: Report?) -> Bool { report?.status is some(:accepted) }
+
+// Any change to an open volume adds exactly one correction.
+pub fn corrections_are_recorded(before: State, after: State) -> Bool {
+  after.volumes.all_changes(before.volumes, (id, was, now) => {
+    not before.is_open(id)
+      or now == was
+      or after.corrections.count_under(id) == before.corrections.count_under(id) + 1
+  })
+}
+
+// A correction has the old and new values, who made it and when. It's never edited or removed.
+pub fn corrections_are_true(before: State, after: State, user_id: Str, time: Moment) -> Bool {
+  after.corrections.all_changes(before.corrections, (key, old_row, new_row) => {
+    (none, some(added)) = (old_row, new_row) else return false
+    was = before.volumes.get(key.0)?.terms.heading() else return false
+    now = after.volumes.get(key.0)?.terms.heading() else return false
+    before.is_open(key.0)
+      and was != now
+      and added == Correction { chief_id: user_id, at: time, was, now }
+  })
+}
 
 // The history takes a gift's giver and its time from the answer's remark.
 pub fn requests_are_signed(before: State, after: State, user_id: Str, time: Moment) -> Bool {

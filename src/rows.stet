@@ -3,11 +3,14 @@ import time { Date, YearMonth }
 import server/store
 import ../share/alphabet { Span }
 import ../share/room { Room, Tally }
-import ../share/terms { Count, Entries, Figures, Lines, Note, VolumeTerms }
+import ../share/terms { Count, Entries, Figures, Heading, Lines, Note, VolumeTerms }
 
 // Until a volume is opened it's only a plan. `shared_out` is the sum of its stretches' allowances.
 pub data Volume { terms: VolumeTerms, shared_out: Int = 0, is_open: Bool = false }
   where not is_open or shared_out == terms.total
+
+// What a chief changed about a volume after it was opened.
+pub data Correction { chief_id: Text, at: Moment, was: Heading, now: Heading }
 
 pub data Stretch {
   volume_id: Text,
@@ -166,10 +169,18 @@ pub AmendmentIndexes is store.Indexes<(Text, Text), Amendment> {
 
 // A chief's return of a report that had been accepted, with the figures that it had then. The whole
 // team sees this, so the reason is kept apart, among the report's remarks.
-pub data Reversal { chief_id: Text, at: Moment, stretch_id: Text, month: YearMonth, figures: Figures }
+pub data Reversal {
+  chief_id: Text,
+  at: Moment,
+  stretch_id: Text,
+  month: YearMonth,
+  figures: Figures,
+}
 
 pub data ReversalIndexes { stretch: store.Index<Text> }
 
 pub ReversalIndexes is store.Indexes<(Text, Text), Reversal> {
-  fn add_keys(edit self, _key: (Text, Text), reversal: Reversal) { @stretch.add(reversal.stretch_id) }
+  fn add_keys(edit self, _key: (Text, Text), reversal: Reversal) {
+    @stretch.add(reversal.stretch_id)
+  }
 }

@@ -1,6 +1,7 @@
 // How saved rows may change. Each function compares the State before a change with the one after.
 import time
 import server/saved_state { Tx }
+import ../share/terms { VolumeTerms }
 import ./rows { Amendment, Report, Request, Stretch, Volume }
 import ./state { State }
 
@@ -15,8 +16,29 @@ pub fn only_a_chief_plans(before: State, after: State, is_chief: Bool) -> Bool {
     })
 }
 
+// Only the title and the first month can change.
 pub fn open_volumes_are_fixed(before: State, after: State) -> Bool {
-  after.volumes.all_old_rows(before.volumes, volume => not volume.is_open)
+  after.volumes.all_changes(before.volumes, (id, was, new_row) => {
+    if not before.is_open(id) { return true }
+    (some(a), some(b)) = (was, new_row) else return false
+    VolumeTerms { title, first_month, .. } = b.terms
+    b == Volume { ..a, terms: VolumeTerms { ..a.terms, title, first_month } }
+  })
+}
+
+// This could be broken by a new report, or by a new first month.
+pub fn reports_follow_the_first_month(before: State, after: State) -> Bool {
+  after.reports.all_changes(before.reports, (_, was, now) => {
+    (none, some(added)) = (was, now) else return true
+    stretch = after.stretches.get(added.stretch_id) else return false
+    after.volumes.get(stretch.volume_id) is some(volume) and volume.terms.first_month <= added.month
+  })
+    and after.volumes.all_changes(before.volumes, (id, _, now) => {
+      volume = now else return true
+      if not before.is_open(id) { return true }
+      first = after.first_reported(id) else return true
+      volume.terms.first_month <= first
+    })
 }
 
 pub fn allotments_are_fixed(before: State, after: State) -> Bool {

@@ -1,5 +1,6 @@
 // What the server saves, and the rules that it follows. Rows are held in memory, and each change is
 // synced to a log on disk before the reply is sent.
+import time { YearMonth }
 import unicode { name_key }
 import server/members
 import server/private_rows { Private }
@@ -9,8 +10,8 @@ import ./quotas
 import ./records
 import ./roles { Role }
 import ./rows {
-  Amendment, AmendmentIndexes, Remark, Report, ReportIndexes, Request, RequestIndexes, Reversal,
-  ReversalIndexes, Stretch, StretchIndexes, Volume,
+  Amendment, AmendmentIndexes, Correction, Remark, Report, ReportIndexes, Request, RequestIndexes,
+  Reversal, ReversalIndexes, Stretch, StretchIndexes, Volume,
 }
 import ./rules
 import ./sums
@@ -27,6 +28,9 @@ pub type State {
   pub reports: store.Table<Text, Report, store.InMemory, ReportIndexes> = store.Table(),
   pub requests: store.Table<Text, Request, store.InMemory, RequestIndexes> = store.Table(),
 
+  // By the volume's id and then their own.
+  pub corrections: store.Table<(Text, Text), Correction> = store.Table(),
+
   // By the stretch's id and then their own.
   pub amendments: store.Table<(Text, Text), Amendment, store.InMemory, AmendmentIndexes> =
     store.Table(),
@@ -41,7 +45,7 @@ pub type State {
 
 pub State is store.Tables
 
-// The rules and the mutations both call these three, so only their claims would notice a mistake.
+// The rules and the mutations both call these four, so only their claims would notice a mistake.
 pub fn State.is_open(self, volume_id: Str) -> Bool {
   claim result == (@volumes.get(volume_id) is some(volume) and volume.is_open)
 
@@ -52,6 +56,26 @@ pub fn State.is_editor(self, user_id: Str, stretch_id: Str) -> Bool {
   claim result == (@stretches.get(stretch_id) is some(stretch) and stretch.editor_id == user_id)
 
   @stretches.get(stretch_id)?.editor_id == user_id
+}
+
+// The earliest month that a volume has a report for, whatever the chief has said of it.
+pub fn State.first_reported(self, volume_id: Str) -> YearMonth? {
+  claim every _, report in @reports.contents() {
+    if @stretches.row(report.stretch_id)?.volume_id == volume_id {
+      result is some(first) and first <= report.month
+    }
+  }
+
+  claim if result is some(first) {
+    any _, report in @reports.contents() {
+      @stretches.row(report.stretch_id)?.volume_id == volume_id and report.month == first
+    }
+  }
+
+  // This reads every volume's reports, which is fine for something as rare as a correction.
+  reports =
+    @reports.all().values().filter(it => @stretches.get(it.stretch_id)?.volume_id == volume_id)
+  reports.min_by(it => it.month)?.month
 }
 
 // Whether another member has this name. A withdrawn invitation's name is only kept for the history.
@@ -92,6 +116,7 @@ pub State is saved_state.Stored {
       reports: _,
       remarks: _,
       requests: _,
+      corrections: _,
       amendments: _,
       reversals: _,
     } = after
@@ -118,6 +143,12 @@ pub State is saved_state.Stored {
       rules.open_volumes_are_fixed(before, after),
     )
     proved require kept_total
+
+    kept_first_month = tx.keeps_rule(
+      "no report is from before its volume's first month",
+      rules.reports_follow_the_first_month(before, after),
+    )
+    proved require kept_first_month
 
     kept_allotments = tx.keeps_rule(
       "an open volume's stretches keep what they were allotted",
@@ -220,6 +251,18 @@ pub State is saved_state.Stored {
       records.reversals_are_true(before, after, tx.user_id, tx.now),
     )
     proved require kept_reversals
+
+    kept_headings = tx.keeps_rule(
+      "every correction of an open volume is on record",
+      records.corrections_are_recorded(before, after),
+    )
+    proved require kept_headings
+
+    kept_corrections = tx.keeps_rule(
+      "the record of a correction is true, and never changes",
+      records.corrections_are_true(before, after, tx.user_id, tx.now),
+    )
+    proved require kept_corrections
 
     kept_signatures = tx.keeps_rule(
       "a request or an answer says who made it, and when",

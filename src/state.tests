@@ -1,7 +1,7 @@
 // These tests break each rule on purpose. The mutations never do, so nothing else would notice if a
 // rule were weakened or removed.
 import ../share/alphabet { Span }
-import ../share/terms { Entries, Figures, Lines, VolumeTerms }
+import ../share/terms { Entries, Figures, Heading, Lines, Title, VolumeTerms }
 import ./rows { Answer, Change, ReportStatus, Verdict }
 import ./team { month, volume_terms }
 import ../share/room
@@ -110,6 +110,75 @@ test "an open volume's total never changes, even by closing it again" {
   closed = Volume { terms: volume_terms(), shared_out: 6_000 }
   expect broken("chief", db => db.volumes.put("v", closed))
     == "an open volume's total never changes"
+}
+
+test "an open volume's other terms are fixed too, and it can't be scrapped" {
+  rule = broken("chief", db => match each(0..4) {
+    0 => db.volumes.remove("v")
+    1 => _ = db.volumes.update("v", it => { it.terms.minimum = 1 })
+    2 => _ = db.volumes.update("v", it => { it.terms.lines_per_page = 1 })
+    else => db.volumes.put("v", Volume {
+      terms: VolumeTerms { ..volume_terms(), total: 1 },
+      shared_out: 1,
+      is_open: true,
+    })
+  })
+
+  expect rule == "an open volume's total never changes"
+}
+
+fn correction(title: Title, first_month: Str) -> Correction {
+  now = Heading { title, first_month: month(first_month) }
+  Correction { chief_id: "chief", at: Moment.epoch(), was: volume_terms().heading(), now }
+}
+
+// The chief gives the volume this heading, and records these corrections.
+fn broken_by_correcting(heading: Heading, corrections: [Correction]) -> Text? {
+  Heading { title, first_month } = heading
+  broken("chief", db => {
+    _ = db.volumes.update("v", it => { it.terms = VolumeTerms { ..it.terms, title, first_month } })
+    for i, row in corrections { db.corrections.put(("v", "{i}"), row) }
+  })
+}
+
+test "no report is from before its volume's first month" {
+  rule = "no report is from before its volume's first month"
+  (in_time, too_late) = (correction("Volume I", "2026-12"), correction("Volume I", "2027-01"))
+  expect broken_by_correcting(in_time.now, [in_time]) is none
+  expect broken_by_correcting(too_late.now, [too_late]) == rule
+  expect broken("ann", db => db.reports.put("new", empty_report("2026-09", :waiting))) is none
+  expect broken("ann", db => db.reports.put("new", empty_report("2026-08", :waiting))) == rule
+}
+
+test "every correction of an open volume is on record, once" {
+  rule = "every correction of an open volume is on record"
+  made = each(correction("Volume One", "2026-09"), correction("Volume I", "2026-10"))
+  expect broken_by_correcting(made.now, [made]) is none
+  expect broken_by_correcting(made.now, []) == rule
+  expect broken_by_correcting(made.now, [made, made]) == rule
+}
+
+test "the record of a correction is true, and never changes" {
+  rule = "the record of a correction is true, and never changes"
+  (truth, other) = (correction("Volume One", "2026-10"), correction("Volume One", "2026-11").now)
+  for lie in [
+    Correction { ..truth, chief_id: "ann" },
+    Correction { ..truth, at: Moment.epoch() + 1s },
+    Correction { ..truth, was: other },
+    Correction { ..truth, now: other },
+  ] {
+    expect broken_by_correcting(truth.now, [lie]) == rule
+  }
+
+  expect broken_by_correcting(truth.was, [Correction { ..truth, now: truth.was }]) == rule
+
+  var before = sample()
+  before.corrections.put(("v", "1"), truth)
+  expect broken_from(before, "chief", db => db.corrections.remove(("v", "1"))) == rule
+  expect broken_from(before, "chief", db => db.corrections.put(("v", "1"), Correction {
+    ..truth,
+    now: other,
+  })) == rule
 }
 
 test "a chief can't move lines by changing what was allotted" {

@@ -117,7 +117,9 @@ pub view ReturnForm(seen: Seen<ShownReport>, editor: Str, on.close) {
       <label>"What should change?" <textarea name="reason" required></textarea></label>
       <p class="muted">"This goes to {editor}. The other editors can't read it."</p>
       if seen.value.status is :accepted {
-        <p class="muted">"This report was accepted, so its return and its figures go in the history."</p>
+        <p class="muted">
+          "This report was accepted, so its return and its figures go in the history."
+        </p>
       }
       <FormButtons label="Return it" on.cancel={on.close()}/>
     </form>
