@@ -2,7 +2,6 @@
 
 ## Open questions for the owner
 - **Should an editor who has their stretch back wait for whoever held it meanwhile?** Today they do, if it was taken from that person too. Say that it's taken from Cy and given to Dee, and then taken from Dee and given back. Rule 10 protects Dee as well, so Cy can give nothing for 30 days. The alternative is to let the earlier editor give at once, without Dee's consent.
-- **Should a chief be able to mend or scrap an open volume?** Today they can't, so a misspelled title stays, and a first month of 2072 for 2027 leaves a volume that nobody can report on. They have to plan it again, and both stay on the shelf.
 - **Are the limits in rule 9 high enough?** The spec has none.
 - **Is "the current pace" the whole stretch's, or the last few months'?** It's taken as the average length of all the entries accepted so far.
 - **May a report be withdrawn once it's been accepted and returned?** No, since that let an editor give away lines that the chief had accepted as used. It can be corrected, even to nothing, and the lines that were accepted count as used until a chief accepts it again.
@@ -22,16 +21,17 @@
 11. No stretch gives lines while last month's report is due.
 12. Every return of an accepted report is on record, with the chief, the time, the stretch, the month and the figures that had been accepted. That record is true, and never changes.
 13. Nobody is given a name that another member has, even a disabled or invited one.
+14. Every correction of an open volume's title or first month is on record, with the old and new values, the chief and the time. That record is true, and never changes. No report is from before its volume's first month.
 
 ### Who may see and do what
 | | Sees | Does |
 |-|-|-|
 | A visitor | Nothing | Signs in, if they've been invited |
 | An editor | Every open volume's figures and history. The remarks on their own stretches' reports, and the requests to or from those stretches | Hands in, corrects and withdraws their own reports. Asks for lines, and answers those who ask them |
-| A chief editor | Everything, including plans and email addresses | Plans and opens volumes, accepts and returns reports, revises a number of entries, hands over a stretch, and invites people |
+| A chief editor | Everything, including plans and email addresses | Plans, opens and corrects volumes, accepts and returns reports, revises a number of entries, hands over a stretch, and invites people |
 
 ## Other rules
-- An open volume's title, minimum, page size and first month are fixed.
+- A chief can correct an open volume's title and first month, with a plan's checks. The first month can't be later than any of its reports, accepted or not. Its minimum and page size are fixed, and it can't be scrapped.
 - A stretch includes every word that begins with its last letters, and can't overlap another. Gaps are allowed. Letters are compared without case, so ß counts as ss, and others outside a–z come after z.
 - A stretch has one report for each month, from the volume's first month to the current one in UTC, in any order. Last month's is due unless it's before the first month, or all of the entries are reported. Any report for it will do, even an empty or a returned one. A stretch with a report due can still be asked for lines, and can decline.
 - Lines count as used from when they're handed in, even if the report is returned. An entry's minimum stays reserved until it's accepted.

@@ -14,15 +14,15 @@ Open http://127.0.0.1:8081, sign in as that chief, and invite your editors under
     stet test --thorough --scripts
 
 **Proved for every mutation.** These take the store's word that changes are saved whole and one at a time, which is why they hold when two requests are answered at once.
-- Only a chief plans a volume. It only opens when its allowances equal its total, and each stretch is allotted the minimum for all of its entries.
-- An open volume's total never changes, and nor do the sum of its allowances, its list of stretches or their letters.
+- Only a chief plans or corrects a volume. It only opens when its allowances equal its total, and each stretch is allotted the minimum for all of its entries.
+- An open volume's total never changes, and nor do its minimum, its page size, the sum of its allowances, its list of stretches or their letters. No report is added from before its first month, and that month is never moved past a report.
 - In an open volume, a stretch's allowance only goes down by an act of whoever is its editor at that moment. Only a chief changes its editor, and only if it's their own or its editor's account is disabled or gone.
 - For 720 hours after a saved handover took a stretch from its editor, nobody else lowers its allowance.
 - After a gift, or a rise in its entries, a stretch still has all the lines in the reports that stand, and the minimum for each entry that isn't accepted yet.
 - A stretch only gives lines if it has a report for last month in UTC, unless that month is before the volume's first or all of its entries are reported.
 - Lines that a chief has accepted count as used until a chief accepts other figures for that report, even if it's returned and corrected meanwhile.
 - The lines that a stretch has given and received are those of its granted requests. Only the asker makes or withdraws a request, only the giver answers it, and an answer never changes. Each says truly who made it and when.
-- Each handover or revision of entries in an open volume saves exactly one record, with the old and new values, the chief and the time. No such record is made up, edited or removed.
+- In an open volume, each handover, revision of entries or correction of the title or first month saves exactly one record, with the old and new values, the chief and the time. No such record is made up, edited or removed.
 - So does each return of an accepted report, whose record has the chief, the time, the stretch, the month and the figures that had been accepted.
 - Only a stretch's editor hands in its reports. Only a chief accepts or returns one, and that doesn't alter its figures. A stretch's totals are the sums of its reports.
 - Nobody is given a name that another member has, ignoring case and spaces at either end.
@@ -39,7 +39,7 @@ Open http://127.0.0.1:8081, sign in as that chief, and invite your editors under
 - The average left, for a stretch or a whole volume, is the longest that fits, to a tenth of a line. It's 0 if the lines are overspent, and there's none once every entry is accepted.
 - A stretch's overrun is the fewest extra lines that would let the editor keep their pace. Until an entry is accepted, it's only what's overspent.
 - A volume's overrun is the sum of its stretches'. It's never less than what the volume has overspent, and it's exact once every entry is accepted.
-- The checks on a gift's size, a report's month and figures, and a revised number of entries pass exactly when NOTES.md allows them. That a valid call gets through the rest of its mutation is only tested.
+- The checks on a gift's size, a report's month and figures, a revised number of entries, a corrected first month and a new name pass exactly when NOTES.md allows them. That a valid call gets through the rest of its mutation is only tested.
 - A stretch's wait ends exactly 720 hours after it was last taken from someone other than its present editor. Refusing requests meanwhile, and saying so on the screens, are only tested.
 - A report is only called due if it's last month's, is missing, and is one that the stretch has to hand in.
 - A gift is recorded for the amount that the editor agreed to, and declining or withdrawing a request never grants it. Whichever of their pending reports are then accepted as they stand, their remaining entries keep the minimum.

@@ -4,7 +4,7 @@ import calls
 import server/backend { Staff, User }
 import server/private_rows { Private }
 import ./roles
-import ./rows { Amendment, Remark, Report, Request, Reversal, Stretch, Volume }
+import ./rows { Amendment, Correction, Remark, Report, Request, Reversal, Stretch, Volume }
 import ./state { State }
 
 pub fn is_chief(user: User) -> Bool { roles.is_chief(user.role) }
@@ -30,6 +30,11 @@ pub fn plan(db: State, _chief: Staff, id: Str) -> Volume {
   }
 
   saved
+}
+
+pub fn volume_to_correct(db: State, _chief: Staff, id: Str) -> Volume {
+  if db.volumes.get(id) is some(saved) and saved.is_open { return saved }
+  fail calls.not_found("There's no such open volume.")
 }
 
 // ## Stretches
@@ -141,6 +146,10 @@ pub fn gifts_from(db: State, stretch_id: Str) -> List<Gift> {
     Remark { author_id, at, .. } = answer.remark
     some(Gift { id, asker_id: saved.asker_id, lines, author_id, at })
   })
+}
+
+pub fn corrections(db: State, volume_id: Str) -> List<(Text, Correction)> {
+  db.corrections.all().under(volume_id).map(row => (row.key().1, row.value()))
 }
 
 pub fn amendments(db: State, stretch_id: Str) -> List<(Text, Amendment)> {

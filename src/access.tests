@@ -3,7 +3,7 @@ import server/access_test { Customer }
 import server/request_search
 import server/scenarios { TestClient, anonymous }
 import server/two_worlds
-import ../share/terms { Figures, StretchTerms, VolumeTerms }
+import ../share/terms { Figures, Heading, StretchTerms, VolumeTerms }
 import ./account { joined, signed_in }
 import ./main { play }
 import ./people { id_of, invited }
@@ -12,6 +12,7 @@ import ./reports
 import ./requests
 import ./team { Editor, Team, at_work, stretch_terms, volume_terms }
 import ./stretches
+import ./volumes
 
 // This fails if a user can see or change what's another's, or use what's only for a chief. It finds
 // each export by itself.
@@ -22,7 +23,8 @@ test "each route keeps users apart" with scenarios {
     :shared("/_calls/reset/*"),
 
     // The whole team sees an open volume's figures. The tests below cover what these hide.
-    :shared("/_calls/volumes/* /_calls/history/* /_calls/stretches/get /_calls/reports/list"),
+    :shared("/_calls/volumes/get /_calls/volumes/list /_calls/history/*"),
+    :shared("/_calls/stretches/get /_calls/reports/list"),
     :shared("/_calls/reports/unreported"),  // These are just the months that the list lacks.
   ])
 }
@@ -154,6 +156,11 @@ fn pry(editor: Editor, team: Team, plan: Plan) {
     expect outsider.send(Server.plans.add(plan.terms)) fails _
     expect outsider.send(Server.plans.change(plan.id, Edit.of(plan.terms, plan.terms))) fails _
     expect outsider.send(Server.plans.open(Seen.of(plan))) fails _
+    for id in [copy team.volume, copy plan.id] {
+      heading = plan.terms.heading()
+      expect outsider.send(Server.volumes.correct(id, Edit.of(heading, heading))) fails _
+    }
+
     for stretch in plan.stretches {
       expect outsider.send(
         Server.reports.hand_in(stretch.id, anns.value.month, figures, "")
@@ -206,7 +213,7 @@ fn set_up_users(name: Str) -> Customer {
     staff: [copy chief],  // They may see every user's data.
     staff_only: [
       "/_calls/people/*", "/_calls/plans/*", "/_calls/reports/accept", "/_calls/reports/send_back",
-      "/_calls/stretches/revise_entries", "/_calls/stretches/hand_over",
+      "/_calls/stretches/revise_entries", "/_calls/stretches/hand_over", "/_calls/volumes/correct",
     ],
     refused: [(signed_out, "/_calls/account/my_name")],
     leavers: [(leaver, chief.new_call(Server.people.set_disabled(leaver_id, true)))],
@@ -241,7 +248,7 @@ fn plan_a_sequel(chief: TestClient, editor_id: Str) {
   chief.send(Server.plans.remove_stretch(Seen.of(dropped)))
 }
 
-// Has the chief make each change to a person, and to the stretches of an open volume. One of those
+// Has the chief make each change to a person, and to an open volume and its stretches. One of those
 // is left with someone who is disabled, so that the search can hand it over too.
 fn manage_the_team(chief: TestClient, name: Str, successor_id: Str) {
   [gone, unwanted, _] = ["gone", "unwanted", "awaited"].map(kind => {
@@ -259,7 +266,11 @@ fn manage_the_team(chief: TestClient, name: Str, successor_id: Str) {
   chief.send(Server.people.withdraw(unwanted))
   chief.send(Server.stretches.hand_over(stretch, successor_id))
 
-  // This goes there and back, so that what the chief saw still matches when it's replayed.
+  // These go there and back, so that what the chief saw still matches when it's replayed.
   chief.send(Server.stretches.revise_entries(stretch, Seen.of(10), 25))
   chief.send(Server.stretches.revise_entries(stretch, Seen.of(25), 10))
+  heading = volume_terms().heading()
+  retitled = Heading { ..heading, title: "The last volume" }
+  _ = chief.send(Server.volumes.correct(volume, Edit.of(heading, retitled)))
+  _ = chief.send(Server.volumes.correct(volume, Edit.of(retitled, heading)))
 }

@@ -1,7 +1,13 @@
+import calls { Edit }
+import tasks
 import test_tabs { BrowserTab, css }
-import server/scenarios
+import server/scenarios { kill, start }
+import ../share/terms { Figures, Heading, Title }
+import ./history
 import ./main { play }
-import ./team { Pair, pair }
+import ./reports
+import ./team { Pair, month, pair, planning }
+import ./volumes
 
 with scenarios
 
@@ -38,4 +44,74 @@ test "a chief corrects an open volume's title and first month, on the record" wi
 fn save_first_month(tab: BrowserTab, month: Str) {
   tab.type("First month of work", month)
   tab.click("Save")
+}
+
+// An edit of the heading that `pair` gives its volume.
+fn edit_to(title: Title, first_month: Str, from: Str = "2027-01") -> Edit<Heading> {
+  Edit.of(
+    Heading { title: "Volume I", first_month: month(from) },
+    Heading { title, first_month: month(first_month) },
+  )
+}
+
+test "only a chief corrects a volume, from what they saw, and only a change is recorded" {
+  play(() => {
+    Pair { chief, volume, cy, .. } = pair()
+    retitling = Server.volumes.correct(volume, edit_to("Volume One", "2027-01"))
+    expect cy.client.send(retitling) fails e and e.kind is :forbidden
+    _ = chief.send(Server.volumes.correct(volume, edit_to("Volume I", "2027-01")))
+    _ = chief.send(retitling)
+    expect chief.send(Server.volumes.correct(volume, edit_to("Volume 1", "2027-01"))) fails e
+      and e.code == "changed_elsewhere"
+
+    kill()
+    start([])
+    expect cy.client.send(Server.history.list(volume)).map(it => it.text)
+      == ["Chief editor corrected the volume's title from “Volume I” to “Volume One”."]
+  })
+}
+
+test "a plan is edited, and not corrected" {
+  play(() => {
+    team = planning()
+    retitling =
+      Server.volumes.correct(team.volume, edit_to("Volume One", "2026-09", from: "2026-09"))
+    expect team.chief.send(retitling) fails e and e.kind is :not_found
+  })
+}
+
+test "any stretch's report holds the first month back, until it's withdrawn" {
+  play(() => {
+    Pair { chief, volume, cy, bo } = pair(first_month: "2026-10")
+    _ = cy.hand_in("2026-12", 1, 9)
+    chief.send(Server.reports.send_back(bo.hand_in("2026-11", 0, 0), "Recount."))
+    later = Server.volumes.correct(volume, edit_to("Volume I", "2026-12", from: "2026-10"))
+    expect chief.send(later) fails e and e.message.contains("a report for November 2026")
+    bo.client.send(Server.reports.withdraw(bo.report("2026-11")))
+    _ = chief.send(later)
+  })
+}
+
+test "an earlier first month can make a report due" {
+  play(() => {
+    Pair { chief, volume, cy, bo } = pair()
+    _ = chief.send(Server.volumes.correct(volume, edit_to("Volume I", "2026-12")))
+    expect cy.give(bo.ask(cy, 1), 1) fails e and e.message.contains("for December 2026")
+  })
+}
+
+test "of a report and a later first month that are sent at once, just one is saved" {
+  play(() => {
+    Pair { chief, volume, cy, .. } = pair()
+    nothing = Figures { entries: 0, lines: 0 }
+    simulate(only: [], () => {
+      replies = tasks.map_index(2, i => match i {
+        0 => chief.post_call(Server.volumes.correct(volume, edit_to("Volume I", "2027-02")))
+        else =>
+          cy.client.post_call(Server.reports.hand_in(cy.stretch, month("2027-01"), nothing, ""))
+      })
+
+      expect replies.map(it => it.status()).sorted() == [200, 400]
+    })
+  })
 }

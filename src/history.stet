@@ -1,9 +1,9 @@
 // What has changed in a volume since it was opened, for the whole team to read.
 import server/backend { User }
-import ../share/wording
+import ../share/wording { month_name }
 import ./access { Gift }
 import ./account { name_of }
-import ./rows { Amendment, Reversal }
+import ./rows { Amendment, Correction, Reversal }
 import ./state { State }
 
 pub data Event { key id: Text, at: Moment, stretch_ids: List<Text>, text: Text }
@@ -11,7 +11,7 @@ pub data Event { key id: Text, at: Moment, stretch_ids: List<Text>, text: Text }
 // The newest comes first.
 export query list(user: User, db: State, volume_id: Text) -> List<Event> {
   _ = access.volume(db, user, volume_id)
-  var events = List<Event>()
+  var events = access.corrections(db, volume_id).map(((id, it)) => correction_event(db, id, it))
   for stretch_id in access.stretch_ids(db, volume_id) {
     for gift in access.gifts_from(db, stretch_id) { events.push(gift_event(db, stretch_id, gift)) }
     for (id, amendment) in access.amendments(db, stretch_id) {
@@ -29,6 +29,18 @@ export query list(user: User, db: State, volume_id: Text) -> List<Event> {
 export query of_stretch(user: User, db: State, id: Text) -> List<Event> {
   (stretch, _) = access.stretch(db, id)
   list(user, db, stretch.volume_id).filter(it => it.stretch_ids.has(id))
+}
+
+fn correction_event(db: State, id: Str, correction: Correction) -> Event {
+  Correction { chief_id, at, was, now } = correction
+  var changes = List<Text>()
+  if was.title != now.title { changes.push("title from “{was.title}” to “{now.title}”") }
+  if was.first_month != now.first_month {
+    changes.push("first month from {month_name(was.first_month)} to {month_name(now.first_month)}")
+  }
+
+  text = "{name_of(db, chief_id)} corrected the volume's {changes.join(", and its ")}."
+  Event { id, at, stretch_ids: [], text }
 }
 
 fn gift_event(db: State, giver_id: Str, gift: Gift) -> Event {
@@ -54,7 +66,7 @@ fn amendment_event(db: State, stretch_id: Str, id: Str, amendment: Amendment) ->
 
 fn reversal_event(db: State, id: Str, reversal: Reversal) -> Event {
   Reversal { chief_id, at, stretch_id, month, figures } = reversal
-  report = "{label(db, stretch_id)}'s report for {wording.month_name(month)}"
+  report = "{label(db, stretch_id)}'s report for {month_name(month)}"
   totals = "{wording.entries(figures.entries)} in {wording.lines(figures.lines)}"
   text = "{name_of(db, chief_id)} returned {report}, which had been accepted with {totals}."
   Event { id, at, stretch_ids: [stretch_id], text }

@@ -1,5 +1,6 @@
 // Planning a volume. A chief can change anything in a plan, until they open it to the editors.
 import calls { Edit, Seen }
+import time { YearMonth }
 import server/backend { Staff, Tx }
 import ../share/terms { StretchTerms, VolumeTerms }
 import ./access
@@ -28,7 +29,7 @@ export query get(chief: Staff, db: State, id: Text) -> Plan {
 }
 
 export mutation add(_: Staff, edit db: State, edit tx: Tx, terms: VolumeTerms) -> Text {
-  check_first_month(terms)
+  check_first_month(terms.first_month)
   id = tx.new_id()
   db.volumes.insert(id, Volume { terms })
   id
@@ -42,14 +43,14 @@ export mutation change(
 ) -> VolumeTerms {
   var volume = access.plan(db, chief, id)
   volume.terms = terms.over(volume.terms)
-  check_first_month(volume.terms)
+  check_first_month(volume.terms.first_month)
   db.volumes.put(id, volume)
   volume.terms
 }
 
 // A browser's month field takes 27 for the year 0027.
-fn check_first_month(terms: VolumeTerms) {
-  if terms.first_month.year < earliest_year {
+pub fn check_first_month(month: YearMonth) {
+  if month.year < earliest_year {
     fail calls.invalid("Enter the year in full, from {earliest_year} on.")
   }
 }

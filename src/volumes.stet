@@ -1,12 +1,16 @@
-// The volumes and their stretches, as the team sees them.
+// The volumes and their stretches, as the team sees them, and what a chief can still correct.
+import calls { Edit }
 import time { YearMonth }
-import server/backend { Now, User }
+import server/backend { Now, Staff, Tx, User }
 import ../share/alphabet { Span }
 import ../share/room { Room }
-import ../share/terms { VolumeTerms }
+import ../share/terms { Heading, VolumeTerms }
+import ../share/wording { month_name }
 import ./access
 import ./account
+import ./plans
 import ./reports
+import ./rows { Correction, Volume }
 import ./state { State }
 import ./waits
 
@@ -59,4 +63,45 @@ export query get(user: User, db: State, now: Now, id: Text) -> ShownVolume {
 
 export query list(user: User, db: State, now: Now) -> List<ShownVolume> {
   access.volumes(db, user).map(((id, _)) => get(user, db, now, id))
+}
+
+export mutation correct(
+  chief: Staff,
+  edit db: State,
+  edit tx: Tx,
+  id: Text,
+  edited: Edit<Heading>,
+) -> Heading {
+  saved = access.volume_to_correct(db, chief, id)
+  was = saved.terms.heading()
+  now = edited.over(was)
+  if now == was { return was }
+
+  Heading { title, first_month } = now
+  check_start(db, id, first_month)
+  db.volumes.put(id, Volume { ..saved, terms: VolumeTerms { ..saved.terms, title, first_month } })
+  db.corrections.insert((id, tx.new_id()), Correction {
+    chief_id: tx.user_id,
+    at: tx.now,
+    was,
+    now,
+  })
+
+  now
+}
+
+// The rules would all hold if every correction were refused, so this claims exactly when a first
+// month is allowed.
+fn check_start(db: State, volume_id: Str, month: YearMonth) {
+  claim succeeds
+    == (month.year >= 1900 and every _, report in db.reports.contents() {
+      db.stretches.row(report.stretch_id)?.volume_id != volume_id or month <= report.month
+    })
+
+  plans.check_first_month(month)
+  if db.first_reported(volume_id) is some(reported) and reported < month {
+    fail calls.invalid(
+      "There's a report for {month_name(reported)}, so work can't start later than that."
+    )
+  }
 }

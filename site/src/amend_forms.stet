@@ -1,11 +1,39 @@
-// What a chief can change about a stretch once its volume is open.
+// What a chief can change about a volume or a stretch once the volume is open.
 import calls
+import editing { Draft }
 import ../../share/wording
 import ../../src/people
 import ../../src/stretches
-import ../../src/volumes { ShownStretch }
+import ../../src/volumes { ShownStretch, ShownVolume }
 import ./layout { Field, FormButtons, FormDialog }
 import ./parts { name_and_email }
+
+pub view CorrectButton(volume: ShownVolume) {
+  var is_open = false
+
+  <button class="ghost" on.click={@is_open = true}>"Correct the volume"</button>
+  if @is_open { <HeadingForm volume={volume} on.close={@is_open = false}/> }
+}
+
+view HeadingForm(volume: ShownVolume, on.close) {
+  var draft = Draft.of(volume.terms.heading())
+
+  <FormDialog title="Correct the volume" on.close={on.close()}>
+    <form
+      edits={edit @draft}
+      key={volume.id}
+      on.submit={
+        await Server.volumes.correct(volume.id, form)
+        on.close()
+      }
+    >
+      <Field label="Title" value={edit @draft.title} required/>
+      <Field label="First month of work" value={edit @draft.first_month} type="month" placeholder="2027-01" required/>
+      <p class="muted">"The old and new values go in the history. The volume's other terms are fixed."</p>
+      <FormButtons label="Save" on.cancel={on.close()}/>
+    </form>
+  </FormDialog>
+}
 
 pub view AmendButtons(stretch: ShownStretch) {
   var is_revising = false

@@ -3,8 +3,10 @@ import fields
 import extra/data_table
 import ../../share/outlook { Outlook }
 import ../../share/wording
+import ../../src/account
 import ../../src/history
 import ../../src/volumes { ShownStretch, ShownVolume }
+import ./amend_forms { CorrectButton }
 import ./fore_edge { ForeEdge }
 import ./layout { Shell, Stat }
 import ./parts { Forecast, History, can_give, forecast, most_to_give }
@@ -12,6 +14,7 @@ import ./parts { Forecast, History, can_give, forecast, most_to_give }
 view VolumeScreen(id: Text) at "/volumes/{id}" in Shell {
   live volume = await Server.volumes.get(id)
   live events = await Server.history.list(id)
+  live is_chief = await Server.account.is_chief()
   live terms = @volume.terms
 
   <title>{@terms.title}</title>
@@ -22,6 +25,7 @@ view VolumeScreen(id: Text) at "/volumes/{id}" in Shell {
         "{wording.lines(@terms.total)}, or {wording.pages(@terms.total, @terms.lines_per_page)}"
       </p>
     </hgroup>
+    if @is_chief and @volume.is_open { <CorrectButton volume={@volume}/> }
   </header>
   if @volume.is_open {
     <VolumeStats volume={@volume}/>
