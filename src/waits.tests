@@ -126,12 +126,13 @@ test "every screen that says what a stretch can give says that it's waiting, unt
     expect tab.is_disabled("A, Chief editor")
     tab.click("Cancel")
     tab.visit("/volumes/{volume}")
-    expect tab.texts(css("td")).chunks(8).map(it => it[6])
-      == ["nothing until 7 February 2027, 12:00 UTC", "600"]
+    expect tab.texts(css("td")).chunks(8).map(it => it[6]) == ["0", "600"]
+    expect tab.texts(css(".alert")) == [nothing_yet]
 
     chief.send(Server.people.set_disabled(cy.id, false))
     chief.send(Server.stretches.hand_over(cy.stretch, cy.id))
     tab.reload()
     expect tab.texts(css("td")).chunks(8).map(it => it[6]) == ["600", "600"]
+    expect tab.count(css(".alert")) == 0
   })
 }

@@ -21,12 +21,6 @@ pub fn most_to_give(stretch: ShownStretch) -> Int {
   if stretch.waits_until is none { stretch.room.spare() } else { 0 }
 }
 
-// The same, or when the stretch's wait ends.
-pub fn can_give(stretch: ShownStretch) -> Text {
-  end = stretch.waits_until else return stretch.room.spare().with_commas()
-  "nothing until {wording.moment(end)}"
-}
-
 pub view WaitNotice(stretch: ShownStretch) {
   if stretch.waits_until is some(end) {
     <p class="alert warning">{wording.wait(stretch.span.label(), end)}</p>

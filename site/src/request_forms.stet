@@ -6,7 +6,7 @@ import ../../share/wording
 import ../../src/requests { ShownRequest }
 import ../../src/volumes { ShownStretch }
 import ./layout { Field, FormButtons, FormDialog }
-import ./parts { Forecast, can_give }
+import ./parts { Forecast }
 
 pub view AskForm(stretch: ShownStretch, others: List<ShownStretch>, on.close) {
   var giver_id = ""
@@ -60,6 +60,11 @@ pub view AskForm(stretch: ShownStretch, others: List<ShownStretch>, on.close) {
       <FormButtons label="Ask" on.cancel={on.close()}/>
     </form>
   </FormDialog>
+}
+
+fn can_give(stretch: ShownStretch) -> Text {
+  end = stretch.waits_until else return stretch.room.spare().with_commas()
+  "nothing until {wording.moment(end)}"
 }
 
 pub view GiveForm(request: ShownRequest, on.close) {

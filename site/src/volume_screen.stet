@@ -9,7 +9,7 @@ import ../../src/volumes { ShownStretch, ShownVolume }
 import ./amend_forms { CorrectButton }
 import ./fore_edge { ForeEdge }
 import ./layout { Shell, Stat }
-import ./parts { Forecast, History, can_give, forecast, most_to_give }
+import ./parts { Forecast, History, WaitNotice, forecast, most_to_give }
 
 view VolumeScreen(id: Text) at "/volumes/{id}" in Shell {
   live volume = await Server.volumes.get(id)
@@ -31,6 +31,7 @@ view VolumeScreen(id: Text) at "/volumes/{id}" in Shell {
     <VolumeStats volume={@volume}/>
     <ForeEdge stretches={@volume.stretches}/>
     <StretchTable stretches={@volume.stretches}/>
+    for stretch in @volume.stretches { <WaitNotice stretch={stretch}/> }
     <section>
       <h2>"Since it was opened"</h2>
       <History events={@events}/>
@@ -122,7 +123,7 @@ view StretchTable(stretches: List<ShownStretch>) {
         "lines" => <Progress done={row.lines} whole={room.allowance}/>
         "pace" => "{wording.length(row.pace)}"
         "left" => <b>{wording.length(row.left)}</b>
-        "spare" => "{can_give(stretches[row.position])}"
+        "spare" => "{row.spare.with_commas()}"
         else => <Forecast room={room}/>
       }
     }
