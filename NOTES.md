@@ -2,10 +2,7 @@
 
 ## Open questions for the owner
 - **Should an editor who has their stretch back wait for whoever held it meanwhile?** Today they do, if it was taken from that person too. Say that it's taken from Cy and given to Dee, and then taken from Dee and given back. Rule 10 protects Dee as well, so Cy can give nothing for 30 days. The alternative is to let the earlier editor give at once, without Dee's consent.
-- **Are the limits in rule 9 high enough?** The spec has none.
-- **Is "the current pace" the whole stretch's, or the last few months'?** It's taken as the average length of all the entries accepted so far.
-- **May a report be withdrawn once it's been accepted and returned?** No, since that let an editor give away lines that the chief had accepted as used. It can be corrected, even to nothing, and the lines that were accepted count as used until a chief accepts it again.
-- **When does a volume's total become fixed?** When the chief opens it. Until then it's a plan that only chiefs see, and any of it can be changed.
+- **Should a stretch whose entries are all reported still have to report last month before it gives?** Today it needn't, since no report is shown as due from it. So it could give lines that it used last month on revising those entries. The alternative is a report every month, if only an empty one, from any stretch that gives.
 
 ## Rules that must always hold
 1. Once a volume is open, its total never changes, and its stretches' allowances add up to exactly that total. Its stretches and their letters are fixed too.
@@ -31,13 +28,14 @@
 | A chief editor | Everything, including plans and email addresses | Plans, opens and corrects volumes, accepts and returns reports, revises a number of entries, hands over a stretch, and invites people |
 
 ## Other rules
+- Until a volume is opened, it's a plan that only chiefs see, and any of it can be changed.
 - A chief can correct an open volume's title and first month, with a plan's checks. The first month can't be later than any of its reports, accepted or not. Its minimum and page size are fixed, and it can't be scrapped.
 - A stretch includes every word that begins with its last letters, and can't overlap another. Gaps are allowed. Letters are compared without case, so ß counts as ss, and others outside a–z come after z.
 - A stretch has one report for each month, from the volume's first month to the current one in UTC, in any order. Last month's is due unless it's before the first month, or all of the entries are reported. Any report for it will do, even an empty or a returned one. A stretch with a report due can still be asked for lines, and can decline.
 - Lines count as used from when they're handed in, even if the report is returned. An entry's minimum stays reserved until it's accepted.
 - A report has at least one line for each entry. It may have no entries, and it may overspend the allowance.
 - An editor can correct a report unless it's accepted, and withdraw it unless it's accepted or holds lines that were. A chief can return even an accepted one, and always gives a reason, which stays out of the history. Other returns and acceptances aren't in the history. A chief may accept their own reports.
-- Only accepted reports count toward the averages and the overrun. The average left is rounded down, and the projection up.
+- Only accepted reports count toward the averages and the overrun, and the current pace is the average of all of a stretch's accepted entries. The average left is rounded down, and the projection up.
 - A volume's overrun is the sum of its stretches', so one that runs short offsets one that runs long. A stretch with no accepted entries is taken to fill its allowance.
 - A request is to another stretch of the same volume, for no more than that can give at the time, and holds nothing back. A stretch has one open request to each other stretch at most.
 - An editor may give fewer lines than were asked for, which closes the request. The answer stays on the asker's desk for two weeks.

@@ -25,12 +25,12 @@ Open http://127.0.0.1:8081, sign in as that chief, and invite your editors under
 - In an open volume, each handover, revision of entries or correction of the title or first month saves exactly one record, with the old and new values, the chief and the time. No such record is made up, edited or removed.
 - So does each return of an accepted report, whose record has the chief, the time, the stretch, the month and the figures that had been accepted.
 - Only a stretch's editor hands in its reports. Only a chief accepts or returns one, and that doesn't alter its figures. A stretch's totals are the sums of its reports.
-- Nobody is given a name that another member has, ignoring case and spaces at either end.
+- Nobody is given a name that another member has, ignoring case and spaces at either end. That takes the word of Stet's `unicode.name_key` for which names match.
 - A stretch asks another at most 20 times in a month, only a chief can take a report past 20 remarks, and a volume isn't given a first month before 1900. Working out a request's month is only tested.
 
-**Where those proofs stop.** Tests play out the first three, and NOTES.md asks the owner about them.
+**The limits that remain.** Tests play out an example of each of the first three.
 - **After 30 days, the successor's consent is enough.** So a chief who disables an editor, takes the stretch and waits can then lower its entries and give its lines away. Each step is on record but the disabling.
-- **The app knows only the figures that are reported.** An editor can leave out this month or an older one, or report too little for last month, give the lines away, and then put that right. A chief can accept too few lines or too many entries, even for their own stretch, and undo that after a gift. The history then shows the return.
+- **The app knows only the figures that are reported.** An editor can leave out this month or an older one, or report too little for last month, give the lines away, and then put that right. A chief can accept too few lines or too many entries, even for their own stretch, and undo that after a gift. The history then shows the return. A chief can also stop a report from being due, by lowering the entries to those reported or moving the first month, and that's in the history too.
 - **Names can still look alike.** A record names an account, and the history shows that account's present name. Someone can copy a colleague's with a Cyrillic letter, or take one that has been given up or withdrawn, and namesakes who were already saved stay. It's only tested that a gift is marked if the stretch's present editor didn't make it.
 - **Only the sums are checked against what an earlier release saved.** A report that was returned before accepted lines were held doesn't hold any, one that was returned before returns were recorded isn't in the history, and rows that were already past a limit stay.
 
@@ -40,13 +40,13 @@ Open http://127.0.0.1:8081, sign in as that chief, and invite your editors under
 - A stretch's overrun is the fewest extra lines that would let the editor keep their pace. Until an entry is accepted, it's only what's overspent.
 - A volume's overrun is the sum of its stretches'. It's never less than what the volume has overspent, and it's exact once every entry is accepted.
 - The checks on a gift's size, a report's month and figures, a revised number of entries, a corrected first month and a new name pass exactly when NOTES.md allows them. That a valid call gets through the rest of its mutation is only tested.
-- A stretch's wait ends exactly 720 hours after it was last taken from someone other than its present editor. Refusing requests meanwhile, and saying so on the screens, are only tested.
+- An editor's wait to give from a stretch ends exactly 720 hours after it was last taken from someone else. Refusing requests meanwhile, and saying so on the screens, are only tested.
 - A report is only called due if it's last month's, is missing, and is one that the stretch has to hand in.
 - A gift is recorded for the amount that the editor agreed to, and declining or withdrawing a request never grants it. Whichever of their pending reports are then accepted as they stand, their remaining entries keep the minimum.
 
 **Checked at run time, but not proved.** No more entries are reported than a stretch has, and only a chief sets someone else's name. The proofs about a volume's total also lean on checks that a gift stays within one volume, and that a planned stretch has no reports or gifts.
 
-**Only tested.** The screens and their drawings, that a report or a request is saved with the figures that were entered, turning the records into the history's sentences, overlapping stretches, and who sees what.
+**Only tested.** The screens and their drawings, that a report, a request or a correction is saved with what was entered, turning the records into the history's sentences, overlapping stretches, and who sees what.
 - The function that opens a remark on a report is proved to do so only for its stretch's editor or a chief, and every mutation is proved to file a remark under its report's stretch. Tests look for leaks of remarks, requests, plans and email addresses in the replies to reads and writes, but not in their timing.
 - src/model.tests compares the server with a plain model, over long runs of reports, gifts and revisions.
 - A search of generated requests looks for a broken rule or a panic. It gets every mutation to save but two: joining, which is turned off, and setting a password, whose link works once. Each of those has a scene.
