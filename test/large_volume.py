@@ -1,6 +1,6 @@
 #!/usr/bin/env python3
 """Runs the built server on a volume of 52 stretches with five years of reports, answers 51 requests
-to one stretch at once, and then kills the server and reads everything back."""
+to one stretch at once, corrects the volume, and then kills the server and reads everything back."""
 import json
 import os
 import string
@@ -79,6 +79,15 @@ def report_five_years(stretch):
         call("reports/accept", seen=listed["report"])
 
 
+def redo_five_years(stretch):
+    for listed in call("reports/list", stretch_id=stretch):
+        call("reports/send_back", seen=listed["report"], reason="Recount.")
+    for listed in call("reports/list", stretch_id=stretch):
+        call("reports/correct", seen=listed["report"], figures=listed["report"]["figures"], note="")
+    for listed in call("reports/list", stretch_id=stretch):
+        call("reports/accept", seen=listed["report"])
+
+
 def catch_up(stretch):
     """Hands in last month so that the stretch can give, and this one in case it ends meanwhile."""
     nothing = {"entries": 0, "lines": 0}
@@ -116,7 +125,13 @@ with tempfile.TemporaryDirectory() as data, ThreadPoolExecutor(16) as pool:
             request = call("requests/ask", asker_id=giver, giver_id=colleague, lines=1, reason="")
             call("requests/withdraw", id=request)
 
+        redo_five_years(askers[0])
+        heading = {"title": "A to Z", "first_month": MONTHS[0]}
+        earliest = heading | {"first_month": "1900-01"}
+        call("volumes/correct", id=volume, edited={"was": heading, "now": earliest})
+
     with server(data):
+        assert len(call("history/list", volume_id=volume)) == 11 + len(MONTHS) + 1
         rooms = [it["room"] for it in call("volumes/get", id=volume)["stretches"]]
         assert sorted(it["allowance"] for it in rooms) == [16_700] + [20_000] * 40 + [20_300] * 11
         assert all(it["accepted"] == {"entries": 1_200, "lines": 15_000} for it in rooms)
