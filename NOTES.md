@@ -1,37 +1,39 @@
 # Notes
 
 ## Open questions for the owner
-- **Should an editor who has their stretch back wait for whoever held it meanwhile?** Today they do, if it was taken from that person too. Say that it's taken from Cy and given to Dee, and then taken from Dee and given back. Rule 10 protects Dee as well, so Cy can give nothing for 30 days. The alternative is to let the earlier editor give at once, without Dee's consent.
-- **Should a stretch whose entries are all reported still have to report last month before it gives?** Today it needn't, since no report is shown as due from it. So it could give lines that it used last month on revising those entries. The alternative is a report every month, if only an empty one, from any stretch that gives.
+- **Should a split's suggestion be held to the most lines that can go?** Today it's the ticket's formula as it stands, which can be more than that while a report is waiting. Say that a stretch has 2,000 lines and 200 entries, of which 50 are handed in with 600 lines, and that the other 150 go. The form suggests 1,400, but only 1,200 can go, since the 50 keep their minimum until they're accepted. It says so, and the chief has to enter fewer.
 
 ## Rules that must always hold
-1. Once a volume is open, its total never changes, and its stretches' allowances add up to exactly that total. Its stretches and their letters are fixed too.
-2. Once a volume is open, lines leave a stretch only when its own editor gives them. Not even the chief can take them, or take the stretch from an editor whose account is enabled.
+1. Once a volume is open, its total never changes, and its stretches' allowances add up to exactly that total. Its stretches and their letters change only by an agreed split.
+2. Once a volume is open, lines leave a stretch only when its own editor gives them, by a gift or a split. Not even the chief can take them, or take the stretch from an editor whose account is enabled.
 3. Nobody gives away lines that they've already used, or the minimum reserved for each unwritten entry, even when two requests are answered at once. Accepted lines stay used until a chief accepts other figures.
-4. Every line that moves was asked for, and is on record. A request is answered once, and its answer never changes.
+4. Every line that moves was asked for or proposed, and is on record. A request or a proposal is answered once, and its answer never changes.
 5. Only a stretch's editor hands in its reports, and only the chief accepts or returns them. The chief can't alter the figures.
 6. A stretch's totals are the sums of its reports, and no more entries are reported than it has.
 7. A stretch starts with the minimum for each entry, and its entries are only raised as far as its spare lines can reserve that.
 8. Once a volume is open, every handover and revision of entries is on record. Those records and a gift's say truly what changed, who did it and when, and are never altered.
 9. A stretch asks another at most 20 times in a calendar month in UTC, an editor adds no note to a report that has 20 remarks, and a volume's first month is in 1900 or later. Otherwise one editor could save more than their colleagues' screens can load.
-10. For 30 days (720 hours) after a stretch is taken from its editor, none of its lines leave without that editor's consent. Later handovers don't shorten this. A chief who hands over their own stretch starts no wait.
-11. No stretch gives lines while last month's report is due.
+10. For 30 days (720 hours) after a stretch is taken from its editor, none of its lines leave without that editor's consent. Later handovers don't shorten this. A chief who hands over their own stretch starts no wait, and an agreed proposal neither starts nor ends one.
+11. No stretch gives lines, by a gift or a split, while last month's report is due.
 12. Every return of an accepted report is on record, with the chief, the time, the stretch, the month and the figures that had been accepted. That record is true, and never changes.
 13. Nobody is given a name that another member has, even a disabled or invited one.
 14. Every correction of an open volume's title or first month is on record, with the old and new values, the chief and the time. That record is true, and never changes. No report is from before its volume's first month.
+15. No stretch is split, or passed on from an editor who is still on the team, unless its editor agrees to exactly those terms. That agreement is truly on record, and never changes. A chief who hands over their own stretch agrees by doing so.
+16. A split neither makes nor loses a line or an entry, and leaves both parts their used and reserved lines, even if a gift is made at the same moment.
+17. No word belongs to two stretches of a volume.
 
 ### Who may see and do what
 | | Sees | Does |
 |-|-|-|
 | A visitor | Nothing | Signs in, if they've been invited |
-| An editor | Every open volume's figures and history. The remarks on their own stretches' reports, and the requests to or from those stretches | Hands in, corrects and withdraws their own reports. Asks for lines, and answers those who ask them |
-| A chief editor | Everything, including plans and email addresses | Plans, opens and corrects volumes, accepts and returns reports, revises a number of entries, hands over a stretch, and invites people |
+| An editor | Every open volume's figures and history. The remarks on their own stretches' reports, the requests to or from those stretches, and the proposals that are put to them | Hands in, corrects and withdraws their own reports. Asks for lines, and answers those who ask them. Agrees to a proposal for their stretch, or declines it |
+| A chief editor | Everything, including plans and email addresses | Plans, opens and corrects volumes, accepts and returns reports, revises a number of entries, hands over a stretch, makes a proposal or withdraws any, and invites people |
 
 ## Other rules
 - Until a volume is opened, it's a plan that only chiefs see, and any of it can be changed.
 - A chief can correct an open volume's title and first month, with a plan's checks. The first month can't be later than any of its reports, accepted or not. Its minimum and page size are fixed, and it can't be scrapped.
 - A stretch includes every word that begins with its last letters, and can't overlap another. Gaps are allowed. Letters are compared without case, so ß counts as ss, and others outside a–z come after z.
-- A stretch has one report for each month, from the volume's first month to the current one in UTC, in any order. Last month's is due unless it's before the first month, or all of the entries are reported. Any report for it will do, even an empty or a returned one. A stretch with a report due can still be asked for lines, and can decline.
+- A stretch has one report for each month, from its first month to the current one in UTC, in any order. That's the volume's first month, or the month in UTC of the split that made the stretch if that's later. Last month's is due unless it's before the stretch's first month, or all of the entries are reported. Any report for it will do, even an empty or a returned one. A stretch with a report due can still be asked for lines, and can decline. A due report counts as waiting on its editor's desk, and is marked in the volume's table.
 - Lines count as used from when they're handed in, even if the report is returned. An entry's minimum stays reserved until it's accepted.
 - A report has at least one line for each entry. It may have no entries, and it may overspend the allowance.
 - An editor can correct a report unless it's accepted, and withdraw it unless it's accepted or holds lines that were. A chief can return even an accepted one, and always gives a reason, which stays out of the history. Other returns and acceptances aren't in the history. A chief may accept their own reports.
@@ -45,3 +47,15 @@
 - While a stretch waits under rule 10, new requests to it are refused, and the screens say until when, in UTC. Its open requests stay open, and can be declined or withdrawn. It can still report, ask for lines and have its entries revised. Each saved handover counts from its own time.
 - Names are compared as letters are, without case or spaces at either end. A withdrawn invitation frees its name. Namesakes who were already saved keep theirs, but any change has to be to a free name. A chief who is added from the settings is "Chief editor", with a number if that's taken.
 - The history shows present names. Names can look alike, so a chief chooses an editor by name and email address, and the history marks each gift that wasn't made by the stretch's present editor.
+
+### Passing on a stretch
+- A chief proposes that a member who isn't disabled take over a stretch of an open volume, whole or in part. Its editor agrees or declines, even if they're that chief. Any chief can withdraw the proposal, and a handover ends it. It stands if its proposer is demoted or disabled.
+- A stretch has one open proposal at most, which holds nothing back. Its terms are checked when it's made and again on agreement, and a refused agreement leaves it open.
+- Only chiefs and the editor that it was put to see a proposal. An open one is on that editor's desk, on its proposer's and on the stretch's screen. Once it's closed it stays on the proposer's desk for two weeks, unless they withdrew it themselves.
+- A whole stretch goes to a different editor as in a handover, even with a report due or during a wait.
+- A part becomes a new stretch, for anyone, even the same editor. Both parts lie within the old letters, in either order, and don't overlap. Gaps are allowed.
+- At least one entry goes, and only unreported ones, and at least one stays. The new stretch gets at least the minimum for each entry. The old one keeps its used lines, and the minimum for each entry that isn't accepted.
+- The form suggests the unused lines × the entries going ÷ the unreported entries, rounded down.
+- A split can be proposed, but not agreed to, while the stretch has a report due or waits under rule 10.
+- Reports, remarks and requests stay with the old stretch. Each part's account shows the lines that were passed, apart from gifts.
+- The history shows each agreed proposal at the time of its agreement, and a split under both parts. Every event has the letters that its stretches had then. A list of requests has their present letters.
