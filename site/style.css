@@ -18,6 +18,7 @@ nav .badge { background: var(--primary); color: var(--primary-foreground) }
 .eyebrow { font: 600 0.75rem var(--font-sans); letter-spacing: 0.08em; text-transform: uppercase; color: var(--muted-foreground) }
 
 .headword { font-family: var(--font-heading); font-size: 1.1em; font-weight: 700 }
+.due { display: block; font-weight: 600; color: var(--over) }
 .form-dialog { width: 34rem }
 .form-dialog > h2 { margin-bottom: 1rem }
 .pair { display: grid; grid-template-columns: 1fr 1fr; gap: 1rem }

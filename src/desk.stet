@@ -41,7 +41,8 @@ export query get(user: User, db: State, now: Now) -> Desk {
 
 export query waiting_count(user: User, db: State, now: Now) -> Int {
   desk = get(user, db, now)
-  desk.returned.size + desk.to_answer.size + desk.to_review.size
+  due = desk.stretches.count(it => it.unreported.due is not none)
+  due + desk.returned.size + desk.to_answer.size + desk.to_review.size
 }
 
 fn Desk.add_own(edit self, user: User, db: State, now: Now, stretch: ShownStretch, volume: Str) {

@@ -1,10 +1,13 @@
 import tasks
 import test_tabs { css }
 import server/scenarios { becomes_true }
+import ./desk
 import ./main { play }
 import ./reports
 import ./requests
+import ./stretches
 import ./team { Pair, pair, set_clock }
+import ./people
 
 with scenarios
 
@@ -82,5 +85,32 @@ test "the giver is told which month to hand in, in place of the button that give
     _ = cy.hand_in("2026-12", 10, 200)
     expect becomes_true(15s, () => tab.is_visible("Give lines to B"))
     expect not tab.is_visible(december_first)
+  })
+}
+
+test "a due report waits on its own editor's desk, and is marked in the volume's table"
+    with test_tabs {
+  play(() => {
+    Pair { chief, volume, cy, bo } = pair(first_month: "2026-12")
+    chief.send(Server.reports.accept(bo.hand_in("2026-12", 10, 100)))
+    tab = cy.client.open_tab("/")
+    expect tab.is_visible("1 thing is waiting for you.") and tab.texts(css("nav .badge")) == ["1"]
+    expect [chief, bo.client].map(it => it.send(Server.desk.waiting_count())) == [0, 0]
+    tab.visit("/volumes/{volume}")
+    expect tab.texts(css("td")).chunks(8).map(it => it[6]) == ["600 Report due", "540"]
+
+    _ = cy.hand_in("2026-12", 10, 200)
+    tab.reload()
+    expect tab.texts(css("td")).chunks(8).map(it => it[6]) == ["400", "540"]
+    expect tab.count(css("nav .badge")) == 0
+  })
+}
+
+test "each of a person's due reports is counted" {
+  play(() => {
+    Pair { chief, cy, bo, .. } = pair(first_month: "2026-12")
+    chief.send(Server.people.set_disabled(bo.id, true))
+    chief.send(Server.stretches.hand_over(bo.stretch, cy.id))
+    expect cy.client.send(Server.desk.waiting_count()) == 2
   })
 }

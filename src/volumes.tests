@@ -20,9 +20,9 @@ test "a volume shows each stretch's figures, and their totals" with test_tabs {
       "9.1 | lines each, for 480 entries",
     ]
     expect tab.texts(css("td")).chunks(8).map(it => it.join(" | ")) == [
-      "A–B | Ann | 100 of 300 | 1,300 of 3,000 | 13.0 | 8.5 | 900 | 900 lines over",
+      "A–B | Ann | 100 of 300 | 1,300 of 3,000 | 13.0 | 8.5 | 900 Report due | 900 lines over",
       "C | Bo | 50 of 250 | 300 of 2,000 | 6.0 | 8.5 | 750 | 500 lines under",
-      "D–E | Cy | 0 of 80 | 0 of 1,000 | – | 12.5 | 680 | No pace yet",
+      "D–E | Cy | 0 of 80 | 0 of 1,000 | – | 12.5 | 680 Report due | No pace yet",
     ]
   })
 }

@@ -137,5 +137,5 @@ with tempfile.TemporaryDirectory() as data, ThreadPoolExecutor(16) as pool:
         assert all(it["accepted"] == {"entries": 1_200, "lines": 15_000} for it in rooms)
 
         began = time.monotonic()
-        assert call("desk/waiting_count") == 40
+        assert call("desk/waiting_count") == 40 + 51  # 40 requests, and 51 reports that are due
         print(f"The desk took {time.monotonic() - began:.3f} s.")

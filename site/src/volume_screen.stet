@@ -115,7 +115,7 @@ view StretchTable(stretches: List<ShownStretch>) {
 
   <data_table.Table table={@table} label="Stretches">
     view cell(row, field) {
-      ShownStretch { id, room, .. } = stretches[row.position]
+      ShownStretch { id, room, due, .. } = stretches[row.position]
       match field {
         "span" => <a class="row-link headword" href="/stretches/{id}">{row.span}</a>
         "editor" => "{row.editor}"
@@ -123,11 +123,19 @@ view StretchTable(stretches: List<ShownStretch>) {
         "lines" => <Progress done={row.lines} whole={room.allowance}/>
         "pace" => "{wording.length(row.pace)}"
         "left" => <b>{wording.length(row.left)}</b>
-        "spare" => "{row.spare.with_commas()}"
+        "spare" => <CanGive lines={row.spare} is_due={due is not none}/>
         else => <Forecast room={room}/>
       }
     }
   </data_table.Table>
+}
+
+// A stretch with a report due can be asked for its lines, but can't give them yet.
+view CanGive(lines: Int, is_due: Bool) {
+  <span>
+    {lines.with_commas()}
+    if is_due { " " <small class="due">"Report due"</small> }
+  </span>
 }
 
 view Progress(done: Int, whole: Int) {
