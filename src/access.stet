@@ -4,7 +4,7 @@ import calls
 import server/backend { Staff, User }
 import server/private_rows { Private }
 import ./roles
-import ./rows { Amendment, Correction, Remark, Report, Request, Reversal, Stretch, Volume }
+import ./rows { Amendment, Closing, Correction, Proposal, Remark, Report, Request, Reversal, Stretch, Volume }
 import ./state { State }
 
 pub fn is_chief(user: User) -> Bool { roles.is_chief(user.role) }
@@ -133,6 +133,45 @@ pub fn open_request(db: State, user: User, id: Str) -> Request {
   }
 }
 
+// ## Proposals
+
+// A later editor of the stretch doesn't see what was put to an earlier one.
+fn may_see_proposal(user: User, saved: Proposal) -> Bool {
+  is_chief(user) or saved.editor_id == user.id
+}
+
+// A stretch's open proposal, with its id.
+pub fn proposal_for(db: State, user: User, stretch_id: Str) -> (Text, Proposal)? {
+  (id, saved) = try db.proposals.find(it => it.open, stretch_id)
+  if may_see_proposal(user, saved) { (id, saved) } else { none }
+}
+
+pub fn proposal_to_answer(db: State, user: User, id: Str) -> Proposal {
+  saved = db.proposals.get(id) else fail calls.not_found(no_proposal)
+  if not may_see_proposal(user, saved) { fail calls.not_found(no_proposal) }
+  check_open(saved)
+  _ = own_stretch(db, user, saved.stretch_id)
+  if saved.editor_id != user.id { panic("a proposal ends when its stretch changes hands") }
+  saved
+}
+
+pub fn proposal_to_withdraw(db: State, _chief: Staff, id: Str) -> Proposal {
+  saved = db.proposals.get(id) else fail calls.not_found(no_proposal)
+  check_open(saved)
+  saved
+}
+
+const no_proposal = "There's no such proposal."
+
+fn check_open(saved: Proposal) {
+  closing = saved.closing else return
+  fail calls.invalid(match closing.outcome {
+    :agreed | :declined => "This proposal has already been answered."
+    :withdrawn => "This proposal has been withdrawn."
+    :ended => "This proposal has ended, since the stretch changed hands."
+  })
+}
+
 // ## History
 
 // The part of a granted request that the whole team sees.
@@ -158,4 +197,11 @@ pub fn amendments(db: State, stretch_id: Str) -> List<(Text, Amendment)> {
 
 pub fn reversals(db: State, stretch_id: Str) -> List<(Text, Reversal)> {
   db.reversals.all_with_key(it => it.stretch, stretch_id).map(row => (row.key().1, row.value()))
+}
+
+// The whole team sees a proposal once it's agreed to. These are in the order that they were made.
+pub fn agreements(db: State, stretch_id: Str) -> List<(Closing, Proposal)> {
+  db.proposals.all_with_key(it => it.agreed, stretch_id).values().map(it => {
+    (copy (it.closing else panic("it's been agreed to")), copy it)
+  })
 }

@@ -8,6 +8,7 @@ import ./account { joined, signed_in }
 import ./main { play }
 import ./people { id_of, invited }
 import ./plans { Plan, PlannedStretch }
+import ./proposals
 import ./reports
 import ./requests
 import ./team { Editor, Team, at_work, stretch_terms, volume_terms }
@@ -214,6 +215,7 @@ fn set_up_users(name: Str) -> Customer {
     staff_only: [
       "/_calls/people/*", "/_calls/plans/*", "/_calls/reports/accept", "/_calls/reports/send_back",
       "/_calls/stretches/revise_entries", "/_calls/stretches/hand_over", "/_calls/volumes/correct",
+      "/_calls/proposals/propose", "/_calls/proposals/withdraw",
     ],
     refused: [(signed_out, "/_calls/account/my_name")],
     leavers: [(leaver, chief.new_call(Server.people.set_disabled(leaver_id, true)))],

@@ -3,7 +3,7 @@ import server/backend { User }
 import ../share/wording { month_name }
 import ./access { Gift }
 import ./account { name_of }
-import ./rows { Amendment, Correction, Reversal }
+import ./rows { Amendment, Closing, Correction, Proposal, Reversal }
 import ./state { State }
 
 pub data Event { key id: Text, at: Moment, stretch_ids: List<Text>, text: Text }
@@ -20,6 +20,10 @@ export query list(user: User, db: State, volume_id: Text) -> List<Event> {
 
     for (id, reversal) in access.reversals(db, stretch_id) {
       events.push(reversal_event(db, id, reversal))
+    }
+
+    for (closing, proposal) in access.agreements(db, stretch_id) {
+      events.push(agreement_event(db, closing, proposal))
     }
   }
 
@@ -70,6 +74,14 @@ fn reversal_event(db: State, id: Str, reversal: Reversal) -> Event {
   totals = "{wording.entries(figures.entries)} in {wording.lines(figures.lines)}"
   text = "{name_of(db, chief_id)} returned {report}, which had been accepted with {totals}."
   Event { id, at, stretch_ids: [stretch_id], text }
+}
+
+fn agreement_event(db: State, closing: Closing, proposal: Proposal) -> Event {
+  Proposal { stretch_id, span, chief_id, editor_id, successor_id, .. } = proposal
+  (chief, editor, successor) =
+    (name_of(db, chief_id), name_of(db, editor_id), name_of(db, successor_id))
+  text = "{chief} proposed that {span.label()} pass from {editor} to {successor}, and {editor} agreed."
+  Event { id: closing.id, at: closing.at, stretch_ids: [stretch_id], text }
 }
 
 fn label(db: State, stretch_id: Str) -> Text { access.stretch(db, stretch_id).0.span.label() }

@@ -1,9 +1,11 @@
 // The history is all that holds a chief to account, so it has to be whole and true.
 import server/members { Members }
+import ./agreements { agreed }
 import ./rows { Change, Correction, Report, Reversal }
 import ./state { State }
 
-// Each change to the entries or the editor of an open volume's stretch adds exactly one amendment.
+// Each change to the entries or the editor of an open volume's stretch adds exactly one amendment,
+// unless an agreed proposal is its record. An amendment could then start a wait, so there's none.
 pub fn changes_are_recorded(before: State, after: State) -> Bool {
   after.stretches.all_changes(before.stretches, (id, old_row, new_row) => {
     (some(was), some(now)) = (old_row, new_row) else return true
@@ -11,6 +13,7 @@ pub fn changes_are_recorded(before: State, after: State) -> Bool {
     if not (before.is_open(was.volume_id) and (is_revised or is_handed_over)) { return true }
 
     added = after.amendments.count_under(id) - before.amendments.count_under(id)
+    if agreed(before, after, id) is not none { return added == 0 }
     if is_revised != is_handed_over { return added == 1 }
     added == 2
       and is_added(before, after, id, :entries(was.entries, now.entries))

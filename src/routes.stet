@@ -7,6 +7,7 @@ import ./desk
 import ./history
 import ./people
 import ./plans
+import ./proposals
 import ./reports
 import ./requests
 import ./reset
@@ -28,6 +29,7 @@ pub fn add(edit router: backend.Router) {
   history.add_routes(edit router)
   people.add_routes(edit router)
   plans.add_routes(edit router)
+  proposals.add_routes(edit router)
   reports.add_routes(edit router)
   requests.add_routes(edit router)
   reset.add_routes(edit router)

@@ -184,3 +184,31 @@ pub ReversalIndexes is store.Indexes<(Text, Text), Reversal> {
     @stretch.add(reversal.stretch_id)
   }
 }
+
+// A proposal ends if its stretch changes hands another way.
+pub type Outcome = agreed | declined | withdrawn | ended
+
+// Who closed a proposal, and when. Ids sort in the order they were made, whatever the clock says.
+pub data Closing { id: Text, outcome: Outcome, user_id: Text, at: Moment }
+
+// A chief proposes that `successor_id` take over a stretch, which then had this span and this
+// editor. Once it's agreed to, it's the record of that.
+pub data Proposal {
+  stretch_id: Text,
+  span: Span,
+  chief_id: Text,
+  at: Moment,
+  editor_id: Text,
+  successor_id: Text,
+  closing: Closing? = none,
+}
+
+// `open` and `agreed` are by the stretch.
+pub data ProposalIndexes { open: store.Index<Text>, agreed: store.Index<Text> }
+
+pub ProposalIndexes is store.Indexes<Text, Proposal> {
+  fn add_keys(edit self, _id: Text, proposal: Proposal) {
+    if proposal.closing is none { @open.add_unique(proposal.stretch_id) }
+    if proposal.closing?.outcome is some(:agreed) { @agreed.add(proposal.stretch_id) }
+  }
+}

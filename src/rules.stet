@@ -2,13 +2,15 @@
 import time
 import server/saved_state { Tx }
 import ../share/terms { VolumeTerms }
+import ./agreements { agreed }
 import ./rows { Amendment, Report, Request, Stretch, Volume }
 import ./state { State }
 
 pub fn only_a_chief_plans(before: State, after: State, is_chief: Bool) -> Bool {
   after.volumes.all_changes(before.volumes, (_, _, _) => is_chief)
-    and after.stretches.all_changes(before.stretches, (_, was, now) => {
+    and after.stretches.all_changes(before.stretches, (id, was, now) => {
       is_chief
+        or agreed(before, after, id) is not none
         or (was is some(a)
           and now is some(b)
           and (a.volume_id, a.span, a.editor_id, a.entries, a.allotted)

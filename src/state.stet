@@ -6,12 +6,13 @@ import server/members
 import server/private_rows { Private }
 import server/saved_state
 import server/store
+import ./agreements
 import ./quotas
 import ./records
 import ./roles { Role }
 import ./rows {
-  Amendment, AmendmentIndexes, Correction, Remark, Report, ReportIndexes, Request, RequestIndexes,
-  Reversal, ReversalIndexes, Stretch, StretchIndexes, Volume,
+  Amendment, AmendmentIndexes, Correction, Proposal, ProposalIndexes, Remark, Report, ReportIndexes,
+  Request, RequestIndexes, Reversal, ReversalIndexes, Stretch, StretchIndexes, Volume,
 }
 import ./rules
 import ./sums
@@ -27,6 +28,7 @@ pub type State {
   pub stretches: store.Table<Text, Stretch, store.InMemory, StretchIndexes> = store.Table(),
   pub reports: store.Table<Text, Report, store.InMemory, ReportIndexes> = store.Table(),
   pub requests: store.Table<Text, Request, store.InMemory, RequestIndexes> = store.Table(),
+  pub proposals: store.Table<Text, Proposal, store.InMemory, ProposalIndexes> = store.Table(),
 
   // By the volume's id and then their own.
   pub corrections: store.Table<(Text, Text), Correction> = store.Table(),
@@ -116,6 +118,7 @@ pub State is saved_state.Stored {
       reports: _,
       remarks: _,
       requests: _,
+      proposals: _,
       corrections: _,
       amendments: _,
       reversals: _,
@@ -221,6 +224,30 @@ pub State is saved_state.Stored {
       rules.editors_keep_their_stretches(before, after, tx),
     )
     proved require kept_editors
+
+    kept_proposing = tx.keeps_rule(
+      "only a chief makes a proposal, and it's true",
+      agreements.chiefs_propose(before, after, tx, is_chief),
+    )
+    proved require kept_proposing
+
+    kept_closings = tx.keeps_rule(
+      "a proposal is closed once, and only its editor answers it",
+      agreements.proposals_are_closed_once(before, after, tx, is_chief),
+    )
+    proved require kept_closings
+
+    kept_endings = tx.keeps_rule(
+      "a proposal ends when its stretch changes hands",
+      agreements.proposals_end_with_their_editors(before, after),
+    )
+    proved require kept_endings
+
+    kept_agreements = tx.keeps_rule(
+      "an agreement does exactly what was proposed",
+      agreements.agreements_are_carried_out(before, after, tx),
+    )
+    proved require kept_agreements
 
     kept_owners = tx.keeps_rule(
       "a remark belongs to its report's stretch",

@@ -7,6 +7,7 @@ import ../share/wording
 import ./access
 import ./account
 import ./people
+import ./proposals
 import ./rows { Amendment, Change, Stretch }
 import ./state { State }
 import ./volumes { ShownStretch, ShownVolume }
@@ -77,6 +78,7 @@ export mutation hand_over(_: Staff, edit db: State, edit tx: Tx, id: Text, edito
 
   db.stretches.put(id, Stretch { ..saved, editor_id })
   record(edit db, edit tx, id, :editor(saved.editor_id, editor_id))
+  proposals.end(edit db, edit tx, id)
 }
 
 fn record(edit db: State, edit tx: Tx, stretch_id: Str, change: Change) {

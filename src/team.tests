@@ -10,8 +10,10 @@ import server/scenarios { TestClient, checkpoint, move_clock }
 import ../share/alphabet { Letters, Span }
 import ../share/terms { Count, Entries, Figures, Lines, StretchTerms, Title, VolumeTerms }
 import ./account { signed_in }
+import ./history
 import ./people { id_of, invited }
 import ./plans
+import ./proposals
 import ./reports { ShownReport }
 import ./requests
 import ./volumes
@@ -145,4 +147,48 @@ pub fn Pair.chief_on_a(self) -> Editor {
 // A's and B's. Bo signs in afresh, since a session only lasts 30 days.
 pub fn Pair.allowances(self) -> List<Int> {
   signed_in("bo").send(Server.volumes.get(@volume)).stretches.map(it => it.room.allowance)
+}
+
+// ## A team for passing stretches on
+
+// Cy edits A–C, which has 200 entries and 2,000 lines, and Bo edits D, which has half as many.
+// Dee has no stretch, so hers is "".
+pub data Trio { chief: TestClient, volume: Text, cy: Editor, bo: Editor, dee: Editor }
+
+// It's noon on 8 January 2027. December is accepted for Bo, and for Cy unless `is_cy_late`.
+pub fn trio(is_cy_late: Bool = false) -> Trio {
+  set_clock("2027-01-08T12:00:00Z")
+  chief = signed_in("chief")
+  terms = VolumeTerms { ..volume_terms(), total: 3_000, first_month: month("2026-12") }
+  volume = chief.send(Server.plans.add(terms))
+  cy = add_editor(chief, volume, "Cy", stretch_terms("A", "C", "", 200, 2_000))
+  bo = add_editor(chief, volume, "Bo", stretch_terms("D", "D", "", 100, 1_000))
+  (client, id) = invited("Dee")
+  chief.send(Server.plans.open(Seen.of(chief.send(Server.plans.get(volume)))))
+  chief.send(Server.reports.accept(bo.hand_in("2026-12", 10, 100)))
+  if not is_cy_late {
+    chief.send(Server.reports.accept(cy.hand_in("2026-12", 50, 600, "A slow start.")))
+  }
+
+  Trio { chief, volume, cy, bo, dee: Editor { client, id, stretch: "" } }
+}
+
+// The chief proposes that someone take over the stretch that began as Cy's.
+pub fn Trio.propose(self, successor: Editor) -> Text {
+  @chief.send(Server.proposals.propose(@cy.stretch, successor.id))
+}
+
+pub fn Editor.agree(self, proposal: Str) { @client.send(Server.proposals.agree(proposal)) }
+
+pub fn Editor.on(self, stretch: Str) -> Editor { Editor { ..self, stretch } }
+
+// Each stretch's letters, editor, entries and allowance.
+pub fn Trio.stretches(self) -> List<Text> {
+  @chief.send(Server.volumes.get(@volume)).stretches.map(it => {
+    "{it.span.label()} {it.editor} {it.room.entries} {it.room.allowance}"
+  })
+}
+
+pub fn Trio.history(self) -> List<Text> {
+  @bo.client.send(Server.history.list(@volume)).map(it => it.text)
 }

@@ -1,0 +1,61 @@
+// How a proposal is made and closed, and what an agreement to one does.
+import server/saved_state { Tx }
+import ./rows { Closing, Proposal, Stretch }
+import ./state { State }
+
+// The proposal for this stretch that the change agrees to. Other rules make an exception for one,
+// since those below say exactly what it does.
+pub fn agreed(before: State, after: State, stretch_id: Str) -> Proposal? {
+  (id, _) = try before.proposals.find(it => it.open, stretch_id)
+  proposal = try after.proposals.get(id)
+  if proposal.closing?.outcome is some(:agreed) { proposal } else { none }
+}
+
+// A proposal says truly who made it and when, and what its stretch was then.
+pub fn chiefs_propose(before: State, after: State, tx: Tx, is_chief: Bool) -> Bool {
+  after.proposals.all_changes(before.proposals, (_, was, now) => {
+    (none, some(added)) = (was, now) else return true
+    stretch = after.stretches.get(added.stretch_id) else return false
+    is_chief
+      and after.is_open(stretch.volume_id)
+      and (added.chief_id == tx.user_id and added.at == tx.now and added.closing is none)
+      and (added.span == stretch.span and added.editor_id == stretch.editor_id)
+  })
+}
+
+// Its terms are never edited, and once it's closed it never changes.
+pub fn proposals_are_closed_once(before: State, after: State, tx: Tx, is_chief: Bool) -> Bool {
+  after.proposals.all_changes(before.proposals, (_, old_row, new_row) => {
+    was = old_row else return true
+    now = new_row else return false
+    Closing { outcome, user_id, at, .. } = now.closing else return false
+    may_close = match outcome {
+      :agreed | :declined => user_id == was.editor_id
+      :withdrawn => is_chief
+      :ended => not after.is_editor(was.editor_id, was.stretch_id)
+    }
+
+    may_close and user_id == tx.user_id and at == tx.now and was == Proposal { ..now, closing: none }
+  })
+}
+
+pub fn proposals_end_with_their_editors(before: State, after: State) -> Bool {
+  after.stretches.all_changes(before.stretches, (id, old_row, new_row) => {
+    (some(was), some(now)) = (old_row, new_row) else return true
+    now.editor_id == was.editor_id
+      or not before.is_open(was.volume_id)
+      or after.proposals.find(it => it.open, id) is none
+  })
+}
+
+pub fn agreements_are_carried_out(before: State, after: State, tx: Tx) -> Bool {
+  after.proposals.all_changes(before.proposals, (_, _, now) => {
+    proposal = now else return true
+    if proposal.closing?.outcome is not some(:agreed) { return true }
+    Proposal { stretch_id, span, editor_id, successor_id, .. } = proposal
+    was = before.stretches.get(stretch_id) else return false
+    (was.span == span and was.editor_id == editor_id)
+      and tx.members.get(successor_id)?.disabled == false
+      and after.stretches.get(stretch_id) == Stretch { ..was, editor_id: successor_id }
+  })
+}

@@ -1,0 +1,120 @@
+// Passing a stretch on. A chief proposes it, and its editor agrees or declines. A proposal holds
+// nothing back, so its terms are checked again on agreement. They're never edited, so an answer
+// needs only its id.
+import calls
+import server/backend { Now, Staff, Tx, User }
+import ../share/alphabet { Span }
+import ./access
+import ./account { name_of }
+import ./people
+import ./rows { Closing, Outcome, Proposal, Stretch }
+import ./state { State }
+import ./volumes { ShownStretch, shown_stretch }
+
+// `span` is the letters that the stretch had when this was proposed.
+pub data ShownProposal {
+  key id: Text,
+  stretch: ShownStretch,
+  span: Span,
+  chief: Text,
+  at: Moment,
+  editor: Text,
+  successor: Text,
+  outcome: Outcome?,
+}
+
+pub fn shown(db: State, user: User, now: Moment, id: Str, saved: Proposal) -> ShownProposal {
+  ShownProposal {
+    id,
+    stretch: shown_stretch(db, user, now, saved.stretch_id),
+    span: saved.span,
+    chief: name_of(db, saved.chief_id),
+    at: saved.at,
+    editor: name_of(db, saved.editor_id),
+    successor: name_of(db, saved.successor_id),
+    outcome: saved.closing?.outcome,
+  }
+}
+
+// The stretch's open proposal, if it has one that the user may see.
+export query open_for(user: User, db: State, now: Now, stretch_id: Text) -> ShownProposal? {
+  (id, saved) = try access.proposal_for(db, user, stretch_id)
+  shown(db, user, now, id, saved)
+}
+
+// ## The chief's side
+
+export mutation propose(
+  _: Staff,
+  edit db: State,
+  edit tx: Tx,
+  stretch_id: Text,
+  successor_id: Text,
+) -> Text {
+  (stretch, _) = access.stretch(db, stretch_id)
+  Stretch { span, editor_id, .. } = stretch
+  if db.proposals.find(it => it.open, stretch_id) is not none {
+    fail calls.invalid("{span.label()} already has a proposal. Withdraw that to make another.")
+  }
+
+  people.check_can_edit(tx, successor_id)
+  if successor_id == editor_id {
+    fail calls.invalid("{name_of(db, editor_id)} already edits {span.label()}.")
+  }
+
+  id = tx.new_id()
+  db.proposals.insert(id, Proposal {
+    stretch_id,
+    span,
+    chief_id: tx.user_id,
+    at: tx.now,
+    editor_id,
+    successor_id,
+  })
+
+  id
+}
+
+export mutation withdraw(chief: Staff, edit db: State, edit tx: Tx, id: Text) {
+  claim if succeeds { db.proposals.row(id)?.closing?.outcome == some(:withdrawn) }
+
+  _ = close(edit db, edit tx, id, access.proposal_to_withdraw(db, chief, id), :withdrawn)
+}
+
+// For when a stretch is handed over, since only the editor that a proposal was put to can answer.
+pub fn end(edit db: State, edit tx: Tx, stretch_id: Str) {
+  (id, saved) = db.proposals.find(it => it.open, stretch_id) else return
+  _ = close(edit db, edit tx, id, saved, :ended)
+}
+
+// ## The editor's side
+
+export mutation agree(user: User, edit db: State, edit tx: Tx, id: Text) {
+  claim if succeeds { db.proposals.row(id)?.closing?.outcome == some(:agreed) }
+
+  saved = access.proposal_to_answer(db, user, id)
+  (stretch, _) = access.stretch(db, saved.stretch_id)
+  if stretch.span != saved.span {
+    panic("a stretch keeps its letters while a proposal is open")
+  }
+
+  if not people.can_edit(tx, saved.successor_id) {
+    fail calls.invalid("{name_of(db, saved.successor_id)} is no longer on the team.")
+  }
+
+  _ = close(edit db, edit tx, id, saved, :agreed)
+  db.stretches.put(saved.stretch_id, Stretch { ..stretch, editor_id: saved.successor_id })
+}
+
+export mutation decline(user: User, edit db: State, edit tx: Tx, id: Text) {
+  // The rules take any act of the editor's for consent, so they alone would let this agree.
+  claim if succeeds { db.proposals.row(id)?.closing?.outcome == some(:declined) }
+
+  _ = close(edit db, edit tx, id, access.proposal_to_answer(db, user, id), :declined)
+}
+
+fn close(edit db: State, edit tx: Tx, id: Str, saved: Proposal, outcome: Outcome) -> Closing {
+  closing = Closing { id: tx.new_id(), outcome, user_id: tx.user_id, at: tx.now }
+  db.proposals.put(id, Proposal { ..saved, closing })
+  closing
+}

@@ -1,0 +1,135 @@
+import tasks
+import server/scenarios
+import ./account { signed_in }
+import ./main { play }
+import ./people { id_of, invited }
+import ./reports
+import ./requests
+import ./stretches
+import ./team { Editor, Trio, planning, set_clock, trio }
+
+with scenarios
+
+const untouched: List<Text> = ["A–C Cy 200 2000", "D Bo 100 1000"]
+
+fn Editor.sees_proposal(self, stretch: Str) -> Bool {
+  @client.send(Server.proposals.open_for(stretch)) is not none
+}
+
+test "a whole stretch goes with its reports and requests, and starts no wait" {
+  play(() => {
+    team = trio()
+    Trio { cy, bo, .. } = team
+    (request, proposal, dee) = (bo.ask(cy, 100), team.propose(team.dee), team.dee.on(cy.stretch))
+    expect team.stretches() == untouched and team.history().is_empty()
+    cy.agree(proposal)
+
+    [december] = dee.client.send(Server.reports.list(dee.stretch)) else panic("expected one report")
+    expect december.remarks.map(it => it.text) == ["A slow start."]
+    dee.give(request, 100)
+    expect cy.hand_in("2027-01", 1, 9) fails e and e.kind is :forbidden
+    expect cy.agree(proposal) fails e and e.message == "This proposal has already been answered."
+    expect team.stretches() == ["A–C Dee 200 1900", "D Bo 100 1100"]
+    expect team.history() == [
+      "Dee gave 100 lines from A–C to D.",
+      "Chief editor proposed that A–C pass from Cy to Dee, and Cy agreed.",
+    ]
+  })
+}
+
+test "only its editor answers a proposal, and only chiefs and its editor see it" {
+  play(() => {
+    team = trio()
+    Trio { chief, cy, bo, dee, .. } = team
+    expect cy.client.send(Server.proposals.propose(cy.stretch, dee.id)) fails e
+      and e.kind is :forbidden
+    proposal = team.propose(dee)
+    expect [cy, bo, dee].map(it => it.sees_proposal(cy.stretch)) == [true, false, false]
+    for answer in [Server.proposals.agree(proposal), Server.proposals.decline(proposal)] {
+      expect chief.send(answer) fails e and e.message == "Only the editor of A–C can do that."
+      expect dee.client.send(answer) fails e and e.kind is :not_found
+    }
+
+    expect cy.client.send(Server.proposals.withdraw(proposal)) fails e and e.kind is :forbidden
+    invited("Eve", :chief).0.send(Server.proposals.withdraw(proposal))
+    expect cy.agree(proposal) fails e and e.message == "This proposal has been withdrawn."
+    expect team.stretches() == untouched and team.history().is_empty()
+  })
+}
+
+test "a whole stretch is proposed for a different editor who is on the team, one at a time" {
+  play(() => {
+    team = trio()
+    Trio { chief, cy, bo, dee, .. } = team
+    expect team.propose(cy) fails e and e.message == "Cy already edits A–C."
+    chief.send(Server.people.set_disabled(bo.id, true))
+    expect team.propose(each(bo, Editor { ..bo, id: "nobody" })) fails e and e.kind is :invalid
+    _ = team.propose(dee)
+    expect team.propose(dee) fails e and e.message.starts_with("A–C already has a proposal.")
+  })
+}
+
+test "a stretch of a plan has no proposals" {
+  play(() => {
+    team = planning()
+    expect team.chief.send(Server.proposals.propose(team.cy.stretch, team.bo.id)) fails e
+      and e.kind is :not_found
+  })
+}
+
+test "a whole stretch goes even with a report due, and a chief answers for their own" {
+  play(() => {
+    team = trio(is_cy_late: true)
+    chief = Editor { ..team.cy, client: team.chief, id: id_of(team.chief, "chief") }
+    team.cy.agree(team.propose(chief))
+    proposal = team.propose(team.dee)
+    expect team.stretches()[0] == "A–C Chief editor 200 2000"
+    chief.agree(proposal)
+    expect team.stretches()[0] == "A–C Dee 200 2000"
+  })
+}
+
+test "passing on a whole stretch doesn't end its wait" {
+  play(() => {
+    team = trio()
+    Trio { chief, cy, bo, dee, .. } = team
+    request = bo.ask(cy, 100)
+    chief.send(Server.people.set_disabled(cy.id, true))
+    chief.send(Server.stretches.hand_over(cy.stretch, dee.id))
+    set_clock("2027-01-09T12:00:00Z")
+    dee.agree(team.propose(bo))
+    expect bo.give(request, 1) fails e and e.message.ends_with("7 February 2027, 12:00 UTC.")
+  })
+}
+
+test "a handover ends a proposal, even if the stretch comes back" {
+  play(() => {
+    team = trio()
+    Trio { chief, cy, bo, dee, .. } = team
+    proposal = team.propose(dee)
+    for (leaver, successor) in [(cy, bo), (bo, cy)] {
+      chief.send(Server.people.set_disabled(successor.id, false))
+      chief.send(Server.people.set_disabled(leaver.id, true))
+      chief.send(Server.stretches.hand_over(cy.stretch, successor.id))
+    }
+
+    expect signed_in("cy").send(Server.proposals.agree(proposal)) fails e
+      and e.message == "This proposal has ended, since the stretch changed hands."
+  })
+}
+
+test "a proposal that's agreed to and withdrawn at once ends one way or the other" {
+  play(() => {
+    team = trio()
+    proposal = team.propose(team.dee)
+    simulate(only: [], () => {
+      replies = tasks.map_index(2, i => match i {
+        0 => team.cy.client.post_call(Server.proposals.agree(proposal))
+        else => team.chief.post_call(Server.proposals.withdraw(proposal))
+      })
+
+      expect replies.count(it => it.status() == 200) == 1
+      expect (team.stretches() == untouched) == (replies[1].status() == 200)
+    })
+  })
+}
