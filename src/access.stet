@@ -146,6 +146,15 @@ pub fn proposal_for(db: State, user: User, stretch_id: Str) -> (Text, Proposal)?
   if may_see_proposal(user, saved) { (id, saved) } else { none }
 }
 
+// Those that the user made and may still see, with their ids, newest first.
+pub fn proposals_by(db: State, user: User) -> List<(Text, Proposal)> {
+  db.proposals
+    .all_with_key(it => it.chief, user.id)
+    .reversed()
+    .to_list()
+    .filter(((_, saved)) => may_see_proposal(user, saved))
+}
+
 pub fn proposal_to_answer(db: State, user: User, id: Str) -> Proposal {
   saved = db.proposals.get(id) else fail calls.not_found(no_proposal)
   if not may_see_proposal(user, saved) { fail calls.not_found(no_proposal) }

@@ -2,9 +2,10 @@
 import time { YearMonth }
 import server/backend { Now, User }
 import ./access
+import ./proposals { ShownProposal }
 import ./reports { ListedReport, Unreported }
 import ./requests { ShownRequest }
-import ./rows { ReportStatus }
+import ./rows { Proposal, ReportStatus }
 import ./state { State }
 import ./volumes { ShownStretch }
 
@@ -17,13 +18,15 @@ pub data Desk {
   returned: List<DeskReport> = [],
   to_answer: List<ShownRequest> = [],
   asked: List<ShownRequest> = [],
+  to_agree: List<ShownProposal> = [],
 
   // These are a chief's.
   to_review: List<DeskReport> = [],
   missing: List<Missing> = [],
+  proposed: List<ShownProposal> = [],
 }
 
-// How long an answer stays on the desk of the editor who asked.
+// How long an answer stays on the desk of whoever asked or proposed.
 const two_weeks = 336h
 
 export query get(user: User, db: State, now: Now) -> Desk {
@@ -35,6 +38,9 @@ export query get(user: User, db: State, now: Now) -> Desk {
     }
   }
 
+  desk.proposed = access.proposals_by(db, user)
+    .filter(((_, saved)) => is_news_to_proposer(saved, now))
+    .map(((id, saved)) => proposals.shown(db, user, now, id, saved))
   desk.to_review.sort_by(it => it.listed.report.month)
   desk
 }
@@ -42,13 +48,14 @@ export query get(user: User, db: State, now: Now) -> Desk {
 export query waiting_count(user: User, db: State, now: Now) -> Int {
   desk = get(user, db, now)
   due = desk.stretches.count(it => it.unreported.due is not none)
-  due + desk.returned.size + desk.to_answer.size + desk.to_review.size
+  due + desk.returned.size + desk.to_answer.size + desk.to_agree.size + desk.to_review.size
 }
 
 fn Desk.add_own(edit self, user: User, db: State, now: Now, stretch: ShownStretch, volume: Str) {
   unreported = reports.unreported(user, db, now, stretch.id)
   @stretches.push(OwnStretch { stretch, volume, unreported })
   @returned += reports_with(:returned, user, db, stretch)
+  if proposals.open_for(user, db, now, stretch.id) is some(proposal) { @to_agree.push(proposal) }
   for request in requests.list(user, db, now, stretch.id) {
     if request.giver.id == stretch.id {
       if request.answer is none { @to_answer.push(request) }
@@ -69,6 +76,13 @@ fn is_news_to_asker(request: ShownRequest, now: Moment) -> Bool {
   if request.giver.is_mine { return false }
   answer = request.answer else return true
   answer.verdict is not :withdrawn and now - answer.remark.at < two_weeks
+}
+
+// An open proposal for the chief's own stretch is already among those that they have to answer.
+fn is_news_to_proposer(proposal: Proposal, now: Moment) -> Bool {
+  closing = proposal.closing else return proposal.editor_id != proposal.chief_id
+  is_own_withdrawal = closing.outcome is :withdrawn and closing.user_id == proposal.chief_id
+  not is_own_withdrawal and now - closing.at < two_weeks
 }
 
 fn reports_with(

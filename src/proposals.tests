@@ -1,6 +1,8 @@
 import tasks
-import server/scenarios
+import test_tabs { css }
+import server/scenarios { becomes_true }
 import ./account { signed_in }
+import ./desk
 import ./main { play }
 import ./people { id_of, invited }
 import ./reports
@@ -131,5 +133,74 @@ test "a proposal that's agreed to and withdrawn at once ends one way or the othe
       expect replies.count(it => it.status() == 200) == 1
       expect (team.stretches() == untouched) == (replies[1].status() == 200)
     })
+  })
+}
+
+// ## On the desks
+
+fn Trio.proposed(self) -> List<Outcome?> {
+  @chief.send(Server.desk.get()).proposed.map(it => it.outcome)
+}
+
+test "an answer stays on the proposer's desk for two weeks, but not their own withdrawal" {
+  play(() => {
+    team = trio()
+    team.chief.send(Server.proposals.withdraw(team.propose(team.dee)))
+    proposal = team.propose(team.dee)
+    expect team.proposed() == [none]
+    set_clock("2027-01-10T12:00:00Z")
+    team.cy.client.send(Server.proposals.decline(proposal))
+    set_clock("2027-01-24T11:59:00Z")
+    expect team.proposed() == [some(:declined)]
+    set_clock("2027-01-24T12:01:00Z")
+    expect team.proposed().is_empty()
+  })
+}
+
+test "a proposal stands if its proposer is demoted, but they no longer see it" {
+  play(() => {
+    Trio { chief, cy, dee, .. } = trio()
+    (eve, eve_id) = invited("Eve", :chief)
+    proposal = eve.send(Server.proposals.propose(cy.stretch, dee.id))
+    expect [eve, chief].map(it => it.send(Server.desk.get()).proposed.size) == [1, 0]
+    chief.send(Server.people.set_role(eve_id, :editor))
+    expect signed_in("eve").send(Server.desk.get()).proposed.is_empty()
+    cy.agree(proposal)
+  })
+}
+
+test "a chief proposes on the stretch's screen, and its editor agrees on their desk"
+    with test_tabs {
+  play(() => {
+    team = trio()
+    office = team.chief.open_tab("/stretches/{team.cy.stretch}")
+    office.click("Propose passing it on")
+    office.type("New editor", "Dee (dee@example.com)")
+    office.click("Propose")
+    expect office.texts(css(".proposal button")) == ["Withdraw"]
+    expect team.dee.client.open_tab("/stretches/{team.cy.stretch}").count(css(".proposal")) == 0
+
+    tab = team.cy.client.open_tab("/")
+    expect tab.is_visible("1 thing is waiting for you.")
+    expect tab.texts(css(".proposal :is(h3, button)"))
+      == ["Pass A–C from Cy to Dee", "Decline", "Agree"]
+    tab.click("Agree to the proposal for A–C")
+    tab.click("Pass it on")
+    expect tab.is_visible("Nothing is waiting for you.") and tab.count(css("dialog")) == 0
+
+    office.visit("/")
+    expect becomes_true(15s, () => office.texts(css(".proposal .badge")) == ["Cy agreed"])
+  })
+}
+
+test "a chief's proposal for their own stretch is on their desk once" with test_tabs {
+  play(() => {
+    team = trio()
+    team.cy.agree(team.propose(Editor { ..team.cy, id: id_of(team.chief, "chief") }))
+    _ = team.propose(team.dee)
+    tab = team.chief.open_tab("/")
+    expect tab.texts(css(".proposal button")) == ["Withdraw", "Decline", "Agree"]
+    tab.click("Withdraw the proposal for A–C")
+    expect tab.is_visible("Nothing is waiting for you.")
   })
 }

@@ -69,8 +69,6 @@ view EntriesForm(stretch: ShownStretch, on.close) {
 }
 
 view HandoverForm(stretch: ShownStretch, on.close) {
-  live team = Server.people.list()
-
   <FormDialog title="A new editor for {stretch.span.label()}" on.close={on.close()}>
     <form
       on.submit={
@@ -86,16 +84,22 @@ view HandoverForm(stretch: ShownStretch, on.close) {
           ". For 30 days after the handover, nobody but them can give its lines."
         </p>
       }
-      <label>
-        "New editor"
-        <select name="editor_id" required>
-          <option value="">"Choose…"</option>
-          for person in (@team else []) if not person.is_disabled {
-            <option value={person.id}>{name_and_email(person)}</option>
-          }
-        </select>
-      </label>
+      <EditorField name="editor_id"/>
       <FormButtons label="Hand it over" on.cancel={on.close()}/>
     </form>
   </FormDialog>
+}
+
+pub view EditorField(...select) {
+  live team = Server.people.list()
+
+  <label>
+    "New editor"
+    <select required ...>
+      <option value="">"Choose…"</option>
+      for person in (@team else []) if not person.is_disabled {
+        <option value={person.id}>{name_and_email(person)}</option>
+      }
+    </select>
+  </label>
 }

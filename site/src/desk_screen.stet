@@ -7,6 +7,7 @@ import ../../src/volumes { ShownVolume }
 import ./fore_edge { ForeEdge }
 import ./layout { Shell }
 import ./measure { Measure }
+import ./proposal_item { Proposals }
 import ./report_forms { HandInButton }
 import ./report_item { ReportItem }
 import ./request_item { RequestItem }
@@ -34,6 +35,7 @@ view DeskScreen() at "/" in Shell {
   <Reports title="To accept or return" reports={@mine.to_review} is_chief={true}/>
   <Reports title="Returned to you" reports={@mine.returned} is_chief={false}/>
   <Requests title="Asked of you" requests={@mine.to_answer}/>
+  <Proposals title="Proposed to you" proposals={@mine.to_agree} is_chief={@is_chief}/>
   if @is_chief { <LatestVolume shelf={@shelf}/> }
   for own in @mine.stretches key own.stretch.id { <StretchCard own={own}/> }
   if @mine.stretches.is_empty() and not @is_chief {
@@ -42,6 +44,7 @@ view DeskScreen() at "/" in Shell {
     </p>
   }
   <Requests title="You asked for" requests={@mine.asked}/>
+  <Proposals title="You proposed" proposals={@mine.proposed} is_chief={@is_chief}/>
   if not @mine.missing.is_empty() { <MissingReports missing={@mine.missing}/> }
 }
 

@@ -2,6 +2,7 @@
 import widgets/tabs
 import ../../src/account
 import ../../src/history
+import ../../src/proposals
 import ../../src/reports { ListedReport }
 import ../../src/requests { ShownRequest }
 import ../../src/stretches
@@ -12,6 +13,8 @@ import ./layout { Shell }
 import ./ledger { Ledger }
 import ./measure { Measure }
 import ./parts { History }
+import ./proposal_forms { ProposeButton }
+import ./proposal_item { Proposals }
 import ./report_forms { HandInButton }
 import ./report_item { ReportItem }
 import ./request_forms { AskForm }
@@ -27,6 +30,7 @@ view StretchScreen(id: Text, edit show: Part = :reports) at "/stretches/{id}" in
   live found = await Server.stretches.get(id)
   live months = await Server.reports.list(id)
   live asked = await Server.requests.list(id)
+  live proposal = await Server.proposals.open_for(id)
   live events = await Server.history.of_stretch(id)
   live unreported = await Server.reports.unreported(id)
   live is_chief = await Server.account.is_chief()
@@ -43,6 +47,7 @@ view StretchScreen(id: Text, edit show: Part = :reports) at "/stretches/{id}" in
       </p>
     </hgroup>
     if @is_chief { <AmendButtons stretch={@stretch}/> }
+    if @is_chief and @proposal is none { <ProposeButton stretch={@stretch}/> }
     if @stretch.is_mine {
       <button on.click={@is_asking = true}>"Ask for lines"</button>
       <HandInButton stretch={@stretch} unreported={@unreported}/>
@@ -55,6 +60,7 @@ view StretchScreen(id: Text, edit show: Part = :reports) at "/stretches/{id}" in
       on.close={@is_asking = false}
     />
   }
+  if @proposal is some(open) { <Proposals title="Proposed" proposals={[open]} is_chief={@is_chief}/> }
   <div class="card"><Measure room={@stretch.room}/></div>
   <div class="columns">
     <section>
