@@ -24,3 +24,10 @@ pub fn Span.is_backward(self) -> Bool { @ends_before(self) }
 pub fn Span.overlaps(self, other: Span) -> Bool {
   not @ends_before(other) and not other.ends_before(self)
 }
+
+// A–C contains B–Cm, but A–Cm doesn't contain B–C, which has "czar".
+pub fn Span.contains(self, part: Span) -> Bool {
+  (end, part_end) = (name_key(@last), name_key(part.last))
+  name_key(@first) <= name_key(part.first)
+    and (part_end.starts_with(end) or (part_end < end and not end.starts_with(part_end)))
+}

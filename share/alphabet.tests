@@ -21,3 +21,26 @@ test "a span runs forward" {
 }
 
 expect span("A ", "Bl").label() == "A–Bl" and span("Q", "q").label() == "Q"
+
+// Every text of up to `size` letters from a, b and c.
+fn words(size: Int) -> List<Letters> {
+  letters: List<Letters> = ["a", "b", "c"]
+  if size == 1 { return letters }
+  letters + words(size - 1).flat_map(word => letters.map(it => Letters("{word}{it}")))
+}
+
+test "spans contain and overlap each other just as their lists of words do" {
+  // The words go on past the spans' own letters, as a dictionary's would.
+  dictionary = words(2).flat_map(it => [Text(it), "{it}0", "{it}z"])
+  spans = words(2).flat_map(a => words(2).map(b => span(a, b))).filter(it => not it.is_backward())
+  lists = spans.map(it => dictionary.filter(word => {
+    it.first <= word and (word <= it.last or word.starts_with(it.last))
+  }))
+
+  for i, whole in spans {
+    for j, part in spans {
+      expect whole.contains(part) == lists[j].all(it => lists[i].has(it))
+      expect whole.overlaps(part) == lists[j].any(it => lists[i].has(it))
+    }
+  }
+}
