@@ -1,6 +1,8 @@
 // How a proposal is made and closed, and what an agreement to one does.
+import time
 import server/saved_state { Tx }
-import ./rows { Closing, Proposal, Stretch }
+import ../share/split { Split }
+import ./rows { Closing, Origin, Proposal, Stretch }
 import ./state { State }
 
 // The proposal for this stretch that the change agrees to. Other rules make an exception for one,
@@ -9,6 +11,14 @@ pub fn agreed(before: State, after: State, stretch_id: Str) -> Proposal? {
   (id, _) = try before.proposals.find(it => it.open, stretch_id)
   proposal = try after.proposals.get(id)
   if proposal.closing?.outcome is some(:agreed) { proposal } else { none }
+}
+
+// Whether the change agrees to a proposal for this stretch, or to the split that makes it.
+pub fn is_covered(before: State, after: State, id: Str) -> Bool {
+  if before.stretches.has(id) { return agreed(before, after, id) is not none }
+  origin = after.stretches.get(id)?.origin else return false
+  proposal = agreed(before, after, origin.stretch_id) else return false
+  proposal.split is not none and proposal.closing?.id == id
 }
 
 // A proposal says truly who made it and when, and what its stretch was then.
@@ -49,13 +59,34 @@ pub fn proposals_end_with_their_editors(before: State, after: State) -> Bool {
 }
 
 pub fn agreements_are_carried_out(before: State, after: State, tx: Tx) -> Bool {
-  after.proposals.all_changes(before.proposals, (_, _, now) => {
-    proposal = now else return true
-    if proposal.closing?.outcome is not some(:agreed) { return true }
+  after.proposals.all_changes(before.proposals, (_, _, new_row) => {
+    proposal = new_row else return true
+    closing = proposal.closing else return true
+    if closing.outcome is not :agreed { return true }
+
     Proposal { stretch_id, span, editor_id, successor_id, .. } = proposal
     was = before.stretches.get(stretch_id) else return false
-    (was.span == span and was.editor_id == editor_id)
-      and tx.members.get(successor_id)?.disabled == false
-      and after.stretches.get(stretch_id) == Stretch { ..was, editor_id: successor_id }
+    now = after.stretches.get(stretch_id) else return false
+    if was.span != span or was.editor_id != editor_id { return false }
+    if tx.members.get(successor_id)?.disabled != false { return false }
+    split = proposal.split else return now == Stretch { ..was, editor_id: successor_id }
+
+    keeps_the_rest(was, now, split)
+      and not before.stretches.has(closing.id)
+      and after.stretches.get(closing.id) == Stretch {
+        volume_id: was.volume_id,
+        span: split.passed,
+        editor_id: successor_id,
+        entries: split.entries,
+        allotted: split.lines,
+        origin: Origin { stretch_id, month: time.date(tx.now).year_month() },
+      }
   })
+}
+
+fn keeps_the_rest(was: Stretch, now: Stretch, split: Split) -> Bool {
+  now.span == split.kept
+    and now.entries == was.entries - split.entries
+    and now.passed == was.passed + split.lines
+    and was == Stretch { ..now, span: was.span, entries: was.entries, passed: was.passed }
 }

@@ -80,8 +80,16 @@ fn agreement_event(db: State, closing: Closing, proposal: Proposal) -> Event {
   Proposal { stretch_id, span, chief_id, editor_id, successor_id, .. } = proposal
   (chief, editor, successor) =
     (name_of(db, chief_id), name_of(db, editor_id), name_of(db, successor_id))
-  text = "{chief} proposed that {span.label()} pass from {editor} to {successor}, and {editor} agreed."
-  Event { id: closing.id, at: closing.at, stretch_ids: [stretch_id], text }
+  Closing { id, at, .. } = closing
+  split = proposal.split else {
+    text = "{chief} proposed that {span.label()} pass from {editor} to {successor}, and {editor} agreed."
+    return Event { id, at, stretch_ids: [stretch_id], text }
+  }
+
+  agreement = "{chief} proposed that {span.label()} be split, and {editor} agreed."
+  parts = "{editor} kept {split.kept.label()}, and {successor} took {split.passed.label()}"
+  amounts = "{wording.entries(split.entries)} and {wording.lines(split.lines)}"
+  Event { id, at, stretch_ids: [stretch_id, id], text: "{agreement} {parts}, with {amounts}." }
 }
 
 fn label(db: State, stretch_id: Str) -> Text { access.stretch(db, stretch_id).0.span.label() }

@@ -1,13 +1,17 @@
-// Passing a stretch on. A chief proposes it, and its editor agrees or declines. A proposal holds
-// nothing back, so its terms are checked again on agreement. They're never edited, so an answer
-// needs only its id.
+// Passing on a stretch, or a part of one. A chief proposes it, and its editor agrees or declines. A
+// proposal holds nothing back, so its terms are checked again on agreement. They're never edited,
+// so an answer needs only its id.
 import calls
+import time
 import server/backend { Now, Staff, Tx, User }
 import ../share/alphabet { Span }
+import ../share/room { Room }
+import ../share/split { Split, letters_fault, size_fault }
 import ./access
 import ./account { name_of }
 import ./people
-import ./rows { Closing, Outcome, Proposal, Stretch }
+import ./requests
+import ./rows { Closing, Origin, Outcome, Proposal, Stretch }
 import ./state { State }
 import ./volumes { ShownStretch, shown_stretch }
 
@@ -20,6 +24,7 @@ pub data ShownProposal {
   at: Moment,
   editor: Text,
   successor: Text,
+  split: Split?,
   outcome: Outcome?,
 }
 
@@ -32,6 +37,7 @@ pub fn shown(db: State, user: User, now: Moment, id: Str, saved: Proposal) -> Sh
     at: saved.at,
     editor: name_of(db, saved.editor_id),
     successor: name_of(db, saved.successor_id),
+    split: saved.split,
     outcome: saved.closing?.outcome,
   }
 }
@@ -50,15 +56,18 @@ export mutation propose(
   edit tx: Tx,
   stretch_id: Text,
   successor_id: Text,
+  split: Split?,
 ) -> Text {
-  (stretch, _) = access.stretch(db, stretch_id)
+  (stretch, volume) = access.stretch(db, stretch_id)
   Stretch { span, editor_id, .. } = stretch
   if db.proposals.find(it => it.open, stretch_id) is not none {
     fail calls.invalid("{span.label()} already has a proposal. Withdraw that to make another.")
   }
 
   people.check_can_edit(tx, successor_id)
-  if successor_id == editor_id {
+  if split is some(terms) {
+    check_split(span, stretch.room(volume), terms)
+  } else if successor_id == editor_id {
     fail calls.invalid("{name_of(db, editor_id)} already edits {span.label()}.")
   }
 
@@ -70,6 +79,7 @@ export mutation propose(
     at: tx.now,
     editor_id,
     successor_id,
+    split,
   })
 
   id
@@ -93,17 +103,26 @@ export mutation agree(user: User, edit db: State, edit tx: Tx, id: Text) {
   claim if succeeds { db.proposals.row(id)?.closing?.outcome == some(:agreed) }
 
   saved = access.proposal_to_answer(db, user, id)
-  (stretch, _) = access.stretch(db, saved.stretch_id)
+  Proposal { stretch_id, successor_id, .. } = saved
+  (stretch, volume) = access.stretch(db, stretch_id)
   if stretch.span != saved.span {
     panic("a stretch keeps its letters while a proposal is open")
   }
 
-  if not people.can_edit(tx, saved.successor_id) {
-    fail calls.invalid("{name_of(db, saved.successor_id)} is no longer on the team.")
+  if not people.can_edit(tx, successor_id) {
+    fail calls.invalid("{name_of(db, successor_id)} is no longer on the team.")
   }
 
-  _ = close(edit db, edit tx, id, saved, :agreed)
-  db.stretches.put(saved.stretch_id, Stretch { ..stretch, editor_id: saved.successor_id })
+  closing = close(edit db, edit tx, id, saved, :agreed)
+  if saved.split is some(split) {
+    requests.check_free_to_give(db, stretch_id, stretch, volume, tx.now)
+    check_split(stretch.span, stretch.room(volume), split)
+    origin = Origin { stretch_id, month: time.date(tx.now).year_month() }
+    db.stretches.put(stretch_id, kept_part(stretch, split))
+    db.stretches.insert(closing.id, passed_part(split, stretch.volume_id, successor_id, origin))
+  } else {
+    db.stretches.put(stretch_id, Stretch { ..stretch, editor_id: successor_id })
+  }
 }
 
 export mutation decline(user: User, edit db: State, edit tx: Tx, id: Text) {
@@ -117,4 +136,25 @@ fn close(edit db: State, edit tx: Tx, id: Str, saved: Proposal, outcome: Outcome
   closing = Closing { id: tx.new_id(), outcome, user_id: tx.user_id, at: tx.now }
   db.proposals.put(id, Proposal { ..saved, closing })
   closing
+}
+
+// ## Splits
+
+fn check_split(whole: Span, room: Room, split: Split) {
+  if letters_fault(whole, split.kept, split.passed) is some(fault) { fail calls.invalid(fault) }
+  if size_fault(room, split.entries, split.lines) is some(fault) { fail calls.invalid(fault) }
+}
+
+fn kept_part(whole: Stretch, split: Split) -> Stretch {
+  Stretch {
+    ..whole,
+    span: split.kept,
+    entries: whole.entries - split.entries,
+    passed: whole.passed + split.lines,
+  }
+}
+
+fn passed_part(split: Split, volume_id: Str, editor_id: Str, origin: Origin) -> Stretch {
+  Split { passed, entries, lines, .. } = split
+  Stretch { volume_id, span: passed, editor_id, entries, allotted: lines, origin }
 }

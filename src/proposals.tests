@@ -43,7 +43,7 @@ test "only its editor answers a proposal, and only chiefs and its editor see it"
   play(() => {
     team = trio()
     Trio { chief, cy, bo, dee, .. } = team
-    expect cy.client.send(Server.proposals.propose(cy.stretch, dee.id)) fails e
+    expect cy.client.send(Server.proposals.propose(cy.stretch, dee.id, none)) fails e
       and e.kind is :forbidden
     proposal = team.propose(dee)
     expect [cy, bo, dee].map(it => it.sees_proposal(cy.stretch)) == [true, false, false]
@@ -74,7 +74,7 @@ test "a whole stretch is proposed for a different editor who is on the team, one
 test "a stretch of a plan has no proposals" {
   play(() => {
     team = planning()
-    expect team.chief.send(Server.proposals.propose(team.cy.stretch, team.bo.id)) fails e
+    expect team.chief.send(Server.proposals.propose(team.cy.stretch, team.bo.id, none)) fails e
       and e.kind is :not_found
   })
 }
@@ -161,7 +161,7 @@ test "a proposal stands if its proposer is demoted, but they no longer see it" {
   play(() => {
     Trio { chief, cy, dee, .. } = trio()
     (eve, eve_id) = invited("Eve", :chief)
-    proposal = eve.send(Server.proposals.propose(cy.stretch, dee.id))
+    proposal = eve.send(Server.proposals.propose(cy.stretch, dee.id, none))
     expect [eve, chief].map(it => it.send(Server.desk.get()).proposed.size) == [1, 0]
     chief.send(Server.people.set_role(eve_id, :editor))
     expect signed_in("eve").send(Server.desk.get()).proposed.is_empty()

@@ -54,7 +54,8 @@ pub data Unreported { months: List<YearMonth> = [], due: YearMonth? = none }
 export query unreported(_: User, db: State, now: Now, stretch_id: Text) -> Unreported {
   (stretch, volume) = access.stretch(db, stretch_id)
   current = time.date(now).year_month()
-  months = volume.terms.first_month.through(current)
+  months = stretch.first_month(volume)
+    .through(current)
     .reversed()
     .filter(it => not is_reported(db, stretch_id, it))
   Unreported { months, due: due(db, stretch_id, stretch, volume, now) }
@@ -71,14 +72,14 @@ pub fn due(
   // The rules would all hold if a report were always due, so this claims that one really is.
   claim if result is some(month) {
     month.months_until(time.date(now).year_month()) == 1
-      and month >= volume.terms.first_month
+      and month >= stretch.first_month(volume)
       and stretch.accepted.entries + stretch.pending.entries < stretch.entries
       and every _, it in db.reports.contents() { it.stretch_id != stretch_id or it.month != month }
   }
 
   last_month = try time.date(now).year_month().plus_months(-1)
   is_finished = stretch.accepted.entries + stretch.pending.entries == stretch.entries
-  if is_finished or last_month < volume.terms.first_month { return none }
+  if is_finished or last_month < stretch.first_month(volume) { return none }
   if is_reported(db, stretch_id, last_month) { none } else { last_month }
 }
 
@@ -97,8 +98,8 @@ export mutation hand_in(
   figures: Figures,
   note: Note,
 ) {
-  (_, volume) = access.own_stretch(db, user, stretch_id)
-  check_month(month, volume.terms.first_month, time.date(tx.now).year_month())
+  (stretch, volume) = access.own_stretch(db, user, stretch_id)
+  check_month(month, stretch, volume, time.date(tx.now).year_month())
   if is_reported(db, stretch_id, month) {
     fail calls.invalid("There's already a report for {month_name(month)}.")
   }
@@ -142,11 +143,13 @@ export mutation withdraw(user: User, edit db: State, seen: Seen<ShownReport>) {
   _ = db.remarks.remove_range(:under(id))
 }
 
-fn check_month(month: YearMonth, first: YearMonth, current: YearMonth) {
-  claim succeeds == (first <= month <= current)
+fn check_month(month: YearMonth, stretch: Stretch, volume: Volume, current: YearMonth) {
+  claim succeeds == (stretch.first_month(volume) <= month <= current)
 
+  first = stretch.first_month(volume)
   if month < first {
-    fail calls.invalid("Work on this volume starts in {month_name(first)}.", field: "month")
+    subject = if first == volume.terms.first_month { "volume" } else { "stretch" }
+    fail calls.invalid("Work on this {subject} starts in {month_name(first)}.", field: "month")
   }
 
   if month > current {

@@ -9,7 +9,7 @@ import ./access
 import ./account
 import ./quotas { max_monthly_requests }
 import ./reports { ShownRemark, shown_remark }
-import ./rows { Answer, Remark, Request, Stretch, Verdict }
+import ./rows { Answer, Remark, Request, Stretch, Verdict, Volume }
 import ./state { State }
 import ./volumes { ShownStretch, shown_stretch }
 import ./waits
@@ -86,11 +86,7 @@ export mutation give(user: User, edit db: State, edit tx: Tx, id: Text, lines: L
   (giver, volume) = access.own_stretch(db, user, request.giver_id)
   (asker, _) = access.stretch(db, request.asker_id)
   if asker.volume_id != giver.volume_id { panic("a request stays within one volume") }
-  check_wait(db, request.giver_id, giver, tx.now)
-  if reports.due(db, request.giver_id, giver, volume, tx.now) is some(month) {
-    fail calls.invalid(wording.report_first(month))
-  }
-
+  check_free_to_give(db, request.giver_id, giver, volume, tx.now)
   check_gift(giver.room(volume), lines, asked: request.lines)
 
   db.stretches.put(request.giver_id, Stretch { ..giver, given: giver.given + lines })
@@ -113,6 +109,14 @@ export mutation withdraw(user: User, edit db: State, edit tx: Tx, id: Text) {
   request = access.open_request(db, user, id)
   _ = access.own_stretch(db, user, request.asker_id)
   db.requests.put(id, answered(request, :withdrawn, signed(tx, "")))
+}
+
+// A split gives lines away too, so agreeing to one has the same checks.
+pub fn check_free_to_give(db: State, giver_id: Str, giver: Stretch, volume: Volume, now: Moment) {
+  check_wait(db, giver_id, giver, now)
+  if reports.due(db, giver_id, giver, volume, now) is some(month) {
+    fail calls.invalid(wording.report_first(month))
+  }
 }
 
 fn check_wait(db: State, giver_id: Str, giver: Stretch, now: Moment) {

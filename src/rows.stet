@@ -3,6 +3,7 @@ import time { Date, YearMonth }
 import server/store
 import ../share/alphabet { Span }
 import ../share/room { Room, Tally }
+import ../share/split { Split }
 import ../share/terms { Count, Entries, Figures, Heading, Lines, Note, VolumeTerms }
 
 // Until a volume is opened it's only a plan. `shared_out` is the sum of its stretches' allowances.
@@ -12,22 +13,38 @@ pub data Volume { terms: VolumeTerms, shared_out: Int = 0, is_open: Bool = false
 // What a chief changed about a volume after it was opened.
 pub data Correction { chief_id: Text, at: Moment, was: Heading, now: Heading }
 
+// The stretch that a part was split from, and the month of that in UTC.
+pub data Origin { stretch_id: Text, month: YearMonth }
+
 pub data Stretch {
   volume_id: Text,
   span: Span,
   editor_id: Text,
   entries: Entries,
-  allotted: Lines,     // by the chief, in the plan
+  allotted: Lines,     // by the chief in the plan, or by the split that made it
   received: Size = 0,  // from colleagues
   given: Size = 0,
   accepted: Tally = Tally {},
   pending: Tally = Tally {},
+  passed: Size = 0,  // to the parts that were split from it
+  origin: Origin? = none,
 } where accepted.entries + pending.entries <= entries
 
 pub fn Stretch.allowance(self) -> Int {
-  claim result + @given == @allotted + @received
+  claim result + @given + @passed == @allotted + @received
 
-  @allotted + @received - @given
+  @allotted + @received - @given - @passed
+}
+
+// The earliest month that it can report. The rules and the mutations both call this, so only its
+// claims would notice a mistake.
+pub fn Stretch.first_month(self, volume: Volume) -> YearMonth {
+  claim result == volume.terms.first_month or result == @origin?.month
+  claim result >= volume.terms.first_month
+  claim if @origin is some(origin) { result >= origin.month }
+
+  first = volume.terms.first_month
+  if @origin is some(origin) and origin.month > first { origin.month } else { first }
 }
 
 pub fn Stretch.has_begun(self) -> Bool {
@@ -36,7 +53,7 @@ pub fn Stretch.has_begun(self) -> Bool {
 
 pub fn Stretch.room(self, volume: Volume) -> Room {
   claim result.entries == @entries and result.minimum == volume.terms.minimum
-  claim result.allowance == @allotted + @received - @given
+  claim result.allowance == @allotted + @received - @given - @passed
   claim result.accepted == @accepted and result.pending == @pending
 
   Room {
@@ -189,6 +206,7 @@ pub ReversalIndexes is store.Indexes<(Text, Text), Reversal> {
 pub type Outcome = agreed | declined | withdrawn | ended
 
 // Who closed a proposal, and when. Ids sort in the order they were made, whatever the clock says.
+// The stretch that an agreed split makes has this id too.
 pub data Closing { id: Text, outcome: Outcome, user_id: Text, at: Moment }
 
 // A chief proposes that `successor_id` take over a stretch, which then had this span and this
@@ -200,6 +218,7 @@ pub data Proposal {
   at: Moment,
   editor_id: Text,
   successor_id: Text,
+  split: Split? = none,  // or none for the whole stretch
   closing: Closing? = none,
 }
 

@@ -2,7 +2,7 @@
 import time
 import server/saved_state { Tx }
 import ../share/terms { VolumeTerms }
-import ./agreements { agreed }
+import ./agreements { is_covered }
 import ./rows { Amendment, Report, Request, Stretch, Volume }
 import ./state { State }
 
@@ -10,7 +10,7 @@ pub fn only_a_chief_plans(before: State, after: State, is_chief: Bool) -> Bool {
   after.volumes.all_changes(before.volumes, (_, _, _) => is_chief)
     and after.stretches.all_changes(before.stretches, (id, was, now) => {
       is_chief
-        or agreed(before, after, id) is not none
+        or is_covered(before, after, id)
         or (was is some(a)
           and now is some(b)
           and (a.volume_id, a.span, a.editor_id, a.entries, a.allotted)
@@ -33,7 +33,8 @@ pub fn reports_follow_the_first_month(before: State, after: State) -> Bool {
   after.reports.all_changes(before.reports, (_, was, now) => {
     (none, some(added)) = (was, now) else return true
     stretch = after.stretches.get(added.stretch_id) else return false
-    after.volumes.get(stretch.volume_id) is some(volume) and volume.terms.first_month <= added.month
+    after.volumes.get(stretch.volume_id) is some(volume)
+      and stretch.first_month(volume) <= added.month
   })
     and after.volumes.all_changes(before.volumes, (id, _, now) => {
       volume = now else return true
@@ -44,19 +45,38 @@ pub fn reports_follow_the_first_month(before: State, after: State) -> Bool {
 }
 
 pub fn allotments_are_fixed(before: State, after: State) -> Bool {
-  after.stretches.all_changes(before.stretches, (_, was, now) => {
-    stretch = was else return true
-    not before.is_open(stretch.volume_id)
-      or (now?.volume_id == stretch.volume_id and now?.allotted == stretch.allotted)
+  after.stretches.all_changes(before.stretches, (id, old_row, new_row) => {
+    was = old_row else return true
+    if not before.is_open(was.volume_id) { return true }
+    now = new_row else return false
+    (now.volume_id == was.volume_id and now.allotted == was.allotted and now.origin == was.origin)
+      and (now.passed == was.passed or is_covered(before, after, id))
   })
 }
 
-// A stretch that's in an open volume after a change was there before it, with the same letters.
+// A stretch that's in an open volume after a change was there before it, with the same letters,
+// unless that's what was agreed.
 pub fn letters_are_fixed(before: State, after: State) -> Bool {
-  after.stretches.all_changes(before.stretches, (_, was, now) => {
+  after.stretches.all_changes(before.stretches, (id, was, now) => {
     stretch = now else return true
     not after.is_open(stretch.volume_id)
       or (was?.volume_id == stretch.volume_id and was?.span == stretch.span)
+      or is_covered(before, after, id)
+  })
+}
+
+// This looks only at the stretches, so it holds whatever a proposal says.
+pub fn splits_lose_nothing(before: State, after: State) -> Bool {
+  after.stretches.all_changes(before.stretches, (_, old_row, new_row) => {
+    (none, some(part)) = (old_row, new_row) else return true
+    origin = part.origin else return true
+    whole = before.stretches.get(origin.stretch_id) else return false
+    kept = after.stretches.get(origin.stretch_id) else return false
+    volume = after.volumes.get(whole.volume_id) else return false
+    kept.entries + part.entries == whole.entries
+      and kept.allowance() + part.allowance() == whole.allowance()
+      and (has_enough_lines(kept, volume) and has_enough_lines(part, volume))
+      and (whole.span.contains(kept.span) and whole.span.contains(part.span))
   })
 }
 
@@ -82,7 +102,8 @@ pub fn added_entries_have_room(before: State, after: State) -> Bool {
 fn has_enough_lines(stretch: Stretch, volume: Volume) -> Bool {
   used = stretch.accepted.lines + stretch.pending.lines
   unwritten = stretch.entries - stretch.accepted.entries
-  stretch.allotted + stretch.received - stretch.given >= used + unwritten * volume.terms.minimum
+  allowance = stretch.allotted + stretch.received - stretch.given - stretch.passed
+  allowance >= used + unwritten * volume.terms.minimum
 }
 
 pub fn editors_report_and_chiefs_decide(
@@ -162,15 +183,15 @@ pub fn givers_keep_enough(before: State, after: State) -> Bool {
   })
 }
 
-// Used lines are only known from reports. A stretch has none due before its volume's first month,
-// or once all of its entries are reported.
+// Used lines are only known from reports. A stretch has none due before its first month, or once
+// all of its entries are reported.
 pub fn givers_have_reported(before: State, after: State, at: Moment) -> Bool {
   after.stretches.all_changes(before.stretches, (id, old_row, new_row) => {
     (some(was), some(now)) = (old_row, new_row) else return true
     volume = before.volumes.get(was.volume_id) else return true
     if not (volume.is_open and loses_lines(was, now)) { return true }
     last_month = time.date(at).year_month().plus_months(-1) else return true
-    last_month < volume.terms.first_month
+    last_month < was.first_month(volume)
       or was.accepted.entries + was.pending.entries == was.entries
       or before.reports.find(it => it.month, (id, last_month.first_day())) is not none
   })

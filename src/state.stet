@@ -148,7 +148,7 @@ pub State is saved_state.Stored {
     proved require kept_total
 
     kept_first_month = tx.keeps_rule(
-      "no report is from before its volume's first month",
+      "no report is from before its stretch's first month",
       rules.reports_follow_the_first_month(before, after),
     )
     proved require kept_first_month
@@ -160,10 +160,16 @@ pub State is saved_state.Stored {
     proved require kept_allotments
 
     kept_letters = tx.keeps_rule(
-      "an open volume's stretches keep their letters, and none is added",
+      "an open volume's stretches and letters change only by an agreed split",
       rules.letters_are_fixed(before, after),
     )
     proved require kept_letters
+
+    kept_parts = tx.keeps_rule(
+      "a split makes and loses nothing, and leaves both parts enough",
+      rules.splits_lose_nothing(before, after),
+    )
+    proved require kept_parts
 
     kept_opening = tx.keeps_rule(
       "a volume opens with its total shared out, and the minimum for every entry",

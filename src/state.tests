@@ -1,9 +1,10 @@
 // These tests break each rule on purpose. The mutations never do, so nothing else would notice if a
 // rule were weakened or removed.
 import ../share/alphabet { Span }
+import ../share/split { Split }
 import ../share/terms { Entries, Figures, Heading, Lines, Title, VolumeTerms }
-import ./rows { Answer, Change, Closing, Outcome, ReportStatus, Verdict }
-import ./team { month, volume_terms }
+import ./rows { Answer, Change, Closing, Origin, Outcome, ReportStatus, Verdict }
+import ./team { month, usual_split, volume_terms }
 import ../share/room
 
 // An open volume of 6,000 lines, in which Ann has the stretch "a" and Bo has "b". Each has 3,000
@@ -142,7 +143,7 @@ fn broken_by_correcting(heading: Heading, corrections: [Correction]) -> Text? {
 }
 
 test "no report is from before its volume's first month" {
-  rule = "no report is from before its volume's first month"
+  rule = "no report is from before its stretch's first month"
   (in_time, too_late) = (correction("Volume I", "2026-12"), correction("Volume I", "2027-01"))
   expect broken_by_correcting(in_time.now, [in_time]) is none
   expect broken_by_correcting(too_late.now, [too_late]) == rule
@@ -198,7 +199,7 @@ test "a stretch can't bring new lines into a volume" {
   }) == "a volume's allowances add up"
 }
 
-const fixed_letters = "an open volume's stretches keep their letters, and none is added"
+const fixed_letters = "an open volume's stretches and letters change only by an agreed split"
 
 test "an open volume's stretches keep their letters" {
   span = each(Span { first: "aa", last: "a" }, Span { first: "a", last: "am" })
@@ -602,12 +603,14 @@ fn closed(
 fn broken_while_proposed(
   user_id: Str,
   has_left: Bool = false,
+  split: Split? = none,
+  start: State = sample(),
   make_edit: fn(edit State, Proposal),
 ) -> Text? {
   role = if user_id == "chief" { Role.chief } else { Role.editor }
-  var before = sample(), tx = saved_state.fake_tx(user_id, Moment.epoch(), role.rank())
+  var before = copy start, tx = saved_state.fake_tx(user_id, Moment.epoch(), role.rank())
   dee = members.add_account(edit tx, "dee", members.no_password(), database)
-  proposal = proposal_to(if has_left { "gone" } else { copy dee.id })
+  proposal = Proposal { ..proposal_to(if has_left { "gone" } else { copy dee.id }), split }
   before.proposals.put("p", proposal)
   var after = copy before
   make_edit(edit after, proposal)
@@ -703,4 +706,113 @@ test "an editor only passes on their stretch by agreeing to a proposal" {
     db.proposals.put("p", closed(proposal, :declined, "ann"))
     _ = db.stretches.update("a", it => { it.editor_id = proposal.successor_id })
   }) == "only a chief plans a volume"
+}
+
+// ## Splits
+
+// Ann keeps 200 of her 300 entries, so from 400 to 2,200 lines can go.
+fn split_of(lines: Lines = 1_000, passed: Str = "an–a") -> Split {
+  usual_split(kept: "a–am", passed: passed, entries: 100, lines: lines)
+}
+
+// Agrees to the proposal and makes the stretch "part", with none of the mutation's checks.
+fn force_split(edit db: State, proposal: Proposal) {
+  Split { kept, passed, entries, lines } = proposal.split else panic("it's for a split")
+  db.proposals.put("p", closed(proposal, :agreed, "ann"))
+  _ = db.stretches.update("a", it => {
+    it = Stretch { ..it, span: kept, entries: it.entries - entries, passed: lines }
+  })
+
+  db.stretches.put("part", Stretch {
+    volume_id: "v",
+    span: passed,
+    editor_id: proposal.successor_id,
+    entries,
+    allotted: lines,
+    origin: Origin { stretch_id: "a", month: month("1970-01") },
+  })
+}
+
+fn broken_by_splitting(split: Split, start: State = sample()) -> Text? {
+  broken_while_proposed("ann", split: split, start: start, (db, it) => force_split(edit db, it))
+}
+
+// Ann agrees to a split, and the same change goes on to edit the part that stays and the new one.
+fn broken_by_tampering(tamper: fn(edit Stretch, edit Stretch)) -> Text? {
+  broken_while_proposed("ann", split: split_of(), (db, proposal) => {
+    force_split(edit db, proposal)
+    var kept = db.stretches.get("a") else panic("it's there")
+    var part = db.stretches.get("part") else panic("it's there")
+    tamper(edit kept, edit part)
+    db.stretches.put("a", kept)
+    db.stretches.put("part", part)
+  })
+}
+
+test "a split makes and loses nothing, and leaves both parts enough" {
+  rule = "a split makes and loses nothing, and leaves both parts enough"
+  expect broken_by_splitting(split_of(each(400, 2_200))) is none
+  expect broken_by_splitting(split_of(each(399, 2_201))) == rule
+  expect broken_by_splitting(split_of(passed: "c")) == rule
+  expect broken_by_tampering((_, part) => { part.entries += 1 }) == rule
+  expect broken_by_tampering((kept, _) => { kept.passed += 1 }) == rule
+}
+
+test "a split is on exactly the terms that were agreed" {
+  expect broken_by_tampering((kept, part) => match each(0..7) {
+    0 => kept.span.last = "al"
+    1 => part.span.first = "ao"
+    2 => kept.editor_id = "bo"
+    3 => part.editor_id = "bo"
+    4 => part.origin = Origin { stretch_id: "a", month: month("1970-02") }
+    5 => {
+      kept.entries -= 1
+      part.entries += 1
+    }
+    else => {
+      kept.passed += 1
+      part.allotted += 1
+    }
+  }) == inexact
+}
+
+test "nobody splits a stretch without an agreement, or makes two parts by one" {
+  user_id = each("ann", "chief")
+  expect broken_while_proposed(user_id, split: split_of(), (db, proposal) => {
+    force_split(edit db, proposal)
+    db.proposals.put("p", proposal)
+  })
+    == if user_id == "ann" {
+      "only a chief plans a volume"
+    } else {
+      "an open volume's stretches keep what they were allotted"
+    }
+
+  expect broken_while_proposed("ann", split: split_of(), (db, proposal) => {
+    force_split(edit db, proposal)
+    db.stretches.put("another", db.stretches.get("part") else panic("it's there"))
+  }) == "only a chief plans a volume"
+}
+
+test "a split gives lines, so it waits for a report that's due or after a stretch is taken" {
+  var late = sample(), taken = sample()
+  _ = late.volumes.update("v", it => { it.terms.first_month = month("1969-12") })
+  taken.amendments.put(("a", "2"), handed("cy", "ann"))
+  expect broken_by_splitting(split_of(), start: late)
+    == "no stretch gives lines while last month's report is due"
+  expect broken_by_splitting(split_of(), start: taken)
+    == "for 30 days after a stretch is taken from its editor, only they give its lines"
+}
+
+test "a part has no report from before its split, and that month never changes" {
+  var before = sample()
+  origin = Origin { stretch_id: "b", month: month("2026-11") }
+  _ = before.stretches.update("a", it => { it.origin = origin })
+  expect broken_from(before, "ann", db => db.reports.put("new", empty_report("2026-11", :waiting)))
+    is none
+  expect broken_from(before, "ann", db => db.reports.put("new", empty_report("2026-10", :waiting)))
+    == "no report is from before its stretch's first month"
+  expect broken_from(before, "chief", db => {
+    _ = db.stretches.update("a", it => { it.origin = none })
+  }) == "an open volume's stretches keep what they were allotted"
 }

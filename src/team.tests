@@ -8,6 +8,7 @@ import calls { Seen }
 import time { YearMonth }
 import server/scenarios { TestClient, checkpoint, move_clock }
 import ../share/alphabet { Letters, Span }
+import ../share/split { Split }
 import ../share/terms { Count, Entries, Figures, Lines, StretchTerms, Title, VolumeTerms }
 import ./account { signed_in }
 import ./history
@@ -16,7 +17,7 @@ import ./plans
 import ./proposals
 import ./reports { ShownReport }
 import ./requests
-import ./volumes
+import ./volumes { ShownStretch }
 
 pub data Editor { client: TestClient, id: Text, stretch: Text }
 pub data Team { chief: TestClient, volume: Text, ann: Editor, bo: Editor, cy: Editor }
@@ -174,8 +175,28 @@ pub fn trio(is_cy_late: Bool = false) -> Trio {
 }
 
 // The chief proposes that someone take over the stretch that began as Cy's.
-pub fn Trio.propose(self, successor: Editor) -> Text {
-  @chief.send(Server.proposals.propose(@cy.stretch, successor.id))
+pub fn Trio.propose(self, successor: Editor, split: Split? = none) -> Text {
+  @chief.send(Server.proposals.propose(@cy.stretch, successor.id, split))
+}
+
+// Each part's letters are written as "A–B" or "C".
+pub fn usual_split(
+  kept: Str = "A–B",
+  passed: Str = "C",
+  entries: Entries = 60,
+  lines: Lines = 560,
+) -> Split {
+  Split { kept: span(kept), passed: span(passed), entries, lines }
+}
+
+fn span(label: Str) -> Span {
+  (first, last) = label.cut_text("–")
+  Span { first, last: last else first }
+}
+
+pub fn Trio.stretch(self, label: Str) -> ShownStretch {
+  stretches = @chief.send(Server.volumes.get(@volume)).stretches
+  stretches.first_where(it => it.span.label() == label) else panic("not listed")
 }
 
 pub fn Editor.agree(self, proposal: Str) { @client.send(Server.proposals.agree(proposal)) }

@@ -16,7 +16,7 @@ view ProposalForm(stretch: ShownStretch, on.close) {
   <FormDialog title="Pass on {stretch.span.label()}" on.close={on.close()}>
     <form
       on.submit={
-        _ = await Server.proposals.propose(stretch.id, form)
+        _ = await Server.proposals.propose(stretch.id, split: none, form)
         toasts.show("Your proposal is with {stretch.editor}.", kind: :success)
         on.close()
       }

@@ -1,0 +1,215 @@
+import calls { Edit }
+import tasks
+import server/scenarios
+import ../share/outlook { Outlook }
+import ../share/terms { Heading }
+import ./account { signed_in }
+import ./desk
+import ./main { play }
+import ./people
+import ./proposals
+import ./reports
+import ./requests
+import ./stretches
+import ./team { Editor, Pair, Trio, month, pair, set_clock, trio, usual_split }
+import ./volumes
+
+with scenarios
+
+const untouched: List<Text> = ["A–C Cy 200 2000", "D Bo 100 1000"]
+const as_usual: List<Text> = ["A–B Cy 140 1440", "C Dee 60 560", "D Bo 100 1000"]
+
+fn Trio.is_open(self, proposal: Str) -> Bool {
+  @chief.send(Server.proposals.open_for(@cy.stretch))?.id == proposal
+}
+
+test "the usual split makes a stretch that has no pace, and can give at once" {
+  play(() => {
+    team = trio()
+    Trio { chief, volume, cy, bo, .. } = team
+    proposal = team.propose(team.dee, usual_split())
+    expect chief.send(Server.proposals.agree(proposal)) fails e and e.kind is :forbidden
+    expect team.dee.agree(proposal) fails e and e.kind is :not_found
+    expect team.stretches() == untouched
+
+    cy.agree(proposal)
+    expect team.stretches() == as_usual
+    (kept, passed) = (team.stretch("A–B"), team.stretch("C"))
+    expect kept.id == cy.stretch and (kept.room.overrun(), kept.room.spare()) == (240, 480)
+    expect passed.room.accepted.average() is none and passed.room.spare() == 320
+    whole = chief.send(Server.volumes.get(volume))
+    expect Outlook(whole.stretches.map(it => it.room)).entries == 300 and whole.terms.total == 3_000
+
+    dee = team.dee.on(passed.id)
+    dee.give(bo.ask(dee, 320), 320)
+    expect dee.hand_in("2026-12", 1, 9) fails e
+      and e.message == "Work on this stretch starts in January 2027."
+    _ = dee.hand_in("2027-01", 1, 9)
+  })
+}
+
+test "a split's terms are checked when it's proposed" {
+  play(() => {
+    team = trio()
+    for split in [
+      usual_split(lines: 239),
+      usual_split(lines: 1_041),
+      usual_split(entries: 151, lines: 1_400),
+      usual_split(passed: "B–C"),
+      usual_split(passed: "C–D"),
+    ] {
+      expect team.propose(team.dee, split) fails e and e.kind is :invalid
+    }
+
+    expect post_split(team, entries: 0) == 400 and post_split(team, entries: 60) == 200
+    team.chief.send(Server.proposals.withdraw(team.chief.send(Server.desk.get()).proposed[0].id))
+    for split in [
+      usual_split(lines: 240),
+      usual_split(lines: 1_040),
+      usual_split(entries: 150, lines: 1_400),
+      usual_split(kept: "C", passed: "A–B"),
+    ] {
+      team.chief.send(Server.proposals.withdraw(team.propose(team.dee, split)))
+    }
+
+    team.cy.agree(team.propose(team.dee, usual_split(kept: "A–Cm", passed: "Cn–C")))
+    expect team.propose(team.dee, usual_split(kept: "A", passed: "B–C")) fails e
+      and e.message == "B–C isn't within A–Cm."
+  })
+}
+
+// No `Split` has 0 entries, so this writes the call by hand, and returns its status.
+fn post_split(team: Trio, entries: Int) -> Int {
+  spans = `"kept": {"first": "A", "last": "B"}, "passed": {"first": "C", "last": "C"}`
+  ids = "\"stretch_id\": \"{team.cy.stretch}\", \"successor_id\": \"{team.dee.id}\""
+  body = "\{{ids}, \"split\": \{{spans}, \"entries\": {entries}, \"lines\": 560}}"
+  team.chief.post("/_calls/proposals/propose", body).status()
+}
+
+test "of a gift and a split at the same moment, only one takes the spare lines" {
+  play(() => {
+    team = trio()
+    Trio { cy, bo, dee, .. } = team
+    (request, proposal) = (bo.ask(cy, 800), team.propose(dee, usual_split(lines: 1_000)))
+    gift_goes_first = each(true, false)
+    simulate(only: [], () => {
+      replies = tasks.map_index(2, i => if (i == 0) == gift_goes_first {
+        cy.client.post_call(Server.requests.give(request, 800, ""))
+      } else {
+        cy.client.post_call(Server.proposals.agree(proposal))
+      })
+
+      expect replies.count(it => it.status() == 200) == 1
+      if team.is_open(proposal) {
+        expect team.stretches() == ["A–C Cy 200 1200", "D Bo 100 1800"]
+      } else {
+        expect team.stretches() == ["A–B Cy 140 1000", "C Dee 60 1000", "D Bo 100 1000"]
+        expect cy.give(request, 41) fails e and e.message.contains("40 lines to spare")
+        cy.give(request, 40)
+      }
+    })
+  })
+}
+
+test "a stretch is split once, even if the server crashes or its disk fails" {
+  play(() => {
+    team = trio()
+    agreeing = Server.proposals.agree(team.propose(team.dee, usual_split()))
+    same_call = team.cy.client.with_header("idempotency-key", "the-split")
+    _ = simulate(() => same_call.post_call(agreeing))
+    same_call.send(agreeing)
+    expect team.stretches() == as_usual
+  })
+}
+
+test "a refused agreement says why, changes nothing and leaves the proposal open" {
+  play(() => {
+    team = trio(is_cy_late: true)
+    cy = team.cy
+    expect cy.client.send(Server.desk.waiting_count()) == 1
+    expect team.stretch("A–C").due == month("2026-12")
+    proposal = team.propose(team.dee, usual_split())
+    expect cy.client.send(Server.desk.waiting_count()) == 2
+    expect cy.agree(proposal) fails e and e.message.contains("December 2026")
+
+    (_, january) = (cy.hand_in("2026-12", 50, 600), cy.hand_in("2027-01", 91, 100))
+    expect cy.agree(proposal) fails e
+      and e.message == "Only unreported entries can go, and the stretch has 59."
+    expect team.stretches() == untouched and team.history().is_empty() and team.is_open(proposal)
+    cy.client.send(Server.reports.withdraw(january))
+    cy.agree(proposal)
+    expect team.stretches() == as_usual
+  })
+}
+
+test "a stretch that was taken isn't split for 30 days, even once it's been passed on" {
+  play(() => {
+    team = trio()
+    Trio { chief, cy, dee, .. } = team
+    chief.send(Server.people.set_disabled(cy.id, true))
+    chief.send(Server.stretches.hand_over(cy.stretch, dee.id))
+    set_clock("2027-01-09T12:00:00Z")
+    dee.agree(team.propose(team.bo))
+    proposal = team.propose(dee, usual_split())
+
+    set_clock("2027-02-01T12:00:00Z")
+    bo = Editor { ..team.bo, client: signed_in("bo"), stretch: cy.stretch }
+    _ = bo.hand_in("2027-01", 0, 0)
+    set_clock("2027-02-07T11:59:00Z")
+    expect bo.agree(proposal) fails e and e.message.ends_with("until 7 February 2027, 12:00 UTC.")
+    set_clock("2027-02-07T12:01:00Z")
+    bo.agree(proposal)
+    part = Trio { ..team, chief: signed_in("chief") }.stretch("C")
+    expect bo.client.send(Server.reports.unreported(part.id)).months == [month("2027-02")]
+    expect part.due is none and part.waits_until is none
+  })
+}
+
+test "a split can be declined, is refused once its successor is disabled, and ends in a handover" {
+  play(() => {
+    team = trio()
+    Trio { chief, cy, bo, dee, .. } = team
+    first = team.propose(dee, usual_split())
+    expect [bo, dee].all(it => it.client.send(Server.proposals.open_for(cy.stretch)) is none)
+    expect team.propose(bo) fails e and e.message.starts_with("A–C already has a proposal.")
+    cy.client.send(Server.proposals.decline(first))
+    expect chief.send(Server.desk.get()).proposed.map(it => it.outcome) == [some(:declined)]
+    expect team.history().is_empty()
+
+    second = team.propose(dee, usual_split())
+    chief.send(Server.people.set_disabled(dee.id, true))
+    expect cy.agree(second) fails e and e.message == "Dee is no longer on the team."
+    chief.send(Server.people.set_disabled(cy.id, true))
+    chief.send(Server.stretches.hand_over(cy.stretch, bo.id))
+    expect chief.send(Server.desk.get()).proposed[0].outcome is some(:ended)
+    expect bo.agree(second) fails e and e.kind is :not_found
+  })
+}
+
+test "a part can stay with the same editor, be split again, and owe its own first month" {
+  play(() => {
+    team = trio()
+    Trio { chief, cy, dee, .. } = team
+    cy.agree(team.propose(cy, usual_split()))
+    again = usual_split(kept: "C–Cm", passed: "Cn–C", entries: 20, lines: 100)
+    cy.agree(chief.send(Server.proposals.propose(team.stretch("C").id, dee.id, again)))
+    expect team.stretches()[..3] == ["A–B Cy 140 1440", "C–Cm Cy 40 460", "Cn–C Dee 20 100"]
+    set_clock("2027-02-01T00:00:00Z")
+    expect team.stretch("Cn–C").due == month("2027-01")
+  })
+}
+
+test "a part's reports start from the volume's first month if that's later, even once corrected" {
+  play(() => {
+    Pair { chief, volume, cy, bo } = pair(first_month: "2027-03")
+    split = usual_split(kept: "A–Am", passed: "An–A")
+    cy.agree(chief.send(Server.proposals.propose(cy.stretch, bo.id, split)))
+    part = bo.on(chief.send(Server.volumes.get(volume)).stretches[1].id)
+    expect part.hand_in("2027-01", 1, 9) fails e and e.message.ends_with("starts in March 2027.")
+
+    was = Heading { title: "Volume I", first_month: month("2027-03") }
+    earlier = Heading { ..was, first_month: month("2026-11") }
+    _ = chief.send(Server.volumes.correct(volume, Edit.of(was, earlier)))
+    expect bo.client.send(Server.reports.unreported(part.stretch)).months == [month("2027-01")]
+  })
+}
