@@ -192,7 +192,7 @@ pub fn gifts_from(db: State, stretch_id: Str) -> List<Gift> {
     answer = try saved.answer
     :given(lines) = answer.verdict else return none
     Remark { author_id, at, .. } = answer.remark
-    some(Gift { id, asker_id: saved.asker_id, lines, author_id, at })
+    some(Gift { id: answer.id else id, asker_id: saved.asker_id, lines, author_id, at })
   })
 }
 

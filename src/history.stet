@@ -12,14 +12,19 @@ pub data Event { key id: Text, at: Moment, stretch_ids: List<Text>, text: Text }
 export query list(user: User, db: State, volume_id: Text) -> List<Event> {
   _ = access.volume(db, user, volume_id)
   var events = access.corrections(db, volume_id).map(((id, it)) => correction_event(db, id, it))
-  for stretch_id in access.stretch_ids(db, volume_id) {
-    for gift in access.gifts_from(db, stretch_id) { events.push(gift_event(db, stretch_id, gift)) }
+  stretch_ids = access.stretch_ids(db, volume_id)
+  labels = Labels(db, stretch_ids)
+  for stretch_id in stretch_ids {
+    for gift in access.gifts_from(db, stretch_id) {
+      events.push(gift_event(db, labels, stretch_id, gift))
+    }
+
     for (id, amendment) in access.amendments(db, stretch_id) {
-      events.push(amendment_event(db, stretch_id, id, amendment))
+      events.push(amendment_event(db, labels, stretch_id, id, amendment))
     }
 
     for (id, reversal) in access.reversals(db, stretch_id) {
-      events.push(reversal_event(db, id, reversal))
+      events.push(reversal_event(db, labels, id, reversal))
     }
 
     for (closing, proposal) in access.agreements(db, stretch_id) {
@@ -47,9 +52,9 @@ fn correction_event(db: State, id: Str, correction: Correction) -> Event {
   Event { id, at, stretch_ids: [], text }
 }
 
-fn gift_event(db: State, giver_id: Str, gift: Gift) -> Event {
+fn gift_event(db: State, labels: Labels, giver_id: Str, gift: Gift) -> Event {
   Gift { id, asker_id, lines, author_id, at } = gift
-  (from, to) = (label(db, giver_id), label(db, asker_id))
+  (from, to) = (labels.at(id, giver_id), labels.at(id, asker_id))
   var text = "{name_of(db, author_id)} gave {wording.lines(lines)} from {from} to {to}."
 
   // People choose their own names, so the name alone could pass for the present editor's.
@@ -57,8 +62,14 @@ fn gift_event(db: State, giver_id: Str, gift: Gift) -> Event {
   Event { id, at, stretch_ids: [giver_id, asker_id], text }
 }
 
-fn amendment_event(db: State, stretch_id: Str, id: Str, amendment: Amendment) -> Event {
-  (chief, span) = (name_of(db, amendment.chief_id), label(db, stretch_id))
+fn amendment_event(
+  db: State,
+  labels: Labels,
+  stretch_id: Str,
+  id: Str,
+  amendment: Amendment,
+) -> Event {
+  (chief, span) = (name_of(db, amendment.chief_id), labels.at(id, stretch_id))
   text = match amendment.change {
     :entries(was, now) =>
       "{chief} changed {span} from {was.with_commas()} to {wording.entries(now)}."
@@ -68,9 +79,9 @@ fn amendment_event(db: State, stretch_id: Str, id: Str, amendment: Amendment) ->
   Event { id, at: amendment.at, stretch_ids: [stretch_id], text }
 }
 
-fn reversal_event(db: State, id: Str, reversal: Reversal) -> Event {
+fn reversal_event(db: State, labels: Labels, id: Str, reversal: Reversal) -> Event {
   Reversal { chief_id, at, stretch_id, month, figures } = reversal
-  report = "{label(db, stretch_id)}'s report for {month_name(month)}"
+  report = "{labels.at(id, stretch_id)}'s report for {month_name(month)}"
   totals = "{wording.entries(figures.entries)} in {wording.lines(figures.lines)}"
   text = "{name_of(db, chief_id)} returned {report}, which had been accepted with {totals}."
   Event { id, at, stretch_ids: [stretch_id], text }
@@ -82,7 +93,8 @@ fn agreement_event(db: State, closing: Closing, proposal: Proposal) -> Event {
     (name_of(db, chief_id), name_of(db, editor_id), name_of(db, successor_id))
   Closing { id, at, .. } = closing
   split = proposal.split else {
-    text = "{chief} proposed that {span.label()} pass from {editor} to {successor}, and {editor} agreed."
+    text =
+      "{chief} proposed that {span.label()} pass from {editor} to {successor}, and {editor} agreed."
     return Event { id, at, stretch_ids: [stretch_id], text }
   }
 
@@ -92,4 +104,24 @@ fn agreement_event(db: State, closing: Closing, proposal: Proposal) -> Event {
   Event { id, at, stretch_ids: [stretch_id, id], text: "{agreement} {parts}, with {amounts}." }
 }
 
-fn label(db: State, stretch_id: Str) -> Text { access.stretch(db, stretch_id).0.span.label() }
+// The letters that a stretch had until its agreement with this id, or that it has now.
+data Label { text: Text, until: Text? }
+
+// Each stretch's labels, oldest first, so that an event can keep the letters that it had then.
+type Labels { by_stretch: Map<Text, List<Label>> }
+
+fn Labels.new(db: State, stretch_ids: [Text]) -> Labels {
+  by_stretch = Map.of(stretch_ids, id => {
+    var labels = access.agreements(db, id)
+      .map(((closing, proposal)) => Label { text: proposal.span.label(), until: closing.id })
+    labels.push(Label { text: access.stretch(db, id).0.span.label(), until: none })
+    (copy id, labels)
+  })
+
+  Labels { by_stretch }
+}
+
+fn Labels.at(self, event_id: Str, stretch_id: Str) -> Text {
+  labels = @by_stretch.get(stretch_id) else panic("an event stays within one volume")
+  labels[labels.partition_point(it => it.until is some(id) and id < event_id)].text
+}

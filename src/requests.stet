@@ -91,7 +91,7 @@ export mutation give(user: User, edit db: State, edit tx: Tx, id: Text, lines: L
 
   db.stretches.put(request.giver_id, Stretch { ..giver, given: giver.given + lines })
   db.stretches.put(request.asker_id, Stretch { ..asker, received: asker.received + lines })
-  db.requests.put(id, answered(request, :given(lines), signed(tx, note)))
+  db.requests.put(id, answered(edit tx, request, :given(lines), note))
 }
 
 export mutation decline(user: User, edit db: State, edit tx: Tx, id: Text, note: Note) {
@@ -100,7 +100,7 @@ export mutation decline(user: User, edit db: State, edit tx: Tx, id: Text, note:
 
   request = access.open_request(db, user, id)
   _ = access.own_stretch(db, user, request.giver_id)
-  db.requests.put(id, answered(request, :declined, signed(tx, note)))
+  db.requests.put(id, answered(edit tx, request, :declined, note))
 }
 
 export mutation withdraw(user: User, edit db: State, edit tx: Tx, id: Text) {
@@ -108,7 +108,7 @@ export mutation withdraw(user: User, edit db: State, edit tx: Tx, id: Text) {
 
   request = access.open_request(db, user, id)
   _ = access.own_stretch(db, user, request.asker_id)
-  db.requests.put(id, answered(request, :withdrawn, signed(tx, "")))
+  db.requests.put(id, answered(edit tx, request, :withdrawn, ""))
 }
 
 // A split gives lines away too, so agreeing to one has the same checks.
@@ -146,6 +146,6 @@ fn check_gift(room: Room, lines: Lines, asked: Lines) {
 
 fn signed(tx: Tx, text: Note) -> Remark { Remark { author_id: tx.user_id, at: tx.now, text } }
 
-fn answered(request: Request, verdict: Verdict, remark: Remark) -> Request {
-  Request { ..request, answer: Answer { verdict, remark } }
+fn answered(edit tx: Tx, request: Request, verdict: Verdict, note: Note) -> Request {
+  Request { ..request, answer: Answer { verdict, remark: signed(tx, note), id: tx.new_id() } }
 }

@@ -126,7 +126,9 @@ pub data Remark { author_id: Text, at: Moment, text: Note }
 
 pub type Verdict = given(lines: Lines) | declined | withdrawn
 
-pub data Answer { verdict: Verdict, remark: Remark }
+// The id says whether this came before or after a split, even in the same millisecond. Answers from
+// before there were splits have none.
+pub data Answer { verdict: Verdict, remark: Remark, id: Text? = none }
 
 // One stretch asks another for lines, so `asker_id` and `giver_id` are stretches' ids.
 pub data Request {
