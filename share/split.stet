@@ -76,7 +76,7 @@ pub fn suggested_lines(room: Room, entries: Entries) -> Int? {
 }
 
 // The part that stays and the part that goes, or none if the split isn't allowed.
-pub fn parts(room: Room, entries: Entries, lines: Lines) -> (Room, Room)? {
+pub fn split_rooms(room: Room, entries: Entries, lines: Lines) -> (Room, Room)? {
   claim (result is none) == (size_fault(room, entries, lines) is not none)
   claim if result is some((kept, passed)) {
     (passed.entries == entries and kept.entries + passed.entries == room.entries)

@@ -15,7 +15,7 @@ test "60 of 150 unreported entries take from 240 to 1,040 lines, and their share
   expect suggested_lines(room, 60) == 560 and suggested_lines(room, 2) == 18  // 18.67
   expect size_fault(room, 60, each(240, 1_040)) is none
   expect size_fault(room, 60, each(239, 1_041)) == "From 240 to 1,040 lines can go with 60 entries."
-  expect parts(room, 60, 560) is some((kept, passed))
+  expect split_rooms(room, 60, 560) is some((kept, passed))
     and (kept.average_left(), kept.overrun(), kept.spare()) == (93, 240, 480)
     and (passed.average_left(), passed.overrun(), passed.spare()) == (93, 0, 320)
 }
@@ -35,9 +35,9 @@ test "a waiting report's entries stay, with their lines and their minimum" {
 }
 
 test "a stretch that can't reserve the minimum for its own entries can't be split" {
-  expect parts(after(Tally { entries: 50, lines: 1_400 }), 60, 240) is not none
+  expect split_rooms(after(Tally { entries: 50, lines: 1_400 }), 60, 240) is not none
   tight = after(Tally { entries: 50, lines: each(1_401, 2_500) })
-  expect parts(tight, 60, 240) is none and suggested_lines(tight, 60) is none
+  expect split_rooms(tight, 60, 240) is none and suggested_lines(tight, 60) is none
 }
 
 test "the parts lie within the old letters, in either order, and don't overlap" {

@@ -33,6 +33,20 @@ nav .badge { background: var(--primary); color: var(--primary-foreground) }
 .remark { margin: 0.25rem 0 0; padding-inline-start: 0.75rem; border-inline-start: 2px solid var(--border); color: inherit }
 .remark p { font: italic 1rem/1.4 var(--font-heading); white-space: pre-line; overflow-wrap: anywhere }
 
+/* What a gift or a split would leave each stretch with. */
+.trade {
+  display: grid;
+  grid-template-columns: 1fr auto;
+  gap: 0.5rem 1rem;
+  align-items: center;
+  padding: 0.75rem;
+  border: 1px solid var(--border);
+  border-radius: var(--radius);
+}
+
+.trade p { margin: 0 }
+.item .trade { max-width: 38.5rem }
+
 /* The drawings share these fills, so that each means the same everywhere. */
 [class*="fill-"] { print-color-adjust: exact }
 .fill-used { background: var(--used) }

@@ -4,7 +4,9 @@ import calls
 import server/backend { Staff, User }
 import server/private_rows { Private }
 import ./roles
-import ./rows { Amendment, Closing, Correction, Proposal, Remark, Report, Request, Reversal, Stretch, Volume }
+import ./rows {
+  Amendment, Closing, Correction, Proposal, Remark, Report, Request, Reversal, Stretch, Volume,
+}
 import ./state { State }
 
 pub fn is_chief(user: User) -> Bool { roles.is_chief(user.role) }

@@ -8,7 +8,6 @@ import ./account { joined, signed_in }
 import ./main { play }
 import ./people { id_of, invited }
 import ./plans { Plan, PlannedStretch }
-import ./proposals
 import ./reports
 import ./requests
 import ./team { Editor, Team, at_work, stretch_terms, volume_terms }

@@ -45,7 +45,10 @@ pub fn proposals_are_closed_once(before: State, after: State, tx: Tx, is_chief: 
       :ended => not after.is_editor(was.editor_id, was.stretch_id)
     }
 
-    may_close and user_id == tx.user_id and at == tx.now and was == Proposal { ..now, closing: none }
+    may_close
+      and user_id == tx.user_id
+      and at == tx.now
+      and was == Proposal { ..now, closing: none }
   })
 }
 
@@ -79,6 +82,7 @@ pub fn agreements_are_carried_out(before: State, after: State, tx: Tx) -> Bool {
         editor_id: successor_id,
         entries: split.entries,
         allotted: split.lines,
+        passed: 0,
         origin: Origin { stretch_id, month: time.date(tx.now).year_month() },
       }
   })

@@ -6,7 +6,6 @@ import ./desk
 import ./main { play }
 import ./people { id_of, invited }
 import ./reports
-import ./requests
 import ./stretches
 import ./team { Editor, Trio, planning, set_clock, trio }
 

@@ -225,7 +225,11 @@ pub data Proposal {
 }
 
 // `open` and `agreed` are by the stretch.
-pub data ProposalIndexes { open: store.Index<Text>, agreed: store.Index<Text>, chief: store.Index<Text> }
+pub data ProposalIndexes {
+  open: store.Index<Text>,
+  agreed: store.Index<Text>,
+  chief: store.Index<Text>,
+}
 
 pub ProposalIndexes is store.Indexes<Text, Proposal> {
   fn add_keys(edit self, _id: Text, proposal: Proposal) {

@@ -1,5 +1,6 @@
 import calls { Edit }
 import tasks
+import test_tabs { BrowserTab, css }
 import server/scenarios
 import ../share/outlook { Outlook }
 import ../share/terms { Heading }
@@ -211,5 +212,133 @@ test "a part's reports start from the volume's first month if that's later, even
     earlier = Heading { ..was, first_month: month("2026-11") }
     _ = chief.send(Server.volumes.correct(volume, Edit.of(was, earlier)))
     expect bo.client.send(Server.reports.unreported(part.stretch)).months == [month("2027-01")]
+  })
+}
+
+// ## Through the page
+
+// The chief enters the usual split, but for its entries and lines.
+fn Trio.begin_split(self) -> BrowserTab {
+  tab = @chief.open_tab("/stretches/{@cy.stretch}")
+  tab.click("Propose passing it on")
+  tab.click("A part")
+  tab.type("New editor", "Dee (dee@example.com)")
+  tab.type("Staying, from", "A")
+  tab.type("Staying, through", "B")
+  tab.type("Going, from", "C")
+  tab.type("Going, through", "C")
+  tab
+}
+
+test "both people see what each part is left with before they commit" with test_tabs {
+  play(() => {
+    team = trio()
+    office = team.begin_split()
+    office.type("Entries that go", "60")
+    expect office.value("Lines that go") == "560"
+    expect office.texts(css("dialog :is(.range, .trade p)")) == [
+      "From 240 to 1,040 lines can go. Suggested: 560.",
+      "Staying: 140 entries and 1,440 lines, with an average left of 9.3",
+      "Going: 60 entries and 560 lines, with an average left of 9.3",
+    ]
+    office.click("Propose")
+    expect team.stretches() == untouched
+
+    // A gift since the proposal changes what Cy would be left with.
+    team.cy.give(team.bo.ask(team.cy, 90), 90)
+    tab = team.cy.client.open_tab("/")
+    expect tab.is_visible("Split A–C: Cy keeps A–B, and Dee takes C")
+    tab.click("Agree to the proposal for A–C")
+    expect tab.texts(css("dialog .trade > *")) == [
+      "A–B: 140 entries and 1,350 lines, with an average left of 8.3",
+      "330 lines over",
+      "C: 60 entries and 560 lines, with an average left of 9.3",
+      "No pace yet",
+    ]
+    tab.click("Pass it on")
+    expect team.stretches() == ["A–B Cy 140 1350", "C Dee 60 560", "D Bo 100 1090"]
+  })
+}
+
+test "the suggestion follows the entries until other lines are entered" with test_tabs {
+  play(() => {
+    team = trio()
+    tab = team.begin_split()
+    tab.type("Entries that go", "0")
+    tab.click("Propose")
+    expect tab.is_visible("Enter from 1 to 1,000,000 entries.")
+    tab.type("Entries that go", "151")
+    expect tab.texts(css(".range")) == ["Only unreported entries can go, and the stretch has 150."]
+    tab.type("Entries that go", "2")
+    expect tab.value("Lines that go") == "18"
+    tab.type("Entries that go", "150")
+    expect tab.value("Lines that go") == "1400"
+      and tab.has_text(css(".trade"), "nothing left to write")
+    tab.type("Lines that go", "1041")
+    tab.type("Entries that go", "60")
+    expect tab.value("Lines that go") == "1041" and tab.count(css(".trade")) == 0
+    tab.click("Propose")
+    expect tab.texts(css(".form-error")) == ["From 240 to 1,040 lines can go with 60 entries."]
+
+    tab.click("All of it")
+    tab.click("Propose")
+    expect tab.is_visible("Pass A–C from Cy to Dee")
+  })
+}
+
+test "an editor with a report due is told so, and the chief's desk says if they decline"
+    with test_tabs {
+  play(() => {
+    team = trio(is_cy_late: true)
+    _ = team.propose(team.dee, usual_split())
+    tab = team.cy.client.open_tab("/")
+    expect tab.is_visible("2 things are waiting for you.")
+    expect tab.is_visible("It can't be split until its report for December 2026 is handed in.")
+    tab.click("Agree to the proposal for A–C")
+    tab.click("Pass it on")
+    expect tab.has_text(css(".form-error"), "December 2026")
+    tab.click("Cancel")
+    tab.click("Decline the proposal for A–C")
+    expect team.chief.open_tab("/").texts(css(".proposal :is(.badge, .terms)"))
+      == ["Cy declined", "C takes 60 entries and 560 lines with it."]
+  })
+}
+
+// The lines of a stretch's account, down to its allowance.
+fn Trio.account(self, label: Str) -> List<Text> {
+  tab = @dee.client.open_tab("/stretches/{@stretch(label).id}")
+  lines = tab.texts(css(".ledger dt, .ledger dd")).chunks(2).map(it => it.join(" | "))
+  lines[..lines.size - 4]
+}
+
+test "each part's account shows the lines that were passed, apart from gifts" with test_tabs {
+  play(() => {
+    team = trio()
+    Trio { chief, cy, bo, .. } = team
+    cy.give(bo.ask(cy, 100), 100)
+    cy.agree(team.propose(team.dee, usual_split()))
+    if each(false, true) {
+      scenarios.kill()
+      scenarios.start([])
+    }
+
+    expect team.account("A–B") == [
+      "Allotted by the chief | 2,000",
+      "Given to colleagues | −100",
+      "Passed on by splitting | −560",
+      "Allowance | 1,340",
+    ]
+    expect team.account("C") == ["Passed to it in a split | 560", "Allowance | 560"]
+
+    dee = team.dee.on(team.stretch("C").id)
+    bo.give(dee.ask(bo, 30), 30)
+    again = usual_split(kept: "C–Cm", passed: "Cn–C", entries: 20, lines: 100)
+    dee.agree(chief.send(Server.proposals.propose(dee.stretch, bo.id, again)))
+    expect team.account("C–Cm") == [
+      "Passed to it in a split | 560",
+      "Gained from colleagues | 30",
+      "Passed on by splitting | −100",
+      "Allowance | 490",
+    ]
   })
 }

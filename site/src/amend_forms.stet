@@ -12,7 +12,9 @@ pub view CorrectButton(volume: ShownVolume) {
   var is_open = false
 
   <button class="ghost" on.click={@is_open = true}>"Correct the volume"</button>
-  if @is_open { <HeadingForm volume={volume} on.close={@is_open = false}/> }
+  if @is_open {
+    <HeadingForm volume={volume} on.close={@is_open = false}/>
+  }
 }
 
 view HeadingForm(volume: ShownVolume, on.close) {
@@ -28,8 +30,16 @@ view HeadingForm(volume: ShownVolume, on.close) {
       }
     >
       <Field label="Title" value={edit @draft.title} required/>
-      <Field label="First month of work" value={edit @draft.first_month} type="month" placeholder="2027-01" required/>
-      <p class="muted">"The old and new values go in the history. The volume's other terms are fixed."</p>
+      <Field
+        label="First month of work"
+        value={edit @draft.first_month}
+        type="month"
+        placeholder="2027-01"
+        required
+      />
+      <p class="muted">
+        "The old and new values go in the history. The volume's other terms are fixed."
+      </p>
       <FormButtons label="Save" on.cancel={on.close()}/>
     </form>
   </FormDialog>

@@ -5,15 +5,22 @@ import ./parts { WaitNotice, most_to_give }
 
 pub view Ledger(stretch: ShownStretch) {
   live room = stretch.room
-  live moved = @room.allowance - stretch.allotted
+  live moved = @room.allowance - stretch.allotted + stretch.passed
 
   <dl class="ledger">
-    if @moved != 0 {
+    if stretch.is_part {
+      <Line label="Passed to it in a split" lines={stretch.allotted}/>
+    } else if @moved != 0 or stretch.passed > 0 {
       <Line label="Allotted by the chief" lines={stretch.allotted}/>
+    }
+    if @moved != 0 {
       <Line
         label={if @moved > 0 { "Gained from colleagues" } else { "Given to colleagues" }}
         lines={@moved}
       />
+    }
+    if stretch.passed > 0 {
+      <Line label="Passed on by splitting" lines={-stretch.passed}/>
     }
     <Line label="Allowance" lines={@room.allowance} is_total={true}/>
     <Line label="Used, in {wording.entries(@room.accepted.entries)}" lines={-@room.accepted.lines}/>

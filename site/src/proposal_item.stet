@@ -1,9 +1,11 @@
 // One proposal in a list, with the buttons that its reader may use.
 import locale
-import widgets/toasts
+import ../../share/split { Split }
+import ../../share/wording
 import ../../src/proposals { ShownProposal }
 import ../../src/rows { Outcome }
-import ./layout { FormButtons, FormDialog }
+import ./parts { WaitNotice }
+import ./proposal_forms { AgreeForm, ProposedParts }
 
 pub view Proposals(title: Str, proposals: List<ShownProposal>, is_chief: Bool) {
   if proposals.is_empty() { return }
@@ -23,13 +25,31 @@ view ProposalItem(proposal: ShownProposal, is_chief: Bool) {
         <Status outcome={proposal.outcome} editor={proposal.editor}/>
       </div>
       <p class="muted">"Proposed by {proposal.chief} on {locale.moment_date(proposal.at)}"</p>
+      if proposal.split is some(split) { <SplitTerms proposal={proposal} split={split}/> }
     </div>
     if proposal.outcome is none { <Buttons proposal={proposal} is_chief={is_chief}/> }
   </li>
 }
 
 fn heading(proposal: ShownProposal) -> Text {
-  "Pass {proposal.span.label()} from {proposal.editor} to {proposal.successor}"
+  ShownProposal { span, editor, successor, .. } = proposal
+  split = proposal.split else return "Pass {span.label()} from {editor} to {successor}"
+  "Split {span.label()}: {editor} keeps {split.kept.label()}, and {successor} takes {split.passed.label()}"
+}
+
+view SplitTerms(proposal: ShownProposal, split: Split) {
+  <p class="terms">
+    "{split.passed.label()} takes {wording.entries(split.entries)} and {wording.lines(split.lines)} with it."
+  </p>
+  if proposal.outcome is none {
+    <ProposedParts proposal={proposal} split={split}/>
+    <WaitNotice stretch={proposal.stretch}/>
+    if proposal.stretch.due is some(month) {
+      <p class="alert warning">
+        "It can't be split until its report for {wording.month_name(month)} is handed in."
+      </p>
+    }
+  }
 }
 
 view Status(outcome: Outcome?, editor: Str) {
@@ -69,20 +89,7 @@ view Buttons(proposal: ShownProposal, is_chief: Bool) {
       </button>
     }
   </div>
-  if @is_agreeing { <AgreeForm proposal={proposal} on.close={@is_agreeing = false}/> }
-}
-
-view AgreeForm(proposal: ShownProposal, on.close) {
-  <FormDialog title={heading(proposal)} on.close={on.close()}>
-    <form
-      on.submit={
-        await Server.proposals.agree(proposal.id)
-        toasts.show("It has been passed on.", kind: :success)
-      }
-    >
-      <p>"The stretch goes with all of its lines, reports and requests."</p>
-      <p>"You can't take it back, and your agreement goes in the history."</p>
-      <FormButtons label="Pass it on" on.cancel={on.close()}/>
-    </form>
-  </FormDialog>
+  if @is_agreeing {
+    <AgreeForm title={heading(proposal)} proposal={proposal} on.close={@is_agreeing = false}/>
+  }
 }

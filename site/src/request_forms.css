@@ -3,15 +3,3 @@
 .givers label:has(:checked) { background: var(--muted) }
 .givers label > span { flex: 1 }
 .givers small { display: block }
-
-.trade {
-  display: grid;
-  grid-template-columns: 1fr auto;
-  gap: 0.5rem 1rem;
-  align-items: center;
-  padding: 0.75rem;
-  border: 1px solid var(--border);
-  border-radius: var(--radius);
-}
-
-.trade p { margin: 0 }

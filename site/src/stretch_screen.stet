@@ -60,7 +60,9 @@ view StretchScreen(id: Text, edit show: Part = :reports) at "/stretches/{id}" in
       on.close={@is_asking = false}
     />
   }
-  if @proposal is some(open) { <Proposals title="Proposed" proposals={[open]} is_chief={@is_chief}/> }
+  if @proposal is some(open) {
+    <Proposals title="Proposed" proposals={[open]} is_chief={@is_chief}/>
+  }
   <div class="card"><Measure room={@stretch.room}/></div>
   <div class="columns">
     <section>
