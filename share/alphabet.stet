@@ -31,3 +31,17 @@ pub fn Span.contains(self, part: Span) -> Bool {
   name_key(@first) <= name_key(part.first)
     and (part_end.starts_with(end) or (part_end < end and not end.starts_with(part_end)))
 }
+
+// Whether a word is among the span's, given the word's `name_key`.
+spec fn Span.has(self, word: Str) -> Bool {
+  name_key(@first) <= word and (word <= name_key(@last) or word.starts_with(name_key(@last)))
+}
+
+// The rules only compare spans, so these say what that means for a dictionary's words.
+pub proof fn spans_apart_share_no_word(a: Span, b: Span, word: Str) {
+  claim if a.has(word) and b.has(word) { a.overlaps(b) }
+}
+
+pub proof fn a_part_has_no_new_word(whole: Span, part: Span, word: Str) {
+  claim if whole.contains(part) and part.has(word) { whole.has(word) }
+}

@@ -2,6 +2,7 @@
 import calls { Edit, Seen }
 import time { YearMonth }
 import server/backend { Staff, Tx }
+import ../share/alphabet { Span }
 import ../share/terms { StretchTerms, VolumeTerms }
 import ./access
 import ./people
@@ -94,8 +95,9 @@ export mutation add_stretch(
   volume_id: Text,
   terms: StretchTerms,
 ) -> Text {
+  _ = access.plan(db, chief, volume_id)
   id = tx.new_id()
-  db.stretches.insert(id, checked_stretch(get(chief, db, volume_id), tx, id, terms))
+  db.stretches.insert(id, checked_stretch(db, tx, volume_id, id, terms))
   share_out(edit db, volume_id, terms.lines)
   id
 }
@@ -109,7 +111,7 @@ export mutation change_stretch(
 ) -> StretchTerms {
   saved = access.planned_stretch(db, chief, id)
   terms = edited.over(terms_of(saved))
-  db.stretches.put(id, checked_stretch(get(chief, db, saved.volume_id), tx, id, terms))
+  db.stretches.put(id, checked_stretch(db, tx, saved.volume_id, id, terms))
   share_out(edit db, saved.volume_id, terms.lines - saved.allowance())
   terms
 }
@@ -122,18 +124,21 @@ export mutation remove_stretch(chief: Staff, edit db: State, seen: Seen<PlannedS
   share_out(edit db, saved.volume_id, -saved.allowance())
 }
 
-fn checked_stretch(plan: Plan, tx: Tx, id: Str, terms: StretchTerms) -> Stretch {
+fn checked_stretch(db: State, tx: Tx, volume_id: Str, id: Str, terms: StretchTerms) -> Stretch {
   StretchTerms { span, editor_id, entries, lines } = terms
   people.check_can_edit(tx, editor_id)
   if span.is_backward() {
     fail calls.invalid("“{span.last}” comes before “{span.first}”.")
   }
 
-  if plan.stretches.first_where(it => it.id != id and it.terms.span.overlaps(span)) is some(other) {
-    fail calls.invalid("{span.label()} overlaps {other.terms.span.label()}.")
-  }
+  check_no_overlap(db, volume_id, id, span)
+  Stretch { volume_id, span, editor_id, entries, allotted: lines }
+}
 
-  Stretch { volume_id: plan.id, span, editor_id, entries, allotted: lines }
+pub fn check_no_overlap(db: State, volume_id: Str, id: Str, span: Span) {
+  if db.overlapped(volume_id, id, span) is some(other) {
+    fail calls.invalid("{span.label()} overlaps {other.label()}.")
+  }
 }
 
 fn share_out(edit db: State, volume_id: Str, lines: Int) {

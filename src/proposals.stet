@@ -5,13 +5,13 @@ import calls
 import time
 import server/backend { Now, Staff, Tx, User }
 import ../share/alphabet { Span }
-import ../share/room { Room }
 import ../share/split { Split, letters_fault, size_fault }
 import ./access
 import ./account { name_of }
 import ./people
+import ./plans
 import ./requests
-import ./rows { Closing, Origin, Outcome, Proposal, Stretch }
+import ./rows { Closing, Origin, Outcome, Proposal, Stretch, Volume }
 import ./state { State }
 import ./volumes { ShownStretch, shown_stretch }
 
@@ -66,7 +66,7 @@ export mutation propose(
 
   people.check_can_edit(tx, successor_id)
   if split is some(terms) {
-    check_split(span, stretch.room(volume), terms)
+    check_split(db, stretch_id, stretch, volume, terms)
   } else if successor_id == editor_id {
     fail calls.invalid("{name_of(db, editor_id)} already edits {span.label()}.")
   }
@@ -116,7 +116,7 @@ export mutation agree(user: User, edit db: State, edit tx: Tx, id: Text) {
   closing = close(edit db, edit tx, id, saved, :agreed)
   if saved.split is some(split) {
     requests.check_free_to_give(db, stretch_id, stretch, volume, tx.now)
-    check_split(stretch.span, stretch.room(volume), split)
+    check_split(db, stretch_id, stretch, volume, split)
     origin = Origin { stretch_id, month: time.date(tx.now).year_month() }
     db.stretches.put(stretch_id, kept_part(stretch, split))
     db.stretches.insert(closing.id, passed_part(split, stretch.volume_id, successor_id, origin))
@@ -140,9 +140,14 @@ fn close(edit db: State, edit tx: Tx, id: Str, saved: Proposal, outcome: Outcome
 
 // ## Splits
 
-fn check_split(whole: Span, room: Room, split: Split) {
-  if letters_fault(whole, split.kept, split.passed) is some(fault) { fail calls.invalid(fault) }
-  if size_fault(room, split.entries, split.lines) is some(fault) { fail calls.invalid(fault) }
+fn check_split(db: State, id: Str, whole: Stretch, volume: Volume, split: Split) {
+  Split { kept, passed, entries, lines } = split
+  if letters_fault(whole.span, kept, passed) is some(fault) { fail calls.invalid(fault) }
+  if size_fault(whole.room(volume), entries, lines) is some(fault) { fail calls.invalid(fault) }
+
+  // The old letters could overlap another stretch's if an earlier release saved them.
+  plans.check_no_overlap(db, whole.volume_id, id, kept)
+  plans.check_no_overlap(db, whole.volume_id, id, passed)
 }
 
 fn kept_part(whole: Stretch, split: Split) -> Stretch {

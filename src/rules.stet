@@ -65,6 +65,15 @@ pub fn letters_are_fixed(before: State, after: State) -> Bool {
   })
 }
 
+// This tests the letters that a change saves, since an earlier release compared them differently.
+pub fn words_have_one_stretch(before: State, after: State) -> Bool {
+  after.stretches.all_changes(before.stretches, (id, was, now) => {
+    stretch = now else return true
+    (was?.volume_id == stretch.volume_id and was?.span == stretch.span)
+      or after.overlapped(stretch.volume_id, id, stretch.span) is none
+  })
+}
+
 // This looks only at the stretches, so it holds whatever a proposal says.
 pub fn splits_lose_nothing(before: State, after: State) -> Bool {
   after.stretches.all_changes(before.stretches, (_, old_row, new_row) => {

@@ -816,3 +816,20 @@ test "a part has no report from before its split, and that month never changes" 
     _ = db.stretches.update("a", it => { it.origin = none })
   }) == "an open volume's stretches keep what they were allotted"
 }
+
+test "no word belongs to two stretches of a volume, whether it's planned or split" {
+  rule = "no word belongs to two stretches of a volume"
+  expect broken_by_splitting(split_of(passed: each("am–a", "an–b"))) == rule
+
+  var plan = sample()
+  _ = plan.volumes.update("v", it => { it.is_open = false })
+  span = Span { first: "a", last: "Ba" }
+  expect broken_from(plan, "chief", db => {
+    _ = db.stretches.update("a", it => { it.span = span })
+  }) == rule
+
+  // Stretches that were saved overlapping can still be worked on.
+  var overlapping = sample()
+  _ = overlapping.stretches.update("a", it => { it.span = span })
+  expect broken_from(overlapping, "bo", db => force_gift(edit db, 1)) is none
+}
