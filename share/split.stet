@@ -88,3 +88,10 @@ pub fn split_rooms(room: Room, entries: Entries, lines: Lines) -> (Room, Room)? 
   kept = Room { ..room, entries: room.entries - entries, allowance: room.allowance - lines }
   (kept, Room { entries, minimum: room.minimum, allowance: lines })
 }
+
+// The form shows these two limits, so they have to be the ones that the server applies.
+pub proof fn the_range_is_what_can_go(room: Room, entries: Entries, lines: Lines) {
+  require entries_fault(room, entries) is none
+  claim (size_fault(room, entries, lines) is none)
+    == (fewest_lines(room, entries) <= lines <= most_lines(room, entries))
+}

@@ -42,7 +42,7 @@ pub fn proposals_are_closed_once(before: State, after: State, tx: Tx, is_chief: 
     may_close = match outcome {
       :agreed | :declined => user_id == was.editor_id
       :withdrawn => is_chief
-      :ended => not after.is_editor(was.editor_id, was.stretch_id)
+      :ended => editor_of(after, was.stretch_id) != editor_of(before, was.stretch_id)
     }
 
     may_close
@@ -52,12 +52,14 @@ pub fn proposals_are_closed_once(before: State, after: State, tx: Tx, is_chief: 
   })
 }
 
+fn editor_of(db: State, stretch_id: Str) -> Text? { db.stretches.get(stretch_id)?.editor_id }
+
 pub fn proposals_end_with_their_editors(before: State, after: State) -> Bool {
   after.stretches.all_changes(before.stretches, (id, old_row, new_row) => {
     (some(was), some(now)) = (old_row, new_row) else return true
-    now.editor_id == was.editor_id
-      or not before.is_open(was.volume_id)
-      or after.proposals.find(it => it.open, id) is none
+    if now.editor_id == was.editor_id or not before.is_open(was.volume_id) { return true }
+    (proposal_id, _) = before.proposals.find(it => it.open, id) else return true
+    after.proposals.get(proposal_id) is some(proposal) and proposal.closing is not none
   })
 }
 

@@ -136,8 +136,16 @@ fn checked_stretch(db: State, tx: Tx, volume_id: Str, id: Str, terms: StretchTer
 }
 
 pub fn check_no_overlap(db: State, volume_id: Str, id: Str, span: Span) {
-  if db.overlapped(volume_id, id, span) is some(other) {
-    fail calls.invalid("{span.label()} overlaps {other.label()}.")
+  claim if succeeds {
+    every other_id, other in db.stretches.contents() {
+      other_id == id or other.volume_id != volume_id or not other.span.overlaps(span)
+    }
+  }
+
+  stretches = db.stretches.all_with_key(it => it.volume, volume_id).to_list()
+  overlapped = stretches.filter(((other_id, it)) => other_id != id and it.span.overlaps(span))
+  if overlapped.min_by(((_, it)) => it.span.sort_key()) is some((_, other)) {
+    fail calls.invalid("{span.label()} overlaps {other.span.label()}.")
   }
 }
 

@@ -58,6 +58,12 @@ export mutation propose(
   successor_id: Text,
   split: Split?,
 ) -> Text {
+  // What's saved, and so by the rules what an agreement does, is what the chief entered.
+  claim if succeeds {
+    db.proposals.row(result) is some(it)
+      and (it.stretch_id == stretch_id and it.successor_id == successor_id and it.split == split)
+  }
+
   (stretch, volume) = access.stretch(db, stretch_id)
   Stretch { span, editor_id, .. } = stretch
   if db.proposals.find(it => it.open, stretch_id) is not none {
@@ -113,14 +119,17 @@ export mutation agree(user: User, edit db: State, edit tx: Tx, id: Text) {
     fail calls.invalid("{name_of(db, successor_id)} is no longer on the team.")
   }
 
-  closing = close(edit db, edit tx, id, saved, :agreed)
+  // The rules find the proposal by its stretch.
+  prove db.proposals.find(it => it.open, stretch_id) is some((found, _)) and found == id
   if saved.split is some(split) {
     requests.check_free_to_give(db, stretch_id, stretch, volume, tx.now)
     check_split(db, stretch_id, stretch, volume, split)
+    closing = close(edit db, edit tx, id, saved, :agreed)
     origin = Origin { stretch_id, month: time.date(tx.now).year_month() }
     db.stretches.put(stretch_id, kept_part(stretch, split))
     db.stretches.insert(closing.id, passed_part(split, stretch.volume_id, successor_id, origin))
   } else {
+    _ = close(edit db, edit tx, id, saved, :agreed)
     db.stretches.put(stretch_id, Stretch { ..stretch, editor_id: successor_id })
   }
 }
@@ -141,6 +150,18 @@ fn close(edit db: State, edit tx: Tx, id: Str, saved: Proposal, outcome: Outcome
 // ## Splits
 
 fn check_split(db: State, id: Str, whole: Stretch, volume: Volume, split: Split) {
+  spec used = whole.accepted.lines + whole.pending.lines
+  spec reserved = (whole.entries - split.entries - whole.accepted.entries) * volume.terms.minimum
+  claim if succeeds { whole.allowance() - split.lines >= used + reserved }
+  claim if succeeds { split.lines >= split.entries * volume.terms.minimum }
+  claim if succeeds {
+    whole.span.contains(split.kept) and whole.span.contains(split.passed)
+  }
+
+  claim if succeeds {
+    not split.kept.overlaps(split.passed) and not split.passed.overlaps(split.kept)
+  }
+
   Split { kept, passed, entries, lines } = split
   if letters_fault(whole.span, kept, passed) is some(fault) { fail calls.invalid(fault) }
   if size_fault(whole.room(volume), entries, lines) is some(fault) { fail calls.invalid(fault) }

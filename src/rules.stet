@@ -1,6 +1,7 @@
 // How saved rows may change. Each function compares the State before a change with the one after.
 import time
 import server/saved_state { Tx }
+import ../share/alphabet { Span }
 import ../share/terms { VolumeTerms }
 import ./agreements { is_covered }
 import ./rows { Amendment, Report, Request, Stretch, Volume }
@@ -70,8 +71,20 @@ pub fn words_have_one_stretch(before: State, after: State) -> Bool {
   after.stretches.all_changes(before.stretches, (id, was, now) => {
     stretch = now else return true
     (was?.volume_id == stretch.volume_id and was?.span == stretch.span)
-      or after.overlapped(stretch.volume_id, id, stretch.span) is none
+      or overlaps_no_other(after, stretch.volume_id, id, stretch.span)
   })
+}
+
+fn overlaps_no_other(db: State, volume_id: Str, id: Str, span: Span) -> Bool {
+  claim result == every other_id, other in db.stretches.contents() {
+    other_id == id or other.volume_id != volume_id or not other.span.overlaps(span)
+  }
+
+  for (other_id, other) in db.stretches.all_with_key(it => it.volume, volume_id).to_list() {
+    if other_id != id and other.span.overlaps(span) { return false }
+  }
+
+  true
 }
 
 // This looks only at the stretches, so it holds whatever a proposal says.

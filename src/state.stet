@@ -6,7 +6,6 @@ import server/members
 import server/private_rows { Private }
 import server/saved_state
 import server/store
-import ../share/alphabet { Span }
 import ./agreements
 import ./quotas
 import ./records
@@ -48,7 +47,7 @@ pub type State {
 
 pub State is store.Tables
 
-// The rules and the mutations both call these five, so only their claims would notice a mistake.
+// The rules and the mutations both call these four, so only their claims would notice a mistake.
 pub fn State.is_open(self, volume_id: Str) -> Bool {
   claim result == (@volumes.get(volume_id) is some(volume) and volume.is_open)
 
@@ -79,17 +78,6 @@ pub fn State.first_reported(self, volume_id: Str) -> YearMonth? {
   reports =
     @reports.all().values().filter(it => @stretches.get(it.stretch_id)?.volume_id == volume_id)
   reports.min_by(it => it.month)?.month
-}
-
-// The first letters of a volume that overlap this span, apart from those of the stretch `own_id`.
-pub fn State.overlapped(self, volume_id: Str, own_id: Str, span: Span) -> Span? {
-  claim (result is none) == every id, other in @stretches.contents() {
-    id == own_id or other.volume_id != volume_id or not other.span.overlaps(span)
-  }
-
-  stretches = @stretches.all_with_key(it => it.volume, volume_id).to_list()
-  others = stretches.filter(((id, it)) => id != own_id and it.span.overlaps(span))
-  others.min_by(((_, it)) => it.span.sort_key())?.1.span
 }
 
 // Whether another member has this name. A withdrawn invitation's name is only kept for the history.
