@@ -1,9 +1,11 @@
-// Plays long runs of reports, requests and revisions on the server and on a plain model of
-// NOTES.md. The model keeps no totals and calls none of the app's arithmetic. Its numbers are
+// Plays long runs of reports, requests, revisions and proposals on the server and on a plain model
+// of NOTES.md. The model keeps no totals and calls none of the app's arithmetic. Its numbers are
 // small, so that a run often lands exactly on a limit.
 import calls { Seen }
 import random
 import server/scenarios { kill, start }
+import ../share/alphabet { Span }
+import ../share/split { Split }
 import ../share/terms { Entries, Figures, Lines, VolumeTerms }
 import ../share/wording
 import ./account { signed_in }
@@ -11,22 +13,48 @@ import ./history
 import ./main { play }
 import ./people { invited }
 import ./plans
+import ./proposals
 import ./reports
 import ./requests
 import ./rows { ReportStatus }
 import ./stretches
 import ./team { Editor, stretch_terms, volume_terms }
-import ./volumes
+import ./volumes { ShownStretch }
 
 const minimum = 2
 
 // February is drawn more often, since there are no gifts without it.
 const months: List<Text> = ["2026-10", "2026-11", "2026-12", "2027-01", "2027-02", "2027-02"]
 
-type Kind = hand_in | correct | withdraw | accept | send_back | ask | give | decline | revise
+// A scene is in March 2027, so that's the only month that a part can report.
+const this_month = "2027-03"
 
-// `who` is the stretch that it's about, which is 0 or 1. Each kind uses the figures that it needs.
-data Step { kind: Kind, who: Int, month: Text, entries: Int, lines: Int }
+type Kind =
+  | hand_in
+  | correct
+  | withdraw
+  | accept
+  | send_back
+  | ask
+  | give
+  | decline
+  | revise
+  | propose_whole
+  | propose_part
+  | agree
+  | turn_down
+
+// `who` is the stretch that it's about, and `other` is the one at the other end of a request. Each
+// kind uses the figures that it needs.
+data Step {
+  kind: Kind,
+  who: Int,
+  other: Int,
+  successor: Int,
+  month: Text,
+  entries: Int,
+  lines: Int,
+}
 
 data PlainReport {
   entries: Int,
@@ -36,11 +64,15 @@ data PlainReport {
 }
 
 data PlainStretch {
+  editor: Int,
+  letters: Text,  // Its words begin with one of these.
+  is_part: Bool = false,
+  proposal: Step? = none,
   entries: Int = 4,
   allowance: Int = 18,
   reports: Map<Text, PlainReport> = Map(),
-  wanted: Int? = none,  // what the other stretch is asking it for
-  times_asked: Int = 0,
+  wanted: Map<Int, Int> = Map(),  // what each other stretch is asking it for
+  askers: List<Int> = [],
   undone: List<Text> = [],  // the figures of each accepted report that was returned
 }
 
@@ -58,36 +90,69 @@ fn PlainStretch.makes_sense(self) -> Bool {
     and @reports.all((_, it) => it.lines >= it.entries)
 }
 
-// A scene is in March 2027.
 fn PlainStretch.owes_last_month(self) -> Bool {
-  not @reports.has("2027-02") and @reports.values().sum(it => it.entries) < @entries
+  not @is_part
+    and not @reports.has("2027-02")
+    and @reports.values().sum(it => it.entries) < @entries
 }
 
-// Whether there's a report or a request for the step to name.
+// What it keeps and what goes, if it's split as the step proposes.
+fn PlainStretch.parts(self, step: Step) -> (PlainStretch, PlainStretch) {
+  Step { successor, entries, lines, .. } = step
+  (kept, passed) = (@letters[..@letters.size / 2], @letters[@letters.size / 2..])
+  (
+    PlainStretch {
+      ..self,
+      letters: kept,
+      entries: @entries - entries,
+      allowance: @allowance - lines,
+    },
+    PlainStretch { editor: successor, letters: passed, is_part: true, entries, allowance: lines },
+  )
+}
+
+fn PlainStretch.can_split(self, step: Step) -> Bool {
+  (kept, passed) = @parts(step)
+  [kept, passed].all(it => it.entries >= 1 and it.makes_sense() and it.free_lines() >= 0)
+}
+
+fn PlainStretch.span(self) -> Span {
+  Span { first: @letters[..1], last: @letters[@letters.size - 1..] }
+}
+
+// Whether there's a report, a request or a proposal for the step to name, or letters to split.
 fn can_be_sent(model: [PlainStretch], step: Step) -> Bool {
   match step.kind {
-    :hand_in | :ask | :revise => true
-    :give | :decline => model[step.who].wanted is not none
+    :hand_in | :ask | :revise | :propose_whole => true
+    :propose_part => model[step.who].letters.size > 1
+    :agree | :turn_down => model[step.who].proposal is not none
+    :give | :decline => model[step.who].wanted.has(step.other)
     :correct | :withdraw | :accept | :send_back => model[step.who].reports.has(step.month)
   }
 }
 
 // Takes the step whether or not it's allowed, and returns whether it was.
 fn take_in_model(edit model: List<PlainStretch>, step: Step) -> Bool {
-  Step { kind, who, month, entries, lines } = step
-  var own = copy model[who], other = copy model[1 - who]
+  Step { kind, who, month, entries, lines, .. } = step
+  var own = copy model[who], other = copy model[step.other]
   was = copy (own.reports.get(month) else PlainReport { entries, lines })
   is_allowed = match kind {
-    :hand_in => not own.reports.has(month)
+    :hand_in => not own.reports.has(month) and (month == this_month or not own.is_part)
     :correct => was.status is not :accepted
     :withdraw => was.status is not :accepted and was.last_accepted == 0
     :accept => was.status is :waiting
     :send_back => was.status is not :returned
-    :ask => other.wanted is none and lines <= other.free_lines() and other.times_asked < 20
-    :give => own.wanted is some(wanted)
+    :ask => not other.wanted.has(who)
+      and lines <= other.free_lines()
+      and other.askers.count(it => it == who) < 20
+    :give => own.wanted.get(step.other) is some(wanted)
       and lines <= min(wanted, own.free_lines())
       and not own.owes_last_month()
-    :decline => true
+    :decline | :turn_down => true
+    :propose_whole => own.proposal is none and step.successor != own.editor
+    :propose_part => own.proposal is none and own.can_split(step)
+    :agree => own.proposal is some(terms)
+      and (terms.kind is :propose_whole or (own.can_split(terms) and not own.owes_last_month()))
     :revise => entries <= own.entries or (entries - own.entries) * minimum <= own.free_lines()
   }
 
@@ -111,26 +176,50 @@ fn take_in_model(edit model: List<PlainStretch>, step: Step) -> Bool {
       }
     }
     :ask => {
-      other.wanted = lines
-      other.times_asked += 1
+      other.wanted[who] = lines
+      other.askers.push(who)
     }
     :give => {
       own.allowance -= lines
       other.allowance += lines
-      own.wanted = none
+      _ = own.wanted.swap_remove(step.other)
     }
-    :decline => own.wanted = none
+    :decline => _ = own.wanted.swap_remove(step.other)
     :revise => own.entries = entries
+    :propose_whole | :propose_part => own.proposal = step
+    :turn_down => own.proposal = none
+    :agree => {
+      terms = own.proposal.take() else panic("there's no proposal")
+      if terms.kind is :propose_whole {
+        own.editor = terms.successor
+      } else {
+        (kept, passed) = own.parts(terms)
+        own = kept
+        model.push(passed)
+      }
+    }
   }
 
   model[who] = own
-  model[1 - who] = other
+  model[step.other] = other
   is_allowed and own.makes_sense()
 }
 
-fn take_on_server(chief: scenarios.TestClient, editors: [Editor], step: Step) {
-  Step { kind, who, month, entries, lines } = step
-  own = editors[who]
+// The server's stretch for one of the model's, with its editor.
+fn on_server(people: [Editor], plain: PlainStretch) -> Editor {
+  editor = people[plain.editor]
+  stretches = editor.client.send(Server.volumes.list())[0].stretches
+  editor.on((stretches.first_where(it => it.span == plain.span()) else panic("not listed")).id)
+}
+
+fn take_on_server(
+  chief: scenarios.TestClient,
+  people: [Editor],
+  model: [PlainStretch],
+  step: Step,
+) {
+  Step { kind, who, month, entries, lines, .. } = step
+  (own, successor) = (on_server(people, model[who]), people[step.successor])
   match kind {
     :hand_in => _ = own.hand_in(month, entries, lines)
     :correct =>
@@ -138,27 +227,41 @@ fn take_on_server(chief: scenarios.TestClient, editors: [Editor], step: Step) {
     :withdraw => own.client.send(Server.reports.withdraw(own.report(month)))
     :accept => chief.send(Server.reports.accept(own.report(month)))
     :send_back => chief.send(Server.reports.send_back(own.report(month), "Recount."))
-    :ask => _ = own.ask(editors[1 - who], lines)
-    :give => own.give(request_to(own), lines)
-    :decline => own.client.send(Server.requests.decline(request_to(own), ""))
+    :ask => _ = own.ask(on_server(people, model[step.other]), lines)
+    :give => own.give(request_to(own, model[step.other]), lines)
+    :decline => own.client.send(Server.requests.decline(request_to(own, model[step.other]), ""))
     :revise => {
       seen = Seen.of(chief.send(Server.stretches.get(own.stretch)).stretch.room.entries)
       chief.send(Server.stretches.revise_entries(own.stretch, seen, entries))
     }
+    :propose_whole => _ = chief.send(Server.proposals.propose(own.stretch, successor.id, none))
+    :propose_part => {
+      (kept, passed) = model[who].parts(step)
+      split = Split { kept: kept.span(), passed: passed.span(), entries, lines }
+      _ = chief.send(Server.proposals.propose(own.stretch, successor.id, split))
+    }
+    :agree => own.agree(proposal_to(own))
+    :turn_down => own.client.send(Server.proposals.decline(proposal_to(own)))
   }
 }
 
-fn request_to(editor: Editor) -> Text {
+fn proposal_to(editor: Editor) -> Text {
+  editor.client.send(Server.proposals.open_for(editor.stretch))?.id else panic("none is open")
+}
+
+fn request_to(editor: Editor, asker: PlainStretch) -> Text {
   listed = editor.client.send(Server.requests.list(editor.stretch))
-  copy (listed.first_where(it => it.giver.is_mine and it.answer is none)
+  copy (listed.first_where(it => it.asker.span == asker.span() and it.answer is none)
     else panic("none is open")).id
 }
 
-fn open_small_volume(chief: scenarios.TestClient) -> List<Editor> {
+const names: List<Text> = ["Ann", "Bo"]
+
+fn open_small_volume(chief: scenarios.TestClient, model: [PlainStretch]) -> List<Editor> {
   volume = chief.send(Server.plans.add(VolumeTerms { ..volume_terms(), total: 36, minimum }))
-  editors = ["Ann", "Bo"].map(name => {
-    (client, id) = invited(name)
-    terms = stretch_terms(name, name, id, 4, 18)
+  editors = model.map(plain => {
+    (client, id) = invited(names[plain.editor])
+    terms = stretch_terms(plain.span().first, plain.span().last, id, 4, 18)
     Editor { client, id, stretch: chief.send(Server.plans.add_stretch(volume, terms)) }
   })
 
@@ -166,59 +269,88 @@ fn open_small_volume(chief: scenarios.TestClient) -> List<Editor> {
   editors
 }
 
-fn random_steps(seed: u8, count: Size) -> List<Step> {
-  var rng = random.new(seed)
-  List.filled_by(count, _ => {
-    kind = Kind.all[rng.below(Kind.all.size)]
-    Step {
-      kind,
-      who: rng.below(2),
-      month: months[rng.below(months.size)],
-      entries: if kind is :revise { 1 + rng.below(8) } else { rng.below(3) },
-      lines: if kind is :ask | :give { 1 + rng.below(6) } else { rng.below(6) },
+fn random_step(edit rng: random.Rng, kinds: [Kind], drawn_months: [Text], stretches: Int) -> Step {
+  (kind, who) = (kinds[rng.below(kinds.size)], rng.below(stretches))
+  Step {
+    kind,
+    who,
+    other: (who + 1 + rng.below(stretches - 1)) % stretches,
+    successor: rng.below(names.size),
+    month: drawn_months[rng.below(drawn_months.size)],
+    entries: match kind {
+      :revise => 1 + rng.below(8)
+      :propose_part => 1 + rng.below(3)
+      else => rng.below(3)
+    },
+    lines: match kind {
+      :ask | :give => 1 + rng.below(6)
+      :propose_part => 1 + rng.below(10)
+      else => rng.below(6)
+    },
+  }
+}
+
+// Returns the model as it ends up.
+fn compare(seed: u8, kinds: [Kind], drawn_months: [Text], steps: Int) -> List<PlainStretch> {
+  var model: List<PlainStretch> = [
+    PlainStretch { editor: 0, letters: "abcd" },
+    PlainStretch { editor: 1, letters: "efgh" },
+  ]
+  chief = signed_in("chief")
+  editors = open_small_volume(chief, model)
+  var rng = random.new(seed), taken = Set<Kind>()
+  for i in 0..steps {
+    if i % 150 == 149 {
+      kill()
+      start([])
     }
-  })
+
+    step = random_step(edit rng, kinds, drawn_months, model.size)
+    if not can_be_sent(model, step) { continue }
+    var next = copy model
+    if take_in_model(edit next, step) {
+      expect take_on_server(chief, editors, model, step) succeeds
+      model = next
+      taken.add(step.kind)
+    } else {
+      expect take_on_server(chief, editors, model, step) fails e and e.kind is :invalid | :forbidden
+    }
+
+    shown = chief.send(Server.volumes.list())[0].stretches
+    expect shown.size == model.size
+    for position, plain in model.sorted_by(it => it.letters[..]) {
+      ShownStretch { span, editor, room, .. } = shown[position]
+      expect span == plain.span() and editor == names[plain.editor]
+      expect (room.entries, room.allowance) == (plain.entries, plain.allowance)
+      expect room.accepted.entries == plain.accepted().sum(it => it.entries)
+      expect room.accepted.lines == plain.accepted().sum(it => it.lines)
+      expect room.spare() == max(0, plain.free_lines())
+    }
+  }
+
+  for plain in model {
+    events = chief.send(Server.history.of_stretch(on_server(editors, plain).stretch)).reversed()
+    expect events.filter_map(it => it.text.cut_text("accepted with ").1.map(rest => Text(rest)))
+      == plain.undone
+  }
+
+  expect kinds.filter(it => not taken.has(it)) == []
+  model
 }
 
 test "the server allows just what a plain model does, and agrees on the figures" with scenarios {
   set_time_limit(10m)
-  steps = random_steps(u8(each(1..=8)), 600)
+  seed = u8(each(1..=8))
   play(() => {
-    chief = signed_in("chief")
-    editors = open_small_volume(chief)
-    var model = List.filled(2, PlainStretch {}), taken = Set<Kind>()
-    for i, step in steps {
-      if i % 150 == 149 {
-        kill()
-        start([])
-      }
+    _ = compare(seed, Kind.all[..Int(Kind.propose_whole)], months, 600)
+  })
+}
 
-      if not can_be_sent(model, step) { continue }
-      var next = copy model
-      if take_in_model(edit next, step) {
-        expect take_on_server(chief, editors, step) succeeds
-        model = next
-        taken.add(step.kind)
-      } else {
-        expect take_on_server(chief, editors, step) fails e and e.kind is :invalid | :forbidden
-      }
-
-      shown = chief.send(Server.volumes.list())
-      for who, plain in model {
-        room = shown[0].stretches[who].room
-        expect (room.entries, room.allowance) == (plain.entries, plain.allowance)
-        expect room.accepted.entries == plain.accepted().sum(it => it.entries)
-        expect room.accepted.lines == plain.accepted().sum(it => it.lines)
-        expect room.spare() == max(0, plain.free_lines())
-      }
-    }
-
-    for who, plain in model {
-      events = chief.send(Server.history.of_stretch(editors[who].stretch)).reversed()
-      expect events.filter_map(it => it.text.cut_text("accepted with ").1.map(rest => Text(rest)))
-        == plain.undone
-    }
-
-    expect Kind.all.filter(it => not taken.has(it)) == []
+test "it also agrees with the model as stretches are split and passed on" with scenarios {
+  set_time_limit(10m)
+  seed = u8(each(1..=8))
+  play(() => {
+    model = compare(seed, Kind.all, ["2027-01", "2027-02", this_month], 900)
+    expect model.any(it => it.is_part)
   })
 }
