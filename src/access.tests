@@ -8,9 +8,10 @@ import ./account { joined, signed_in }
 import ./main { play }
 import ./people { id_of, invited }
 import ./plans { Plan, PlannedStretch }
+import ./proposals
 import ./reports
 import ./requests
-import ./team { Editor, Team, at_work, stretch_terms, volume_terms }
+import ./team { Editor, Team, at_work, stretch_terms, usual_split, volume_terms }
 import ./stretches
 import ./volumes
 
@@ -112,6 +113,28 @@ test "an editor can't tell that a colleague's request was declined" with scenari
   })
 }
 
+test "nobody but its editor can tell that a stretch has a proposal, even its successor"
+    with scenarios {
+  set_time_limit(5m)
+  is_declined = each(false, true)
+  two_worlds.run(play, worlds => {
+    (team, plan) = team_with_a_plan()
+    Team { chief, ann, bo, .. } = team
+    split = usual_split(kept: "A", passed: "B")
+    _ = worlds.secretly(
+      owner: chief,
+      outsiders: [copy bo.client, anonymous()],
+      () => chief.post_call(Server.proposals.propose(ann.stretch, bo.id, split)),
+    )
+
+    if is_declined and ann.client.send(Server.proposals.open_for(ann.stretch)) is some(proposal) {
+      ann.client.send(Server.proposals.decline(proposal.id))
+    }
+
+    pry(bo, team, plan)
+  })
+}
+
 test "an editor can't tell what's in a plan" with scenarios {
   set_time_limit(5m)
   two_worlds.run(play, worlds => {
@@ -153,6 +176,7 @@ fn pry(editor: Editor, team: Team, plan: Plan) {
     expect outsider.send(Server.reports.withdraw(anns)) fails _
     expect outsider.send(Server.reports.accept(anns)) fails _
     expect outsider.send(Server.reports.send_back(anns, "Why not?")) fails _
+    expect outsider.send(Server.proposals.propose(team.ann.stretch, editor.id, none)) fails _
     expect outsider.send(Server.plans.add(plan.terms)) fails _
     expect outsider.send(Server.plans.change(plan.id, Edit.of(plan.terms, plan.terms))) fails _
     expect outsider.send(Server.plans.open(Seen.of(plan))) fails _
@@ -200,6 +224,14 @@ fn busy_editor(name: Str) -> Editor {
   client.send(Server.requests.decline(asker.ask(giver, 100, note), note))
   client.send(Server.requests.withdraw(asker.ask(giver, 100, note)))
   _ = giver.ask(asker, 100, note)
+
+  // The proposal that's left open can be agreed to as it stands.
+  splitting = Server.proposals.propose(asker.stretch, id, usual_split(kept: "A–Am", passed: "An–A"))
+  chief.send(Server.proposals.withdraw(chief.send(splitting)))
+  client.send(Server.proposals.decline(chief.send(splitting)))
+  asker.agree(chief.send(splitting))
+  again = usual_split(kept: "A–Af", passed: "Ag–Am", entries: 5, lines: 50)
+  _ = chief.send(Server.proposals.propose(asker.stretch, id, again))
   asker
 }
 
@@ -262,6 +294,7 @@ fn manage_the_team(chief: TestClient, name: Str, successor_id: Str) {
   _ = chief.send(Server.plans.add_stretch(volume, stretch_terms("G", "G", gone)))
   chief.send(Server.plans.open(Seen.of(chief.send(Server.plans.get(volume)))))
 
+  _ = chief.send(Server.proposals.propose(stretch, successor_id, none))  // The handover ends this.
   chief.send(Server.people.set_role(gone, :chief))
   chief.send(Server.people.set_disabled(gone, true))
   chief.send(Server.people.withdraw(unwanted))
