@@ -1,6 +1,7 @@
 #!/usr/bin/env python3
 """Runs the built server on a volume of 52 stretches with five years of reports, answers 51 requests
-to one stretch at once, corrects the volume, and then kills the server and reads everything back."""
+to one stretch at once, corrects the volume, and then kills the server and reads everything back.
+It goes on to split off 500 parts, and reads that back too."""
 import json
 import os
 import string
@@ -106,6 +107,20 @@ def try_to_give(request):
         return False
 
 
+def propose_split(stretch, kept, passed, entries, lines):
+    chief = call("people/list")[0]["id"]
+    (kept, passed) = ({"first": first, "last": last} for first, last in (kept, passed))
+    split = {"kept": kept, "passed": passed, "entries": entries, "lines": lines}
+    return call("proposals/propose", stretch_id=stretch, successor_id=chief, split=split)
+
+
+def split_off_parts(stretch, letters, count):
+    """Each part takes the stretch's first words, with one entry and its minimum."""
+    for n in range(count):
+        kept, passed = (f"{letters}{n + 1:03}", letters), (f"{letters}{n:03}",) * 2
+        call("proposals/agree", id=propose_split(stretch, kept, passed, entries=1, lines=5))
+
+
 with tempfile.TemporaryDirectory() as data, ThreadPoolExecutor(16) as pool:
     with server(data):
         volume = open_volume()
@@ -139,3 +154,21 @@ with tempfile.TemporaryDirectory() as data, ThreadPoolExecutor(16) as pool:
         began = time.monotonic()
         assert call("desk/waiting_count") == 40 + 51  # 40 requests, and 51 reports that are due
         print(f"The desk took {time.monotonic() - began:.3f} s.")
+
+        # Each of these has 300 entries left, and keeps 50.
+        for stretch, letters in zip(askers[:2], SPANS[1:]):
+            catch_up(stretch)
+            split_off_parts(stretch, letters, 250)
+
+    with server(data):
+        rooms = [it["room"] for it in call("volumes/get", id=volume)["stretches"]]
+        assert len(rooms) == len(SPANS) + 500
+        assert sum(it["entries"] for it in rooms) == 1_500 * len(SPANS)
+        assert sum(it["allowance"] for it in rooms) == 20_000 * len(SPANS)
+        history = call("history/of_stretch", id=askers[0])
+        assert sum("returned Ao's report" in it["text"] for it in history) == len(MONTHS)
+        assert sum("be split" in it["text"] for it in history) == 250
+
+        began = time.monotonic()
+        assert len(call("desk/get")["proposed"]) == 500
+        print(f"With 500 more stretches, it took {time.monotonic() - began:.3f} s.")
