@@ -93,6 +93,7 @@ view HandoverForm(stretch: ShownStretch, on.close) {
           <a href="/people">"disable their account"</a>
           ". For 30 days after the handover, nobody but them can give its lines."
         </p>
+        <p>"If they're still on the team, propose passing it on instead."</p>
       }
       <EditorField name="editor_id"/>
       <FormButtons label="Hand it over" on.cancel={on.close()}/>
