@@ -12,13 +12,20 @@ import ./rows { Amendment, Change, Stretch }
 import ./state { State }
 import ./volumes { ShownStretch, ShownVolume }
 
-pub data StretchInVolume { stretch: ShownStretch, volume: ShownVolume }
+pub data StretchInVolume {
+  stretch: ShownStretch,
+  volume: ShownVolume,
+  is_part: Bool,  // Its allotment was passed to it in a split.
+  passed: Int,    // to the parts that were split from it
+}
 
 export query get(user: User, db: State, now: Now, id: Text) -> StretchInVolume {
   (saved, _) = access.stretch(db, id)
   StretchInVolume {
     stretch: volumes.shown_stretch(db, user, now, id),
     volume: volumes.get(user, db, now, saved.volume_id),
+    is_part: saved.origin is not none,
+    passed: saved.passed,
   }
 }
 

@@ -20,8 +20,6 @@ pub data ShownStretch {
   editor: Text,
   is_mine: Bool,
   allotted: Int,
-  is_part: Bool,  // Its allotment was passed to it in a split.
-  passed: Int,
   room: Room,
   waits_until: Moment?,  // It gives nothing until then, since it was taken from another editor.
   due: YearMonth?,       // It gives nothing until this month is handed in.
@@ -49,8 +47,6 @@ pub fn shown_stretch(db: State, user: User, now: Moment, id: Str) -> ShownStretc
     editor: account.name_of(db, saved.editor_id),
     is_mine: access.is_own(user, saved),
     allotted: saved.allotted,
-    is_part: saved.origin is not none,
-    passed: saved.passed,
     room: saved.room(volume),
     waits_until: waits.until(db, id, saved.editor_id, now),
     due: reports.due(db, id, saved, volume, now),

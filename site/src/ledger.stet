@@ -3,14 +3,14 @@ import ../../share/wording
 import ../../src/volumes { ShownStretch }
 import ./parts { WaitNotice, most_to_give }
 
-pub view Ledger(stretch: ShownStretch) {
+pub view Ledger(stretch: ShownStretch, is_part: Bool, passed: Int) {
   live room = stretch.room
-  live moved = @room.allowance - stretch.allotted + stretch.passed
+  live moved = @room.allowance - stretch.allotted + passed
 
   <dl class="ledger">
-    if stretch.is_part {
+    if is_part {
       <Line label="Passed to it in a split" lines={stretch.allotted}/>
-    } else if @moved != 0 or stretch.passed > 0 {
+    } else if @moved != 0 or passed > 0 {
       <Line label="Allotted by the chief" lines={stretch.allotted}/>
     }
     if @moved != 0 {
@@ -19,8 +19,8 @@ pub view Ledger(stretch: ShownStretch) {
         lines={@moved}
       />
     }
-    if stretch.passed > 0 {
-      <Line label="Passed on by splitting" lines={-stretch.passed}/>
+    if passed > 0 {
+      <Line label="Passed on by splitting" lines={-passed}/>
     }
     <Line label="Allowance" lines={@room.allowance} is_total={true}/>
     <Line label="Used, in {wording.entries(@room.accepted.entries)}" lines={-@room.accepted.lines}/>
