@@ -69,6 +69,7 @@ pub fn most_lines(room: Room, entries: Entries) -> Int {
 pub fn suggested_lines(room: Room, entries: Entries) -> Int? {
   spec lines = room.allowance - room.accepted.lines - room.pending.lines
   spec among = room.entries - room.accepted.entries - room.pending.entries
+  claim (result is none) == (entries_fault(room, entries) is not none)
   claim if result is some(share) { share * among <= lines * entries < (share + 1) * among }
 
   if entries_fault(room, entries) is not none { return none }
