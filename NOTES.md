@@ -52,7 +52,7 @@
 - A chief proposes that a member who isn't disabled take over a stretch of an open volume, whole or in part. Its editor agrees or declines, even if they're that chief. Any chief can withdraw the proposal, and a handover ends it. It stands if its proposer is demoted or disabled.
 - A stretch has one open proposal at most, which holds nothing back. Its terms are checked when it's made and again on agreement, and a refused agreement leaves it open.
 - Only chiefs and the editor that it was put to see a proposal. An open one is on that editor's desk, on its proposer's and on the stretch's screen. Once it's closed it stays on the proposer's desk for two weeks, unless they withdrew it themselves.
-- A whole stretch goes to a different editor as in a handover, even with a report due or during a wait.
+- A whole stretch goes to a different editor as in a handover, even with a report due or during a wait. If it goes back to the editor that it was taken from, they can give its lines, as rule 10 allows.
 - A part becomes a new stretch, for anyone, even the same editor. Both parts lie within the old letters, in either order, and don't overlap. Gaps are allowed.
 - At least one entry goes, and only unreported ones, and at least one stays. The new stretch gets at least the minimum for each entry. The old one keeps its used lines, and the minimum for each entry that isn't accepted.
 - The form suggests the unused lines × the entries going ÷ the unreported entries, rounded down.
