@@ -1,32 +1,34 @@
 # Notes
 
 ## Open questions for the owner
-- **Should a split's suggestion be held to the most lines that can go?** Today it's the ticket's formula as it stands, which can be more than that while a report is waiting. Say that a stretch has 2,000 lines and 200 entries, of which 50 are handed in with 600 lines, and that the other 150 go. The form suggests 1,400, but only 1,200 can go, since the 50 keep their minimum until they're accepted. It says so, and the chief has to enter fewer.
+- **Should handing back be let off any of the limits on giving?** The ticket lets any gift go back at once and doesn't name rules 3, 10 or 11, so they still hold. Say that Bo was given 300 lines, and has since used all but 100 of his spare ones. His form offers 300 and says that only 100 can go, and handing those back settles the gift. Nothing can go back while his report is due, or for 30 days after the stretch was taken from another editor, even a gift that was a slip.
 
 ## Rules that must always hold
 1. Once a volume is open, its total never changes, and its stretches' allowances add up to exactly that total. Its stretches and their letters change only by an agreed split.
-2. Once a volume is open, lines leave a stretch only when its own editor gives them, by a gift or a split. Not even the chief can take them, or take the stretch from an editor whose account is enabled.
-3. Nobody gives away lines that they've already used, or the minimum reserved for each unwritten entry, even when two requests are answered at once. Accepted lines stay used until a chief accepts other figures.
-4. Every line that moves was asked for or proposed, and is on record. A request or a proposal is answered once, and its answer never changes.
+2. Once a volume is open, lines leave a stretch only when its own editor gives them, by a gift, a split or handing back a gift. Not even the chief can take them, or take the stretch from an editor whose account is enabled.
+3. Nobody gives away lines that they've already used, or the minimum reserved for each unwritten entry, even when two requests are answered at once, and nobody hands them back. Accepted lines stay used until a chief accepts other figures.
+4. Every line that moves was asked for, proposed or handed back, and is on record. A request or a proposal is answered once, and its answer never changes.
 5. Only a stretch's editor hands in its reports, and only the chief accepts or returns them. The chief can't alter the figures.
 6. A stretch's totals are the sums of its reports, and no more entries are reported than it has.
 7. A stretch starts with the minimum for each entry, and its entries are only raised as far as its spare lines can reserve that.
 8. Once a volume is open, every handover and revision of entries is on record. Those records and a gift's say truly what changed, who did it and when, and are never altered.
 9. A stretch asks another at most 20 times in a calendar month in UTC, an editor adds no note to a report that has 20 remarks, and a volume's first month is in 1900 or later. Otherwise one editor could save more than their colleagues' screens can load.
 10. For 30 days (720 hours) after a stretch is taken from its editor, none of its lines leave without that editor's consent. Later handovers don't shorten this. A chief who hands over their own stretch starts no wait, and an agreed proposal neither starts nor ends one.
-11. No stretch gives lines, by a gift or a split, while last month's report is due.
+11. No stretch gives lines, by a gift, a split or handing back a gift, while last month's report is due.
 12. Every return of an accepted report is on record, with the chief, the time, the stretch, the month and the figures that had been accepted. That record is true, and never changes.
 13. Nobody is given a name that another member has, even a disabled or invited one.
 14. Every correction of an open volume's title or first month is on record, with the old and new values, the chief and the time. That record is true, and never changes. No report is from before its volume's first month.
 15. No stretch is split, or passed on from an editor who is still on the team, unless its editor agrees to exactly those terms. That agreement is truly on record, and never changes. A chief who hands over their own stretch agrees by doing so.
 16. A split neither makes nor loses a line or an entry, and leaves both parts their used and reserved lines, even if a gift is made at the same moment.
 17. No word belongs to two stretches of a volume.
+18. No more is handed back than was given, and no gift is handed back twice, even from two tabs at once.
+19. Each handing back is truly on record, with who did it, the lines and the time, and that record never changes.
 
 ### Who may see and do what
 | | Sees | Does |
 |-|-|-|
 | A visitor | Nothing | Signs in, if they've been invited |
-| An editor | Every open volume's figures and history. The remarks on their own stretches' reports, the requests to or from those stretches, and the proposals that are put to them | Hands in, corrects and withdraws their own reports. Asks for lines, and answers those who ask them. Agrees to a proposal for their stretch, or declines it |
+| An editor | Every open volume's figures and history. The remarks on their own stretches' reports, the requests to or from those stretches, and the proposals that are put to them | Hands in, corrects and withdraws their own reports. Asks for lines, answers those who ask them, and hands back their stretch's gifts. Agrees to a proposal for their stretch, or declines it |
 | A chief editor | Everything, including plans and email addresses | Plans, opens and corrects volumes, accepts and returns reports, revises a number of entries, hands over a stretch, makes a proposal or withdraws any, and invites people |
 
 ## Other rules
@@ -46,7 +48,13 @@
 - A stretch that's handed over keeps its reports, their remarks and its open requests.
 - While a stretch waits under rule 10, new requests to it are refused, and the screens say until when, in UTC. Its open requests stay open, and can be declined or withdrawn. It can still report, ask for lines and have its entries revised. Each saved handover counts from its own time.
 - Names are compared as letters are, without case or spaces at either end. A withdrawn invitation frees its name. Namesakes who were already saved keep theirs, but any change has to be to a free name. A chief who is added from the settings is "Chief editor", with a number if that's taken.
-- The history shows present names. Names can look alike, so a chief chooses an editor by name and email address, and the history marks each gift that wasn't made by the stretch's present editor.
+- The history shows present names. Names can look alike, so a chief chooses an editor by name and email address, and the history marks each gift or handing back that wasn't by the present editor of the stretch that the lines left.
+
+### Handing back a gift
+- The present editor of the stretch that received a gift can hand back from 1 line to all of it, however old it is. A part settles it. The lines go at once to the stretch that gave them, or after a split to the part that kept the requests.
+- Each gift that isn't settled has its button, and its form offers the whole gift. If rule 3, 10 or 11 is in the way, the form says so, and a refusal leaves the gift unsettled. The stretch that gets the lines back needn't be free to give.
+- Both accounts count the lines against what was given and gained. The request shows what was given and what was handed back, and the history has both, under both stretches.
+- Handing back doesn't count as a request, and puts nothing on a desk.
 
 ### Passing on a stretch
 - A chief proposes that a member who isn't disabled take over a stretch of an open volume, whole or in part. Its editor agrees or declines, even if they're that chief. Any chief can withdraw the proposal, and a handover ends it. It stands if its proposer is demoted or disabled.
@@ -55,7 +63,7 @@
 - A whole stretch goes to a different editor as in a handover, even with a report due or during a wait. If it goes back to the editor that it was taken from, they can give its lines, as rule 10 allows.
 - A part becomes a new stretch, for anyone, even the same editor. Both parts lie within the old letters, in either order, and don't overlap. Gaps are allowed.
 - At least one entry goes, and only unreported ones, and at least one stays. The new stretch gets at least the minimum for each entry. The old one keeps its used lines, and the minimum for each entry that isn't accepted.
-- The form suggests the unused lines × the entries going ÷ the unreported entries, rounded down.
+- The form suggests the unused lines × the entries going ÷ the unreported entries, rounded down, or the most lines that can go if that's less.
 - A split can be proposed, but not agreed to, while the stretch has a report due or waits under rule 10.
 - Reports, remarks and requests stay with the old stretch. Each part's account shows the lines that were passed, apart from gifts.
 - The history shows each agreed proposal at the time of its agreement, and a split under both parts. Every event has the letters that its stretches had then. A list of requests has their present letters.
