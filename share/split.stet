@@ -64,16 +64,24 @@ pub fn most_lines(room: Room, entries: Entries) -> Int {
   unused(room) - (room.entries_left() - entries) * room.minimum
 }
 
-// The entries' share of the unused lines, or none if they can't go. It can be more than
-// `most_lines`, since an entry that's reported keeps its minimum until it's accepted.
+// The entries' share of the unused lines, or none if they can't go. It's held to `most_lines`,
+// which can be less, since an entry that's reported keeps its minimum until it's accepted.
 pub fn suggested_lines(room: Room, entries: Entries) -> Int? {
   spec lines = room.allowance - room.accepted.lines - room.pending.lines
   spec among = room.entries - room.accepted.entries - room.pending.entries
   claim (result is none) == (entries_fault(room, entries) is not none)
-  claim if result is some(share) { share * among <= lines * entries < (share + 1) * among }
+  claim if result is some(share) {
+    share * among <= lines * entries
+      and (lines * entries < (share + 1) * among or share == most_lines(room, entries))
+  }
+
+  // A chief who takes the suggestion is never refused for it.
+  claim if result is some(share) {
+    fewest_lines(room, entries) <= share <= most_lines(room, entries)
+  }
 
   if entries_fault(room, entries) is not none { return none }
-  unused(room) * entries / unreported(room)
+  min(unused(room) * entries / unreported(room), most_lines(room, entries))
 }
 
 // The part that stays and the part that goes, or none if the split isn't allowed.

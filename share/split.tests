@@ -31,7 +31,7 @@ test "only unreported entries go, and at least one entry stays" {
 test "a waiting report's entries stay, with their lines and their minimum" {
   room = after(Tally {}, pending: december)
   expect most_lines(room, 60) == 840 and suggested_lines(room, 60) == 560
-  expect most_lines(room, 150) == 1_200 and suggested_lines(room, 150) == 1_400
+  expect most_lines(room, 150) == 1_200 and suggested_lines(room, 150) == 1_200
 }
 
 test "a stretch that can't reserve the minimum for its own entries can't be split" {

@@ -286,6 +286,21 @@ test "the suggestion follows the entries until other lines are entered" with tes
   })
 }
 
+test "while a report is waiting, the form suggests no more lines than can go" with test_tabs {
+  play(() => {
+    team = trio(is_cy_late: true)
+    _ = team.cy.hand_in("2026-12", 50, 600)
+    tab = team.begin_split()
+    tab.type("Entries that go", "60")
+    expect tab.value("Lines that go") == "560"
+    tab.type("Entries that go", "150")
+    expect tab.value("Lines that go") == "1200"
+    expect tab.texts(css(".range")) == ["From 600 to 1,200 lines can go. Suggested: 1,200."]
+    tab.click("Propose")
+    expect tab.is_visible("C takes 150 entries and 1,200 lines with it.")
+  })
+}
+
 test "an editor with a report due is told so, and the chief's desk says if they decline"
     with test_tabs {
   play(() => {
