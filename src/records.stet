@@ -86,10 +86,20 @@ pub fn corrections_are_true(before: State, after: State, user_id: Str, time: Mom
 
 // The history takes a gift's giver and its time from the answer's remark.
 pub fn requests_are_signed(before: State, after: State, user_id: Str, time: Moment) -> Bool {
-  after.requests.all_changes(before.requests, (_, _, now) => {
+  after.requests.all_changes(before.requests, (_, was, now) => {
     request = now else return true
+    if was?.reason == request.reason and was?.answer == request.answer { return true }
     latest = request.answer?.remark else request.reason
     latest.author_id == user_id and latest.at == time
+  })
+}
+
+// A handing back says who did it and when. Its lines are those that moved, by `sums.gifts_add_up`.
+pub fn hand_backs_are_true(before: State, after: State, user_id: Str, time: Moment) -> Bool {
+  after.requests.all_changes(before.requests, (_, was, now) => {
+    if was?.handed_back is some(recorded) { return now?.handed_back == recorded }
+    added = now?.handed_back else return true
+    added.editor_id == user_id and added.at == time
   })
 }
 

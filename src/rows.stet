@@ -22,8 +22,8 @@ pub data Stretch {
   editor_id: Text,
   entries: Entries,
   allotted: Lines,     // by the chief in the plan, or by the split that made it
-  received: Size = 0,  // from colleagues
-  given: Size = 0,
+  received: Size = 0,  // from colleagues, less what it handed back
+  given: Size = 0,     // less what was handed back to it
   accepted: Tally = Tally {},
   pending: Tally = Tally {},
   passed: Size = 0,  // to the parts that were split from it
@@ -130,6 +130,10 @@ pub type Verdict = given(lines: Lines) | declined | withdrawn
 // before there were splits have none.
 pub data Answer { verdict: Verdict, remark: Remark, id: Text? = none }
 
+// The lines of a gift that went back, and the asker's editor who sent them. As with an answer, the
+// id says whether this came before or after a split.
+pub data HandBack { id: Text, lines: Lines, editor_id: Text, at: Moment }
+
 // One stretch asks another for lines, so `asker_id` and `giver_id` are stretches' ids.
 pub data Request {
   asker_id: Text,
@@ -137,6 +141,7 @@ pub data Request {
   lines: Lines,
   reason: Remark,
   answer: Answer? = none,
+  handed_back: HandBack? = none,
 } where asker_id != giver_id and lines_given(answer) <= lines
 
 pub fn lines_given(answer: Answer?) -> Int {
@@ -146,6 +151,14 @@ pub fn lines_given(answer: Answer?) -> Int {
   }
 
   if answer?.verdict is some(:given(lines)) { lines } else { 0 }
+}
+
+// What a request adds to the lines that its giver has given, and that its asker has received.
+pub fn Request.lines_kept(self) -> Int {
+  claim if @handed_back is some(back) { result + back.lines == lines_given(@answer) }
+  claim if @handed_back is none { result == lines_given(@answer) }
+
+  lines_given(@answer) - (@handed_back?.lines else 0)
 }
 
 // The requests that one stretch makes of another in a month share this key.

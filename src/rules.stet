@@ -4,7 +4,7 @@ import server/saved_state { Tx }
 import ../share/alphabet { Span }
 import ../share/terms { VolumeTerms }
 import ./agreements { is_covered }
-import ./rows { Amendment, Report, Request, Stretch, Volume }
+import ./rows { Amendment, Report, Request, Stretch, Volume, lines_given }
 import ./state { State }
 
 pub fn only_a_chief_plans(before: State, after: State, is_chief: Bool) -> Bool {
@@ -223,9 +223,21 @@ pub fn requests_are_answered_once(before: State, after: State, user_id: Str) -> 
   after.requests.all_changes(before.requests, (_, old_row, new_row) => {
     now = new_row else return false
     was = old_row else return now.answer is none and before.is_editor(user_id, now.asker_id)
+    if was.answer is not none { return was == Request { ..now, handed_back: was.handed_back } }
     is_withdrawn = now.answer?.verdict is some(:withdrawn)
     was == Request { ..now, answer: none }
       and before.is_editor(user_id, if is_withdrawn { now.asker_id } else { now.giver_id })
+  })
+}
+
+// A request that wasn't granted gave no lines, so none can be handed back.
+pub fn gifts_are_handed_back_once(before: State, after: State, user_id: Str) -> Bool {
+  after.requests.all_changes(before.requests, (_, old_row, new_row) => {
+    if new_row?.handed_back == old_row?.handed_back { return true }
+    (some(was), some(back)) = (old_row, new_row?.handed_back) else return false
+    was.handed_back is none
+      and back.lines <= lines_given(was.answer)
+      and before.is_editor(user_id, was.asker_id)
   })
 }
 

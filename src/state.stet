@@ -231,6 +231,12 @@ pub State is saved_state.Stored {
     )
     proved require kept_requests
 
+    kept_hand_backs = tx.keeps_rule(
+      "a gift is handed back once, by its stretch's editor, and no more than was given",
+      rules.gifts_are_handed_back_once(before, after, tx.user_id),
+    )
+    proved require kept_hand_backs
+
     kept_editors = tx.keeps_rule(
       "a stretch isn't taken from an editor who is still on the team",
       rules.editors_keep_their_stretches(before, after, tx),
@@ -308,6 +314,12 @@ pub State is saved_state.Stored {
       records.requests_are_signed(before, after, tx.user_id, tx.now),
     )
     proved require kept_signatures
+
+    kept_hand_back_records = tx.keeps_rule(
+      "the record of a handing back is true, and never changes",
+      records.hand_backs_are_true(before, after, tx.user_id, tx.now),
+    )
+    proved require kept_hand_back_records
 
     kept_months = tx.keeps_rule(
       "a volume's work doesn't start in the distant past",

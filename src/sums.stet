@@ -1,5 +1,5 @@
 // Each total that's kept in a row agrees with the rows that it adds up.
-import ./rows { Report, Request, Stretch, lines_given }
+import ./rows { Report, Request, Stretch }
 import ./state { State }
 
 pub fn allowances_add_up(before: State, after: State) -> Bool {
@@ -50,7 +50,7 @@ inline fn is_sum_of_gifts(
   after.requests.totals_match(
     before.requests,
     stretch_id,
-    it => lines_given(it.answer),
+    it => it.lines_kept(),
     after.stretches,
     before.stretches,
     total,
