@@ -17,6 +17,10 @@ pub fn report_first(month: YearMonth) -> Text {
   "Hand in your report for {month_name(month)} before you give lines."
 }
 
+pub fn only_spare(spare: Int) -> Text {
+  "You have {lines(spare)} to spare. The rest are used, or reserved for unwritten entries."
+}
+
 pub fn lines(count: Int) -> Text { count.with_noun("line", "lines") }
 
 pub fn entries(count: Int) -> Text { count.with_noun("entry", "entries") }

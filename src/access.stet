@@ -3,6 +3,7 @@
 import calls
 import server/backend { Staff, User }
 import server/private_rows { Private }
+import ../share/wording
 import ./roles
 import ./rows {
   Amendment, Closing, Correction, Proposal, Remark, Report, Request, Reversal, Stretch, Volume,
@@ -124,15 +125,35 @@ pub fn requests(db: State, user: User, stretch_id: Str) -> List<(Text, Request)>
     .filter(((_, saved)) => may_read(db, user, saved))
 }
 
+fn request(db: State, user: User, id: Str) -> Request {
+  if db.requests.get(id) is some(saved) and may_read(db, user, saved) { return saved }
+  fail calls.not_found("There's no such request.")
+}
+
 // To answer or withdraw it, the user also needs `own_stretch` for their side of it.
 pub fn open_request(db: State, user: User, id: Str) -> Request {
-  saved = db.requests.get(id) else fail calls.not_found("There's no such request.")
-  if not may_read(db, user, saved) { fail calls.not_found("There's no such request.") }
+  saved = request(db, user, id)
   match saved.answer?.verdict {
     none => saved
     some(:withdrawn) => fail calls.invalid("This request has been withdrawn.")
     some(_) => fail calls.invalid("This request has already been answered.")
   }
+}
+
+pub fn gift_to_hand_back(db: State, user: User, id: Str) -> Request {
+  saved = request(db, user, id)
+  _ = own_stretch(db, user, saved.asker_id)
+  if saved.answer?.verdict is not some(:given(_)) {
+    fail calls.invalid("No lines were given for this request.")
+  }
+
+  if saved.handed_back is some(back) {
+    fail calls.invalid(
+      "This gift was settled by handing back {wording.lines(back.lines)}, so no more can go back."
+    )
+  }
+
+  saved
 }
 
 // ## Proposals

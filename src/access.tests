@@ -92,7 +92,10 @@ test "an editor can't tell what two colleagues wrote to each other" with scenari
     )
 
     bo.catch_up()
-    bo.give(bo.client.send(Server.requests.list(bo.stretch))[0].id, 100)
+    request = bo.client.send(Server.requests.list(bo.stretch))[0].id
+    bo.give(request, 100)
+    ann.hand_back(request, 40)
+    expect cy.hand_back(request, 1) fails _
     pry(cy, team, plan)
   })
 }
@@ -220,7 +223,10 @@ fn busy_editor(name: Str) -> Editor {
   chief.send(Server.reports.send_back(asker.hand_in("2026-12", 5, 50, note), note))
 
   giver.catch_up()
-  giver.give(asker.ask(giver, 100, note), 100)
+  gift = asker.ask(giver, 50, note)
+  giver.give(gift, 50)
+  asker.hand_back(gift, 20)
+  giver.give(asker.ask(giver, 70, note), 70)  // This one can still be handed back.
   client.send(Server.requests.decline(asker.ask(giver, 100, note), note))
   client.send(Server.requests.withdraw(asker.ask(giver, 100, note)))
   _ = giver.ask(asker, 100, note)

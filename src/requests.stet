@@ -1,5 +1,6 @@
-// Asking a colleague for lines. A request holds nothing back, so what can be spared is worked out
-// again when it's answered. It's never edited, so an answer needs only its id.
+// Asking a colleague for lines, and handing them back. A request holds nothing back, so what can be
+// spared is worked out again when it's answered. Neither it nor its answer is ever edited, so
+// answering and handing back need only its id.
 import calls
 import server/backend { Now, Tx, User }
 import ../share/room { Room }
@@ -9,7 +10,7 @@ import ./access
 import ./account
 import ./quotas { max_monthly_requests }
 import ./reports { ShownRemark, shown_remark }
-import ./rows { Answer, Remark, Request, Stretch, Verdict, Volume }
+import ./rows { Answer, HandBack, Remark, Request, Stretch, Verdict, Volume, lines_given }
 import ./state { State }
 import ./volumes { ShownStretch, shown_stretch }
 import ./waits
@@ -23,6 +24,7 @@ pub data ShownRequest {
   lines: Lines,
   reason: ShownRemark,
   answer: ShownAnswer?,
+  handed_back: Lines?,
 }
 
 export query list(user: User, db: State, now: Now, stretch_id: Text) -> List<ShownRequest> {
@@ -36,6 +38,7 @@ export query list(user: User, db: State, now: Now, stretch_id: Text) -> List<Sho
       verdict: it.verdict,
       remark: shown_remark(db, it.remark),
     }),
+    handed_back: saved.handed_back?.lines,
   })
 }
 
@@ -111,7 +114,26 @@ export mutation withdraw(user: User, edit db: State, edit tx: Tx, id: Text) {
   db.requests.put(id, answered(edit tx, request, :withdrawn, ""))
 }
 
-// A split gives lines away too, so agreeing to one has the same checks.
+// The request keeps its stretches' ids, so after a split the lines move between the parts that
+// stayed.
+export mutation hand_back(user: User, edit db: State, edit tx: Tx, id: Text, lines: Lines) {
+  // What's recorded, and so by the rules what moves, is the amount that the editor entered.
+  claim if succeeds { db.requests.row(id)?.handed_back?.lines == lines }
+
+  request = access.gift_to_hand_back(db, user, id)
+  (asker, volume) = access.stretch(db, request.asker_id)
+  (giver, _) = access.stretch(db, request.giver_id)
+  if asker.volume_id != giver.volume_id { panic("a request stays within one volume") }
+  check_free_to_give(db, request.asker_id, asker, volume, tx.now)
+  check_hand_back(asker.room(volume), lines, given: lines_given(request.answer))
+
+  db.stretches.put(request.asker_id, Stretch { ..asker, received: asker.received - lines })
+  db.stretches.put(request.giver_id, Stretch { ..giver, given: giver.given - lines })
+  handed_back = HandBack { id: tx.new_id(), lines, editor_id: tx.user_id, at: tx.now }
+  db.requests.put(id, Request { ..request, handed_back })
+}
+
+// A split or a handing back gives lines away too, so each has the same checks.
 pub fn check_free_to_give(db: State, giver_id: Str, giver: Stretch, volume: Volume, now: Moment) {
   check_wait(db, giver_id, giver, now)
   if reports.due(db, giver_id, giver, volume, now) is some(month) {
@@ -135,12 +157,24 @@ fn check_gift(room: Room, lines: Lines, asked: Lines) {
     fail calls.invalid("They only asked for {wording.lines(asked)}.", field: "lines")
   }
 
+  check_spare(room, lines)
+}
+
+fn check_hand_back(room: Room, lines: Lines, given: Int) {
+  spec used = room.accepted.lines + room.pending.lines
+  spec reserved = (room.entries - room.accepted.entries) * room.minimum
+  claim succeeds == (lines <= given and room.allowance - lines >= used + reserved)
+
+  if lines > given {
+    fail calls.invalid("The gift was only {wording.lines(given)}.", field: "lines")
+  }
+
+  check_spare(room, lines)
+}
+
+fn check_spare(room: Room, lines: Lines) {
   if lines > room.spare() {
-    spare = wording.lines(room.spare())
-    fail calls.invalid(
-      "You have {spare} to spare. The rest are used, or reserved for unwritten entries.",
-      field: "lines",
-    )
+    fail calls.invalid(wording.only_spare(room.spare()), field: "lines")
   }
 }
 

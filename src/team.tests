@@ -106,6 +106,10 @@ pub fn Editor.give(self, request: Str, lines: Lines) {
   @client.send(Server.requests.give(request, lines, ""))
 }
 
+pub fn Editor.hand_back(self, request: Str, lines: Lines) {
+  @client.send(Server.requests.hand_back(request, lines))
+}
+
 // Ann's, Bo's and Cy's.
 pub fn Team.allowances(self) -> List<Int> {
   @chief.send(Server.volumes.get(@volume)).stretches.map(it => it.room.allowance)

@@ -1,0 +1,218 @@
+import tasks
+import server/scenarios
+import ./account { signed_in }
+import ./desk
+import ./main { play }
+import ./people
+import ./proposals
+import ./requests
+import ./stretches
+import ./team { Editor, Trio, set_clock, trio, usual_split }
+import ./volumes
+
+with scenarios
+
+// Cy has given Bo 300 lines, so A–C has 1,700 and D has 1,300. The text is the request's id.
+fn after_gift() -> (Trio, Text) {
+  team = trio()
+  gift = team.bo.ask(team.cy, 300)
+  team.cy.give(gift, 300)
+  (team, gift)
+}
+
+// In alphabetical order.
+fn Trio.allowances(self) -> List<Int> {
+  @chief.send(Server.volumes.get(@volume)).stretches.map(it => it.room.allowance)
+}
+
+const settled = "This gift was settled by handing back 120 lines, so no more can go back."
+
+test "a whole gift goes back at once, and puts nothing on a desk" {
+  play(() => {
+    (team, gift) = after_gift()
+    Trio { chief, cy, bo, .. } = team
+    expect team.stretch("A–C").room.overrun() == 700
+    bo.hand_back(gift, 300)
+    expect team.allowances() == [2_000, 1_000] and team.stretch("A–C").room.overrun() == 400
+    expect chief.send(Server.requests.list(cy.stretch))
+        .map(it => (it.answer?.verdict, it.handed_back))
+      == [(some(:given(300)), some(300))]
+    expect [chief, cy.client, bo.client].all(it => it.send(Server.desk.waiting_count()) == 0)
+  })
+}
+
+test "from 1 line to the whole gift goes back, and a part settles it" {
+  play(() => {
+    (team, gift) = after_gift()
+    Trio { cy, bo, .. } = team
+    nothing = "\{\"id\": \"{gift}\", \"lines\": {each(0, -1)}}"
+    expect bo.client.post("/_calls/requests/hand_back", nothing).status() == 400
+    expect bo.hand_back(gift, 301) fails e and e.message == "The gift was only 300 lines."
+    bo.hand_back(gift, 120)
+    expect bo.hand_back(gift, 1) fails e and e.message == settled
+    expect team.allowances() == [1_820, 1_180]
+
+    smaller = bo.ask(cy, 50)
+    cy.give(smaller, 20)
+    expect bo.hand_back(smaller, 21) fails e and e.message == "The gift was only 20 lines."
+    bo.hand_back(smaller, 20)
+    expect team.allowances() == [1_820, 1_180]
+  })
+}
+
+test "only the receiver hands back, and only a request that was granted" {
+  play(() => {
+    (team, gift) = after_gift()
+    Trio { chief, cy, bo, dee, .. } = team
+    for client in [chief, cy.client] {
+      expect client.send(Server.requests.hand_back(gift, 1)) fails e
+        and e.message == "Only the editor of D can do that."
+    }
+
+    expect dee.hand_back(gift, 1) fails e and e.kind is :not_found
+
+    declined = bo.ask(cy, 10)
+    cy.client.send(Server.requests.decline(declined, ""))
+    withdrawn = bo.ask(cy, 10)
+    bo.client.send(Server.requests.withdraw(withdrawn))
+    for request in [declined, withdrawn, bo.ask(cy, 10)] {
+      expect bo.hand_back(request, 1) fails e
+        and e.message == "No lines were given for this request."
+    }
+
+    expect team.allowances() == [1_700, 1_300]
+    expect team.history() == ["Cy gave 300 lines from A–C to D."]
+  })
+}
+
+test "of two handings back of one gift at the same moment, exactly one goes through" {
+  play(() => {
+    (team, gift) = after_gift()
+    amounts = each([100, 200], [200, 100])
+    simulate(only: [], () => {
+      replies = tasks.map_index(
+        2,
+        i => team.bo.client.post_call(Server.requests.hand_back(gift, amounts[i])),
+      )
+      expect replies.count(it => it.status() == 200) == 1
+      expect replies.count(it => it.contains("This gift was settled")) == 1
+      moved = amounts[if replies[0].status() == 200 { 0 } else { 1 }]
+      expect team.allowances() == [1_700 + moved, 1_300 - moved]
+    })
+  })
+}
+
+test "lines go back once, even if the server crashes or its disk fails" {
+  play(() => {
+    (team, gift) = after_gift()
+    handing_back = Server.requests.hand_back(gift, 120)
+    same_call = team.bo.client.with_header("idempotency-key", "the-handing-back")
+    _ = simulate(() => same_call.post_call(handing_back))
+    same_call.send(handing_back)
+    expect team.allowances() == [1_820, 1_180]
+  })
+}
+
+test "after either stretch is split, the gift belongs to the part that kept the requests" {
+  play(() => {
+    (team, gift) = after_gift()
+    Trio { chief, cy, bo, dee, .. } = team
+    cy.agree(team.propose(dee, usual_split(lines: 400)))
+    halves = usual_split(kept: "Dn–D", passed: "D–Dm", entries: 10, lines: 100)
+    bo.agree(chief.send(Server.proposals.propose(bo.stretch, dee.id, halves)))
+    expect dee.hand_back(gift, 300) fails e and e.kind is :not_found
+    bo.hand_back(gift, 300)
+    expect team.stretches()
+      == ["A–B Cy 140 1600", "C Dee 60 400", "D–Dm Dee 10 100", "Dn–D Bo 90 900"]
+  })
+}
+
+test "a gift goes with its stretch to a new editor" {
+  play(() => {
+    (team, gift) = after_gift()
+    Trio { chief, bo, dee, .. } = team
+    bo.agree(chief.send(Server.proposals.propose(bo.stretch, dee.id, none)))
+    expect bo.hand_back(gift, 100) fails e and e.kind is :not_found
+    dee.hand_back(gift, 100)
+    expect team.allowances() == [1_800, 1_200]
+  })
+}
+
+test "handing back doesn't use up a stretch's requests, and isn't stopped by their limit" {
+  play(() => {
+    (team, gift) = after_gift()
+    Trio { cy, bo, .. } = team
+    bo.hand_back(gift, 1)
+    for _ in 0..19 {
+      request = bo.ask(cy, 1)
+      cy.give(request, 1)
+      bo.hand_back(request, 1)
+    }
+
+    expect bo.ask(cy, 1) fails e and e.message.contains("20 times this month")
+    _ = cy.ask(bo, 1)
+    expect team.allowances() == [1_701, 1_299]
+  })
+}
+
+// ## The limits on giving
+
+test "lines that are used or reserved don't go back" {
+  play(() => {
+    (team, gift) = after_gift()
+    _ = team.bo.hand_in("2027-01", 10, 740)
+    expect team.bo.hand_back(gift, 101) fails e
+      and e.message.starts_with("You have 100 lines to spare.")
+    team.bo.hand_back(gift, 100)
+    expect team.allowances() == [1_800, 1_200]
+  })
+}
+
+test "of a gift and a handing back at the same moment, only one takes the spare lines" {
+  play(() => {
+    (team, gift) = after_gift()
+    request = team.cy.ask(team.bo, 600)
+    calls = [Server.requests.give(request, 600, ""), Server.requests.hand_back(gift, 300)]
+    first = each(0, 1)
+    simulate(only: [], () => {
+      replies = tasks.map_index(2, i => team.bo.client.post_call(calls[(first + i) % 2]))
+      expect replies.count(it => it.status() == 200) == 1
+      expect replies.count(it => it.contains("lines to spare.")) == 1
+      expect team.allowances() is [2_300, 700] | [2_000, 1_000]
+    })
+  })
+}
+
+test "a gift goes back years later, once its receiver has no report due, even if its giver has" {
+  play(() => {
+    (team, gift) = after_gift()
+    set_clock("2030-06-15T12:00:00Z")
+    bo = Editor { ..team.bo, client: signed_in("bo") }
+    expect bo.hand_back(gift, 300) fails e
+      and e.message == "Hand in your report for May 2030 before you give lines."
+    _ = bo.hand_in("2030-05", 0, 0)
+    bo.hand_back(gift, 300)
+    expect Trio { ..team, chief: signed_in("chief") }.allowances() == [2_000, 1_000]
+  })
+}
+
+test "a stretch that was taken hands nothing back for 30 days, but can have lines handed back" {
+  play(() => {
+    (team, gift) = after_gift()
+    Trio { chief, cy, bo, dee, .. } = team
+    returned_favor = cy.ask(bo, 50)
+    bo.give(returned_favor, 50)
+    chief.send(Server.people.set_disabled(bo.id, true))
+    chief.send(Server.stretches.hand_over(bo.stretch, dee.id))
+    cy.hand_back(returned_favor, 50)
+
+    set_clock("2027-02-07T11:59:00Z")
+    successor = Editor { ..dee, client: signed_in("dee"), stretch: bo.stretch }
+    _ = successor.hand_in("2027-01", 0, 0)
+    expect successor.hand_back(gift, 1) fails e
+      and e.message.ends_with("until 7 February 2027, 12:00 UTC.")
+    set_clock("2027-02-07T12:01:00Z")
+    successor.hand_back(gift, 300)
+    expect Trio { ..team, chief: signed_in("chief") }.allowances() == [2_000, 1_000]
+  })
+}
