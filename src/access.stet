@@ -6,7 +6,7 @@ import server/private_rows { Private }
 import ../share/wording
 import ./roles
 import ./rows {
-  Amendment, Closing, Correction, Proposal, Remark, Report, Request, Reversal, Stretch, Volume,
+  Amendment, Closing, Correction, HandBack, Proposal, Remark, Report, Request, Reversal, Stretch, Volume,
 }
 import ./state { State }
 
@@ -207,7 +207,14 @@ fn check_open(saved: Proposal) {
 // ## History
 
 // The part of a granted request that the whole team sees.
-pub data Gift { id: Text, asker_id: Text, lines: Int, author_id: Text, at: Moment }
+pub data Gift {
+  id: Text,
+  asker_id: Text,
+  lines: Int,
+  author_id: Text,
+  at: Moment,
+  handed_back: HandBack?,
+}
 
 pub fn gifts_from(db: State, stretch_id: Str) -> List<Gift> {
   db.requests.all_with_key(it => it.stretch, stretch_id).to_list().filter_map(((id, saved)) => {
@@ -215,7 +222,8 @@ pub fn gifts_from(db: State, stretch_id: Str) -> List<Gift> {
     answer = try saved.answer
     :given(lines) = answer.verdict else return none
     Remark { author_id, at, .. } = answer.remark
-    some(Gift { id: answer.id else id, asker_id: saved.asker_id, lines, author_id, at })
+    Request { asker_id, handed_back, .. } = saved
+    some(Gift { id: answer.id else id, asker_id, lines, author_id, at, handed_back })
   })
 }
 

@@ -1,7 +1,9 @@
 import tasks
-import server/scenarios
+import server/scenarios { kill, start }
+import ../share/wording
 import ./account { signed_in }
 import ./desk
+import ./history
 import ./main { play }
 import ./people
 import ./proposals
@@ -25,6 +27,11 @@ fn Trio.allowances(self) -> List<Int> {
   @chief.send(Server.volumes.get(@volume)).stretches.map(it => it.room.allowance)
 }
 
+fn Trio.history_of(self, label: Str) -> List<Text> {
+  @dee.client.send(Server.history.of_stretch(@stretch(label).id)).map(it => it.text)
+}
+
+const the_gift = "Cy gave 300 lines from A–C to D."
 const settled = "This gift was settled by handing back 120 lines, so no more can go back."
 
 test "a whole gift goes back at once, and puts nothing on a desk" {
@@ -38,6 +45,9 @@ test "a whole gift goes back at once, and puts nothing on a desk" {
         .map(it => (it.answer?.verdict, it.handed_back))
       == [(some(:given(300)), some(300))]
     expect [chief, cy.client, bo.client].all(it => it.send(Server.desk.waiting_count()) == 0)
+    for events in [team.history(), team.history_of("A–C"), team.history_of("D")] {
+      expect events == ["Bo handed back 300 lines from D to A–C.", the_gift]
+    }
   })
 }
 
@@ -81,7 +91,7 @@ test "only the receiver hands back, and only a request that was granted" {
     }
 
     expect team.allowances() == [1_700, 1_300]
-    expect team.history() == ["Cy gave 300 lines from A–C to D."]
+    expect team.history() == [the_gift]
   })
 }
 
@@ -98,6 +108,7 @@ test "of two handings back of one gift at the same moment, exactly one goes thro
       expect replies.count(it => it.contains("This gift was settled")) == 1
       moved = amounts[if replies[0].status() == 200 { 0 } else { 1 }]
       expect team.allowances() == [1_700 + moved, 1_300 - moved]
+      expect team.history() == ["Bo handed back {moved} lines from D to A–C.", the_gift]
     })
   })
 }
@@ -135,6 +146,39 @@ test "a gift goes with its stretch to a new editor" {
     expect bo.hand_back(gift, 100) fails e and e.kind is :not_found
     dee.hand_back(gift, 100)
     expect team.allowances() == [1_800, 1_200]
+    expect team.history()[0] == "Dee handed back 100 lines from D to A–C."
+
+    dee.agree(chief.send(Server.proposals.propose(bo.stretch, bo.id, none)))
+    expect team.history()[1]
+      == "Dee handed back 100 lines from D to A–C. That was an earlier editor of D."
+    expect team.history().last() == the_gift
+    expect bo.hand_back(gift, 200) fails e and e.message.starts_with("This gift was settled")
+  })
+}
+
+test "a handing back keeps its own time and the letters of that time, even after a restart" {
+  play(() => {
+    (team, gift) = after_gift()
+    Trio { chief, volume, cy, bo, dee } = team
+    cy.agree(team.propose(dee, usual_split(lines: 400)))
+    set_clock("2027-01-20T08:30:00Z")
+    bo.hand_back(gift, 300)
+    if each(false, true) {
+      kill()
+      start([])
+    }
+
+    handing_back = "Bo handed back 300 lines from D to A–B."
+    split = "Chief editor proposed that A–C be split, and Cy agreed. Cy kept A–B, and Dee took C, with 60 entries and 400 lines."
+    expect team.stretches() == ["A–B Cy 140 1600", "C Dee 60 400", "D Bo 100 1000"]
+    expect team.history() == [handing_back, split, the_gift] and team.history_of("C") == [split]
+    expect wording.moment(chief.send(Server.history.list(volume))[0].at)
+      == "20 January 2027, 08:30 UTC"
+
+    cy.agree(team.propose(dee, usual_split(kept: "A", passed: "B", entries: 10, lines: 100)))
+    halves = usual_split(kept: "D–Dm", passed: "Dn–D", entries: 10, lines: 100)
+    bo.agree(chief.send(Server.proposals.propose(bo.stretch, dee.id, halves)))
+    expect team.history()[2..] == [handing_back, split, the_gift]
   })
 }
 

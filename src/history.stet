@@ -3,7 +3,7 @@ import server/backend { User }
 import ../share/wording { month_name }
 import ./access { Gift }
 import ./account { name_of }
-import ./rows { Amendment, Closing, Correction, Proposal, Reversal }
+import ./rows { Amendment, Closing, Correction, HandBack, Proposal, Reversal }
 import ./state { State }
 
 pub data Event { key id: Text, at: Moment, stretch_ids: List<Text>, text: Text }
@@ -17,6 +17,9 @@ export query list(user: User, db: State, volume_id: Text) -> List<Event> {
   for stretch_id in stretch_ids {
     for gift in access.gifts_from(db, stretch_id) {
       events.push(gift_event(db, labels, stretch_id, gift))
+      if gift.handed_back is some(back) {
+        events.push(hand_back_event(db, labels, stretch_id, gift.asker_id, back))
+      }
     }
 
     for (id, amendment) in access.amendments(db, stretch_id) {
@@ -53,13 +56,30 @@ fn correction_event(db: State, id: Str, correction: Correction) -> Event {
 }
 
 fn gift_event(db: State, labels: Labels, giver_id: Str, gift: Gift) -> Event {
-  Gift { id, asker_id, lines, author_id, at } = gift
+  Gift { id, asker_id, lines, author_id, at, .. } = gift
   (from, to) = (labels.at(id, giver_id), labels.at(id, asker_id))
   var text = "{name_of(db, author_id)} gave {wording.lines(lines)} from {from} to {to}."
-
-  // People choose their own names, so the name alone could pass for the present editor's.
-  if not db.is_editor(author_id, giver_id) { text.add(" That was an earlier editor of {from}.") }
+  text.add(earlier_editor_mark(db, author_id, giver_id, from))
   Event { id, at, stretch_ids: [giver_id, asker_id], text }
+}
+
+fn hand_back_event(
+  db: State,
+  labels: Labels,
+  giver_id: Str,
+  asker_id: Str,
+  back: HandBack,
+) -> Event {
+  HandBack { id, lines, editor_id, at } = back
+  (from, to) = (labels.at(id, asker_id), labels.at(id, giver_id))
+  var text = "{name_of(db, editor_id)} handed back {wording.lines(lines)} from {from} to {to}."
+  text.add(earlier_editor_mark(db, editor_id, asker_id, from))
+  Event { id, at, stretch_ids: [giver_id, asker_id], text }
+}
+
+// People choose their own names, so the name alone could pass for the present editor's.
+fn earlier_editor_mark(db: State, user_id: Str, stretch_id: Str, label: Str) -> Text {
+  if db.is_editor(user_id, stretch_id) { "" } else { " That was an earlier editor of {label}." }
 }
 
 fn amendment_event(
