@@ -1,5 +1,6 @@
 import tasks
-import server/scenarios { kill, start }
+import test_tabs { BrowserTab, css }
+import server/scenarios { TestClient, becomes_true, kill, start, wait }
 import ../share/wording
 import ./account { signed_in }
 import ./desk
@@ -258,5 +259,128 @@ test "a stretch that was taken hands nothing back for 30 days, but can have line
     set_clock("2027-02-07T12:01:00Z")
     successor.hand_back(gift, 300)
     expect Trio { ..team, chief: signed_in("chief") }.allowances() == [2_000, 1_000]
+  })
+}
+
+// ## Through the page
+
+const its_button = "Hand back the gift of 300 lines from A–C"
+
+// D's requests, as this person sees them.
+fn Trio.requests_tab(self, client: TestClient, browser: Str = "") -> BrowserTab {
+  client.open_tab("/stretches/{@bo.stretch}?show=requests", browser: browser)
+}
+
+test "the form offers the whole gift, and the request then shows both figures" with test_tabs {
+  play(() => {
+    (team, _) = after_gift()
+    tab = team.requests_tab(team.bo.client)
+    expect tab.texts(css(".request button")) == ["Hand back"]
+    tab.click(its_button)
+    expect tab.value("Lines to hand back") == "300" and tab.count(css("dialog .alert")) == 0
+    expect tab.texts(css(".trade > *")) == [
+      "D goes from 13.3 to 10.0 lines an entry",
+      "An exact fit",
+      "A–C goes from 7.3 to 9.3 lines an entry",
+      "400 lines over",
+    ]
+    tab.set_network(each(:ok, :lost_reply(1)))
+    tab.click("Hand them back")
+    wait(45s)
+    expect tab.count(css("dialog, .request button")) == 0
+    expect tab.texts(css(".request .badge")) == ["300 given", "300 handed back"]
+    expect team.allowances() == [2_000, 1_000]
+    tab.click("History")
+    expect tab.texts(css(".history p")) == ["Bo handed back 300 lines from D to A–C.", the_gift]
+    expect team.cy.client.open_tab("/", browser: "cy").is_visible("Nothing is waiting for you.")
+  })
+}
+
+test "a part is handed back from the desk, and both accounts count it" with test_tabs {
+  play(() => {
+    (team, _) = after_gift()
+    tab = team.bo.client.open_tab("/", browser: "bo")
+    tab.click(its_button)
+    for (typed, refusal) in [
+      ("0", "Enter from 1 to 10,000,000 lines."),
+      ("301", "The gift was only 300 lines."),
+    ] {
+      tab.type("Lines to hand back", typed)
+      tab.click("Hand them back")
+      expect tab.is_visible(refusal) and tab.count(css(".trade")) == 0
+    }
+
+    tab.type("Lines to hand back", "120")
+    tab.click("Hand them back")
+    expect tab.texts(css(".request :is(.badge, button)")) == ["300 given", "120 handed back"]
+    expect team.account("A–C")
+      == ["Allotted by the chief | 2,000", "Given to colleagues | −180", "Allowance | 1,820"]
+    expect team.account("D")
+      == ["Allotted by the chief | 1,000", "Gained from colleagues | 180", "Allowance | 1,180"]
+
+    team.cy.give(team.bo.ask(team.cy, 50), 20)
+    tab.reload()
+    tab.click("Hand back the gift of 20 lines from A–C")
+    expect tab.value("Lines to hand back") == "20"
+  })
+}
+
+test "only a gift has the button, and only for its stretch's present editor" with test_tabs {
+  play(() => {
+    (team, _) = after_gift()
+    Trio { chief, cy, bo, dee, .. } = team
+    cy.client.send(Server.requests.decline(bo.ask(cy, 10), ""))
+    bo.client.send(Server.requests.withdraw(bo.ask(cy, 10)))
+    people = [chief, cy.client, bo.client, dee.client]
+    tabs = List.filled_by(people.size, i => team.requests_tab(people[i], "{i}"))
+    expect tabs.map(it => it.count(css(".request"))) == [3, 3, 3, 0]
+    expect tabs.map(it => it.count(css(".request button"))) == [0, 0, 1, 0]
+
+    bo.agree(chief.send(Server.proposals.propose(bo.stretch, dee.id, none)))
+    for tab in tabs { tab.reload() }
+    expect tabs.map(it => it.count(css(".request button"))) == [0, 0, 0, 1]
+  })
+}
+
+test "an editor who hands back from two tabs is told why one is refused" with test_tabs {
+  play(() => {
+    (team, _) = after_gift()
+    (first, second) = (team.requests_tab(team.bo.client), team.requests_tab(team.bo.client))
+    for (tab, lines) in [(first, "120"), (second, "200")] {
+      tab.click(its_button)
+      tab.type("Lines to hand back", lines)
+    }
+
+    second.set_network(:late_request(2s))
+    second.click("Hand them back")
+    first.click("Hand them back")
+    expect becomes_true(15s, () => second.screen().contains(settled))
+    expect team.allowances() == [1_820, 1_180]
+  })
+}
+
+test "an old gift still has its button, and the form says what's in the way" with test_tabs {
+  play(() => {
+    (team, _) = after_gift()
+    Trio { dee, .. } = team
+    set_clock("2028-01-08T12:00:00Z")
+    (chief, bo) = (signed_in("chief"), Editor { ..team.bo, client: signed_in("bo") })
+    tab = team.requests_tab(bo.client)
+    tab.click(its_button)
+    expect tab.texts(css("dialog .alert"))
+      == ["Hand in your report for December 2027 before you give lines."]
+
+    _ = bo.hand_in("2027-12", 10, 740)
+    expect becomes_true(
+      15s,
+      () => tab.has_text(css("dialog .alert"), "You have 100 lines to spare."),
+    )
+    expect tab.value("Lines to hand back") == "300"
+
+    chief.send(Server.people.set_disabled(bo.id, true))
+    chief.send(Server.stretches.hand_over(bo.stretch, dee.id))
+    successors = team.requests_tab(signed_in("dee"), "dee")
+    successors.click(its_button)
+    expect successors.has_text(css("dialog .alert"), "nothing until 7 February 2028, 12:00 UTC.")
   })
 }

@@ -319,13 +319,6 @@ test "an editor with a report due is told so, and the chief's desk says if they 
   })
 }
 
-// The lines of a stretch's account, down to its allowance.
-fn Trio.account(self, label: Str) -> List<Text> {
-  tab = @dee.client.open_tab("/stretches/{@stretch(label).id}")
-  lines = tab.texts(css(".ledger dt, .ledger dd")).chunks(2).map(it => it.join(" | "))
-  lines[..lines.size - 4]
-}
-
 test "each part's account shows the lines that were passed, apart from gifts" with test_tabs {
   play(() => {
     team = trio()

@@ -5,6 +5,7 @@
 // | C       | Bo     | 250     | 2,000 | 1,000    | 1,000 |
 // | D–E     | Cy     | 80      | 1,000 | 320      | 680   |
 import calls { Seen }
+import test_tabs { css }
 import time { YearMonth }
 import server/scenarios { TestClient, checkpoint, move_clock }
 import ../share/alphabet { Letters, Span }
@@ -216,4 +217,11 @@ pub fn Trio.stretches(self) -> List<Text> {
 
 pub fn Trio.history(self) -> List<Text> {
   @bo.client.send(Server.history.list(@volume)).map(it => it.text)
+}
+
+// The lines of a stretch's account, down to its allowance.
+pub fn Trio.account(self, label: Str) -> List<Text> {
+  tab = @dee.client.open_tab("/stretches/{@stretch(label).id}")
+  lines = tab.texts(css(".ledger dt, .ledger dd")).chunks(2).map(it => it.join(" | "))
+  lines[..lines.size - 4]
 }

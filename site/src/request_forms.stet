@@ -1,4 +1,4 @@
-// The forms that ask a colleague for lines, and answer one who has asked.
+// The forms that ask a colleague for lines, answer one who has asked, and hand a gift back.
 import widgets/toasts
 import ../../share/room { Room }
 import ../../share/terms { Lines }
@@ -54,7 +54,7 @@ pub view AskForm(stretch: ShownStretch, others: List<ShownStretch>, on.close) {
         required
       />
       if @givers.first_where(it => it.id == @giver_id) is some(chosen) {
-        <Trade asker={stretch} giver={chosen} lines={@lines}/>
+        <Trade from={chosen} to={stretch} lines={@lines}/>
       }
       <label>"Why you need them" <textarea name="reason"></textarea></label>
       <FormButtons label="Ask" on.cancel={on.close()}/>
@@ -83,7 +83,7 @@ pub view GiveForm(request: ShownRequest, on.close) {
         "You can give up to {wording.lines(min(request.lines, request.giver.room.spare()))}. You can't take them back."
       </p>
       <Field label="Lines to give" name="lines" value={edit @lines} inputmode="numeric" required/>
-      <Trade asker={request.asker} giver={request.giver} lines={@lines}/>
+      <Trade from={request.giver} to={request.asker} lines={@lines}/>
       <label>"A reply, if any" <textarea name="note"></textarea></label>
       <FormButtons label="Give them" on.cancel={on.close()}/>
     </form>
@@ -99,14 +99,51 @@ pub view DeclineForm(request: ShownRequest, on.close) {
   </FormDialog>
 }
 
+pub view HandBackForm(request: ShownRequest, given: Lines, on.close) {
+  var lines: Lines? = given
+
+  <FormDialog title="Hand lines back to {request.giver.span.label()}" on.close={on.close()}>
+    <form
+      on.submit={
+        // allow(unchecked-edit): a gift never changes, and is only handed back once.
+        await Server.requests.hand_back(request.id, form)
+        toasts.show("The lines have gone back.", kind: :success)
+      }
+    >
+      <p>
+        "The gift was {wording.lines(given)}. It can only be handed back once, so handing back a part of it settles it."
+      </p>
+      if obstacle(request.asker, given) is some(warning) { <p class="alert warning">{warning}</p> }
+      <Field
+        label="Lines to hand back"
+        name="lines"
+        value={edit @lines}
+        inputmode="numeric"
+        required
+      />
+      if @lines is some(lines) and lines <= given {
+        <Trade from={request.asker} to={request.giver} lines={lines}/>
+      }
+      <FormButtons label="Hand them back" on.cancel={on.close()}/>
+    </form>
+  </FormDialog>
+}
+
+// Why this stretch can't hand back the whole of a gift as things stand, or none if it can.
+fn obstacle(stretch: ShownStretch, given: Lines) -> Text? {
+  if stretch.waits_until is some(end) { return wording.wait(stretch.span.label(), end) }
+  if stretch.due is some(month) { return wording.report_first(month) }
+  if stretch.room.spare() < given { wording.only_spare(stretch.room.spare()) } else { none }
+}
+
 // What moving these lines would do to each stretch.
-view Trade(asker: ShownStretch, giver: ShownStretch, lines: Lines?) {
+view Trade(from: ShownStretch, to: ShownStretch, lines: Lines?) {
   moved = lines else return
 
-  if moved > giver.room.spare() { return }
+  if moved > from.room.spare() { return }
   <div class="trade" role="status">
-    <Side stretch={giver} after={giver.room.with_extra(-moved)}/>
-    <Side stretch={asker} after={asker.room.with_extra(moved)}/>
+    <Side stretch={from} after={from.room.with_extra(-moved)}/>
+    <Side stretch={to} after={to.room.with_extra(moved)}/>
   </div>
 }
 

@@ -1,10 +1,11 @@
 // One request for lines in a list, with the buttons that its reader may use.
 import locale
+import ../../share/terms { Lines }
 import ../../share/wording
 import ../../src/requests { ShownRequest }
 import ../../src/rows { Verdict }
 import ./parts { Quote, WaitNotice }
-import ./request_forms { DeclineForm, GiveForm }
+import ./request_forms { DeclineForm, GiveForm, HandBackForm }
 
 pub view RequestItem(request: ShownRequest) {
   ShownRequest { asker, giver, .. } = request
@@ -14,6 +15,9 @@ pub view RequestItem(request: ShownRequest) {
       <div class="row">
         <h3>"{wording.lines(request.lines)} from {giver.span.label()} to {asker.span.label()}"</h3>
         <Outcome verdict={request.answer?.verdict}/>
+        if request.handed_back is some(lines) {
+          <span class="badge">"{lines.with_commas()} handed back"</span>
+        }
       </div>
       <p class="muted">
         "Asked by {request.reason.author} on {locale.moment_date(request.reason.at)}"
@@ -26,6 +30,9 @@ pub view RequestItem(request: ShownRequest) {
       }
     </div>
     if request.answer is none { <Buttons request={request}/> }
+    if asker.is_mine and request.handed_back is none and request.answer?.verdict is some(:given(lines)) {
+      <HandBackButton request={request} given={lines}/>
+    }
   </li>
 }
 
@@ -73,5 +80,22 @@ view Buttons(request: ShownRequest) {
   }
   if @is_declining {
     <DeclineForm request={request} on.close={@is_declining = false}/>
+  }
+}
+
+view HandBackButton(request: ShownRequest, given: Lines) {
+  var is_open = false
+
+  <div class="row">
+    <button
+      class="ghost"
+      aria-label="Hand back the gift of {wording.lines(given)} from {request.giver.span.label()}"
+      on.click={@is_open = true}
+    >
+      "Hand back"
+    </button>
+  </div>
+  if @is_open {
+    <HandBackForm request={request} given={given} on.close={@is_open = false}/>
   }
 }
