@@ -1,6 +1,6 @@
-// Plays long runs of reports, requests, revisions and proposals on the server and on a plain model
-// of NOTES.md. The model keeps no totals and calls none of the app's arithmetic. Its numbers are
-// small, so that a run often lands exactly on a limit.
+// Plays long runs of reports, requests, handings back, revisions and proposals on the server and on
+// a plain model of NOTES.md. The model keeps no totals and calls none of the app's arithmetic. Its
+// numbers are small, so that a run often lands exactly on a limit.
 import calls { Seen }
 import random
 import server/scenarios { kill, start }
@@ -43,6 +43,7 @@ type Kind =
   | propose_part
   | agree
   | turn_down
+  | hand_back
 
 // `who` is the stretch that it's about, and `other` is the one at the other end of a request. Each
 // kind uses the figures that it needs.
@@ -63,6 +64,8 @@ data PlainReport {
   last_accepted: Int = 0,
 }
 
+data PlainGift { giver: Int, lines: Int, is_settled: Bool = false }
+
 data PlainStretch {
   editor: Int,
   letters: Text,  // Its words begin with one of these.
@@ -73,7 +76,8 @@ data PlainStretch {
   reports: Map<Text, PlainReport> = Map(),
   wanted: Map<Int, Int> = Map(),  // what each other stretch is asking it for
   askers: List<Int> = [],
-  undone: List<Text> = [],  // the figures of each accepted report that was returned
+  gifts: List<PlainGift> = [],  // those that it has received
+  undone: List<Text> = [],      // the figures of each accepted report that was returned
 }
 
 fn PlainStretch.accepted(self) -> List<PlainReport> {
@@ -116,17 +120,24 @@ fn PlainStretch.can_split(self, step: Step) -> Bool {
   [kept, passed].all(it => it.entries >= 1 and it.makes_sense() and it.free_lines() >= 0)
 }
 
+// The position of the latest gift that it has had from this stretch.
+fn PlainStretch.last_gift(self, giver: Int) -> Int? {
+  @gifts.find_last_where(it => it.giver == giver)
+}
+
 fn PlainStretch.span(self) -> Span {
   Span { first: @letters[..1], last: @letters[@letters.size - 1..] }
 }
 
-// Whether there's a report, a request or a proposal for the step to name, or letters to split.
+// Whether there's a report, a request, a gift or a proposal for the step to name, or letters to
+// split.
 fn can_be_sent(model: [PlainStretch], step: Step) -> Bool {
   match step.kind {
     :hand_in | :ask | :revise | :propose_whole => true
     :propose_part => model[step.who].letters.size > 1
     :agree | :turn_down => model[step.who].proposal is not none
     :give | :decline => model[step.who].wanted.has(step.other)
+    :hand_back => model[step.who].last_gift(step.other) is not none
     :correct | :withdraw | :accept | :send_back => model[step.who].reports.has(step.month)
   }
 }
@@ -147,6 +158,10 @@ fn take_in_model(edit model: List<PlainStretch>, step: Step) -> Bool {
       and other.askers.count(it => it == who) < 20
     :give => own.wanted.get(step.other) is some(wanted)
       and lines <= min(wanted, own.free_lines())
+      and not own.owes_last_month()
+    :hand_back => own.last_gift(step.other) is some(position)
+      and not own.gifts[position].is_settled
+      and lines <= min(own.gifts[position].lines, own.free_lines())
       and not own.owes_last_month()
     :decline | :turn_down => true
     :propose_whole => own.proposal is none and step.successor != own.editor
@@ -182,7 +197,13 @@ fn take_in_model(edit model: List<PlainStretch>, step: Step) -> Bool {
     :give => {
       own.allowance -= lines
       other.allowance += lines
+      other.gifts.push(PlainGift { giver: who, lines })
       _ = own.wanted.swap_remove(step.other)
+    }
+    :hand_back => {
+      own.allowance -= lines
+      other.allowance += lines
+      own.gifts[own.last_gift(step.other) else panic("there's no gift")].is_settled = true
     }
     :decline => _ = own.wanted.swap_remove(step.other)
     :revise => own.entries = entries
@@ -230,6 +251,7 @@ fn take_on_server(
     :ask => _ = own.ask(on_server(people, model[step.other]), lines)
     :give => own.give(request_to(own, model[step.other]), lines)
     :decline => own.client.send(Server.requests.decline(request_to(own, model[step.other]), ""))
+    :hand_back => own.hand_back(last_gift_to(own, model[step.other]), lines)
     :revise => {
       seen = Seen.of(chief.send(Server.stretches.get(own.stretch)).stretch.room.entries)
       chief.send(Server.stretches.revise_entries(own.stretch, seen, entries))
@@ -253,6 +275,13 @@ fn request_to(editor: Editor, asker: PlainStretch) -> Text {
   listed = editor.client.send(Server.requests.list(editor.stretch))
   copy (listed.first_where(it => it.asker.span == asker.span() and it.answer is none)
     else panic("none is open")).id
+}
+
+fn last_gift_to(editor: Editor, giver: PlainStretch) -> Text {
+  listed = editor.client.send(Server.requests.list(editor.stretch))
+  copy (listed.first_where(
+    it => it.giver.span == giver.span() and it.answer?.verdict is some(:given(_))
+  ) else panic("there's no gift")).id
 }
 
 const names: List<Text> = ["Ann", "Bo"]
@@ -284,6 +313,7 @@ fn random_step(edit rng: random.Rng, kinds: [Kind], drawn_months: [Text], stretc
     },
     lines: match kind {
       :ask | :give => 1 + rng.below(6)
+      :hand_back => 1 + rng.below(4)
       :propose_part => 1 + rng.below(10)
       else => rng.below(6)
     },
@@ -350,7 +380,18 @@ test "it also agrees with the model as stretches are split and passed on" with s
   set_time_limit(10m)
   seed = u8(each(1..=8))
   play(() => {
-    model = compare(seed, Kind.all, ["2027-01", "2027-02", this_month], 900)
+    model = compare(seed, Kind.all[..Int(Kind.hand_back)], ["2027-01", "2027-02", this_month], 900)
     expect model.any(it => it.is_part)
+  })
+}
+
+test "it also agrees with the model as gifts are handed back" with scenarios {
+  set_time_limit(10m)
+  seed = u8(each(1..=8))
+
+  // It takes three steps in a row to hand a gift back, so those are drawn more often.
+  kinds = Kind.all + [Kind.ask, :give, :hand_back].flat_map(it => [it, it])
+  play(() => {
+    _ = compare(seed, kinds, ["2027-01", "2027-02", this_month], 1_800)
   })
 }
