@@ -81,6 +81,8 @@ pub fn suggested_lines(room: Room, entries: Entries) -> Int? {
   }
 
   if entries_fault(room, entries) is not none { return none }
+  prove lines >= among * room.minimum
+  prove lines * entries >= among * fewest_lines(room, entries)
   min(unused(room) * entries / unreported(room), most_lines(room, entries))
 }
 

@@ -6,7 +6,8 @@ import server/private_rows { Private }
 import ../share/wording
 import ./roles
 import ./rows {
-  Amendment, Closing, Correction, HandBack, Proposal, Remark, Report, Request, Reversal, Stretch, Volume,
+  Amendment, Closing, Correction, HandBack, Proposal, Remark, Report, Request, Reversal, Stretch,
+  Volume,
 }
 import ./state { State }
 

@@ -144,7 +144,8 @@ pub data Request {
   handed_back: HandBack? = none,
 } where asker_id != giver_id and lines_given(answer) <= lines
 
-pub fn lines_given(answer: Answer?) -> Int {
+// This is a Count so that the proofs of the sums know that `lines_kept` can't overflow.
+pub fn lines_given(answer: Answer?) -> Count {
   claim match answer?.verdict {
     some(:given(lines)) => result == lines
     none | some(:declined) | some(:withdrawn) => result == 0

@@ -223,7 +223,10 @@ pub fn requests_are_answered_once(before: State, after: State, user_id: Str) -> 
   after.requests.all_changes(before.requests, (_, old_row, new_row) => {
     now = new_row else return false
     was = old_row else return now.answer is none and before.is_editor(user_id, now.asker_id)
-    if was.answer is not none { return was == Request { ..now, handed_back: was.handed_back } }
+    if was.answer is not none {
+      return was == Request { ..now, handed_back: was.handed_back }
+    }
+
     is_withdrawn = now.answer?.verdict is some(:withdrawn)
     was == Request { ..now, answer: none }
       and before.is_editor(user_id, if is_withdrawn { now.asker_id } else { now.giver_id })

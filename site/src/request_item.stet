@@ -30,7 +30,9 @@ pub view RequestItem(request: ShownRequest) {
       }
     </div>
     if request.answer is none { <Buttons request={request}/> }
-    if asker.is_mine and request.handed_back is none and request.answer?.verdict is some(:given(lines)) {
+    if asker.is_mine
+        and request.handed_back is none
+        and request.answer?.verdict is some(:given(lines)) {
       <HandBackButton request={request} given={lines}/>
     }
   </li>
