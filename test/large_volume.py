@@ -1,7 +1,8 @@
 #!/usr/bin/env python3
 """Runs the built server on a volume of 52 stretches with five years of reports, answers 51 requests
 to one stretch at once, corrects the volume, and then kills the server and reads everything back.
-It goes on to split off 500 parts, and reads that back too."""
+It goes on to hand back each gift from several tabs at once and to split off 500 parts, and reads
+that back too."""
 import json
 import os
 import string
@@ -107,6 +108,15 @@ def try_to_give(request):
         return False
 
 
+def try_to_hand_back(gift):
+    try:
+        call("requests/hand_back", id=gift, lines=100)
+        return True
+    except urllib.error.HTTPError as refusal:
+        assert "This gift was settled" in refusal.read().decode()
+        return False
+
+
 def propose_split(stretch, kept, passed, entries, lines):
     chief = call("people/list")[0]["id"]
     (kept, passed) = ({"first": first, "last": last} for first, last in (kept, passed))
@@ -155,9 +165,17 @@ with tempfile.TemporaryDirectory() as data, ThreadPoolExecutor(16) as pool:
         assert call("desk/waiting_count") == 40 + 51  # 40 requests, and 51 reports that are due
         print(f"The desk took {time.monotonic() - began:.3f} s.")
 
+        gifts = [
+            it
+            for it in call("requests/list", stretch_id=giver)
+            if it["giver"]["id"] == giver and "answer" in it
+        ]
+        for stretch in {it["asker"]["id"] for it in gifts} | set(askers[:2]):
+            catch_up(stretch)
+        assert sum(pool.map(try_to_hand_back, [it["id"] for it in gifts for _ in range(8)])) == 11
+
         # Each of these has 300 entries left, and keeps 50.
         for stretch, letters in zip(askers[:2], SPANS[1:]):
-            catch_up(stretch)
             split_off_parts(stretch, letters, 250)
 
     with server(data):
@@ -165,6 +183,9 @@ with tempfile.TemporaryDirectory() as data, ThreadPoolExecutor(16) as pool:
         assert len(rooms) == len(SPANS) + 500
         assert sum(it["entries"] for it in rooms) == 1_500 * len(SPANS)
         assert sum(it["allowance"] for it in rooms) == 20_000 * len(SPANS)
+        assert rooms[0]["allowance"] == 16_700 + 11 * 100
+        history = call("history/of_stretch", id=giver)
+        assert sum("handed back 100 lines" in it["text"] for it in history) == 11
         history = call("history/of_stretch", id=askers[0])
         assert sum("returned Ao's report" in it["text"] for it in history) == len(MONTHS)
         assert sum("be split" in it["text"] for it in history) == 250
