@@ -2,7 +2,7 @@
 
 Editors report how much space their word histories took, and the app shows how short the rest must be to fit the printed volume.
 
-A chief editor plans a volume, giving each stretch of the alphabet an editor, a number of entries and an allowance of lines, and then opens it. Each month the editors hand in their totals, and the chief accepts or returns them. Everyone sees the average length that's left and the overrun at the current pace, and an editor who needs more room asks a colleague for lines. If an editor falls behind or goes on leave, a chief proposes that someone take over their stretch or a part of it, and the editor agrees or declines.
+A chief editor plans a volume, giving each stretch of the alphabet an editor, a number of entries and an allowance of lines, and then opens it. Each month the editors hand in their totals, and the chief accepts or returns them. Everyone sees the average length that's left and the overrun at the current pace, and an editor who needs more room asks a colleague for lines, and can hand back those that aren't needed. If an editor falls behind or goes on leave, a chief proposes that someone take over their stretch or a part of it, and the editor agrees or declines.
 
     ADMIN_EMAIL=you@example.com ADMIN_PASSWORD=… stet run --watch
 
@@ -20,12 +20,13 @@ Open http://127.0.0.1:8081, sign in as that chief, and invite your editors under
 - Only a chief makes or withdraws a proposal, only the editor that it was put to answers it, and it's closed if the stretch changes hands. It says truly who made and closed it, and when. Its terms never change, and nor does its answer.
 - An agreement does exactly what was proposed, for a member who isn't disabled, and starts no 30-day wait. One that has begun stays in force.
 - A split neither makes nor loses a line or an entry. Both parts keep their used and reserved lines, and have no word that the old stretch didn't. It counts as giving lines in the rules below.
+- A gift is handed back at most once, by the present editor of the stretch that received it, and for no more than was given. Its record says truly who did that, the lines and the time, and never changes. It too counts as giving lines in the rules below.
 - No stretch is given letters that share a word with another stretch of its volume. That takes the word of `unicode.name_key` for which letters match.
 - For 720 hours after a saved handover took a stretch from its editor, nobody else lowers its allowance.
-- After a gift, or a rise in its entries, a stretch still has all the lines in the reports that stand, and the minimum for each entry that isn't accepted yet.
+- After it gives lines, or its entries rise, a stretch still has all the lines in the reports that stand, and the minimum for each entry that isn't accepted yet.
 - A stretch only gives lines if it has a report for last month in UTC, unless that month is before its first or all of its entries are reported.
 - Lines that a chief has accepted count as used until a chief accepts other figures for that report, even if it's returned and corrected meanwhile.
-- The lines that a stretch has given and received are those of its granted requests. Only the asker makes or withdraws a request, only the giver answers it, and an answer never changes. Each says truly who made it and when.
+- The lines that a stretch has given and received are those of its granted requests, less what was handed back. Only the asker makes or withdraws a request, only the giver answers it, and an answer never changes. Each says truly who made it and when.
 - In an open volume, each handover, revision of entries or correction of the title or first month saves exactly one record, with the old and new values, the chief and the time. An agreed proposal is its own record. No such record is made up, edited or removed.
 - So does each return of an accepted report, whose record has the chief, the time, the stretch, the month and the figures that had been accepted.
 - Only a stretch's editor hands in its reports. Only a chief accepts or returns one, and that doesn't alter its figures. A stretch's totals are the sums of its reports.
@@ -35,7 +36,7 @@ Open http://127.0.0.1:8081, sign in as that chief, and invite your editors under
 **The limits that remain.** Tests play out an example of each of the first three.
 - **After 30 days, the successor's consent is enough.** So a chief who disables an editor, takes the stretch and waits can then lower its entries and give its lines away. Each step is on record but the disabling.
 - **The app knows only the figures that are reported.** An editor can leave out this month or an older one, or report too little for last month, give the lines away, and then put that right. A chief can accept too few lines or too many entries, even for their own stretch, and undo that after a gift. The history then shows the return. A chief can also stop a report from being due, by lowering the entries to those reported or moving the first month, and that's in the history too.
-- **Names can still look alike.** A record names an account, and the history shows that account's present name. Someone can copy a colleague's with a Cyrillic letter, or take one that has been given up or withdrawn, and namesakes who were already saved stay. It's only tested that a gift is marked if the stretch's present editor didn't make it.
+- **Names can still look alike.** A record names an account, and the history shows that account's present name. Someone can copy a colleague's with a Cyrillic letter, or take one that has been given up or withdrawn, and namesakes who were already saved stay. It's only tested that a gift or a handing back is marked if the stretch's present editor didn't make it.
 - **Only the sums are checked against what an earlier release saved.** A report that was returned before accepted lines were held doesn't hold any, one that was returned before returns were recorded isn't in the history, and rows that were already past a limit stay. So do stretches that already overlapped, and a split of one has to leave out the shared letters.
 
 **Proved of the arithmetic.** The figures that the server looks up for a stretch are proved to be its saved ones. Gathering a volume's stretches and showing the answers are only tested.
@@ -43,18 +44,18 @@ Open http://127.0.0.1:8081, sign in as that chief, and invite your editors under
 - The average left, for a stretch or a whole volume, is the longest that fits, to a tenth of a line. It's 0 if the lines are overspent, and there's none once every entry is accepted.
 - A stretch's overrun is the fewest extra lines that would let the editor keep their pace. Until an entry is accepted, it's only what's overspent.
 - A volume's overrun is the sum of its stretches'. It's never less than what the volume has overspent, and it's exact once every entry is accepted.
-- The checks on a gift's size, a split's entries and lines, a report's month and figures, a revised number of entries, a corrected first month and a new name pass exactly when NOTES.md allows them. That a valid call gets through the rest of its mutation is only tested.
-- The fewest and most lines that a split's form works out are exactly those that can go, its suggestion follows the formula in NOTES.md, and the two parts that it previews add up to the stretch. That a split's letters aren't refused needlessly is only tested.
+- The checks on the size of a gift or a handing back, a split's entries and lines, a report's month and figures, a revised number of entries, a corrected first month and a new name pass exactly when NOTES.md allows them. That a valid call gets through the rest of its mutation is only tested.
+- The fewest and most lines that a split's form works out are exactly those that can go, its suggestion is the one in NOTES.md and is always among them, and the two parts that it previews add up to the stretch. That a split's letters aren't refused needlessly is only tested.
 - A proposal is saved with the terms that the chief entered, and declining or withdrawing one never agrees to it.
 - An editor's wait to give from a stretch ends exactly 720 hours after it was last taken from someone else. Refusing requests meanwhile, and saying so on the screens, are only tested.
 - A report is only called due if it's last month's, is missing, and is one that the stretch has to hand in.
-- A gift is recorded for the amount that the editor agreed to, and declining or withdrawing a request never grants it. Whichever of their pending reports are then accepted as they stand, their remaining entries keep the minimum.
+- A gift or a handing back is recorded for the amount that the editor entered, and declining or withdrawing a request never grants it. Whichever of their pending reports are then accepted as they stand, their remaining entries keep the minimum.
 
 **Checked at run time, but not proved.** No more entries are reported than a stretch has, and only a chief sets someone else's name. The proofs about a volume's total also lean on checks that a gift stays within one volume, and that a planned stretch has no reports or gifts. Those about an agreement lean on checks that the stretch still has the editor and the letters that it had when the proposal was made. A unique index keeps a stretch to one open proposal.
 
 **Only tested.** The screens and their drawings, that a report, a request or a correction is saved with what was entered, turning the records into the history's sentences with the letters of the time, what's on each desk, and who sees what.
 - The function that opens a remark on a report is proved to do so only for its stretch's editor or a chief, and every mutation is proved to file a remark under its report's stretch. Tests look for leaks of remarks, requests, proposals, plans and email addresses in the replies to reads and writes, but not in their timing.
-- src/model.tests compares the server with a plain model, over long runs of reports, gifts, revisions, splits and stretches that are passed on.
+- src/model.tests compares the server with a plain model, over long runs of reports, gifts, handings back, revisions, splits and stretches that are passed on.
 - A search of generated requests looks for a broken rule or a panic. It gets every mutation to save but two: joining, which is turned off, and setting a password, whose link works once. Each of those has a scene.
 - Others cover races, lost replies, crashes and a volume of 3,120 reports that's split 500 times.
 
