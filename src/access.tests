@@ -112,6 +112,10 @@ test "an editor can't tell that a colleague's request was declined" with scenari
       () => bo.client.post_call(Server.requests.decline(request, "Write less.")),
     )
 
+    for outsider in [copy cy.client, anonymous()] {
+      expect outsider.send(Server.requests.hand_back(request, 1)) fails _
+    }
+
     pry(cy, team, plan)
   })
 }
