@@ -21,3 +21,24 @@ I saw each of these. None breaks README.md or NOTES.md, but each could hurt some
 5. **A stretch's account nets its gifts under one label.** Ann gives 300 lines to C and is given 100 by D–E. Her account says "Given to colleagues −200", and has no line for what she gained. Once 200 are handed back to her, it shows no gifts at all. The allowance is right. Should what was given and what was gained each have a line?
 6. **Two screens don't say that a report is due.** With Cy's December missing, the volume's table marks A–C. But Bo's form for asking says "Can give 1,200", and A–C's account says "The most that can be given 1,200", with no mark. Both do say so during a 30-day wait.
 7. **A name can be copied exactly as it looks.** Bo can take the name "Cy" followed by a zero-width space (U+200B), which can come along with pasted text. The same character before B lets that stretch open beside A–C. README.md says that names can look alike.
+
+## 8 January 2027, a second look
+**No bug found.** The code is as the review above saw it, so I looked where that one didn't.
+
+### What I tried
+- **Earlier releases.** I built all five, saved reports, gifts, requests, a handover and an invitation with each, and started today's server on that data. It all read back the same, and I could then split a stretch, answer an old request and hand back an old gift. Old namesakes, overlaps and a first month in the year 27 did no harm. Each old build then refused the upgraded data, and lost none of it.
+- **Mail, through a small SMTP relay of my own.** Refused, deferred and stalled mails among good ones, odd addresses, and a kill while the relay was down. The good ones all arrived with links that worked, and the deferred one came after five minutes. The link that `stet run --watch` prints works too.
+- **Other races,** 60 times each. Two chiefs demoted each other, two editors took one name, a report was accepted, returned, corrected and withdrawn, a proposal was agreed to, declined and withdrawn, and a plan was opened while it changed. No two calls that conflict both went through.
+- **The page in Chromium.** Planning and opening a volume, a split's form, a double click on Accept, Back with a form open and after signing out, demotion with a screen open, a phone's width, and 200 random steps each as the chief and two editors. In a German or French browser, "1,000" is refused as unclear, and isn't taken for 1. With 3,121 reports waiting, the desk loaded in 5 s and each Accept took under a second.
+- **Scenes.** A full or failing disk during a split, and a session that ends under a half-typed report. If the clock goes back an hour, the history keeps the right letters, but is in the order of the clock's times.
+
+I didn't try a relay with TLS or a login, or a backup. `stet release --verify` built a release, but this copy of Stet lacks the tools for verifying it and for `stet deploy docker`.
+
+### For the owner to decide
+I saw each of these, and none breaks README.md or NOTES.md. The numbers go on from the list above, and the worst come first. A–C is Cy's, with 200 entries and 2,000 lines, and D is Bo's, with 100 entries and 1,000 lines.
+
+8. **A volume's overrun can vanish though nobody has written any shorter.** Cy has 50 entries accepted in 600 lines and Bo has none, so the volume is "400 lines over". Bo gives Cy 400 lines, and it says "An exact fit". It says the same if, instead, Cy agrees to split off 149 entries and 1,388 lines and edits both parts. NOTES.md takes a stretch with no accepted entries to fill its allowance, however small that is. Should the volume's figure say how many entries have no pace yet, or should a part begin with its old stretch's pace?
+9. **Returning an accepted report takes away the warning that its stretch won't fit.** With 50 entries accepted in 1,900 lines, A–C says "0.6 lines each" and "5,600 lines over". The chief returns the report, and it says "10.0 lines each" and "No pace yet", though its account still holds the 1,900 lines. The chief can't accept it again until Cy hands it in again. README.md says that only accepted reports count. Should the screen say that the figure leaves some out?
+10. **A mistyped invitation freezes a stretch for 30 days.** The chief invites Eve at eve@exmaple.com, gives her A–C and opens the volume. The invitation can't be deleted while it has a stretch, and it holds the name Eve. So the chief invites her under another name, disables the first account and hands the stretch over. A–C "was taken from its editor", and can give nothing for 30 days, though nobody ever signed in to that account. Should rule 10 apply to an invitation that was never accepted?
+11. **An editor can garble their lines in the history.** Cy gives 120 lines and then adds a right-to-left override (U+202E) to their name. Everyone now sees "Cy.D ot A morf senil 021 evag". The saved record is right. As with 7, should a name be refused if it has invisible characters?
+12. **A planned stretch can't be edited while its editor is disabled.** Its form still shows that editor as chosen, but changing only its entries is refused with "Choose an editor who is still on the team." NOTES.md lets such a plan open. Should the editor only be checked when they're changed?
