@@ -97,6 +97,11 @@ pub fn Editor.report(self, for_month: Str) -> Seen<ShownReport> {
   )
 }
 
+pub fn Editor.correct(self, for_month: Str, entries: Count, lines: Count) -> Seen<ShownReport> {
+  @client.send(Server.reports.correct(@report(for_month), Figures { entries, lines }, ""))
+  @report(for_month)
+}
+
 pub fn Team.accept(self, report: Seen<ShownReport>) { @chief.send(Server.reports.accept(report)) }
 
 pub fn Editor.ask(self, giver: Editor, lines: Lines, reason: Str = "") -> Text {
@@ -161,8 +166,8 @@ pub fn Pair.allowances(self) -> List<Int> {
 // Dee has no stretch, so hers is "".
 pub data Trio { chief: TestClient, volume: Text, cy: Editor, bo: Editor, dee: Editor }
 
-// It's noon on 8 January 2027. December is accepted for Bo, and for Cy unless `is_cy_late`.
-pub fn trio(is_cy_late: Bool = false) -> Trio {
+// It's noon on 8 January 2027, and nothing has been handed in.
+pub fn fresh_trio() -> Trio {
   set_clock("2027-01-08T12:00:00Z")
   chief = signed_in("chief")
   terms = VolumeTerms { ..volume_terms(), total: 3_000, first_month: month("2026-12") }
@@ -171,12 +176,21 @@ pub fn trio(is_cy_late: Bool = false) -> Trio {
   bo = add_editor(chief, volume, "Bo", stretch_terms("D", "D", "", 100, 1_000))
   (client, id) = invited("Dee")
   chief.send(Server.plans.open(Seen.of(chief.send(Server.plans.get(volume)))))
-  chief.send(Server.reports.accept(bo.hand_in("2026-12", 10, 100)))
-  if not is_cy_late {
-    chief.send(Server.reports.accept(cy.hand_in("2026-12", 50, 600, "A slow start.")))
-  }
-
   Trio { chief, volume, cy, bo, dee: Editor { client, id, stretch: "" } }
+}
+
+// December is accepted for Bo, and for Cy unless `is_cy_late`.
+pub fn trio(is_cy_late: Bool = false) -> Trio {
+  team = fresh_trio()
+  team.accept(team.bo.hand_in("2026-12", 10, 100))
+  if not is_cy_late { team.accept(team.cy.hand_in("2026-12", 50, 600, "A slow start.")) }
+  team
+}
+
+pub fn Trio.accept(self, report: Seen<ShownReport>) { @chief.send(Server.reports.accept(report)) }
+
+pub fn Trio.send_back(self, report: Seen<ShownReport>) {
+  @chief.send(Server.reports.send_back(report, "Recount."))
 }
 
 // The chief proposes that someone take over the stretch that began as Cy's.
