@@ -61,8 +61,10 @@ data PlainReport {
   entries: Int,
   lines: Int,
   status: ReportStatus = :waiting,
-  last_accepted: Int = 0,
+  returned_with: List<Int> = [],  // its lines at each return since it was last accepted
 }
+
+fn PlainReport.used(self) -> Int { max(@lines, @returned_with.max() else 0) }
 
 data PlainGift { giver: Int, lines: Int, is_settled: Bool = false }
 
@@ -85,7 +87,7 @@ fn PlainStretch.accepted(self) -> List<PlainReport> {
 }
 
 fn PlainStretch.free_lines(self) -> Int {
-  used = @reports.values().sum(it => max(it.lines, it.last_accepted))
+  used = @reports.values().sum(it => it.used())
   @allowance - used - (@entries - @accepted().sum(it => it.entries)) * minimum
 }
 
@@ -150,7 +152,7 @@ fn take_in_model(edit model: List<PlainStretch>, step: Step) -> Bool {
   is_allowed = match kind {
     :hand_in => not own.reports.has(month) and (month == this_month or not own.is_part)
     :correct => was.status is not :accepted
-    :withdraw => was.status is not :accepted and was.last_accepted == 0
+    :withdraw => was.status is not :accepted and was.returned_with.all(it => it == 0)
     :accept => was.status is :waiting
     :send_back => was.status is not :returned
     :ask => not other.wanted.has(who)
@@ -182,10 +184,10 @@ fn take_in_model(edit model: List<PlainStretch>, step: Step) -> Bool {
     :accept => own.reports[month] = PlainReport {
       ..was,
       status: :accepted,
-      last_accepted: was.lines,
+      returned_with: [],
     }
     :send_back => {
-      own.reports[month] = PlainReport { ..was, status: :returned }
+      own.reports[month] = PlainReport { ..was, status: :returned, returned_with: was.returned_with + [was.lines] }
       if was.status is :accepted {
         own.undone.push("{wording.entries(was.entries)} in {wording.lines(was.lines)}.")
       }

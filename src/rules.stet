@@ -148,15 +148,21 @@ fn may_redo(db: State, user_id: Str, report: Report) -> Bool {
   report.status is not :accepted and db.is_editor(user_id, report.stretch_id)
 }
 
-pub fn accepted_lines_stay_used(before: State, after: State, is_chief: Bool) -> Bool {
-  after.reports.all_changes(before.reports, (_, was, now) => {
-    last_accepted(now) == last_accepted(was) or (is_chief and now?.status is some(:accepted))
+// What a report holds is among its stretch's used lines, so `givers_keep_enough` keeps it there.
+pub fn held_lines_stay_used(before: State, after: State, is_chief: Bool) -> Bool {
+  after.reports.all_changes(before.reports, (_, was, new_row) => {
+    now = new_row else return lines_held(was) == 0
+    match now.status {
+      :waiting => now.held == lines_held(was)
+      :returned => now.held == max(lines_held(was), now.figures.lines)
+      :accepted => is_chief and now.held == 0
+    }
   })
 }
 
-fn last_accepted(row: Report?) -> Int {
+fn lines_held(row: Report?) -> Int {
   report = row else return 0
-  if report.status is :accepted { report.figures.lines } else { report.held }
+  if report.status is :accepted { max(report.held, report.figures.lines) } else { report.held }
 }
 
 fn loses_lines(was: Stretch, now: Stretch) -> Bool {

@@ -196,8 +196,8 @@ pub State is saved_state.Stored {
     proved require kept_reporting
 
     kept_used = tx.keeps_rule(
-      "accepted lines stay used until a chief accepts other figures",
-      rules.accepted_lines_stay_used(before, after, is_chief),
+      "accepted or returned lines stay used until a chief accepts other figures",
+      rules.held_lines_stay_used(before, after, is_chief),
     )
     proved require kept_used
 

@@ -271,8 +271,9 @@ test "only a chief decides on a report, and they can't alter its figures" {
   expect broken("ann", db => db.reports.put("new", empty_report("2027-02", :accepted))) == reporting
 }
 
+const stay_used = "accepted or returned lines stay used until a chief accepts other figures"
+
 test "accepted lines stay used until a chief accepts other figures" {
-  rule = "accepted lines stay used until a chief accepts other figures"
   accepted = Report {
     ..empty_report("2027-02", :accepted),
     figures: Figures { entries: 0, lines: 800 },
@@ -284,10 +285,26 @@ test "accepted lines stay used until a chief accepts other figures" {
   expect broken_by_replacing("ann", returned, corrected) is none
   expect broken_by_replacing("chief", corrected, empty_report("2027-02", :accepted)) is none
 
-  expect broken_by_replacing("chief", accepted, Report { ..returned, held: 799 }) == rule
-  expect broken_by_replacing("ann", returned, Report { ..corrected, held: 799 }) == rule
-  expect broken_by_replacing("ann", returned, none) == rule
-  expect broken_by_replacing("chief", corrected, empty_report("2027-02", :returned)) == rule
+  expect broken_by_replacing("chief", accepted, Report { ..returned, held: 799 }) == stay_used
+  expect broken_by_replacing("ann", returned, Report { ..corrected, held: 799 }) == stay_used
+  expect broken_by_replacing("ann", returned, none) == stay_used
+  expect broken_by_replacing("chief", corrected, empty_report("2027-02", :returned)) == stay_used
+}
+
+test "a report holds exactly the most lines that it has been returned with, until it's accepted" {
+  (held, lines, most) = each((0, 800, 800), (600, 900, 900), (900, 300, 900))
+  waiting = Report {
+    ..empty_report("2027-02", :waiting),
+    figures: Figures { entries: 0, lines },
+    held,
+  }
+
+  returned = Report { ..waiting, status: :returned, held: most }
+  expect broken_by_replacing("chief", waiting, returned) is none
+  expect broken_by_replacing("chief", waiting, Report { ..returned, held: most + each(-1, 1) })
+    == stay_used
+  expect broken_by_replacing("chief", waiting, Report { ..returned, status: :accepted })
+    == stay_used
 }
 
 // Replaces or removes one of Ann's reports, and keeps her totals and the record in step.
