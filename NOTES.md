@@ -6,7 +6,7 @@
 ## Rules that must always hold
 1. Once a volume is open, its total never changes, and its stretches' allowances add up to exactly that total. Its stretches and their letters change only by an agreed split.
 2. Once a volume is open, lines leave a stretch only when its own editor gives them, by a gift, a split or handing back a gift. Not even the chief can take them, or take the stretch from an editor whose account is enabled.
-3. Nobody gives away lines that they've already used, or the minimum reserved for each unwritten entry, even when two requests are answered at once, and nobody hands them back. Accepted lines stay used until a chief accepts other figures.
+3. Nobody gives away lines that they've already used, or the minimum reserved for each unwritten entry, even when two requests are answered at once, and nobody hands them back. Lines in a report that a chief has accepted or returned can't leave the stretch, by any means, until a chief accepts other figures.
 4. Every line that moves was asked for, proposed or handed back, and is on record. A request or a proposal is answered once, and its answer never changes.
 5. Only a stretch's editor hands in its reports, and only the chief accepts or returns them. The chief can't alter the figures.
 6. A stretch's totals are the sums of its reports, and no more entries are reported than it has.
@@ -36,9 +36,9 @@
 - A chief can correct an open volume's title and first month, with a plan's checks. The first month can't be later than any of its reports, accepted or not. Its minimum and page size are fixed, and it can't be scrapped.
 - A stretch includes every word that begins with its last letters, and can't overlap another. Gaps are allowed. Letters are compared without case, so ß counts as ss, and others outside a–z come after z.
 - A stretch has one report for each month, from its first month to the current one in UTC, in any order. That's the volume's first month, or the month in UTC of the split that made the stretch if that's later. Last month's is due unless it's before the stretch's first month, or all of the entries are reported. Any report for it will do, even an empty or a returned one. A stretch with a report due can still be asked for lines, and can decline. A due report counts as waiting on its editor's desk, and is marked in the volume's table.
-- Lines count as used from when they're handed in, even if the report is returned. An entry's minimum stays reserved until it's accepted.
+- Lines count as used from when they're handed in. Until a chief accepts a returned report, it holds the most lines that it has been returned with since it was last accepted. It counts as at least that many, and says so. An entry's minimum stays reserved until it's accepted.
 - A report has at least one line for each entry. It may have no entries, and it may overspend the allowance.
-- An editor can correct a report unless it's accepted, and withdraw it unless it's accepted or holds lines that were. A chief can return even an accepted one, and always gives a reason, which stays out of the history. Other returns and acceptances aren't in the history. A chief may accept their own reports.
+- An editor can correct a report unless it's accepted, and withdraw it unless it's accepted or holds any lines. A chief can return even an accepted one, and always gives a reason, which stays out of the history. Other returns and acceptances aren't in the history. A chief may accept their own reports.
 - Only accepted reports count toward the averages and the overrun, and the current pace is the average of all of a stretch's accepted entries. The average left is rounded down, and the projection up.
 - A volume's overrun is the sum of its stretches', so one that runs short offsets one that runs long. A stretch with no accepted entries is taken to fill its allowance.
 - A request is to another stretch of the same volume, for no more than that can give at the time, and holds nothing back. A stretch has one open request to each other stretch at most.

@@ -181,13 +181,14 @@ fn take_in_model(edit model: List<PlainStretch>, step: Step) -> Bool {
       status: :waiting,
     }
     :withdraw => _ = own.reports.swap_remove(month)
-    :accept => own.reports[month] = PlainReport {
-      ..was,
-      status: :accepted,
-      returned_with: [],
-    }
+    :accept => own.reports[month] = PlainReport { ..was, status: :accepted, returned_with: [] }
     :send_back => {
-      own.reports[month] = PlainReport { ..was, status: :returned, returned_with: was.returned_with + [was.lines] }
+      own.reports[month] = PlainReport {
+        ..was,
+        status: :returned,
+        returned_with: was.returned_with + [was.lines],
+      }
+
       if was.status is :accepted {
         own.undone.push("{wording.entries(was.entries)} in {wording.lines(was.lines)}.")
       }
@@ -374,7 +375,7 @@ test "the server allows just what a plain model does, and agrees on the figures"
   set_time_limit(10m)
   seed = u8(each(1..=8))
   play(() => {
-    _ = compare(seed, Kind.all[..Int(Kind.propose_whole)], months, 600)
+    _ = compare(seed, Kind.all[..Int(Kind.propose_whole)], months, 1_200)
   })
 }
 
@@ -382,7 +383,8 @@ test "it also agrees with the model as stretches are split and passed on" with s
   set_time_limit(10m)
   seed = u8(each(1..=8))
   play(() => {
-    model = compare(seed, Kind.all[..Int(Kind.hand_back)], ["2027-01", "2027-02", this_month], 900)
+    model =
+      compare(seed, Kind.all[..Int(Kind.hand_back)], ["2027-01", "2027-02", this_month], 1_800)
     expect model.any(it => it.is_part)
   })
 }

@@ -135,7 +135,7 @@ export mutation withdraw(user: User, edit db: State, seen: Seen<ShownReport>) {
   saved = access.report_to_redo(db, user, id)
   seen.check_unchanged(shown(id, saved))
   if saved.held > 0 {
-    fail calls.forbidden("This report was accepted once, so correct it instead, to 0 if need be.")
+    fail calls.forbidden("This report was returned, so correct it instead, to 0 if need be.")
   }
 
   db.reports.remove(id)
@@ -206,7 +206,7 @@ export mutation send_back(
     fail calls.invalid("Tell the editor what to change.", field: "reason")
   }
 
-  held = if saved.status is :accepted { saved.figures.lines } else { saved.held }
+  held = max(saved.held, saved.figures.lines)
   replace_report(edit db, id, saved, Report { ..saved, status: :returned, held })
   add_remark(edit db, edit tx, id, saved.stretch_id, reason)
   if saved.status is :accepted {

@@ -103,20 +103,11 @@ test "an accepted report can only be changed once the chief has returned it, wit
       and e.message == "Tell the editor what to change."
     chief.send(Server.reports.send_back(seen, "That was January's."))
     expect ann.client.send(Server.reports.withdraw(ann.report("2027-02"))) fails e
-      and e.message == "This report was accepted once, so correct it instead, to 0 if need be."
+      and e.message == "This report was returned, so correct it instead, to 0 if need be."
     ann.client.send(
       Server.reports.correct(ann.report("2027-02"), Figures { entries: 0, lines: 0 }, "")
     )
     _ = ann.hand_in("2027-01", 300, 3_000)  // Its entries are free again.
-  })
-}
-
-test "a report that was returned without ever being accepted can be withdrawn" {
-  play(() => {
-    Team { chief, ann, .. } = at_work()
-    chief.send(Server.reports.send_back(ann.hand_in("2027-02", 30, 300), "That was January's."))
-    ann.client.send(Server.reports.withdraw(ann.report("2027-02")))
-    expect ann.client.send(Server.reports.list(ann.stretch)).is_empty()
   })
 }
 
@@ -207,7 +198,7 @@ test "a report that was accepted once says what it holds, and can only be correc
     tab.type("Lines used", "100")
     tab.click("Hand in again")
     expect tab.is_visible("50 entries in 100 lines, or 2.0 each")
-    expect tab.is_visible("Until it's accepted again, this counts as at least 300 lines used.")
+    expect tab.is_visible("Until it's accepted, this counts as at least 300 lines used.")
     expect tab.texts(css(".ledger dd")) == ["2,000", "0", "−450", "−1,000", "550"]
   })
 }

@@ -116,7 +116,7 @@ test "lines that were accepted can't be freed for giving by redoing a returned r
     for _ in 0..2 {
       chief.send(Server.reports.send_back(cy.report("2027-02"), "Recount."))
       expect cy.client.send(Server.reports.withdraw(cy.report("2027-02"))) fails e
-        and e.message.contains("This report was accepted once")
+        and e.message.contains("This report was returned")
       nothing = Figures { entries: 0, lines: 0 }
       cy.client.send(Server.reports.correct(cy.report("2027-02"), nothing, ""))
       expect cy.give(request, 1) fails e and e.message.contains("You have 0 lines to spare.")
@@ -128,7 +128,7 @@ test "lines that were accepted can't be freed for giving by redoing a returned r
 }
 
 // This is where the proof about used lines stops, as README.md says.
-test "withdrawing an older report that was never accepted frees its lines" {
+test "withdrawing an older report that was never accepted or returned frees its lines" {
   play(() => {
     team = at_work()
     team.cy.catch_up()

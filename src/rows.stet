@@ -83,8 +83,8 @@ pub data Report {
   status: ReportStatus = :waiting,
   revision: Int = 1,  // goes up each time it's handed in again, even with the same figures
 
-  // If it was accepted and then returned, the lines that were accepted. They count as used until
-  // it's accepted again, whatever its editor corrects it to.
+  // The most lines that it has been returned with since it was last accepted. They count as used
+  // until a chief accepts it, whatever its editor corrects it to.
   held: Count = 0,
 }
 

@@ -38,7 +38,7 @@ pub view ReportItem(
       <p>{summary(@report.figures)}</p>
       if @report.held > 0 {
         <p class="muted">
-          "Until it's accepted again, this counts as at least {wording.lines(@report.held)} used."
+          "Until it's accepted, this counts as at least {wording.lines(@report.held)} used."
         </p>
       }
       if @report.status is :waiting { <Effect room={stretch.room} figures={@report.figures}/> }
