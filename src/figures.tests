@@ -1,0 +1,69 @@
+// The screens say what their figures assume, and what they leave out.
+import test_tabs { css }
+import server/scenarios
+import ./main { play }
+import ./team { Trio, fresh_trio, usual_split }
+
+with scenarios
+
+// The volume's screen, the chief's desk and the list of volumes all have this overrun, with these
+// notes beside it.
+fn Trio.expect_overrun(self, overrun: Str, notes: [Text]) {
+  tab = @chief.open_tab("/volumes")
+  expect tab.texts(css(".cover b")) == ["{overrun} at this pace"]
+  expect tab.texts(css(".cover .caveat")) == notes
+  for address in ["/volumes/{@volume}", "/"] {
+    tab.visit(address)
+    expect tab.texts(css(".stats dd"))[0] == overrun
+    expect tab.texts(css(".stats > :first-child .caveat")) == notes
+  }
+
+  tab.close()
+}
+
+test "a volume's overrun says how many entries have no pace yet, before and after a gift"
+    with test_tabs {
+  play(() => {
+    team = fresh_trio()
+    Trio { cy, bo, .. } = team
+    team.accept(cy.hand_in("2026-12", 50, 600))
+    _ = bo.hand_in("2026-12", 0, 0)
+    team.expect_overrun("400 lines over", [
+      "100 entries have no pace yet and are taken to fill 1,000 lines.",
+    ])
+
+    bo.give(cy.ask(bo, 400), 400)
+    team.expect_overrun("An exact fit", [
+      "100 entries have no pace yet and are taken to fill 600 lines.",
+    ])
+
+    team.accept(bo.hand_in("2027-01", 10, 100))
+    team.expect_overrun("400 lines over", [])
+  })
+}
+
+test "a part that's split off is among the entries with no pace yet" with test_tabs {
+  play(() => {
+    team = fresh_trio()
+    team.accept(team.cy.hand_in("2026-12", 50, 600))
+    team.cy.agree(team.propose(team.cy, usual_split(entries: 149, lines: 1_388)))
+    team.expect_overrun("An exact fit", [
+      "249 entries have no pace yet and are taken to fill 2,388 lines.",
+    ])
+  })
+}
+
+test "a volume with no pace has no such note, until it's overspent and shows an overrun"
+    with test_tabs {
+  play(() => {
+    team = fresh_trio()
+    tab = team.chief.open_tab("/")
+    expect tab.texts(css(".stats dd"))[0] == "No pace yet" and tab.count(css(".caveat")) == 0
+
+    team.accept(team.bo.hand_in("2026-12", 0, 1_100))
+    tab.reload()
+    expect tab.texts(css(".stats dd"))[0] == "100 lines over"
+    expect tab.texts(css(".caveat"))
+      == ["300 entries have no pace yet and are taken to fill 3,100 lines."]
+  })
+}
