@@ -3,6 +3,7 @@
 // numbers are small, so that a run often lands exactly on a limit.
 import calls { Seen }
 import random
+import test_tabs { BrowserTab, css }
 import server/scenarios { kill, start }
 import ../share/alphabet { Span }
 import ../share/split { Split }
@@ -289,6 +290,10 @@ fn last_gift_to(editor: Editor, giver: PlainStretch) -> Text {
 
 const names: List<Text> = ["Ann", "Bo"]
 
+fn new_model() -> List<PlainStretch> {
+  [PlainStretch { editor: 0, letters: "abcd" }, PlainStretch { editor: 1, letters: "efgh" }]
+}
+
 fn open_small_volume(chief: scenarios.TestClient, model: [PlainStretch]) -> List<Editor> {
   volume = chief.send(Server.plans.add(VolumeTerms { ..volume_terms(), total: 36, minimum }))
   editors = model.map(plain => {
@@ -325,10 +330,7 @@ fn random_step(edit rng: random.Rng, kinds: [Kind], drawn_months: [Text], stretc
 
 // Returns the model as it ends up.
 fn compare(seed: u8, kinds: [Kind], drawn_months: [Text], steps: Int) -> List<PlainStretch> {
-  var model: List<PlainStretch> = [
-    PlainStretch { editor: 0, letters: "abcd" },
-    PlainStretch { editor: 1, letters: "efgh" },
-  ]
+  var model = new_model()
   chief = signed_in("chief")
   editors = open_small_volume(chief, model)
   var rng = random.new(seed), taken = Set<Kind>()
@@ -398,4 +400,50 @@ test "it also agrees with the model as gifts are handed back" with scenarios {
   play(() => {
     _ = compare(seed, kinds, ["2027-01", "2027-02", this_month], 1_800)
   })
+}
+
+// ## On the screens
+
+// Takes a run's allowed steps, and every so often calls `look` with the chief's tab and the model.
+fn watch(seed: u8, look: fn(BrowserTab, [PlainStretch])) {
+  var model = new_model(), rng = random.new(seed)
+  chief = signed_in("chief")
+  editors = open_small_volume(chief, model)
+  tab = chief.open_tab("/")
+
+  // Those that change the figures are drawn more often.
+  kinds = Kind.all + [Kind.accept, :ask, :give, :hand_back, :agree].flat_map(it => [it, it])
+  for i in 0..800 {
+    if i % 40 == 0 { look(tab, model) }
+    step = random_step(edit rng, kinds, ["2027-02", this_month], model.size)
+    var next = copy model
+    if can_be_sent(model, step) and take_in_model(edit next, step) {
+      take_on_server(chief, editors, model, step)
+      model = next
+    }
+  }
+}
+
+// The whole numbers in what a selector finds, so that these tests don't depend on the wording.
+fn numbers(tab: BrowserTab, selector: Str) -> List<Int> {
+  tab.texts(css(selector)).flat_map(text => text.words().list().filter_map(it => it.to_int()))
+}
+
+test "wherever a volume's overrun is shown, so are the entries and lines that have no pace"
+    with scenarios, test_tabs {
+  set_time_limit(10m)
+  seed = u8(each(1..=4))
+  play(() => watch(seed, (tab, model) => {
+    unpaced = model.filter(it => it.accepted().all(report => report.entries == 0))
+    entries = unpaced.sum(it => it.entries)
+    lines = unpaced.sum(it => max(it.allowance, it.accepted().sum(report => report.lines)))
+    expected: List<Int> = if unpaced.is_empty() { [] } else { [entries, lines] }
+
+    tab.visit("/")
+    has_overrun = not tab.has_text(css(".stats"), "No pace yet")
+    expect numbers(tab, ".stats > :first-child .caveat") == if has_overrun { expected } else { [] }
+    tab.visit("/volumes")
+    is_on_cover = tab.has_text(css(".cover"), "at this pace")
+    expect numbers(tab, ".cover .caveat") == if is_on_cover { expected } else { [] }
+  }))
 }
