@@ -47,6 +47,7 @@ For which letters or names match, the proofs trust Stet's `unicode.name_key`.
 - The average left, for a stretch or a whole volume, is the longest that fits, to a tenth of a line. It's 0 if the lines are overspent, and there's none once every entry is accepted.
 - A stretch's overrun is the fewest extra lines that would let the editor keep their pace. Until an entry is accepted, it's only what's overspent.
 - A volume's overrun is the sum of its stretches'. It's never less than what the volume has overspent, and it's exact once every entry is accepted.
+- The entries and lines that a volume counts as having no pace yet are exactly those of its stretches with no accepted entries, as its overrun takes them.
 - The fewest and most lines that a split's form works out are exactly those that can go, its suggestion is the one in NOTES.md and is always among them, and the two parts that it previews add up to the stretch. That a split's letters aren't refused needlessly is only tested.
 - A gift of no more than a stretch can spare leaves the minimum for its remaining entries, whichever of its reports the chief then accepts as they stand.
 

@@ -42,3 +42,13 @@ pub fn Outlook.new(rooms: [Room]) -> Outlook {
     ),
   }
 }
+
+// The entries in stretches with no pace yet, and the lines that the overrun takes those to fill.
+pub fn unpaced(rooms: [Room]) -> Tally {
+  spec paced = rooms.filter(it => it.accepted.entries > 0)
+  claim result.entries + paced.sum(it => it.entries) == rooms.sum(it => it.entries)
+  claim result.lines + paced.sum(it => it.projected()) == rooms.sum(it => it.projected())
+
+  others = rooms.filter(it => it.accepted.entries == 0)
+  Tally { entries: others.sum(it => it.entries), lines: others.sum(it => it.projected()) }
+}

@@ -30,6 +30,12 @@ test "reports that aren't accepted change none of a volume's figures" {
   expect Outlook([Room { ..room, pending: Tally { entries: 9, lines: 900 } }]) == Outlook([room])
 }
 
+test "a stretch with no pace is taken to fill its allowance, or more if it has used more" {
+  rooms = [stretch(300, 3_000, 1, 13), stretch(80, 1_000, 0, 900), stretch(7, 100, 0, 140)]
+  expect unpaced(rooms) == Tally { entries: 87, lines: 1_140 }
+  expect unpaced(rooms[..1]) == Tally {}
+}
+
 test "a volume with no stretches has no figures" {
   expect Outlook([]) == Outlook { entries: 0, accepted: Tally {}, overrun: 0, average_left: none }
 }

@@ -40,6 +40,12 @@ pub fn overrun(count: Int) -> Text {
   "{lines(count.abs())} {if count > 0 { "over" } else { "under" }}"
 }
 
+pub fn no_pace(entry_count: Int, line_count: Int) -> Text {
+  (have, are) = if entry_count == 1 { ("has", "is") } else { ("have", "are") }
+  "{entries(entry_count)} {have} no pace yet and {are} taken to fill {lines(line_count)}."
+}
+
+expect no_pace(1, 4) == "1 entry has no pace yet and is taken to fill 4 lines."
 expect overrun(1) == "1 line over" and overrun(-20) == "20 lines under" and length(none) == "–"
 expect pages(200, 120) == "1.7 pages" and tenths(12_340) == "1,234.0"
 expect month_name(YearMonth { year: 2027, month: 1 }) == "January 2027"

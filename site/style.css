@@ -19,6 +19,7 @@ nav .badge { background: var(--primary); color: var(--primary-foreground) }
 
 .headword { font-family: var(--font-heading); font-size: 1.1em; font-weight: 700 }
 .due { display: block; font-weight: 600; color: var(--over) }
+.caveat { font-size: 0.8125rem; font-style: italic }
 .form-dialog { width: 34rem }
 .form-dialog > h2 { margin-bottom: 1rem }
 .pair { display: grid; grid-template-columns: 1fr 1fr; gap: 1rem }

@@ -183,7 +183,10 @@ pub fn fresh_trio() -> Trio {
 pub fn trio(is_cy_late: Bool = false) -> Trio {
   team = fresh_trio()
   team.accept(team.bo.hand_in("2026-12", 10, 100))
-  if not is_cy_late { team.accept(team.cy.hand_in("2026-12", 50, 600, "A slow start.")) }
+  if not is_cy_late {
+    team.accept(team.cy.hand_in("2026-12", 50, 600, "A slow start."))
+  }
+
   team
 }
 

@@ -8,12 +8,14 @@ with scenarios
 test "a volume shows each stretch's figures, and their totals" with test_tabs {
   play(() => {
     tab = under_way().cy.client.open_tab("/")
+    unpaced = "80 entries have no pace yet and are taken to fill 1,000 lines."
     tab.click("Volumes")
     expect tab.texts(css(".cover p"))
-      == ["6,000 lines", "150 of 630 entries", "400 lines over at this pace"]
+      == ["6,000 lines", "150 of 630 entries", "400 lines over at this pace", unpaced]
     tab.click("Volume I")
     expect tab.is_visible("6,000 lines, or 50.0 pages")
-    expect tab.texts(css(".stats dd")).chunks(2).map(it => it.join(" | ")) == [
+    expect tab.texts(css(".stats > :first-child .caveat")) == [unpaced]
+    expect tab.texts(css(".stats dd:not(.caveat)")).chunks(2).map(it => it.join(" | ")) == [
       "400 lines over | 3.3 pages",
       "150 | of 630",
       "1,600 | of 6,000",

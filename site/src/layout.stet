@@ -93,6 +93,11 @@ pub view FormButtons(label: Str, on.cancel) {
 }
 
 // One figure in a `<dl class="stats">`.
-pub view Stat(label: Str, figure: Str, note: Str, is_bad: Bool = false) {
-  <div><dt>{label}</dt><dd class.danger={is_bad}>{figure}</dd><dd>{note}</dd></div>
+pub view Stat(label: Str, figure: Str, note: Str, is_bad: Bool = false, caveat: Text? = none) {
+  <div>
+    <dt>{label}</dt>
+    <dd class.danger={is_bad}>{figure}</dd>
+    <dd>{note}</dd>
+    if caveat is some(text) { <dd class="caveat">{text}</dd> }
+  </div>
 }

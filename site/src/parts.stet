@@ -1,5 +1,6 @@
 // Small views that several screens draw.
 import locale
+import ../../share/outlook { Outlook, unpaced }
 import ../../share/room { Room, Tally }
 import ../../share/wording
 import ../../src/history { Event }
@@ -7,8 +8,18 @@ import ../../src/people { Person }
 import ../../src/reports { ShownRemark }
 import ../../src/volumes { ShownStretch }
 
+fn has_forecast(accepted: Tally, overrun: Int) -> Bool { accepted.entries > 0 or overrun != 0 }
+
 pub fn forecast(accepted: Tally, overrun: Int) -> Text {
-  if accepted.entries == 0 and overrun == 0 { "No pace yet" } else { wording.overrun(overrun) }
+  if has_forecast(accepted, overrun) { wording.overrun(overrun) } else { "No pace yet" }
+}
+
+// This goes beside a volume's overrun, which a gift or a split can change without anyone's pace
+// changing.
+pub fn unpaced_caveat(rooms: [Room]) -> Text? {
+  (whole, Tally { entries, lines }) = (Outlook(rooms), unpaced(rooms))
+  if entries == 0 or not has_forecast(whole.accepted, whole.overrun) { return none }
+  wording.no_pace(entries, lines)
 }
 
 pub view Forecast(room: Room) {

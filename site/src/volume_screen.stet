@@ -9,7 +9,7 @@ import ../../src/volumes { ShownStretch, ShownVolume }
 import ./amend_forms { CorrectButton }
 import ./fore_edge { ForeEdge }
 import ./layout { Shell, Stat }
-import ./parts { Forecast, History, WaitNotice, forecast, most_to_give }
+import ./parts { Forecast, History, WaitNotice, forecast, most_to_give, unpaced_caveat }
 
 view VolumeScreen(id: Text) at "/volumes/{id}" in Shell {
   live volume = await Server.volumes.get(id)
@@ -42,7 +42,8 @@ view VolumeScreen(id: Text) at "/volumes/{id}" in Shell {
 }
 
 pub view VolumeStats(volume: ShownVolume) {
-  live whole = Outlook(volume.stretches.map(it => it.room))
+  live rooms = volume.stretches.map(it => it.room)
+  live whole = Outlook(@rooms)
 
   <dl class="stats">
     <Stat
@@ -50,6 +51,7 @@ pub view VolumeStats(volume: ShownVolume) {
       figure={forecast(@whole.accepted, @whole.overrun)}
       note={wording.pages(@whole.overrun.abs(), volume.terms.lines_per_page)}
       is_bad={@whole.overrun > 0}
+      caveat={unpaced_caveat(@rooms)}
     />
     <Stat
       label="Entries accepted"
