@@ -2,7 +2,7 @@
 import test_tabs { css }
 import server/scenarios
 import ./main { play }
-import ./team { Trio, fresh_trio, usual_split }
+import ./team { Editor, Trio, fresh_trio, usual_split }
 
 with scenarios
 
@@ -65,5 +65,67 @@ test "a volume with no pace has no such note, until it's overspent and shows an 
     expect tab.texts(css(".stats dd"))[0] == "100 lines over"
     expect tab.texts(css(".caveat"))
       == ["300 entries have no pace yet and are taken to fill 3,100 lines."]
+  })
+}
+
+fn leaving_out(lines: Str) -> List<Text> {
+  ["These figures leave out {lines} lines used but not yet accepted."]
+}
+
+// The stretch's screen and its editor's desk both have this average left, with these notes.
+fn Editor.expect_average(self, average: Str, notes: [Text]) {
+  tab = @client.open_tab("/stretches/{@stretch}")
+  for address in ["/stretches/{@stretch}", "/"] {
+    tab.visit(address)
+    expect tab.texts(css(".verdict .figure")) == [average]
+    expect tab.texts(css(".verdict .caveat")) == notes
+  }
+
+  tab.close()
+}
+
+// The volume's screen and the chief's desk both have these notes beside the average left.
+fn Trio.expect_left_out(self, notes: [Text]) {
+  tab = @chief.open_tab("/")
+  for address in ["/volumes/{@volume}", "/"] {
+    tab.visit(address)
+    expect tab.texts(css(".stats > :last-child dt")) == ["Average left"]
+    expect tab.texts(css(".stats > :last-child .caveat")) == notes
+  }
+
+  tab.close()
+}
+
+test "the average left says how many used lines it leaves out, until they're accepted"
+    with test_tabs {
+  play(() => {
+    team = fresh_trio()
+    Trio { cy, bo, .. } = team
+    team.accept(cy.hand_in("2026-12", 50, 1_900))
+    cy.expect_average("0.6 lines each", [])
+    team.send_back(cy.report("2026-12"))
+    cy.expect_average("10.0 lines each", leaving_out("1,900"))
+    _ = cy.correct("2026-12", 50, 700)
+    cy.expect_average("10.0 lines each", leaving_out("1,900"))
+
+    _ = bo.hand_in("2026-12", 10, 100)
+    bo.expect_average("10.0 lines each", leaving_out("100"))
+    team.expect_left_out(leaving_out("2,000"))
+
+    team.accept(cy.report("2026-12"))
+    team.accept(bo.report("2026-12"))
+    cy.expect_average("8.6 lines each", [])
+    bo.expect_average("10.0 lines each", [])
+    team.expect_left_out([])
+    expect cy.client.open_tab("/").is_visible("800 lines over")
+  })
+}
+
+test "a finished stretch also says what its figures leave out" with test_tabs {
+  play(() => {
+    team = fresh_trio()
+    team.accept(team.bo.hand_in("2026-12", 100, 900))
+    _ = team.bo.hand_in("2027-01", 0, 250)
+    team.bo.expect_average("Finished", leaving_out("250"))
   })
 }
