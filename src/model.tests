@@ -404,8 +404,9 @@ test "it also agrees with the model as gifts are handed back" with scenarios {
 
 // ## On the screens
 
-// Takes a run's allowed steps, and every so often calls `look` with the chief's tab and the model.
-fn watch(seed: u8, look: fn(BrowserTab, [PlainStretch])) {
+// Takes a run's allowed steps, and every so often calls `look` with the chief's tab, the editors
+// and the model.
+fn watch(seed: u8, look: fn(BrowserTab, [Editor], [PlainStretch])) {
   var model = new_model(), rng = random.new(seed)
   chief = signed_in("chief")
   editors = open_small_volume(chief, model)
@@ -414,7 +415,7 @@ fn watch(seed: u8, look: fn(BrowserTab, [PlainStretch])) {
   // Those that change the figures are drawn more often.
   kinds = Kind.all + [Kind.accept, :ask, :give, :hand_back, :agree].flat_map(it => [it, it])
   for i in 0..800 {
-    if i % 40 == 0 { look(tab, model) }
+    if i % 40 == 0 { look(tab, editors, model) }
     step = random_step(edit rng, kinds, ["2027-02", this_month], model.size)
     var next = copy model
     if can_be_sent(model, step) and take_in_model(edit next, step) {
@@ -433,7 +434,7 @@ test "wherever a volume's overrun is shown, so are the entries and lines that ha
     with scenarios, test_tabs {
   set_time_limit(10m)
   seed = u8(each(1..=4))
-  play(() => watch(seed, (tab, model) => {
+  play(() => watch(seed, (tab, _, model) => {
     unpaced = model.filter(it => it.accepted().all(report => report.entries == 0))
     entries = unpaced.sum(it => it.entries)
     lines = unpaced.sum(it => max(it.allowance, it.accepted().sum(report => report.lines)))
@@ -445,5 +446,23 @@ test "wherever a volume's overrun is shown, so are the entries and lines that ha
     tab.visit("/volumes")
     is_on_cover = tab.has_text(css(".cover"), "at this pace")
     expect numbers(tab, ".cover .caveat") == if is_on_cover { expected } else { [] }
+  }))
+}
+
+test "a stretch's and a volume's average left come with the used lines that they leave out"
+    with scenarios, test_tabs {
+  set_time_limit(10m)
+  seed = u8(each(1..=2))
+  play(() => watch(seed, (tab, editors, model) => {
+    var total = 0
+    for plain in model {
+      lines = plain.reports.values().filter(it => it.status is not :accepted).sum(it => it.used())
+      total += lines
+      tab.visit("/stretches/{on_server(editors, plain).stretch}")
+      expect numbers(tab, ".verdict .caveat") == [lines].filter(it => it > 0)
+    }
+
+    tab.visit("/")
+    expect numbers(tab, ".stats > :last-child .caveat") == [total].filter(it => it > 0)
   }))
 }
