@@ -40,6 +40,7 @@
 - A report has at least one line for each entry. It may have no entries, and it may overspend the allowance.
 - An editor can correct a report unless it's accepted, and withdraw it unless it's accepted or holds any lines. A chief can return even an accepted one, and always gives a reason, which stays out of the history. Other returns and acceptances aren't in the history. A chief may accept their own reports.
 - Only accepted reports count toward the averages and the overrun, and the current pace is the average of all of a stretch's accepted entries. The average left is rounded down, and the projection up.
+- If lines count as used but aren't accepted, a stretch's screen and its editor's desk say beside the average left how many the figures leave out, even once the stretch is finished. Their sum is beside a volume's average left.
 - A volume's overrun is the sum of its stretches', so one that runs short offsets one that runs long. A stretch with no accepted entries has no pace yet, and is taken to fill its allowance, or its accepted lines if those are more.
 - Wherever a volume's overrun is shown, beside it are the number of entries in stretches with no pace yet, and the lines that they're taken to fill. That's left out if there are none, or if the volume says "No pace yet".
 - A request is to another stretch of the same volume, for no more than that can give at the time, and holds nothing back. A stretch has one open request to each other stretch at most.

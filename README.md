@@ -42,7 +42,7 @@ For which letters or names match, the proofs trust Stet's `unicode.name_key`.
 - **Names can still look alike.** A record names an account, and the history shows that account's present name. Someone can copy a colleague's with a Cyrillic letter or an invisible character, or take one that has been given up or withdrawn, and namesakes who were already saved stay. It's only tested that a gift or a handing back is marked if the stretch's present editor didn't make it.
 - **The rules cover changes, and not what an earlier release saved.** Only its sums are checked. A return by an earlier release holds only what it held then, which is nothing unless the report had been accepted, so that report may still be corrected or withdrawn to free its lines. A return from before returns were recorded isn't in the history, and rows that were already past a limit stay. So do stretches that already overlapped, and a split of one has to leave out the shared letters.
 
-**Proved of the arithmetic.** The entries and lines that the server looks up for a stretch are proved to be its saved ones. Gathering a volume's stretches, showing the answers, and a form's preview of a report, a gift or a handing back are only tested. The averages and overruns count only accepted reports, so lines that are waiting or returned don't show as overspent.
+**Proved of the arithmetic.** The entries and lines that the server looks up for a stretch are proved to be its saved ones. Gathering a volume's stretches, showing the answers, and a form's preview of a report, a gift or a handing back are only tested. The averages and overruns count only accepted reports, so lines that are waiting or returned don't show as overspent. That the screens say how many those are, and how many entries have no pace yet, is only tested.
 - A stretch's average so far is right to the nearest tenth of a line.
 - The average left, for a stretch or a whole volume, is the longest that fits, to a tenth of a line. It's 0 if the lines are overspent, and there's none once every entry is accepted.
 - A stretch's overrun is the fewest extra lines that would let the editor keep their pace. Until an entry is accepted, it's only what's overspent.

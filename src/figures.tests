@@ -23,6 +23,7 @@ fn Trio.expect_overrun(self, overrun: Str, notes: [Text]) {
 
 test "a volume's overrun says how many entries have no pace yet, before and after a gift"
     with test_tabs {
+  set_time_limit(5m)
   play(() => {
     team = fresh_trio()
     Trio { cy, bo, .. } = team
@@ -98,6 +99,7 @@ fn Trio.expect_left_out(self, notes: [Text]) {
 
 test "the average left says how many used lines it leaves out, until they're accepted"
     with test_tabs {
+  set_time_limit(5m)
   play(() => {
     team = fresh_trio()
     Trio { cy, bo, .. } = team

@@ -163,11 +163,12 @@ test "the history still names someone whose invitation was withdrawn" {
 test "a stretch shows how short the rest must be, and draws it" with test_tabs {
   play(() => {
     ann = under_way().ann
-    _ = ann.hand_in("2027-02", 10, 500)  // This isn't accepted, so it changes none of these.
+    _ = ann.hand_in("2027-02", 10, 500)  // This isn't accepted, so the figures leave it out.
     tab = ann.client.open_tab("/stretches/{ann.stretch}")
     expect tab.texts(css(".verdict p")) == [
       "Room for the remaining 200 entries",
       "8.5 lines each",
+      "These figures leave out 500 lines used but not yet accepted.",
       "Entries have averaged 13.0 lines so far. That pace leads to 3,900 lines, in an allowance of 3,000.",
       "900 lines over",
     ]

@@ -1,7 +1,7 @@
 // How short the rest of a stretch must be, in words and as two specimen entries.
 import ../../share/room { Room, Tenths }
 import ../../share/wording
-import ./parts { Forecast }
+import ./parts { Forecast, pending_caveat }
 
 pub view Measure(room: Room) {
   live pace = room.accepted.average()
@@ -20,6 +20,7 @@ pub view Measure(room: Room) {
       } else {
         <p class="figure"><b>"Finished"</b></p>
       }
+      if pending_caveat([room]) is some(text) { <p class="caveat">{text}</p> }
       <p>{outlook(room)}</p>
       <p><Forecast room={room}/></p>
     </div>

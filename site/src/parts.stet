@@ -22,6 +22,13 @@ pub fn unpaced_caveat(rooms: [Room]) -> Text? {
   wording.no_pace(entries, lines)
 }
 
+// This goes beside an average left, which only counts accepted reports.
+pub fn pending_caveat(rooms: [Room]) -> Text? {
+  lines = rooms.sum(it => it.pending.lines)
+  if lines == 0 { return none }
+  "These figures leave out {wording.lines(lines)} used but not yet accepted."
+}
+
 pub view Forecast(room: Room) {
   <span class="badge" class.danger={room.overrun() > 0} class.success={room.overrun() < 0}>
     {forecast(room.accepted, room.overrun())}

@@ -9,7 +9,7 @@ import ../../src/volumes { ShownStretch, ShownVolume }
 import ./amend_forms { CorrectButton }
 import ./fore_edge { ForeEdge }
 import ./layout { Shell, Stat }
-import ./parts { Forecast, History, WaitNotice, forecast, most_to_give, unpaced_caveat }
+import ./parts { Forecast, History, WaitNotice, forecast, most_to_give, pending_caveat, unpaced_caveat }
 
 view VolumeScreen(id: Text) at "/volumes/{id}" in Shell {
   live volume = await Server.volumes.get(id)
@@ -67,6 +67,7 @@ pub view VolumeStats(volume: ShownVolume) {
       label="Average left"
       figure={wording.length(@whole.average_left)}
       note="lines each, for {wording.entries(@whole.entries - @whole.accepted.entries)}"
+      caveat={pending_caveat(@rooms)}
     />
   </dl>
 }
