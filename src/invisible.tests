@@ -1,0 +1,139 @@
+// New names and letters can't have invisible characters.
+import calls { Edit }
+import test_tabs
+import server/scenarios { checkpoint, wait }
+import ../share/terms { StretchTerms }
+import ./main { play }
+import ./names { rename }
+import ./people
+import ./plans
+import ./proposals
+import ./team { Trio, fresh_trio, stretch_terms, trio, usual_split, volume_terms }
+import ./account
+
+with scenarios
+
+const in_letters = "There's an invisible character in these letters. Type them again."
+const in_name = "There's an invisible character in this name. Type it again."
+
+// A zero-width space, a soft hyphen, a joiner, an override, a variation selector, a Hangul filler,
+// a tag and three control characters. None of them is ignored at either end.
+const hidden: List<Text> = [
+  "\u{200b}", "\u{ad}", "\u{200d}", "\u{202e}", "\u{fe0f}", "\u{3164}", "\u{e0041}", "\u{0}",
+  "\u{7f}", "\u{9f}",
+]
+
+test "a plan's stretch isn't given letters with an invisible character" {
+  play(() => {
+    Trio { chief, cy, .. } = fresh_trio()
+    plan = chief.send(Server.plans.add(volume_terms()))
+    terms = stretch_terms("A", "C", cy.id)
+    stretch = chief.send(Server.plans.add_stretch(plan, terms))
+    for it in hidden {
+      for (first, last) in [("{it}B", "{it}B"), ("{it}B", "B"), ("D", "E{it}"), ("D{it}a", "E")] {
+        other = stretch_terms(first, last, cy.id)
+        expect chief.send(Server.plans.add_stretch(plan, other)) fails e and e.message == in_letters
+        expect chief.send(Server.plans.change_stretch(stretch, Edit.of(terms, other))) fails e
+          and e.message == in_letters
+      }
+    }
+
+    _ = chief.send(Server.plans.add_stretch(plan, stretch_terms("\u{feff}D\t", " É\u{a0}", cy.id)))
+  })
+}
+
+test "neither part of a split is given letters with an invisible character" {
+  play(() => {
+    team = trio()
+    for it in hidden {
+      for split in [
+        usual_split(passed: "C{it}"),
+        usual_split(passed: "C–C{it}"),
+        usual_split(kept: "A{it}–B"),
+        usual_split(kept: "A–{it}B"),
+      ] {
+        expect team.propose(team.dee, split) fails e and e.message == in_letters
+      }
+    }
+
+    team.cy.agree(team.propose(team.dee, usual_split(passed: "\u{feff}C\n")))
+  })
+}
+
+test "nobody takes a name with an invisible character, or is invited under one" {
+  play(() => {
+    Trio { chief, bo, .. } = fresh_trio()
+    since = checkpoint()
+
+    // A tab or a byte order mark is only ignored at either end.
+    for name in hidden.flat_map(it => ["Cy{it}", "{it}Bo", "Bo{it}"]) + ["B\to", "B\u{feff}o"] {
+      expect rename(bo.client, name) fails e and e.message == in_name
+      expect chief.send(Server.people.invite(name, "new@example.com", :editor)) fails e
+        and e.message == in_name
+    }
+
+    wait(20s)
+    expect since.outgoing_calls("MAIL").is_empty()
+    expect chief.send(Server.people.list()).map(it => it.name)
+      == ["Chief editor", "Cy", "Bo", "Dee"]
+  })
+}
+
+test "a name can have accents, be in any script, and have what's ignored at either end" {
+  play(() => {
+    bo = fresh_trio().bo
+    for name in ["Zoë", "Zoe\u{308}", "李明", " Bob ", "\u{feff}Bo\u{a0}van Dijk\r\n"] {
+      rename(bo.client, name)
+      expect bo.client.send(Server.account.my_name()) == name
+    }
+  })
+}
+
+test "each form says that there's an invisible character" with test_tabs {
+  play(() => {
+    Trio { chief, cy, .. } = trio()
+    tab = chief.open_tab("/account")
+    tab.type("Your name, as colleagues see it", "Cy\u{200b}")
+    tab.click("Change name")
+    expect tab.is_visible(in_name)
+
+    tab.visit("/people")
+    tab.type("Their name", "Bo\u{202e}")
+    tab.type("Their email", "new@example.com")
+    tab.click("Invite")
+    expect tab.is_visible(in_name)
+
+    tab.visit("/plans/{chief.send(Server.plans.add(volume_terms()))}")
+    tab.click("Add a stretch")
+    for (field, text) in [
+      ("From", "\u{200b}B"),
+      ("Through", "B"),
+      ("Editor", "Bo (bo@example.com)"),
+      ("Number of entries", "10"),
+      ("Allowance in lines", "100"),
+    ] {
+      tab.type(field, text)
+    }
+
+    tab.click("Add")
+    expect tab.is_visible(in_letters)
+
+    tab.click("Cancel")
+    tab.visit("/stretches/{cy.stretch}")
+    tab.click("Propose passing it on")
+    tab.click("A part")
+    for (field, text) in [
+      ("New editor", "Bo (bo@example.com)"),
+      ("Staying, from", "A"),
+      ("Staying, through", "B"),
+      ("Going, from", "C\u{200b}"),
+      ("Going, through", "C"),
+      ("Entries that go", "60"),
+    ] {
+      tab.type(field, text)
+    }
+
+    tab.click("Propose")
+    expect tab.is_visible(in_letters)
+  })
+}
