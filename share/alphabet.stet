@@ -1,6 +1,7 @@
 // Stretches of the alphabet. Languages order their letters differently, so these are compared by
 // their lower-case code points, which puts å, é and þ after z.
 import unicode { name_key }
+import ./visible
 
 pub type Letters = Text where not it.is_blank() and it.char_count() <= 30, "Enter up to 30 letters."
 
@@ -17,6 +18,10 @@ pub fn Span.label(self) -> Text {
 fn Span.ends_before(self, other: Span) -> Bool {
   (end, start) = (name_key(@last), name_key(other.first))
   end < start and not start.starts_with(end)
+}
+
+pub fn Span.has_invisible(self) -> Bool {
+  visible.has_invisible(@first) or visible.has_invisible(@last)
 }
 
 pub fn Span.is_backward(self) -> Bool { @ends_before(self) }

@@ -1,5 +1,6 @@
 // The history is all that holds a chief to account, so it has to be whole and true.
 import server/members { Members }
+import ../share/visible { has_invisible }
 import ./agreements { agreed }
 import ./rows { Change, Correction, Report, Reversal }
 import ./state { State }
@@ -109,4 +110,9 @@ pub fn new_names_are_unique(before: State, after: State, team: Members) -> Bool 
     name = now else return true
     now == was or not after.has_namesake(team, id, name)
   })
+}
+
+// An invisible character could copy a colleague's name, or turn the history's sentences backward.
+pub fn new_names_are_visible(before: State, after: State) -> Bool {
+  after.names.all_new_values(before.names, name => name, name => not has_invisible(name))
 }

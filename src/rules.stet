@@ -3,6 +3,7 @@ import time
 import server/saved_state { Tx }
 import ../share/alphabet { Span }
 import ../share/terms { VolumeTerms }
+import ../share/visible { has_invisible }
 import ./agreements { is_covered }
 import ./rows { Amendment, Report, Request, Stretch, Volume, lines_given }
 import ./state { State }
@@ -85,6 +86,16 @@ fn overlaps_no_other(db: State, volume_id: Str, id: Str, span: Span) -> Bool {
   }
 
   true
+}
+
+// A stretch may keep letters that were saved before this rule. This tests each end itself, since the
+// mutations rely on `Span.has_invisible`.
+pub fn new_letters_are_visible(before: State, after: State) -> Bool {
+  after.stretches.all_new_values(
+    before.stretches,
+    stretch => stretch.span,
+    span => not has_invisible(span.first) and not has_invisible(span.last),
+  )
 }
 
 // This looks only at the stretches, so it holds whatever a proposal says.

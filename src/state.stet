@@ -135,6 +135,12 @@ pub State is saved_state.Stored {
     )
     proved require kept_names
 
+    kept_names_visible = tx.keeps_rule(
+      "nobody is given a name with an invisible character",
+      records.new_names_are_visible(before, after),
+    )
+    proved require kept_names_visible
+
     kept_planning = tx.keeps_rule(
       "only a chief plans a volume",
       rules.only_a_chief_plans(before, after, is_chief),
@@ -170,6 +176,12 @@ pub State is saved_state.Stored {
       rules.words_have_one_stretch(before, after),
     )
     proved require kept_words
+
+    kept_letters_visible = tx.keeps_rule(
+      "no stretch is given letters with an invisible character",
+      rules.new_letters_are_visible(before, after),
+    )
+    proved require kept_letters_visible
 
     kept_parts = tx.keeps_rule(
       "a split makes and loses nothing, and leaves both parts enough",

@@ -84,6 +84,12 @@ test "nobody is given a name that another member has" {
   expect broken_by_naming("Zoë", "Zoë") is none
 }
 
+test "nobody is given a name with an invisible character" {
+  expect broken_by_naming(each("Bo", "Bo\u{200b}"), each("Zoë\u{200b}", "B\no"))
+    == "nobody is given a name with an invisible character"
+  expect broken_by_naming("Bo\u{200b}", each("Bo\u{200b}", "Bo", "\u{feff}Bo\n")) is none
+}
+
 // The chief renames someone who has a colleague called Zoë.
 fn broken_by_naming(was: UserName, now: UserName) -> Text? {
   var before = State {}, tx = saved_state.fake_tx("chief", Moment.epoch(), Role.chief.rank())
@@ -849,6 +855,23 @@ test "no word belongs to two stretches of a volume, whether it's planned or spli
   var overlapping = sample()
   _ = overlapping.stretches.update("a", it => { it.span = span })
   expect broken_from(overlapping, "bo", db => force_gift(edit db, 1)) is none
+}
+
+test "no stretch is given letters with an invisible character, whether it's planned or split" {
+  rule = "no stretch is given letters with an invisible character"
+  expect broken_by_splitting(split_of(passed: each("an\u{200b}–a", "an–az\u{ad}"))) == rule
+
+  var plan = sample()
+  _ = plan.volumes.update("v", it => { it.is_open = false })
+  span = Span { first: "\u{200b}b", last: "\u{200b}b" }
+  expect broken_from(plan, "chief", db => {
+    _ = db.stretches.update("a", it => { it.span = span })
+  }) == rule
+
+  // A stretch that was saved with one can still be worked on.
+  var saved = sample()
+  _ = saved.stretches.update("b", it => { it.span = span })
+  expect broken_from(saved, "bo", db => force_gift(edit db, 1)) is none
 }
 
 // ## Handing back
