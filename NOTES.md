@@ -23,6 +23,7 @@
 17. No word belongs to two stretches of a volume.
 18. No more is handed back than was given, and no gift is handed back twice, even from two tabs at once.
 19. Each handing back is truly on record, with who did it, the lines and the time, and that record never changes.
+20. Nobody is given a name, and no stretch is given new letters, with an invisible character inside.
 
 ### Who may see and do what
 | | Sees | Does |
@@ -50,6 +51,8 @@
 - A stretch that's handed over keeps its reports, their remarks and its open requests.
 - While a stretch waits under rule 10, new requests to it are refused, and the screens say until when, in UTC. Its open requests stay open, and can be declined or withdrawn. It can still report, ask for lines and have its entries revised. Each saved handover counts from its own time.
 - Names are compared as letters are, without case or spaces at either end. A withdrawn invitation frees its name. Namesakes who were already saved keep theirs, but any change has to be to a free name. A chief who is added from the settings is "Chief editor", with a number if that's taken.
+- An invisible character is a control character or one that Unicode lists as default-ignorable, apart from white space and byte order marks at either end. A new name, or new letters in a plan or a split, is refused with a message that says so, and to type it again.
+- Saved names and letters that have one stay, and keep working. If either end of a stretch's letters changes, both ends are new. So are those of both parts of a split, even one that was proposed before this rule.
 - The history shows present names. Names can look alike, so a chief chooses an editor by name and email address, and the history marks each gift or handing back that wasn't by the present editor of the stretch that the lines left.
 
 ### Handing back a gift

@@ -32,15 +32,18 @@ Open http://127.0.0.1:8081, sign in as that chief, and invite your editors under
 - Each return of an accepted report saves such a record too, with the chief, the time, the stretch, the month and the figures that had been accepted.
 - Only a stretch's editor hands in its reports. Only a chief accepts or returns one, and that doesn't alter its figures. A stretch's totals are the sums of its reports.
 - Nobody is given a name that another member has, ignoring case and spaces at either end.
+- Nobody is given a name, and no stretch is given new letters, with an invisible character inside. The function that finds one is only tested, on every character.
 - A stretch asks another at most 20 times in a month, only a chief can take a report past 20 remarks, and a volume isn't given a first month before 1900. Working out a request's month is only tested.
 
 For which letters or names match, the proofs trust Stet's `unicode.name_key`.
 
+An *invisible character* is a control character, or one that Unicode lists as default-ignorable. White space and byte order marks at either end are ignored. This also refuses the joiners (U+200C and U+200D) that some scripts use, such as Persian and Sinhala, so such a name has to be typed without them.
+
 **The limits that remain.** Tests play out an example of each of the first three.
 - **After 30 days, the successor's consent is enough.** So a chief who disables an editor, takes the stretch and waits can then lower its entries and give its lines away. Each step is on record but the disabling.
 - **The app knows only the figures that are reported.** An editor can leave out this month or an older one, or report too little for last month, give the lines away, and then put that right. A report that was never returned holds nothing, so until a chief decides on it, it can still be corrected or withdrawn to free its lines. A chief can accept too few lines or too many entries, even for their own stretch, and undo that after a gift. The history then shows the return. A chief can also stop a report from being due, by lowering the entries to those reported or moving the first month, and that's in the history too.
-- **Names can still look alike.** A record names an account, and the history shows that account's present name. Someone can copy a colleague's with a Cyrillic letter or an invisible character, or take one that has been given up or withdrawn, and namesakes who were already saved stay. It's only tested that a gift or a handing back is marked if the stretch's present editor didn't make it.
-- **The rules cover changes, and not what an earlier release saved.** Only its sums are checked. A return by an earlier release holds only what it held then, which is nothing unless the report had been accepted, so that report may still be corrected or withdrawn to free its lines. A return from before returns were recorded isn't in the history, and rows that were already past a limit stay. So do stretches that already overlapped, and a split of one has to leave out the shared letters.
+- **Names and letters can still look alike.** Only invisible characters are refused, so a Cyrillic В can be planned beside A–C. A record names an account, and the history shows that account's present name. Someone can copy a colleague's with a Cyrillic letter, or take one that has been given up or withdrawn, and namesakes who were already saved stay. It's only tested that a gift or a handing back is marked if the stretch's present editor didn't make it.
+- **The rules cover changes, and not what an earlier release saved.** Only its sums are checked. A return by an earlier release holds only what it held then, which is nothing unless the report had been accepted, so that report may still be corrected or withdrawn to free its lines. A return from before returns were recorded isn't in the history, and rows that were already past a limit stay. So do stretches that already overlapped, and a split of one has to leave out the shared letters. Names and letters with an invisible character stay too, and keep working. But both parts of a split need letters without one, which can leave such a stretch no way to be split.
 
 **Proved of the arithmetic.** The entries and lines that the server looks up for a stretch are proved to be its saved ones. Gathering a volume's stretches, showing the answers, and a form's preview of a report, a gift or a handing back are only tested. The averages and overruns count only accepted reports, so lines that are waiting or returned don't show as overspent. That the screens say how many those are, and how many entries have no pace yet, is only tested.
 - A stretch's average so far is right to the nearest tenth of a line.

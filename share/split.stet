@@ -10,12 +10,15 @@ pub data Split { kept: Span, passed: Span, entries: Entries, lines: Lines }
 // Why a stretch with these letters can't be split so, or none if it can.
 pub fn letters_fault(whole: Span, kept: Span, passed: Span) -> Text? {
   claim (result is none)
-    == (not kept.is_backward()
+    == (not kept.has_invisible()
+      and not passed.has_invisible()
+      and not kept.is_backward()
       and not passed.is_backward()
       and whole.contains(kept)
       and whole.contains(passed)
       and not kept.overlaps(passed))
 
+  if kept.has_invisible() or passed.has_invisible() { return wording.invisible_in_letters }
   for part in [kept, passed] {
     if part.is_backward() { return "“{part.last}” comes before “{part.first}”." }
     if not whole.contains(part) { return "{part.label()} isn't within {whole.label()}." }

@@ -3,6 +3,7 @@ import calls { Edit }
 import error
 import server/backend { Password, Session, Tx, User }
 import ../share/joining { anyone_may_join }
+import ../share/visible { has_invisible }
 import ./access
 import ./account_mail
 import ./state { database, State }
@@ -22,14 +23,17 @@ export mutation rename(user: User, edit db: State, edit tx: Tx, name: Edit<UserN
 }
 
 const name_is_taken = "Someone on the team already has that name."
+const invisible_in_name = "There's an invisible character in this name. Type it again."
 
-// Someone who already shares their name may keep it.
+// Someone may keep a name that they already share, or that has an invisible character.
 pub fn set_name(edit db: State, tx: Tx, user_id: Str, name: UserName) {
   // The rules would all hold if every name were refused, so this claims exactly when one is.
   claim fails
-    == (old db.names.row(user_id) != name and old db.has_namesake(tx.members, user_id, name))
+    == (old db.names.row(user_id) != name
+      and (has_invisible(name) or old db.has_namesake(tx.members, user_id, name)))
 
   if db.names.get(user_id) == name { return }
+  if has_invisible(name) { fail calls.invalid(invisible_in_name, field: "name") }
   if db.has_namesake(tx.members, user_id, name) { fail calls.invalid(name_is_taken, field: "name") }
 
   db.names.put(user_id, name)
@@ -54,6 +58,7 @@ export mutation join(
   account_mail.check_can_send()
   backend.sign_up_with_code(edit session, email, password, code, database, (draft, user) => {
     set_name(edit draft.state, draft.tx, user.id, name) catch _ {
+      if has_invisible(name) { fail error.conflict(invisible_in_name) }
       fail error.conflict(name_is_taken)
     }
   })

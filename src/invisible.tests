@@ -74,8 +74,8 @@ test "nobody takes a name with an invisible character, or is invited under one" 
 
     wait(20s)
     expect since.outgoing_calls("MAIL").is_empty()
-    expect chief.send(Server.people.list()).map(it => it.name)
-      == ["Chief editor", "Cy", "Bo", "Dee"]
+    expect chief.send(Server.people.list()).map(it => it.name).sorted()
+      == ["Bo", "Chief editor", "Cy", "Dee"]
   })
 }
 

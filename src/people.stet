@@ -23,7 +23,10 @@ pub fn add_first_chief() {
     database,
     Role.chief.rank(),
     (draft, chief) => {
-      draft.state.names.insert(chief.id, name_for_chief(draft.state, draft.tx, chief.id))
+      name = name_for_chief(draft.state, draft.tx, chief.id)
+      account.set_name(edit draft.state, draft.tx, chief.id, name) catch _ {
+        panic("that name is free, and has no invisible character")
+      }
     },
   )
 }

@@ -4,6 +4,7 @@ import time { YearMonth }
 import server/backend { Staff, Tx }
 import ../share/alphabet { Span }
 import ../share/terms { StretchTerms, VolumeTerms }
+import ../share/wording
 import ./access
 import ./people
 import ./quotas { earliest_year }
@@ -127,6 +128,12 @@ export mutation remove_stretch(chief: Staff, edit db: State, seen: Seen<PlannedS
 fn checked_stretch(db: State, tx: Tx, volume_id: Str, id: Str, terms: StretchTerms) -> Stretch {
   StretchTerms { span, editor_id, entries, lines } = terms
   people.check_can_edit(tx, editor_id)
+
+  // Letters that an earlier release saved can stay while the other terms change.
+  if span.has_invisible() and db.stretches.get(id)?.span != span {
+    fail calls.invalid(wording.invisible_in_letters)
+  }
+
   if span.is_backward() {
     fail calls.invalid("“{span.last}” comes before “{span.first}”.")
   }
