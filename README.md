@@ -67,6 +67,7 @@ An *invisible character* is a control character, or one that Unicode lists as de
 - The function that opens a remark on a report is proved to do so only for its stretch's editor or a chief, and every mutation is proved to file a remark under its report's stretch. Tests look for leaks of remarks, requests, proposals, plans and email addresses in the replies to reads and writes, but not in their timing.
 - src/model.tests compares the server with a plain model, over long runs of reports, gifts, handings back, revisions, splits and stretches that are passed on.
 - A search of generated requests looks for a broken rule or a panic. It gets every mutation to save but two: joining, which is turned off, and setting a password, whose link works once. Each of those has a scene.
+- test/earlier_data.py starts the built server on an earlier release's data, which has invisible characters in a name, in letters and in a proposal, and a returned report that holds nothing.
 - Others cover races, lost replies, crashes and a volume of 3,120 reports that's split 500 times.
 
 ## Reading the code
