@@ -325,6 +325,37 @@ test "a part is handed back from the desk, and both accounts count it" with test
   })
 }
 
+test "an account has a line each for what was given and gained, less what was handed back"
+    with test_tabs {
+  play(() => {
+    (team, gift) = after_gift()
+    Trio { cy, bo, .. } = team
+    second = cy.ask(bo, 100)
+    bo.give(second, 100)
+    expect team.account("A–C") == account_of("2,000", "−300", "100", "1,800")
+    expect team.account("D") == account_of("1,000", "−100", "300", "1,200")
+
+    bo.hand_back(gift, 200)
+    expect team.account("A–C") == account_of("2,000", "−100", "100", "2,000")
+    expect team.account("D") == account_of("1,000", "−100", "100", "1,000")
+
+    cy.hand_back(second, 100)
+    expect team.account("A–C")
+      == ["Allotted by the chief | 2,000", "Given to colleagues | −100", "Allowance | 1,900"]
+    expect team.account("D")
+      == ["Allotted by the chief | 1,000", "Gained from colleagues | 100", "Allowance | 1,100"]
+  })
+}
+
+fn account_of(allotted: Str, given: Str, gained: Str, allowance: Str) -> List<Text> {
+  [
+    "Allotted by the chief | {allotted}",
+    "Given to colleagues | {given}",
+    "Gained from colleagues | {gained}",
+    "Allowance | {allowance}",
+  ]
+}
+
 test "only a gift has the button, and only for its stretch's present editor" with test_tabs {
   play(() => {
     (team, _) = after_gift()
