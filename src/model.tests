@@ -67,7 +67,7 @@ data PlainReport {
 
 fn PlainReport.used(self) -> Int { max(@lines, @returned_with.max() else 0) }
 
-data PlainGift { giver: Int, lines: Int, is_settled: Bool = false }
+data PlainGift { giver: Int, lines: Int, handed_back: Int = 0 }
 
 data PlainStretch {
   editor: Int,
@@ -163,7 +163,7 @@ fn take_in_model(edit model: List<PlainStretch>, step: Step) -> Bool {
       and lines <= min(wanted, own.free_lines())
       and not own.owes_last_month()
     :hand_back => own.last_gift(step.other) is some(position)
-      and not own.gifts[position].is_settled
+      and own.gifts[position].handed_back == 0
       and lines <= min(own.gifts[position].lines, own.free_lines())
       and not own.owes_last_month()
     :decline | :turn_down => true
@@ -207,7 +207,7 @@ fn take_in_model(edit model: List<PlainStretch>, step: Step) -> Bool {
     :hand_back => {
       own.allowance -= lines
       other.allowance += lines
-      own.gifts[own.last_gift(step.other) else panic("there's no gift")].is_settled = true
+      own.gifts[own.last_gift(step.other) else panic("there's no gift")].handed_back = lines
     }
     :decline => _ = own.wanted.swap_remove(step.other)
     :revise => own.entries = entries
@@ -464,5 +464,36 @@ test "a stretch's and a volume's average left come with the used lines that they
 
     tab.visit("/")
     expect numbers(tab, ".stats > :last-child .caveat") == [total].filter(it => it > 0)
+  }))
+}
+
+// The lines of the account that come before its allowance, and the allowance.
+fn read_account(tab: BrowserTab) -> (List<(Text, Int)>, Int) {
+  rows = tab.texts(css(".ledger dt, .ledger dd")).chunks(2).map(it => {
+    (copy it[0], it[1].replace("−", "-").to_int() else panic("not a number"))
+  })
+
+  end = rows.find_where(((label, _)) => label == "Allowance") else panic("there's no allowance")
+  (rows[..end], rows[end].1)
+}
+
+test "an account has what its stretch gave and gained, and adds up to its allowance"
+    with scenarios, test_tabs {
+  set_time_limit(10m)
+  seed = u8(each(1..=2))
+  play(() => watch(seed, (tab, editors, model) => {
+    for who, plain in model {
+      given = model.flat_map(it => it.gifts).filter(it => it.giver == who)
+      gifts: List<(Text, Int)> = [
+        ("Given to colleagues", -given.sum(it => it.lines - it.handed_back)),
+        ("Gained from colleagues", plain.gifts.sum(it => it.lines - it.handed_back)),
+      ]
+
+      tab.visit("/stretches/{on_server(editors, plain).stretch}")
+      (rows, allowance) = read_account(tab)
+      expect rows.filter(it => it.0.ends_with("colleagues")) == gifts.filter(it => it.1 != 0)
+      expect allowance == plain.allowance
+      expect if rows.is_empty() { allowance == 18 } else { rows.sum(it => it.1) == allowance }
+    }
   }))
 }
