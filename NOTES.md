@@ -24,6 +24,7 @@
 18. No more is handed back than was given, and no gift is handed back twice, even from two tabs at once.
 19. Each handing back is truly on record, with who did it, the lines and the time, and that record never changes.
 20. Nobody is given a name, and no stretch is given new letters, with an invisible character inside.
+21. A stretch's account adds up to its allowance.
 
 ### Who may see and do what
 | | Sees | Does |
@@ -46,6 +47,7 @@
 - Wherever a volume's overrun is shown, beside it are the number of entries in stretches with no pace yet, and the lines that they're taken to fill. That's left out if there are none, or if the volume says "No pace yet".
 - A request is to another stretch of the same volume, for no more than that can give at the time, and holds nothing back. A stretch has one open request to each other stretch at most.
 - An editor may give fewer lines than were asked for, which closes the request. The answer stays on the asker's desk for two weeks.
+- A stretch's account has a line for what it has given and another for what it has gained. Either is left out if it's 0.
 - A chief can revise a stretch's entries down to those reported, or up as far as its spare lines can reserve the minimum.
 - A stretch can't be given to someone who is disabled. A plan still opens if one of its editors has been disabled since, and their stretch can then be handed over.
 - A stretch that's handed over keeps its reports, their remarks and its open requests.
@@ -58,7 +60,7 @@
 ### Handing back a gift
 - The present editor of the stretch that received a gift can hand back from 1 line to all of it, however old it is. A part settles it. The lines go at once to the stretch that gave them, or after a split to the part that kept the requests.
 - Each gift that isn't settled has its button, and its form offers the whole gift. If rule 3, 10 or 11 is in the way, the form says so, and a refusal leaves the gift unsettled. The stretch that gets the lines back needn't be free to give.
-- Both accounts count the lines against what was given and gained. The request shows what was given and what was handed back, and the history has both, under both stretches.
+- The lines come off their own gift in both accounts: off what one gave, and off what the other gained. The request shows what was given and what was handed back, and the history has both, under both stretches.
 - Handing back doesn't count as a request, and puts nothing on a desk.
 
 ### Passing on a stretch

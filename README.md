@@ -46,6 +46,7 @@ An *invisible character* is a control character, or one that Unicode lists as de
 - **The rules cover changes, and not what an earlier release saved.** Only its sums are checked. A return by an earlier release holds only what it held then, which is nothing unless the report had been accepted, so that report may still be corrected or withdrawn to free its lines. A return from before returns were recorded isn't in the history, and rows that were already past a limit stay. So do stretches that already overlapped, and a split of one has to leave out the shared letters. Names and letters with an invisible character stay too, and keep working. But both parts of a split need letters without one, which can leave such a stretch no way to be split.
 
 **Proved of the arithmetic.** The entries and lines that the server looks up for a stretch are proved to be its saved ones. Gathering a volume's stretches, showing the answers, and a form's preview of a report, a gift or a handing back are only tested. The averages and overruns count only accepted reports, so lines that are waiting or returned don't show as overspent. That the screens say how many those are, and how many entries have no pace yet, is only tested.
+- The lines allotted, given, gained and passed on that the server sends for a stretch's account are its saved ones, and add up to its allowance.
 - A stretch's average so far is right to the nearest tenth of a line.
 - The average left, for a stretch or a whole volume, is the longest that fits, to a tenth of a line. It's 0 if the lines are overspent, and there's none once every entry is accepted.
 - A stretch's overrun is the fewest extra lines that would let the editor keep their pace. Until an entry is accepted, it's only what's overspent.
@@ -65,7 +66,7 @@ An *invisible character* is a control character, or one that Unicode lists as de
 
 **Only tested.** The screens and their drawings, that a report, a request or a correction is saved with what was entered, turning the records into the history's sentences with the letters of the time, what's on each desk, and who sees what.
 - The function that opens a remark on a report is proved to do so only for its stretch's editor or a chief, and every mutation is proved to file a remark under its report's stretch. Tests look for leaks of remarks, requests, proposals, plans and email addresses in the replies to reads and writes, but not in their timing.
-- src/model.tests compares the server with a plain model, over long runs of reports, gifts, handings back, revisions, splits and stretches that are passed on.
+- src/model.tests compares the server with a plain model, over long runs of reports, gifts, handings back, revisions, splits and stretches that are passed on. It also reads each account, and the notes beside each overrun and average left, off the screens.
 - A search of generated requests looks for a broken rule or a panic. It gets every mutation to save but two: joining, which is turned off, and setting a password, whose link works once. Each of those has a scene.
 - test/earlier_data.py starts the built server on an earlier release's data, which has invisible characters in a name, in letters and in a proposal, and a returned report that holds nothing.
 - Others cover races, lost replies, crashes and a volume of 3,120 reports that's split 500 times.

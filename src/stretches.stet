@@ -16,15 +16,31 @@ pub data StretchInVolume {
   stretch: ShownStretch,
   volume: ShownVolume,
   is_part: Bool,  // Its allotment was passed to it in a split.
+  given: Int,     // less what was handed back to it
+  received: Int,  // less what it handed back
   passed: Int,    // to the parts that were split from it
 }
 
 export query get(user: User, db: State, now: Now, id: Text) -> StretchInVolume {
+  // These are the figures of the stretch's account, and they add up to its allowance.
+  claim if succeeds {
+    db.stretches.row(id) is some(row)
+      and (result.given == row.given and result.received == row.received)
+      and (result.passed == row.passed and result.stretch.allotted == row.allotted)
+  }
+
+  claim if succeeds {
+    result.stretch.allotted - result.given + result.received - result.passed
+      == result.stretch.room.allowance
+  }
+
   (saved, _) = access.stretch(db, id)
   StretchInVolume {
     stretch: volumes.shown_stretch(db, user, now, id),
     volume: volumes.get(user, db, now, saved.volume_id),
     is_part: saved.origin is not none,
+    given: saved.given,
+    received: saved.received,
     passed: saved.passed,
   }
 }

@@ -1,23 +1,23 @@
 // Shows how a stretch's allowance, and the lines that it can give, are arrived at.
 import ../../share/wording
-import ../../src/volumes { ShownStretch }
+import ../../src/stretches { StretchInVolume }
 import ./parts { WaitNotice, most_to_give }
 
-pub view Ledger(stretch: ShownStretch, is_part: Bool, passed: Int) {
-  live room = stretch.room
-  live moved = @room.allowance - stretch.allotted + passed
+pub view Ledger(found: StretchInVolume) {
+  StretchInVolume { stretch, is_part, given, received, passed, .. } = found
+  live room = found.stretch.room
 
   <dl class="ledger">
     if is_part {
       <Line label="Passed to it in a split" lines={stretch.allotted}/>
-    } else if @moved != 0 or passed > 0 {
+    } else if given > 0 or received > 0 or passed > 0 {
       <Line label="Allotted by the chief" lines={stretch.allotted}/>
     }
-    if @moved != 0 {
-      <Line
-        label={if @moved > 0 { "Gained from colleagues" } else { "Given to colleagues" }}
-        lines={@moved}
-      />
+    if given > 0 {
+      <Line label="Given to colleagues" lines={-given}/>
+    }
+    if received > 0 {
+      <Line label="Gained from colleagues" lines={received}/>
     }
     if passed > 0 {
       <Line label="Passed on by splitting" lines={-passed}/>

@@ -71,7 +71,7 @@ view StretchScreen(id: Text, edit show: Part = :reports) at "/stretches/{id}" in
     </section>
     <section>
       <h2>"Its lines"</h2>
-      <Ledger stretch={@stretch} is_part={@found.is_part} passed={@found.passed}/>
+      <Ledger found={@found}/>
     </section>
   </div>
   <div>
