@@ -1,7 +1,7 @@
 # Notes
 
 ## Open questions for the owner
-- **Should handing back be let off any of the limits on giving?** The ticket lets any gift go back at once and doesn't name rules 3, 10 or 11, so they still hold. Say that Bo was given 300 lines, and has since used all but 100 of his spare ones. His form offers 300 and says that only 100 can go, and handing those back settles the gift. Nothing can go back while his report is due, or for 30 days after the stretch was taken from another editor, even a gift that was a slip.
+- **Should a stretch that was saved with an invisible character in its letters be able to shed it?** Its letters keep working, but a split gives both parts new letters, which can't have one and have to lie within the old. So a B that has U+200B before it can be passed on whole, but can't be split.
 
 ## Rules that must always hold
 1. Once a volume is open, its total never changes, and its stretches' allowances add up to exactly that total. Its stretches and their letters change only by an agreed split.
@@ -49,9 +49,9 @@
 - An editor may give fewer lines than were asked for, which closes the request. The answer stays on the asker's desk for two weeks.
 - A stretch's account has a line for what it has given and another for what it has gained. Either is left out if it's 0.
 - A chief can revise a stretch's entries down to those reported, or up as far as its spare lines can reserve the minimum.
-- A stretch can't be given to someone who is disabled. A plan still opens if one of its editors has been disabled since, and their stretch can then be handed over.
+- A stretch can't be given to someone who is disabled. A plan still opens if one of its editors has been disabled since, and their stretch can then be handed over. Until it opens, that stretch can't be edited without choosing another editor.
 - A stretch that's handed over keeps its reports, their remarks and its open requests.
-- While a stretch waits under rule 10, new requests to it are refused, and the screens say until when, in UTC. Its open requests stay open, and can be declined or withdrawn. It can still report, ask for lines and have its entries revised. Each saved handover counts from its own time.
+- While a stretch waits under rule 10, new requests to it are refused, and the screens say until when, in UTC. Its open requests stay open, and can be declined or withdrawn. It can still report, ask for lines and have its entries revised. Each saved handover counts from its own time, even one from someone who never accepted their invitation.
 - Names are compared as letters are, without case or spaces at either end. A withdrawn invitation frees its name. Namesakes who were already saved keep theirs, but any change has to be to a free name. A chief who is added from the settings is "Chief editor", with a number if that's taken.
 - An invisible character is a control character or one that Unicode lists as default-ignorable, apart from white space and byte order marks at either end. A new name, or new letters in a plan or a split, is refused with a message that says so, and to type it again.
 - Saved names and letters that have one stay, and keep working. If either end of a stretch's letters changes, both ends are new. So are those of both parts of a split, even one that was proposed before this rule.
@@ -59,6 +59,7 @@
 
 ### Handing back a gift
 - The present editor of the stretch that received a gift can hand back from 1 line to all of it, however old it is. A part settles it. The lines go at once to the stretch that gave them, or after a split to the part that kept the requests.
+- Every limit on giving holds for handing back, even for a gift that was a slip.
 - Each gift that isn't settled has its button, and its form offers the whole gift. If rule 3, 10 or 11 is in the way, the form says so, and a refusal leaves the gift unsettled. The stretch that gets the lines back needn't be free to give.
 - The lines come off their own gift in both accounts: off what one gave, and off what the other gained. The request shows what was given and what was handed back, and the history has both, under both stretches.
 - Handing back doesn't count as a request, and puts nothing on a desk.

@@ -1,4 +1,5 @@
 # Reviews
+The owner has settled all twelve questions below, which describe the program as it was then. Numbers 1, 5, 7, 8, 9 and 11 were changed, and the rest stay as they are. NOTES.md has today's rules.
 
 ## 8 January 2027, after handing back was added
 **No bug found.**
