@@ -24,7 +24,7 @@ Open http://127.0.0.1:8081, sign in as that chief, and invite your editors under
 - A gift is handed back at most once, by the present editor of the stretch that received it, and for no more than was given. Its record says truly who did that, the lines and the time, and never changes.
 - No stretch is given letters that share a word with another stretch of its volume. Case is ignored, but accented letters count as other letters that come after z, so É isn't within D–F.
 - For 30 days (720 hours) after a chief takes a stretch from another editor, nobody but that editor can lower its allowance.
-- After it gives lines, or its entries rise, a stretch still has all the lines in its reports as they then stand, accepted or not, and the minimum for each entry that isn't accepted yet.
+- After it gives lines, or its entries rise, a stretch still has all the lines in its reports as they then stand, accepted or not, or those that a report holds if they're more, and the minimum for each entry that isn't accepted yet.
 - A stretch only gives lines if it has a report for last month in UTC, unless that month is before its first or all of its entries are reported.
 - Lines that a chief has accepted or returned count as used until a chief accepts other figures for that report. Meanwhile it holds exactly the most lines that it has been returned with, however it's corrected, and can't be withdrawn while it holds any.
 - The lines that a stretch has given and received are those of its granted requests, less what was handed back. Only the asker makes or withdraws a request, only the giver answers it, and an answer never changes. Each says truly who made it and when.
@@ -43,7 +43,7 @@ An *invisible character* is a control character, or one that Unicode lists as de
 - **After 30 days, the successor's consent is enough.** So a chief who disables an editor, takes the stretch and waits can then lower its entries and give its lines away. Each step is on record but the disabling.
 - **The app knows only the figures that are reported.** An editor can leave out this month or an older one, or report too little for last month, give the lines away, and then put that right. A report that was never returned holds nothing, so until a chief decides on it, it can still be corrected or withdrawn to free its lines. A chief can accept too few lines or too many entries, even for their own stretch, and undo that after a gift. The history then shows the return. A chief can also stop a report from being due, by lowering the entries to those reported or moving the first month, and that's in the history too.
 - **Names and letters can still look alike.** Only invisible characters are refused, so a Cyrillic В can be planned beside A–C. A record names an account, and the history shows that account's present name. Someone can copy a colleague's with a Cyrillic letter, or take one that has been given up or withdrawn, and namesakes who were already saved stay. It's only tested that a gift or a handing back is marked if the stretch's present editor didn't make it.
-- **The rules cover changes, and not what an earlier release saved.** Only its sums are checked. A return by an earlier release holds only what it held then, which is nothing unless the report had been accepted, so that report may still be corrected or withdrawn to free its lines. A return from before returns were recorded isn't in the history, and rows that were already past a limit stay. So do stretches that already overlapped, and a split of one has to leave out the shared letters. Names and letters with an invisible character stay too, and keep working. But both parts of a split need letters without one, which can leave such a stretch no way to be split.
+- **The rules cover changes, and not what an earlier release saved.** Only its sums are checked. A report that was returned under an earlier release holds at most the lines that had been accepted. Until it's returned again, its other lines can still be freed by correcting it, or by withdrawing it if it holds none. A return from before returns were recorded isn't in the history, and rows that were already past a limit stay. So do stretches that already overlapped, and a split of one has to leave out the shared letters. Names and letters with an invisible character stay too, and keep working. But both parts of a split need letters without one, which can leave such a stretch no way to be split.
 
 **Proved of the arithmetic.** The entries and lines that the server looks up for a stretch are proved to be its saved ones. Gathering a volume's stretches, showing the answers, and a form's preview of a report, a gift or a handing back are only tested. The averages and overruns count only accepted reports, so lines that are waiting or returned don't show as overspent. That the screens say how many those are, and how many entries have no pace yet, is only tested.
 - The lines allotted, given, gained and passed on that the server sends for a stretch's account are its saved ones, and add up to its allowance.

@@ -162,7 +162,9 @@ fn check_split(db: State, id: Str, whole: Stretch, volume: Volume, split: Split)
     not split.kept.overlaps(split.passed) and not split.passed.overlaps(split.kept)
   }
 
-  claim if succeeds { not split.kept.has_invisible() and not split.passed.has_invisible() }
+  claim if succeeds {
+    not split.kept.has_invisible() and not split.passed.has_invisible()
+  }
 
   Split { kept, passed, entries, lines } = split
   if letters_fault(whole.span, kept, passed) is some(fault) { fail calls.invalid(fault) }

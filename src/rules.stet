@@ -88,8 +88,8 @@ fn overlaps_no_other(db: State, volume_id: Str, id: Str, span: Span) -> Bool {
   true
 }
 
-// A stretch may keep letters that were saved before this rule. This tests each end itself, since the
-// mutations rely on `Span.has_invisible`.
+// A stretch may keep letters that were saved before this rule. This tests each end itself, since
+// the mutations rely on `Span.has_invisible`.
 pub fn new_letters_are_visible(before: State, after: State) -> Bool {
   after.stretches.all_new_values(
     before.stretches,

@@ -9,7 +9,9 @@ import ../../src/volumes { ShownStretch, ShownVolume }
 import ./amend_forms { CorrectButton }
 import ./fore_edge { ForeEdge }
 import ./layout { Shell, Stat }
-import ./parts { Forecast, History, WaitNotice, forecast, most_to_give, pending_caveat, unpaced_caveat }
+import ./parts {
+  Forecast, History, WaitNotice, forecast, most_to_give, pending_caveat, unpaced_caveat,
+}
 
 view VolumeScreen(id: Text) at "/volumes/{id}" in Shell {
   live volume = await Server.volumes.get(id)
