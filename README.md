@@ -72,7 +72,7 @@ An *invisible character* is a control character, or one that Unicode lists as de
 - Others cover races, lost replies, crashes and a volume of 3,120 reports that's split 500 times.
 
 ## Reading the code
-- [NOTES.md](NOTES.md) has the rules, and the open questions. [REVIEWS.md](REVIEWS.md) has what reviewers tried, and the questions that they raised.
+- [NOTES.md](NOTES.md) has the rules.
 - share/room.stet is a stretch's arithmetic, which both the page and the server use, share/split.stet is a split's, and share/outlook.stet is a volume's.
 - src/ is the server. rows.stet has what's saved, state.stet enforces rules.stet, agreements.stet, records.stet, quotas.stet and sums.stet on every change, and access.stet says who may see and do what. Most of the other files export what the page calls.
 - site/src/ is the page, which starts in app.stet.
