@@ -6,14 +6,14 @@ import ../share/terms { Figures, Heading, Title }
 import ./history
 import ./main { play }
 import ./reports
-import ./team { Pair, month, pair, planning }
+import ./team { Team, halves, month, planning }
 import ./volumes
 
 with scenarios
 
 test "a chief corrects an open volume's title and first month, on the record" with test_tabs {
   play(() => {
-    Pair { chief, volume, cy, .. } = pair(first_month: "2072-01", title: "Volme I")
+    Team { chief, volume, cy, .. } = halves(first_month: "2072-01", title: "Volme I")
     tab = cy.client.open_tab("/volumes/{volume}")
     expect not tab.is_visible("Correct the volume")
 
@@ -46,7 +46,7 @@ fn save_first_month(tab: BrowserTab, month: Str) {
   tab.click("Save")
 }
 
-// An edit of the heading that `pair` gives its volume.
+// An edit of the heading that `halves` gives its volume.
 fn edit_to(title: Title, first_month: Str, from: Str = "2027-01") -> Edit<Heading> {
   Edit.of(
     Heading { title: "Volume I", first_month: month(from) },
@@ -56,7 +56,7 @@ fn edit_to(title: Title, first_month: Str, from: Str = "2027-01") -> Edit<Headin
 
 test "only a chief corrects a volume, from what they saw, and only a change is recorded" {
   play(() => {
-    Pair { chief, volume, cy, .. } = pair()
+    Team { chief, volume, cy, .. } = halves()
     retitling = Server.volumes.correct(volume, edit_to("Volume One", "2027-01"))
     expect cy.client.send(retitling) fails e and e.kind is :forbidden
     _ = chief.send(Server.volumes.correct(volume, edit_to("Volume I", "2027-01")))
@@ -82,7 +82,7 @@ test "a plan is edited, and not corrected" {
 
 test "any stretch's report holds the first month back, until it's withdrawn" {
   play(() => {
-    Pair { chief, volume, cy, bo } = pair(first_month: "2026-10")
+    Team { chief, volume, cy, bo, .. } = halves(first_month: "2026-10")
     _ = cy.hand_in("2026-12", 1, 9)
     chief.send(Server.reports.send_back(bo.hand_in("2026-11", 0, 0), "Recount."))
     later = Server.volumes.correct(volume, edit_to("Volume I", "2026-12", from: "2026-10"))
@@ -94,7 +94,7 @@ test "any stretch's report holds the first month back, until it's withdrawn" {
 
 test "an earlier first month can make a report due" {
   play(() => {
-    Pair { chief, volume, cy, bo } = pair()
+    Team { chief, volume, cy, bo, .. } = halves()
     _ = chief.send(Server.volumes.correct(volume, edit_to("Volume I", "2026-12")))
     expect cy.give(bo.ask(cy, 1), 1) fails e and e.message.contains("for December 2026")
   })
@@ -102,7 +102,7 @@ test "an earlier first month can make a report due" {
 
 test "of a report and a later first month that are sent at once, just one is saved" {
   play(() => {
-    Pair { chief, volume, cy, .. } = pair()
+    Team { chief, volume, cy, .. } = halves()
     nothing = Figures { entries: 0, lines: 0 }
     simulate(only: [], () => {
       replies = tasks.map_index(2, i => match i {

@@ -6,7 +6,7 @@ import ./main { play }
 import ./reports
 import ./requests
 import ./stretches
-import ./team { Pair, pair, set_clock }
+import ./team { Team, halves, set_clock }
 import ./people
 
 with scenarios
@@ -15,8 +15,8 @@ const december_first = "Hand in your report for December 2026 before you give li
 
 test "a stretch gives nothing while last month's report is due" {
   play(() => {
-    team = pair(first_month: "2026-12")
-    Pair { cy, bo, .. } = team
+    team = halves(first_month: "2026-12")
+    Team { cy, bo, .. } = team
     request = bo.ask(cy, 600)
     expect cy.give(request, 1) fails e and e.message == december_first
     cy.client.send(Server.reports.withdraw(cy.hand_in("2026-12", 10, 200)))
@@ -31,7 +31,7 @@ test "a stretch gives nothing while last month's report is due" {
 
 test "a report falls due at midnight in UTC, and only last month's will do" {
   play(() => {
-    Pair { cy, bo, .. } = pair()
+    Team { cy, bo, .. } = halves()
     set_clock("2027-01-31T23:59:00Z")
     cy.give(bo.ask(cy, 1), 1)
     set_clock("2027-02-01T00:00:00Z")
@@ -44,7 +44,7 @@ test "a report falls due at midnight in UTC, and only last month's will do" {
 
 test "a returned report will do, an older month can be missing, and a finished stretch owes none" {
   play(() => {
-    Pair { chief, cy, bo, .. } = pair(first_month: "2026-10")
+    Team { chief, cy, bo, .. } = halves(first_month: "2026-10")
     chief.send(Server.reports.send_back(cy.hand_in("2026-12", 10, 200), "Recount."))
     cy.give(bo.ask(cy, 1), 1)
     _ = bo.hand_in("2026-10", 100, 400)
@@ -54,8 +54,8 @@ test "a returned report will do, an older month can be missing, and a finished s
 
 test "a gift that's sent as its report is withdrawn can't use that report's lines" {
   play(() => {
-    team = pair(first_month: "2026-12")
-    Pair { cy, bo, .. } = team
+    team = halves(first_month: "2026-12")
+    Team { cy, bo, .. } = team
     (request, report) = (bo.ask(cy, 600), cy.hand_in("2026-12", 10, 200))
     simulate(only: [], () => {
       replies = tasks.map_index(2, i => match i {
@@ -73,7 +73,7 @@ test "a gift that's sent as its report is withdrawn can't use that report's line
 
 test "the giver is told which month to hand in, in place of the button that gives" with test_tabs {
   play(() => {
-    Pair { cy, bo, .. } = pair(first_month: "2026-12")
+    Team { cy, bo, .. } = halves(first_month: "2026-12")
     asking = bo.client.open_tab("/stretches/{bo.stretch}")
     asking.click("Ask for lines")
     asking.click("A, Cy")
@@ -91,7 +91,7 @@ test "the giver is told which month to hand in, in place of the button that give
 test "a due report waits on its own editor's desk, and is marked in the volume's table"
     with test_tabs {
   play(() => {
-    Pair { chief, volume, cy, bo } = pair(first_month: "2026-12")
+    Team { chief, volume, cy, bo, .. } = halves(first_month: "2026-12")
     chief.send(Server.reports.accept(bo.hand_in("2026-12", 10, 100)))
     tab = cy.client.open_tab("/")
     expect tab.is_visible("1 thing is waiting for you.") and tab.texts(css("nav .badge")) == ["1"]
@@ -108,7 +108,7 @@ test "a due report waits on its own editor's desk, and is marked in the volume's
 
 test "each of a person's due reports is counted" {
   play(() => {
-    Pair { chief, cy, bo, .. } = pair(first_month: "2026-12")
+    Team { chief, cy, bo, .. } = halves(first_month: "2026-12")
     chief.send(Server.people.set_disabled(bo.id, true))
     chief.send(Server.stretches.hand_over(bo.stretch, cy.id))
     expect cy.client.send(Server.desk.waiting_count()) == 2

@@ -2,13 +2,13 @@
 import test_tabs { css }
 import server/scenarios
 import ./main { play }
-import ./team { Editor, Trio, fresh_trio, usual_split }
+import ./team { Editor, Team, december_due, usual_split }
 
 with scenarios
 
 // The volume's screen, the chief's desk and the list of volumes all have this overrun, with these
 // notes beside it.
-fn Trio.expect_overrun(self, overrun: Str, notes: [Text]) {
+fn Team.expect_overrun(self, overrun: Str, notes: [Text]) {
   tab = @chief.open_tab("/volumes")
   expect tab.texts(css(".cover b")) == ["{overrun} at this pace"]
   expect tab.texts(css(".cover .caveat")) == notes
@@ -25,8 +25,8 @@ test "a volume's overrun says how many entries have no pace yet, before and afte
     with test_tabs {
   set_time_limit(5m)
   play(() => {
-    team = fresh_trio()
-    Trio { cy, bo, .. } = team
+    team = december_due()
+    Team { cy, bo, .. } = team
     team.accept(cy.hand_in("2026-12", 50, 600))
     _ = bo.hand_in("2026-12", 0, 0)
     team.expect_overrun("400 lines over", [
@@ -45,7 +45,7 @@ test "a volume's overrun says how many entries have no pace yet, before and afte
 
 test "a part that's split off is among the entries with no pace yet" with test_tabs {
   play(() => {
-    team = fresh_trio()
+    team = december_due()
     team.accept(team.cy.hand_in("2026-12", 50, 600))
     team.cy.agree(team.propose(team.cy, usual_split(entries: 149, lines: 1_388)))
     team.expect_overrun("An exact fit", [
@@ -57,7 +57,7 @@ test "a part that's split off is among the entries with no pace yet" with test_t
 test "a volume with no pace has no such note, until it's overspent and shows an overrun"
     with test_tabs {
   play(() => {
-    team = fresh_trio()
+    team = december_due()
     tab = team.chief.open_tab("/")
     expect tab.texts(css(".stats dd"))[0] == "No pace yet" and tab.count(css(".caveat")) == 0
 
@@ -86,7 +86,7 @@ fn Editor.expect_average(self, average: Str, notes: [Text]) {
 }
 
 // The volume's screen and the chief's desk both have these notes beside the average left.
-fn Trio.expect_left_out(self, notes: [Text]) {
+fn Team.expect_left_out(self, notes: [Text]) {
   tab = @chief.open_tab("/")
   for address in ["/volumes/{@volume}", "/"] {
     tab.visit(address)
@@ -101,8 +101,8 @@ test "the average left says how many used lines it leaves out, until they're acc
     with test_tabs {
   set_time_limit(5m)
   play(() => {
-    team = fresh_trio()
-    Trio { cy, bo, .. } = team
+    team = december_due()
+    Team { cy, bo, .. } = team
     team.accept(cy.hand_in("2026-12", 50, 1_900))
     cy.expect_average("0.6 lines each", [])
     team.send_back(cy.report("2026-12"))
@@ -125,7 +125,7 @@ test "the average left says how many used lines it leaves out, until they're acc
 
 test "a finished stretch also says what its figures leave out" with test_tabs {
   play(() => {
-    team = fresh_trio()
+    team = december_due()
     team.accept(team.bo.hand_in("2026-12", 100, 900))
     _ = team.bo.hand_in("2027-01", 0, 250)
     team.bo.expect_average("Finished", leaving_out("250"))

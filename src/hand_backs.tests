@@ -10,25 +10,19 @@ import ./people
 import ./proposals
 import ./requests
 import ./stretches
-import ./team { Editor, Trio, set_clock, trio, usual_split }
-import ./volumes
+import ./team { Editor, Team, december_accepted, set_clock, usual_split }
 
 with scenarios
 
 // Cy has given Bo 300 lines, so A–C has 1,700 and D has 1,300. The text is the request's id.
-fn after_gift() -> (Trio, Text) {
-  team = trio()
+fn after_gift() -> (Team, Text) {
+  team = december_accepted()
   gift = team.bo.ask(team.cy, 300)
   team.cy.give(gift, 300)
   (team, gift)
 }
 
-// In alphabetical order.
-fn Trio.allowances(self) -> List<Int> {
-  @chief.send(Server.volumes.get(@volume)).stretches.map(it => it.room.allowance)
-}
-
-fn Trio.history_of(self, label: Str) -> List<Text> {
+fn Team.history_of(self, label: Str) -> List<Text> {
   @dee.client.send(Server.history.of_stretch(@stretch(label).id)).map(it => it.text)
 }
 
@@ -38,7 +32,7 @@ const settled = "This gift was settled by handing back 120 lines, so no more can
 test "a whole gift goes back at once, and puts nothing on a desk" {
   play(() => {
     (team, gift) = after_gift()
-    Trio { chief, cy, bo, .. } = team
+    Team { chief, cy, bo, .. } = team
     expect team.stretch("A–C").room.overrun() == 700
     bo.hand_back(gift, 300)
     expect team.allowances() == [2_000, 1_000] and team.stretch("A–C").room.overrun() == 400
@@ -55,7 +49,7 @@ test "a whole gift goes back at once, and puts nothing on a desk" {
 test "from 1 line to the whole gift goes back, and a part settles it" {
   play(() => {
     (team, gift) = after_gift()
-    Trio { cy, bo, .. } = team
+    Team { cy, bo, .. } = team
     nothing = "\{\"id\": \"{gift}\", \"lines\": {each(0, -1)}}"
     expect bo.client.post("/_calls/requests/hand_back", nothing).status() == 400
     expect bo.hand_back(gift, 301) fails e and e.message == "The gift was only 300 lines."
@@ -74,7 +68,7 @@ test "from 1 line to the whole gift goes back, and a part settles it" {
 test "only the receiver hands back, and only a request that was granted" {
   play(() => {
     (team, gift) = after_gift()
-    Trio { chief, cy, bo, dee, .. } = team
+    Team { chief, cy, bo, dee, .. } = team
     for client in [chief, cy.client] {
       expect client.send(Server.requests.hand_back(gift, 1)) fails e
         and e.message == "Only the editor of D can do that."
@@ -128,7 +122,7 @@ test "lines go back once, even if the server crashes or its disk fails" {
 test "after either stretch is split, the gift belongs to the part that kept the requests" {
   play(() => {
     (team, gift) = after_gift()
-    Trio { chief, cy, bo, dee, .. } = team
+    Team { chief, cy, bo, dee, .. } = team
     cy.agree(team.propose(dee, usual_split(lines: 400)))
     halves = usual_split(kept: "Dn–D", passed: "D–Dm", entries: 10, lines: 100)
     bo.agree(chief.send(Server.proposals.propose(bo.stretch, dee.id, halves)))
@@ -142,7 +136,7 @@ test "after either stretch is split, the gift belongs to the part that kept the 
 test "a gift goes with its stretch to a new editor" {
   play(() => {
     (team, gift) = after_gift()
-    Trio { chief, bo, dee, .. } = team
+    Team { chief, bo, dee, .. } = team
     bo.agree(chief.send(Server.proposals.propose(bo.stretch, dee.id, none)))
     expect bo.hand_back(gift, 100) fails e and e.kind is :not_found
     dee.hand_back(gift, 100)
@@ -160,7 +154,7 @@ test "a gift goes with its stretch to a new editor" {
 test "a handing back keeps its own time and the letters of that time, even after a restart" {
   play(() => {
     (team, gift) = after_gift()
-    Trio { chief, volume, cy, bo, dee } = team
+    Team { chief, volume, cy, bo, dee, .. } = team
     cy.agree(team.propose(dee, usual_split(lines: 400)))
     set_clock("2027-01-20T08:30:00Z")
     bo.hand_back(gift, 300)
@@ -186,7 +180,7 @@ test "a handing back keeps its own time and the letters of that time, even after
 test "handing back doesn't use up a stretch's requests, and isn't stopped by their limit" {
   play(() => {
     (team, gift) = after_gift()
-    Trio { cy, bo, .. } = team
+    Team { cy, bo, .. } = team
     bo.hand_back(gift, 1)
     for _ in 0..19 {
       request = bo.ask(cy, 1)
@@ -237,14 +231,14 @@ test "a gift goes back years later, once its receiver has no report due, even if
       and e.message == "Hand in your report for May 2030 before you give lines."
     _ = bo.hand_in("2030-05", 0, 0)
     bo.hand_back(gift, 300)
-    expect Trio { ..team, chief: signed_in("chief") }.allowances() == [2_000, 1_000]
+    expect Team { ..team, chief: signed_in("chief") }.allowances() == [2_000, 1_000]
   })
 }
 
 test "a stretch that was taken hands nothing back for 30 days, but can have lines handed back" {
   play(() => {
     (team, gift) = after_gift()
-    Trio { chief, cy, bo, dee, .. } = team
+    Team { chief, cy, bo, dee, .. } = team
     returned_favor = cy.ask(bo, 50)
     bo.give(returned_favor, 50)
     chief.send(Server.people.set_disabled(bo.id, true))
@@ -258,7 +252,7 @@ test "a stretch that was taken hands nothing back for 30 days, but can have line
       and e.message.ends_with("until 7 February 2027, 12:00 UTC.")
     set_clock("2027-02-07T12:01:00Z")
     successor.hand_back(gift, 300)
-    expect Trio { ..team, chief: signed_in("chief") }.allowances() == [2_000, 1_000]
+    expect Team { ..team, chief: signed_in("chief") }.allowances() == [2_000, 1_000]
   })
 }
 
@@ -267,7 +261,7 @@ test "a stretch that was taken hands nothing back for 30 days, but can have line
 const its_button = "Hand back the gift of 300 lines from A–C"
 
 // D's requests, as this person sees them.
-fn Trio.requests_tab(self, client: TestClient, browser: Str = "") -> BrowserTab {
+fn Team.requests_tab(self, client: TestClient, browser: Str = "") -> BrowserTab {
   client.open_tab("/stretches/{@bo.stretch}?show=requests", browser: browser)
 }
 
@@ -329,7 +323,7 @@ test "an account has a line each for what was given and gained, less what was ha
     with test_tabs {
   play(() => {
     (team, gift) = after_gift()
-    Trio { cy, bo, .. } = team
+    Team { cy, bo, .. } = team
     second = cy.ask(bo, 100)
     bo.give(second, 100)
     expect team.account("A–C") == account_of("2,000", "−300", "100", "1,800")
@@ -359,7 +353,7 @@ fn account_of(allotted: Str, given: Str, gained: Str, allowance: Str) -> List<Te
 test "only a gift has the button, and only for its stretch's present editor" with test_tabs {
   play(() => {
     (team, _) = after_gift()
-    Trio { chief, cy, bo, dee, .. } = team
+    Team { chief, cy, bo, dee, .. } = team
     cy.client.send(Server.requests.decline(bo.ask(cy, 10), ""))
     bo.client.send(Server.requests.withdraw(bo.ask(cy, 10)))
     people = [chief, cy.client, bo.client, dee.client]
@@ -393,7 +387,7 @@ test "an editor who hands back from two tabs is told why one is refused" with te
 test "an old gift still has its button, and the form says what's in the way" with test_tabs {
   play(() => {
     (team, _) = after_gift()
-    Trio { dee, .. } = team
+    Team { dee, .. } = team
     set_clock("2028-01-08T12:00:00Z")
     (chief, bo) = (signed_in("chief"), Editor { ..team.bo, client: signed_in("bo") })
     tab = team.requests_tab(bo.client)

@@ -8,15 +8,15 @@ import ./proposals
 import ./reports
 import ./requests
 import ./stretches
-import ./team { Pair, Trio, pair, set_clock, trio, usual_split }
+import ./team { Team, december_accepted, halves, set_clock, usual_split }
 
 with scenarios
 
 test "the return of an accepted report goes in the history, without its reason, and stays" {
   play(() => {
-    team = pair(is_chiefs: true)
-    Pair { chief, volume, bo, .. } = team
-    own = team.chief_on_a()
+    team = halves(is_chiefs: true)
+    Team { chief, volume, bo, .. } = team
+    own = team.chief_on(team.cy.stretch)
     chief.send(Server.reports.accept(own.hand_in("2027-01", 100, 100)))
     own.give(bo.ask(own, 900), 900)
     chief.send(Server.reports.send_back(own.report("2027-01"), "recount"))
@@ -39,7 +39,7 @@ test "the return of an accepted report goes in the history, without its reason, 
 
 test "each return has its own record, which outlasts a restart and the report itself" {
   play(() => {
-    Pair { chief, cy, bo, .. } = pair()
+    Team { chief, cy, bo, .. } = halves()
     chief.send(Server.reports.accept(cy.hand_in("2027-01", 1, 9)))
     chief.send(Server.reports.send_back(cy.report("2027-01"), "recount"))
     cy.client.send(
@@ -62,7 +62,7 @@ test "each return has its own record, which outlasts a restart and the report it
 test "a chief is told that a return will be on record, and the team sees when it was"
     with test_tabs {
   play(() => {
-    Pair { chief, volume, cy, bo } = pair()
+    Team { chief, volume, cy, bo, .. } = halves()
     chief.send(Server.reports.accept(cy.hand_in("2027-01", 10, 120)))
     set_clock("2027-01-09T15:04:00Z")
     office = chief.open_tab("/stretches/{cy.stretch}")
@@ -83,8 +83,8 @@ const usual_event = "Chief editor proposed that A–C be split, and Cy agreed. C
 
 test "a split shows under both parts, and the old one keeps its gifts and remarks, after a restart too" {
   play(() => {
-    team = trio()
-    Trio { cy, bo, dee, .. } = team
+    team = december_accepted()
+    Team { cy, bo, dee, .. } = team
     cy.give(bo.ask(cy, 100), 100)
     proposal = team.propose(dee, usual_split())
     set_clock("2027-01-09T15:04:00Z")
@@ -110,8 +110,8 @@ test "a split shows under both parts, and the old one keeps its gifts and remark
 
 test "every kind of event keeps the letters that its stretches had then" {
   play(() => {
-    team = trio()
-    Trio { chief, cy, bo, dee, .. } = team
+    team = december_accepted()
+    Team { chief, cy, bo, dee, .. } = team
     request = bo.ask(cy, 7)
     chief.send(Server.stretches.revise_entries(cy.stretch, Seen.of(200), 201))
     bo.give(cy.ask(bo, 5), 5)
@@ -134,7 +134,7 @@ test "every kind of event keeps the letters that its stretches had then" {
 
 test "a gift at the same moment as a split has the letters that fit its place in the history" {
   play(() => {
-    team = trio()
+    team = december_accepted()
     (request, proposal) = (team.bo.ask(team.cy, 7), team.propose(team.dee, usual_split()))
     calls = [Server.requests.give(request, 7, ""), Server.proposals.agree(proposal)]
     first = each(0, 1)

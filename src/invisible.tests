@@ -2,13 +2,11 @@
 import calls { Edit }
 import test_tabs
 import server/scenarios { checkpoint, wait }
-import ../share/terms { StretchTerms }
 import ./main { play }
 import ./names { rename }
 import ./people
 import ./plans
-import ./proposals
-import ./team { Trio, fresh_trio, stretch_terms, trio, usual_split, volume_terms }
+import ./team { Team, december_accepted, december_due, stretch_terms, usual_split, volume_terms }
 import ./account
 
 with scenarios
@@ -25,7 +23,7 @@ const hidden: List<Text> = [
 
 test "a plan's stretch isn't given letters with an invisible character" {
   play(() => {
-    Trio { chief, cy, .. } = fresh_trio()
+    Team { chief, cy, .. } = december_due()
     plan = chief.send(Server.plans.add(volume_terms()))
     terms = stretch_terms("A", "C", cy.id)
     stretch = chief.send(Server.plans.add_stretch(plan, terms))
@@ -44,7 +42,7 @@ test "a plan's stretch isn't given letters with an invisible character" {
 
 test "neither part of a split is given letters with an invisible character" {
   play(() => {
-    team = trio()
+    team = december_accepted()
     for it in hidden {
       for split in [
         usual_split(passed: "C{it}"),
@@ -62,7 +60,7 @@ test "neither part of a split is given letters with an invisible character" {
 
 test "nobody takes a name with an invisible character, or is invited under one" {
   play(() => {
-    Trio { chief, bo, .. } = fresh_trio()
+    Team { chief, bo, .. } = december_due()
     since = checkpoint()
 
     // A tab or a byte order mark is only ignored at either end.
@@ -75,13 +73,13 @@ test "nobody takes a name with an invisible character, or is invited under one" 
     wait(20s)
     expect since.outgoing_calls("MAIL").is_empty()
     expect chief.send(Server.people.list()).map(it => it.name).sorted()
-      == ["Bo", "Chief editor", "Cy", "Dee"]
+      == ["Ann", "Bo", "Chief editor", "Cy", "Dee"]
   })
 }
 
 test "a name can have accents, be in any script, and have what's ignored at either end" {
   play(() => {
-    bo = fresh_trio().bo
+    bo = december_due().bo
     for name in ["Zoë", "Zoe\u{308}", "李明", " Bob ", "\u{feff}Bo\u{a0}van Dijk\r\n"] {
       rename(bo.client, name)
       expect bo.client.send(Server.account.my_name()) == name
@@ -91,7 +89,7 @@ test "a name can have accents, be in any script, and have what's ignored at eith
 
 test "each form says that there's an invisible character" with test_tabs {
   play(() => {
-    Trio { chief, cy, .. } = trio()
+    Team { chief, cy, .. } = december_accepted()
     tab = chief.open_tab("/account")
     tab.type("Your name, as colleagues see it", "Cy\u{200b}")
     tab.click("Change name")

@@ -8,7 +8,7 @@ import ./account { signed_in }
 import ./main { play }
 import ./people { id_of }
 import ./state { State, database }
-import ./team { Pair, pair }
+import ./team { Team, halves }
 
 with scenarios
 
@@ -20,7 +20,7 @@ pub fn rename(client: TestClient, name: account.UserName) {
 
 test "nobody takes a colleague's name, even once they're disabled" {
   play(() => {
-    Pair { chief, cy, bo, .. } = pair()
+    Team { chief, cy, bo, .. } = halves()
     rename(cy.client, "CY")
     for is_disabled in [false, true] {
       chief.send(Server.people.set_disabled(cy.id, is_disabled))
@@ -30,7 +30,7 @@ test "nobody takes a colleague's name, even once they're disabled" {
     }
 
     expect chief.send(Server.people.list()).map(it => it.name).sorted()
-      == ["Bo", "CY", "Chief editor"]
+      == ["Ann", "Bo", "CY", "Chief editor", "Dee"]
   })
 }
 
@@ -59,27 +59,27 @@ test "a chief who is added from the settings isn't given another's name" {
 
 test "sending an invitation again can't give it a colleague's name" {
   play(() => {
-    chief = pair().chief
-    chief.send(Server.people.invite("Dee", "dee@example.com", :editor))
-    expect chief.send(Server.people.invite("bo", "dee@example.com", :editor)) fails e
+    chief = halves().chief
+    chief.send(Server.people.invite("Eve", "eve@example.com", :editor))
+    expect chief.send(Server.people.invite("bo", "eve@example.com", :editor)) fails e
       and e.message == taken
   })
 }
 
 test "of two people who choose one name at once, just one gets it" {
   play(() => {
-    Pair { chief, cy, bo, .. } = pair()
+    Team { chief, cy, bo, .. } = halves()
     simulate(only: [], () => {
       replies = tasks.map_index(2, i => match i {
-        0 => cy.client.post_call(Server.account.rename(Edit.of("Cy", "Dee")))
-        else => bo.client.post_call(Server.account.rename(Edit.of("Bo", "dee")))
+        0 => cy.client.post_call(Server.account.rename(Edit.of("Cy", "Eve")))
+        else => bo.client.post_call(Server.account.rename(Edit.of("Bo", "eve")))
       })
 
       expect replies.count(it => it.status() == 200) == 1
       expect replies.count(it => it.contains(taken)) == 1
     })
 
-    expect chief.send(Server.people.list()).count(it => it.name is "Dee" | "dee") == 1
+    expect chief.send(Server.people.list()).count(it => it.name is "Eve" | "eve") == 1
   })
 }
 
@@ -96,7 +96,7 @@ test "namesakes who are already saved keep their names, and can give them up" {
 
 test "both forms say that a name is taken" with test_tabs {
   play(() => {
-    Pair { chief, bo, .. } = pair()
+    Team { chief, bo, .. } = halves()
     tab = bo.client.open_tab("/account")
     tab.type("Your name, as colleagues see it", " cy ")
     tab.click("Change name")

@@ -37,17 +37,17 @@ test "a volume opens only when its lines are all shared out, and cover each mini
     team = planning()
     larger = VolumeTerms { ..volume_terms(), total: 6_001 }
     _ = team.chief.send(Server.plans.change(team.volume, Edit.of(volume_terms(), larger)))
-    expect open_volume(team) fails e
+    expect open_volume(team.chief, team.volume) fails e
       and e.message == "The allowances add up to 6,000 lines, but the volume has 6,001."
 
     roomier = VolumeTerms { ..volume_terms(), minimum: 9 }
     _ = team.chief.send(Server.plans.change(team.volume, Edit.of(larger, roomier)))
-    expect open_volume(team) fails e
+    expect open_volume(team.chief, team.volume) fails e
       and e.message == "C has too few lines to reserve 9 for each entry."
 
     exact = VolumeTerms { ..volume_terms(), minimum: 8 }
     _ = team.chief.send(Server.plans.change(team.volume, Edit.of(roomier, exact)))
-    open_volume(team)
+    open_volume(team.chief, team.volume)
     expect team.ann.client.send(Server.volumes.list()).size == 1
   })
 }
@@ -71,7 +71,7 @@ test "not even a chief changes the plan of an open volume" {
     team = planning()
     Team { chief, volume, ann, .. } = team
     first = copy chief.send(Server.plans.get(volume)).stretches[0]
-    open_volume(team)
+    open_volume(team.chief, team.volume)
 
     larger = Edit.of(volume_terms(), VolumeTerms { ..volume_terms(), total: 7_000 })
     shorter = Edit.of(first.terms, StretchTerms { ..first.terms, lines: 2_000 })

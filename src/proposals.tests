@@ -7,7 +7,7 @@ import ./main { play }
 import ./people { id_of, invited }
 import ./reports
 import ./stretches
-import ./team { Editor, Trio, planning, set_clock, trio }
+import ./team { Editor, Team, december_accepted, planning, set_clock }
 
 with scenarios
 
@@ -19,8 +19,8 @@ fn Editor.sees_proposal(self, stretch: Str) -> Bool {
 
 test "a whole stretch goes with its reports and requests, and starts no wait" {
   play(() => {
-    team = trio()
-    Trio { cy, bo, .. } = team
+    team = december_accepted()
+    Team { cy, bo, .. } = team
     (request, proposal, dee) = (bo.ask(cy, 100), team.propose(team.dee), team.dee.on(cy.stretch))
     expect team.stretches() == untouched and team.history().is_empty()
     cy.agree(proposal)
@@ -40,8 +40,8 @@ test "a whole stretch goes with its reports and requests, and starts no wait" {
 
 test "only its editor answers a proposal, and only chiefs and its editor see it" {
   play(() => {
-    team = trio()
-    Trio { chief, cy, bo, dee, .. } = team
+    team = december_accepted()
+    Team { chief, cy, bo, dee, .. } = team
     expect cy.client.send(Server.proposals.propose(cy.stretch, dee.id, none)) fails e
       and e.kind is :forbidden
     proposal = team.propose(dee)
@@ -60,8 +60,8 @@ test "only its editor answers a proposal, and only chiefs and its editor see it"
 
 test "a whole stretch is proposed for a different editor who is on the team, one at a time" {
   play(() => {
-    team = trio()
-    Trio { chief, cy, bo, dee, .. } = team
+    team = december_accepted()
+    Team { chief, cy, bo, dee, .. } = team
     expect team.propose(cy) fails e and e.message == "Cy already edits A–C."
     chief.send(Server.people.set_disabled(bo.id, true))
     expect team.propose(each(bo, Editor { ..bo, id: "nobody" })) fails e and e.kind is :invalid
@@ -80,7 +80,7 @@ test "a stretch of a plan has no proposals" {
 
 test "a whole stretch goes even with a report due, and a chief answers for their own" {
   play(() => {
-    team = trio(is_cy_late: true)
+    team = december_accepted(is_cy_late: true)
     chief = Editor { ..team.cy, client: team.chief, id: id_of(team.chief, "chief") }
     team.cy.agree(team.propose(chief))
     proposal = team.propose(team.dee)
@@ -92,8 +92,8 @@ test "a whole stretch goes even with a report due, and a chief answers for their
 
 test "passing on a whole stretch doesn't end its wait" {
   play(() => {
-    team = trio()
-    Trio { chief, cy, bo, dee, .. } = team
+    team = december_accepted()
+    Team { chief, cy, bo, dee, .. } = team
     request = bo.ask(cy, 100)
     chief.send(Server.people.set_disabled(cy.id, true))
     chief.send(Server.stretches.hand_over(cy.stretch, dee.id))
@@ -105,8 +105,8 @@ test "passing on a whole stretch doesn't end its wait" {
 
 test "a handover ends a proposal, even if the stretch comes back" {
   play(() => {
-    team = trio()
-    Trio { chief, cy, bo, dee, .. } = team
+    team = december_accepted()
+    Team { chief, cy, bo, dee, .. } = team
     proposal = team.propose(dee)
     for (leaver, successor) in [(cy, bo), (bo, cy)] {
       chief.send(Server.people.set_disabled(successor.id, false))
@@ -121,7 +121,7 @@ test "a handover ends a proposal, even if the stretch comes back" {
 
 test "a proposal that's agreed to and withdrawn at once ends one way or the other" {
   play(() => {
-    team = trio()
+    team = december_accepted()
     proposal = team.propose(team.dee)
     simulate(only: [], () => {
       replies = tasks.map_index(2, i => match i {
@@ -137,13 +137,13 @@ test "a proposal that's agreed to and withdrawn at once ends one way or the othe
 
 // ## On the desks
 
-fn Trio.proposed(self) -> List<Outcome?> {
+fn Team.proposed(self) -> List<Outcome?> {
   @chief.send(Server.desk.get()).proposed.map(it => it.outcome)
 }
 
 test "an answer stays on the proposer's desk for two weeks, but not their own withdrawal" {
   play(() => {
-    team = trio()
+    team = december_accepted()
     team.chief.send(Server.proposals.withdraw(team.propose(team.dee)))
     proposal = team.propose(team.dee)
     expect team.proposed() == [none]
@@ -158,7 +158,7 @@ test "an answer stays on the proposer's desk for two weeks, but not their own wi
 
 test "a proposal stands if its proposer is demoted, but they no longer see it" {
   play(() => {
-    Trio { chief, cy, dee, .. } = trio()
+    Team { chief, cy, dee, .. } = december_accepted()
     (eve, eve_id) = invited("Eve", :chief)
     proposal = eve.send(Server.proposals.propose(cy.stretch, dee.id, none))
     expect [eve, chief].map(it => it.send(Server.desk.get()).proposed.size) == [1, 0]
@@ -171,7 +171,7 @@ test "a proposal stands if its proposer is demoted, but they no longer see it" {
 test "a chief proposes on the stretch's screen, and its editor agrees on their desk"
     with test_tabs {
   play(() => {
-    team = trio()
+    team = december_accepted()
     office = team.chief.open_tab("/stretches/{team.cy.stretch}")
     office.click("Propose passing it on")
     office.type("New editor", "Dee (dee@example.com)")
@@ -194,7 +194,7 @@ test "a chief proposes on the stretch's screen, and its editor agrees on their d
 
 test "a chief's proposal for their own stretch is on their desk once" with test_tabs {
   play(() => {
-    team = trio()
+    team = december_accepted()
     team.cy.agree(team.propose(Editor { ..team.cy, id: id_of(team.chief, "chief") }))
     _ = team.propose(team.dee)
     tab = team.chief.open_tab("/")

@@ -4,7 +4,7 @@ import test_tabs { css }
 import server/scenarios { kill, start }
 import ./main { play }
 import ./reports
-import ./team { Trio, fresh_trio, trio, usual_split }
+import ./team { Team, december_accepted, december_due, usual_split }
 
 with scenarios
 
@@ -12,8 +12,8 @@ const none_to_spare = "You have 0 lines to spare."
 
 test "a returned report's lines can't be given until the chief accepts other figures" {
   play(() => {
-    team = fresh_trio()
-    Trio { cy, bo, .. } = team
+    team = december_due()
+    Team { cy, bo, .. } = team
     request = bo.ask(cy, 1_200)
     team.send_back(cy.hand_in("2026-12", 50, 1_400))
     _ = cy.correct("2026-12", 0, 0)
@@ -31,8 +31,8 @@ test "a returned report's lines can't be given until the chief accepts other fig
 
 test "a returned report can't be withdrawn while it holds any lines" {
   play(() => {
-    team = fresh_trio()
-    Trio { cy, bo, .. } = team
+    team = december_due()
+    Team { cy, bo, .. } = team
     team.send_back(cy.hand_in("2026-12", 50, 1_400))
     if each(false, true) { _ = cy.correct("2026-12", 0, 0) }
     expect cy.client.send(Server.reports.withdraw(cy.report("2026-12"))) fails e
@@ -45,7 +45,7 @@ test "a returned report can't be withdrawn while it holds any lines" {
 
 test "a report counts as the most lines that it has been returned with" {
   play(() => {
-    team = fresh_trio()
+    team = december_due()
     team.send_back(team.cy.hand_in("2026-12", 50, 600))
     team.send_back(team.cy.correct("2026-12", 50, 900))
     _ = team.cy.correct("2026-12", 50, 1_000)  // It isn't returned with these.
@@ -63,7 +63,7 @@ test "a report counts as the most lines that it has been returned with" {
 
 test "a report that was never returned holds nothing" {
   play(() => {
-    team = fresh_trio()
+    team = december_due()
     _ = team.bo.hand_in("2026-12", 10, 500)
     report = team.bo.correct("2026-12", 10, 100)
     expect team.stretch("D").room.spare() == 500
@@ -74,8 +74,8 @@ test "a report that was never returned holds nothing" {
 
 test "a returned report's lines don't leave by a split or by handing back a gift" {
   play(() => {
-    team = trio(is_cy_late: true)
-    Trio { cy, bo, dee, .. } = team
+    team = december_accepted(is_cy_late: true)
+    Team { cy, bo, dee, .. } = team
     gift = cy.ask(bo, 100)
     bo.give(gift, 100)
     proposal = team.propose(dee, usual_split())
@@ -89,7 +89,7 @@ test "a returned report's lines don't leave by a split or by handing back a gift
 
 test "of a return and a withdrawal that are sent at once, just one goes through" {
   play(() => {
-    team = fresh_trio()
+    team = december_due()
     report = team.cy.hand_in("2026-12", 50, 1_400)
     simulate(only: [], () => {
       replies = tasks.map_index(2, i => match i {
@@ -106,7 +106,7 @@ test "of a return and a withdrawal that are sent at once, just one goes through"
 
 test "a returned report says what it holds, and has no button to withdraw it" with test_tabs {
   play(() => {
-    team = fresh_trio()
+    team = december_due()
     holds = "Until it's accepted, this counts as at least 1,400 lines used."
     team.send_back(team.cy.hand_in("2026-12", 50, 1_400))
     tab = team.cy.client.open_tab("/")

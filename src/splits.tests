@@ -12,7 +12,7 @@ import ./proposals
 import ./reports
 import ./requests
 import ./stretches
-import ./team { Editor, Pair, Trio, month, pair, set_clock, trio, usual_split }
+import ./team { Editor, Team, december_accepted, halves, month, set_clock, usual_split }
 import ./volumes
 
 with scenarios
@@ -20,14 +20,14 @@ with scenarios
 const untouched: List<Text> = ["A–C Cy 200 2000", "D Bo 100 1000"]
 const as_usual: List<Text> = ["A–B Cy 140 1440", "C Dee 60 560", "D Bo 100 1000"]
 
-fn Trio.is_open(self, proposal: Str) -> Bool {
+fn Team.is_open(self, proposal: Str) -> Bool {
   @chief.send(Server.proposals.open_for(@cy.stretch))?.id == proposal
 }
 
 test "the usual split makes a stretch that has no pace, and can give at once" {
   play(() => {
-    team = trio()
-    Trio { chief, volume, cy, bo, .. } = team
+    team = december_accepted()
+    Team { chief, volume, cy, bo, .. } = team
     proposal = team.propose(team.dee, usual_split())
     expect chief.send(Server.proposals.agree(proposal)) fails e and e.kind is :forbidden
     expect team.dee.agree(proposal) fails e and e.kind is :not_found
@@ -51,7 +51,7 @@ test "the usual split makes a stretch that has no pace, and can give at once" {
 
 test "a split's terms are checked when it's proposed" {
   play(() => {
-    team = trio()
+    team = december_accepted()
     for split in [
       usual_split(lines: 239),
       usual_split(lines: 1_041),
@@ -80,7 +80,7 @@ test "a split's terms are checked when it's proposed" {
 }
 
 // No `Split` has 0 entries, so this writes the call by hand, and returns its status.
-fn post_split(team: Trio, entries: Int) -> Int {
+fn post_split(team: Team, entries: Int) -> Int {
   spans = `"kept": {"first": "A", "last": "B"}, "passed": {"first": "C", "last": "C"}`
   ids = "\"stretch_id\": \"{team.cy.stretch}\", \"successor_id\": \"{team.dee.id}\""
   body = "\{{ids}, \"split\": \{{spans}, \"entries\": {entries}, \"lines\": 560}}"
@@ -89,8 +89,8 @@ fn post_split(team: Trio, entries: Int) -> Int {
 
 test "of a gift and a split at the same moment, only one takes the spare lines" {
   play(() => {
-    team = trio()
-    Trio { cy, bo, dee, .. } = team
+    team = december_accepted()
+    Team { cy, bo, dee, .. } = team
     (request, proposal) = (bo.ask(cy, 800), team.propose(dee, usual_split(lines: 1_000)))
     gift_goes_first = each(true, false)
     simulate(only: [], () => {
@@ -114,7 +114,7 @@ test "of a gift and a split at the same moment, only one takes the spare lines" 
 
 test "a stretch is split once, even if the server crashes or its disk fails" {
   play(() => {
-    team = trio()
+    team = december_accepted()
     agreeing = Server.proposals.agree(team.propose(team.dee, usual_split()))
     same_call = team.cy.client.with_header("idempotency-key", "the-split")
     _ = simulate(() => same_call.post_call(agreeing))
@@ -125,7 +125,7 @@ test "a stretch is split once, even if the server crashes or its disk fails" {
 
 test "a refused agreement says why, changes nothing and leaves the proposal open" {
   play(() => {
-    team = trio(is_cy_late: true)
+    team = december_accepted(is_cy_late: true)
     cy = team.cy
     expect cy.client.send(Server.desk.waiting_count()) == 1
     expect team.stretch("A–C").due == month("2026-12")
@@ -145,8 +145,8 @@ test "a refused agreement says why, changes nothing and leaves the proposal open
 
 test "a stretch that was taken isn't split for 30 days, even once it's been passed on" {
   play(() => {
-    team = trio()
-    Trio { chief, cy, dee, .. } = team
+    team = december_accepted()
+    Team { chief, cy, dee, .. } = team
     chief.send(Server.people.set_disabled(cy.id, true))
     chief.send(Server.stretches.hand_over(cy.stretch, dee.id))
     set_clock("2027-01-09T12:00:00Z")
@@ -160,7 +160,7 @@ test "a stretch that was taken isn't split for 30 days, even once it's been pass
     expect bo.agree(proposal) fails e and e.message.ends_with("until 7 February 2027, 12:00 UTC.")
     set_clock("2027-02-07T12:01:00Z")
     bo.agree(proposal)
-    part = Trio { ..team, chief: signed_in("chief") }.stretch("C")
+    part = Team { ..team, chief: signed_in("chief") }.stretch("C")
     expect bo.client.send(Server.reports.unreported(part.id)).months == [month("2027-02")]
     expect part.due is none and part.waits_until is none
   })
@@ -168,8 +168,8 @@ test "a stretch that was taken isn't split for 30 days, even once it's been pass
 
 test "a split can be declined, is refused once its successor is disabled, and ends in a handover" {
   play(() => {
-    team = trio()
-    Trio { chief, cy, bo, dee, .. } = team
+    team = december_accepted()
+    Team { chief, cy, bo, dee, .. } = team
     first = team.propose(dee, usual_split())
     expect [bo, dee].all(it => it.client.send(Server.proposals.open_for(cy.stretch)) is none)
     expect team.propose(bo) fails e and e.message.starts_with("A–C already has a proposal.")
@@ -189,8 +189,8 @@ test "a split can be declined, is refused once its successor is disabled, and en
 
 test "a part can stay with the same editor, be split again, and owe its own first month" {
   play(() => {
-    team = trio()
-    Trio { chief, cy, dee, .. } = team
+    team = december_accepted()
+    Team { chief, cy, dee, .. } = team
     cy.agree(team.propose(cy, usual_split()))
     again = usual_split(kept: "C–Cm", passed: "Cn–C", entries: 20, lines: 100)
     cy.agree(chief.send(Server.proposals.propose(team.stretch("C").id, dee.id, again)))
@@ -202,7 +202,7 @@ test "a part can stay with the same editor, be split again, and owe its own firs
 
 test "a part's reports start from the volume's first month if that's later, even once corrected" {
   play(() => {
-    Pair { chief, volume, cy, bo } = pair(first_month: "2027-03")
+    Team { chief, volume, cy, bo, .. } = halves(first_month: "2027-03")
     split = usual_split(kept: "A–Am", passed: "An–A")
     cy.agree(chief.send(Server.proposals.propose(cy.stretch, bo.id, split)))
     part = bo.on(chief.send(Server.volumes.get(volume)).stretches[1].id)
@@ -218,7 +218,7 @@ test "a part's reports start from the volume's first month if that's later, even
 // ## Through the page
 
 // The chief enters the usual split, but for its entries and lines.
-fn Trio.begin_split(self) -> BrowserTab {
+fn Team.begin_split(self) -> BrowserTab {
   tab = @chief.open_tab("/stretches/{@cy.stretch}")
   tab.click("Propose passing it on")
   tab.click("A part")
@@ -232,7 +232,7 @@ fn Trio.begin_split(self) -> BrowserTab {
 
 test "both people see what each part is left with before they commit" with test_tabs {
   play(() => {
-    team = trio()
+    team = december_accepted()
     office = team.begin_split()
     office.type("Entries that go", "60")
     expect office.value("Lines that go") == "560"
@@ -262,7 +262,7 @@ test "both people see what each part is left with before they commit" with test_
 
 test "the suggestion follows the entries until other lines are entered" with test_tabs {
   play(() => {
-    team = trio()
+    team = december_accepted()
     tab = team.begin_split()
     tab.type("Entries that go", "0")
     tab.click("Propose")
@@ -288,7 +288,7 @@ test "the suggestion follows the entries until other lines are entered" with tes
 
 test "while a report is waiting, the form suggests no more lines than can go" with test_tabs {
   play(() => {
-    team = trio(is_cy_late: true)
+    team = december_accepted(is_cy_late: true)
     _ = team.cy.hand_in("2026-12", 50, 600)
     tab = team.begin_split()
     tab.type("Entries that go", "60")
@@ -304,7 +304,7 @@ test "while a report is waiting, the form suggests no more lines than can go" wi
 test "an editor with a report due is told so, and the chief's desk says if they decline"
     with test_tabs {
   play(() => {
-    team = trio(is_cy_late: true)
+    team = december_accepted(is_cy_late: true)
     _ = team.propose(team.dee, usual_split())
     tab = team.cy.client.open_tab("/")
     expect tab.is_visible("2 things are waiting for you.")
@@ -321,8 +321,8 @@ test "an editor with a report due is told so, and the chief's desk says if they 
 
 test "each part's account shows the lines that were passed, apart from gifts" with test_tabs {
   play(() => {
-    team = trio()
-    Trio { chief, cy, bo, .. } = team
+    team = december_accepted()
+    Team { chief, cy, bo, .. } = team
     cy.give(bo.ask(cy, 100), 100)
     cy.agree(team.propose(team.dee, usual_split()))
     if each(false, true) {

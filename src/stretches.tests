@@ -251,7 +251,7 @@ test "a chief can tell two like names apart when handing over a stretch" with te
     rename(bo.client, "\u{410}nn")
     tab = chief.open_tab("/stretches/{cy.stretch}")
     tab.click("Change the editor")
-    expect Set.of(tab.texts(css("option"))).size == 5
+    expect Set.of(tab.texts(css("option"))).size == 6
   })
 }
 
@@ -263,7 +263,7 @@ test "whatever people are called, every choice of an editor ends with their addr
     tab = team.chief.open_tab("/plans/{team.volume}")
     expect_addresses(tab, "Add a stretch")
     expect_addresses(tab, "Edit D–E")
-    open_volume(team)
+    open_volume(team.chief, team.volume)
     tab.visit("/stretches/{team.cy.stretch}")
     expect_addresses(tab, "Change the editor")
   })
@@ -272,7 +272,7 @@ test "whatever people are called, every choice of an editor ends with their addr
 fn expect_addresses(tab: test_tabs.BrowserTab, button: Str) {
   tab.click(button)
   choices = tab.texts(css("dialog option"))
-  for i, user in ["chief", "bo", "ann", "cy"] {
+  for i, user in ["chief", "bo", "ann", "cy", "dee"] {
     expect choices[i + 1].ends_with("({user}@example.com)")
   }
 

@@ -1,9 +1,5 @@
-// The team that most scenes start with. Scenes begin on 1 March 2027.
-//
-// | Stretch | Editor | Entries | Lines | Reserved | Spare |
-// | A–B     | Ann    | 300     | 3,000 | 1,200    | 1,800 |
-// | C       | Bo     | 250     | 2,000 | 1,000    | 1,000 |
-// | D–E     | Cy     | 80      | 1,000 | 320      | 680   |
+// The team that scenes start with: a chief, and the editors Ann, Bo, Cy and Dee. A scene chooses
+// which volume they're working on.
 import calls { Seen }
 import test_tabs { css }
 import time { YearMonth }
@@ -20,10 +16,137 @@ import ./reports { ShownReport }
 import ./requests
 import ./volumes { ShownStretch }
 
-pub data Editor { client: TestClient, id: Text, stretch: Text }
-pub data Team { chief: TestClient, volume: Text, ann: Editor, bo: Editor, cy: Editor }
+// `stretch` is "" for someone who has none.
+pub data Editor { client: TestClient, id: Text, stretch: Text = "" }
+
+pub data Team { chief: TestClient, volume: Text, ann: Editor, bo: Editor, cy: Editor, dee: Editor }
+
+// ## The usual volume, on 1 March 2027
+//
+// | Stretch | Editor | Entries | Lines | Reserved | Spare |
+// | A–B     | Ann    | 300     | 3,000 | 1,200    | 1,800 |
+// | C       | Bo     | 250     | 2,000 | 1,000    | 1,000 |
+// | D–E     | Cy     | 80      | 1,000 | 320      | 680   |
+
+// The stretches are added out of order, so that a list that isn't sorted shows.
+pub fn planning() -> Team {
+  var team = with_empty_plan(volume_terms())
+  team.bo = team.assign(team.bo, "C", 250, 2_000)
+  team.ann = team.assign(team.ann, "A–B", 300, 3_000)
+  team.cy = team.assign(team.cy, "D–E", 80, 1_000)
+  team
+}
+
+pub fn at_work() -> Team { opened(planning()) }
+
+// Ann is running long, Bo is running short and has a report waiting, and Cy hasn't begun.
+pub fn under_way() -> Team {
+  team = at_work()
+  team.accept(team.ann.hand_in("2027-01", 60, 700))
+  team.accept(team.ann.hand_in("2026-12", 40, 600))
+  team.accept(team.bo.hand_in("2027-01", 50, 300))
+  _ = team.bo.hand_in("2027-02", 20, 150)
+  team
+}
+
+// ## A volume in equal halves, at noon on 8 January 2027
+//
+// | Stretch | Editor | Entries | Lines | Reserved | Spare |
+// | A       | Cy     | 100     | 1,000 | 400      | 600   |
+// | B       | Bo     | 100     | 1,000 | 400      | 600   |
+
+// With `is_chiefs`, the chief edits A in Cy's place.
+pub fn halves(
+  first_month: Str = "2027-01",
+  title: Title = "Volume I",
+  is_chiefs: Bool = false,
+) -> Team {
+  set_clock(noon)
+  terms = VolumeTerms { ..volume_terms(), title, total: 2_000, first_month: month(first_month) }
+  var team = with_empty_plan(terms)
+  editor = if is_chiefs { team.chief_on("") } else { copy team.cy }
+  team.cy.stretch = team.assign(editor, "A", 100, 1_000).stretch
+  team.bo = team.assign(team.bo, "B", 100, 1_000)
+  opened(team)
+}
+
+// ## A volume that began in December, at noon on 8 January 2027
+//
+// | Stretch | Editor | Entries | Lines | Reserved | Spare |
+// | A–C     | Cy     | 200     | 2,000 | 800      | 1,200 |
+// | D       | Bo     | 100     | 1,000 | 400      | 600   |
+
+pub fn december_due() -> Team {
+  set_clock(noon)
+  terms = VolumeTerms { ..volume_terms(), total: 3_000, first_month: month("2026-12") }
+  var team = with_empty_plan(terms)
+  team.cy = team.assign(team.cy, "A–C", 200, 2_000)
+  team.bo = team.assign(team.bo, "D", 100, 1_000)
+  opened(team)
+}
+
+// December is accepted for Bo, and for Cy unless `is_cy_late`.
+pub fn december_accepted(is_cy_late: Bool = false) -> Team {
+  team = december_due()
+  team.accept(team.bo.hand_in("2026-12", 10, 100))
+  if not is_cy_late {
+    team.accept(team.cy.hand_in("2026-12", 50, 600, "A slow start."))
+  }
+
+  team
+}
+
+// ## Setting up
+
+const noon = "2027-01-08T12:00:00Z"
+
+pub fn set_clock(to: Str) {
+  move_clock((time.parse(to) else panic("not a time")) - Moment.from_ms(checkpoint().at))
+}
+
+pub fn with_empty_plan(terms: VolumeTerms) -> Team {
+  chief = signed_in("chief")
+  volume = chief.send(Server.plans.add(terms))
+  (bo, ann, cy, dee) = (new_editor("Bo"), new_editor("Ann"), new_editor("Cy"), new_editor("Dee"))
+  Team { chief, volume, ann, bo, cy, dee }
+}
+
+fn new_editor(name: Str) -> Editor {
+  (client, id) = invited(name)
+  Editor { client, id }
+}
+
+// Adds a stretch to the plan, and returns its editor.
+pub fn Team.assign(self, editor: Editor, letters: Str, entries: Entries, lines: Lines) -> Editor {
+  terms = StretchTerms { span: span(letters), editor_id: editor.id, entries, lines }
+  editor.on(@chief.send(Server.plans.add_stretch(@volume, terms)))
+}
+
+pub fn open_volume(chief: TestClient, volume: Str) {
+  chief.send(Server.plans.open(Seen.of(chief.send(Server.plans.get(volume)))))
+}
+
+fn opened(take team: Team) -> Team {
+  open_volume(team.chief, team.volume)
+  team
+}
+
+// The same person, acting for another stretch.
+pub fn Editor.on(self, stretch: Str) -> Editor { Editor { ..self, stretch } }
+
+pub fn Team.chief_on(self, stretch: Str) -> Editor {
+  Editor { client: @chief, id: id_of(@chief, "chief"), stretch }
+}
+
+// ## Values
 
 pub fn month(text: Str) -> YearMonth { YearMonth.parse(text) else panic("not a month") }
+
+// Letters are written as "A–B" or "C".
+fn span(letters: Str) -> Span {
+  (first, last) = letters.cut_text("–")
+  Span { first, last: last else first }
+}
 
 pub fn volume_terms() -> VolumeTerms {
   first_month = month("2026-09")
@@ -40,41 +163,16 @@ pub fn stretch_terms(
   StretchTerms { span: Span { first, last }, editor_id, entries, lines }
 }
 
-// The stretches are added out of order, so that a list that isn't sorted shows.
-pub fn planning() -> Team {
-  chief = signed_in("chief")
-  volume = chief.send(Server.plans.add(volume_terms()))
-  bo = add_editor(chief, volume, "Bo", stretch_terms("C", "C", "", 250, 2_000))
-  ann = add_editor(chief, volume, "Ann", stretch_terms("A", "B", "", 300, 3_000))
-  cy = add_editor(chief, volume, "Cy", stretch_terms("D", "E", "", 80, 1_000))
-  Team { chief, volume, ann, bo, cy }
+pub fn usual_split(
+  kept: Str = "A–B",
+  passed: Str = "C",
+  entries: Entries = 60,
+  lines: Lines = 560,
+) -> Split {
+  Split { kept: span(kept), passed: span(passed), entries, lines }
 }
 
-pub fn at_work() -> Team {
-  team = planning()
-  open_volume(team)
-  team
-}
-
-// Ann is running long, Bo is running short and has a report waiting, and Cy hasn't begun.
-pub fn under_way() -> Team {
-  team = at_work()
-  team.accept(team.ann.hand_in("2027-01", 60, 700))
-  team.accept(team.ann.hand_in("2026-12", 40, 600))
-  team.accept(team.bo.hand_in("2027-01", 50, 300))
-  _ = team.bo.hand_in("2027-02", 20, 150)
-  team
-}
-
-pub fn open_volume(team: Team) {
-  team.chief.send(Server.plans.open(Seen.of(team.chief.send(Server.plans.get(team.volume)))))
-}
-
-fn add_editor(chief: TestClient, volume: Str, name: Str, terms: StretchTerms) -> Editor {
-  (client, id) = invited(name)
-  stretch = chief.send(Server.plans.add_stretch(volume, StretchTerms { ..terms, editor_id: id }))
-  Editor { client, id, stretch }
-}
+// ## What an editor does
 
 pub fn Editor.hand_in(
   self,
@@ -87,7 +185,7 @@ pub fn Editor.hand_in(
   @report(for_month)
 }
 
-// Hands in February with nothing in it, so that no report is due and the stretch can give.
+// Hands in February with nothing in it, so that in March no report is due and the stretch can give.
 pub fn Editor.catch_up(self) { _ = @hand_in("2027-02", 0, 0) }
 
 pub fn Editor.report(self, for_month: Str) -> Seen<ShownReport> {
@@ -102,8 +200,6 @@ pub fn Editor.correct(self, for_month: Str, entries: Count, lines: Count) -> See
   @report(for_month)
 }
 
-pub fn Team.accept(self, report: Seen<ShownReport>) { @chief.send(Server.reports.accept(report)) }
-
 pub fn Editor.ask(self, giver: Editor, lines: Lines, reason: Str = "") -> Text {
   @client.send(Server.requests.ask(@stretch, giver.stretch, lines, reason))
 }
@@ -116,129 +212,48 @@ pub fn Editor.hand_back(self, request: Str, lines: Lines) {
   @client.send(Server.requests.hand_back(request, lines))
 }
 
-// Ann's, Bo's and Cy's.
-pub fn Team.allowances(self) -> List<Int> {
-  @chief.send(Server.volumes.get(@volume)).stretches.map(it => it.room.allowance)
-}
+pub fn Editor.agree(self, proposal: Str) { @client.send(Server.proposals.agree(proposal)) }
 
-// ## A smaller team, for scenes in which the date matters
+// ## What the chief does
 
-// Cy edits A and Bo edits B, each of which has 100 entries and 1,000 lines.
-pub data Pair { chief: TestClient, volume: Text, cy: Editor, bo: Editor }
+pub fn Team.accept(self, report: Seen<ShownReport>) { @chief.send(Server.reports.accept(report)) }
 
-// This opens their volume at noon on 8 January 2027. With `is_chiefs`, A is the chief's and not
-// Cy's.
-pub fn pair(
-  first_month: Str = "2027-01",
-  title: Title = "Volume I",
-  is_chiefs: Bool = false,
-) -> Pair {
-  set_clock("2027-01-08T12:00:00Z")
-  chief = signed_in("chief")
-  terms = VolumeTerms { ..volume_terms(), title, total: 2_000, first_month: month(first_month) }
-  volume = chief.send(Server.plans.add(terms))
-  (client, id) = invited("Cy")
-  editor_id = if is_chiefs { id_of(chief, "chief") } else { copy id }
-  stretch =
-    chief.send(Server.plans.add_stretch(volume, stretch_terms("A", "A", editor_id, 100, 1_000)))
-  bo = add_editor(chief, volume, "Bo", stretch_terms("B", "B", "", 100, 1_000))
-  chief.send(Server.plans.open(Seen.of(chief.send(Server.plans.get(volume)))))
-  Pair { chief, volume, cy: Editor { client, id, stretch }, bo }
-}
-
-pub fn set_clock(to: Str) {
-  move_clock((time.parse(to) else panic("not a time")) - Moment.from_ms(checkpoint().at))
-}
-
-// The chief, as the editor of A.
-pub fn Pair.chief_on_a(self) -> Editor {
-  Editor { client: @chief, id: id_of(@chief, "chief"), stretch: @cy.stretch }
-}
-
-// A's and B's. Bo signs in afresh, since a session only lasts 30 days.
-pub fn Pair.allowances(self) -> List<Int> {
-  signed_in("bo").send(Server.volumes.get(@volume)).stretches.map(it => it.room.allowance)
-}
-
-// ## A team for passing stretches on
-
-// Cy edits A–C, which has 200 entries and 2,000 lines, and Bo edits D, which has half as many.
-// Dee has no stretch, so hers is "".
-pub data Trio { chief: TestClient, volume: Text, cy: Editor, bo: Editor, dee: Editor }
-
-// It's noon on 8 January 2027, and nothing has been handed in.
-pub fn fresh_trio() -> Trio {
-  set_clock("2027-01-08T12:00:00Z")
-  chief = signed_in("chief")
-  terms = VolumeTerms { ..volume_terms(), total: 3_000, first_month: month("2026-12") }
-  volume = chief.send(Server.plans.add(terms))
-  cy = add_editor(chief, volume, "Cy", stretch_terms("A", "C", "", 200, 2_000))
-  bo = add_editor(chief, volume, "Bo", stretch_terms("D", "D", "", 100, 1_000))
-  (client, id) = invited("Dee")
-  chief.send(Server.plans.open(Seen.of(chief.send(Server.plans.get(volume)))))
-  Trio { chief, volume, cy, bo, dee: Editor { client, id, stretch: "" } }
-}
-
-// December is accepted for Bo, and for Cy unless `is_cy_late`.
-pub fn trio(is_cy_late: Bool = false) -> Trio {
-  team = fresh_trio()
-  team.accept(team.bo.hand_in("2026-12", 10, 100))
-  if not is_cy_late {
-    team.accept(team.cy.hand_in("2026-12", 50, 600, "A slow start."))
-  }
-
-  team
-}
-
-pub fn Trio.accept(self, report: Seen<ShownReport>) { @chief.send(Server.reports.accept(report)) }
-
-pub fn Trio.send_back(self, report: Seen<ShownReport>) {
+pub fn Team.send_back(self, report: Seen<ShownReport>) {
   @chief.send(Server.reports.send_back(report, "Recount."))
 }
 
-// The chief proposes that someone take over the stretch that began as Cy's.
-pub fn Trio.propose(self, successor: Editor, split: Split? = none) -> Text {
+// Proposes that someone take over the stretch that began as Cy's.
+pub fn Team.propose(self, successor: Editor, split: Split? = none) -> Text {
   @chief.send(Server.proposals.propose(@cy.stretch, successor.id, split))
 }
 
-// Each part's letters are written as "A–B" or "C".
-pub fn usual_split(
-  kept: Str = "A–B",
-  passed: Str = "C",
-  entries: Entries = 60,
-  lines: Lines = 560,
-) -> Split {
-  Split { kept: span(kept), passed: span(passed), entries, lines }
+// ## What everyone sees
+
+fn Team.shown_stretches(self) -> List<ShownStretch> {
+  @chief.send(Server.volumes.get(@volume)).stretches
 }
 
-fn span(label: Str) -> Span {
-  (first, last) = label.cut_text("–")
-  Span { first, last: last else first }
+pub fn Team.stretch(self, letters: Str) -> ShownStretch {
+  @shown_stretches().first_where(it => it.span.label() == letters) else panic("not listed")
 }
-
-pub fn Trio.stretch(self, label: Str) -> ShownStretch {
-  stretches = @chief.send(Server.volumes.get(@volume)).stretches
-  stretches.first_where(it => it.span.label() == label) else panic("not listed")
-}
-
-pub fn Editor.agree(self, proposal: Str) { @client.send(Server.proposals.agree(proposal)) }
-
-pub fn Editor.on(self, stretch: Str) -> Editor { Editor { ..self, stretch } }
 
 // Each stretch's letters, editor, entries and allowance.
-pub fn Trio.stretches(self) -> List<Text> {
-  @chief.send(Server.volumes.get(@volume)).stretches.map(it => {
+pub fn Team.stretches(self) -> List<Text> {
+  @shown_stretches().map(it => {
     "{it.span.label()} {it.editor} {it.room.entries} {it.room.allowance}"
   })
 }
 
-pub fn Trio.history(self) -> List<Text> {
+// In the order of the stretches' letters.
+pub fn Team.allowances(self) -> List<Int> { @shown_stretches().map(it => it.room.allowance) }
+
+pub fn Team.history(self) -> List<Text> {
   @bo.client.send(Server.history.list(@volume)).map(it => it.text)
 }
 
 // The lines of a stretch's account, down to its allowance.
-pub fn Trio.account(self, label: Str) -> List<Text> {
-  tab = @dee.client.open_tab("/stretches/{@stretch(label).id}")
+pub fn Team.account(self, letters: Str) -> List<Text> {
+  tab = @dee.client.open_tab("/stretches/{@stretch(letters).id}")
   lines = tab.texts(css(".ledger dt, .ledger dd")).chunks(2).map(it => it.join(" | "))
   lines[..lines.size - 4]
 }

@@ -3,10 +3,10 @@ import test_tabs { css }
 import server/scenarios { TestClient, kill, start }
 import ./account { signed_in }
 import ./main { play }
-import ./people { invited }
+import ./people
 import ./requests
 import ./stretches
-import ./team { Editor, Pair, pair, set_clock }
+import ./team { Editor, Team, halves, set_clock }
 
 with scenarios
 
@@ -20,9 +20,9 @@ fn take_from(chief: TestClient, editor: Editor, successor_id: Str) {
 
 test "a chief who takes a stretch can't give its lines, but its editor can once it's back" {
   play(() => {
-    team = pair()
-    Pair { chief, cy, bo, .. } = team
-    (request, borrower) = (bo.ask(cy, 600), team.chief_on_a())
+    team = halves()
+    Team { chief, cy, bo, .. } = team
+    (request, borrower) = (bo.ask(cy, 600), team.chief_on(team.cy.stretch))
     take_from(chief, cy, borrower.id)
     chief.send(Server.stretches.revise_entries(cy.stretch, Seen.of(100), 1))
     expect borrower.give(request, 1) fails e and e.message == nothing_yet
@@ -37,29 +37,29 @@ test "a chief who takes a stretch can't give its lines, but its editor can once 
 
 test "a successor waits for 30 days from when the stretch was taken" with test_tabs {
   play(() => {
-    team = pair()
-    Pair { chief, cy, bo, .. } = team
-    (request, (_, dee_id)) = (bo.ask(cy, 600), invited("Dee"))
-    take_from(chief, cy, team.chief_on_a().id)
+    team = halves()
+    Team { chief, cy, bo, .. } = team
+    request = bo.ask(cy, 600)
+    take_from(chief, cy, team.chief_on(team.cy.stretch).id)
     set_clock("2027-01-09T12:00:00Z")
-    chief.send(Server.stretches.hand_over(cy.stretch, dee_id))
+    chief.send(Server.stretches.hand_over(cy.stretch, team.dee.id))
     expect bo.client.open_tab("/").has_text(css(".request"), nothing_yet)
 
     set_clock("2027-02-01T12:00:00Z")
-    dee = Editor { client: signed_in("dee"), id: dee_id, stretch: cy.stretch }
+    dee = Editor { ..team.dee, client: signed_in("dee"), stretch: cy.stretch }
     _ = dee.hand_in("2027-01", 0, 0)
     set_clock("2027-02-07T11:59:00Z")
     expect dee.give(request, 600) fails e and e.message == nothing_yet
     set_clock("2027-02-07T12:00:01Z")  // The scene took most of a second to reach the handover.
     dee.give(request, 600)
-    expect team.allowances() == [400, 1_600]
+    expect Team { ..team, chief: signed_in("chief") }.allowances() == [400, 1_600]
   })
 }
 
 test "a chief who hands over their own stretch starts no wait" {
   play(() => {
-    team = pair(is_chiefs: true)
-    Pair { chief, cy, bo, .. } = team
+    team = halves(is_chiefs: true)
+    Team { chief, cy, bo, .. } = team
     chief.send(Server.stretches.hand_over(cy.stretch, cy.id))
     cy.give(bo.ask(cy, 600), 600)
     expect team.allowances() == [400, 1_600]
@@ -68,22 +68,22 @@ test "a chief who hands over their own stretch starts no wait" {
 
 test "a stretch that has been taken can't be asked, even if it was the chief's before" {
   play(() => {
-    team = pair(is_chiefs: true)
-    Pair { chief, cy, bo, .. } = team
+    team = halves(is_chiefs: true)
+    Team { chief, cy, bo, .. } = team
     chief.send(Server.stretches.hand_over(cy.stretch, cy.id))
-    take_from(chief, cy, team.chief_on_a().id)
+    take_from(chief, cy, team.chief_on(team.cy.stretch).id)
     expect bo.ask(cy, 600) fails e and e.message == nothing_yet
   })
 }
 
 test "each taking starts a wait of its own, which binds even an earlier editor" {
   play(() => {
-    Pair { chief, cy, bo, .. } = pair()
-    (request, (_, dee_id)) = (bo.ask(cy, 600), invited("Dee"))
-    take_from(chief, cy, dee_id)
+    Team { chief, cy, bo, dee, .. } = halves()
+    request = bo.ask(cy, 600)
+    take_from(chief, cy, dee.id)
     set_clock("2027-01-20T08:30:00Z")
     chief.send(Server.people.set_disabled(cy.id, false))
-    take_from(chief, Editor { ..cy, id: dee_id }, each(cy.id, bo.id))
+    take_from(chief, dee.on(cy.stretch), each(cy.id, bo.id))
     editor = signed_in(chief.send(Server.stretches.get(cy.stretch)).stretch.editor)
     expect editor.send(Server.requests.give(request, 1, "")) fails e
       and e.message.ends_with("until 19 February 2027, 08:30 UTC.")
@@ -92,9 +92,9 @@ test "each taking starts a wait of its own, which binds even an earlier editor" 
 
 test "a stretch that's waiting can still report, receive lines and decline, even after a restart" {
   play(() => {
-    team = pair()
-    Pair { chief, cy, bo, .. } = team
-    (request, borrower) = (bo.ask(cy, 600), team.chief_on_a())
+    team = halves()
+    Team { chief, cy, bo, .. } = team
+    (request, borrower) = (bo.ask(cy, 600), team.chief_on(team.cy.stretch))
     take_from(chief, cy, borrower.id)
     kill()
     start([])
@@ -111,10 +111,10 @@ test "a stretch that's waiting can still report, receive lines and decline, even
 test "every screen that says what a stretch can give says that it's waiting, until it's back"
     with test_tabs {
   play(() => {
-    team = pair()
-    Pair { chief, volume, cy, bo } = team
+    team = halves()
+    Team { chief, volume, cy, bo, .. } = team
     _ = bo.ask(cy, 600)
-    take_from(chief, cy, team.chief_on_a().id)
+    take_from(chief, cy, team.chief_on(team.cy.stretch).id)
     office = chief.open_tab("/")
     expect office.texts(css(".request button")) == ["Decline"] and office.is_visible(nothing_yet)
 
