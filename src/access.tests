@@ -11,7 +11,7 @@ import ./plans { Plan, PlannedStretch }
 import ./proposals
 import ./reports
 import ./requests
-import ./team { Editor, Team, at_work, stretch_terms, usual_split, volume_terms }
+import ./team { Editor, Team, at_work, open_volume, stretch_terms, usual_split, volume_terms }
 import ./stretches
 import ./volumes
 
@@ -201,8 +201,8 @@ fn pry(editor: Editor, team: Team, plan: Plan) {
   }
 
   // These get past the access checks, since the stretch is the editor's own.
-  editor.client.send(Server.reports.correct(editor.hand_in("2027-02", 1, 9), figures, ""))
-  editor.client.send(Server.reports.withdraw(editor.report("2027-02")))
+  _ = editor.hand_in("2027-02", 1, 9)
+  editor.withdraw(editor.correct("2027-02", 8, 80))
 }
 
 // Gives someone a volume with two stretches, and has them do all that an editor can in it.
@@ -214,13 +214,13 @@ fn busy_editor(name: Str) -> Editor {
     Editor { client, id, stretch: chief.send(Server.plans.add_stretch(volume, terms)) }
   }) else panic("there are two letters")
 
-  chief.send(Server.plans.open(Seen.of(chief.send(Server.plans.get(volume)))))
+  open_volume(chief, volume)
 
   // A note of one word would be taken for an id.
   note = "This is what {name} wrote."
-  client.send(Server.reports.withdraw(asker.hand_in("2027-01", 1, 10, note)))
-  report = asker.hand_in("2027-02", 1, 10, note)
-  client.send(Server.reports.correct(report, Figures { entries: 2, lines: 20 }, note))
+  asker.withdraw(asker.hand_in("2027-01", 1, 10, note))
+  _ = asker.hand_in("2027-02", 1, 10, note)
+  _ = asker.correct("2027-02", 2, 20, note)
   chief.send(Server.reports.accept(giver.hand_in("2027-01", 99, 2_500, note)))
   chief.send(Server.reports.accept(asker.hand_in("2026-11", 5, 50, note)))
   chief.send(Server.reports.send_back(asker.report("2026-11"), note))
@@ -302,7 +302,7 @@ fn manage_the_team(chief: TestClient, name: Str, successor_id: Str) {
   volume = chief.send(Server.plans.add(VolumeTerms { ..volume_terms(), total: 200 }))
   stretch = chief.send(Server.plans.add_stretch(volume, stretch_terms("F", "F", gone)))
   _ = chief.send(Server.plans.add_stretch(volume, stretch_terms("G", "G", gone)))
-  chief.send(Server.plans.open(Seen.of(chief.send(Server.plans.get(volume)))))
+  open_volume(chief, volume)
 
   _ = chief.send(Server.proposals.propose(stretch, successor_id, none))  // The handover ends this.
   chief.send(Server.people.set_role(gone, :chief))

@@ -82,12 +82,13 @@ test "a plan is edited, and not corrected" {
 
 test "any stretch's report holds the first month back, until it's withdrawn" {
   play(() => {
-    Team { chief, volume, cy, bo, .. } = halves(first_month: "2026-10")
+    team = halves(first_month: "2026-10")
+    Team { chief, volume, cy, bo, .. } = team
     _ = cy.hand_in("2026-12", 1, 9)
-    chief.send(Server.reports.send_back(bo.hand_in("2026-11", 0, 0), "Recount."))
+    team.send_back(bo.hand_in("2026-11", 0, 0))
     later = Server.volumes.correct(volume, edit_to("Volume I", "2026-12", from: "2026-10"))
     expect chief.send(later) fails e and e.message.contains("a report for November 2026")
-    bo.client.send(Server.reports.withdraw(bo.report("2026-11")))
+    bo.withdraw(bo.report("2026-11"))
     _ = chief.send(later)
   })
 }

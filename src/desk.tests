@@ -1,6 +1,5 @@
 import test_tabs { css }
 import server/scenarios { becomes_true }
-import ../share/terms { Figures }
 import ./account { joined, signed_in }
 import ./main { play }
 import ./team { Team, at_work, under_way }
@@ -38,9 +37,7 @@ test "Accept is stopped once if the figures change under the chief's eyes" with 
   play(() => {
     Team { chief, bo, .. } = under_way()
     tab = chief.open_tab("/")
-    bo.client.send(
-      Server.reports.correct(bo.report("2027-02"), Figures { entries: 20, lines: 1_500 }, "")
-    )
+    _ = bo.correct("2027-02", 20, 1_500)
     expect becomes_true(15s, () => tab.is_visible("20 entries in 1,500 lines, or 75.0 each"))
     tab.click("Accept C, February 2027")
     expect tab.has_text(css("body"), "has changed since")
@@ -53,8 +50,9 @@ test "Accept is stopped once if the figures change under the chief's eyes" with 
 test "an editor's desk has their returned reports, their requests and their stretch"
     with test_tabs {
   play(() => {
-    Team { chief, ann, bo, cy, .. } = under_way()
-    chief.send(Server.reports.send_back(bo.report("2027-02"), "Recount."))
+    team = under_way()
+    Team { ann, bo, cy, .. } = team
+    team.send_back(bo.report("2027-02"))
     _ = (ann.ask(bo, 100), bo.ask(cy, 20), ann.ask(cy, 3), ann.hand_in("2027-02", 1, 9))
     tab = bo.client.open_tab("/")
     expect tab.texts(css("h2, h3")) == [

@@ -5,9 +5,7 @@ import ./desk
 import ./main { play }
 import ./reports
 import ./requests
-import ./stretches
 import ./team { Team, halves, set_clock }
-import ./people
 
 with scenarios
 
@@ -19,7 +17,7 @@ test "a stretch gives nothing while last month's report is due" {
     Team { cy, bo, .. } = team
     request = bo.ask(cy, 600)
     expect cy.give(request, 1) fails e and e.message == december_first
-    cy.client.send(Server.reports.withdraw(cy.hand_in("2026-12", 10, 200)))
+    cy.withdraw(cy.hand_in("2026-12", 10, 200))
     expect cy.give(request, 1) fails e and e.message == december_first
 
     _ = cy.hand_in("2026-12", 10, 200)
@@ -44,8 +42,9 @@ test "a report falls due at midnight in UTC, and only last month's will do" {
 
 test "a returned report will do, an older month can be missing, and a finished stretch owes none" {
   play(() => {
-    Team { chief, cy, bo, .. } = halves(first_month: "2026-10")
-    chief.send(Server.reports.send_back(cy.hand_in("2026-12", 10, 200), "Recount."))
+    team = halves(first_month: "2026-10")
+    Team { cy, bo, .. } = team
+    team.send_back(cy.hand_in("2026-12", 10, 200))
     cy.give(bo.ask(cy, 1), 1)
     _ = bo.hand_in("2026-10", 100, 400)
     bo.give(cy.ask(bo, 1), 1)
@@ -91,8 +90,9 @@ test "the giver is told which month to hand in, in place of the button that give
 test "a due report waits on its own editor's desk, and is marked in the volume's table"
     with test_tabs {
   play(() => {
-    Team { chief, volume, cy, bo, .. } = halves(first_month: "2026-12")
-    chief.send(Server.reports.accept(bo.hand_in("2026-12", 10, 100)))
+    team = halves(first_month: "2026-12")
+    Team { chief, volume, cy, bo, .. } = team
+    team.accept(bo.hand_in("2026-12", 10, 100))
     tab = cy.client.open_tab("/")
     expect tab.is_visible("1 thing is waiting for you.") and tab.texts(css("nav .badge")) == ["1"]
     expect [chief, bo.client].map(it => it.send(Server.desk.waiting_count())) == [0, 0]
@@ -108,9 +108,9 @@ test "a due report waits on its own editor's desk, and is marked in the volume's
 
 test "each of a person's due reports is counted" {
   play(() => {
-    Team { chief, cy, bo, .. } = halves(first_month: "2026-12")
-    chief.send(Server.people.set_disabled(bo.id, true))
-    chief.send(Server.stretches.hand_over(bo.stretch, cy.id))
+    team = halves(first_month: "2026-12")
+    Team { cy, bo, .. } = team
+    team.take_from(bo, cy.id)
     expect cy.client.send(Server.desk.waiting_count()) == 2
   })
 }

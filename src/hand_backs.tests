@@ -1,15 +1,13 @@
 import tasks
-import test_tabs { BrowserTab, css }
-import server/scenarios { TestClient, becomes_true, kill, start, wait }
+import test_tabs { css }
+import server/scenarios { becomes_true, kill, start, wait }
 import ../share/wording
 import ./account { signed_in }
 import ./desk
 import ./history
 import ./main { play }
-import ./people
 import ./proposals
 import ./requests
-import ./stretches
 import ./team { Editor, Team, december_accepted, set_clock, usual_split }
 
 with scenarios
@@ -238,11 +236,10 @@ test "a gift goes back years later, once its receiver has no report due, even if
 test "a stretch that was taken hands nothing back for 30 days, but can have lines handed back" {
   play(() => {
     (team, gift) = after_gift()
-    Team { chief, cy, bo, dee, .. } = team
+    Team { cy, bo, dee, .. } = team
     returned_favor = cy.ask(bo, 50)
     bo.give(returned_favor, 50)
-    chief.send(Server.people.set_disabled(bo.id, true))
-    chief.send(Server.stretches.hand_over(bo.stretch, dee.id))
+    team.take_from(bo, dee.id)
     cy.hand_back(returned_favor, 50)
 
     set_clock("2027-02-07T11:59:00Z")
@@ -260,15 +257,10 @@ test "a stretch that was taken hands nothing back for 30 days, but can have line
 
 const its_button = "Hand back the gift of 300 lines from A–C"
 
-// D's requests, as this person sees them.
-fn Team.requests_tab(self, client: TestClient, browser: Str = "") -> BrowserTab {
-  client.open_tab("/stretches/{@bo.stretch}?show=requests", browser: browser)
-}
-
 test "the form offers the whole gift, and the request then shows both figures" with test_tabs {
   play(() => {
     (team, _) = after_gift()
-    tab = team.requests_tab(team.bo.client)
+    tab = team.bo.requests_tab()
     expect tab.texts(css(".request button")) == ["Hand back"]
     tab.click(its_button)
     expect tab.value("Lines to hand back") == "300" and tab.count(css("dialog .alert")) == 0
@@ -356,8 +348,7 @@ test "only a gift has the button, and only for its stretch's present editor" wit
     Team { chief, cy, bo, dee, .. } = team
     cy.client.send(Server.requests.decline(bo.ask(cy, 10), ""))
     bo.client.send(Server.requests.withdraw(bo.ask(cy, 10)))
-    people = [chief, cy.client, bo.client, dee.client]
-    tabs = List.filled_by(people.size, i => team.requests_tab(people[i], "{i}"))
+    tabs = [team.chief_as_editor(), cy, bo, dee].map(it => it.on(bo.stretch).requests_tab())
     expect tabs.map(it => it.count(css(".request"))) == [3, 3, 3, 0]
     expect tabs.map(it => it.count(css(".request button"))) == [0, 0, 1, 0]
 
@@ -370,7 +361,7 @@ test "only a gift has the button, and only for its stretch's present editor" wit
 test "an editor who hands back from two tabs is told why one is refused" with test_tabs {
   play(() => {
     (team, _) = after_gift()
-    (first, second) = (team.requests_tab(team.bo.client), team.requests_tab(team.bo.client))
+    (first, second) = (team.bo.requests_tab(), team.bo.requests_tab())
     for (tab, lines) in [(first, "120"), (second, "200")] {
       tab.click(its_button)
       tab.type("Lines to hand back", lines)
@@ -387,10 +378,9 @@ test "an editor who hands back from two tabs is told why one is refused" with te
 test "an old gift still has its button, and the form says what's in the way" with test_tabs {
   play(() => {
     (team, _) = after_gift()
-    Team { dee, .. } = team
     set_clock("2028-01-08T12:00:00Z")
-    (chief, bo) = (signed_in("chief"), Editor { ..team.bo, client: signed_in("bo") })
-    tab = team.requests_tab(bo.client)
+    bo = Editor { ..team.bo, client: signed_in("bo") }
+    tab = bo.requests_tab()
     tab.click(its_button)
     expect tab.texts(css("dialog .alert"))
       == ["Hand in your report for December 2027 before you give lines."]
@@ -402,9 +392,8 @@ test "an old gift still has its button, and the form says what's in the way" wit
     )
     expect tab.value("Lines to hand back") == "300"
 
-    chief.send(Server.people.set_disabled(bo.id, true))
-    chief.send(Server.stretches.hand_over(bo.stretch, dee.id))
-    successors = team.requests_tab(signed_in("dee"), "dee")
+    Team { ..team, chief: signed_in("chief") }.take_from(bo, team.dee.id)
+    successors = Editor { ..team.dee, client: signed_in("dee"), stretch: bo.stretch }.requests_tab()
     successors.click(its_button)
     expect successors.has_text(css("dialog .alert"), "nothing until 7 February 2028, 12:00 UTC.")
   })

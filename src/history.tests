@@ -2,7 +2,6 @@ import calls { Seen }
 import tasks
 import test_tabs { css }
 import server/scenarios { kill, start }
-import ../share/terms { Figures }
 import ./main { play }
 import ./proposals
 import ./reports
@@ -15,11 +14,11 @@ with scenarios
 test "the return of an accepted report goes in the history, without its reason, and stays" {
   play(() => {
     team = halves(is_chiefs: true)
-    Team { chief, volume, bo, .. } = team
-    own = team.chief_on(team.cy.stretch)
-    chief.send(Server.reports.accept(own.hand_in("2027-01", 100, 100)))
+    Team { volume, bo, .. } = team
+    own = team.chief_as_editor().on(team.cy.stretch)
+    team.accept(own.hand_in("2027-01", 100, 100))
     own.give(bo.ask(own, 900), 900)
-    chief.send(Server.reports.send_back(own.report("2027-01"), "recount"))
+    team.send_back(own.report("2027-01"), "recount")
 
     events = bo.client.send(Server.history.list(volume))
     expect events.map(it => it.text) == [
@@ -28,26 +27,22 @@ test "the return of an accepted report goes in the history, without its reason, 
     ]
     expect not bo.client.post_call(Server.history.list(volume)).contains("recount")
 
-    chief.send(
-      Server.reports.correct(own.report("2027-01"), Figures { entries: 10, lines: 50 }, "")
-    )
+    _ = own.correct("2027-01", 10, 50)
     expect bo.client.send(Server.history.list(volume)) == events
-    chief.send(Server.reports.send_back(bo.hand_in("2027-01", 5, 50), "recount"))
+    team.send_back(bo.hand_in("2027-01", 5, 50), "recount")
     expect bo.client.send(Server.history.list(volume)) == events
   })
 }
 
 test "each return has its own record, which outlasts a restart and the report itself" {
   play(() => {
-    Team { chief, cy, bo, .. } = halves()
-    chief.send(Server.reports.accept(cy.hand_in("2027-01", 1, 9)))
-    chief.send(Server.reports.send_back(cy.report("2027-01"), "recount"))
-    cy.client.send(
-      Server.reports.correct(cy.report("2027-01"), Figures { entries: 0, lines: 0 }, "")
-    )
-    chief.send(Server.reports.accept(cy.report("2027-01")))
-    chief.send(Server.reports.send_back(cy.report("2027-01"), "recount"))
-    cy.client.send(Server.reports.withdraw(cy.report("2027-01")))  // It holds no lines.
+    team = halves()
+    Team { cy, bo, .. } = team
+    team.accept(cy.hand_in("2027-01", 1, 9))
+    team.send_back(cy.report("2027-01"), "recount")
+    team.accept(cy.correct("2027-01", 0, 0))
+    team.send_back(cy.report("2027-01"), "recount")
+    cy.withdraw(cy.report("2027-01"))  // It holds no lines.
     kill()
     start([])
 
@@ -62,8 +57,9 @@ test "each return has its own record, which outlasts a restart and the report it
 test "a chief is told that a return will be on record, and the team sees when it was"
     with test_tabs {
   play(() => {
-    Team { chief, volume, cy, bo, .. } = halves()
-    chief.send(Server.reports.accept(cy.hand_in("2027-01", 10, 120)))
+    team = halves()
+    Team { chief, volume, cy, bo, .. } = team
+    team.accept(cy.hand_in("2027-01", 10, 120))
     set_clock("2027-01-09T15:04:00Z")
     office = chief.open_tab("/stretches/{cy.stretch}")
     office.click("Return A, January 2027")
@@ -117,7 +113,7 @@ test "every kind of event keeps the letters that its stretches had then" {
     bo.give(cy.ask(bo, 5), 5)
     cy.agree(team.propose(dee, usual_split()))
     cy.give(request, 7)
-    chief.send(Server.reports.send_back(cy.report("2026-12"), "Recount."))
+    team.send_back(cy.report("2026-12"))
     cy.agree(team.propose(cy, usual_split(kept: "B", passed: "A", entries: 1, lines: 4)))
     chief.send(Server.stretches.revise_entries(cy.stretch, Seen.of(140), 139))
     expect team.history().reversed() == [

@@ -7,19 +7,15 @@ import test_tabs { BrowserTab, css }
 import server/scenarios { kill, start }
 import ../share/alphabet { Span }
 import ../share/split { Split }
-import ../share/terms { Entries, Figures, Lines, VolumeTerms }
+import ../share/terms { VolumeTerms }
 import ../share/wording
-import ./account { signed_in }
 import ./history
 import ./main { play }
-import ./people { invited }
-import ./plans
 import ./proposals
-import ./reports
 import ./requests
 import ./rows { ReportStatus }
 import ./stretches
-import ./team { Editor, stretch_terms, volume_terms }
+import ./team { Editor, Team, open_volume, read_account, volume_terms, with_empty_plan }
 import ./volumes { ShownStretch }
 
 const minimum = 2
@@ -230,29 +226,29 @@ fn take_in_model(edit model: List<PlainStretch>, step: Step) -> Bool {
   is_allowed and own.makes_sense()
 }
 
+// The model numbers the editors as `names` does.
+fn Team.editor(self, number: Int) -> Editor {
+  if number == 0 { @ann } else { @bo }
+}
+
 // The server's stretch for one of the model's, with its editor.
-fn on_server(people: [Editor], plain: PlainStretch) -> Editor {
-  editor = people[plain.editor]
+fn on_server(team: Team, plain: PlainStretch) -> Editor {
+  editor = team.editor(plain.editor)
   stretches = editor.client.send(Server.volumes.list())[0].stretches
   editor.on((stretches.first_where(it => it.span == plain.span()) else panic("not listed")).id)
 }
 
-fn take_on_server(
-  chief: scenarios.TestClient,
-  people: [Editor],
-  model: [PlainStretch],
-  step: Step,
-) {
+fn take_on_server(team: Team, model: [PlainStretch], step: Step) {
+  chief = team.chief
   Step { kind, who, month, entries, lines, .. } = step
-  (own, successor) = (on_server(people, model[who]), people[step.successor])
+  (own, successor) = (on_server(team, model[who]), team.editor(step.successor))
   match kind {
     :hand_in => _ = own.hand_in(month, entries, lines)
-    :correct =>
-      own.client.send(Server.reports.correct(own.report(month), Figures { entries, lines }, ""))
-    :withdraw => own.client.send(Server.reports.withdraw(own.report(month)))
-    :accept => chief.send(Server.reports.accept(own.report(month)))
-    :send_back => chief.send(Server.reports.send_back(own.report(month), "Recount."))
-    :ask => _ = own.ask(on_server(people, model[step.other]), lines)
+    :correct => _ = own.correct(month, entries, lines)
+    :withdraw => own.withdraw(own.report(month))
+    :accept => team.accept(own.report(month))
+    :send_back => team.send_back(own.report(month))
+    :ask => _ = own.ask(on_server(team, model[step.other]), lines)
     :give => own.give(request_to(own, model[step.other]), lines)
     :decline => own.client.send(Server.requests.decline(request_to(own, model[step.other]), ""))
     :hand_back => own.hand_back(last_gift_to(own, model[step.other]), lines)
@@ -294,16 +290,12 @@ fn new_model() -> List<PlainStretch> {
   [PlainStretch { editor: 0, letters: "abcd" }, PlainStretch { editor: 1, letters: "efgh" }]
 }
 
-fn open_small_volume(chief: scenarios.TestClient, model: [PlainStretch]) -> List<Editor> {
-  volume = chief.send(Server.plans.add(VolumeTerms { ..volume_terms(), total: 36, minimum }))
-  editors = model.map(plain => {
-    (client, id) = invited(names[plain.editor])
-    terms = stretch_terms(plain.span().first, plain.span().last, id, 4, 18)
-    Editor { client, id, stretch: chief.send(Server.plans.add_stretch(volume, terms)) }
-  })
-
-  chief.send(Server.plans.open(Seen.of(chief.send(Server.plans.get(volume)))))
-  editors
+// Ann and Bo have the stretches of a new model.
+fn small_volume() -> Team {
+  team = with_empty_plan(VolumeTerms { ..volume_terms(), total: 36, minimum })
+  _ = (team.assign(team.ann, "a–d", 4, 18), team.assign(team.bo, "e–h", 4, 18))
+  open_volume(team.chief, team.volume)
+  team
 }
 
 fn random_step(edit rng: random.Rng, kinds: [Kind], drawn_months: [Text], stretches: Int) -> Step {
@@ -331,8 +323,8 @@ fn random_step(edit rng: random.Rng, kinds: [Kind], drawn_months: [Text], stretc
 // Returns the model as it ends up.
 fn compare(seed: u8, kinds: [Kind], drawn_months: [Text], steps: Int) -> List<PlainStretch> {
   var model = new_model()
-  chief = signed_in("chief")
-  editors = open_small_volume(chief, model)
+  team = small_volume()
+  chief = team.chief
   var rng = random.new(seed), taken = Set<Kind>()
   for i in 0..steps {
     if i % 150 == 149 {
@@ -344,11 +336,11 @@ fn compare(seed: u8, kinds: [Kind], drawn_months: [Text], steps: Int) -> List<Pl
     if not can_be_sent(model, step) { continue }
     var next = copy model
     if take_in_model(edit next, step) {
-      expect take_on_server(chief, editors, model, step) succeeds
+      expect take_on_server(team, model, step) succeeds
       model = next
       taken.add(step.kind)
     } else {
-      expect take_on_server(chief, editors, model, step) fails e and e.kind is :invalid | :forbidden
+      expect take_on_server(team, model, step) fails e and e.kind is :invalid | :forbidden
     }
 
     shown = chief.send(Server.volumes.list())[0].stretches
@@ -364,7 +356,7 @@ fn compare(seed: u8, kinds: [Kind], drawn_months: [Text], steps: Int) -> List<Pl
   }
 
   for plain in model {
-    events = chief.send(Server.history.of_stretch(on_server(editors, plain).stretch)).reversed()
+    events = chief.send(Server.history.of_stretch(on_server(team, plain).stretch)).reversed()
     expect events.filter_map(it => it.text.cut_text("accepted with ").1.map(rest => Text(rest)))
       == plain.undone
   }
@@ -404,22 +396,21 @@ test "it also agrees with the model as gifts are handed back" with scenarios {
 
 // ## On the screens
 
-// Takes a run's allowed steps, and every so often calls `look` with the chief's tab, the editors
-// and the model.
-fn watch(seed: u8, look: fn(BrowserTab, [Editor], [PlainStretch])) {
+// Takes a run's allowed steps, and every so often calls `look` with the chief's tab, the team and
+// the model.
+fn watch(seed: u8, look: fn(BrowserTab, Team, [PlainStretch])) {
   var model = new_model(), rng = random.new(seed)
-  chief = signed_in("chief")
-  editors = open_small_volume(chief, model)
-  tab = chief.open_tab("/")
+  team = small_volume()
+  tab = team.chief.open_tab("/")
 
   // Those that change the figures are drawn more often.
   kinds = Kind.all + [Kind.accept, :ask, :give, :hand_back, :agree].flat_map(it => [it, it])
   for i in 0..800 {
-    if i % 40 == 0 { look(tab, editors, model) }
+    if i % 40 == 0 { look(tab, team, model) }
     step = random_step(edit rng, kinds, ["2027-02", this_month], model.size)
     var next = copy model
     if can_be_sent(model, step) and take_in_model(edit next, step) {
-      take_on_server(chief, editors, model, step)
+      take_on_server(team, model, step)
       model = next
     }
   }
@@ -453,12 +444,12 @@ test "a stretch's and a volume's average left come with the used lines that they
     with scenarios, test_tabs {
   set_time_limit(10m)
   seed = u8(each(1..=2))
-  play(() => watch(seed, (tab, editors, model) => {
+  play(() => watch(seed, (tab, team, model) => {
     var total = 0
     for plain in model {
       lines = plain.reports.values().filter(it => it.status is not :accepted).sum(it => it.used())
       total += lines
-      tab.visit("/stretches/{on_server(editors, plain).stretch}")
+      tab.visit("/stretches/{on_server(team, plain).stretch}")
       expect numbers(tab, ".verdict .caveat") == [lines].filter(it => it > 0)
     }
 
@@ -468,9 +459,10 @@ test "a stretch's and a volume's average left come with the used lines that they
 }
 
 // The lines of the account that come before its allowance, and the allowance.
-fn read_account(tab: BrowserTab) -> (List<(Text, Int)>, Int) {
-  rows = tab.texts(css(".ledger dt, .ledger dd")).chunks(2).map(it => {
-    (copy it[0], it[1].replace("−", "-").to_int() else panic("not a number"))
+fn in_figures(account: [Text]) -> (List<(Text, Int)>, Int) {
+  rows = account.map(line => {
+    (label, figure) = line.cut_text(" | ")
+    (Text(label), figure?.replace("−", "-").to_int() else panic("not a number"))
   })
 
   end = rows.find_where(((label, _)) => label == "Allowance") else panic("there's no allowance")
@@ -481,7 +473,7 @@ test "an account has what its stretch gave and gained, and adds up to its allowa
     with scenarios, test_tabs {
   set_time_limit(10m)
   seed = u8(each(1..=2))
-  play(() => watch(seed, (tab, editors, model) => {
+  play(() => watch(seed, (tab, team, model) => {
     for who, plain in model {
       given = model.flat_map(it => it.gifts).filter(it => it.giver == who)
       gifts: List<(Text, Int)> = [
@@ -489,8 +481,8 @@ test "an account has what its stretch gave and gained, and adds up to its allowa
         ("Gained from colleagues", plain.gifts.sum(it => it.lines - it.handed_back)),
       ]
 
-      tab.visit("/stretches/{on_server(editors, plain).stretch}")
-      (rows, allowance) = read_account(tab)
+      tab.visit("/stretches/{on_server(team, plain).stretch}")
+      (rows, allowance) = in_figures(read_account(tab))
       expect rows.filter(it => it.0.ends_with("colleagues")) == gifts.filter(it => it.1 != 0)
       expect allowance == plain.allowance
       expect if rows.is_empty() { allowance == 18 } else { rows.sum(it => it.1) == allowance }

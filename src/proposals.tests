@@ -4,9 +4,8 @@ import server/scenarios { becomes_true }
 import ./account { signed_in }
 import ./desk
 import ./main { play }
-import ./people { id_of, invited }
+import ./people { invited }
 import ./reports
-import ./stretches
 import ./team { Editor, Team, december_accepted, planning, set_clock }
 
 with scenarios
@@ -81,7 +80,7 @@ test "a stretch of a plan has no proposals" {
 test "a whole stretch goes even with a report due, and a chief answers for their own" {
   play(() => {
     team = december_accepted(is_cy_late: true)
-    chief = Editor { ..team.cy, client: team.chief, id: id_of(team.chief, "chief") }
+    chief = team.chief_as_editor()
     team.cy.agree(team.propose(chief))
     proposal = team.propose(team.dee)
     expect team.stretches()[0] == "A–C Chief editor 200 2000"
@@ -93,10 +92,9 @@ test "a whole stretch goes even with a report due, and a chief answers for their
 test "passing on a whole stretch doesn't end its wait" {
   play(() => {
     team = december_accepted()
-    Team { chief, cy, bo, dee, .. } = team
+    Team { cy, bo, dee, .. } = team
     request = bo.ask(cy, 100)
-    chief.send(Server.people.set_disabled(cy.id, true))
-    chief.send(Server.stretches.hand_over(cy.stretch, dee.id))
+    team.take_from(cy, dee.id)
     set_clock("2027-01-09T12:00:00Z")
     dee.agree(team.propose(bo))
     expect bo.give(request, 1) fails e and e.message.ends_with("7 February 2027, 12:00 UTC.")
@@ -110,8 +108,7 @@ test "a handover ends a proposal, even if the stretch comes back" {
     proposal = team.propose(dee)
     for (leaver, successor) in [(cy, bo), (bo, cy)] {
       chief.send(Server.people.set_disabled(successor.id, false))
-      chief.send(Server.people.set_disabled(leaver.id, true))
-      chief.send(Server.stretches.hand_over(cy.stretch, successor.id))
+      team.take_from(leaver.on(cy.stretch), successor.id)
     }
 
     expect signed_in("cy").send(Server.proposals.agree(proposal)) fails e
@@ -195,7 +192,7 @@ test "a chief proposes on the stretch's screen, and its editor agrees on their d
 test "a chief's proposal for their own stretch is on their desk once" with test_tabs {
   play(() => {
     team = december_accepted()
-    team.cy.agree(team.propose(Editor { ..team.cy, id: id_of(team.chief, "chief") }))
+    team.cy.agree(team.propose(team.chief_as_editor()))
     _ = team.propose(team.dee)
     tab = team.chief.open_tab("/")
     expect tab.texts(css(".proposal button")) == ["Withdraw", "Decline", "Agree"]

@@ -1,21 +1,20 @@
 import test_tabs { css }
 import server/scenarios { becomes_true, wait }
 import ./main { play }
-import ./team { Team, at_work, month, planning, under_way }
+import ./team { Team, at_work, month, planning, read_account, under_way }
 
 with scenarios
 
 test "a report is returned, corrected and accepted, and its remarks stay between those two" {
   play(() => {
-    Team { chief, ann, bo, .. } = at_work()
-    chief.send(Server.reports.send_back(ann.hand_in("2027-02", 30, 900, "Long ones."), "Recount."))
+    team = at_work()
+    Team { chief, ann, bo, .. } = team
+    team.send_back(ann.hand_in("2027-02", 30, 900, "Long ones."))
     expect ann.report("2027-02").value.status is :returned
 
-    figures = Figures { entries: 30, lines: 390 }
-    ann.client.send(Server.reports.correct(ann.report("2027-02"), figures, " "))
-    chief.send(Server.reports.accept(ann.report("2027-02")))
+    team.accept(ann.correct("2027-02", 30, 390, " "))
     accepted = ann.report("2027-02").value
-    expect accepted.status is :accepted and accepted.figures == figures
+    expect accepted.status is :accepted and accepted.figures == Figures { entries: 30, lines: 390 }
 
     for reader in [copy chief, copy ann.client] {
       remarks = copy reader.send(Server.reports.list(ann.stretch))[0].remarks
@@ -42,8 +41,8 @@ test "a report that can't be right is refused, with the reason" {
     expect ann.hand_in("2027-03", 9, 8) fails e and e.message.contains("swapped")
 
     // Lines that were used are recorded, even beyond the allowance.
-    last = ann.hand_in("2027-03", 10, 5_000)
-    ann.client.send(Server.reports.correct(last, Figures { entries: 10, lines: 10 }, ""))
+    _ = ann.hand_in("2027-03", 10, 5_000)
+    _ = ann.correct("2027-03", 10, 10)
   })
 }
 
@@ -74,57 +73,48 @@ test "only its editor hands in, corrects or withdraws a report, and only a chief
 
 test "a chief doesn't decide on a report that has been corrected or withdrawn since they saw it" {
   play(() => {
-    Team { chief, ann, .. } = at_work()
+    team = at_work()
+    ann = team.ann
     seen = ann.hand_in("2027-02", 30, 300)
-    ann.client.send(
-      Server.reports.correct(seen, Figures { entries: 30, lines: each(300, 3_000) }, "")
-    )
-    expect chief.send(Server.reports.accept(seen)) fails e and e.code == "changed_elsewhere"
-    expect chief.send(Server.reports.send_back(seen, "No.")) fails e
-      and e.code == "changed_elsewhere"
+    _ = ann.correct("2027-02", 30, each(300, 3_000))
+    expect team.accept(seen) fails e and e.code == "changed_elsewhere"
+    expect team.send_back(seen, "No.") fails e and e.code == "changed_elsewhere"
 
-    ann.client.send(Server.reports.withdraw(ann.report("2027-02")))
-    expect chief.send(Server.reports.accept(seen)) fails e
-      and e.message == "That report has been withdrawn."
+    ann.withdraw(ann.report("2027-02"))
+    expect team.accept(seen) fails e and e.message == "That report has been withdrawn."
     _ = ann.hand_in("2027-02", 300, 3_000)  // The month and its entries are free again.
   })
 }
 
 test "an accepted report can only be changed once the chief has returned it, with a reason" {
   play(() => {
-    Team { chief, ann, .. } = at_work()
-    chief.send(Server.reports.accept(ann.hand_in("2027-02", 30, 300)))
+    team = at_work()
+    ann = team.ann
+    team.accept(ann.hand_in("2027-02", 30, 300))
     seen = ann.report("2027-02")
-    expect ann.client.send(Server.reports.withdraw(seen)) fails e
-      and e.message.contains("ask the chief")
-    expect chief.send(Server.reports.accept(seen)) fails e
-      and e.message == "This report was already accepted."
-    expect chief.send(Server.reports.send_back(seen, " ")) fails e
-      and e.message == "Tell the editor what to change."
-    chief.send(Server.reports.send_back(seen, "That was January's."))
-    expect ann.client.send(Server.reports.withdraw(ann.report("2027-02"))) fails e
+    expect ann.withdraw(seen) fails e and e.message.contains("ask the chief")
+    expect team.accept(seen) fails e and e.message == "This report was already accepted."
+    expect team.send_back(seen, " ") fails e and e.message == "Tell the editor what to change."
+    team.send_back(seen, "That was January's.")
+    expect ann.withdraw(ann.report("2027-02")) fails e
       and e.message == "This report was returned, so correct it instead, to 0 if need be."
-    ann.client.send(
-      Server.reports.correct(ann.report("2027-02"), Figures { entries: 0, lines: 0 }, "")
-    )
+    _ = ann.correct("2027-02", 0, 0)
     _ = ann.hand_in("2027-01", 300, 3_000)  // Its entries are free again.
   })
 }
 
 test "an editor can't bury the chief in notes, and a full report can still be settled" {
   play(() => {
-    Team { chief, ann, .. } = at_work()
-    figures = ann.hand_in("2027-02", 30, 300, "Long ones.").value.figures
-    for _ in 1..20 {
-      ann.client.send(Server.reports.correct(ann.report("2027-02"), figures, "And another thing."))
-    }
+    team = at_work()
+    Team { chief, ann, .. } = team
+    _ = ann.hand_in("2027-02", 30, 300, "Long ones.")
+    for _ in 1..20 { _ = ann.correct("2027-02", 30, 300, "And another thing.") }
 
-    expect ann.client.send(Server.reports.correct(ann.report("2027-02"), figures, "More.")) fails e
+    expect ann.correct("2027-02", 30, 300, "More.") fails e
       and e.message == "This report has no room for more notes. Hand it in without one."
 
-    chief.send(Server.reports.send_back(ann.report("2027-02"), "Recount."))
-    ann.client.send(Server.reports.correct(ann.report("2027-02"), figures, " "))
-    chief.send(Server.reports.accept(ann.report("2027-02")))
+    team.send_back(ann.report("2027-02"))
+    team.accept(ann.correct("2027-02", 30, 300, " "))
     expect chief.send(Server.reports.list(ann.stretch))[0].remarks.size == 21
   })
 }
@@ -189,8 +179,9 @@ test "a refusal keeps what was typed, and a report is handed in once on a bad ne
 test "a report that was accepted once says what it holds, and can only be corrected"
     with test_tabs {
   play(() => {
-    Team { chief, bo, .. } = under_way()
-    chief.send(Server.reports.send_back(bo.report("2027-01"), "Recount."))
+    team = under_way()
+    bo = team.bo
+    team.send_back(bo.report("2027-01"))
     tab = bo.client.open_tab("/stretches/{bo.stretch}")
     expect tab.is_visible("Withdraw C, February 2027")
       and not tab.is_visible("Withdraw C, January 2027")
@@ -199,7 +190,13 @@ test "a report that was accepted once says what it holds, and can only be correc
     tab.click("Hand in again")
     expect tab.is_visible("50 entries in 100 lines, or 2.0 each")
     expect tab.is_visible("Until it's accepted, this counts as at least 300 lines used.")
-    expect tab.texts(css(".ledger dd")) == ["2,000", "0", "−450", "−1,000", "550"]
+    expect read_account(tab) == [
+      "Allowance | 2,000",
+      "Used, in 0 entries | 0",
+      "Handed in, not yet accepted | −450",
+      "Reserved: 4 each for 250 entries | −1,000",
+      "The most that can be given | 550",
+    ]
   })
 }
 

@@ -1,10 +1,9 @@
-import calls { Seen }
+import calls
 import tasks
-import test_tabs { BrowserTab, css }
+import test_tabs { css }
 import server/scenarios { becomes_true, kill, start, wait }
-import ../share/terms { Figures }
 import ./main { play }
-import ./team { Editor, Team, at_work, stretch_terms, under_way, volume_terms }
+import ./team { Team, at_work, open_volume, stretch_terms, under_way, volume_terms }
 import ./plans
 import ./stretches
 import ./history
@@ -79,9 +78,9 @@ test "lines are only asked of another stretch in the same volume that can spare 
     sequel = chief.send(Server.plans.add(volume_terms()))
     stretch =
       chief.send(Server.plans.add_stretch(sequel, stretch_terms("F", "G", bo.id, 10, 6_000)))
-    chief.send(Server.plans.open(Seen.of(chief.send(Server.plans.get(sequel)))))
+    open_volume(chief, sequel)
 
-    expect ann.ask(Editor { ..bo, stretch }, 5) fails e and e.message.contains("same volume")
+    expect ann.ask(bo.on(stretch), 5) fails e and e.message.contains("same volume")
     expect ann.ask(ann, 5) fails e and e.message.contains("another stretch")
     expect ann.ask(bo, 1_001) fails e and e.message == "Bo has 1,000 lines to spare."
   })
@@ -89,16 +88,16 @@ test "lines are only asked of another stretch in the same volume that can spare 
 
 test "lines that were used after the request came can't be given, whatever the chief has said" {
   play(() => {
-    Team { chief, ann, bo, .. } = at_work()
+    team = at_work()
+    Team { ann, bo, .. } = team
     request = ann.ask(bo, 1_000)
     report = bo.hand_in("2027-02", 50, 700)
     expect bo.give(request, 301) fails e and e.message.contains("You have 300 lines to spare.")
-    chief.send(Server.reports.send_back(report, "Recount."))
+    team.send_back(report)
     expect bo.give(request, 301) fails e and e.message.contains("You have 300 lines to spare.")
 
     // Accepting the 50 entries frees the 200 lines that were reserved for them.
-    bo.client.send(Server.reports.correct(bo.report("2027-02"), report.value.figures, ""))
-    chief.send(Server.reports.accept(bo.report("2027-02")))
+    team.accept(bo.correct("2027-02", 50, 700))
     expect bo.give(request, 501) fails e and e.message.contains("You have 500 lines to spare.")
     bo.give(request, 500)
   })
@@ -107,18 +106,17 @@ test "lines that were used after the request came can't be given, whatever the c
 test "lines that were accepted can't be freed for giving by redoing a returned report" {
   play(() => {
     team = at_work()
-    Team { chief, ann, cy, .. } = team
+    Team { ann, cy, .. } = team
     request = ann.ask(cy, 600)
     team.accept(cy.hand_in("2027-02", 30, 800))
     expect cy.give(request, 1) fails e and e.message.contains("You have 0 lines to spare.")
 
     // A second return, of the lower figures, mustn't forget the first.
     for _ in 0..2 {
-      chief.send(Server.reports.send_back(cy.report("2027-02"), "Recount."))
-      expect cy.client.send(Server.reports.withdraw(cy.report("2027-02"))) fails e
+      team.send_back(cy.report("2027-02"))
+      expect cy.withdraw(cy.report("2027-02")) fails e
         and e.message.contains("This report was returned")
-      nothing = Figures { entries: 0, lines: 0 }
-      cy.client.send(Server.reports.correct(cy.report("2027-02"), nothing, ""))
+      _ = cy.correct("2027-02", 0, 0)
       expect cy.give(request, 1) fails e and e.message.contains("You have 0 lines to spare.")
     }
 
@@ -133,7 +131,7 @@ test "withdrawing an older report that was never accepted or returned frees its 
     team = at_work()
     team.cy.catch_up()
     request = team.ann.ask(team.cy, 600)
-    team.cy.client.send(Server.reports.withdraw(team.cy.hand_in("2027-01", 30, 800)))
+    team.cy.withdraw(team.cy.hand_in("2027-01", 30, 800))
     team.cy.give(request, 600)
     _ = team.cy.hand_in("2027-01", 30, 800)
     expect team.allowances() == [3_600, 2_000, 400]
@@ -147,11 +145,8 @@ test "a report that's accepted and then undone frees reserved lines, and both st
     Team { chief, ann, cy, .. } = team
     team.accept(cy.hand_in("2027-02", 80, 80))
     cy.give(ann.ask(cy, 920), 920)
-    chief.send(Server.reports.send_back(cy.report("2027-02"), "Those aren't written."))
-    cy.client.send(
-      Server.reports.correct(cy.report("2027-02"), Figures { entries: 0, lines: 0 }, "")
-    )
-    team.accept(cy.report("2027-02"))
+    team.send_back(cy.report("2027-02"), "Those aren't written.")
+    team.accept(cy.correct("2027-02", 0, 0))
 
     room = chief.send(Server.stretches.get(cy.stretch)).stretch.room
     expect room.allowance == 80 and room.reserved() == 320
@@ -209,17 +204,10 @@ test "lines move once, even if the server crashes or its disk fails" {
 
 // ## Through the page
 
-fn requests_tab(editor: Editor, browser: Str = "") -> BrowserTab {
-  editor.client.open_tab(
-    "/stretches/{editor.stretch}?show=requests",
-    browser: "{editor.id}{browser}",
-  )
-}
-
 test "an editor asks for lines, and a colleague sees the effect and gives some" with test_tabs {
   play(() => {
     team = under_way()
-    tab = requests_tab(team.ann)
+    tab = team.ann.requests_tab()
     tab.click("Ask for lines")
     expect tab.texts(css(".givers small")) == ["Can give 750", "Can give 680"]
     tab.click("C, Bo")
@@ -233,7 +221,7 @@ test "an editor asks for lines, and a colleague sees the effect and gives some" 
     ]
     tab.click("Ask")
 
-    bos = requests_tab(team.bo)
+    bos = team.bo.requests_tab()
     expect bos.is_visible("600 lines from C to A–B") and bos.is_visible("“Be” is long.")
     bos.click("Give lines to A–B")
     expect bos.value("Lines to give") == "600" and bos.is_visible("100 lines over")
@@ -254,7 +242,7 @@ test "an editor who answers two requests on two devices is told why one is refus
     team = at_work()
     team.bo.catch_up()
     _ = (team.ann.ask(team.bo, 700), team.cy.ask(team.bo, 600))
-    (laptop, phone) = (requests_tab(team.bo), requests_tab(team.bo, "phone"))
+    (laptop, phone) = (team.bo.requests_tab(), team.bo.requests_tab("phone"))
     laptop.click("Give lines to A–B")
     phone.click("Give lines to D–E")
     phone.set_network(:late_request(2s))
@@ -270,14 +258,14 @@ test "one request is declined and another withdrawn, and each asker sees only th
   play(() => {
     Team { ann, bo, cy, .. } = at_work()
     _ = (ann.ask(bo, 700), cy.ask(bo, 600))
-    requests_tab(cy).click("Withdraw the request to C")
-    tab = requests_tab(bo)
+    cy.requests_tab().click("Withdraw the request to C")
+    tab = bo.requests_tab()
     tab.click("Decline A–B")
     tab.type("A reply, if any", "I have “cut” to come.")
     tab.click("Decline")
     expect tab.texts(css(".request .badge")) == ["Withdrawn", "Declined"]
 
-    anns = requests_tab(Editor { ..ann, stretch: bo.stretch })
+    anns = ann.on(bo.stretch).requests_tab()
     expect anns.count(css(".request")) == 1 and anns.is_visible("I have “cut” to come.")
   })
 }
@@ -287,7 +275,7 @@ test "after a reload, the effect that's shown is still that of the amount in the
   play(() => {
     Team { ann, bo, .. } = under_way()
     _ = ann.ask(bo, 600)
-    tab = requests_tab(bo)
+    tab = bo.requests_tab()
     tab.click("Give lines to A–B")
     tab.type("Lines to give", "500")
     wait(5s)
@@ -302,7 +290,7 @@ test "a gift's effect is shown when its amount is typed with a comma" with test_
     team = at_work()
     team.ann.catch_up()
     _ = team.bo.ask(team.ann, 1_500)
-    tab = requests_tab(team.ann)
+    tab = team.ann.requests_tab()
     tab.click("Give lines to C")
     tab.type("Lines to give", "1,200")
     expect tab.is_visible("A–B goes from 10.0 to 6.0 lines an entry")
@@ -318,7 +306,7 @@ test "however an amount is typed, its effect is shown just when the form would s
     team = at_work()
     team.ann.catch_up()
     effect = "A–B goes from 10.0 to 6.0 lines an entry"
-    asking = requests_tab(team.bo)
+    asking = team.bo.requests_tab()
     asking.click("Ask for lines")
     asking.click("A–B, Ann")
     asking.type("Lines to ask for", typed)
@@ -329,7 +317,7 @@ test "however an amount is typed, its effect is shown just when the form would s
       == if is_shown { "1,200 lines from A–B to C" } else { "" }
 
     _ = team.cy.ask(team.ann, 1_500)
-    giving = requests_tab(team.ann)
+    giving = team.ann.requests_tab()
     giving.click("Give lines to D–E")
     giving.type("Lines to give", typed)
     expect if is_shown { giving.is_visible(effect) } else { giving.count(css(".trade")) == 0 }
@@ -342,8 +330,8 @@ test "each side of a request is offered only what it can do" with test_tabs {
   play(() => {
     Team { ann, bo, .. } = at_work()
     _ = (ann.ask(bo, 600), bo.hand_in("2027-02", 10, 700))
-    expect requests_tab(ann).texts(css(".request button")) == ["Withdraw"]
-    tab = requests_tab(bo)
+    expect ann.requests_tab().texts(css(".request button")) == ["Withdraw"]
+    tab = bo.requests_tab()
     expect tab.texts(css(".request button")) == ["Decline", "Give lines"]
     tab.click("Give lines to A–B")
     expect tab.value("Lines to give") == "300"

@@ -35,11 +35,11 @@ test "a returned report can't be withdrawn while it holds any lines" {
     Team { cy, bo, .. } = team
     team.send_back(cy.hand_in("2026-12", 50, 1_400))
     if each(false, true) { _ = cy.correct("2026-12", 0, 0) }
-    expect cy.client.send(Server.reports.withdraw(cy.report("2026-12"))) fails e
+    expect cy.withdraw(cy.report("2026-12")) fails e
       and e.message == "This report was returned, so correct it instead, to 0 if need be."
 
     team.send_back(bo.hand_in("2026-12", 0, 0))
-    bo.client.send(Server.reports.withdraw(bo.report("2026-12")))
+    bo.withdraw(bo.report("2026-12"))
   })
 }
 
@@ -67,7 +67,7 @@ test "a report that was never returned holds nothing" {
     _ = team.bo.hand_in("2026-12", 10, 500)
     report = team.bo.correct("2026-12", 10, 100)
     expect team.stretch("D").room.spare() == 500
-    team.bo.client.send(Server.reports.withdraw(report))
+    team.bo.withdraw(report)
     expect team.stretch("D").room.spare() == 600
   })
 }

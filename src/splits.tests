@@ -11,7 +11,6 @@ import ./people
 import ./proposals
 import ./reports
 import ./requests
-import ./stretches
 import ./team { Editor, Team, december_accepted, halves, month, set_clock, usual_split }
 import ./volumes
 
@@ -137,7 +136,7 @@ test "a refused agreement says why, changes nothing and leaves the proposal open
     expect cy.agree(proposal) fails e
       and e.message == "Only unreported entries can go, and the stretch has 59."
     expect team.stretches() == untouched and team.history().is_empty() and team.is_open(proposal)
-    cy.client.send(Server.reports.withdraw(january))
+    cy.withdraw(january)
     cy.agree(proposal)
     expect team.stretches() == as_usual
   })
@@ -146,9 +145,8 @@ test "a refused agreement says why, changes nothing and leaves the proposal open
 test "a stretch that was taken isn't split for 30 days, even once it's been passed on" {
   play(() => {
     team = december_accepted()
-    Team { chief, cy, dee, .. } = team
-    chief.send(Server.people.set_disabled(cy.id, true))
-    chief.send(Server.stretches.hand_over(cy.stretch, dee.id))
+    Team { cy, dee, .. } = team
+    team.take_from(cy, dee.id)
     set_clock("2027-01-09T12:00:00Z")
     dee.agree(team.propose(team.bo))
     proposal = team.propose(dee, usual_split())
@@ -180,8 +178,7 @@ test "a split can be declined, is refused once its successor is disabled, and en
     second = team.propose(dee, usual_split())
     chief.send(Server.people.set_disabled(dee.id, true))
     expect cy.agree(second) fails e and e.message == "Dee is no longer on the team."
-    chief.send(Server.people.set_disabled(cy.id, true))
-    chief.send(Server.stretches.hand_over(cy.stretch, bo.id))
+    team.take_from(cy, bo.id)
     expect chief.send(Server.desk.get()).proposed[0].outcome is some(:ended)
     expect bo.agree(second) fails e and e.kind is :not_found
   })

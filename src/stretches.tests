@@ -4,7 +4,7 @@ import ./account { signed_in }
 import ./history
 import ./main { play }
 import ./names { rename }
-import ./team { Editor, Team, at_work, open_volume, planning, under_way }
+import ./team { Editor, Team, at_work, open_volume, planning, read_account, under_way }
 import ./requests
 
 with scenarios
@@ -66,10 +66,9 @@ test "after 30 days, a chief can give a borrowed stretch's lines, with every ste
   play(() => {
     team = at_work()
     team.cy.catch_up()
-    Team { chief, ann, cy, .. } = team
+    Team { ann, cy, .. } = team
     request = ann.ask(cy, 600)
-    chief.send(Server.people.set_disabled(cy.id, true))
-    chief.send(Server.stretches.hand_over(cy.stretch, people.id_of(chief, "chief")))
+    team.take_from(cy, team.chief_as_editor().id)
     later = after_the_wait("chief")
     later.send(Server.requests.give(request, 600, ""))
     later.send(Server.people.set_disabled(cy.id, false))
@@ -89,8 +88,7 @@ test "after 30 days, a chief who lowers a borrowed stretch's entries can give wh
     team = at_work()
     team.cy.catch_up()
     Team { chief, ann, cy, .. } = team
-    chief.send(Server.people.set_disabled(cy.id, true))
-    chief.send(Server.stretches.hand_over(cy.stretch, people.id_of(chief, "chief")))
+    team.take_from(cy, team.chief_as_editor().id)
     revise(chief, cy, 80, 1)
     later = after_the_wait("chief")
     request = Editor { ..ann, client: signed_in("ann") }.ask(cy, 996)
@@ -102,10 +100,11 @@ test "after 30 days, a chief who lowers a borrowed stretch's entries can give wh
 
 test "a gift under a name like the editor's doesn't pass for their own" {
   play(() => {
-    Team { chief, ann, cy, .. } = at_work()
+    team = at_work()
+    Team { chief, ann, cy, .. } = team
     cy.catch_up()
     rename(chief, like_cy[0])
-    borrow_and_give("chief", cy, ann)
+    team.borrow_and_give("chief")
     expect signed_in("chief").send(Server.history.of_stretch(ann.stretch)).map(it => it.text)
       == ["\u{421}y gave 600 lines from D–E to A–B. That was an earlier editor of D–E."]
   })
@@ -116,42 +115,39 @@ const like_cy: List<account.UserName> = ["\u{421}y", "Cy (cy@example.com)", "Som
 
 test "whatever people are called, the history marks just the gifts that aren't the editor's" {
   play(() => {
-    Team { ann, cy, .. } = at_work()
+    team = at_work()
+    Team { ann, cy, .. } = team
     cy.catch_up()
     borrower = each("bo", "chief")
     cy.give(ann.ask(cy, 1), 1)
     rename(signed_in(borrower), like_cy[each(0..like_cy.size)])
-    borrow_and_give(borrower, cy, ann)
+    team.borrow_and_give(borrower)
     events = signed_in("ann").send(Server.history.of_stretch(ann.stretch))
     expect events.map(it => it.text.ends_with("That was an earlier editor of D–E."))
       == [true, false]
   })
 }
 
-// The chief lends the owner's stretch to someone who gives 600 of its lines, and hands it back.
-fn borrow_and_give(borrower: Str, owner: Editor, asker: Editor) {
-  var chief = signed_in("chief")
-  (borrower_id, request) = (people.id_of(chief, borrower), asker.ask(owner, 600))
-  chief.send(Server.people.set_disabled(owner.id, true))
-  chief.send(Server.stretches.hand_over(owner.stretch, borrower_id))
+// The chief lends Cy's stretch to someone who gives Ann 600 of its lines, and hands it back.
+fn Team.borrow_and_give(self, borrower: Str) {
+  (borrower_id, request) = (people.id_of(@chief, borrower), @ann.ask(@cy, 600))
+  @take_from(@cy, borrower_id)
   after_the_wait(borrower).send(Server.requests.give(request, 600, ""))
 
   chief = signed_in("chief")
   if borrower != "chief" { chief.send(Server.people.set_disabled(borrower_id, true)) }
-  chief.send(Server.people.set_disabled(owner.id, false))
-  chief.send(Server.stretches.hand_over(owner.stretch, owner.id))
+  chief.send(Server.people.set_disabled(@cy.id, false))
+  chief.send(Server.stretches.hand_over(@cy.stretch, @cy.id))
 }
 
 test "the history still names someone whose invitation was withdrawn" {
   play(() => {
-    Team { chief, ann, bo, .. } = at_work()
+    team = at_work()
+    Team { chief, ann, bo, .. } = team
     chief.send(Server.people.invite("Di", "di@example.com", :editor))
     di = people.id_of(chief, "Di")
-    for (leaver, successor) in [(copy bo.id, copy di), (copy di, copy ann.id)] {
-      chief.send(Server.people.set_disabled(leaver, true))
-      chief.send(Server.stretches.hand_over(bo.stretch, successor))
-    }
-
+    team.take_from(bo, di)
+    team.take_from(Editor { ..bo, id: di }, ann.id)
     chief.send(Server.people.withdraw(di))
     expect chief.send(Server.history.of_stretch(bo.stretch))[0].text
       == "Chief editor handed C from Di to Ann."
@@ -190,7 +186,7 @@ test "a stretch shows how the lines that it can give are arrived at" with test_t
     Team { ann, bo, .. } = under_way()
     bo.give(ann.ask(bo, 200), 200)
     tab = ann.client.open_tab("/stretches/{bo.stretch}")
-    expect tab.texts(css(".ledger dt, .ledger dd")).chunks(2).map(it => it.join(" | ")) == [
+    expect read_account(tab) == [
       "Allotted by the chief | 2,000",
       "Given to colleagues | −200",
       "Allowance | 1,800",

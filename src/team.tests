@@ -1,7 +1,7 @@
 // The team that scenes start with: a chief, and the editors Ann, Bo, Cy and Dee. A scene chooses
 // which volume they're working on.
 import calls { Seen }
-import test_tabs { css }
+import test_tabs { BrowserTab, css }
 import time { YearMonth }
 import server/scenarios { TestClient, checkpoint, move_clock }
 import ../share/alphabet { Letters, Span }
@@ -14,6 +14,7 @@ import ./plans
 import ./proposals
 import ./reports { ShownReport }
 import ./requests
+import ./stretches
 import ./volumes { ShownStretch }
 
 // `stretch` is "" for someone who has none.
@@ -64,7 +65,7 @@ pub fn halves(
   set_clock(noon)
   terms = VolumeTerms { ..volume_terms(), title, total: 2_000, first_month: month(first_month) }
   var team = with_empty_plan(terms)
-  editor = if is_chiefs { team.chief_on("") } else { copy team.cy }
+  editor = if is_chiefs { team.chief_as_editor() } else { copy team.cy }
   team.cy.stretch = team.assign(editor, "A", 100, 1_000).stretch
   team.bo = team.assign(team.bo, "B", 100, 1_000)
   opened(team)
@@ -134,8 +135,8 @@ fn opened(take team: Team) -> Team {
 // The same person, acting for another stretch.
 pub fn Editor.on(self, stretch: Str) -> Editor { Editor { ..self, stretch } }
 
-pub fn Team.chief_on(self, stretch: Str) -> Editor {
-  Editor { client: @chief, id: id_of(@chief, "chief"), stretch }
+pub fn Team.chief_as_editor(self) -> Editor {
+  Editor { client: @chief, id: id_of(@chief, "chief") }
 }
 
 // ## Values
@@ -195,9 +196,19 @@ pub fn Editor.report(self, for_month: Str) -> Seen<ShownReport> {
   )
 }
 
-pub fn Editor.correct(self, for_month: Str, entries: Count, lines: Count) -> Seen<ShownReport> {
-  @client.send(Server.reports.correct(@report(for_month), Figures { entries, lines }, ""))
+pub fn Editor.correct(
+  self,
+  for_month: Str,
+  entries: Count,
+  lines: Count,
+  note: Str = "",
+) -> Seen<ShownReport> {
+  @client.send(Server.reports.correct(@report(for_month), Figures { entries, lines }, note))
   @report(for_month)
+}
+
+pub fn Editor.withdraw(self, report: Seen<ShownReport>) {
+  @client.send(Server.reports.withdraw(report))
 }
 
 pub fn Editor.ask(self, giver: Editor, lines: Lines, reason: Str = "") -> Text {
@@ -218,8 +229,14 @@ pub fn Editor.agree(self, proposal: Str) { @client.send(Server.proposals.agree(p
 
 pub fn Team.accept(self, report: Seen<ShownReport>) { @chief.send(Server.reports.accept(report)) }
 
-pub fn Team.send_back(self, report: Seen<ShownReport>) {
-  @chief.send(Server.reports.send_back(report, "Recount."))
+pub fn Team.send_back(self, report: Seen<ShownReport>, reason: Str = "Recount.") {
+  @chief.send(Server.reports.send_back(report, reason))
+}
+
+// Disables an editor, and hands their stretch to someone else.
+pub fn Team.take_from(self, editor: Editor, successor_id: Str) {
+  @chief.send(Server.people.set_disabled(editor.id, true))
+  @chief.send(Server.stretches.hand_over(editor.stretch, successor_id))
 }
 
 // Proposes that someone take over the stretch that began as Cy's.
@@ -251,9 +268,18 @@ pub fn Team.history(self) -> List<Text> {
   @bo.client.send(Server.history.list(@volume)).map(it => it.text)
 }
 
+// Each person has a browser of their own, and another for each other `device`.
+pub fn Editor.requests_tab(self, device: Str = "") -> BrowserTab {
+  @client.open_tab("/stretches/{@stretch}?show=requests", browser: "{@id}{device}")
+}
+
+// The lines of the account that's on the screen, as in "Allowance | 1,800".
+pub fn read_account(tab: BrowserTab) -> List<Text> {
+  tab.texts(css(".ledger dt, .ledger dd")).chunks(2).map(it => it.join(" | "))
+}
+
 // The lines of a stretch's account, down to its allowance.
 pub fn Team.account(self, letters: Str) -> List<Text> {
-  tab = @dee.client.open_tab("/stretches/{@stretch(letters).id}")
-  lines = tab.texts(css(".ledger dt, .ledger dd")).chunks(2).map(it => it.join(" | "))
+  lines = read_account(@dee.client.open_tab("/stretches/{@stretch(letters).id}"))
   lines[..lines.size - 4]
 }

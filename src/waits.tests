@@ -1,29 +1,24 @@
 import calls { Seen }
 import test_tabs { css }
-import server/scenarios { TestClient, kill, start }
+import server/scenarios { kill, start }
 import ./account { signed_in }
 import ./main { play }
 import ./people
 import ./requests
 import ./stretches
-import ./team { Editor, Team, halves, set_clock }
+import ./team { Editor, Team, halves, read_account, set_clock }
 
 with scenarios
 
 const nothing_yet =
   "A was taken from its editor, so it can give nothing until 7 February 2027, 12:00 UTC."
 
-fn take_from(chief: TestClient, editor: Editor, successor_id: Str) {
-  chief.send(Server.people.set_disabled(editor.id, true))
-  chief.send(Server.stretches.hand_over(editor.stretch, successor_id))
-}
-
 test "a chief who takes a stretch can't give its lines, but its editor can once it's back" {
   play(() => {
     team = halves()
     Team { chief, cy, bo, .. } = team
-    (request, borrower) = (bo.ask(cy, 600), team.chief_on(team.cy.stretch))
-    take_from(chief, cy, borrower.id)
+    (request, borrower) = (bo.ask(cy, 600), team.chief_as_editor().on(cy.stretch))
+    team.take_from(cy, borrower.id)
     chief.send(Server.stretches.revise_entries(cy.stretch, Seen.of(100), 1))
     expect borrower.give(request, 1) fails e and e.message == nothing_yet
     expect bo.client.send(Server.requests.list(bo.stretch))[0].answer is none
@@ -40,7 +35,7 @@ test "a successor waits for 30 days from when the stretch was taken" with test_t
     team = halves()
     Team { chief, cy, bo, .. } = team
     request = bo.ask(cy, 600)
-    take_from(chief, cy, team.chief_on(team.cy.stretch).id)
+    team.take_from(cy, team.chief_as_editor().id)
     set_clock("2027-01-09T12:00:00Z")
     chief.send(Server.stretches.hand_over(cy.stretch, team.dee.id))
     expect bo.client.open_tab("/").has_text(css(".request"), nothing_yet)
@@ -71,19 +66,20 @@ test "a stretch that has been taken can't be asked, even if it was the chief's b
     team = halves(is_chiefs: true)
     Team { chief, cy, bo, .. } = team
     chief.send(Server.stretches.hand_over(cy.stretch, cy.id))
-    take_from(chief, cy, team.chief_on(team.cy.stretch).id)
+    team.take_from(cy, team.chief_as_editor().id)
     expect bo.ask(cy, 600) fails e and e.message == nothing_yet
   })
 }
 
 test "each taking starts a wait of its own, which binds even an earlier editor" {
   play(() => {
-    Team { chief, cy, bo, dee, .. } = halves()
+    team = halves()
+    Team { chief, cy, bo, dee, .. } = team
     request = bo.ask(cy, 600)
-    take_from(chief, cy, dee.id)
+    team.take_from(cy, dee.id)
     set_clock("2027-01-20T08:30:00Z")
     chief.send(Server.people.set_disabled(cy.id, false))
-    take_from(chief, dee.on(cy.stretch), each(cy.id, bo.id))
+    team.take_from(dee.on(cy.stretch), each(cy.id, bo.id))
     editor = signed_in(chief.send(Server.stretches.get(cy.stretch)).stretch.editor)
     expect editor.send(Server.requests.give(request, 1, "")) fails e
       and e.message.ends_with("until 19 February 2027, 08:30 UTC.")
@@ -94,8 +90,8 @@ test "a stretch that's waiting can still report, receive lines and decline, even
   play(() => {
     team = halves()
     Team { chief, cy, bo, .. } = team
-    (request, borrower) = (bo.ask(cy, 600), team.chief_on(team.cy.stretch))
-    take_from(chief, cy, borrower.id)
+    (request, borrower) = (bo.ask(cy, 600), team.chief_as_editor().on(cy.stretch))
+    team.take_from(cy, borrower.id)
     kill()
     start([])
     _ = borrower.hand_in("2027-01", 10, 100)
@@ -114,12 +110,13 @@ test "every screen that says what a stretch can give says that it's waiting, unt
     team = halves()
     Team { chief, volume, cy, bo, .. } = team
     _ = bo.ask(cy, 600)
-    take_from(chief, cy, team.chief_on(team.cy.stretch).id)
+    team.take_from(cy, team.chief_as_editor().id)
     office = chief.open_tab("/")
     expect office.texts(css(".request button")) == ["Decline"] and office.is_visible(nothing_yet)
 
     tab = bo.client.open_tab("/stretches/{cy.stretch}")
-    expect tab.texts(css(".ledger dd")).last() == "0" and tab.is_visible(nothing_yet)
+    expect read_account(tab).last() == "The most that can be given | 0"
+      and tab.is_visible(nothing_yet)
     tab.visit("/stretches/{bo.stretch}")
     tab.click("Ask for lines")
     expect tab.texts(css(".givers small")) == ["Can give nothing until 7 February 2027, 12:00 UTC"]
