@@ -3,50 +3,13 @@
 that this one can't make. In earlier_data.zip, Eve's name ends in U+200B, and her stretch has one
 before its B, both in the open Volume I and in the plan Volume II. The chief edits A–C, whose
 November was returned, and has proposed to split it with U+200B after the C."""
-import json
-import os
 import pathlib
-import subprocess
 import tempfile
-import time
-import urllib.error
-import urllib.request
 import zipfile
 
-SITE = os.environ["URL"]
+from client import Person, server
+
 HIDDEN_B = {"first": "\u200bB", "last": "\u200bB"}
-
-
-class Person:
-    def __init__(self, name):
-        self.browser = urllib.request.build_opener(
-            urllib.request.ProxyHandler({}), urllib.request.HTTPCookieProcessor()
-        )
-        self.call("account/sign_in", email=f"{name}@example.com", password="a-long-enough-password")
-
-    def call(self, export, /, **arguments):
-        headers = {"Content-Type": "application/json", "Origin": SITE}
-        body = json.dumps(arguments).encode()
-        request = urllib.request.Request(f"{SITE}/_calls/{export}", body, headers)
-        with self.browser.open(request, timeout=60) as reply:
-            return json.load(reply)
-
-    def refusal(self, export, /, **arguments):
-        try:
-            self.call(export, **arguments)
-        except urllib.error.HTTPError as error:
-            return error.read().decode()
-        raise AssertionError(f"{export} wasn't refused")
-
-
-def wait_until_serving():
-    browser = urllib.request.build_opener(urllib.request.ProxyHandler({}))
-    for _ in range(600):
-        try:
-            return browser.open(f"{SITE}/healthz", timeout=60).close()
-        except OSError:
-            time.sleep(0.1)
-    raise TimeoutError("the server didn't start")
 
 
 def check_name_and_report(eve, stretch):
@@ -76,9 +39,7 @@ def check_plan(chief, plan):
 
 def check_proposal_and_return(chief, stretch):
     """The split would make new letters. The old return holds nothing, as README.md says."""
-    nothing = {"entries": 0, "lines": 0}
-    for month in chief.call("reports/unreported", stretch_id=stretch)["months"][:2]:
-        chief.call("reports/hand_in", stretch_id=stretch, month=month, figures=nothing, note="")
+    chief.catch_up(stretch)
     proposal = chief.call("proposals/open_for", stretch_id=stretch)["id"]
     assert "invisible" in chief.refusal("proposals/agree", id=proposal)
     chief.call("proposals/decline", id=proposal)
@@ -91,18 +52,10 @@ def check_proposal_and_return(chief, stretch):
 with tempfile.TemporaryDirectory() as data:
     with zipfile.ZipFile(pathlib.Path(__file__).with_suffix(".zip")) as saved:
         saved.extractall(data)
-    settings = {"DATA": data, "DATA_THERE": "1"}
-    process = subprocess.Popen(
-        [os.environ["PROGRAM"]], env=os.environ | settings, stderr=subprocess.DEVNULL
-    )
-    try:
-        wait_until_serving()
+    with server(data, DATA_THERE="1"):
         chief, eve = Person("chief"), Person("eve")
         plan, volume = chief.call("volumes/list")
         chiefs, eves = volume["stretches"]
         check_name_and_report(eve, eves)
         check_plan(chief, plan["id"])
         check_proposal_and_return(chief, chiefs["id"])
-    finally:
-        process.kill()
-        process.wait()

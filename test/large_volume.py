@@ -3,71 +3,30 @@
 to one stretch at once, corrects the volume, and then kills the server and reads everything back.
 It goes on to hand back each gift from several tabs at once and to split off 500 parts, and reads
 that back too."""
-import json
-import os
 import string
-import subprocess
 import tempfile
 import time
-import urllib.error
-import urllib.request
 from concurrent.futures import ThreadPoolExecutor
-from contextlib import contextmanager
+
+from client import PASSWORD, Person, Refusal, server
 
 SPANS = [letter + second for letter in string.ascii_uppercase for second in "ao"]
 MONTHS = [f"{year}-{month:02}" for year in range(2015, 2020) for month in range(1, 13)]
-LOGIN = {"email": "chief@example.com", "password": "a-long-enough-password"}
-SITE = os.environ["URL"]
-
-browser = urllib.request.build_opener(
-    urllib.request.ProxyHandler({}), urllib.request.HTTPCookieProcessor()
-)
+FIRST_CHIEF = {"ADMIN_EMAIL": "chief@example.com", "ADMIN_PASSWORD": PASSWORD}
 
 
-def call(name, **arguments):
-    headers = {"Content-Type": "application/json", "Origin": SITE}
-    body = json.dumps(arguments).encode()
-    request = urllib.request.Request(f"{SITE}/_calls/{name}", body, headers)
-    with browser.open(request, timeout=60) as reply:
-        return json.load(reply)
-
-
-def wait_until_serving():
-    for _ in range(600):
-        try:
-            return browser.open(f"{SITE}/healthz", timeout=60).close()
-        except OSError:
-            time.sleep(0.1)
-    raise TimeoutError("the server didn't start")
-
-
-@contextmanager
-def server(data):
-    settings = {
-        "DATA": data,
-        "ADMIN_EMAIL": LOGIN["email"],
-        "ADMIN_PASSWORD": LOGIN["password"],
-    }
-    process = subprocess.Popen(
-        [os.environ["PROGRAM"]], env=os.environ | settings, stderr=subprocess.DEVNULL
-    )
-    try:
-        wait_until_serving()
-        call("account/sign_in", **LOGIN)
-        yield
-    finally:
-        process.kill()
-        process.wait()
+def call(export, /, **arguments):
+    """The chief edits every stretch, so that nobody has to be invited by mail."""
+    return chief.call(export, **arguments)
 
 
 def open_volume():
-    """The chief edits every stretch, so that nobody has to be invited by mail."""
-    chief = call("people/list")[0]["id"]
+    chief_id = call("people/list")[0]["id"]
     terms = {"title": "A to Z", "minimum": 5, "lines_per_page": 120, "first_month": MONTHS[0]}
     volume = call("plans/add", terms=terms | {"total": 20_000 * len(SPANS)})
     for letters in SPANS:
         span = {"first": letters, "last": letters}
-        terms = {"span": span, "editor_id": chief, "entries": 1_500, "lines": 20_000}
+        terms = {"span": span, "editor_id": chief_id, "entries": 1_500, "lines": 20_000}
         call("plans/add_stretch", volume_id=volume, terms=terms)
     call("plans/open", seen=call("plans/get", id=volume))
     return volume
@@ -90,11 +49,8 @@ def redo_five_years(stretch):
         call("reports/accept", seen=listed["report"])
 
 
-def catch_up(stretch):
-    """Hands in last month so that the stretch can give, and this one in case it ends meanwhile."""
-    nothing = {"entries": 0, "lines": 0}
-    for month in call("reports/unreported", stretch_id=stretch)["months"][:2]:
-        call("reports/hand_in", stretch_id=stretch, month=month, figures=nothing, note="")
+def catch_up_and_accept(stretch):
+    chief.catch_up(stretch)
     for listed in call("reports/list", stretch_id=stretch)[:2]:
         call("reports/accept", seen=listed["report"])
 
@@ -103,8 +59,8 @@ def try_to_give(request):
     try:
         call("requests/give", id=request, lines=300, note="")
         return True
-    except urllib.error.HTTPError as refusal:
-        assert "You have 200 lines to spare." in refusal.read().decode()
+    except Refusal as refusal:
+        assert "You have 200 lines to spare." in str(refusal)
         return False
 
 
@@ -112,16 +68,16 @@ def try_to_hand_back(gift):
     try:
         call("requests/hand_back", id=gift, lines=100)
         return True
-    except urllib.error.HTTPError as refusal:
-        assert "This gift was settled" in refusal.read().decode()
+    except Refusal as refusal:
+        assert "This gift was settled" in str(refusal)
         return False
 
 
 def propose_split(stretch, kept, passed, entries, lines):
-    chief = call("people/list")[0]["id"]
+    chief_id = call("people/list")[0]["id"]
     (kept, passed) = ({"first": first, "last": last} for first, last in (kept, passed))
     split = {"kept": kept, "passed": passed, "entries": entries, "lines": lines}
-    return call("proposals/propose", stretch_id=stretch, successor_id=chief, split=split)
+    return call("proposals/propose", stretch_id=stretch, successor_id=chief_id, split=split)
 
 
 def split_off_parts(stretch, letters, count):
@@ -132,11 +88,12 @@ def split_off_parts(stretch, letters, count):
 
 
 with tempfile.TemporaryDirectory() as data, ThreadPoolExecutor(16) as pool:
-    with server(data):
+    with server(data, **FIRST_CHIEF):
+        chief = Person("chief")
         volume = open_volume()
         giver, *askers = [it["id"] for it in call("volumes/get", id=volume)["stretches"]]
         list(pool.map(report_five_years, [giver, *askers]))
-        catch_up(giver)
+        catch_up_and_accept(giver)
 
         # 15,000 lines are used and 1,500 are reserved, which leaves enough for 11 gifts of 300.
         requests = [
@@ -155,7 +112,8 @@ with tempfile.TemporaryDirectory() as data, ThreadPoolExecutor(16) as pool:
         earliest = heading | {"first_month": "1900-01"}
         call("volumes/correct", id=volume, edited={"was": heading, "now": earliest})
 
-    with server(data):
+    with server(data, **FIRST_CHIEF):
+        chief = Person("chief")
         assert len(call("history/list", volume_id=volume)) == 11 + len(MONTHS) + 1
         rooms = [it["room"] for it in call("volumes/get", id=volume)["stretches"]]
         assert sorted(it["allowance"] for it in rooms) == [16_700] + [20_000] * 40 + [20_300] * 11
@@ -171,14 +129,15 @@ with tempfile.TemporaryDirectory() as data, ThreadPoolExecutor(16) as pool:
             if it["giver"]["id"] == giver and "answer" in it
         ]
         for stretch in {it["asker"]["id"] for it in gifts} | set(askers[:2]):
-            catch_up(stretch)
+            catch_up_and_accept(stretch)
         assert sum(pool.map(try_to_hand_back, [it["id"] for it in gifts for _ in range(8)])) == 11
 
         # Each of these has 300 entries left, and keeps 50.
         for stretch, letters in zip(askers[:2], SPANS[1:]):
             split_off_parts(stretch, letters, 250)
 
-    with server(data):
+    with server(data, **FIRST_CHIEF):
+        chief = Person("chief")
         rooms = [it["room"] for it in call("volumes/get", id=volume)["stretches"]]
         assert len(rooms) == len(SPANS) + 500
         assert sum(it["entries"] for it in rooms) == 1_500 * len(SPANS)
