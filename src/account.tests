@@ -1,7 +1,7 @@
 // Scenes get their users from `joined` and `signed_in`, and from people.tests.
-import test_tabs { BrowserTab, open_tab }
+import test_tabs { BrowserTab, css, open_tab }
 import server/scenarios {
-  Checkpoint, Reply, TestClient, anonymous, as_user, becomes_true, checkpoint, last_as_reply,
+  Checkpoint, Reply, TestClient, anonymous, as_user, becomes_true, checkpoint, last_as_reply, wait,
 }
 import ./main { play }
 import ./people { invited }
@@ -61,6 +61,22 @@ test "nobody joins without the code that was mailed to their address" with scena
     code = if anyone_may_join { mailed_code("ann", since) } else { "" }
     refusal = if anyone_may_join { "That code is wrong" } else { "You need an invitation" }
     expect post_join("bo", code).contains(refusal)
+    expect anonymous().send(Server.account.sign_in("bo@example.com", "a-password")) fails _
+  })
+}
+
+test "a stranger can't join, with a code or without one" with scenarios, test_tabs {
+  play(() => {
+    since = checkpoint()
+    expect open_tab("/").texts(css("button")) == ["Sign in"]
+    joining =
+      Server.account.join("Bo", "bo@example.com", "a-password", each(none, "k7qm-2x9d-ht4b", ""))
+    expect anonymous().send(joining) fails e
+      and (e.kind is :forbidden and e.message == "You need an invitation to join.")
+
+    wait(20s)
+    expect since.outgoing_calls("MAIL").is_empty()
+    expect signed_in("chief").send(Server.people.list()).size == 1
     expect anonymous().send(Server.account.sign_in("bo@example.com", "a-password")) fails _
   })
 }

@@ -6,7 +6,7 @@ import ../share/terms { Figures, Heading, Title }
 import ./history
 import ./main { play }
 import ./reports
-import ./team { Team, halves, month, planning }
+import ./team { Team, december_due, halves, month, planning }
 import ./volumes
 
 with scenarios
@@ -46,7 +46,7 @@ fn save_first_month(tab: BrowserTab, month: Str) {
   tab.click("Save")
 }
 
-// An edit of the heading that `halves` gives its volume.
+// An edit of the heading that the team's volume has.
 fn edit_to(title: Title, first_month: Str, from: Str = "2027-01") -> Edit<Heading> {
   Edit.of(
     Heading { title: "Volume I", first_month: month(from) },
@@ -90,6 +90,27 @@ test "any stretch's report holds the first month back, until it's withdrawn" {
     expect chief.send(later) fails e and e.message.contains("a report for November 2026")
     bo.withdraw(bo.report("2026-11"))
     _ = chief.send(later)
+  })
+}
+
+test "a report that was returned holds the first month back, until it's emptied and withdrawn" {
+  play(() => {
+    team = december_due()
+    Team { chief, volume, cy, .. } = team
+    team.send_back(cy.hand_in("2026-12", 10, 100))
+    team.accept(cy.correct("2026-12", 0, 0))
+    later = Server.volumes.correct(volume, edit_to("Volume I", "2027-01", from: "2026-12"))
+    expect chief.send(later) fails e and e.message.contains("a report for December 2026")
+
+    team.send_back(cy.report("2026-12"))
+    cy.withdraw(cy.report("2026-12"))
+    _ = chief.send(later)
+    stretch = team.stretch("A–C")
+    expect stretch.room.accepted.lines + stretch.room.pending.lines == 0 and stretch.due is none
+    expect team.history() == [
+      "Chief editor corrected the volume's first month from December 2026 to January 2027.",
+      "Chief editor returned A–C's report for December 2026, which had been accepted with 0 entries in 0 lines.",
+    ]
   })
 }
 

@@ -66,6 +66,10 @@ test "a volume with no pace has no such note, until it's overspent and shows an 
     expect tab.texts(css(".stats dd"))[0] == "100 lines over"
     expect tab.texts(css(".caveat"))
       == ["300 entries have no pace yet and are taken to fill 3,100 lines."]
+
+    // The list gives an overrun as being "at this pace", so it waits until there is one.
+    tab.visit("/volumes")
+    expect tab.texts(css(".cover > *")) == ["Volume I", "3,000 lines", "0 of 300 entries"]
   })
 }
 

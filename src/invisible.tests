@@ -58,6 +58,31 @@ test "neither part of a split is given letters with an invisible character" {
   })
 }
 
+test "an invisible character is named after a plan's editor, and before what else is wrong" {
+  play(() => {
+    team = december_due()
+    Team { chief, cy, bo, dee, .. } = team
+    plan = chief.send(Server.plans.add(volume_terms()))
+    _ = chief.send(Server.plans.add_stretch(plan, stretch_terms("A", "C", cy.id)))
+    chief.send(Server.people.set_disabled(dee.id, true))
+    for (terms, message) in [
+      (stretch_terms("Cz", "Ca\u{200b}", dee.id), "Choose an editor who is still on the team."),
+      (stretch_terms("Cz", "Ca\u{200b}", bo.id), in_letters),
+      (stretch_terms("Cz", "Ca", bo.id), "“Ca” comes before “Cz”."),
+    ] {
+      expect chief.send(Server.plans.add_stretch(plan, terms)) fails e and e.message == message
+    }
+
+    for (split, message) in [
+      (usual_split(kept: "A–D", passed: "C–B"), "A–D isn't within A–C."),
+      (usual_split(kept: "A", passed: "C–B"), "“B” comes before “C”."),
+      (usual_split(kept: "A–D", passed: "C–B\u{200b}"), in_letters),
+    ] {
+      expect team.propose(bo, split) fails e and e.message == message
+    }
+  })
+}
+
 test "nobody takes a name with an invisible character, or is invited under one" {
   play(() => {
     Team { chief, bo, .. } = december_due()

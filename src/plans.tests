@@ -2,7 +2,7 @@ import test_tabs { BrowserTab, css }
 import server/scenarios
 import ./account { signed_in }
 import ./main { play }
-import ./team { Team, open_volume, planning, stretch_terms, volume_terms }
+import ./team { Team, december_plan, open_volume, planning, stretch_terms, volume_terms }
 import ./volumes
 
 with scenarios
@@ -149,6 +149,39 @@ test "a chief is told of an overlap, and can take a plan apart again" with test_
     tab.click("Delete the plan")
     expect signed_in("chief").send(Server.volumes.list()).is_empty()
   })
+}
+
+test "a disabled editor's stretch can't be edited, but its plan opens and it can be handed over"
+    with test_tabs {
+  play(() => {
+    team = december_plan()
+    Team { chief, volume, cy, .. } = team
+    chief.send(Server.people.set_disabled(cy.id, true))
+    tab = chief.open_tab("/plans/{volume}")
+    tab.click("Add a stretch")
+    expect lists(tab, "bo") and not lists(tab, "cy")
+    tab.click("Cancel")
+
+    tab.click("Edit A–C")
+    expect lists(tab, "cy")
+    tab.type("Number of entries", "210")
+    tab.click("Save")
+    expect tab.is_visible("Choose an editor who is still on the team.")
+    tab.click("Cancel")
+    tab.click("Open the volume")
+    tab.click("Open it")
+
+    tab.visit("/stretches/{cy.stretch}")
+    tab.click("Change the editor")
+    expect not lists(tab, "cy")
+    tab.type("New editor", "Dee (dee@example.com)")
+    tab.click("Hand it over")
+    expect team.stretches() == ["A–C Dee 200 2000", "D Bo 100 1000"]
+  })
+}
+
+fn lists(tab: BrowserTab, user: Str) -> Bool {
+  tab.texts(css("dialog option")).any(it => it.ends_with("({user}@example.com)"))
 }
 
 test "a year that's typed short isn't taken for the first century" with test_tabs {

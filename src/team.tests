@@ -77,14 +77,16 @@ pub fn halves(
 // | A–C     | Cy     | 200     | 2,000 | 800      | 1,200 |
 // | D       | Bo     | 100     | 1,000 | 400      | 600   |
 
-pub fn december_due() -> Team {
+pub fn december_plan() -> Team {
   set_clock(noon)
   terms = VolumeTerms { ..volume_terms(), total: 3_000, first_month: month("2026-12") }
   var team = with_empty_plan(terms)
   team.cy = team.assign(team.cy, "A–C", 200, 2_000)
   team.bo = team.assign(team.bo, "D", 100, 1_000)
-  opened(team)
+  team
 }
+
+pub fn december_due() -> Team { opened(december_plan()) }
 
 // December is accepted for Bo, and for Cy unless `is_cy_late`.
 pub fn december_accepted(is_cy_late: Bool = false) -> Team {
