@@ -65,11 +65,26 @@ fn broken(user_id: Str, make_edit: fn(edit State)) -> Text? {
 }
 
 fn broken_from(before: State, user_id: Str, make_edit: fn(edit State)) -> Text? {
-  role = if user_id == "chief" { Role.chief } else { Role.editor }
-  var after = copy before, tx = saved_state.fake_tx(user_id, Moment.epoch(), role.rank())
+  broken_in(change_by(user_id), before, make_edit)
+}
+
+// For a rule that looks at the team, whose members have to be added to the change first.
+fn broken_in(take tx: saved_state.Tx, before: State, make_edit: fn(edit State)) -> Text? {
+  var after = copy before
   make_edit(edit after)
   saved_state.run_rules(before, after, edit tx)
   tx.broken_rule.map(rule => Text("{rule.text()}"))
+}
+
+// It's made as 1970 begins, and only "chief" is a chief.
+fn change_by(user_id: Str) -> saved_state.Tx {
+  role = if user_id == "chief" { Role.chief } else { Role.editor }
+  saved_state.fake_tx(user_id, Moment.epoch(), role.rank())
+}
+
+// Returns their id.
+fn add_member(edit tx: saved_state.Tx, name: Str) -> Text {
+  members.add_account(edit tx, name, members.no_password(), database).id
 }
 
 test "only a chief can set someone else's name" {
@@ -92,16 +107,12 @@ test "nobody is given a name with an invisible character" {
 
 // The chief renames someone who has a colleague called Zoë.
 fn broken_by_naming(was: UserName, now: UserName) -> Text? {
-  var before = State {}, tx = saved_state.fake_tx("chief", Moment.epoch(), Role.chief.rank())
-  zoe = members.add_account(edit tx, "zoe", members.no_password(), database)
-  before.names.put(zoe.id, "Zoë")
+  var before = State {}, tx = change_by("chief")
+  before.names.put(add_member(edit tx, "zoe"), "Zoë")
   before.names.put("not a member", "Withdrawn")
-  renamed = members.add_account(edit tx, "renamed", members.no_password(), database)
-  before.names.put(renamed.id, was)
-  var after = copy before
-  after.names.put(renamed.id, now)
-  saved_state.run_rules(before, after, edit tx)
-  tx.broken_rule.map(rule => Text("{rule.text()}"))
+  renamed = add_member(edit tx, "renamed")
+  before.names.put(renamed, was)
+  broken_in(tx, before, db => db.names.put(renamed, now))
 }
 
 test "only a chief plans a volume" {
@@ -545,15 +556,15 @@ test "the record of an undone acceptance is true, and never changes" {
 }
 
 test "a stretch isn't taken from an editor who is still on the team" {
-  var before = sample(), tx = saved_state.fake_tx("chief", Moment.epoch(), Role.chief.rank())
-  editor = members.add_account(edit tx, "ann", members.no_password(), database)
-  _ = before.stretches.update("a", it => { it.editor_id = editor.id })
-  var after = copy before
-  _ = after.stretches.update("a", it => { it.editor_id = "chief" })
-  after.amendments.put(("a", "2"), by_chief(:editor(editor.id, "chief")))
-  saved_state.run_rules(before, after, edit tx)
-  expect tx.broken_rule is some(rule)
-    and "{rule.text()}" == "a stretch isn't taken from an editor who is still on the team"
+  var before = sample(), tx = change_by("chief")
+  editor_id = add_member(edit tx, "ann")
+  _ = before.stretches.update("a", it => { it.editor_id = editor_id })
+  rule = broken_in(tx, before, db => {
+    _ = db.stretches.update("a", it => { it.editor_id = "chief" })
+    db.amendments.put(("a", "2"), by_chief(:editor(editor_id, "chief")))
+  })
+
+  expect rule == "a stretch isn't taken from an editor who is still on the team"
 }
 
 test "a remark belongs to its report's stretch" {
@@ -630,15 +641,11 @@ fn broken_while_proposed(
   start: State = sample(),
   make_edit: fn(edit State, Proposal),
 ) -> Text? {
-  role = if user_id == "chief" { Role.chief } else { Role.editor }
-  var before = copy start, tx = saved_state.fake_tx(user_id, Moment.epoch(), role.rank())
-  dee = members.add_account(edit tx, "dee", members.no_password(), database)
-  proposal = Proposal { ..proposal_to(if has_left { "gone" } else { copy dee.id }), split }
+  var before = copy start, tx = change_by(user_id)
+  dee = add_member(edit tx, "dee")
+  proposal = Proposal { ..proposal_to(if has_left { "gone" } else { dee }), split }
   before.proposals.put("p", proposal)
-  var after = copy before
-  make_edit(edit after, proposal)
-  saved_state.run_rules(before, after, edit tx)
-  tx.broken_rule.map(rule => Text("{rule.text()}"))
+  broken_in(tx, before, db => make_edit(edit db, proposal))
 }
 
 fn force_pass(edit db: State, proposal: Proposal, user_id: Str = "ann") {
