@@ -14,7 +14,7 @@ pub fn agreed(before: State, after: State, stretch_id: Str) -> Proposal? {
 }
 
 // Whether the change agrees to a proposal for this stretch, or to the split that makes it.
-pub fn is_covered(before: State, after: State, id: Str) -> Bool {
+pub fn is_changed_by_agreement(before: State, after: State, id: Str) -> Bool {
   if before.stretches.has(id) { return agreed(before, after, id) is not none }
   origin = after.stretches.get(id)?.origin else return false
   proposal = agreed(before, after, origin.stretch_id) else return false
@@ -23,8 +23,8 @@ pub fn is_covered(before: State, after: State, id: Str) -> Bool {
 
 // A proposal says truly who made it and when, and what its stretch was then.
 pub fn chiefs_propose(before: State, after: State, tx: Tx, is_chief: Bool) -> Bool {
-  after.proposals.all_changes(before.proposals, (_, was, now) => {
-    (none, some(added)) = (was, now) else return true
+  after.proposals.all_changes(before.proposals, (_, was, became) => {
+    (none, some(added)) = (was, became) else return true
     stretch = after.stretches.get(added.stretch_id) else return false
     is_chief
       and after.is_open(stretch.volume_id)
@@ -37,8 +37,8 @@ pub fn chiefs_propose(before: State, after: State, tx: Tx, is_chief: Bool) -> Bo
 pub fn proposals_are_closed_once(before: State, after: State, tx: Tx, is_chief: Bool) -> Bool {
   after.proposals.all_changes(before.proposals, (_, old_row, new_row) => {
     was = old_row else return true
-    now = new_row else return false
-    Closing { outcome, user_id, at, .. } = now.closing else return false
+    became = new_row else return false
+    Closing { outcome, user_id, at, .. } = became.closing else return false
     may_close = match outcome {
       :agreed | :declined => user_id == was.editor_id
       :withdrawn => is_chief
@@ -48,7 +48,7 @@ pub fn proposals_are_closed_once(before: State, after: State, tx: Tx, is_chief: 
     may_close
       and user_id == tx.user_id
       and at == tx.now
-      and was == Proposal { ..now, closing: none }
+      and was == Proposal { ..became, closing: none }
   })
 }
 
@@ -56,8 +56,8 @@ fn editor_of(db: State, stretch_id: Str) -> Text? { db.stretches.get(stretch_id)
 
 pub fn proposals_end_with_their_editors(before: State, after: State) -> Bool {
   after.stretches.all_changes(before.stretches, (id, old_row, new_row) => {
-    (some(was), some(now)) = (old_row, new_row) else return true
-    if now.editor_id == was.editor_id or not before.is_open(was.volume_id) { return true }
+    (some(was), some(became)) = (old_row, new_row) else return true
+    if became.editor_id == was.editor_id or not before.is_open(was.volume_id) { return true }
     (proposal_id, _) = before.proposals.find(it => it.open, id) else return true
     after.proposals.get(proposal_id) is some(proposal) and proposal.closing is not none
   })
@@ -71,12 +71,12 @@ pub fn agreements_are_carried_out(before: State, after: State, tx: Tx) -> Bool {
 
     Proposal { stretch_id, span, editor_id, successor_id, .. } = proposal
     was = before.stretches.get(stretch_id) else return false
-    now = after.stretches.get(stretch_id) else return false
+    became = after.stretches.get(stretch_id) else return false
     if was.span != span or was.editor_id != editor_id { return false }
     if tx.members.get(successor_id)?.disabled != false { return false }
-    split = proposal.split else return now == Stretch { ..was, editor_id: successor_id }
+    split = proposal.split else return became == Stretch { ..was, editor_id: successor_id }
 
-    keeps_the_rest(was, now, split)
+    keeps_the_rest(was, became, split)
       and not before.stretches.has(closing.id)
       and after.stretches.get(closing.id) == Stretch {
         volume_id: was.volume_id,
@@ -90,9 +90,9 @@ pub fn agreements_are_carried_out(before: State, after: State, tx: Tx) -> Bool {
   })
 }
 
-fn keeps_the_rest(was: Stretch, now: Stretch, split: Split) -> Bool {
-  now.span == split.kept
-    and now.entries == was.entries - split.entries
-    and now.passed == was.passed + split.lines
-    and was == Stretch { ..now, span: was.span, entries: was.entries, passed: was.passed }
+fn keeps_the_rest(was: Stretch, became: Stretch, split: Split) -> Bool {
+  became.span == split.kept
+    and became.entries == was.entries - split.entries
+    and became.passed == was.passed + split.lines
+    and was == Stretch { ..became, span: was.span, entries: was.entries, passed: was.passed }
 }

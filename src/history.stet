@@ -44,11 +44,13 @@ export query of_stretch(user: User, db: State, id: Text) -> List<Event> {
 }
 
 fn correction_event(db: State, id: Str, correction: Correction) -> Event {
-  Correction { chief_id, at, was, now } = correction
+  Correction { chief_id, at, was, became } = correction
   var changes = List<Text>()
-  if was.title != now.title { changes.push("title from “{was.title}” to “{now.title}”") }
-  if was.first_month != now.first_month {
-    changes.push("first month from {month_name(was.first_month)} to {month_name(now.first_month)}")
+  if was.title != became.title { changes.push("title from “{was.title}” to “{became.title}”") }
+  if was.first_month != became.first_month {
+    changes.push(
+      "first month from {month_name(was.first_month)} to {month_name(became.first_month)}"
+    )
   }
 
   text = "{name_of(db, chief_id)} corrected the volume's {changes.join(", and its ")}."
@@ -91,9 +93,10 @@ fn amendment_event(
 ) -> Event {
   (chief, span) = (name_of(db, amendment.chief_id), labels.at(id, stretch_id))
   text = match amendment.change {
-    :entries(was, now) =>
-      "{chief} changed {span} from {was.with_commas()} to {wording.entries(now)}."
-    :editor(was, now) => "{chief} handed {span} from {name_of(db, was)} to {name_of(db, now)}."
+    :entries(was, became) =>
+      "{chief} changed {span} from {was.with_commas()} to {wording.entries(became)}."
+    :editor(was, became) =>
+      "{chief} handed {span} from {name_of(db, was)} to {name_of(db, became)}."
   }
 
   Event { id, at: amendment.at, stretch_ids: [stretch_id], text }

@@ -76,7 +76,7 @@ data PlainStretch {
   wanted: Map<Int, Int> = Map(),  // what each other stretch is asking it for
   askers: List<Int> = [],
   gifts: List<PlainGift> = [],  // those that it has received
-  undone: List<Text> = [],      // the figures of each accepted report that was returned
+  reversals: List<Text> = [],      // the figures of each accepted report that was returned
 }
 
 fn PlainStretch.accepted(self) -> List<PlainReport> {
@@ -187,7 +187,7 @@ fn take_in_model(edit model: List<PlainStretch>, step: Step) -> Bool {
       }
 
       if was.status is :accepted {
-        own.undone.push("{wording.entries(was.entries)} in {wording.lines(was.lines)}.")
+        own.reversals.push("{wording.entries(was.entries)} in {wording.lines(was.lines)}.")
       }
     }
     :ask => {
@@ -358,7 +358,7 @@ fn compare(seed: u8, kinds: [Kind], drawn_months: [Text], steps: Int) -> List<Pl
   for plain in model {
     events = chief.send(Server.history.of_stretch(on_server(team, plain).stretch)).reversed()
     expect events.filter_map(it => it.text.cut_text("accepted with ").1.map(rest => Text(rest)))
-      == plain.undone
+      == plain.reversals
   }
 
   expect kinds.filter(it => not taken.has(it)) == []

@@ -20,14 +20,14 @@ pub fn months_are_limited(before: State, after: State) -> Bool {
 }
 
 pub fn requests_are_limited(before: State, after: State) -> Bool {
-  after.requests.all_changes(before.requests, (_, was, now) => {
-    (none, some(added)) = (was, now) else return true
+  after.requests.all_changes(before.requests, (_, was, became) => {
+    (none, some(added)) = (was, became) else return true
     after.requests.count_by(it => it.monthly, added.monthly_key()) <= max_monthly_requests
   })
 }
 
 pub fn remarks_are_limited(before: State, after: State, is_chief: Bool) -> Bool {
-  after.remarks.all_changes(before.remarks, (key, _, now) => {
-    now is none or is_chief or after.remarks.count_under(key.0) <= max_remarks
+  after.remarks.all_changes(before.remarks, (key, _, became) => {
+    became is none or is_chief or after.remarks.count_under(key.0) <= max_remarks
   })
 }

@@ -139,7 +139,7 @@ test "withdrawing an older report that was never accepted or returned frees its 
 }
 
 // So does this.
-test "a report that's accepted and then undone frees reserved lines, and both steps are on record" {
+test "accepting a report frees reserved lines, and the gift and a later reversal are both on record" {
   play(() => {
     team = at_work()
     Team { chief, ann, cy, .. } = team

@@ -11,7 +11,9 @@ pub data Volume { terms: VolumeTerms, shared_out: Int = 0, is_open: Bool = false
   where not is_open or shared_out == terms.total
 
 // What a chief changed about a volume after it was opened.
-pub data Correction { chief_id: Text, at: Moment, was: Heading, now: Heading }
+pub data Correction { chief_id: Text, at: Moment, was: Heading, became: Heading }
+
+pub Correction is store.Row { became as "now" }
 
 // The stretch that a part was split from, and the month of that in UTC.
 pub data Origin { stretch_id: Text, month: YearMonth }
@@ -182,7 +184,7 @@ pub RequestIndexes is store.Indexes<Text, Request> {
   }
 }
 
-pub type Change = entries(was: Entries, now: Entries) | editor(was: Text, now: Text)
+pub type Change = entries(was: Entries, became: Entries) | editor(was: Text, became: Text)
 
 // What a chief changed about a stretch after its volume was opened.
 pub data Amendment { chief_id: Text, at: Moment, change: Change }
@@ -200,8 +202,8 @@ pub AmendmentIndexes is store.Indexes<(Text, Text), Amendment> {
   }
 }
 
-// A chief's return of a report that had been accepted, with the figures that it had then. The whole
-// team sees this, so the reason is kept apart, among the report's remarks.
+// A reversal is a chief's return of a report that had been accepted. This has the figures that it
+// had then. The whole team sees it, so the reason is kept apart, among the report's remarks.
 pub data Reversal {
   chief_id: Text,
   at: Moment,

@@ -4,24 +4,25 @@ import server/saved_state { Tx }
 import ../share/alphabet { Span }
 import ../share/terms { VolumeTerms }
 import ../share/visible { has_invisible }
-import ./agreements { is_covered }
+import ./agreements { is_changed_by_agreement }
 import ./rows { Amendment, Report, Request, Stretch, Volume, lines_given }
 import ./state { State }
 
-pub fn only_a_chief_plans(before: State, after: State, is_chief: Bool) -> Bool {
+// This covers plans and open volumes alike.
+pub fn only_a_chief_sets_terms(before: State, after: State, is_chief: Bool) -> Bool {
   after.volumes.all_changes(before.volumes, (_, _, _) => is_chief)
-    and after.stretches.all_changes(before.stretches, (id, was, now) => {
+    and after.stretches.all_changes(before.stretches, (id, was, became) => {
       is_chief
-        or is_covered(before, after, id)
+        or is_changed_by_agreement(before, after, id)
         or (was is some(a)
-          and now is some(b)
+          and became is some(b)
           and (a.volume_id, a.span, a.editor_id, a.entries, a.allotted)
             == (b.volume_id, b.span, b.editor_id, b.entries, b.allotted))
     })
 }
 
-// Only the title and the first month can change.
-pub fn open_volumes_are_fixed(before: State, after: State) -> Bool {
+// An open volume's heading is its title and its first month. Its total and all else are fixed.
+pub fn only_headings_are_corrected(before: State, after: State) -> Bool {
   after.volumes.all_changes(before.volumes, (id, was, new_row) => {
     if not before.is_open(id) { return true }
     (some(a), some(b)) = (was, new_row) else return false
@@ -32,14 +33,14 @@ pub fn open_volumes_are_fixed(before: State, after: State) -> Bool {
 
 // This could be broken by a new report, or by a new first month.
 pub fn reports_follow_the_first_month(before: State, after: State) -> Bool {
-  after.reports.all_changes(before.reports, (_, was, now) => {
-    (none, some(added)) = (was, now) else return true
+  after.reports.all_changes(before.reports, (_, was, became) => {
+    (none, some(added)) = (was, became) else return true
     stretch = after.stretches.get(added.stretch_id) else return false
     after.volumes.get(stretch.volume_id) is some(volume)
       and stretch.first_month(volume) <= added.month
   })
-    and after.volumes.all_changes(before.volumes, (id, _, now) => {
-      volume = now else return true
+    and after.volumes.all_changes(before.volumes, (id, _, became) => {
+      volume = became else return true
       if not before.is_open(id) { return true }
       first = after.first_reported(id) else return true
       volume.terms.first_month <= first
@@ -50,27 +51,29 @@ pub fn allotments_are_fixed(before: State, after: State) -> Bool {
   after.stretches.all_changes(before.stretches, (id, old_row, new_row) => {
     was = old_row else return true
     if not before.is_open(was.volume_id) { return true }
-    now = new_row else return false
-    (now.volume_id == was.volume_id and now.allotted == was.allotted and now.origin == was.origin)
-      and (now.passed == was.passed or is_covered(before, after, id))
+    became = new_row else return false
+    (became.volume_id == was.volume_id
+        and became.allotted == was.allotted
+        and became.origin == was.origin)
+      and (became.passed == was.passed or is_changed_by_agreement(before, after, id))
   })
 }
 
 // A stretch that's in an open volume after a change was there before it, with the same letters,
 // unless that's what was agreed.
-pub fn letters_are_fixed(before: State, after: State) -> Bool {
-  after.stretches.all_changes(before.stretches, (id, was, now) => {
-    stretch = now else return true
+pub fn letters_change_only_by_agreement(before: State, after: State) -> Bool {
+  after.stretches.all_changes(before.stretches, (id, was, became) => {
+    stretch = became else return true
     not after.is_open(stretch.volume_id)
       or (was?.volume_id == stretch.volume_id and was?.span == stretch.span)
-      or is_covered(before, after, id)
+      or is_changed_by_agreement(before, after, id)
   })
 }
 
 // This tests the letters that a change saves, since an earlier release compared them differently.
 pub fn words_have_one_stretch(before: State, after: State) -> Bool {
-  after.stretches.all_changes(before.stretches, (id, was, now) => {
-    stretch = now else return true
+  after.stretches.all_changes(before.stretches, (id, was, became) => {
+    stretch = became else return true
     (was?.volume_id == stretch.volume_id and was?.span == stretch.span)
       or overlaps_no_other(after, stretch.volume_id, id, stretch.span)
   })
@@ -114,8 +117,8 @@ pub fn splits_lose_nothing(before: State, after: State) -> Bool {
 }
 
 pub fn volumes_open_with_room(before: State, after: State) -> Bool {
-  after.volumes.all_changes(before.volumes, (id, _, now) => {
-    volume = now else return true
+  after.volumes.all_changes(before.volumes, (id, _, became) => {
+    volume = became else return true
     if before.is_open(id) or not volume.is_open { return true }
     stretches = after.stretches.all_with_key(it => it.volume, id).values()
     volume.shared_out == volume.terms.total
@@ -125,9 +128,9 @@ pub fn volumes_open_with_room(before: State, after: State) -> Bool {
 
 pub fn added_entries_have_room(before: State, after: State) -> Bool {
   after.stretches.all_changes(before.stretches, (_, old_row, new_row) => {
-    (some(was), some(now)) = (old_row, new_row) else return true
+    (some(was), some(became)) = (old_row, new_row) else return true
     volume = before.volumes.get(was.volume_id) else return true
-    not (volume.is_open and now.entries > was.entries) or has_enough_lines(now, volume)
+    not (volume.is_open and became.entries > was.entries) or has_enough_lines(became, volume)
   })
 }
 
@@ -145,7 +148,7 @@ pub fn editors_report_and_chiefs_decide(
   user_id: Str,
   is_chief: Bool,
 ) -> Bool {
-  after.reports.all_changes(before.reports, (_, was, now) => match (was, now) {
+  after.reports.all_changes(before.reports, (_, was, became) => match (was, became) {
     (none, some(added)) => added.status is :waiting and before.is_editor(user_id, added.stretch_id)
     (some(removed), none) => may_redo(before, user_id, removed)
     (some(a), some(b)) if b.status is :waiting =>
@@ -162,11 +165,11 @@ fn may_redo(db: State, user_id: Str, report: Report) -> Bool {
 // What a report holds is among its stretch's used lines, so `givers_keep_enough` keeps it there.
 pub fn held_lines_stay_used(before: State, after: State, is_chief: Bool) -> Bool {
   after.reports.all_changes(before.reports, (_, was, new_row) => {
-    now = new_row else return lines_held(was) == 0
-    match now.status {
-      :waiting => now.held == lines_held(was)
-      :returned => now.held == max(lines_held(was), now.figures.lines)
-      :accepted => is_chief and now.held == 0
+    became = new_row else return lines_held(was) == 0
+    match became.status {
+      :waiting => became.held == lines_held(was)
+      :returned => became.held == max(lines_held(was), became.figures.lines)
+      :accepted => is_chief and became.held == 0
     }
   })
 }
@@ -176,14 +179,14 @@ fn lines_held(row: Report?) -> Int {
   if report.status is :accepted { max(report.held, report.figures.lines) } else { report.held }
 }
 
-fn loses_lines(was: Stretch, now: Stretch) -> Bool {
-  now.given > was.given or now.allowance() < was.allowance()
+fn loses_lines(was: Stretch, became: Stretch) -> Bool {
+  became.given > was.given or became.allowance() < was.allowance()
 }
 
 pub fn only_its_editor_gives(before: State, after: State, user_id: Str) -> Bool {
   after.stretches.all_changes(before.stretches, (_, old_row, new_row) => {
-    (some(was), some(now)) = (old_row, new_row) else return true
-    not (before.is_open(was.volume_id) and loses_lines(was, now)) or was.editor_id == user_id
+    (some(was), some(became)) = (old_row, new_row) else return true
+    not (before.is_open(was.volume_id) and loses_lines(was, became)) or was.editor_id == user_id
   })
 }
 
@@ -192,44 +195,44 @@ pub fn taken_stretches_keep_their_lines(
   before: State,
   after: State,
   user_id: Str,
-  at: Moment,
+  now: Moment,
 ) -> Bool {
   after.stretches.all_changes(before.stretches, (id, old_row, new_row) => {
-    (some(was), some(now)) = (old_row, new_row) else return true
-    not (before.is_open(was.volume_id) and loses_lines(was, now))
-      or may_give_after_handovers(after, id, user_id, at)
+    (some(was), some(became)) = (old_row, new_row) else return true
+    not (before.is_open(was.volume_id) and loses_lines(was, became))
+      or may_give_after_handovers(after, id, user_id, now)
   })
 }
 
-fn may_give_after_handovers(db: State, stretch_id: Str, user_id: Str, at: Moment) -> Bool {
+fn may_give_after_handovers(db: State, stretch_id: Str, user_id: Str, now: Moment) -> Bool {
   claim result == every key, it in db.amendments.contents() {
-    key.0 != stretch_id or lets_give(it, user_id, at)
+    key.0 != stretch_id or lets_give(it, user_id, now)
   }
 
-  db.amendments.all().under(stretch_id).to_list().all(((_, it)) => lets_give(it, user_id, at))
+  db.amendments.all().under(stretch_id).to_list().all(((_, it)) => lets_give(it, user_id, now))
 }
 
-fn lets_give(amendment: Amendment, user_id: Str, at: Moment) -> Bool {
+fn lets_give(amendment: Amendment, user_id: Str, now: Moment) -> Bool {
   :editor(loser_id, _) = amendment.change else return true
-  loser_id == amendment.chief_id or loser_id == user_id or at - amendment.at >= 720h
+  loser_id == amendment.chief_id or loser_id == user_id or now - amendment.at >= 720h
 }
 
 pub fn givers_keep_enough(before: State, after: State) -> Bool {
   after.stretches.all_changes(before.stretches, (_, old_row, new_row) => {
-    (some(was), some(now)) = (old_row, new_row) else return true
+    (some(was), some(became)) = (old_row, new_row) else return true
     volume = before.volumes.get(was.volume_id) else return true
-    not (volume.is_open and loses_lines(was, now)) or has_enough_lines(now, volume)
+    not (volume.is_open and loses_lines(was, became)) or has_enough_lines(became, volume)
   })
 }
 
 // Used lines are only known from reports. A stretch has none due before its first month, or once
 // all of its entries are reported.
-pub fn givers_have_reported(before: State, after: State, at: Moment) -> Bool {
+pub fn givers_have_reported(before: State, after: State, now: Moment) -> Bool {
   after.stretches.all_changes(before.stretches, (id, old_row, new_row) => {
-    (some(was), some(now)) = (old_row, new_row) else return true
+    (some(was), some(became)) = (old_row, new_row) else return true
     volume = before.volumes.get(was.volume_id) else return true
-    if not (volume.is_open and loses_lines(was, now)) { return true }
-    last_month = time.date(at).year_month().plus_months(-1) else return true
+    if not (volume.is_open and loses_lines(was, became)) { return true }
+    last_month = time.date(now).year_month().plus_months(-1) else return true
     last_month < was.first_month(volume)
       or was.accepted.entries + was.pending.entries == was.entries
       or before.reports.find(it => it.month, (id, last_month.first_day())) is not none
@@ -238,15 +241,15 @@ pub fn givers_have_reported(before: State, after: State, at: Moment) -> Bool {
 
 pub fn requests_are_answered_once(before: State, after: State, user_id: Str) -> Bool {
   after.requests.all_changes(before.requests, (_, old_row, new_row) => {
-    now = new_row else return false
-    was = old_row else return now.answer is none and before.is_editor(user_id, now.asker_id)
+    became = new_row else return false
+    was = old_row else return became.answer is none and before.is_editor(user_id, became.asker_id)
     if was.answer is not none {
-      return was == Request { ..now, handed_back: was.handed_back }
+      return was == Request { ..became, handed_back: was.handed_back }
     }
 
-    is_withdrawn = now.answer?.verdict is some(:withdrawn)
-    was == Request { ..now, answer: none }
-      and before.is_editor(user_id, if is_withdrawn { now.asker_id } else { now.giver_id })
+    is_withdrawn = became.answer?.verdict is some(:withdrawn)
+    was == Request { ..became, answer: none }
+      and before.is_editor(user_id, if is_withdrawn { became.asker_id } else { became.giver_id })
   })
 }
 
@@ -263,16 +266,16 @@ pub fn gifts_are_handed_back_once(before: State, after: State, user_id: Str) -> 
 
 pub fn editors_keep_their_stretches(before: State, after: State, tx: Tx) -> Bool {
   after.stretches.all_changes(before.stretches, (_, old_row, new_row) => {
-    (some(was), some(now)) = (old_row, new_row) else return true
-    if now.editor_id == was.editor_id or not before.is_open(was.volume_id) { return true }
+    (some(was), some(became)) = (old_row, new_row) else return true
+    if became.editor_id == was.editor_id or not before.is_open(was.volume_id) { return true }
     was.editor_id == tx.user_id or tx.members.get(was.editor_id)?.disabled != false
   })
 }
 
 // A remark's owner decides who can read it.
 pub fn remarks_have_the_right_owner(before: State, after: State) -> Bool {
-  after.remarks.all_changes(before.remarks, (key, _, now) => {
-    remark = now else return true
+  after.remarks.all_changes(before.remarks, (key, _, became) => {
+    remark = became else return true
     after.reports.get(key.0)?.stretch_id == remark.owner
   })
 }

@@ -141,17 +141,17 @@ pub State is saved_state.Stored {
     )
     proved require kept_names_visible
 
-    kept_planning = tx.keeps_rule(
-      "only a chief plans a volume",
-      rules.only_a_chief_plans(before, after, is_chief),
+    kept_terms = tx.keeps_rule(
+      "only a chief or an agreement sets a volume's or a stretch's terms",
+      rules.only_a_chief_sets_terms(before, after, is_chief),
     )
-    proved require kept_planning
+    proved require kept_terms
 
-    kept_total = tx.keeps_rule(
-      "an open volume's total never changes",
-      rules.open_volumes_are_fixed(before, after),
+    kept_open_volumes = tx.keeps_rule(
+      "only an open volume's title and first month can change",
+      rules.only_headings_are_corrected(before, after),
     )
-    proved require kept_total
+    proved require kept_open_volumes
 
     kept_first_month = tx.keeps_rule(
       "no report is from before its stretch's first month",
@@ -167,7 +167,7 @@ pub State is saved_state.Stored {
 
     kept_letters = tx.keeps_rule(
       "an open volume's stretches and letters change only by an agreed split",
-      rules.letters_are_fixed(before, after),
+      rules.letters_change_only_by_agreement(before, after),
     )
     proved require kept_letters
 
@@ -285,41 +285,39 @@ pub State is saved_state.Stored {
     )
     proved require kept_owners
 
-    kept_records = tx.keeps_rule(
+    kept_amendments_recorded = tx.keeps_rule(
       "every handover and revision is on record",
-      records.changes_are_recorded(before, after),
+      records.amendments_are_recorded(before, after),
     )
-    proved require kept_records
+    proved require kept_amendments_recorded
 
-    kept_amendments = tx.keeps_rule(
+    kept_amendments_true = tx.keeps_rule(
       "an amendment is true, and stays on record",
       records.amendments_are_true(before, after, tx.user_id, tx.now),
     )
-    proved require kept_amendments
+    proved require kept_amendments_true
 
-    kept_undoings = tx.keeps_rule(
-      "every undone acceptance is on record",
-      records.reversals_are_recorded(before, after),
-    )
-    proved require kept_undoings
+    kept_reversals_recorded =
+      tx.keeps_rule("every reversal is on record", records.reversals_are_recorded(before, after))
+    proved require kept_reversals_recorded
 
-    kept_reversals = tx.keeps_rule(
-      "the record of an undone acceptance is true, and never changes",
+    kept_reversals_true = tx.keeps_rule(
+      "the record of a reversal is true, and never changes",
       records.reversals_are_true(before, after, tx.user_id, tx.now),
     )
-    proved require kept_reversals
+    proved require kept_reversals_true
 
-    kept_headings = tx.keeps_rule(
+    kept_corrections_recorded = tx.keeps_rule(
       "every correction of an open volume is on record",
       records.corrections_are_recorded(before, after),
     )
-    proved require kept_headings
+    proved require kept_corrections_recorded
 
-    kept_corrections = tx.keeps_rule(
+    kept_corrections_true = tx.keeps_rule(
       "the record of a correction is true, and never changes",
       records.corrections_are_true(before, after, tx.user_id, tx.now),
     )
-    proved require kept_corrections
+    proved require kept_corrections_true
 
     kept_signatures = tx.keeps_rule(
       "a request or an answer says who made it, and when",
@@ -327,17 +325,17 @@ pub State is saved_state.Stored {
     )
     proved require kept_signatures
 
-    kept_hand_back_records = tx.keeps_rule(
+    kept_hand_backs_true = tx.keeps_rule(
       "the record of a handing back is true, and never changes",
       records.hand_backs_are_true(before, after, tx.user_id, tx.now),
     )
-    proved require kept_hand_back_records
+    proved require kept_hand_backs_true
 
-    kept_months = tx.keeps_rule(
+    kept_earliest_year = tx.keeps_rule(
       "a volume's work doesn't start in the distant past",
       quotas.months_are_limited(before, after),
     )
-    proved require kept_months
+    proved require kept_earliest_year
 
     kept_request_quota = tx.keeps_rule(
       "a stretch only asks another so often in a month",

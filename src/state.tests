@@ -106,17 +106,19 @@ test "nobody is given a name with an invisible character" {
 }
 
 // The chief renames someone who has a colleague called Zoë.
-fn broken_by_naming(was: UserName, now: UserName) -> Text? {
+fn broken_by_naming(was: UserName, became: UserName) -> Text? {
   var before = State {}, tx = change_by("chief")
   before.names.put(add_member(edit tx, "zoe"), "Zoë")
   before.names.put("not a member", "Withdrawn")
   renamed = add_member(edit tx, "renamed")
   before.names.put(renamed, was)
-  broken_in(tx, before, db => db.names.put(renamed, now))
+  broken_in(tx, before, db => db.names.put(renamed, became))
 }
 
-test "only a chief plans a volume" {
-  (plan, rule) = (Volume { terms: volume_terms() }, "only a chief plans a volume")
+const chiefs_set_terms = "only a chief or an agreement sets a volume's or a stretch's terms"
+
+test "only a chief plans a volume, or revises a stretch" {
+  (plan, rule) = (Volume { terms: volume_terms() }, chiefs_set_terms)
   expect broken("chief", db => db.volumes.put("new", plan)) is none
   expect broken("ann", db => db.volumes.put("new", plan)) == rule
   expect broken("ann", db => {
@@ -127,7 +129,7 @@ test "only a chief plans a volume" {
 test "an open volume's total never changes, even by closing it again" {
   closed = Volume { terms: volume_terms(), shared_out: 6_000 }
   expect broken("chief", db => db.volumes.put("v", closed))
-    == "an open volume's total never changes"
+    == "only an open volume's title and first month can change"
 }
 
 test "an open volume's other terms are fixed too, and it can't be scrapped" {
@@ -142,12 +144,12 @@ test "an open volume's other terms are fixed too, and it can't be scrapped" {
     })
   })
 
-  expect rule == "an open volume's total never changes"
+  expect rule == "only an open volume's title and first month can change"
 }
 
 fn correction(title: Title, first_month: Str) -> Correction {
-  now = Heading { title, first_month: month(first_month) }
-  Correction { chief_id: "chief", at: Moment.epoch(), was: volume_terms().heading(), now }
+  became = Heading { title, first_month: month(first_month) }
+  Correction { chief_id: "chief", at: Moment.epoch(), was: volume_terms().heading(), became }
 }
 
 // The chief gives the volume this heading, and records these corrections.
@@ -162,8 +164,8 @@ fn broken_by_correcting(heading: Heading, corrections: [Correction]) -> Text? {
 test "no report is from before its volume's first month" {
   rule = "no report is from before its stretch's first month"
   (in_time, too_late) = (correction("Volume I", "2026-12"), correction("Volume I", "2027-01"))
-  expect broken_by_correcting(in_time.now, [in_time]) is none
-  expect broken_by_correcting(too_late.now, [too_late]) == rule
+  expect broken_by_correcting(in_time.became, [in_time]) is none
+  expect broken_by_correcting(too_late.became, [too_late]) == rule
   expect broken("ann", db => db.reports.put("new", empty_report("2026-09", :waiting))) is none
   expect broken("ann", db => db.reports.put("new", empty_report("2026-08", :waiting))) == rule
 }
@@ -171,31 +173,31 @@ test "no report is from before its volume's first month" {
 test "every correction of an open volume is on record, once" {
   rule = "every correction of an open volume is on record"
   made = each(correction("Volume One", "2026-09"), correction("Volume I", "2026-10"))
-  expect broken_by_correcting(made.now, [made]) is none
-  expect broken_by_correcting(made.now, []) == rule
-  expect broken_by_correcting(made.now, [made, made]) == rule
+  expect broken_by_correcting(made.became, [made]) is none
+  expect broken_by_correcting(made.became, []) == rule
+  expect broken_by_correcting(made.became, [made, made]) == rule
 }
 
 test "the record of a correction is true, and never changes" {
   rule = "the record of a correction is true, and never changes"
-  (truth, other) = (correction("Volume One", "2026-10"), correction("Volume One", "2026-11").now)
+  (truth, other) = (correction("Volume One", "2026-10"), correction("Volume One", "2026-11").became)
   for lie in [
     Correction { ..truth, chief_id: "ann" },
     Correction { ..truth, at: Moment.epoch() + 1s },
     Correction { ..truth, was: other },
-    Correction { ..truth, now: other },
+    Correction { ..truth, became: other },
   ] {
-    expect broken_by_correcting(truth.now, [lie]) == rule
+    expect broken_by_correcting(truth.became, [lie]) == rule
   }
 
-  expect broken_by_correcting(truth.was, [Correction { ..truth, now: truth.was }]) == rule
+  expect broken_by_correcting(truth.was, [Correction { ..truth, became: truth.was }]) == rule
 
   var before = sample()
   before.corrections.put(("v", "1"), truth)
   expect broken_from(before, "chief", db => db.corrections.remove(("v", "1"))) == rule
   expect broken_from(before, "chief", db => db.corrections.put(("v", "1"), Correction {
     ..truth,
-    now: other,
+    became: other,
   })) == rule
 }
 
@@ -325,11 +327,11 @@ test "a report holds exactly the most lines that it has been returned with, unti
 }
 
 // Replaces or removes one of Ann's reports, and keeps her totals and the record in step.
-fn broken_by_replacing(user_id: Str, was: Report, now: Report?) -> Text? {
+fn broken_by_replacing(user_id: Str, was: Report, became: Report?) -> Text? {
   var before = sample()
   set_report(edit before, was)
   broken_from(before, user_id, db => {
-    set_report(edit db, now)
+    set_report(edit db, became)
     if was.status is :accepted { db.reversals.put(("new", "1"), reversal_of(was)) }
   })
 }
@@ -520,11 +522,11 @@ fn broken_by_returning(id: Str, reversals: [Reversal]) -> Text? {
   })
 }
 
-const false_reversal = "the record of an undone acceptance is true, and never changes"
+const false_reversal = "the record of a reversal is true, and never changes"
 
-test "every undone acceptance is on record, once, and no other return is" {
+test "every reversal is on record, once, and no other return is" {
   (rule, reversal) =
-    ("every undone acceptance is on record", reversal_of(empty_report("2026-12", :accepted)))
+    ("every reversal is on record", reversal_of(empty_report("2026-12", :accepted)))
   expect broken_by_returning("accepted", [reversal]) is none
   expect broken_by_returning("accepted", []) == rule
   expect broken_by_returning("accepted", [reversal, reversal]) == rule
@@ -534,7 +536,7 @@ test "every undone acceptance is on record, once, and no other return is" {
     == false_reversal
 }
 
-test "the record of an undone acceptance is true, and never changes" {
+test "the record of a reversal is true, and never changes" {
   truth = reversal_of(empty_report("2026-12", :accepted))
   for lie in [
     Reversal { ..truth, chief_id: "ann" },
@@ -735,7 +737,7 @@ test "an editor only passes on their stretch by agreeing to a proposal" {
   expect broken_while_proposed("ann", (db, proposal) => {
     db.proposals.put("p", closed(proposal, :declined, "ann"))
     _ = db.stretches.update("a", it => { it.editor_id = proposal.successor_id })
-  }) == "only a chief plans a volume"
+  }) == chiefs_set_terms
 }
 
 // ## Splits
@@ -813,7 +815,7 @@ test "nobody splits a stretch without an agreement, or makes two parts by one" {
     db.proposals.put("p", proposal)
   })
     == if user_id == "ann" {
-      "only a chief plans a volume"
+      chiefs_set_terms
     } else {
       "an open volume's stretches keep what they were allotted"
     }
@@ -821,7 +823,7 @@ test "nobody splits a stretch without an agreement, or makes two parts by one" {
   expect broken_while_proposed("ann", split: split_of(), (db, proposal) => {
     force_split(edit db, proposal)
     db.stretches.put("another", db.stretches.get("part") else panic("it's there"))
-  }) == "only a chief plans a volume"
+  }) == chiefs_set_terms
 }
 
 test "a split gives lines, so it waits for a report that's due or after a stretch is taken" {

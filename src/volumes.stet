@@ -74,20 +74,20 @@ export mutation correct(
 ) -> Heading {
   saved = access.volume_to_correct(db, chief, id)
   was = saved.terms.heading()
-  now = edited.over(was)
-  if now == was { return was }
+  became = edited.over(was)
+  if became == was { return was }
 
-  Heading { title, first_month } = now
+  Heading { title, first_month } = became
   check_start(db, id, first_month)
   db.volumes.put(id, Volume { ..saved, terms: VolumeTerms { ..saved.terms, title, first_month } })
   db.corrections.insert((id, tx.new_id()), Correction {
     chief_id: tx.user_id,
     at: tx.now,
     was,
-    now,
+    became,
   })
 
-  now
+  became
 }
 
 // The rules would all hold if every correction were refused, so this claims exactly when a first
