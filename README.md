@@ -74,7 +74,7 @@ An *invisible character* is a control character, or one that Unicode lists as de
 ## Reading the code
 - [NOTES.md](NOTES.md) has the rules.
 - share/room.stet is a stretch's arithmetic, which both the page and the server use, share/split.stet is a split's, and share/outlook.stet is a volume's.
-- src/ is the server. rows.stet has what's saved, state.stet enforces rules.stet, agreements.stet, records.stet, quotas.stet and sums.stet on every change, and access.stet says who may see and do what. Most of the other files export what the page calls.
+- src/ is the server. rows.stet has what's saved, state.stet enforces the rules in src/rules/ on every change, and access.stet says who may see and do what. Most of the other files export what the page calls.
 - site/src/ is the page, which starts in app.stet.
 
 The page uses Stet's look, data table, dialogs, toasts, tabs, menus, tooltips and icons. It leaves out the combobox, since a team fits in a plain select, and shortcuts, since most people come once a month. Stet has no part for charts, so those are drawn here.

@@ -7,7 +7,7 @@ import ../share/terms { StretchTerms, VolumeTerms }
 import ../share/wording
 import ./access
 import ./people
-import ./quotas { earliest_year }
+import ./rules/quotas { earliest_year }
 import ./rows { Stretch, Volume }
 import ./state { State }
 

@@ -8,7 +8,7 @@ import ../share/terms { Count, Figures, Note }
 import ../share/wording { month_name }
 import ./access
 import ./account
-import ./quotas { max_remarks }
+import ./rules/quotas { max_remarks }
 import ./rows { Remark, Report, ReportStatus, Reversal, Stretch, Volume }
 import ./state { State }
 

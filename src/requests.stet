@@ -8,7 +8,7 @@ import ../share/terms { Lines, Note }
 import ../share/wording
 import ./access
 import ./account
-import ./quotas { max_monthly_requests }
+import ./rules/quotas { max_monthly_requests }
 import ./reports { ShownRemark, shown_remark }
 import ./rows { Answer, HandBack, Remark, Request, Stretch, Verdict, Volume, lines_given }
 import ./state { State }

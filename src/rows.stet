@@ -1,4 +1,4 @@
-// The rows that are saved. rules.stet says how they may change.
+// The rows that are saved. The files in rules/ say how they may change.
 import time { Date, YearMonth }
 import server/store
 import ../share/alphabet { Span }

@@ -6,16 +6,22 @@ import server/members
 import server/private_rows { Private }
 import server/saved_state
 import server/store
-import ./agreements
-import ./quotas
-import ./records
 import ./roles { Role }
 import ./rows {
   Amendment, AmendmentIndexes, Correction, Proposal, ProposalIndexes, Remark, Report, ReportIndexes,
   Request, RequestIndexes, Reversal, ReversalIndexes, Stretch, StretchIndexes, Volume,
 }
-import ./rules
-import ./sums
+import ./rules/giving
+import ./rules/letters
+import ./rules/names
+import ./rules/proposals
+import ./rules/quotas
+import ./rules/records
+import ./rules/reports
+import ./rules/requests
+import ./rules/splits
+import ./rules/sums
+import ./rules/volumes
 
 // A form shows the message that follows each `where`.
 pub type UserName = Text
@@ -109,10 +115,12 @@ pub State is saved_state.Stored {
   staff_role = Role.chief.rank()  // The lowest rank for an export that takes `Staff`.
 
   // This runs after every change. If a rule is broken, nothing is saved. Those with a
-  // `proved require` are also proved for every mutation, including any that's added later.
+  // `proved require` are also proved for every mutation, including any that's added later. Each
+  // heading has a file in rules/, whose functions compare the State before a change with the one
+  // after, and its tests.
   fn rules(before: State, after: State, edit tx: saved_state.Tx) {
     State {
-      names,
+      names: _,
       volumes: _,
       stretches: _,
       reports: _,
@@ -126,164 +134,184 @@ pub State is saved_state.Stored {
 
     is_chief = roles.is_chief(tx.role)
 
-    only_own_name = names.all_changes(before.names, (member_id, _, _) => member_id == tx.user_id)
-    tx.guard_rule("only a chief can set someone else's name", only_own_name or is_chief)
+    // ## Names
+
+    tx.guard_rule(
+      "only a chief can set someone else's name",
+      names.only_a_chief_names_others(before, after, tx.user_id, is_chief),
+    )
 
     kept_names = tx.keeps_rule(
       "nobody is given a name that another member has",
-      records.new_names_are_unique(before, after, tx.members),
+      names.new_names_are_unique(before, after, tx.members),
     )
     proved require kept_names
 
     kept_names_visible = tx.keeps_rule(
       "nobody is given a name with an invisible character",
-      records.new_names_are_visible(before, after),
+      names.new_names_are_visible(before, after),
     )
     proved require kept_names_visible
 
+    // ## Volumes and their terms
+
     kept_terms = tx.keeps_rule(
       "only a chief or an agreement sets a volume's or a stretch's terms",
-      rules.only_a_chief_sets_terms(before, after, is_chief),
+      volumes.only_a_chief_sets_terms(before, after, is_chief),
     )
     proved require kept_terms
 
     kept_open_volumes = tx.keeps_rule(
       "only an open volume's title and first month can change",
-      rules.only_headings_are_corrected(before, after),
+      volumes.only_headings_are_corrected(before, after),
     )
     proved require kept_open_volumes
 
-    kept_first_month = tx.keeps_rule(
-      "no report is from before its stretch's first month",
-      rules.reports_follow_the_first_month(before, after),
-    )
-    proved require kept_first_month
-
     kept_allotments = tx.keeps_rule(
       "an open volume's stretches keep what they were allotted",
-      rules.allotments_are_fixed(before, after),
+      volumes.allotments_are_fixed(before, after),
     )
     proved require kept_allotments
 
-    kept_letters = tx.keeps_rule(
-      "an open volume's stretches and letters change only by an agreed split",
-      rules.letters_change_only_by_agreement(before, after),
-    )
-    proved require kept_letters
-
-    kept_words = tx.keeps_rule(
-      "no word belongs to two stretches of a volume",
-      rules.words_have_one_stretch(before, after),
-    )
-    proved require kept_words
-
-    kept_letters_visible = tx.keeps_rule(
-      "no stretch is given letters with an invisible character",
-      rules.new_letters_are_visible(before, after),
-    )
-    proved require kept_letters_visible
-
-    kept_parts = tx.keeps_rule(
-      "a split makes and loses nothing, and leaves both parts enough",
-      rules.splits_lose_nothing(before, after),
-    )
-    proved require kept_parts
-
     kept_opening = tx.keeps_rule(
       "a volume opens with its total shared out, and the minimum for every entry",
-      rules.volumes_open_with_room(before, after),
+      volumes.volumes_open_with_room(before, after),
     )
     proved require kept_opening
 
     kept_reserve = tx.keeps_rule(
       "entries are only added where there are lines to reserve for them",
-      rules.added_entries_have_room(before, after),
+      volumes.added_entries_have_room(before, after),
     )
     proved require kept_reserve
 
+    // ## Letters
+
+    kept_letters = tx.keeps_rule(
+      "an open volume's stretches and letters change only by an agreed split",
+      letters.letters_change_only_by_agreement(before, after),
+    )
+    proved require kept_letters
+
+    kept_words = tx.keeps_rule(
+      "no word belongs to two stretches of a volume",
+      letters.words_have_one_stretch(before, after),
+    )
+    proved require kept_words
+
+    kept_letters_visible = tx.keeps_rule(
+      "no stretch is given letters with an invisible character",
+      letters.new_letters_are_visible(before, after),
+    )
+    proved require kept_letters_visible
+
+    // ## Splits
+
+    kept_parts = tx.keeps_rule(
+      "a split makes and loses nothing, and leaves both parts enough",
+      splits.splits_lose_nothing(before, after),
+    )
+    proved require kept_parts
+
+    // ## Reports
+
+    kept_first_month = tx.keeps_rule(
+      "no report is from before its stretch's first month",
+      reports.reports_follow_the_first_month(before, after),
+    )
+    proved require kept_first_month
+
     kept_reporting = tx.keeps_rule(
       "only its editor hands in a stretch's reports, and only a chief decides on them",
-      rules.editors_report_and_chiefs_decide(before, after, tx.user_id, is_chief),
+      reports.editors_report_and_chiefs_decide(before, after, tx.user_id, is_chief),
     )
     proved require kept_reporting
 
     kept_used = tx.keeps_rule(
       "accepted or returned lines stay used until a chief accepts other figures",
-      rules.held_lines_stay_used(before, after, is_chief),
+      reports.held_lines_stay_used(before, after, is_chief),
     )
     proved require kept_used
 
+    kept_owners = tx.keeps_rule(
+      "a remark belongs to its report's stretch",
+      reports.remarks_have_the_right_owner(before, after),
+    )
+    proved require kept_owners
+
+    // ## Giving lines
+
     kept_consent = tx.keeps_rule(
       "lines move only with the giving editor's consent",
-      rules.only_its_editor_gives(before, after, tx.user_id),
+      giving.only_its_editor_gives(before, after, tx.user_id),
     )
     proved require kept_consent
 
     kept_wait = tx.keeps_rule(
       "for 30 days after a stretch is taken from its editor, only they give its lines",
-      rules.taken_stretches_keep_their_lines(before, after, tx.user_id, tx.now),
+      giving.taken_stretches_keep_their_lines(before, after, tx.user_id, tx.now),
     )
     proved require kept_wait
 
     kept_floor = tx.keeps_rule(
       "nobody gives away lines that are used or reserved",
-      rules.givers_keep_enough(before, after),
+      giving.givers_keep_enough(before, after),
     )
     proved require kept_floor
 
     kept_up_to_date = tx.keeps_rule(
       "no stretch gives lines while last month's report is due",
-      rules.givers_have_reported(before, after, tx.now),
+      giving.givers_have_reported(before, after, tx.now),
     )
     proved require kept_up_to_date
 
+    // ## Requests and handing back
+
     kept_requests = tx.keeps_rule(
       "a request is made by its asker, and answered once by its giver",
-      rules.requests_are_answered_once(before, after, tx.user_id),
+      requests.requests_are_answered_once(before, after, tx.user_id),
     )
     proved require kept_requests
 
     kept_hand_backs = tx.keeps_rule(
       "a gift is handed back once, by its stretch's editor, and no more than was given",
-      rules.gifts_are_handed_back_once(before, after, tx.user_id),
+      requests.gifts_are_handed_back_once(before, after, tx.user_id),
     )
     proved require kept_hand_backs
 
+    // ## Handovers and proposals
+
     kept_editors = tx.keeps_rule(
       "a stretch isn't taken from an editor who is still on the team",
-      rules.editors_keep_their_stretches(before, after, tx),
+      proposals.editors_keep_their_stretches(before, after, tx),
     )
     proved require kept_editors
 
     kept_proposing = tx.keeps_rule(
       "only a chief makes a proposal, and it's true",
-      agreements.chiefs_propose(before, after, tx, is_chief),
+      proposals.chiefs_propose(before, after, tx, is_chief),
     )
     proved require kept_proposing
 
     kept_closings = tx.keeps_rule(
       "a proposal is closed once, and only its editor answers it",
-      agreements.proposals_are_closed_once(before, after, tx, is_chief),
+      proposals.proposals_are_closed_once(before, after, tx, is_chief),
     )
     proved require kept_closings
 
     kept_endings = tx.keeps_rule(
       "a proposal ends when its stretch changes hands",
-      agreements.proposals_end_with_their_editors(before, after),
+      proposals.proposals_end_with_their_editors(before, after),
     )
     proved require kept_endings
 
     kept_agreements = tx.keeps_rule(
       "an agreement does exactly what was proposed",
-      agreements.agreements_are_carried_out(before, after, tx),
+      proposals.agreements_are_carried_out(before, after, tx),
     )
     proved require kept_agreements
 
-    kept_owners = tx.keeps_rule(
-      "a remark belongs to its report's stretch",
-      rules.remarks_have_the_right_owner(before, after),
-    )
-    proved require kept_owners
+    // ## Records
 
     kept_amendments_recorded = tx.keeps_rule(
       "every handover and revision is on record",
@@ -330,6 +358,8 @@ pub State is saved_state.Stored {
       records.hand_backs_are_true(before, after, tx.user_id, tx.now),
     )
     proved require kept_hand_backs_true
+
+    // ## Quotas
 
     kept_earliest_year = tx.keeps_rule(
       "a volume's work doesn't start in the distant past",

@@ -1,9 +1,7 @@
 // The history is all that holds a chief to account, so it has to be whole and true.
-import server/members { Members }
-import ../share/visible { has_invisible }
-import ./agreements { agreed }
-import ./rows { Change, Correction, Report, Reversal }
-import ./state { State }
+import ../rows { Change, Correction, Report, Reversal }
+import ../state { State }
+import ./proposals { agreed }
 
 // Each change to the entries or the editor of an open volume's stretch adds exactly one amendment,
 // unless an agreed proposal is its record. An amendment could then start a wait, so there's none.
@@ -103,17 +101,4 @@ pub fn hand_backs_are_true(before: State, after: State, user_id: Str, now: Momen
     added = became?.handed_back else return true
     added.editor_id == user_id and added.at == now
   })
-}
-
-// The history tells people apart by name. Namesakes who were saved before this rule keep theirs.
-pub fn new_names_are_unique(before: State, after: State, team: Members) -> Bool {
-  after.names.all_changes(before.names, (id, was, became) => {
-    name = became else return true
-    became == was or not after.has_namesake(team, id, name)
-  })
-}
-
-// An invisible character could copy a colleague's name, or turn the history's sentences backward.
-pub fn new_names_are_visible(before: State, after: State) -> Bool {
-  after.names.all_new_values(before.names, name => name, name => not has_invisible(name))
 }

@@ -1,6 +1,6 @@
 // Colleagues' screens read all of an editor's requests, reports and notes, so there's a limit to
 // how many one can save. Each is far beyond what the work needs.
-import ./state { State }
+import ../state { State }
 
 // From one stretch to another, in a calendar month.
 pub const max_monthly_requests = 20

@@ -1,9 +1,9 @@
-// How a proposal is made and closed, and what an agreement to one does.
+// How a stretch changes hands: how a proposal is made and closed, and what an agreement does.
 import time
 import server/saved_state { Tx }
-import ../share/split { Split }
-import ./rows { Closing, Origin, Proposal, Stretch }
-import ./state { State }
+import ../../share/split { Split }
+import ../rows { Closing, Origin, Proposal, Stretch }
+import ../state { State }
 
 // The proposal for this stretch that the change agrees to. Other rules make an exception for one,
 // since those below say exactly what it does.
@@ -19,6 +19,14 @@ pub fn is_changed_by_agreement(before: State, after: State, id: Str) -> Bool {
   origin = after.stretches.get(id)?.origin else return false
   proposal = agreed(before, after, origin.stretch_id) else return false
   proposal.split is not none and proposal.closing?.id == id
+}
+
+pub fn editors_keep_their_stretches(before: State, after: State, tx: Tx) -> Bool {
+  after.stretches.all_changes(before.stretches, (_, old_row, new_row) => {
+    (some(was), some(became)) = (old_row, new_row) else return true
+    if became.editor_id == was.editor_id or not before.is_open(was.volume_id) { return true }
+    was.editor_id == tx.user_id or tx.members.get(was.editor_id)?.disabled != false
+  })
 }
 
 // A proposal says truly who made it and when, and what its stretch was then.

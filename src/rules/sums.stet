@@ -1,6 +1,6 @@
 // Each total that's kept in a row agrees with the rows that it adds up.
-import ./rows { Report, Request, Stretch }
-import ./state { State }
+import ../rows { Report, Request, Stretch }
+import ../state { State }
 
 pub fn allowances_add_up(before: State, after: State) -> Bool {
   after.stretches.totals_match(
