@@ -34,7 +34,7 @@ export query get(user: User, db: State, now: Now) -> Desk {
   for volume in volumes.list(user, db, now) {
     for stretch in volume.stretches {
       if stretch.is_mine { desk.add_own(user, db, now, stretch, volume.terms.title) }
-      if access.is_chief(user) { desk.add_for_chief(user, db, now, stretch) }
+      if access.is_chief(user) { desk.add_for_chief(user, db, stretch) }
     }
   }
 
@@ -65,11 +65,9 @@ fn Desk.add_own(edit self, user: User, db: State, now: Now, stretch: ShownStretc
   }
 }
 
-fn Desk.add_for_chief(edit self, user: User, db: State, now: Now, stretch: ShownStretch) {
+fn Desk.add_for_chief(edit self, user: User, db: State, stretch: ShownStretch) {
   @to_review += reports_with(:waiting, user, db, stretch)
-  if reports.unreported(user, db, now, stretch.id).due is some(month) {
-    @missing.push(Missing { stretch, month })
-  }
+  if stretch.due is some(month) { @missing.push(Missing { stretch, month }) }
 }
 
 fn is_news_to_asker(request: ShownRequest, now: Moment) -> Bool {

@@ -76,7 +76,7 @@ data PlainStretch {
   wanted: Map<Int, Int> = Map(),  // what each other stretch is asking it for
   askers: List<Int> = [],
   gifts: List<PlainGift> = [],  // those that it has received
-  reversals: List<Text> = [],      // the figures of each accepted report that was returned
+  reversals: List<Text> = [],   // the figures of each accepted report that was returned
 }
 
 fn PlainStretch.accepted(self) -> List<PlainReport> {

@@ -8,9 +8,9 @@ import ../share/alphabet { Span }
 import ../share/split { Split, letters_fault, size_fault }
 import ./access
 import ./account { name_of }
+import ./giving
 import ./people
 import ./plans
-import ./requests
 import ./rows { Closing, Origin, Outcome, Proposal, Stretch, Volume }
 import ./state { State }
 import ./volumes { ShownStretch, shown_stretch }
@@ -122,7 +122,7 @@ export mutation agree(user: User, edit db: State, edit tx: Tx, id: Text) {
   // The rules find the proposal by its stretch.
   prove db.proposals.find(it => it.open, stretch_id) is some((found, _)) and found == id
   if saved.split is some(split) {
-    requests.check_free_to_give(db, stretch_id, stretch, volume, tx.now)
+    giving.check_no_delay(db, stretch_id, stretch, volume, tx.now)
     check_split(db, stretch_id, stretch, volume, split)
     closing = close(edit db, edit tx, id, saved, :agreed)
     origin = Origin { stretch_id, month: time.date(tx.now).year_month() }

@@ -3,17 +3,16 @@
 // answering and handing back need only its id.
 import calls
 import server/backend { Now, Tx, User }
-import ../share/room { Room }
 import ../share/terms { Lines, Note }
 import ../share/wording
 import ./access
 import ./account
+import ./giving
 import ./rules/quotas { max_monthly_requests }
 import ./reports { ShownRemark, shown_remark }
-import ./rows { Answer, HandBack, Remark, Request, Stretch, Verdict, Volume, lines_given }
+import ./rows { Answer, HandBack, Remark, Request, Stretch, Verdict, lines_given }
 import ./state { State }
 import ./volumes { ShownStretch, shown_stretch }
-import ./waits
 
 pub data ShownAnswer { verdict: Verdict, remark: ShownRemark }
 
@@ -57,7 +56,7 @@ export mutation ask(
     fail calls.invalid("Choose another stretch of the same volume.")
   }
 
-  check_wait(db, giver_id, giver, tx.now)
+  giving.check_can_be_asked(db, giver_id, giver, volume, tx.now)
   name = account.name_of(db, giver.editor_id)
   if db.requests.find(it => it.open, (asker_id, giver_id)) is not none {
     fail calls.invalid("{name} hasn't answered your last request. Withdraw that to ask again.")
@@ -89,8 +88,9 @@ export mutation give(user: User, edit db: State, edit tx: Tx, id: Text, lines: L
   (giver, volume) = access.own_stretch(db, user, request.giver_id)
   (asker, _) = access.stretch(db, request.asker_id)
   if asker.volume_id != giver.volume_id { panic("a request stays within one volume") }
-  check_free_to_give(db, request.giver_id, giver, volume, tx.now)
-  check_gift(giver.room(volume), lines, asked: request.lines)
+  giving.check_no_delay(db, request.giver_id, giver, volume, tx.now)
+  too_many = "They only asked for {wording.lines(request.lines)}."
+  giving.check_amount(giver.room(volume), lines, most: request.lines, too_many)
 
   db.stretches.put(request.giver_id, Stretch { ..giver, given: giver.given + lines })
   db.stretches.put(request.asker_id, Stretch { ..asker, received: asker.received + lines })
@@ -124,58 +124,15 @@ export mutation hand_back(user: User, edit db: State, edit tx: Tx, id: Text, lin
   (asker, volume) = access.stretch(db, request.asker_id)
   (giver, _) = access.stretch(db, request.giver_id)
   if asker.volume_id != giver.volume_id { panic("a request stays within one volume") }
-  check_free_to_give(db, request.asker_id, asker, volume, tx.now)
-  check_hand_back(asker.room(volume), lines, given: lines_given(request.answer))
+  giving.check_no_delay(db, request.asker_id, asker, volume, tx.now)
+  given = lines_given(request.answer)
+  too_many = "The gift was only {wording.lines(given)}."
+  giving.check_amount(asker.room(volume), lines, most: given, too_many)
 
   db.stretches.put(request.asker_id, Stretch { ..asker, received: asker.received - lines })
   db.stretches.put(request.giver_id, Stretch { ..giver, given: giver.given - lines })
   handed_back = HandBack { id: tx.new_id(), lines, editor_id: tx.user_id, at: tx.now }
   db.requests.put(id, Request { ..request, handed_back })
-}
-
-// A split or a handing back gives lines away too, so each has the same checks.
-pub fn check_free_to_give(db: State, giver_id: Str, giver: Stretch, volume: Volume, now: Moment) {
-  check_wait(db, giver_id, giver, now)
-  if reports.due(db, giver_id, giver, volume, now) is some(month) {
-    fail calls.invalid(wording.report_first(month))
-  }
-}
-
-fn check_wait(db: State, giver_id: Str, giver: Stretch, now: Moment) {
-  if waits.until(db, giver_id, giver.editor_id, now) is some(end) {
-    fail calls.invalid(wording.wait(giver.span.label(), end))
-  }
-}
-
-// The rules would all hold if every gift were refused, so this claims exactly when one is allowed.
-fn check_gift(room: Room, lines: Lines, asked: Lines) {
-  spec used = room.accepted.lines + room.pending.lines
-  spec reserved = (room.entries - room.accepted.entries) * room.minimum
-  claim succeeds == (lines <= asked and room.allowance - lines >= used + reserved)
-
-  if lines > asked {
-    fail calls.invalid("They only asked for {wording.lines(asked)}.", field: "lines")
-  }
-
-  check_spare(room, lines)
-}
-
-fn check_hand_back(room: Room, lines: Lines, given: Int) {
-  spec used = room.accepted.lines + room.pending.lines
-  spec reserved = (room.entries - room.accepted.entries) * room.minimum
-  claim succeeds == (lines <= given and room.allowance - lines >= used + reserved)
-
-  if lines > given {
-    fail calls.invalid("The gift was only {wording.lines(given)}.", field: "lines")
-  }
-
-  check_spare(room, lines)
-}
-
-fn check_spare(room: Room, lines: Lines) {
-  if lines > room.spare() {
-    fail calls.invalid(wording.only_spare(room.spare()), field: "lines")
-  }
 }
 
 fn signed(tx: Tx, text: Note) -> Remark { Remark { author_id: tx.user_id, at: tx.now, text } }

@@ -21,8 +21,10 @@ pub data ShownStretch {
   is_mine: Bool,
   allotted: Int,
   room: Room,
-  waits_until: Moment?,  // It gives nothing until then, since it was taken from another editor.
-  due: YearMonth?,       // It gives nothing until this month is handed in.
+
+  // Each of these stops it from giving, as share/giving.stet says.
+  waits_until: Moment?,
+  due: YearMonth?,
 }
 
 // The stretches are in alphabetical order. A plan's aren't listed.

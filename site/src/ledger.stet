@@ -1,7 +1,7 @@
 // Shows how a stretch's allowance, and the lines that it can give, are arrived at.
 import ../../share/wording
 import ../../src/stretches { StretchInVolume }
-import ./parts { WaitNotice, most_to_give }
+import ./giving { WaitNotice, as_giver }
 
 pub view Ledger(found: StretchInVolume) {
   StretchInVolume { stretch, is_part, given, received, passed, .. } = found
@@ -29,7 +29,11 @@ pub view Ledger(found: StretchInVolume) {
       label="Reserved: {@room.minimum} each for {wording.entries(@room.entries_left())}"
       lines={-@room.reserved()}
     />
-    <Line label="The most that can be given" lines={most_to_give(stretch)} is_total={true}/>
+    <Line
+      label="The most that can be given"
+      lines={as_giver(stretch).most_to_give()}
+      is_total={true}
+    />
   </dl>
   <WaitNotice stretch={stretch}/>
 }

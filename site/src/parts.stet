@@ -6,7 +6,6 @@ import ../../share/wording
 import ../../src/history { Event }
 import ../../src/people { Person }
 import ../../src/reports { ShownRemark }
-import ../../src/volumes { ShownStretch }
 
 fn has_forecast(accepted: Tally, overrun: Int) -> Bool { accepted.entries > 0 or overrun != 0 }
 
@@ -33,16 +32,6 @@ pub view Forecast(room: Room) {
   <span class="badge" class.danger={room.overrun() > 0} class.success={room.overrun() < 0}>
     {forecast(room.accepted, room.overrun())}
   </span>
-}
-
-pub fn most_to_give(stretch: ShownStretch) -> Int {
-  if stretch.waits_until is none { stretch.room.spare() } else { 0 }
-}
-
-pub view WaitNotice(stretch: ShownStretch) {
-  if stretch.waits_until is some(end) {
-    <p class="alert warning">{wording.wait(stretch.span.label(), end)}</p>
-  }
 }
 
 // For choosing someone, since two names may look alike.

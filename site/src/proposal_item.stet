@@ -4,7 +4,7 @@ import ../../share/split { Split }
 import ../../share/wording
 import ../../src/proposals { ShownProposal }
 import ../../src/rows { Outcome }
-import ./parts { WaitNotice }
+import ./giving { SplitDelays }
 import ./proposal_forms { AgreeForm, ProposedParts }
 
 pub view Proposals(title: Str, proposals: List<ShownProposal>, is_chief: Bool) {
@@ -43,12 +43,7 @@ view SplitTerms(proposal: ShownProposal, split: Split) {
   </p>
   if proposal.outcome is none {
     <ProposedParts proposal={proposal} split={split}/>
-    <WaitNotice stretch={proposal.stretch}/>
-    if proposal.stretch.due is some(month) {
-      <p class="alert warning">
-        "It can't be split until its report for {wording.month_name(month)} is handed in."
-      </p>
-    }
+    <SplitDelays stretch={proposal.stretch}/>
   }
 }
 

@@ -5,6 +5,7 @@ import ../../share/terms { Lines }
 import ../../share/wording
 import ../../src/requests { ShownRequest }
 import ../../src/volumes { ShownStretch }
+import ./giving { as_giver, can_give, why_not_hand_back }
 import ./layout { Field, FormButtons, FormDialog }
 import ./parts { Forecast }
 
@@ -35,12 +36,12 @@ pub view AskForm(stretch: ShownStretch, others: List<ShownStretch>, on.close) {
               value={giver.id}
               aria-label="{giver.span.label()}, {giver.editor}"
               required
-              disabled={giver.waits_until is not none}
+              disabled={as_giver(giver).wait_fault() is not none}
               on.change={@giver_id = giver.id}
             />
             <span>
               <b class="headword">{giver.span.label()}</b> " {giver.editor}"
-              <small>"Can give {can_give(giver)}"</small>
+              <small>{can_give(giver)}</small>
             </span>
             <Forecast room={giver.room}/>
           </label>
@@ -60,11 +61,6 @@ pub view AskForm(stretch: ShownStretch, others: List<ShownStretch>, on.close) {
       <FormButtons label="Ask" on.cancel={on.close()}/>
     </form>
   </FormDialog>
-}
-
-fn can_give(stretch: ShownStretch) -> Text {
-  end = stretch.waits_until else return stretch.room.spare().with_commas()
-  "nothing until {wording.moment(end)}"
 }
 
 pub view GiveForm(request: ShownRequest, on.close) {
@@ -113,7 +109,9 @@ pub view HandBackForm(request: ShownRequest, given: Lines, on.close) {
       <p>
         "The gift was {wording.lines(given)}. It can only be handed back once, so handing back a part of it settles it."
       </p>
-      if obstacle(request.asker, given) is some(warning) { <p class="alert warning">{warning}</p> }
+      if why_not_hand_back(request.asker, given) is some(warning) {
+        <p class="alert warning">{warning}</p>
+      }
       <Field
         label="Lines to hand back"
         name="lines"
@@ -127,13 +125,6 @@ pub view HandBackForm(request: ShownRequest, given: Lines, on.close) {
       <FormButtons label="Hand them back" on.cancel={on.close()}/>
     </form>
   </FormDialog>
-}
-
-// Why this stretch can't hand back the whole of a gift as things stand, or none if it can.
-fn obstacle(stretch: ShownStretch, given: Lines) -> Text? {
-  if stretch.waits_until is some(end) { return wording.wait(stretch.span.label(), end) }
-  if stretch.due is some(month) { return wording.report_first(month) }
-  if stretch.room.spare() < given { wording.only_spare(stretch.room.spare()) } else { none }
 }
 
 // What moving these lines would do to each stretch.

@@ -4,7 +4,8 @@ import ../../share/terms { Lines }
 import ../../share/wording
 import ../../src/requests { ShownRequest }
 import ../../src/rows { Verdict }
-import ./parts { Quote, WaitNotice }
+import ./giving { WaitNotice, why_not_give }
+import ./parts { Quote }
 import ./request_forms { DeclineForm, GiveForm, HandBackForm }
 
 pub view RequestItem(request: ShownRequest) {
@@ -66,14 +67,10 @@ view Buttons(request: ShownRequest) {
       <button class="ghost" aria-label="Decline {span}" on.click={@is_declining = true}>
         "Decline"
       </button>
-      if request.giver.waits_until is not none {
-        <span class="muted">"You can't give yet."</span>
-      } else if request.giver.due is some(month) {
-        <span class="muted">{wording.report_first(month)}</span>
-      } else if request.giver.room.spare() > 0 {
-        <button aria-label="Give lines to {span}" on.click={@is_giving = true}>"Give lines"</button>
+      if why_not_give(request.giver) is some(reason) {
+        <span class="muted">{reason}</span>
       } else {
-        <span class="muted">"You have none to spare."</span>
+        <button aria-label="Give lines to {span}" on.click={@is_giving = true}>"Give lines"</button>
       }
     }
   </div>

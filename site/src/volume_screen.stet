@@ -8,10 +8,9 @@ import ../../src/history
 import ../../src/volumes { ShownStretch, ShownVolume }
 import ./amend_forms { CorrectButton }
 import ./fore_edge { ForeEdge }
+import ./giving { CanGive, WaitNotice, as_giver }
 import ./layout { Shell, Stat }
-import ./parts {
-  Forecast, History, WaitNotice, forecast, most_to_give, pending_caveat, unpaced_caveat,
-}
+import ./parts { Forecast, History, forecast, pending_caveat, unpaced_caveat }
 
 view VolumeScreen(id: Text) at "/volumes/{id}" in Shell {
   live volume = await Server.volumes.get(id)
@@ -99,7 +98,7 @@ fn row_for(position: Int, stretch: ShownStretch) -> Row {
     lines: room.accepted.lines,
     pace: room.accepted.average(),
     left: room.average_left(),
-    spare: most_to_give(stretch),
+    spare: as_giver(stretch).most_to_give(),
     overrun: room.overrun(),
   }
 }
@@ -120,7 +119,7 @@ view StretchTable(stretches: List<ShownStretch>) {
 
   <data_table.Table table={@table} label="Stretches">
     view cell(row, field) {
-      ShownStretch { id, room, due, .. } = stretches[row.position]
+      ShownStretch { id, room, .. } = stretches[row.position]
       match field {
         "span" => <a class="row-link headword" href="/stretches/{id}">{row.span}</a>
         "editor" => "{row.editor}"
@@ -128,19 +127,11 @@ view StretchTable(stretches: List<ShownStretch>) {
         "lines" => <Progress done={row.lines} whole={room.allowance}/>
         "pace" => "{wording.length(row.pace)}"
         "left" => <b>{wording.length(row.left)}</b>
-        "spare" => <CanGive lines={row.spare} is_due={due is not none}/>
+        "spare" => <CanGive stretch={stretches[row.position]}/>
         else => <Forecast room={room}/>
       }
     }
   </data_table.Table>
-}
-
-// A stretch with a report due can be asked for its lines, but can't give them yet.
-view CanGive(lines: Int, is_due: Bool) {
-  <span>
-    {lines.with_commas()}
-    if is_due { " " <small class="due">"Report due"</small> }
-  </span>
 }
 
 view Progress(done: Int, whole: Int) {
