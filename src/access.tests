@@ -4,7 +4,7 @@ import server/request_search
 import server/scenarios { TestClient, anonymous }
 import server/two_worlds
 import ../share/terms { Figures, Heading, StretchTerms, VolumeTerms }
-import ./account { joined, signed_in }
+import ./account { signed_in }
 import ./main { play }
 import ./people { id_of, invited }
 import ./plans { Plan, PlannedStretch }
@@ -247,7 +247,7 @@ fn busy_editor(name: Str) -> Editor {
 
 // This is called for each of two users, on one server.
 fn set_up_users(name: Str) -> Customer {
-  (signed_out, chief) = (joined("old-{name}"), signed_in("chief"))
+  (signed_out, chief) = (invited("old-{name}").0, signed_in("chief"))
   expect signed_out.post("/_calls/sign_out", "").status() == 204
   (leaver, leaver_id) = invited("left-{name}", :chief)
   Customer {

@@ -1,11 +1,8 @@
-// Joining, signing in, and a user's own account.
+// Signing in, and a user's own account.
 import calls { Edit }
-import error
 import server/backend { Password, Session, Tx, User }
-import ../share/joining { anyone_may_join }
 import ../share/visible { has_invisible }
 import ./access
-import ./account_mail
 import ./state { database, State }
 
 pub type UserName = state.UserName
@@ -22,9 +19,6 @@ export mutation rename(user: User, edit db: State, edit tx: Tx, name: Edit<UserN
   chosen
 }
 
-const name_is_taken = "Someone on the team already has that name."
-const invisible_in_name = "There's an invisible character in this name. Type it again."
-
 // Someone may keep a name that they already share, or that has an invisible character.
 pub fn set_name(edit db: State, tx: Tx, user_id: Str, name: UserName) {
   // The rules would all hold if every name were refused, so this claims exactly when one is.
@@ -33,20 +27,23 @@ pub fn set_name(edit db: State, tx: Tx, user_id: Str, name: UserName) {
       and (has_invisible(name) or old db.has_namesake(tx.members, user_id, name)))
 
   if db.names.get(user_id) == name { return }
-  if has_invisible(name) { fail calls.invalid(invisible_in_name, field: "name") }
-  if db.has_namesake(tx.members, user_id, name) { fail calls.invalid(name_is_taken, field: "name") }
+  if has_invisible(name) {
+    fail calls.invalid("There's an invisible character in this name. Type it again.", field: "name")
+  }
+
+  if db.has_namesake(tx.members, user_id, name) {
+    fail calls.invalid("Someone on the team already has that name.", field: "name")
+  }
 
   db.names.put(user_id, name)
 }
 
 export query is_chief(user: User) -> Bool { access.is_chief(user) }
 
-// The page calls this twice: the first call mails a code, and the second brings it. Without that, a
-// stranger could take someone's address, and be given their records by staff who go by it. The
-// function that's passed last runs in the transaction that adds the user. It can refuse them or
-// save rows.
+// Every editor sees every open volume, so a chief has to invite each of them. The page never calls
+// this, and it's only here to tell anyone who does.
 export mutation join(
-  edit session: Session,
+  edit _session: Session,
   name: UserName,
   email: Text,
   password: Password,
@@ -54,14 +51,8 @@ export mutation join(
 ) by anyone {
   safe to repeat
 
-  if not anyone_may_join { fail calls.forbidden("You need an invitation to join.") }
-  account_mail.check_can_send()
-  backend.sign_up_with_code(edit session, email, password, code, database, (draft, user) => {
-    set_name(edit draft.state, draft.tx, user.id, name) catch _ {
-      if has_invisible(name) { fail error.conflict(invisible_in_name) }
-      fail error.conflict(name_is_taken)
-    }
-  })
+  _ = (name, email, password, code)  // A call has these names, so they can't begin with _.
+  fail calls.forbidden("You need an invitation to join.")
 }
 
 export mutation sign_in(edit session: Session, email: Text, password: Password) by anyone {

@@ -1,7 +1,8 @@
 import test_tabs { css }
 import server/scenarios { becomes_true }
-import ./account { joined, signed_in }
+import ./account { signed_in }
 import ./main { play }
+import ./people { invited }
 import ./team { Team, at_work, under_way }
 
 with scenarios
@@ -9,7 +10,7 @@ with scenarios
 test "a new server's desks say what happens next" with test_tabs {
   play(() => {
     expect signed_in("chief").open_tab("/").texts(css("h2")) == ["To begin"]
-    tab = joined("ann").open_tab("/")
+    tab = invited("ann").0.open_tab("/")
     expect tab.is_visible("Nothing is waiting for you.") and tab.count(css(".empty")) == 1
   })
 }
