@@ -37,6 +37,16 @@ pub fn Span.contains(self, part: Span) -> Bool {
     and (part_end.starts_with(end) or (part_end < end and not end.starts_with(part_end)))
 }
 
+// These two say why a stretch can't have these letters, in a plan or by a split.
+pub fn Span.invisible_fault(self) -> Text? {
+  if not @has_invisible() { return none }
+  "There's an invisible character in these letters. Type them again."
+}
+
+pub fn Span.backward_fault(self) -> Text? {
+  if @is_backward() { "“{@last}” comes before “{@first}”." } else { none }
+}
+
 // Whether a word is among the span's, given the word's `name_key`.
 spec fn Span.has(self, word: Str) -> Bool {
   name_key(@first) <= word and (word <= name_key(@last) or word.starts_with(name_key(@last)))

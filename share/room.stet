@@ -18,6 +18,11 @@ pub type Tenths = Int
 
 pub fn Room.entries_left(self) -> Int { @entries - @accepted.entries }
 
+// The entries that have been handed in, whether or not they're accepted.
+pub fn Room.reported_entries(self) -> Int { @accepted.entries + @pending.entries }
+
+pub fn Room.unreported_entries(self) -> Int { @entries - @reported_entries() }
+
 // This is negative once the allowance has been overspent.
 pub fn Room.lines_left(self) -> Int { @allowance - @accepted.lines }
 

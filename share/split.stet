@@ -18,9 +18,9 @@ pub fn letters_fault(whole: Span, kept: Span, passed: Span) -> Text? {
       and whole.contains(passed)
       and not kept.overlaps(passed))
 
-  if kept.has_invisible() or passed.has_invisible() { return wording.invisible_in_letters }
+  if (kept.invisible_fault() else passed.invisible_fault()) is some(fault) { return fault }
   for part in [kept, passed] {
-    if part.is_backward() { return "“{part.last}” comes before “{part.first}”." }
+    if part.backward_fault() is some(fault) { return fault }
     if not whole.contains(part) { return "{part.label()} isn't within {whole.label()}." }
   }
 
@@ -29,8 +29,8 @@ pub fn letters_fault(whole: Span, kept: Span, passed: Span) -> Text? {
 
 // Why this many entries can't go, with any number of lines, or none if they can.
 pub fn entries_fault(room: Room, entries: Entries) -> Text? {
-  if entries > unreported(room) {
-    return "Only unreported entries can go, and the stretch has {unreported(room).with_commas()}."
+  if entries > room.unreported_entries() {
+    return "Only unreported entries can go, and the stretch has {room.unreported_entries().with_commas()}."
   }
 
   if entries == room.entries { return "At least one entry has to stay." }
@@ -56,8 +56,6 @@ pub fn size_fault(room: Room, entries: Entries, lines: Lines) -> Text? {
   if fewest <= lines <= most { return none }
   "From {fewest.with_commas()} to {wording.lines(most)} can go with {wording.entries(entries)}."
 }
-
-fn unreported(room: Room) -> Int { room.entries_left() - room.pending.entries }
 
 fn unused(room: Room) -> Int { room.lines_left() - room.pending.lines }
 
@@ -86,7 +84,7 @@ pub fn suggested_lines(room: Room, entries: Entries) -> Int? {
   if entries_fault(room, entries) is not none { return none }
   prove lines >= among * room.minimum
   prove lines * entries >= among * fewest_lines(room, entries)
-  min(unused(room) * entries / unreported(room), most_lines(room, entries))
+  min(unused(room) * entries / room.unreported_entries(), most_lines(room, entries))
 }
 
 // The part that stays and the part that goes, or none if the split isn't allowed.

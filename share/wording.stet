@@ -13,8 +13,6 @@ pub fn wait(stretch: Str, end: Moment) -> Text {
   "{stretch} was taken from its editor, so it can give nothing until {moment(end)}."
 }
 
-pub const invisible_in_letters = "There's an invisible character in these letters. Type them again."
-
 pub fn report_first(month: YearMonth) -> Text {
   "Hand in your report for {month_name(month)} before you give lines."
 }

@@ -4,7 +4,6 @@ import time { YearMonth }
 import server/backend { Staff, Tx }
 import ../share/alphabet { Span }
 import ../share/terms { StretchTerms, VolumeTerms }
-import ../share/wording
 import ./access
 import ./people
 import ./rules/quotas { earliest_year }
@@ -130,14 +129,9 @@ fn checked_stretch(db: State, tx: Tx, volume_id: Str, id: Str, terms: StretchTer
   people.check_can_edit(tx, editor_id)
 
   // Letters that an earlier release saved can stay while the other terms change.
-  if span.has_invisible() and db.stretches.get(id)?.span != span {
-    fail calls.invalid(wording.invisible_in_letters)
-  }
-
-  if span.is_backward() {
-    fail calls.invalid("“{span.last}” comes before “{span.first}”.")
-  }
-
+  is_new = db.stretches.get(id)?.span != span
+  if is_new and span.invisible_fault() is some(fault) { fail calls.invalid(fault) }
+  if span.backward_fault() is some(fault) { fail calls.invalid(fault) }
   check_no_overlap(db, volume_id, id, span)
   Stretch { volume_id, span, editor_id, entries, allotted: lines }
 }

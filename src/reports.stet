@@ -78,7 +78,7 @@ pub fn due(
   }
 
   last_month = try time.date(now).year_month().plus_months(-1)
-  is_finished = stretch.accepted.entries + stretch.pending.entries == stretch.entries
+  is_finished = stretch.room(volume).unreported_entries() == 0
   if is_finished or last_month < stretch.first_month(volume) { return none }
   if is_reported(db, stretch_id, last_month) { none } else { last_month }
 }
@@ -166,8 +166,8 @@ fn check_figures(db: State, stretch_id: Str, figures: Figures, replacing: Int) {
         <= saved.entries
       and figures.entries <= figures.lines)
 
-  (stretch, _) = access.stretch(db, stretch_id)
-  unreported = stretch.entries - stretch.accepted.entries - stretch.pending.entries + replacing
+  (stretch, volume) = access.stretch(db, stretch_id)
+  unreported = stretch.room(volume).unreported_entries() + replacing
   if figures.entries > unreported {
     fail calls.invalid("This stretch has {wording.entries(unreported)} left to report.")
   }

@@ -72,7 +72,7 @@ fn check_entries(room: Room, entries: Entries) {
     == (entries >= room.accepted.entries + room.pending.entries
       and (entries <= room.entries or needed <= room.allowance))
 
-  reported = room.accepted.entries + room.pending.entries
+  reported = room.reported_entries()
   if entries < reported {
     fail calls.invalid(
       "Its editor has already reported {wording.entries(reported)}.",
