@@ -45,6 +45,10 @@ pub fn no_pace(entry_count: Int, line_count: Int) -> Text {
   "{entries(entry_count)} {have} no pace yet and {are} taken to fill {lines(line_count)}."
 }
 
+pub fn left_out(count: Int) -> Text {
+  "These figures leave out {lines(count)} used but not yet accepted."
+}
+
 expect no_pace(1, 4) == "1 entry has no pace yet and is taken to fill 4 lines."
 expect overrun(1) == "1 line over" and overrun(-20) == "20 lines under" and length(none) == "–"
 expect pages(200, 120) == "1.7 pages" and tenths(12_340) == "1,234.0"

@@ -4,6 +4,7 @@ import ../../src/account
 import ../../src/desk { DeskReport, Missing, OwnStretch }
 import ../../src/requests { ShownRequest }
 import ../../src/volumes { ShownVolume }
+import ./figures { VolumeStats }
 import ./fore_edge { ForeEdge }
 import ./layout { Shell }
 import ./measure { Measure }
@@ -11,7 +12,6 @@ import ./proposal_item { Proposals }
 import ./report_forms { HandInButton }
 import ./report_item { ReportItem }
 import ./request_item { RequestItem }
-import ./volume_screen { VolumeStats }
 
 view DeskScreen() at "/" in Shell {
   live mine = await Server.desk.get()

@@ -2,7 +2,8 @@
 // bottom, so equal areas are equal numbers of lines.
 import ../../share/wording
 import ../../src/volumes { ShownStretch }
-import ./parts { forecast, percent }
+import ./figures { forecast }
+import ./parts { percent }
 
 // The drawing has room above the line for an overrun of this many percent.
 const headroom = 50.0

@@ -1,7 +1,7 @@
 // How short the rest of a stretch must be, in words and as two specimen entries.
 import ../../share/room { Room, Tenths }
 import ../../share/wording
-import ./parts { Forecast, pending_caveat }
+import ./figures { Forecast, pending_caveat }
 
 pub view Measure(room: Room) {
   live pace = room.accepted.average()

@@ -9,8 +9,8 @@ import ../../share/wording
 import ../../src/proposals { ShownProposal }
 import ../../src/volumes { ShownStretch }
 import ./amend_forms { EditorField }
+import ./figures { Forecast }
 import ./layout { Field, FormButtons, FormDialog }
-import ./parts { Forecast }
 
 const whole_goes = "The stretch goes with all of its lines, reports and requests."
 

@@ -5,9 +5,9 @@ import ../../share/terms { Lines }
 import ../../share/wording
 import ../../src/requests { ShownRequest }
 import ../../src/volumes { ShownStretch }
+import ./figures { Forecast }
 import ./giving { as_giver, can_give, why_not_hand_back }
 import ./layout { Field, FormButtons, FormDialog }
-import ./parts { Forecast }
 
 pub view AskForm(stretch: ShownStretch, others: List<ShownStretch>, on.close) {
   var giver_id = ""

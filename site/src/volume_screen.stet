@@ -1,16 +1,16 @@
 // An open volume: whether it will fit, and where the trouble is.
 import fields
 import extra/data_table
-import ../../share/outlook { Outlook }
 import ../../share/wording
 import ../../src/account
 import ../../src/history
-import ../../src/volumes { ShownStretch, ShownVolume }
+import ../../src/volumes { ShownStretch }
 import ./amend_forms { CorrectButton }
+import ./figures { Forecast, VolumeStats }
 import ./fore_edge { ForeEdge }
 import ./giving { CanGive, WaitNotice, as_giver }
-import ./layout { Shell, Stat }
-import ./parts { Forecast, History, forecast, pending_caveat, unpaced_caveat }
+import ./layout { Shell }
+import ./parts { History }
 
 view VolumeScreen(id: Text) at "/volumes/{id}" in Shell {
   live volume = await Server.volumes.get(id)
@@ -40,37 +40,6 @@ view VolumeScreen(id: Text) at "/volumes/{id}" in Shell {
   } else {
     <a href="/plans/{id}">"This volume is still being planned."</a>
   }
-}
-
-pub view VolumeStats(volume: ShownVolume) {
-  live rooms = volume.stretches.map(it => it.room)
-  live whole = Outlook(@rooms)
-
-  <dl class="stats">
-    <Stat
-      label="At the current pace"
-      figure={forecast(@whole.accepted, @whole.overrun)}
-      note={wording.pages(@whole.overrun.abs(), volume.terms.lines_per_page)}
-      is_bad={@whole.overrun > 0}
-      caveat={unpaced_caveat(@rooms)}
-    />
-    <Stat
-      label="Entries accepted"
-      figure={@whole.accepted.entries.with_commas()}
-      note="of {@whole.entries.with_commas()}"
-    />
-    <Stat
-      label="Lines accepted"
-      figure={@whole.accepted.lines.with_commas()}
-      note="of {volume.terms.total.with_commas()}"
-    />
-    <Stat
-      label="Average left"
-      figure={wording.length(@whole.average_left)}
-      note="lines each, for {wording.entries(@whole.entries - @whole.accepted.entries)}"
-      caveat={pending_caveat(@rooms)}
-    />
-  </dl>
 }
 
 // The values that the table sorts by. `position` is the stretch's place in the alphabet.

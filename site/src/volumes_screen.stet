@@ -1,11 +1,10 @@
 // The shelf of volumes, newest first.
 import icons { Icon }
-import ../../share/outlook { Outlook }
 import ../../share/wording
 import ../../src/account
 import ../../src/volumes { ShownVolume }
+import ./figures { CoverFigures }
 import ./layout { Shell }
-import ./parts { unpaced_caveat }
 import ./plan_forms { NewVolumeForm }
 
 view VolumesScreen() at "/volumes" in Shell {
@@ -43,13 +42,7 @@ view Cover(volume: ShownVolume) {
     <h2>{volume.terms.title}</h2>
     <p>{wording.lines(volume.terms.total)}</p>
     if volume.is_open {
-      rooms = volume.stretches.map(it => it.room)
-      whole = Outlook(rooms)
-      <p>"{whole.accepted.entries.with_commas()} of {wording.entries(whole.entries)}"</p>
-      if whole.accepted.entries > 0 {
-        <p><b>"{wording.overrun(whole.overrun)} at this pace"</b></p>
-        if unpaced_caveat(rooms) is some(text) { <p class="caveat">{text}</p> }
-      }
+      <CoverFigures volume={volume}/>
     } else {
       <p>"Being planned"</p>
     }
