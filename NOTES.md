@@ -51,8 +51,8 @@ A stretch *gives lines* by a gift, a split or handing back a gift.
 ### Asking, giving and handing back
 - A request is to another stretch of the same volume, for no more than that can spare at the time, and holds nothing back. A stretch has one open request to each other stretch at most.
 - An editor may give fewer lines than were asked for, which closes the request. The answer stays on the asker's desk for two weeks.
-- A stretch that waits under rule 4 can't be asked for lines, and the screens say until when, in UTC. A stretch with a report due can be asked. Either can decline an open request.
-- The present editor of the stretch that received a gift can hand back from 1 line to all of it, however old it is, and a part settles it. The lines go at once to the stretch that gave them, or after a split to the part that kept the requests.
+- A stretch that waits under rule 4 can't be asked for lines, and the screens say until when, in UTC. Each taking starts a wait of its own, even from someone who never accepted their invitation. A stretch with a report due can be asked. Either can decline an open request.
+- The present editor of the stretch that received a gift can hand back from 1 line to all of it, however old it is, and a part settles it. The lines go at once to the stretch that gave them, or after a split to the part that kept the requests. It doesn't count as a request, and puts nothing on a desk.
 - The form for handing back offers the whole gift, and says if rule 3, 4 or 5 is in the way. The request then shows both what was given and what was handed back.
 
 ### Passing on a stretch

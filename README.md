@@ -1,80 +1,70 @@
 # Room in the Dictionary
 
-Editors report how much space their word histories took, and the app shows how short the rest must be to fit the printed volume.
+This web app helps a dictionary's editors fit their work into a printed volume. They report how much space their word histories took, and it shows how short the rest must be.
 
-A chief editor plans a volume, giving each stretch of the alphabet an editor, a number of entries and an allowance of lines, and then opens it. Each month the editors hand in their totals, and the chief accepts or returns them. Everyone sees the average length that's left and the overrun at the current pace, and an editor who needs more room asks a colleague for lines, and can hand back those that aren't needed. If an editor falls behind or goes on leave, a chief proposes that someone take over their stretch or a part of it, and the editor agrees or declines.
+A chief editor plans a volume by dividing the alphabet into *stretches*, each with an editor, a number of entries and an allowance of lines. Every month the editors hand in their totals, and the chief accepts or returns them. An editor who needs more room asks a colleague for lines, and can hand back those that aren't needed. The chief can also propose that someone take over a stretch, or split off a part of it, and its editor agrees or declines.
 
-    ADMIN_EMAIL=you@example.com ADMIN_PASSWORD=… stet run --watch
+## Try it
+You need Stet, and Node 22.15 or later. Start the server from this folder:
 
-Open http://127.0.0.1:8081, sign in as that chief, and invite your editors under People. With no mail settings, their links are printed in the terminal. That command and the tests need Node 22.15 or later, and the tests also need Chromium and Python 3.9.
+    ADMIN_EMAIL=chief@example.com ADMIN_PASSWORD=a-long-enough-password stet run --watch
 
-## What's proved, and what's tested
+1. **Sign in.** Open http://127.0.0.1:8081, and use that address and password. You are the chief.
+2. **Invite an editor.** Under People, invite Cy at cy@example.com. No mail is set up, so Cy's link is printed in the terminal. Open it in a private window, choose a password such as `another-long-password`, and sign in there as Cy.
+3. **Plan a volume.** As the chief, go to Volumes and press *Plan a volume*. Call it Volume I, with 3000 lines in all, 100 on a page, a minimum of 4 for an entry, and this month (in UTC) as its first.
+4. **Share it out.** Add a stretch from A through C for Cy, with 200 entries and 2000 lines. Add one from D through D for yourself, with 100 entries and 1000 lines. Press *Open the volume*, and confirm.
+5. **Hand in a report.** On Cy's desk, press *Hand in a month*, and hand in 50 entries and 600 lines.
+6. **Accept it.** On the chief's desk, press *Accept*. Cy's desk now says that the remaining 150 entries have **9.3 lines each**. Entries have averaged 12.0 lines so far, and at that pace A–C will end **400 lines over**.
+7. **Ask for room.** As Cy, press *Open the stretch* and then *Ask for lines*. Choose D, and ask for 300.
+8. **Give it.** On the chief's desk, press *Give lines* and then *Give them*. Cy now has **11.3 lines each**, and is **100 lines over**. The volume still has 3,000 lines, and its history shows the gift.
+
+src/readme.tests follows these steps. The app saves your work in the folder data/. To start again, stop the server and delete that folder.
+
+## What is proved, and what is only tested
+These two commands check everything. The tests also need Chromium and Python 3.9.
 
     stet prove --thorough
     stet test --thorough --scripts
 
-**Proved for every mutation.** These take the store's word that changes are saved whole and one at a time, which is why they hold when two requests are answered at once. A stretch *gives lines* by a gift, a split or handing back a gift.
-- Only a chief plans or corrects a volume. It only opens when its allowances equal its total, and each stretch is allotted the minimum for all of its entries.
-- An open volume's total never changes, and nor do its minimum, its page size or the sum of its allowances. Its stretches and their letters change only by an agreed split.
-- No report is added for a month before the volume's first, or before the month of the split that made its stretch. The first month is never moved past a report.
-- In an open volume, a stretch's allowance only goes down by an act of whoever is its editor at that moment. The stretch only changes hands if that editor agrees to a proposal, or if a chief hands it over. A chief can only hand over their own stretch, or one whose editor's account is disabled or gone.
-- Only a chief makes or withdraws a proposal, only the editor that it was put to answers it, and it's closed if the stretch changes hands. It says truly who made and closed it, and when. Its terms never change, and nor does its answer.
-- An agreement does exactly what was proposed, and never passes a stretch to someone who is disabled. It neither starts nor ends the 30-day wait below.
-- A split neither makes nor loses a line or an entry. Both parts keep their used and reserved lines, and have no word that the old stretch didn't.
-- A gift is handed back at most once, by the present editor of the stretch that received it, and for no more than was given. Its record says truly who did that, the lines and the time, and never changes.
-- No stretch is given letters that share a word with another stretch of its volume. Case is ignored, but accented letters count as other letters that come after z, so É isn't within D–F.
-- For 30 days (720 hours) after a chief takes a stretch from another editor, nobody but that editor can lower its allowance.
-- After it gives lines, or its entries rise, a stretch still has all the lines in its reports as they then stand, accepted or not, or those that a report holds if they're more, and the minimum for each entry that isn't accepted yet.
-- A stretch only gives lines if it has a report for last month in UTC, unless that month is before its first or all of its entries are reported.
-- Lines that a chief has accepted or returned count as used until a chief accepts other figures for that report. Meanwhile it holds exactly the most lines that it has been returned with, however it's corrected, and can't be withdrawn while it holds any.
-- The lines that a stretch has given and received are those of its granted requests, less what was handed back. Only the asker makes or withdraws a request, only the giver answers it, and an answer never changes. Each says truly who made it and when.
-- In an open volume, each handover, revision of entries or correction of the title or first month saves exactly one record, with the old and new values, the chief and the time. An agreed proposal is its own record. No such record is made up, edited or removed.
-- Each return of an accepted report saves such a record too, with the chief, the time, the stretch, the month and the figures that had been accepted.
-- Only a stretch's editor hands in its reports. Only a chief accepts or returns one, and that doesn't alter its figures. A stretch's totals are the sums of its reports.
-- Nobody is given a name that another member has, ignoring case and spaces at either end.
-- Nobody is given a name, and no stretch is given new letters, with an invisible character inside. The function that finds one is only tested, on every character.
-- A stretch asks another at most 20 times in a month, only a chief can take a report past 20 remarks, and a volume isn't given a first month before 1900. Working out a request's month is only tested.
+### Proved
+The following hold for every change that the server can make. The proofs trust that Stet's store saves changes whole and one at a time, which is why they also hold when two requests are answered at once. A stretch *gives lines* by a gift, a split or handing back a gift.
+- **An open volume's total never changes,** and its allowances always add up to it. Only a chief plans a volume, and it opens only if each stretch has the minimum for all of its entries.
+- **Lines leave a stretch only by its editor's own act.** A chief can hand over a stretch only if it's their own, or if its editor is disabled or gone. For 30 days after a stretch is taken, nobody but that editor can give its lines.
+- **A stretch that gives lines keeps enough.** It still has all the lines that it has reported, and the minimum for each entry that isn't accepted yet. Lines that a chief has accepted or returned count as used until a chief accepts other figures. A stretch gives nothing while last month's report is due.
+- **Everything is answered once.** Only the editor who was asked answers a request or a proposal. A gift moves the amount that its editor entered, and is handed back at most once, for no more than was given. An agreement does exactly what was proposed, and a split neither makes nor loses a line or an entry.
+- **Reports belong to their editors.** Only a stretch's editor hands one in, only a chief accepts or returns it, and a chief can't alter its figures. No report is added for a month before its stretch's first, and a stretch's totals are the sums of its reports.
+- **The records are whole and true.** Once a volume is open, each gift, handing back, agreement, handover, revision of entries, correction of a volume and return of an accepted report is saved with who did it and when, and is never altered.
+- **New names and letters are distinct.** Nobody is given another member's name, no stretch is given letters that share a word with another of its volume, and neither is given an invisible character. The proofs trust Stet to say which names or letters match, and finding an invisible character is only tested, on every character.
+- **The quotas in NOTES.md hold,** though working out which month a request falls in is only tested.
 
-For which letters or names match, the proofs trust Stet's `unicode.name_key`.
+The arithmetic is proved too.
+- The average left is the longest that fits, to a tenth of a line. A stretch's overrun is the fewest extra lines that would let its editor keep their pace, and a volume's is the sum of its stretches'.
+- The figures that the server sends for a stretch's account are its saved ones, and add up to its allowance.
+- The range of lines that's worked out for a split is exactly what can go, and the suggestion is always within it.
+- The checks on the size of a gift, a handing back or a split, on a report's month and figures, on revised entries, on a corrected first month and on a new name each pass exactly what the rules allow.
+- The end of a 30-day wait is worked out exactly. Refusing requests until then is only tested.
 
-An *invisible character* is a control character, or one that Unicode lists as default-ignorable. White space and byte order marks at either end are ignored. This also refuses the joiners (U+200C and U+200D) that some scripts use, such as Persian and Sinhala, so such a name has to be typed without them.
+### Only tested
+- **The screens** are only tested, including their drawings, their previews, the notes beside their figures and the history's sentences. So is gathering a volume's stretches for the arithmetic.
+- **That a valid call goes through** is only tested. So is that each call gives its checks the right values, such as the current month, and that a report, a request or a correction is saved with what was entered. src/model.tests compares the server with a plain model over long runs.
+- **Who sees what** is only tested, by searching replies for other people's remarks, requests, proposals, plans and email addresses. Their timing isn't examined. One part is proved: a remark on a report is opened only for its stretch's editor or a chief.
+- **Races, lost replies and crashes** are played out in simulations. Scripts run the built server on an earlier release's data, and on a volume of 3,120 reports that's split 500 times.
 
-**The limits that remain.** Tests play out an example of each of the first three.
+A few rules aren't proved, but are checked on every call. No more entries are reported than a stretch has, only a chief sets someone else's name, and a stretch has at most one report for a month, one open proposal and one open request to each colleague's stretch. The proofs also lean on checks that a gift stays within one volume, that a planned stretch has no reports or gifts, and that a proposal's stretch still has the same editor and letters.
+
+## Known limits
 - **After 30 days, the successor's consent is enough.** So a chief who disables an editor, takes the stretch and waits can then lower its entries and give its lines away. Each step is on record but the disabling.
-- **The app knows only the figures that are reported.** An editor can leave out this month or an older one, or report too little for last month, give the lines away, and then put that right. A report that was never returned holds nothing, so until a chief decides on it, it can still be corrected or withdrawn to free its lines. A chief can accept too few lines or too many entries, even for their own stretch, and undo that after a gift. The history then shows the return. A chief can also stop a report from being due, by lowering the entries to those reported or moving the first month, and that's in the history too.
-- **Names and letters can still look alike.** Only invisible characters are refused, so a Cyrillic В can be planned beside A–C. A record names an account, and the history shows that account's present name. Someone can copy a colleague's with a Cyrillic letter, or take one that has been given up or withdrawn, and namesakes who were already saved stay. It's only tested that a gift or a handing back is marked if the stretch's present editor didn't make it.
-- **The rules cover changes, and not what an earlier release saved.** Only its sums are checked. A report that was returned under an earlier release holds at most the lines that had been accepted. Until it's returned again, its other lines can still be freed by correcting it, or by withdrawing it if it holds none. A return from before returns were recorded isn't in the history, and rows that were already past a limit stay. So do stretches that already overlapped, and a split of one has to leave out the shared letters. Names and letters with an invisible character stay too, and keep working. But both parts of a split need letters without one, which can leave such a stretch no way to be split.
-
-**Proved of the arithmetic.** The entries and lines that the server looks up for a stretch are proved to be its saved ones. Gathering a volume's stretches, showing the answers, and a form's preview of a report, a gift or a handing back are only tested. The averages and overruns count only accepted reports, so lines that are waiting or returned don't show as overspent. That the screens say how many those are, and how many entries have no pace yet, is only tested.
-- The lines allotted, given, gained and passed on that the server sends for a stretch's account are its saved ones, and add up to its allowance.
-- A stretch's average so far is right to the nearest tenth of a line.
-- The average left, for a stretch or a whole volume, is the longest that fits, to a tenth of a line. It's 0 if the lines are overspent, and there's none once every entry is accepted.
-- A stretch's overrun is the fewest extra lines that would let the editor keep their pace. Until an entry is accepted, it's only what's overspent.
-- A volume's overrun is the sum of its stretches'. It's never less than what the volume has overspent, and it's exact once every entry is accepted.
-- The entries and lines that a volume counts as having no pace yet are exactly those of its stretches with no accepted entries, as its overrun takes them.
-- The fewest and most lines that a split's form works out are exactly those that can go, its suggestion is the one in NOTES.md and is always among them, and the two parts that it previews add up to the stretch. That a split's letters aren't refused needlessly is only tested.
-- A gift of no more than a stretch can spare leaves the minimum for its remaining entries, whichever of its reports the chief then accepts as they stand.
-
-**Proved of single steps.**
-- Each of these checks passes exactly what NOTES.md allows: the size of a gift or a handing back, a split's entries and lines, a report's month and figures, a revised number of entries, a corrected first month and a new name. It's only tested that each mutation gives its check the right values, and then lets a valid call through. So refusing a report for a future month, or with fewer lines than entries, is only tested.
-- A proposal is saved with the terms that the chief entered, and declining or withdrawing one never agrees to it.
-- An editor's wait to give from a stretch ends exactly 720 hours after it was last taken from someone else. Refusing requests meanwhile, and saying so on the screens, are only tested.
-- A report is only called due if it's last month's, is missing, and is one that the stretch has to hand in.
-- A gift or a handing back is recorded for the amount that the editor entered, and declining or withdrawing a request never grants it.
-
-**Checked at run time, but not proved.** No more entries are reported than a stretch has, and only a chief sets someone else's name. The proofs about a volume's total also lean on checks that a gift stays within one volume, and that a planned stretch has no reports or gifts. Those about an agreement lean on checks that the stretch still has the editor and the letters that it had when the proposal was made. Unique indexes keep a stretch to one open proposal, one report for each month, and one open request to each other stretch.
-
-**Only tested.** The screens and their drawings, that a report, a request or a correction is saved with what was entered, turning the records into the history's sentences with the letters of the time, what's on each desk, and who sees what.
-- The function that opens a remark on a report is proved to do so only for its stretch's editor or a chief, and every mutation is proved to file a remark under its report's stretch. Tests look for leaks of remarks, requests, proposals, plans and email addresses in the replies to reads and writes, but not in their timing.
-- src/model.tests compares the server with a plain model, over long runs of reports, gifts, handings back, revisions, splits and stretches that are passed on. It also reads each account, and the notes beside each overrun and average left, off the screens.
-- A search of generated requests looks for a broken rule or a panic. It gets every mutation to save but two: joining, which is turned off, and setting a password, whose link works once. Each of those has a scene.
-- test/earlier_data.py starts the built server on an earlier release's data, which has invisible characters in a name, in letters and in a proposal, and a returned report that holds nothing.
-- Others cover races, lost replies, crashes and a volume of 3,120 reports that's split 500 times.
+- **The app knows only the figures that are reported.** An editor can leave out this month or an older one, or report too little, give the lines away, and then put that right. Until a chief decides on a report, it can be corrected or withdrawn to free its lines. A chief can accept wrong figures, even for their own stretch, and return the report after a gift. A chief can also stop a report from being due, by lowering the entries or moving the first month. The history shows that return and those changes.
+- **Names and letters can still look alike.** A Cyrillic В can be planned beside A–C, and someone can copy a colleague's name with a Cyrillic letter, or take one that has been given up. The history shows each account's present name.
+- **The alphabet is a to z.** Accented letters come after z, so É isn't within D–F.
+- **Some scripts lose their joiners.** An invisible character is a control character or one that Unicode lists as default-ignorable, apart from white space and byte order marks at either end. That includes U+200C and U+200D, so a Persian or Sinhala name has to be typed without them.
+- **The rules cover changes, and not what an earlier release saved,** of which only the sums are checked. Old namesakes, overlaps and rows that were past a limit stay, and a split has to leave out any shared letters. An old return may be missing from the history. Its report holds at most the lines that had been accepted, so the rest can be freed until it's returned again.
+- **A name or a stretch that was saved with an invisible character stays as it is,** and keeps working. But both parts of a split need letters without one, so such a stretch may only be able to be passed on whole.
 
 ## Reading the code
-- [NOTES.md](NOTES.md) has the rules.
-- share/room.stet is a stretch's arithmetic, which both the page and the server use, share/split.stet is a split's, and share/outlook.stet is a volume's.
-- src/ is the server. rows.stet has what's saved, state.stet enforces the rules in src/rules/ on every change, and access.stet says who may see and do what. Most of the other files export what the page calls.
+[NOTES.md](NOTES.md) has the rules in full, and [AGENTS.md](AGENTS.md) says how to make a change.
+- share/ has what both the server and the page use. room.stet is a stretch's arithmetic, outlook.stet is a volume's, split.stet is a split's, and giving.stet says what stops a stretch from giving.
+- src/ is the server. rows.stet has what's saved, and access.stet says who may see and do what. src/rules/ has the rules by subject, and state.stet applies them to every change. Most of the other files export what the page calls.
 - site/src/ is the page, which starts in app.stet.
 
 The page uses Stet's look, data table, dialogs, toasts, tabs, menus, tooltips and icons. It leaves out the combobox, since a team fits in a plain select, and shortcuts, since most people come once a month. Stet has no part for charts, so those are drawn here.
