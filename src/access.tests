@@ -6,6 +6,7 @@ import server/two_worlds
 import ../share/terms { Figures, Heading, StretchTerms, VolumeTerms }
 import ./account { signed_in }
 import ./main { play }
+import ./names { rename }
 import ./people { id_of, invited }
 import ./plans { Plan, PlannedStretch }
 import ./proposals
@@ -267,9 +268,9 @@ fn set_up_users(name: Str) -> Customer {
 fn set_up_every_change(name: Str) -> Customer {
   customer = set_up_users(name)
   (editor, chief) = (copy customer.people[0], copy customer.staff[0])
-  _ = editor.send(
-    Server.account.rename(Edit.of(editor.send(Server.account.my_name()), "Dr {name}"))
-  )
+
+  // This goes there and back, so that the name still matches when it's replayed.
+  for new_name in ["Dr {name}", Text(name)] { rename(editor, new_name) }
   plan_a_sequel(chief, id_of(chief, name))
   manage_the_team(chief, name, id_of(chief, name))
   customer

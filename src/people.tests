@@ -8,10 +8,15 @@ import ./roles { Role }
 
 // Returns someone whom the chief has invited, and their account's id.
 pub fn invited(name: Str, role: Role = :editor) -> (TestClient, Text) {
-  (chief, since) = (signed_in("chief"), checkpoint())
+  chief = signed_in("chief")
+  (invited_by(chief, name, role), id_of(chief, name))
+}
+
+pub fn invited_by(chief: TestClient, name: Str, role: Role = :editor) -> TestClient {
+  since = checkpoint()
   chief.send(Server.people.invite(name, "{name.lower_ascii()}@example.com", role))
   anonymous().send(Server.reset.set_password(mailed_code(name, since), "a-password"))
-  (signed_in(name), id_of(chief, name))
+  signed_in(name)
 }
 
 pub fn id_of(chief: TestClient, name: Str) -> Text {

@@ -9,7 +9,7 @@ import ../share/split { Split }
 import ../share/terms { Count, Entries, Figures, Lines, StretchTerms, Title, VolumeTerms }
 import ./account { signed_in }
 import ./history
-import ./people { id_of, invited }
+import ./people { id_of, invited_by }
 import ./plans
 import ./proposals
 import ./reports { ShownReport }
@@ -110,13 +110,15 @@ pub fn set_clock(to: Str) {
 pub fn with_empty_plan(terms: VolumeTerms) -> Team {
   chief = signed_in("chief")
   volume = chief.send(Server.plans.add(terms))
-  (bo, ann, cy, dee) = (new_editor("Bo"), new_editor("Ann"), new_editor("Cy"), new_editor("Dee"))
-  Team { chief, volume, ann, bo, cy, dee }
-}
 
-fn new_editor(name: Str) -> Editor {
-  (client, id) = invited(name)
-  Editor { client, id }
+  // This makes few calls, since a shorter scene is simulated in more orders.
+  clients = ["Bo", "Ann", "Cy", "Dee"].map(name => (Text(name), invited_by(chief, name)))
+  ids = Map.of(chief.send(Server.people.list()), it => (copy it.name, copy it.id))
+  [bo, ann, cy, dee] = clients.map(((name, client)) => {
+    Editor { client, id: ids.get(name) else panic("not listed") }
+  }) else panic("there are four editors")
+
+  Team { chief, volume, ann, bo, cy, dee }
 }
 
 // Adds a stretch to the plan, and returns its editor.
